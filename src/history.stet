@@ -1,0 +1,115 @@
+// Sorts a log's events into what each part of the machine did, without judging why.
+import ./events { Celsius, Event, Outlet, Sensor }
+import ./spans { Span }
+
+// A meter coasts, and its last report comes late, so pulses this soon after a valve has closed
+// belong to that opening.
+const run_on = 1s
+
+// Firmware may restart the pump as it passes between heads. A gap below this isn't a pause.
+pub const shortest_pause = 500ms
+
+// One report from a flow meter.
+pub data Reading { line: Size, at: Moment, pulses: u16 }
+
+pub data Sample { line: Size, at: Moment, degrees: Celsius }
+
+// The time from a valve's opening to its closing. If the log ends first, it's cut off there.
+pub data Opening { line: Size, span: Span, readings: List<Reading> = [], is_cut_off: Bool = false }
+
+// What happened at one outlet. The strays are the readings that came while its valve was closed.
+pub data Track { openings: List<Opening> = [], strays: List<Reading> = [] }
+
+pub data History {
+  span: Span,
+  pump_runs: List<Span>,
+  tracks: Map<Outlet, Track>,
+  temperatures: Map<Sensor, List<Sample>>,
+}
+
+// An opening counts as cut off by the log's end until its valve is seen to close.
+fn Track.open(edit self, line: Size, until_log_ends: Span) {
+  if @openings.last() is some(last) and last.is_cut_off { return }
+  @openings.push(Opening { line, span: until_log_ends, is_cut_off: true })
+}
+
+fn Track.close(edit self, at: Moment) {
+  if edit @openings.last() is some(last) and last.is_cut_off {
+    last.span.end = at
+    last.is_cut_off = false
+  }
+}
+
+fn Track.measure(edit self, reading: Reading) {
+  if edit @openings.last() is some(last) and reading.at <= last.span.end + run_on {
+    last.readings.push(reading)
+  } else {
+    @strays.push(reading)
+  }
+}
+
+fn pump_runs(events: [Event], log_end: Moment) -> List<Span> {
+  var runs = List<Span>(), is_running = false
+  for event in events {
+    :pump(is_on) = event.change else continue
+    if is_on == is_running { continue }
+    is_running = is_on
+    if edit runs.last() is some(last) and (not is_on or event.at - last.end < shortest_pause) {
+      last.end = if is_on { log_end } else { event.at }
+    } else {
+      runs.push(Span { start: event.at, end: log_end })
+    }
+  }
+
+  runs
+}
+
+fn tracks(events: [Event], log_end: Moment) -> Map<Outlet, Track> {
+  var by_outlet = Map<Outlet, Track>()
+  for Event { line, at, change } in events {
+    match change {
+      :valve(outlet, true) => {
+        by_outlet.get_or_insert(outlet, Track {}).open(line, Span { start: at, end: log_end })
+      }
+      :valve(outlet, false) => by_outlet.get_or_insert(outlet, Track {}).close(at)
+      :flow(outlet, pulses) => if pulses > 0 {
+        by_outlet.get_or_insert(outlet, Track {}).measure(Reading { line, at, pulses })
+      }
+      :pump(_) | :temperature(_, _) => {}
+    }
+  }
+
+  by_outlet
+}
+
+fn temperatures(events: [Event]) -> Map<Sensor, List<Sample>> {
+  var by_sensor = Map<Sensor, List<Sample>>()
+  for Event { line, at, change } in events {
+    if change is :temperature(sensor, degrees) {
+      by_sensor.get_or_insert(sensor, []).push(Sample { line, at, degrees })
+    }
+  }
+
+  by_sensor
+}
+
+// The events must be in order of time.
+pub fn History.of(events: [Event]) -> History {
+  require not events.is_empty()
+
+  span = Span { start: events[0].at, end: events[events.size - 1].at }
+  History {
+    span,
+    pump_runs: pump_runs(events, span.end),
+    tracks: tracks(events, span.end),
+    temperatures: temperatures(events),
+  }
+}
+
+pub fn total_pulses(readings: [Reading]) -> Int { readings.sum(reading => Int(reading.pulses)) }
+
+// A reading tells of the time before it, so one at the span's very start is left out.
+pub fn Opening.pulses_in(self, span: Span) -> Int {
+  later = @readings[@readings.partition_point(reading => reading.at <= span.start)..]
+  total_pulses(later[..later.partition_point(reading => reading.at <= span.end)])
+}
