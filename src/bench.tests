@@ -1,0 +1,66 @@
+// A make-believe machine for the tests. It's told what the barista does, and writes the log.
+import time
+import ./events { Event }
+
+// Water moves for this many seconds, at this many ml/s.
+pub type Stage = pumped(F64, F64) | unpumped(F64, F64)
+
+pub const shot: List<Stage> = [:pumped(3.0, 7.0), :pumped(24.0, 1.5)]
+pub const rinse: List<Stage> = [:pumped(4.0, 8.0)]
+pub const backflush: List<Stage> = [:pumped(2.0, 7.0), :pumped(6.0, 0.0)]
+
+// Each note has a time in milliseconds. The pump runs whenever any outlet wants it.
+pub type Bench { notes: List<(Int, Text)> = [], pump_demand: List<(Int, Int)> = [] }
+
+pub fn Bench.new() -> Bench { Bench {} }
+
+fn ms(seconds: F64) -> Int {
+  (seconds * 1000.0).round().to_int() else panic("a test's time fits")
+}
+
+pub fn Bench.note(edit self, seconds: F64, words: Str) { @notes.push((ms(seconds), words)) }
+
+// Opens a valve, goes through the stages and closes it. The meter gives a pulse for each 0.5 ml,
+// and reports four times a second.
+pub fn Bench.run(edit self, seconds: F64, outlet: Str, stages: [Stage]) {
+  var now = ms(seconds), unreported_ml = 0.0
+  @notes.push((now, "valve {outlet} open"))
+  for stage in stages {
+    (length, flow) = match stage {
+      :pumped(length, flow) | :unpumped(length, flow) => (ms(length), flow)
+    }
+
+    if stage is :pumped(_, _) { @pump_demand.extend([(now, 1), (now + length, -1)]) }
+    for _ in 0..length / 250 {
+      now += 250
+      unreported_ml += flow / 4.0
+      pulses = (unreported_ml / 0.5).floor()
+      unreported_ml -= pulses * 0.5
+      if pulses > 0.0 { @notes.push((now, "flow {outlet} {pulses}")) }
+    }
+  }
+
+  @notes.push((now, "valve {outlet} closed"))
+}
+
+pub fn Bench.log(self) -> Text {
+  var notes = copy @notes, demand = 0
+  for (at, change) in @pump_demand.sorted_by(((at, change)) => (at, -change)) {
+    if demand == 0 { notes.push((at, "pump on")) }
+    demand += change
+    if demand == 0 { notes.push((at, "pump off")) }
+  }
+
+  notes.sort_by(((at, _)) => at)
+  notes.map(((at, words)) => "{time.format_ms(Moment.from_ms(at))} {words}\n").join("")
+}
+
+pub fn Bench.events(self) -> List<Event> {
+  var parsed = List<Event>()
+  log = @log()
+  for index, line in log.lines() {
+    parsed.push(events.parse(line, index + 1) else panic("the bench writes no blank lines"))
+  }
+
+  parsed
+}

@@ -1,0 +1,90 @@
+// Judges a single opening of a head's valve by how the water moved while the pump pushed it.
+import ./history { Opening, total_pulses }
+import ./machine { Machine }
+import ./spans { Span }
+
+// In ml/s. It's above zero because a blind basket may weep.
+const stalled_flow = 0.3
+
+// How long it takes to see how the water moves. A shorter push is never called blocked.
+const settling_time = 3s
+
+const shortest_extraction = 10s
+
+// A valve that stays open for longer than this without the pump has probably lost its closing.
+const longest_hold = 60s
+
+// How the water was moving as a push ended. Its start says little, since every head fills quickly.
+pub type Pace = free | resisted | blocked
+
+// A time when this valve was open and the pump was running, whoever had started the pump.
+pub data Push { span: Span, pace: Pace }
+
+pub data Run { opening: Opening, pushes: List<Push> }
+
+pub type Pattern =
+  | brewed   // Water kept moving slowly, as it does through coffee.
+  | flushed  // Water ran freely.
+  | blocked  // The water stopped although the pump went on.
+  | wetted   // A little water went in, too briefly to tell what it met.
+  | unclear
+
+fn pace_of(opening: Opening, push: Span, machine: Machine) -> Pace {
+  is_brief = push.length() < settling_time
+  window = if is_brief { push.length() } else { min(push.length() / 3, settling_time) }
+  tail = Span { start: push.end - window, end: push.end }
+  flow = machine.ml_per_second(opening.pulses_in(tail), tail)
+  if flow < stalled_flow and not is_brief { return :blocked }
+  if flow >= machine.free_flow { :free } else { :resisted }
+}
+
+pub fn Run.of(take opening: Opening, pump_runs: [Span], machine: Machine) -> Run {
+  pushes = opening.span.overlaps(pump_runs)
+    .map(span => Push { span, pace: pace_of(opening, span, machine) })
+  Run { opening, pushes }
+}
+
+pub fn Push.is_extraction(self) -> Bool {
+  @pace is :resisted and @span.length() >= shortest_extraction
+}
+
+pub fn Run.pulses(self) -> Int { total_pulses(@opening.readings) }
+
+pub fn Run.blocked_pushes(self) -> Int { @pushes.count(push => push.pace is :blocked) }
+
+pub fn Run.fits_blind_basket(self, machine: Machine) -> Bool {
+  machine.ml(@pulses()) <= machine.blind_ml
+}
+
+fn Run.longest_pause(self) -> Duration {
+  var longest = 0s, since = @opening.span.start
+  for push in @pushes {
+    longest = max(longest, push.span.start - since)
+    since = push.span.end
+  }
+
+  max(longest, @opening.span.end - since)
+}
+
+// A pre-wet may go on until the puck is full and the water stops. After that it has to keep moving.
+fn Run.stalls_after_first_push(self) -> Bool {
+  @pushes.find_last_where(push => push.pace is :blocked) is some(index) and index > 0
+}
+
+// The pump may run for another head as this valve opens or closes, so the longest push decides.
+fn Run.is_free_flowing(self) -> Bool {
+  @pushes.max_by(push => push.span.length()) is some(longest) and longest.pace is :free
+}
+
+pub fn Run.pattern(self, machine: Machine) -> Pattern {
+  if @opening.is_cut_off or @longest_pause() > longest_hold { return :unclear }
+  if @pushes.any(push => push.is_extraction())
+      and not @stalls_after_first_push()
+      and not @fits_blind_basket(machine) {
+    return :brewed
+  }
+
+  if @blocked_pushes() > 0 { return :blocked }
+  if @is_free_flowing() { return :flushed }
+  if @pulses() > 0 and @fits_blind_basket(machine) { :wetted } else { :unclear }
+}

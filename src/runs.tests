@@ -1,0 +1,69 @@
+import ./bench { Bench, Stage, backflush, rinse, shot }
+import ./history { History }
+
+fn first_run(bench: Bench) -> Run {
+  history = History.of(bench.events())
+  Run.of(history.tracks[:head(1)].openings[0], history.pump_runs, Machine {})
+}
+
+fn pattern_of(stages: [Stage]) -> Pattern {
+  var bench = Bench.new()
+  bench.run(0.0, "head1", stages)
+  first_run(bench).pattern(Machine {})
+}
+
+test "tells coffee from free water and from a blocked outlet" {
+  expect pattern_of(shot) == :brewed
+  expect pattern_of(rinse) == :flushed
+  expect pattern_of([:pumped(30.0, 8.0)]) == :flushed
+  expect pattern_of(backflush) == :blocked
+  expect pattern_of([:pumped(3.0, 2.0)]) == :wetted
+  expect pattern_of([:unpumped(3.0, 0.0)]) == :unclear
+}
+
+test "slow, fast and late shots are all brewed" {
+  expect pattern_of([:pumped(3.0, 7.0), :pumped(40.0, 0.5)]) == :brewed
+  expect pattern_of([:pumped(3.0, 7.0), :pumped(10.0, 4.0)]) == :brewed
+  expect pattern_of([:pumped(3.0, 7.0), :pumped(8.0, 0.0), :pumped(20.0, 1.5)]) == :brewed
+}
+
+test "the limits of a shot" {
+  expect pattern_of([:pumped(10.0, 3.0)]) == :brewed
+  expect pattern_of([:pumped(9.75, 3.0)]) == :unclear
+  expect pattern_of([:pumped(12.75, 2.0)]) == :brewed
+  expect pattern_of([:pumped(12.5, 2.0)]) == :wetted
+  expect pattern_of([:pumped(12.0, 4.5)]) == :flushed
+}
+
+test "a blind basket that weeps, or is large, is still blocked" {
+  expect pattern_of([:pumped(3.0, 7.0), :pumped(60.0, 0.125)]) == :blocked
+  expect pattern_of([:pumped(6.0, 7.0), :pumped(20.0, 0.0)]) == :blocked
+}
+
+test "a valve may be held open through a soak, but not for ever" {
+  expect pattern_of(backflush + [:unpumped(60.0, 0.0), :pumped(20.0, 1.5)]) == :brewed
+  expect pattern_of(backflush + [:unpumped(61.0, 0.0), :pumped(20.0, 1.5)]) == :unclear
+  expect pattern_of(shot + [:unpumped(61.0, 0.0)]) == :unclear
+}
+
+test "a second blocked push rules out coffee" {
+  rest: List<Stage> = [:unpumped(3.0, 0.0)]
+  expect pattern_of(backflush + rest + backflush + rest + shot) == :blocked
+}
+
+test "a run that the log cuts off is unclear" {
+  var bench = Bench.new()
+  bench.run(0.0, "head1", shot)
+  log = bench.events()
+  history = History.of(log[..log.size - 2])
+  run = Run.of(history.tracks[:head(1)].openings[0], history.pump_runs, Machine {})
+  expect run.pattern(Machine {}) == :unclear
+}
+
+test "a push is only this head's share of a pump run" {
+  var bench = Bench.new()
+  bench.run(0.0, "head2", shot)
+  bench.run(10.0, "head1", rinse)
+  span = Span { start: Moment.from_seconds(10), end: Moment.from_seconds(14) }
+  expect first_run(bench).pushes == [Push { span, pace: :free }]
+}
