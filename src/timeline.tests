@@ -1,0 +1,60 @@
+import ./bench { Bench, backflush, rinse, shot }
+
+fn timeline_of(bench: Bench) -> Timeline { Timeline.of(History.of(bench.events()), Machine {}) }
+
+// Each action's outlet, kind, seconds and pulses.
+fn outline(bench: Bench) -> List<Text> {
+  timeline_of(bench).actions.map(action => {
+    "{action.outlet.label()} {action.kind.name} {action.span().length()} {action.pulses()}"
+  })
+}
+
+test "recognizes each kind of action" {
+  var bench = Bench.new()
+  bench.run(0.0, "head1", rinse)
+  bench.run(10.0, "head1", shot)
+  bench.run(20.0, "wand1", [:unpumped(15.0, 0.0)])
+  bench.run(30.0, "refill", [:pumped(5.0, 10.0)])
+  bench.run(50.0, "head2", backflush)
+  bench.run(100.0, "head2", [:unpumped(1.0, 0.0)])
+  expect outline(bench) == [
+    "head1 rinse 4s 64",
+    "head1 shot 27s 114",
+    "wand1 steaming 15s 0",
+    "refill refill 5s 100",
+    "head2 blocked 8s 28",
+    "head2 unclear 1s 0",
+  ]
+}
+
+test "shots that share a pump run stay separate" {
+  var bench = Bench.new()
+  bench.run(0.0, "head1", shot)
+  bench.run(each(0.0, 0.25, 13.0, 27.0), "head2", [:pumped(3.0, 7.0), :pumped(24.0, 1.0)])
+  expect History.of(bench.events()).pump_runs.size == 1
+  expect outline(bench) == ["head1 shot 27s 114", "head2 shot 27s 90"]
+}
+
+test "backflushes make one cleaning cycle, even beside a shot" {
+  var bench = Bench.new()
+  for round in 0..5 { bench.run(F64(round) * 18.0, "head1", backflush) }
+  bench.run(5.0, "head2", shot)
+  bench.run(85.0, "head1", rinse)
+  expect outline(bench) == ["head1 cleaning 80s 140", "head2 shot 27s 114", "head1 rinse 4s 64"]
+}
+
+test "a long rest ends a cleaning cycle" {
+  var bench = Bench.new()
+  for start in [0.0, 38.0, 76.25] { bench.run(start, "head1", backflush) }
+  expect outline(bench) == ["head1 cleaning 46s 56", "head1 blocked 8s 28"]
+}
+
+test "pulses behind a closed valve are unexplained, even while the pump runs" {
+  var bench = Bench.new()
+  bench.run(0.0, "head1", shot)
+  bench.note(5.0, "flow head2 3")
+  bench.note(40.0, "flow head1 1")
+  expect timeline_of(bench).unexplained.map(stray => (stray.outlet, stray.reading.pulses))
+    == [(:head(2), 3), (:head(1), 1)]
+  expect outline(bench) == ["head1 shot 27s 114"]
+}
