@@ -7,6 +7,9 @@ import ./spans { Span }
 // The longest wait between two pushes of one cleaning cycle.
 const longest_cleaning_rest = 30s
 
+// Nobody can lock in a portafilter and start the head again within this time.
+const quickest_loading = 3s
+
 pub type Kind =
   | shot
   | rinse
@@ -32,13 +35,25 @@ pub fn Action.pulses(self) -> Int { @runs.sum(run => run.pulses()) }
 
 pub fn Action.blocked_pushes(self) -> Int { @runs.sum(run => run.blocked_pushes()) }
 
+// Whether the valve closed between these runs to let one puck soak. The other story is a short
+// rinse or a backflush, and then a new puck.
+fn is_soak(before: Run, pause: Duration, brew: Run, machine: Machine) -> Bool {
+  if pause > machine.longest_soak or not before.could_be_pre_wet(machine) { return false }
+  if brew.blocked_pushes() > 0 { return false }
+  pause <= quickest_loading or before.pattern(machine) is :wetted or brew.meets_wet_puck(machine)
+}
+
 // Whether `next` carries on the action that `earlier` has made so far, on the same head.
 fn continues(earlier: Runs, next: Run, machine: Machine) -> Bool {
   last = earlier[earlier.size - 1]
   pause = next.opening.span.start - last.opening.span.end
+  was_held_back = last.pattern(machine) is :blocked | :wetted
   match next.pattern(machine) {
-    :blocked => pause <= longest_cleaning_rest and last.pattern(machine) is :blocked | :wetted
-    :brewed | :wetted | :flushed | :unclear => false
+    // Repeated pumping has been grouped by now, which keeps all of it out of the shot.
+    :brewed => earlier.size == 1 and is_soak(last, pause, next, machine)
+    :blocked => was_held_back and pause <= longest_cleaning_rest
+    :wetted => was_held_back and pause <= machine.longest_soak
+    :flushed | :unclear => false
   }
 }
 

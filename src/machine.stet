@@ -5,8 +5,9 @@ pub type Amount = F64 where 0.001 <= it <= 1000.0, "must be from 0.001 to 1000"
 
 pub data Machine {
   ml_per_pulse: Amount = 0.5,
-  free_flow: Amount = 4.5,  // From this many ml/s up, there is no coffee in the water's way.
-  blind_ml: Amount = 25.0,  // A head takes in at most this much when its outlet is blocked.
+  free_flow: Amount = 4.5,       // From this many ml/s up, there is no coffee in the water's way.
+  blind_ml: Amount = 25.0,       // A head takes in at most this much when its outlet is blocked.
+  longest_soak: Duration = 10s,  // This limits only a soak for which the valve closes.
 }
 
 pub fn Machine.ml(self, pulses: Int) -> F64 { F64(pulses) * @ml_per_pulse }

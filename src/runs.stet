@@ -1,5 +1,5 @@
 // Judges a single opening of a head's valve by how the water moved while the pump pushed it.
-import ./history { Opening, total_pulses }
+import ./history { Opening, shortest_pause, total_pulses }
 import ./machine { Machine }
 import ./spans { Span }
 
@@ -87,4 +87,20 @@ pub fn Run.pattern(self, machine: Machine) -> Pattern {
   if @blocked_pushes() > 0 { return :blocked }
   if @is_free_flowing() { return :flushed }
   if @pulses() > 0 and @fits_blind_basket(machine) { :wetted } else { :unclear }
+}
+
+pub fn Run.could_be_pre_wet(self, machine: Machine) -> Bool {
+  @pattern(machine) is :flushed | :wetted | :blocked
+    and @fits_blind_basket(machine)
+    and @pulses() > 0
+    and not @stalls_after_first_push()
+}
+
+// A dry puck takes in water quickly at first. A soaked one goes straight to a slow extraction.
+pub fn Run.meets_wet_puck(self, machine: Machine) -> Bool {
+  first = @pushes.first() else return false
+  start = Span { start: first.span.start, end: first.span.start + settling_time }
+  first.is_extraction()
+    and first.span.start - @opening.span.start < shortest_pause
+    and machine.ml_per_second(@opening.pulses_in(start), start) < machine.free_flow
 }

@@ -1,4 +1,4 @@
-import ./bench { Bench, backflush, rinse, shot }
+import ./bench { Bench, Stage, backflush, rinse, shot }
 
 fn timeline_of(bench: Bench) -> Timeline { Timeline.of(History.of(bench.events()), Machine {}) }
 
@@ -57,4 +57,62 @@ test "pulses behind a closed valve are unexplained, even while the pump runs" {
   expect timeline_of(bench).unexplained.map(stray => (stray.outlet, stray.reading.pulses))
     == [(:head(2), 3), (:head(1), 1)]
   expect outline(bench) == ["head1 shot 27s 114"]
+}
+
+const quick_pre_wet: List<Stage> = [:pumped(2.0, 7.0)]
+const slow_pre_wet: List<Stage> = [:pumped(2.0, 3.0)]
+const soaked_shot: List<Stage> = [:pumped(24.0, 1.5)]
+
+// The kinds of action that are found when these runs follow each other on one head.
+fn kinds_with_pause(pause: F64, openings: [List<Stage>]) -> Text {
+  var bench = Bench.new(), start = 0.0
+  for stages in openings {
+    bench.run(start, "head1", stages)
+    start += pause
+    for stage in stages {
+      match stage {
+        :pumped(seconds, _) | :unpumped(seconds, _) => start += seconds
+      }
+    }
+  }
+
+  timeline_of(bench).actions.map(action => action.kind.name).join(" ")
+}
+
+test "a soak with the valve open stays in its shot, even if a refill starts the pump" {
+  var bench = Bench.new()
+  bench.run(0.0, "head1", quick_pre_wet + [:unpumped(20.0, 0.0)] + soaked_shot)
+  expect outline(bench) == ["head1 shot 46s 100"]
+
+  bench.run(10.0, "refill", [:pumped(2.0, 0.0)])
+  expect outline(bench) == ["head1 shot 46s 100", "refill refill 2s 0"]
+}
+
+test "a soak with the valve closed stays in its shot" {
+  pause = each(0.5, 5.0, 10.0)
+  expect kinds_with_pause(pause, [quick_pre_wet, soaked_shot]) == "shot"
+  expect kinds_with_pause(pause, [slow_pre_wet, shot]) == "shot"
+  expect kinds_with_pause(pause, [backflush, soaked_shot]) == "shot"
+  expect kinds_with_pause(3.0, [quick_pre_wet, shot]) == "shot"
+}
+
+test "a rinse or a backflush before a dry puck isn't a pre-wet" {
+  expect kinds_with_pause(3.25, [quick_pre_wet, shot]) == "rinse shot"
+  expect kinds_with_pause(5.0, [backflush, shot]) == "blocked shot"
+  expect kinds_with_pause(2.0, [rinse, soaked_shot]) == "rinse shot"
+  expect kinds_with_pause(10.25, [quick_pre_wet, soaked_shot]) == "rinse shot"
+  expect kinds_with_pause(5.0, [quick_pre_wet, slow_pre_wet, soaked_shot]) == "rinse shot"
+}
+
+test "a rinse isn't the pre-wet of a shot that has its own" {
+  own: List<Stage> = if each(true, false) { slow_pre_wet } else { [] }
+  expect kinds_with_pause(5.0, [quick_pre_wet, own + [:unpumped(4.0, 1.0)] + soaked_shot])
+    == "rinse shot"
+}
+
+test "the end of repeated pumping is never a pre-wet" {
+  pause = each(1.0, 8.0)
+  expect kinds_with_pause(pause, [backflush, backflush, soaked_shot]) == "cleaning shot"
+  expect kinds_with_pause(pause, [backflush, backflush, slow_pre_wet, shot]) == "cleaning shot"
+  expect kinds_with_pause(pause, [slow_pre_wet, slow_pre_wet, shot]) == "unclear shot"
 }
