@@ -1,6 +1,6 @@
 // A make-believe machine for the tests. It's told what the barista does, and writes the log.
 import time
-import ./events { Event }
+import ./events { Event, EventLog }
 
 // Water moves for this many seconds, at this many ml/s.
 pub type Stage = pumped(F64, F64) | unpumped(F64, F64)
@@ -56,11 +56,8 @@ pub fn Bench.log(self) -> Text {
 }
 
 pub fn Bench.events(self) -> List<Event> {
-  var parsed = List<Event>()
+  var parsed = EventLog.new()
   log = @log()
-  for index, line in log.lines() {
-    parsed.push(events.parse(line, index + 1) else panic("the bench writes no blank lines"))
-  }
-
-  parsed
+  for line in log.lines() { parsed.add_line(line) }
+  parsed.events
 }

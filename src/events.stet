@@ -26,6 +26,7 @@ pub table Problem | message: LogLine {
   bad_valve       | "expected `valve`, then headN, wandN or refill, then open or closed"
   bad_flow        | "expected `flow`, then headN or refill, then 0 to 65535 pulses"
   bad_temperature | "expected `temp`, then headN or boiler, then -273.15 to 1000 degrees Celsius"
+  out_of_order    | "the time is earlier than the previous event's"
 }
 
 pub fn Outlet.label(self) -> Text {
@@ -85,10 +86,23 @@ fn parse_change(words: [Str]) -> Change {
 }
 
 // Returns none for a line that is blank or holds only a comment.
-pub fn parse(bytes: [u8], line: Size) -> Event? {
+fn parse(bytes: [u8], line: Size) -> Event? {
   (content, _) = bytes.cut('#')
   text = content.utf8() else fail Problem.not_utf8
   words = text.words().list()
   at = time.parse(try words.first()) else fail Problem.bad_time
   Event { line, at, change: parse_change(words[1..]) }
+}
+
+// The events read so far, in order of time.
+pub type EventLog { pub readonly events: List<Event> = [], pub readonly lines_read: Size = 0 }
+
+pub fn EventLog.new() -> EventLog { EventLog {} }
+
+// A damaged line is refused and not skipped, since it may have held pulses or a valve's change.
+pub fn EventLog.add_line(edit self, bytes: [u8]) {
+  @lines_read += 1
+  event = parse(bytes, @lines_read) else return
+  if @events.last() is some(last) and event.at < last.at { fail Problem.out_of_order }
+  @events.push(event)
 }

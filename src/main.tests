@@ -1,0 +1,92 @@
+// These tests run the real main on a simulated machine.
+import server/scenarios { CommandResult, run_command, write_file }
+import ./bench { Bench, backflush, rinse, shot }
+
+fn with_tool(scene: fn()) { scenarios.run(main, autostart: false, scene) }
+
+// One section of the report on this log, without its title.
+fn section(title: Str, bench: Bench, options: Str = "") -> Text {
+  write_file("log", bench.log())
+  ran = run_command("log {options}")
+  expect ran.exit_code == 0 and ran.stderr == ""
+  (_, some(rest)) = ran.stdout.cut_text("{title}\n") else panic("the report lacks that section")
+  rest.cut_text("\n\n").0.lines().map(line => line.trim_prefix("  ")).join("\n")
+}
+
+fn short_shift() -> Bench {
+  var bench = Bench.new()
+  bench.run(0.0, "head1", rinse)
+  bench.run(10.0, "head1", shot)
+  for start in [20.0, 35.0] { bench.run(start, "head2", backflush) }
+  for at in [50.0, 55.0, 61.0] { bench.note(at, "flow head1 2") }
+  bench.note(52.0, "flow head2 1")
+  bench.note(60.0, "valve wand1 open")
+  bench
+}
+
+test "lists the actions, the unexplained pulses and the totals" with scenarios {
+  with_tool(() => {
+    expect section("Actions", short_shift()) == """
+          start                     outlet  action               seconds  pulses  line
+      #1  1970-01-01T00:00:00.000Z  head1   rinse                    4.0      64     1
+      #2  1970-01-01T00:00:10.000Z  head1   shot                    27.0     114    21
+      #3  1970-01-01T00:00:20.000Z  head2   cleaning (2 pushes)     23.0      56    56
+      #4  1970-01-01T00:01:00.000Z  wand1   steaming (log ends)      1.0       0   132
+      """
+    expect section("Unexplained pulses", short_shift()) == """
+      start                     outlet  seconds  pulses  first line  last line
+      1970-01-01T00:00:50.000Z  head1       5.0       4         129        131
+      1970-01-01T00:00:52.000Z  head2       0.0       1         130        130
+      1970-01-01T00:01:01.000Z  head1       0.0       2         133        133
+      """
+    expect section("Totals", short_shift()) == """
+                            count  pulses     ml
+      shot (coffee served)      1     114   57.0
+      rinse                     1      64   32.0
+      cleaning                  1      56   28.0
+      blocked                   0       0    0.0
+      steaming                  1       0    0.0
+      refill                    0       0    0.0
+      unclear                   0       0    0.0
+      unexplained                       7    3.5
+      in the log                      241  120.5
+      """
+  })
+}
+
+test "the options change what is recognized" with scenarios {
+  with_tool(() => {
+    var bench = Bench.new()
+    bench.run(0.0, "head1", [:pumped(2.0, 7.0)])
+    bench.run(14.0, "head1", [:pumped(24.0, 1.5)])
+    expect section("Actions", bench).count("#") == 2
+    expect section("Actions", bench, "--longest-soak 12s").count("#") == 1
+    expect section("Actions", bench, "--free-flow 1").count("rinse") == 2
+    expect section("Actions", bench, "--ml-per-pulse 2").count("rinse") == 2
+    expect section("Actions", bench, "--blind-ml 40").count("shot") == 0
+  })
+}
+
+test "a log that can't be trusted gets no report" with scenarios {
+  with_tool(() => {
+    start = "# Head 1\n2027-01-08T07:00:01Z pump on\n"
+    expect run_command("-", input: "{start}2027-01-08T07:00:00Z pump off") == CommandResult {
+      exit_code: 1,
+      stderr: "shots: line 3: the time is earlier than the previous event's\n",
+    }
+
+    expect run_command("-", input: "{start}2027-01-08T07:00:01Z pump of")
+      == CommandResult { exit_code: 1, stderr: "shots: line 3: expected `pump on` or `pump off`\n" }
+  })
+}
+
+test "an empty log, a missing log and wrong options" with scenarios {
+  with_tool(() => {
+    expect run_command("-", input: "") == CommandResult { stdout: "The log has no events.\n" }
+    expect run_command("gone")
+      == CommandResult { exit_code: 2, stderr: "shots: \"gone\": no such file or folder\n" }
+    for arguments in ["", "- --ml-per-pulse 0", "- --free-flow nan", "- --longest-soak=-1s"] {
+      expect run_command(arguments).exit_code == 2
+    }
+  })
+}

@@ -1,0 +1,117 @@
+// Words the report.
+import time
+import unicode
+import ./actions { Action, Kind }
+import ./events { Event, Outlet }
+import ./history { History, Reading, total_pulses }
+import ./machine { Machine }
+import ./timeline { Stray, Timeline }
+
+// Unexplained pulses on one meter are listed together while they come at least this often.
+const longest_burst_gap = 5s
+
+fn seconds(length: Duration) -> Text { length.float_seconds().to_fixed(1) }
+
+// The first row is the heading. The first `text_columns` are aligned left, and the others right.
+fn columns(rows: [List<Text>], text_columns: Int) -> Text {
+  alignments = List<unicode.Align>.filled_by(rows[0].size, index => {
+    if index < text_columns { :left } else { :right }
+  })
+
+  unicode.format_table(rows, alignments).lines().map(line => "  {line}\n").join("")
+}
+
+fn action_name(action: Action) -> Text {
+  var name = "{action.kind.name}"
+  if action.kind is :cleaning { name.add(" ({action.blocked_pushes()} pushes)") }
+  if action.last_run().opening.is_cut_off { name.add(" (log ends)") }
+  name
+}
+
+fn actions_section(timeline: Timeline) -> Text {
+  if timeline.actions.is_empty() { return "Actions\n  none\n" }
+  var rows: List<List<Text>> = [["", "start", "outlet", "action", "seconds", "pulses", "line"]]
+  for index, action in timeline.actions {
+    rows.push([
+      "#{index + 1}",
+      time.format_ms(action.span().start),
+      action.outlet.label(),
+      action_name(action),
+      seconds(action.span().length()),
+      "{action.pulses()}",
+      "{action.line()}",
+    ])
+  }
+
+  "Actions\n{columns(rows, 4)}"
+}
+
+type Burst { outlet: Outlet, first: Reading, last: Reading, pulses: Int }
+
+fn bursts(strays: [Stray]) -> List<Burst> {
+  var found = List<Burst>(), latest = Map<Outlet, Size>()
+  for Stray { outlet, reading } in strays {
+    if latest.get(outlet) is some(index)
+        and reading.at - found[index].last.at <= longest_burst_gap {
+      found[index].last = reading
+      found[index].pulses += reading.pulses
+    } else {
+      latest[outlet] = found.size
+      found.push(Burst { outlet, first: reading, last: reading, pulses: reading.pulses })
+    }
+  }
+
+  found
+}
+
+fn unexplained_section(timeline: Timeline) -> Text {
+  if timeline.unexplained.is_empty() { return "Unexplained pulses\n  none\n" }
+  var rows: List<List<Text>> = [["start", "outlet", "seconds", "pulses", "first line", "last line"]]
+  for burst in bursts(timeline.unexplained) {
+    rows.push([
+      time.format_ms(burst.first.at),
+      burst.outlet.label(),
+      seconds(burst.last.at - burst.first.at),
+      "{burst.pulses}",
+      "{burst.first.line}",
+      "{burst.last.line}",
+    ])
+  }
+
+  "Unexplained pulses\n{columns(rows, 2)}"
+}
+
+fn totals_row(name: Str, count: Str, pulses: Int, machine: Machine) -> List<Text> {
+  [name, count, "{pulses}", machine.ml(pulses).to_fixed(1)]
+}
+
+fn logged_pulses(log: [Event]) -> Int {
+  log.sum(event => if event.change is :flow(_, pulses) { Int(pulses) } else { 0 })
+}
+
+// The last row is counted straight from the log, so that a reader can check the others against it.
+fn totals_section(log: [Event], timeline: Timeline, machine: Machine) -> Text {
+  var rows: List<List<Text>> = [["", "count", "pulses", "ml"]]
+  for kind in Kind.all {
+    name = if kind is :shot { "shot (coffee served)" } else { kind.name }
+    count = timeline.actions.count(action => action.kind == kind)
+    pulses = timeline.actions.sum(action => if action.kind == kind { action.pulses() } else { 0 })
+    rows.push(totals_row(name, "{count}", pulses, machine))
+  }
+
+  unexplained = total_pulses(timeline.unexplained.map(stray => stray.reading))
+  rows.push(totals_row("unexplained", "", unexplained, machine))
+  rows.push(totals_row("in the log", "", logged_pulses(log), machine))
+  "Totals\n{columns(rows, 1)}"
+}
+
+pub fn write(log: [Event], machine: Machine) -> Text {
+  if log.is_empty() { return "The log has no events.\n" }
+  history = History.of(log)
+  timeline = Timeline.of(history, machine)
+  [
+    actions_section(timeline),
+    unexplained_section(timeline),
+    totals_section(log, timeline, machine),
+  ].join("\n")
+}
