@@ -1,5 +1,6 @@
 // Groups one outlet's runs into the things that a barista, or the machine, set out to do.
 import ./events { Outlet }
+import ./history { Reading }
 import ./machine { Machine }
 import ./runs { Run }
 import ./spans { Span }
@@ -30,6 +31,8 @@ pub fn Action.line(self) -> Size { @runs[0].opening.line }
 pub fn Action.span(self) -> Span {
   Span { start: @runs[0].opening.span.start, end: @last_run().opening.span.end }
 }
+
+pub fn Action.readings(self) -> List<Reading> { @runs.flat_map(run => run.opening.readings) }
 
 pub fn Action.pulses(self) -> Int { @runs.sum(run => run.pulses()) }
 

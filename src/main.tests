@@ -54,6 +54,24 @@ test "lists the actions, the unexplained pulses and the totals" with scenarios {
   })
 }
 
+test "prints a shot's phases, with its own head's temperature" with scenarios {
+  with_tool(() => {
+    var bench = Bench.new()
+    bench.run(0.0, "head1", [:pumped(2.0, 7.0), :unpumped(5.0, 0.0), :pumped(24.0, 1.5)])
+    bench.note(1.0, "temp head1 90")
+    bench.note(3.0, "temp head2 70")
+    bench.note(7.0, "temp head1 92")
+    bench.note(20.0, "temp head1 93")
+    bench.note(40.0, "temp head1 80")
+    expect section("Shot #1 on head1 at 1970-01-01T00:00:00.000Z: 31.0 s, 50.0 ml", bench) == """
+      phase       from  seconds    ml  ml/s    °C
+      pre-wet      0.0      2.0  14.0  7.00  90.0
+      soak         2.0      5.0   0.0  0.00     -
+      extraction   7.0     24.0  36.0  1.50  92.5
+      """
+  })
+}
+
 test "the options change what is recognized" with scenarios {
   with_tool(() => {
     var bench = Bench.new()

@@ -5,6 +5,7 @@ import ./actions { Action, Kind }
 import ./events { Event, Outlet }
 import ./history { History, Reading, total_pulses }
 import ./machine { Machine }
+import ./shots { Shot }
 import ./timeline { Stray, Timeline }
 
 // Unexplained pulses on one meter are listed together while they come at least this often.
@@ -44,6 +45,29 @@ fn actions_section(timeline: Timeline) -> Text {
   }
 
   "Actions\n{columns(rows, 4)}"
+}
+
+fn phase_table(shot: Shot, history: History, machine: Machine) -> Text {
+  var rows: List<List<Text>> = [["phase", "from", "seconds", "ml", "ml/s", "°C"]]
+  for phase in shot.phases {
+    degrees = shots.mean_degrees(history, shot.outlet, phase.span)
+    rows.push([
+      phase.step.label,
+      seconds(phase.span.start - shot.span.start),
+      seconds(phase.span.length()),
+      machine.ml(phase.pulses).to_fixed(1),
+      machine.ml_per_second(phase.pulses, phase.span).to_fixed(2),
+      degrees.map(value => value.to_fixed(1)) else "-",
+    ])
+  }
+
+  columns(rows, 1)
+}
+
+fn shot_section(shot: Shot, history: History, machine: Machine) -> Text {
+  var text = "Shot #{shot.index + 1} on {shot.outlet.label()} at {time.format_ms(shot.span.start)}"
+  text.add(": {seconds(shot.span.length())} s, {shot.ml.to_fixed(1)} ml\n")
+  text + phase_table(shot, history, machine)
 }
 
 type Burst { outlet: Outlet, first: Reading, last: Reading, pulses: Int }
@@ -109,9 +133,11 @@ pub fn write(log: [Event], machine: Machine) -> Text {
   if log.is_empty() { return "The log has no events.\n" }
   history = History.of(log)
   timeline = Timeline.of(history, machine)
-  [
-    actions_section(timeline),
-    unexplained_section(timeline),
-    totals_section(log, timeline, machine),
-  ].join("\n")
+  studied = shots.study(history, timeline, machine)
+
+  var sections: List<Text> = [actions_section(timeline)]
+  for shot in studied { sections.push(shot_section(shot, history, machine)) }
+  sections.push(unexplained_section(timeline))
+  sections.push(totals_section(log, timeline, machine))
+  sections.join("\n")
 }
