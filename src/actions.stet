@@ -76,7 +76,7 @@ fn head_kind(group: Runs, machine: Machine) -> Kind {
 fn kind_of(outlet: Outlet, group: Runs, machine: Machine) -> Kind {
   match outlet {
     :head(_) => head_kind(group, machine)
-    :wand(_) => :steaming
+    :wand(_) | :unlogged_wand => :steaming
     :refill => :refill
   }
 }

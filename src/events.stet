@@ -4,7 +4,11 @@ import time
 pub type Number = Int where it >= 1
 
 // Somewhere that water or steam can go, behind a valve of its own.
-pub type Outlet = head(Number) | wand(Number) | refill
+pub type Outlet =
+  | head(Number)
+  | wand(Number)
+  | refill
+  | unlogged_wand  // No line can name this one. It's known only from the boiler's temperature.
 
 pub type Sensor = head(Number) | boiler
 
@@ -34,6 +38,7 @@ pub fn Outlet.label(self) -> Text {
     :head(number) => "head{number}"
     :wand(number) => "wand{number}"
     :refill => "refill"
+    :unlogged_wand => "wand?"
   }
 }
 

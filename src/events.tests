@@ -38,5 +38,5 @@ test "a number that is out of range is refused" {
 }
 
 test "an outlet's label reads back" (outlet: Outlet) {
-  expect parse_outlet(outlet.label()) == outlet
+  expect parse_outlet(outlet.label()) == if outlet is :unlogged_wand { none } else { some(outlet) }
 }

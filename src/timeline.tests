@@ -116,3 +116,11 @@ test "the end of repeated pumping is never a pre-wet" {
   expect kinds_with_pause(pause, [backflush, backflush, slow_pre_wet, shot]) == "cleaning shot"
   expect kinds_with_pause(pause, [slow_pre_wet, slow_pre_wet, shot]) == "unclear shot"
 }
+
+test "steaming that only the boiler shows takes its place among the actions" {
+  var bench = Bench.new()
+  bench.run(0.0, "head1", shot)
+  for tick in 0..5 { bench.note(F64(10 + tick * 4), "temp boiler {124 - tick}") }
+  bench.run(30.0, "head2", rinse)
+  expect outline(bench) == ["head1 shot 27s 114", "wand? steaming 16s 0", "head2 rinse 4s 64"]
+}

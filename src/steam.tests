@@ -1,0 +1,44 @@
+import ./bench { Bench }
+
+// Logs the boiler for a minute. From 20 s to 40 s it falls at this rate, and then it stays there.
+fn falling_boiler(start: F64, rate: F64, samples_per_second: Int = 1) -> Bench {
+  var bench = Bench.new()
+  for tick in 0..=60 * samples_per_second {
+    at = F64(tick) / F64(samples_per_second)
+    bench.note(at, "temp boiler {(start - rate * (at.clamp(20.0, 40.0) - 20.0)).to_fixed(1)}")
+  }
+
+  bench
+}
+
+fn steamed_seconds(bench: Bench) -> List<(Int, Int)> {
+  unlogged_openings(History.of(bench.events()))
+    .map(opening => (opening.span.start.seconds(), opening.span.end.seconds()))
+}
+
+test "a quick fall of the boiler is steaming" {
+  expect steamed_seconds(falling_boiler(124.0, 0.25)) == [(20, 40)]
+  expect steamed_seconds(falling_boiler(124.0, 0.25, 10)) == [(20, 39)]
+}
+
+test "a slow fall, a cold boiler and a flickering sensor aren't" {
+  expect steamed_seconds(falling_boiler(124.0, 0.08)).is_empty()
+  expect steamed_seconds(falling_boiler(95.0, 0.25)).is_empty()
+
+  var bench = Bench.new()
+  for second in 0..60 { bench.note(F64(second), "temp boiler {124 - second % 2}") }
+  expect steamed_seconds(bench).is_empty()
+}
+
+test "a fall that a refill or a logged wand explains isn't counted again" {
+  var bench = falling_boiler(124.0, 0.25)
+  bench.run(19.0, each("refill", "wand1"), [:unpumped(17.0, 0.0)])
+  expect steamed_seconds(bench).is_empty()
+}
+
+test "steaming is still seen before the refill that it sets off, and during a shot" {
+  var bench = falling_boiler(124.0, 0.25)
+  bench.run(15.0, "head1", [:pumped(25.0, 2.0)])
+  bench.run(34.0, "refill", [:pumped(4.0, 0.0)])
+  expect steamed_seconds(bench) == [(20, 34)]
+}
