@@ -1,5 +1,4 @@
 // What differs from one model of machine to another, and so can be set on the command line.
-import ./spans { Span }
 
 pub type Amount = F64 where 0.001 <= it <= 1000.0, "must be from 0.001 to 1000"
 
@@ -12,7 +11,7 @@ pub data Machine {
 
 pub fn Machine.ml(self, pulses: Int) -> F64 { F64(pulses) * @ml_per_pulse }
 
-// The span must not be empty.
-pub fn Machine.ml_per_second(self, pulses: Int, span: Span) -> F64 {
-  @ml(pulses) / span.length().float_seconds()
+// The length must be above zero.
+pub fn Machine.ml_per_second(self, pulses: Int, length: Duration) -> F64 {
+  @ml(pulses) / length.float_seconds()
 }

@@ -72,6 +72,32 @@ test "prints a shot's phases, with its own head's temperature" with scenarios {
   })
 }
 
+test "names the actions that overlapped a shot, and what they did to its flow" with scenarios {
+  with_tool(() => {
+    var bench = Bench.new()
+    bench.run(0.0, "head2", rinse)
+    bench.run(3.0, "head1", [
+      :pumped(2.0, 7.0),
+      :unpumped(3.0, 0.0),
+      :pumped(10.0, 2.0),
+      :pumped(5.0, 1.0),
+      :pumped(10.0, 2.0),
+    ])
+    bench.run(4.0, "wand1", [:unpumped(28.0, 0.0)])
+    bench.run(18.0, "refill", [:pumped(5.0, 0.0)])
+    bench.run(33.0, "head2", rinse)
+    expect section("Shot #2 on head1 at 1970-01-01T00:00:03.000Z: 30.0 s, 59.0 ml", bench) == """
+      phase       from  seconds    ml  ml/s  °C
+      pre-wet      0.0      2.0  14.0  7.00   -
+      soak         2.0      3.0   0.0  0.00   -
+      extraction   5.0     25.0  45.0  1.80   -
+      overlapped #1 rinse on head2 for 1.0 s (pre-wet)
+      overlapped #3 steaming on wand1 for 28.0 s (pre-wet, soak, extraction)
+      overlapped #4 refill for 5.0 s (extraction): 1.00 ml/s during it, 2.00 otherwise
+      """
+  })
+}
+
 test "the options change what is recognized" with scenarios {
   with_tool(() => {
     var bench = Bench.new()

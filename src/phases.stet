@@ -29,7 +29,7 @@ fn fill_end(opening: Opening, push: Span, machine: Machine) -> Moment? {
   for step in 0..(push.length() / 2 - fill_window) / fill_step {
     start = push.start + fill_step * step
     window = Span { start, end: start + fill_window }
-    if machine.ml_per_second(opening.pulses_in(window), window) >= machine.free_flow {
+    if machine.ml_per_second(opening.pulses_in(window), fill_window) >= machine.free_flow {
       end = window.end - fill_window / 2
     } else if end is not none {
       break

@@ -5,7 +5,7 @@ import ./actions { Action, Kind }
 import ./events { Event, Outlet }
 import ./history { History, Reading, total_pulses }
 import ./machine { Machine }
-import ./shots { Shot }
+import ./shots { Disturbance, Shot }
 import ./timeline { Stray, Timeline }
 
 // Unexplained pulses on one meter are listed together while they come at least this often.
@@ -56,7 +56,7 @@ fn phase_table(shot: Shot, history: History, machine: Machine) -> Text {
       seconds(phase.span.start - shot.span.start),
       seconds(phase.span.length()),
       machine.ml(phase.pulses).to_fixed(1),
-      machine.ml_per_second(phase.pulses, phase.span).to_fixed(2),
+      machine.ml_per_second(phase.pulses, phase.span.length()).to_fixed(2),
       degrees.map(value => value.to_fixed(1)) else "-",
     ])
   }
@@ -64,10 +64,25 @@ fn phase_table(shot: Shot, history: History, machine: Machine) -> Text {
   columns(rows, 1)
 }
 
-fn shot_section(shot: Shot, history: History, machine: Machine) -> Text {
+fn disturbance_line(disturbance: Disturbance, timeline: Timeline) -> Text {
+  other = timeline.actions[disturbance.index]
+  steps = disturbance.steps.map(step => step.label).join(", ")
+  var line = "  overlapped #{disturbance.index + 1} {other.kind.name}"
+  if other.kind is not :refill { line.add(" on {other.outlet.label()}") }
+  line.add(" for {seconds(disturbance.length)} s ({steps})")
+  if disturbance.flow is some(flow) {
+    line.add(": {flow.during.to_fixed(2)} ml/s during it, {flow.otherwise.to_fixed(2)} otherwise")
+  }
+
+  "{line}\n"
+}
+
+fn shot_section(shot: Shot, history: History, timeline: Timeline, machine: Machine) -> Text {
   var text = "Shot #{shot.index + 1} on {shot.outlet.label()} at {time.format_ms(shot.span.start)}"
   text.add(": {seconds(shot.span.length())} s, {shot.ml.to_fixed(1)} ml\n")
-  text + phase_table(shot, history, machine)
+  text.add(phase_table(shot, history, machine))
+  for disturbance in shot.disturbances { text.add(disturbance_line(disturbance, timeline)) }
+  text
 }
 
 type Burst { outlet: Outlet, first: Reading, last: Reading, pulses: Int }
@@ -136,7 +151,10 @@ pub fn write(log: [Event], machine: Machine) -> Text {
   studied = shots.study(history, timeline, machine)
 
   var sections: List<Text> = [actions_section(timeline)]
-  for shot in studied { sections.push(shot_section(shot, history, machine)) }
+  for shot in studied {
+    sections.push(shot_section(shot, history, timeline, machine))
+  }
+
   sections.push(unexplained_section(timeline))
   sections.push(totals_section(log, timeline, machine))
   sections.join("\n")

@@ -33,7 +33,7 @@ fn pace_of(opening: Opening, push: Span, machine: Machine) -> Pace {
   is_brief = push.length() < settling_time
   window = if is_brief { push.length() } else { min(push.length() / 3, settling_time) }
   tail = Span { start: push.end - window, end: push.end }
-  flow = machine.ml_per_second(opening.pulses_in(tail), tail)
+  flow = machine.ml_per_second(opening.pulses_in(tail), window)
   if flow < stalled_flow and not is_brief { return :blocked }
   if flow >= machine.free_flow { :free } else { :resisted }
 }
@@ -102,5 +102,5 @@ pub fn Run.meets_wet_puck(self, machine: Machine) -> Bool {
   start = Span { start: first.span.start, end: first.span.start + settling_time }
   first.is_extraction()
     and first.span.start - @opening.span.start < shortest_pause
-    and machine.ml_per_second(@opening.pulses_in(start), start) < machine.free_flow
+    and machine.ml_per_second(@opening.pulses_in(start), settling_time) < machine.free_flow
 }
