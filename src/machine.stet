@@ -7,6 +7,7 @@ pub data Machine {
   free_flow: Amount = 4.5,       // From this many ml/s up, there is no coffee in the water's way.
   blind_ml: Amount = 25.0,       // A head takes in at most this much when its outlet is blocked.
   longest_soak: Duration = 10s,  // This limits only a soak for which the valve closes.
+  long_idle: Duration = 10m,
 }
 
 pub fn Machine.ml(self, pulses: Int) -> F64 { F64(pulses) * @ml_per_pulse }

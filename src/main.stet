@@ -15,6 +15,7 @@ data Options {
   free_flow: Amount = usual.free_flow,        // the least flow of a rinse, in ml/s
   blind_ml: Amount = usual.blind_ml,          // the most water that a blocked head takes in
   longest_soak: Wait = usual.longest_soak,    // the longest soak with the valve closed
+  long_idle: Wait = usual.long_idle,          // how long a head must rest to count as idle
 }
 
 Options is cli.Cli {
@@ -30,6 +31,7 @@ fn Options.machine(self) -> Machine {
     free_flow: @free_flow,
     blind_ml: @blind_ml,
     longest_soak: @longest_soak,
+    long_idle: @long_idle,
   }
 }
 

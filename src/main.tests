@@ -68,6 +68,7 @@ test "prints a shot's phases, with its own head's temperature" with scenarios {
       pre-wet      0.0      2.0  14.0  7.00  90.0
       soak         2.0      5.0   0.0  0.00     -
       extraction   7.0     24.0  36.0  1.50  92.5
+      too near the log's start to tell if it followed an idle
       """
   })
 }
@@ -94,7 +95,24 @@ test "names the actions that overlapped a shot, and what they did to its flow" w
       overlapped #1 rinse on head2 for 1.0 s (pre-wet)
       overlapped #3 steaming on wand1 for 28.0 s (pre-wet, soak, extraction)
       overlapped #4 refill for 5.0 s (extraction): 1.00 ml/s during it, 2.00 otherwise
+      too near the log's start to tell if it followed an idle
       """
+  })
+}
+
+test "says which shots followed an idle, and which were undisturbed" with scenarios {
+  with_tool(() => {
+    var bench = Bench.new()
+    bench.note(0.0, "pump off")
+    bench.run(330.0, "head1", rinse)
+    for start in [340.0, 400.0, 787.0] { bench.run(start, "head1", shot) }
+    write_file("log", bench.log())
+    report = run_command("log --long-idle 5m").stdout
+    expect report.lines().filter(line => line.contains("idle of") or line == "  undisturbed") == [
+      "  followed an idle of at least 5.5 min, then a rinse",
+      "  undisturbed",
+      "  followed an idle of 6.0 min",
+    ]
   })
 }
 

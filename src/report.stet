@@ -4,6 +4,7 @@ import unicode
 import ./actions { Action, Kind }
 import ./events { Event, Outlet }
 import ./history { History, Reading, total_pulses }
+import ./idle { LongIdle }
 import ./machine { Machine }
 import ./shots { Disturbance, Shot }
 import ./timeline { Stray, Timeline }
@@ -77,11 +78,24 @@ fn disturbance_line(disturbance: Disturbance, timeline: Timeline) -> Text {
   "{line}\n"
 }
 
+fn idle_line(rest: LongIdle) -> Text {
+  bound = if rest.is_from_log_start { "at least " } else { "" }
+  rinse = if rest.is_rinsed { ", then a rinse" } else { "" }
+  "  followed an idle of {bound}{(rest.length.float_seconds() / 60.0).to_fixed(1)} min{rinse}\n"
+}
+
 fn shot_section(shot: Shot, history: History, timeline: Timeline, machine: Machine) -> Text {
   var text = "Shot #{shot.index + 1} on {shot.outlet.label()} at {time.format_ms(shot.span.start)}"
   text.add(": {seconds(shot.span.length())} s, {shot.ml.to_fixed(1)} ml\n")
   text.add(phase_table(shot, history, machine))
   for disturbance in shot.disturbances { text.add(disturbance_line(disturbance, timeline)) }
+  match shot.idle {
+    :long(rest) => text.add(idle_line(rest))
+    :unknown => text.add("  too near the log's start to tell if it followed an idle\n")
+    :short => {}
+  }
+
+  if shot.is_undisturbed() { text.add("  undisturbed\n") }
   text
 }
 

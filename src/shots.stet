@@ -2,6 +2,7 @@
 import ./actions { Action }
 import ./events { Outlet }
 import ./history { History }
+import ./idle { Idle }
 import ./machine { Machine }
 import ./neighbors { Neighbor }
 import ./phases { Phase, Step }
@@ -26,7 +27,10 @@ pub data Shot {
   extraction_flow: F64,  // This is in ml/s.
   degrees: F64?,
   disturbances: List<Disturbance>,
+  idle: Idle,
 }
+
+pub fn Shot.is_undisturbed(self) -> Bool { @disturbances.is_empty() and @idle is :short }
 
 // The mean of the head's temperature samples in this span, if it has any.
 pub fn mean_degrees(history: History, outlet: Outlet, span: Span) -> F64? {
@@ -87,11 +91,12 @@ fn disturbance(
 
 fn Shot.of(
   index: Size,
-  action: Action,
+  timeline: Timeline,
   near: [Neighbor],
   history: History,
   machine: Machine,
 ) -> Shot {
+  action = timeline.actions[index]
   shot_phases = phases.of_shot(action, machine)
   extracting = shot_phases.filter(phase => phase.step is :extraction)
   Shot {
@@ -106,6 +111,7 @@ fn Shot.of(
     ),
     degrees: mean_degrees(history, action.outlet, action.span()),
     disturbances: near.map(neighbor => disturbance(action, shot_phases, neighbor, machine)),
+    idle: idle.before(action, timeline.actions[..index], history.span.start, machine.long_idle),
   }
 }
 
@@ -114,7 +120,7 @@ pub fn study(history: History, timeline: Timeline, machine: Machine) -> List<Sho
   var found = List<Shot>()
   for index, action in timeline.actions {
     if action.kind is :shot {
-      found.push(Shot.of(index, action, near[index], history, machine))
+      found.push(Shot.of(index, timeline, near[index], history, machine))
     }
   }
 
