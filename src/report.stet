@@ -2,6 +2,7 @@
 import time
 import unicode
 import ./actions { Action, Kind }
+import ./compare { Comparison, Group }
 import ./events { Event, Outlet }
 import ./history { History, Reading, total_pulses }
 import ./idle { LongIdle }
@@ -99,6 +100,51 @@ fn shot_section(shot: Shot, history: History, timeline: Timeline, machine: Machi
   text
 }
 
+fn group_name(group: Group) -> Text {
+  match group {
+    :undisturbed => "undisturbed"
+    :overlapped => "overlapped"
+    :overlapped_by(kind) => "  with {kind.name}"
+    :after_idle => "after idle"
+    :after_idle_and_rinse => "after idle, rinsed"
+    :idle_unknown => "idle unknown"
+  }
+}
+
+// Two cells: a value, and how far it is from the baseline. Both are rounded first, so they add up.
+fn compared(value: F64?, baseline: F64?, places: Int) -> List<Text> {
+  exact = value else return ["-", ""]
+  scale = 10.0.powi(places)
+  units = (exact * scale).round()
+  shown = (units / scale).to_fixed(places)
+  base = baseline else return [shown, ""]
+  change = (units - (base * scale).round()) / scale
+  sign = if change < 0.0 { "-" } else { "+" }
+  [shown, "{sign}{change.abs().to_fixed(places)}"]
+}
+
+fn comparison_section(comparison: Comparison) -> Text {
+  undisturbed = comparison.summaries.first_where(summary => summary.group is :undisturbed)
+  var rows: List<List<Text>> = [["", "shots", "seconds", "", "ml", "", "extraction ml/s", "", "°C"]]
+  for summary in comparison.summaries {
+    baseline = if summary.group is :undisturbed { none } else { undisturbed }
+    var row: List<Text> = [group_name(summary.group), "{summary.count}"]
+    row.append(compared(summary.seconds, baseline?.seconds, 1))
+    row.append(compared(summary.ml, baseline?.ml, 1))
+    row.append(compared(summary.flow, baseline?.flow, 2))
+    row.append(compared(summary.degrees, baseline?.degrees, 1))
+    rows.push(row)
+  }
+
+  note = if undisturbed is none {
+    "no undisturbed shot to compare with"
+  } else {
+    "+/- against undisturbed"
+  }
+
+  "Medians on {comparison.head.label()} ({note})\n{columns(rows, 1)}"
+}
+
 type Burst { outlet: Outlet, first: Reading, last: Reading, pulses: Int }
 
 fn bursts(strays: [Stray]) -> List<Burst> {
@@ -169,6 +215,7 @@ pub fn write(log: [Event], machine: Machine) -> Text {
     sections.push(shot_section(shot, history, timeline, machine))
   }
 
+  for head in compare.by_head(studied, timeline.actions) { sections.push(comparison_section(head)) }
   sections.push(unexplained_section(timeline))
   sections.push(totals_section(log, timeline, machine))
   sections.join("\n")
