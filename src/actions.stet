@@ -38,6 +38,14 @@ pub fn Action.pulses(self) -> Int { @runs.sum(run => run.pulses()) }
 
 pub fn Action.blocked_pushes(self) -> Int { @runs.sum(run => run.blocked_pushes()) }
 
+pub spec fn times_in(group: [Run], reading: Reading) -> Int {
+  group.sum(run => run.opening.times_held(reading))
+}
+
+pub spec fn times_assigned(all: [Action], outlet: Outlet, reading: Reading) -> Int {
+  all.sum(action => if action.outlet == outlet { times_in(action.runs, reading) } else { 0 })
+}
+
 // Whether the valve closed between these runs to let one puck soak. The other story is a short
 // rinse or a backflush, and then a new puck.
 fn is_soak(before: Run, pause: Duration, brew: Run, machine: Machine) -> Bool {
@@ -82,8 +90,16 @@ fn kind_of(outlet: Outlet, group: Runs, machine: Machine) -> Kind {
 }
 
 fn grouped(outlet: Outlet, take all_runs: List<Run>, machine: Machine) -> List<Runs> {
+  claim every reading: Reading {
+    result.sum(group => times_in(group, reading)) == times_in(old all_runs, reading)
+  }
+
   var groups = List<Runs>()
-  for run in take all_runs {
+  for index, run in take all_runs {
+    invariant every reading: Reading {
+      groups.sum(group => times_in(group, reading)) == times_in((old all_runs)[..index], reading)
+    }
+
     if outlet is :head(_) and edit groups.last() is some(group) and continues(group, run, machine) {
       group.push(run)
     } else {
@@ -95,6 +111,11 @@ fn grouped(outlet: Outlet, take all_runs: List<Run>, machine: Machine) -> List<R
 }
 
 pub fn recognize(outlet: Outlet, take all_runs: List<Run>, machine: Machine) -> List<Action> {
+  claim every other: Outlet, reading: Reading {
+    times_assigned(result, other, reading)
+      == if other == outlet { times_in(old all_runs, reading) } else { 0 }
+  }
+
   grouped(outlet, all_runs, machine)
     .map(group => Action { kind: kind_of(outlet, group, machine), outlet, runs: group })
 }

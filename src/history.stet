@@ -27,13 +27,35 @@ pub data History {
   temperatures: Map<Sensor, List<Sample>>,
 }
 
+pub spec fn times_logged(events: [Event], outlet: Outlet, reading: Reading) -> Int {
+  events.count(event => {
+    event == Event { line: reading.line, at: reading.at, change: :flow(outlet, reading.pulses) }
+  })
+}
+
+pub spec fn Opening.times_held(self, reading: Reading) -> Int {
+  @readings.count(held => held == reading)
+}
+
+pub spec fn Track.times_held(self, reading: Reading) -> Int {
+  @openings.sum(opening => opening.times_held(reading)) + @strays.count(held => held == reading)
+}
+
+pub spec fn times_tracked(by_outlet: Map<Outlet, Track>, outlet: Outlet, reading: Reading) -> Int {
+  if by_outlet.get(outlet) is some(track) { track.times_held(reading) } else { 0 }
+}
+
 // An opening counts as cut off by the log's end until its valve is seen to close.
 fn Track.open(edit self, line: Size, until_log_ends: Span) {
+  claim every reading: Reading { @times_held(reading) == (old self).times_held(reading) }
+
   if @openings.last() is some(last) and last.is_cut_off { return }
   @openings.push(Opening { line, span: until_log_ends, is_cut_off: true })
 }
 
 fn Track.close(edit self, at: Moment) {
+  claim every reading: Reading { @times_held(reading) == (old self).times_held(reading) }
+
   if edit @openings.last() is some(last) and last.is_cut_off {
     last.span.end = at
     last.is_cut_off = false
@@ -41,6 +63,10 @@ fn Track.close(edit self, at: Moment) {
 }
 
 fn Track.measure(edit self, reading: Reading) {
+  claim every other: Reading {
+    @times_held(other) == (old self).times_held(other) + if other == reading { 1 } else { 0 }
+  }
+
   if edit @openings.last() is some(last) and reading.at <= last.span.end + run_on {
     last.readings.push(reading)
   } else {
@@ -65,8 +91,20 @@ fn pump_runs(events: [Event], log_end: Moment) -> List<Span> {
 }
 
 fn tracks(events: [Event], log_end: Moment) -> Map<Outlet, Track> {
+  claim every outlet: Outlet, reading: Reading {
+    if reading.pulses > 0 {
+      times_tracked(result, outlet, reading) == times_logged(events, outlet, reading)
+    }
+  }
+
   var by_outlet = Map<Outlet, Track>()
-  for Event { line, at, change } in events {
+  for index, Event { line, at, change } in events {
+    invariant every outlet: Outlet, reading: Reading {
+      if reading.pulses > 0 {
+        times_tracked(by_outlet, outlet, reading) == times_logged(events[..index], outlet, reading)
+      }
+    }
+
     match change {
       :valve(outlet, true) => {
         by_outlet.get_or_insert(outlet, Track {}).open(line, Span { start: at, end: log_end })

@@ -58,6 +58,8 @@ fn steaming_in(fall: [Sample]) -> Opening? {
 
 // The openings of a wand that the boiler's temperature gives away, in order.
 pub fn unlogged_openings(history: History) -> List<Opening> {
+  claim every opening in result { opening.readings.is_empty() }
+
   samples = history.temperatures.get(:boiler) else return []
   falls(samples, logged_causes(history))
     .filter_map(((first, last)) => steaming_in(samples[first..=last]))
