@@ -34,7 +34,7 @@ pub fn Action.span(self) -> Span {
 
 pub fn Action.readings(self) -> List<Reading> { @runs.flat_map(run => run.opening.readings) }
 
-pub fn Action.pulses(self) -> Int { @runs.sum(run => run.pulses()) }
+pub fn Action.pulses(self) -> Int { @runs.sum(run => run.pulses) }
 
 pub fn Action.blocked_pushes(self) -> Int { @runs.sum(run => run.blocked_pushes()) }
 
@@ -44,6 +44,19 @@ pub spec fn times_in(group: [Run], reading: Reading) -> Int {
 
 pub spec fn times_assigned(all: [Action], outlet: Outlet, reading: Reading) -> Int {
   all.sum(action => if action.outlet == outlet { times_in(action.runs, reading) } else { 0 })
+}
+
+// What coffee takes: no repeated pumping against a blocked outlet, water that kept moving, and more
+// of it in one opening than a blind basket holds.
+pub spec fn could_be_coffee(group: Runs, machine: Machine) -> Bool {
+  last = group[group.size - 1]
+  group.sum(run => run.pushes.count(push => push.pace is :blocked)) <= 1
+    and last.pushes.any(push => push.pace is :resisted and push.span.length() >= 10s)
+    and not last.fits_blind_basket(machine)
+}
+
+spec fn ends_brewed(group: Runs, machine: Machine) -> Bool {
+  group[group.size - 1].pattern(machine) is :brewed
 }
 
 // Whether the valve closed between these runs to let one puck soak. The other story is a short
@@ -56,6 +69,11 @@ fn is_soak(before: Run, pause: Duration, brew: Run, machine: Machine) -> Bool {
 
 // Whether `next` carries on the action that `earlier` has made so far, on the same head.
 fn continues(earlier: Runs, next: Run, machine: Machine) -> Bool {
+  claim if result { not ends_brewed(earlier, machine) }
+  claim if result and next.pattern(machine) is :brewed {
+    earlier.size == 1 and earlier[0].blocked_pushes() + next.blocked_pushes() <= 1
+  }
+
   last = earlier[earlier.size - 1]
   pause = next.opening.span.start - last.opening.span.end
   was_held_back = last.pattern(machine) is :blocked | :wetted
@@ -94,11 +112,25 @@ fn grouped(outlet: Outlet, take all_runs: List<Run>, machine: Machine) -> List<R
     result.sum(group => times_in(group, reading)) == times_in(old all_runs, reading)
   }
 
+  claim every group in result {
+    if ends_brewed(group, machine) { could_be_coffee(group, machine) }
+  }
+
+  claim result.count(group => ends_brewed(group, machine))
+    == (old all_runs).count(run => run.pattern(machine) is :brewed)
+
   var groups = List<Runs>()
   for index, run in take all_runs {
     invariant every reading: Reading {
       groups.sum(group => times_in(group, reading)) == times_in((old all_runs)[..index], reading)
     }
+
+    invariant every group in groups {
+      if ends_brewed(group, machine) { could_be_coffee(group, machine) }
+    }
+
+    invariant groups.count(group => ends_brewed(group, machine))
+      == (old all_runs)[..index].count(each => each.pattern(machine) is :brewed)
 
     if outlet is :head(_) and edit groups.last() is some(group) and continues(group, run, machine) {
       group.push(run)
@@ -114,6 +146,16 @@ pub fn recognize(outlet: Outlet, take all_runs: List<Run>, machine: Machine) -> 
   claim every other: Outlet, reading: Reading {
     times_assigned(result, other, reading)
       == if other == outlet { times_in(old all_runs, reading) } else { 0 }
+  }
+
+  claim every action in result {
+    if action.kind is :shot { could_be_coffee(action.runs, machine) }
+  }
+
+  // No brew goes uncounted, and no two are counted as one.
+  claim if outlet is :head(_) {
+    result.count(action => action.kind is :shot)
+      == (old all_runs).count(run => run.pattern(machine) is :brewed)
   }
 
   grouped(outlet, all_runs, machine)

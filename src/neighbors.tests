@@ -8,7 +8,7 @@ type Plan { start: Seconds, first: Seconds, rest: Seconds, second: Seconds }
 
 fn run_between(start: Int, end: Int) -> Run {
   span = Span { start: Moment.from_seconds(start), end: Moment.from_seconds(end) }
-  Run { opening: Opening { line: 1, span }, pushes: [] }
+  Run { opening: Opening { line: 1, span }, pushes: [], pulses: 0 }
 }
 
 fn Plan.end(self) -> Int { @start + @first + @rest + @second }

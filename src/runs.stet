@@ -20,7 +20,7 @@ pub type Pace = free | resisted | blocked
 // A time when this valve was open and the pump was running, whoever had started the pump.
 pub data Push { span: Span, pace: Pace }
 
-pub data Run { opening: Opening, pushes: List<Push> }
+pub data Run { opening: Opening, pushes: List<Push>, pulses: Int }
 
 pub type Pattern =
   | brewed   // Water kept moving slowly, as it does through coffee.
@@ -41,19 +41,17 @@ fn pace_of(opening: Opening, push: Span, machine: Machine) -> Pace {
 pub fn Run.of(take opening: Opening, pump_runs: [Span], machine: Machine) -> Run {
   pushes = opening.span.overlaps(pump_runs)
     .map(span => Push { span, pace: pace_of(opening, span, machine) })
-  Run { opening, pushes }
+  Run { pulses: total_pulses(opening.readings), opening, pushes }
 }
 
 pub fn Push.is_extraction(self) -> Bool {
   @pace is :resisted and @span.length() >= shortest_extraction
 }
 
-pub fn Run.pulses(self) -> Int { total_pulses(@opening.readings) }
-
 pub fn Run.blocked_pushes(self) -> Int { @pushes.count(push => push.pace is :blocked) }
 
 pub fn Run.fits_blind_basket(self, machine: Machine) -> Bool {
-  machine.ml(@pulses()) <= machine.blind_ml
+  machine.ml(@pulses) <= machine.blind_ml
 }
 
 fn Run.longest_pause(self) -> Duration {
@@ -68,6 +66,8 @@ fn Run.longest_pause(self) -> Duration {
 
 // A pre-wet may go on until the puck is full and the water stops. After that it has to keep moving.
 fn Run.stalls_after_first_push(self) -> Bool {
+  claim result or @blocked_pushes() <= 1
+
   @pushes.find_last_where(push => push.pace is :blocked) is some(index) and index > 0
 }
 
@@ -77,6 +77,12 @@ fn Run.is_free_flowing(self) -> Bool {
 }
 
 pub fn Run.pattern(self, machine: Machine) -> Pattern {
+  claim if result is :brewed {
+    @blocked_pushes() <= 1
+      and @pushes.any(push => push.is_extraction())
+      and not @fits_blind_basket(machine)
+  }
+
   if @opening.is_cut_off or @longest_pause() > longest_hold { return :unclear }
   if @pushes.any(push => push.is_extraction())
       and not @stalls_after_first_push()
@@ -86,13 +92,13 @@ pub fn Run.pattern(self, machine: Machine) -> Pattern {
 
   if @blocked_pushes() > 0 { return :blocked }
   if @is_free_flowing() { return :flushed }
-  if @pulses() > 0 and @fits_blind_basket(machine) { :wetted } else { :unclear }
+  if @pulses > 0 and @fits_blind_basket(machine) { :wetted } else { :unclear }
 }
 
 pub fn Run.could_be_pre_wet(self, machine: Machine) -> Bool {
   @pattern(machine) is :flushed | :wetted | :blocked
     and @fits_blind_basket(machine)
-    and @pulses() > 0
+    and @pulses > 0
     and not @stalls_after_first_push()
 }
 

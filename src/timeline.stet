@@ -1,5 +1,5 @@
 // Everything that was recognized in one log.
-import ./actions { Action, times_assigned }
+import ./actions { Action, could_be_coffee, times_assigned }
 import ./events { Event, Outlet }
 import ./history { History, Opening, Reading, times_logged, times_tracked }
 import ./machine { Machine }
@@ -31,6 +31,10 @@ fn actions_at(
       == if other == outlet { openings.sum(opening => opening.times_held(reading)) } else { 0 }
   }
 
+  claim every action in result {
+    if action.kind is :shot { could_be_coffee(action.runs, machine) }
+  }
+
   outlet_runs = openings.map(opening => Run.of(opening, history.pump_runs, machine))
   actions.recognize(outlet, outlet_runs, machine)
 }
@@ -38,6 +42,10 @@ fn actions_at(
 pub fn Timeline.of(history: History, machine: Machine) -> Timeline {
   claim every outlet: Outlet, reading: Reading {
     result.times_listed(outlet, reading) == times_tracked(history.tracks, outlet, reading)
+  }
+
+  claim every action in result.actions {
+    if action.kind is :shot { could_be_coffee(action.runs, machine) }
   }
 
   var found = List<Action>(), unexplained = List<Stray>()
