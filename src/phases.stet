@@ -72,12 +72,26 @@ fn marks_of(shot: Action, machine: Machine) -> List<Mark> {
   marks
 }
 
+// Each phase begins where the one before it ended, and together they go from `start` to `end`.
+spec fn are_joined(phases: [Phase], start: Moment, end: Moment) -> Bool {
+  if phases.is_empty() { return start == end }
+  phases[0].span.start == start
+    and phases[phases.size - 1].span.end == end
+    and every index in 1..phases.size { phases[index - 1].span.end == phases[index].span.start }
+}
+
 // The first phase reaches back to the span's start, and the last one takes any late readings.
 fn divide(span: Span, readings: [Reading], marks: [Mark]) -> List<Phase> {
   require not marks.is_empty()
+  claim are_joined(result, span.start, span.end)
+  claim result.sum(phase => phase.pulses) == readings.sum(reading => Int(reading.pulses))
 
   var phases = List<Phase>(), start = span.start, used: Size = 0
   for index in 1..marks.size {
+    invariant used <= readings.size and are_joined(phases, span.start, start)
+    invariant phases.sum(phase => phase.pulses)
+      == readings[..used].sum(reading => Int(reading.pulses))
+
     end = marks[index].at
     count = readings[used..].partition_point(reading => reading.at <= end)
     pulses = total_pulses(readings[used..used + count])
@@ -96,5 +110,8 @@ fn divide(span: Span, readings: [Reading], marks: [Mark]) -> List<Phase> {
 }
 
 pub fn of_shot(shot: Action, machine: Machine) -> List<Phase> {
+  claim are_joined(result, shot.span().start, shot.span().end)
+  claim result.sum(phase => phase.pulses) == shot.readings().sum(reading => Int(reading.pulses))
+
   divide(shot.span(), shot.readings(), marks_of(shot, machine))
 }
