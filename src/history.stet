@@ -151,3 +151,14 @@ pub fn Opening.pulses_in(self, span: Span) -> Int {
   later = @readings[@readings.partition_point(reading => reading.at <= span.start)..]
   total_pulses(later[..later.partition_point(reading => reading.at <= span.end)])
 }
+
+// Whether a head or the refill, other than this outlet, was open at some time in this span.
+pub fn History.shares_pump(self, outlet: Outlet, span: Span) -> Bool {
+  @tracks.any((other, track) => {
+    next = track.openings.partition_point(opening => opening.span.end <= span.start)
+    other != outlet
+      and other is :head(_) | :refill
+      and track.openings.get(next) is some(opening)
+      and opening.span.start < span.end
+  })
+}

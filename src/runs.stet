@@ -1,5 +1,6 @@
 // Judges a single opening of a head's valve by how the water moved while the pump pushed it.
-import ./history { Opening, shortest_pause, total_pulses }
+import ./events { Outlet }
+import ./history { History, Opening, shortest_pause, total_pulses }
 import ./machine { Machine }
 import ./spans { Span }
 
@@ -15,7 +16,11 @@ const shortest_extraction = 10s
 const longest_hold = 60s
 
 // How the water was moving as a push ended. Its start says little, since every head fills quickly.
-pub type Pace = free | resisted | blocked
+pub type Pace =
+  | free
+  | resisted
+  | blocked
+  | soaking  // The pump ran for another outlet while this puck soaked, and the puck held.
 
 // A time when this valve was open and the pump was running, whoever had started the pump.
 pub data Push { span: Span, pace: Pace }
@@ -38,9 +43,19 @@ fn pace_of(opening: Opening, push: Span, machine: Machine) -> Pace {
   if flow >= machine.free_flow { :free } else { :resisted }
 }
 
-pub fn Run.of(take opening: Opening, pump_runs: [Span], machine: Machine) -> Run {
-  pushes = opening.span.overlaps(pump_runs)
+pub fn Run.of(outlet: Outlet, take opening: Opening, history: History, machine: Machine) -> Run {
+  var pushes = opening.span.overlaps(history.pump_runs)
     .map(span => Push { span, pace: pace_of(opening, span, machine) })
+
+  // The valve stayed open from the pre-wet to the extraction, so the basket can't have changed.
+  if pushes.find_last_where(push => push.is_extraction()) is some(extraction) {
+    for index in 1..extraction {
+      edit push = pushes[index]
+      start = Span { start: push.span.start, end: push.span.start + shortest_pause }
+      if push.pace is :blocked and history.shares_pump(outlet, start) { push.pace = :soaking }
+    }
+  }
+
   Run { pulses: total_pulses(opening.readings), opening, pushes }
 }
 

@@ -1,9 +1,8 @@
 import ./bench { Bench, Stage, backflush, rinse, shot }
-import ./history { History }
 
 fn first_run(bench: Bench) -> Run {
   history = History.of(bench.events())
-  Run.of(history.tracks[:head(1)].openings[0], history.pump_runs, Machine {})
+  Run.of(:head(1), history.tracks[:head(1)].openings[0], history, Machine {})
 }
 
 fn pattern_of(stages: [Stage]) -> Pattern {
@@ -56,7 +55,7 @@ test "a run that the log cuts off is unclear" {
   bench.run(0.0, "head1", shot)
   log = bench.events()
   history = History.of(log[..log.size - 2])
-  run = Run.of(history.tracks[:head(1)].openings[0], history.pump_runs, Machine {})
+  run = Run.of(:head(1), history.tracks[:head(1)].openings[0], history, Machine {})
   expect run.pattern(Machine {}) == :unclear
 }
 

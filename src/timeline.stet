@@ -35,7 +35,7 @@ fn actions_at(
     if action.kind is :shot { could_be_coffee(action.runs, machine) }
   }
 
-  outlet_runs = openings.map(opening => Run.of(opening, history.pump_runs, machine))
+  outlet_runs = openings.map(opening => Run.of(outlet, opening, history, machine))
   actions.recognize(outlet, outlet_runs, machine)
 }
 

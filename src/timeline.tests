@@ -124,3 +124,25 @@ test "steaming that only the boiler shows takes its place among the actions" {
   bench.run(30.0, "head2", rinse)
   expect outline(bench) == ["head1 shot 27s 114", "wand? steaming 16s 0", "head2 rinse 4s 64"]
 }
+
+test "a neighbor that pumps again and again during a soak doesn't turn the shot into cleaning" {
+  var bench = Bench.new()
+  bench.run(0.0, "head1", backflush + [:unpumped(30.0, 0.0)] + soaked_shot)
+  for start in [10.0, 23.0] { bench.run(start, "head2", backflush) }
+  expect outline(bench) == ["head1 shot 62s 100", "head2 cleaning 21s 56"]
+}
+
+test "two heads that are cleaned together with their valves held open are both cleaning" {
+  var bench = Bench.new()
+  again: List<Stage> = [:unpumped(5.0, 0.0), :pumped(12.0, 0.0)]
+  for head in ["head1", "head2"] { bench.run(0.0, head, backflush + again + again) }
+  expect outline(bench) == ["head1 cleaning 42s 28", "head2 cleaning 42s 28"]
+}
+
+test "an open wand doesn't excuse repeated pumping, since it doesn't use the pump" {
+  var bench = Bench.new()
+  rest: List<Stage> = [:unpumped(3.0, 0.0)]
+  bench.run(0.0, "head1", backflush + rest + backflush + rest + shot)
+  bench.run(1.0, "wand1", [:unpumped(40.0, 0.0)])
+  expect outline(bench) == ["head1 cleaning 49s 170", "wand1 steaming 40s 0"]
+}

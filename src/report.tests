@@ -1,0 +1,131 @@
+// Generated shifts and generated nonsense, checked against the printed report.
+import ./bench { Bench, Stage, backflush, rinse, shot }
+
+table Job     | printed_as: Str | seconds: Int | pulses: Int {
+  plain_shot  | "shot"          | 27           | 114
+  open_soak   | "shot"          | 41           | 100
+  closed_soak | "shot"          | 32           | 100
+  quick_rinse | "rinse"         | 4            | 64
+  clean       | "cleaning"      | 34           | 84
+}
+
+type Head = Int where 1 <= it <= 3
+type Delay = Int where 0 <= it <= 40
+
+fn Bench.perform(edit self, job: Job, start: F64, head: Str) {
+  match job {
+    :plain_shot => @run(start, head, shot)
+    :open_soak => @run(start, head, [:pumped(2.0, 7.0), :unpumped(15.0, 0.0), :pumped(24.0, 1.5)])
+    :closed_soak => {
+      @run(start, head, [:pumped(2.0, 7.0)])
+      @run(start + 8.0, head, [:pumped(24.0, 1.5)])
+    }
+    :quick_rinse => @run(start, head, rinse)
+    :clean => for round in 0..3 { @run(start + 13.0 * F64(round), head, backflush) }
+  }
+}
+
+// The words of each row in one of the report's tables.
+fn rows_of(report: Str, title: Str) -> List<List<Text>> {
+  (_, some(rest)) = report.cut_text("{title}\n") else panic("the report lacks that section")
+  lines = rest.cut_text("\n\n").0.lines()
+  lines[1..].map(line => line.words().map(word => "{word}"))
+}
+
+fn number_from_end(row: [Text], places: Int) -> Int {
+  row[row.size - places].to_int() else panic("that column holds whole numbers")
+}
+
+test "whatever the heads do at the same time, each job is found whole" (
+  first: (Head, Delay, Job),
+  more: List<(Head, Delay, Job)>,
+) {
+  var bench = Bench.new(), free_at = [0; 4], expected = List<Text>()
+  for (head, delay, job) in [first] + more {
+    start = free_at[head] + delay
+    bench.perform(job, F64(start), "head{head}")
+    free_at[head] = start + job.seconds + if job is :clean { 31 } else { 1 }
+    at = time.format_ms(Moment.from_seconds(start))
+    expected.push("{at} head{head} {job.printed_as} {job.seconds}.0 {job.pulses}")
+  }
+
+  printed = rows_of(write(bench.events(), Machine {}), "Actions")
+    .map(row => "{row[1..4].join(" ")} {row[row.size - 3]} {row[row.size - 2]}")
+  expect printed.sorted() == expected.sorted()
+}
+
+type Quarters = Int where 1 <= it <= 160
+type Intake = Int where 0 <= it <= 24
+
+// One push against a blind basket, which fills at any speed and may weep afterward.
+type BlindPush { fill: Quarters, ml: Intake, stall: Quarters, weeps: Bool, rest: Quarters }
+
+test "no rhythm of pumping against a blind basket is served as coffee" (
+  pushes: List<BlindPush>,
+  other_head_brews: Bool,
+) {
+  var bench = Bench.new(), start = 0.0
+  bench.note(0.0, "pump off")
+  if other_head_brews { bench.run(0.0, "head2", shot) }
+  for push in pushes {
+    fill = F64(push.fill) / 4.0
+    stall = F64(push.stall) / 4.0
+    bench.run(start, "head1", [
+      :pumped(fill, F64(push.ml) / fill),
+      :pumped(stall, if push.weeps { 0.1 } else { 0.0 }),
+    ])
+    start += fill + stall + F64(push.rest) / 4.0
+  }
+
+  served = rows_of(write(bench.events(), Machine {}), "Totals")[0]
+  expect served[3..5] == if other_head_brews { ["1", "114"] } else { ["0", "0"] }
+}
+
+table Noise    | words: Str {
+  pump_on      | "pump on"
+  pump_off     | "pump off"
+  open_head    | "valve head1 open"
+  close_head   | "valve head1 closed"
+  drip         | "flow head1 4"
+  gush         | "flow head1 60"
+  other_head   | "flow head2 7"
+  open_refill  | "valve refill open"
+  close_refill | "valve refill closed"
+  hot          | "temp boiler 124"
+  cool         | "temp boiler 119"
+}
+
+table Gap   | seconds: F64 {
+  same_time | 0.0
+  instant   | 0.001
+  short     | 0.5
+  long      | 6.0
+}
+
+test "on any jumble of events, the printed pulses add up to the log's" (
+  noise: List<(Gap, Noise)>,
+  is_mid_shot: Bool,
+) {
+  var bench = Bench.new(), at = 0.0, logged = 0
+  bench.note(0.0, "pump off")
+  if is_mid_shot {
+    bench.run(0.0, "head1", shot)
+    logged += 114
+  }
+
+  for (gap, event) in noise {
+    at += gap.seconds
+    bench.note(at, event.words)
+    if event.words.starts_with("flow") { logged += event.words.cut_last(' ').1?.to_int() else 0 }
+  }
+
+  report = write(bench.events(), Machine {})
+  assigned = rows_of(report, "Actions").sum(row => number_from_end(row, 2))
+  unexplained = rows_of(report, "Unexplained pulses").sum(row => number_from_end(row, 3))
+  expect assigned + unexplained == logged
+
+  totals = rows_of(report, "Totals").map(row => number_from_end(row, 2))
+  expect totals[..totals.size - 2].sum() == assigned
+  expect totals[totals.size - 2..] == [unexplained, logged]
+  expect not report.contains("NaN") and not report.contains("inf")
+}
