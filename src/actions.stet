@@ -64,7 +64,16 @@ spec fn ends_brewed(group: Runs, machine: Machine) -> Bool {
 fn is_soak(before: Run, pause: Duration, brew: Run, machine: Machine) -> Bool {
   if pause > machine.longest_soak or not before.could_be_pre_wet(machine) { return false }
   if brew.blocked_pushes() > 0 { return false }
-  pause <= quickest_loading or before.pattern(machine) is :wetted or brew.meets_wet_puck(machine)
+
+  is_quick = pause <= quickest_loading
+  is_small = before.fits_blind_basket(machine)
+  if is_quick and is_small { return true }
+  match before.pattern(machine) {
+    :wetted => is_small or brew.meets_wet_puck(machine)
+    :flushed => (is_quick or is_small) and brew.meets_wet_puck(machine)
+    :blocked => brew.meets_wet_puck(machine)
+    :brewed | :unclear => false
+  }
 }
 
 // Whether `next` carries on the action that `earlier` has made so far, on the same head.

@@ -44,6 +44,8 @@ fn pace_of(opening: Opening, push: Span, machine: Machine) -> Pace {
 }
 
 pub fn Run.of(outlet: Outlet, take opening: Opening, history: History, machine: Machine) -> Run {
+  claim result.opening == old opening
+
   var pushes = opening.span.overlaps(history.pump_runs)
     .map(span => Push { span, pace: pace_of(opening, span, machine) })
 
@@ -67,6 +69,11 @@ pub fn Run.blocked_pushes(self) -> Int { @pushes.count(push => push.pace is :blo
 
 pub fn Run.fits_blind_basket(self, machine: Machine) -> Bool {
   machine.ml(@pulses) <= machine.blind_ml
+}
+
+// A dry puck soaks up about as much again as the basket holds.
+fn Run.fits_dry_puck(self, machine: Machine) -> Bool {
+  machine.ml(@pulses) <= 2.0 * machine.blind_ml
 }
 
 fn Run.longest_pause(self) -> Duration {
@@ -107,12 +114,12 @@ pub fn Run.pattern(self, machine: Machine) -> Pattern {
 
   if @blocked_pushes() > 0 { return :blocked }
   if @is_free_flowing() { return :flushed }
-  if @pulses > 0 and @fits_blind_basket(machine) { :wetted } else { :unclear }
+  if @pulses > 0 and @fits_dry_puck(machine) { :wetted } else { :unclear }
 }
 
 pub fn Run.could_be_pre_wet(self, machine: Machine) -> Bool {
   @pattern(machine) is :flushed | :wetted | :blocked
-    and @fits_blind_basket(machine)
+    and @fits_dry_puck(machine)
     and @pulses > 0
     and not @stalls_after_first_push()
 }

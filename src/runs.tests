@@ -28,7 +28,8 @@ test "slow, fast and late shots are all brewed" {
 
 test "the limits of a shot" {
   expect pattern_of([:pumped(10.0, 3.0)]) == :brewed
-  expect pattern_of([:pumped(9.75, 3.0)]) == :unclear
+  expect pattern_of([:pumped(9.75, 3.0)]) == :wetted
+  expect pattern_of([:pumped(6.0, 7.0), :pumped(3.5, 3.0)]) == :unclear
   expect pattern_of([:pumped(12.75, 2.0)]) == :brewed
   expect pattern_of([:pumped(12.5, 2.0)]) == :wetted
   expect pattern_of([:pumped(12.0, 4.5)]) == :flushed

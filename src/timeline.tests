@@ -96,10 +96,19 @@ test "a soak with the valve closed stays in its shot" {
   expect kinds_with_pause(3.0, [quick_pre_wet, shot]) == "shot"
 }
 
+test "a pre-wet may take in more than a blind basket would" {
+  generous: List<Stage> = [:pumped(4.0, 7.0), :pumped(3.0, 2.0)]
+  expect kinds_with_pause(8.0, [generous, soaked_shot]) == "shot"
+  expect kinds_with_pause(8.0, [generous, shot]) == "unclear shot"
+  expect kinds_with_pause(2.0, [rinse, soaked_shot]) == "shot"
+}
+
 test "a rinse or a backflush before a dry puck isn't a pre-wet" {
   expect kinds_with_pause(3.25, [quick_pre_wet, shot]) == "rinse shot"
   expect kinds_with_pause(5.0, [backflush, shot]) == "blocked shot"
-  expect kinds_with_pause(2.0, [rinse, soaked_shot]) == "rinse shot"
+  expect kinds_with_pause(1.0, [rinse, shot]) == "rinse shot"
+  expect kinds_with_pause(3.25, [rinse, soaked_shot]) == "rinse shot"
+  expect kinds_with_pause(2.0, [rinse + rinse, soaked_shot]) == "rinse shot"
   expect kinds_with_pause(10.25, [quick_pre_wet, soaked_shot]) == "rinse shot"
   expect kinds_with_pause(5.0, [quick_pre_wet, slow_pre_wet, soaked_shot]) == "rinse shot"
 }
