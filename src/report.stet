@@ -72,7 +72,9 @@ fn disturbance_line(disturbance: Disturbance, timeline: Timeline) -> Text {
   var line = "  overlapped #{disturbance.index + 1} {other.kind.name}"
   if other.kind is not :refill { line.add(" on {other.outlet.label()}") }
   line.add(" for {seconds(disturbance.length)} s ({steps})")
-  if disturbance.flow is some(flow) {
+
+  // Steam doesn't use the pump, so any change in flow would only be the puck's own.
+  if disturbance.flow is some(flow) and other.kind is not :steaming {
     line.add(": {flow.during.to_fixed(2)} ml/s during it, {flow.otherwise.to_fixed(2)} otherwise")
   }
 
@@ -111,14 +113,16 @@ fn group_name(group: Group) -> Text {
   }
 }
 
+fn as_printed(value: F64, places: Int) -> F64 {
+  value.to_fixed(places).to_float() else panic("a printed number reads back")
+}
+
 // Two cells: a value, and how far it is from the baseline. Both are rounded first, so they add up.
 fn compared(value: F64?, baseline: F64?, places: Int) -> List<Text> {
   exact = value else return ["-", ""]
-  scale = 10.0.powi(places)
-  units = (exact * scale).round()
-  shown = (units / scale).to_fixed(places)
+  shown = exact.to_fixed(places)
   base = baseline else return [shown, ""]
-  change = (units - (base * scale).round()) / scale
+  change = as_printed(exact, places) - as_printed(base, places)
   sign = if change < 0.0 { "-" } else { "+" }
   [shown, "{sign}{change.abs().to_fixed(places)}"]
 }

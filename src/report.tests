@@ -129,3 +129,15 @@ test "on any jumble of events, the printed pulses add up to the log's" (
   expect totals[totals.size - 2..] == [unexplained, logged]
   expect not report.contains("NaN") and not report.contains("inf")
 }
+
+test "a median is rounded as the shot's own figure is" {
+  expect compared(37.15, 34.4, 1) == [seconds(37150ms), "+2.7"]
+  expect compared(1.001, 1.004, 2) == ["1.00", "+0.00"]
+}
+
+test "a change in flow is never put down to steam" {
+  var bench = Bench.new()
+  bench.run(0.0, "head1", shot)
+  bench.run(10.0, "wand1", [:unpumped(8.0, 0.0)])
+  expect write(bench.events(), Machine {}).contains("steaming on wand1 for 8.0 s (extraction)\n")
+}
