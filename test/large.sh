@@ -1,0 +1,24 @@
+#!/bin/sh
+# Repeats the example 2,016 times: about two million lines and 20,000 shots, or months of a café.
+set -eu
+
+awk '
+  !/^#/ { lines[count++] = substr($0, 14) }
+  END {
+    for (month = 1; month <= 6; month++)
+      for (day = 1; day <= 28; day++)
+        for (hour = 7; hour < 19; hour++) {
+          prefix = sprintf("2027-%02d-%02dT%02d", month, day, hour)
+          for (at = 0; at < count; at++) print prefix lines[at]
+        }
+  }
+' "$(dirname "$0")/../examples/morning.log" > large.log
+
+start=$(date +%s)
+"$PROGRAM" large.log > report
+echo "$(wc -l < large.log) lines took $(( $(date +%s) - start )) s"
+
+grep -Eq "^  shot \(coffee served\) +$((10 * 2016)) +$((1197 * 2016)) " report
+grep -Eq "^  cleaning +2016 +$((142 * 2016)) " report
+grep -Eq "^  unexplained +$((3 * 2016)) " report
+grep -Eq "^  in the log +$(awk '$2 == "flow" { sum += $4 } END { print sum }' large.log) " report
