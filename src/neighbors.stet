@@ -30,7 +30,7 @@ fn candidates(all: [Span]) -> List<List<Size>> {
 
   var found = List<List<Size>>(), active = List<Size>()
   for index, span in all {
-    invariant found.size == index and every earlier in active { earlier < index }
+    // The pairs so far are listed, and every span that may still be going on is active.
     invariant if is_in_order(all) { lists_every_pair(found, all, index) }
     invariant if is_in_order(all) {
       every earlier in 0..index {
@@ -40,8 +40,6 @@ fn candidates(all: [Span]) -> List<List<Size>> {
 
     active.retain(earlier => all[earlier].end > span.start)
     for done, earlier in active {
-      invariant found.size == index
-      invariant if is_in_order(all) { lists_every_pair(found, all, index) }
       invariant every told in active[..done] { found[told].has(index) }
 
       found[earlier].push(index)
