@@ -16,3 +16,41 @@
 4. A deliberate soaking pause stays within its shot.
 5. A shot's phases cover all of its time and all of its water, once.
 6. A shot that overlapped other work, or followed a long idle, is never counted as undisturbed.
+
+## Other rules
+**The log**
+- It starts with the pump off and every valve closed. A repeated state changes nothing.
+- A pump that stops for less than 0.5 s hasn't paused.
+- Pulses up to 1 s after a valve closes belong to that opening. Later ones are unexplained, even
+  during a soak or a cleaning rest. They're listed together while they come at least every 5 s.
+- An opening that the log's end cuts off is marked "log ends", and on a head it's unclear. So is an
+  opening of a head that goes more than 60 s without the pump.
+
+**Soaks**
+- A pre-wet may end with the water stopped. Any later blocked push rules out a shot, unless the pump
+  was running for another outlet and the extraction followed with the valve still open.
+- If another outlet starts the pump during an open soak, that time is shown as more pre-wet.
+- When the valve closes for a soak, a shot has one pre-wet, of at most twice `--blind-ml`. The end of
+  a series of blocked or slow pushes is never one. The opening after the soak has to pass more than
+  `--blind-ml` by itself.
+- A puck is taken to be wet if its extraction starts at once, with no rush of water. An opening
+  before a wet puck is its pre-wet, unless it ran freely, passed more than `--blind-ml` and ended
+  over 3 s earlier. Before any other puck it's a pre-wet only if it passed at most `--blind-ml`, and
+  either ran slowly or ended within 3 s.
+- So on a machine that starts every shot gently, a small rinse just before a shot is taken for its
+  pre-wet. `--longest-soak 0s` prevents that.
+
+**Cleaning**
+- Two choked shots within 30 s look the same as cleaning, and are listed as that.
+- Pushes of under 3 s are too short to show a blocked outlet, and are listed as rinses or unclear.
+
+**Disturbances**
+- Any action can overlap a shot, but only while its valve is open, so a cleaning cycle's rests don't.
+- The flow during an overlap is shown if both it and the rest of the extraction last 2 s, and never
+  for steaming, which doesn't use the pump.
+- Steaming isn't inferred at or below 100 °C, or during a refill or a logged wand and for 5 s after.
+- Only an action that passes water through the same head ends an idle. Rinses and unclear runs in
+  the minute before a shot don't hide it, and such shots are compared as "after idle, rinsed".
+- A head's first shot has an unknown idle, and isn't undisturbed, unless the log is already old
+  enough to show a long one.
+- Heads are compared separately, and a disturbed shot counts in every group that fits it.

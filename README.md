@@ -2,3 +2,80 @@
 
 Recognizes what a barista was doing from an espresso machine's log, and finds which neighboring
 actions disturbed each shot.
+
+    stet build
+    tmp/main examples/morning.log
+    tmp/main --ml-per-pulse 0.45 --long-idle 15m - < examples/morning.log
+
+The report lists every action, then each shot's phases and what disturbed it, then a comparison for
+each head, the unexplained pulses and the totals. [examples/morning.txt](examples/morning.txt) is a
+whole one, for a made-up log. It includes:
+
+    Shot #11 on head1 at 2027-01-08T07:07:30.000Z: 34.6 s, 61.0 ml
+      phase       from  seconds    ml  ml/s    °C
+      fill         0.0      2.8  18.5  6.73  92.0
+      extraction   2.8     31.9  42.5  1.33  92.1
+      overlapped #12 refill for 7.0 s (extraction): 0.79 ml/s during it, 1.49 otherwise
+
+    Medians on head1 (+/- against undisturbed)
+                       shots  seconds          ml        extraction ml/s           °C
+      undisturbed          2     30.4        60.3                   1.54         92.6
+        with refill        1     34.6  +4.2  61.0  +0.7             1.33  -0.21  92.1  -0.5
+      after idle           1     28.9  -1.5  59.5  -0.8             1.59  +0.05  94.1  +1.5
+
+Times are in UTC. Volumes are water through the meter, which is more than reaches the cup. A puck's
+flow also changes by itself during a shot, so trust the medians over any one overlap.
+
+It exits with 1 for a damaged or out-of-order line, which it names, with 2 for a wrong option or a
+log that can't be read, and with 3 if output was lost.
+
+## The log
+A log is from one machine. Each line has an RFC 3339 time and an event, and `#` starts a comment.
+
+    2027-01-08T07:00:30.000Z valve head1 open
+    2027-01-08T07:00:30.000Z pump on
+    2027-01-08T07:00:30.500Z flow head1 7
+    2027-01-08T07:00:31.000Z temp head1 92.6
+
+| Event | Meaning |
+|-|-|
+| `pump on`, `pump off` | The shared pump. |
+| `valve OUTLET open`, `valve OUTLET closed` | OUTLET is `head1`, `head2` …, `wand1`, `wand2` … or `refill`. |
+| `flow OUTLET PULSES` | 0 to 65535 pulses at a head or the refill since its last report. While water moves, a meter should report at least twice a second. |
+| `temp SENSOR DEGREES` | SENSOR is a head or `boiler`, in °C. |
+
+## What it recognizes
+A *push* is a time when a head's valve is open and the pump is running. It's judged by its flow in
+its last few seconds.
+
+| Action | How it's known |
+|-|-|
+| shot | A push of 10 s or more ends with slow flow, and more than `--blind-ml` (25) passes while the valve is open. Any pre-wet and soak are part of it. |
+| rinse | The flow ends at `--free-flow` (4.5 ml/s) or more. |
+| blocked | One push of 3 s or more ends below 0.3 ml/s. |
+| cleaning | Two or more pushes do, with rests of up to 30 s. |
+| steaming | A wand's valve is open. Or, shown as `wand?`, the boiler falls by 1.5 °C at 0.1 °C/s or faster, and no refill or logged wand explains it. |
+| refill | The refill valve is open. |
+| unclear | A head's valve opened, and none of these fits. |
+
+A soak may last 60 s with the valve open, or `--longest-soak` (10s) with it closed. A shot is
+undisturbed if no other action overlapped it, and its head had rested for less than `--long-idle`
+(10m). Set `--ml-per-pulse` (0.5) to the meters' calibration. [NOTES.md](NOTES.md) has the finer
+rules.
+
+## What is checked
+**Proved,** whenever the analysis finishes:
+- Each report of pulses goes to exactly one action or to the unexplained list, under the outlet
+  whose meter gave it. So no shot holds another head's water.
+- No shot holds more than one push that was judged blocked. Each has a push of 10 s or more that was
+  judged slow, and more water than `--blind-ml`. Judging a push from its flow is only tested.
+- A head has exactly as many shots as valve openings that were judged to be brewing.
+- A shot's phases join end to end from its start to its end, and their pulses add up to its own.
+- Among actions that are in order of time, no overlap is missed. That order, and calling a shot
+  undisturbed, are only tested.
+
+**Only tested,** on made-up logs: reading the log, telling the actions apart, keeping a soak within
+its shot, where phases begin, steaming from temperature, idles, medians and everything that's
+printed. The tests include generated shifts on three heads, generated backflushes, jumbled events
+and a log of two million lines, which takes under a second and about 200 MB. No log from a real
+machine has been tried.
