@@ -31,7 +31,7 @@
   was running for another outlet and the extraction followed with the valve still open.
 - If another outlet starts the pump during an open soak, that time is shown as more pre-wet.
 - When the valve closes for a soak, a shot has one pre-wet, of at most twice `--blind-ml`. The end of
-  a series of blocked or slow pushes is never one. The opening after the soak has to pass more than
+  a series of blocked or slow openings is never one. The opening after the soak has to pass more than
   `--blind-ml` by itself.
 - A puck is taken to be wet if its extraction starts at once, with no rush of water. An opening
   before a wet puck is its pre-wet, unless it ran freely, passed more than `--blind-ml` and ended
