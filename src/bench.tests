@@ -43,6 +43,21 @@ pub fn Bench.run(edit self, seconds: F64, outlet: Str, stages: [Stage]) {
   @notes.push((now, "valve {outlet} closed"))
 }
 
+// Opens a valve with the pump on. Each digit is the meter's pulses for the next half second.
+pub fn Bench.replay(edit self, seconds: F64, outlet: Str, digits: Str) {
+  start = ms(seconds)
+  end = start + 500 * digits.size
+  @notes.push((start, "valve {outlet} open"))
+  for index, digit in digits.bytes {
+    if digit != '0' {
+      @notes.push((start + 500 * (index + 1), "flow {outlet} {Char(digit)}"))
+    }
+  }
+
+  @notes.push((end, "valve {outlet} closed"))
+  @pump_demand.extend([(start, 1), (end, -1)])
+}
+
 pub fn Bench.log(self) -> Text {
   var notes = copy @notes, demand = 0
   for (at, change) in @pump_demand.sorted_by(((at, change)) => (at, -change)) {

@@ -155,6 +155,52 @@ test "compares each head's shots with its own undisturbed ones" with scenarios {
   })
 }
 
+// Each row has an opening's start, its outlet and its pulses, as Bench.replay takes them.
+fn recorded(openings: [(F64, Text, Text)]) -> Bench {
+  var bench = Bench.new()
+  bench.note(0.0, "pump off")
+  for (start, outlet, digits) in openings { bench.replay(start, outlet, digits) }
+  bench
+}
+
+test "a ristretto whose valve closes for the soak is one shot" with scenarios {
+  with_tool(() => {
+    bench = recorded([(0.0, "head1", "777777"), (8.0, "head1", "1".repeat(44))])
+    expect section("Actions", bench) == """
+          start                     outlet  action  seconds  pulses  line
+      #1  1970-01-01T00:00:00.000Z  head1   shot       30.0      86     2
+      """
+    expect section("Shot #1 on head1 at 1970-01-01T00:00:00.000Z: 30.0 s, 43.0 ml", bench) == """
+      phase       from  seconds    ml  ml/s  °C
+      pre-wet      0.0      3.0  21.0  7.00   -
+      soak         3.0      5.0   0.0  0.00   -
+      extraction   8.0     22.0  22.0  1.00   -
+      too near the log's start to tell if it followed an idle
+      """
+    expect section("Medians on head1 (no undisturbed shot to compare with)", bench) == """
+                    shots  seconds      ml    extraction ml/s    °C
+      idle unknown      1     30.0    43.0               1.00     -
+      """
+    expect section("Totals", bench).contains("shot (coffee served)      1      86  43.0")
+
+    expect section("Actions", bench, "--blind-ml 43") == """
+          start                     outlet  action   seconds  pulses  line
+      #1  1970-01-01T00:00:00.000Z  head1   rinse        3.0      42     2
+      #2  1970-01-01T00:00:08.000Z  head1   unclear     22.0      44    12
+      """
+  })
+}
+
+test "two long pushes against a leaking blind basket aren't a shot" with scenarios {
+  with_tool(() => {
+    leaking = "6666" + "00101".repeat(4)
+    expect section("Actions", recorded([(0.0, "head1", leaking), (17.0, "head1", leaking)])) == """
+          start                     outlet  action   seconds  pulses  line
+      #1  1970-01-01T00:00:00.000Z  head1   unclear     29.0      64     2
+      """
+  })
+}
+
 test "the options change what is recognized" with scenarios {
   with_tool(() => {
     var bench = Bench.new()
