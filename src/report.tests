@@ -5,6 +5,7 @@ table Job     | printed_as: Str | seconds: Int | pulses: Int {
   plain_shot  | "shot"          | 27           | 114
   open_soak   | "shot"          | 41           | 100
   closed_soak | "shot"          | 32           | 100
+  ristretto   | "shot"          | 30           | 86
   quick_rinse | "rinse"         | 4            | 64
   clean       | "cleaning"      | 34           | 84
 }
@@ -19,6 +20,10 @@ fn Bench.perform(edit self, job: Job, start: F64, head: Str) {
     :closed_soak => {
       @run(start, head, [:pumped(2.0, 7.0)])
       @run(start + 8.0, head, [:pumped(24.0, 1.5)])
+    }
+    :ristretto => {
+      @run(start, head, [:pumped(3.0, 7.0)])
+      @run(start + 8.0, head, [:pumped(22.0, 1.0)])
     }
     :quick_rinse => @run(start, head, rinse)
     :clean => for round in 0..3 { @run(start + 13.0 * F64(round), head, backflush) }

@@ -103,6 +103,47 @@ test "a pre-wet may take in more than a blind basket would" {
   expect kinds_with_pause(2.0, [rinse, soaked_shot]) == "shot"
 }
 
+// Times are in quarters of a second, and flows in half ml/s.
+type Recipe {
+  pre_wet: PreWet,
+  pre_wet_ml: PreWetMl,
+  soak: Soak,
+  extraction: Extraction,
+  flow: Slow,
+}
+
+type PreWet = Int where 1 <= it < 40
+type PreWetMl = Int where 10 <= it <= 50
+type Soak = Int where 0 <= it <= 40
+type Extraction = Int where 40 <= it <= 160
+type Slow = Int where 1 <= it <= 8
+
+test "a soaked recipe of over 25 ml is one shot, whether or not its valve closes" (recipe: Recipe) {
+  is_closed = each(false, true)
+  wetting = F64(recipe.pre_wet) / 4.0
+  pre_wet = Stage.pumped(wetting, F64(recipe.pre_wet_ml) / wetting)
+  extraction = Stage.pumped(F64(recipe.extraction) / 4.0, F64(recipe.flow) / 2.0)
+
+  // A large pre-wet looks like a rinse, unless the soak is too quick for loading a puck.
+  soak = if recipe.pre_wet_ml > 25 { min(recipe.soak, 12) } else { recipe.soak }
+
+  var bench = Bench.new()
+  if is_closed {
+    bench.run(0.0, "head1", [pre_wet])
+    bench.run(wetting + F64(soak) / 4.0, "head1", [extraction])
+  } else {
+    bench.run(0.0, "head1", [pre_wet, :unpumped(F64(soak) / 4.0, 0.0), extraction])
+  }
+
+  pulses = timeline_of(bench).actions.sum(action => action.pulses())
+  length = 250ms * (recipe.pre_wet + soak + recipe.extraction)
+  if pulses > 50 {
+    expect outline(bench) == ["head1 shot {length} {pulses}"]
+  } else {
+    expect timeline_of(bench).actions.all(action => action.kind is not :shot)
+  }
+}
+
 test "a rinse or a backflush before a dry puck isn't a pre-wet" {
   expect kinds_with_pause(3.25, [quick_pre_wet, shot]) == "rinse shot"
   expect kinds_with_pause(5.0, [backflush, shot]) == "blocked shot"
