@@ -13,7 +13,7 @@
    twice and never dropped.
 2. Repeated pumping against a blocked outlet is never counted as coffee served.
 3. Simultaneous shots on different heads stay separate, even though they share a pump run.
-4. A deliberate soaking pause stays within its shot.
+4. A deliberate soaking pause stays within its shot, a short shot included.
 5. A shot's phases cover all of its time and all of its water, once.
 6. A shot that overlapped other work, or followed a long idle, is never counted as undisturbed.
 
@@ -32,7 +32,8 @@
 - If another outlet starts the pump during an open soak, that time is shown as more pre-wet.
 - When the valve closes for a soak, a shot has one pre-wet, of at most twice `--blind-ml`. The end of
   a series of blocked or slow openings is never one. The opening after the soak has to pass more than
-  `--blind-ml` by itself.
+  `--blind-ml` by itself, unless the two make a short shot, as README.md defines it.
+- A short shot ends with its second opening, which is then no part of what follows.
 - A puck is taken to be wet if its extraction starts at once, with no rush of water. An opening
   before a wet puck is its pre-wet, unless it ran freely, passed more than `--blind-ml` and ended
   over 3 s earlier. Before any other puck it's a pre-wet only if it passed at most `--blind-ml`, and

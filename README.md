@@ -50,7 +50,7 @@ its last few seconds.
 
 | Action | How it's known |
 |-|-|
-| shot | A push of 10 s or more ends with slow flow, and more than `--blind-ml` (25) passes while the valve is open. Any pre-wet and soak are part of it. |
+| shot | A push of 10 s or more ends with slow flow, and more than `--blind-ml` (25) passes while the valve is open. Any pre-wet and soak are part of it, and a short shot counts its pre-wet's water too. |
 | rinse | The flow ends at `--free-flow` (4.5 ml/s) or more. |
 | blocked | One push of 3 s or more ends below 0.3 ml/s. |
 | cleaning | Two or more pushes do, with rests of up to 30 s. |
@@ -63,13 +63,29 @@ undisturbed if no other action overlapped it, and its head had rested for less t
 (10m). Set `--ml-per-pulse` (0.5) to the meters' calibration. [NOTES.md](NOTES.md) has the finer
 rules.
 
+### Short shots
+An opening that falls short of a shot only by its water is a shot, together with the opening before
+it, when all of these hold:
+- It meets a wet puck, and the opening before it would be its pre-wet (see NOTES.md).
+- That pre-wet was open for less than 10 s, and had no blocked push.
+- Together they passed more than `--blind-ml`.
+
+So a short shot is still missed if its valve closes after a pre-wet of 10 s or more, or one that
+stalls, or if it starts again with a rush. Those look like cleaning. The other way round, a brief
+push and then a long one against a blind basket are listed as a shot if they meet these rules, which
+takes a basket that leaks, or that is still filling in the long push's last 3 s.
+
 ## What is checked
 **Proved,** whenever the analysis finishes:
 - Each report of pulses goes to exactly one action or to the unexplained list, under the outlet
   whose meter gave it. So no shot holds another head's water.
 - No shot holds more than one push that was judged blocked. Each has a push of 10 s or more that was
-  judged slow, and more water than `--blind-ml`. Judging a push from its flow is only tested.
-- A head has exactly as many shots as valve openings that were judged to be brewing.
+  judged slow, and more water than `--blind-ml`. If it needs its pre-wet's water for that, it holds
+  no blocked push, and the pre-wet was open for less than 10 s. Judging a push from its flow is only
+  tested.
+- A head has one shot for each valve opening that was judged to be brewing by itself, and its only
+  other shots are short ones. A short shot is never listed as two actions in a row, and nothing
+  that follows is added to it. Judging that openings brewed, or made a short shot, is only tested.
 - A shot's phases join end to end from its start to its end, and their pulses add up to its own.
 - Among actions that are in order of time, no overlap is missed. That order, and calling a shot
   undisturbed, are only tested.

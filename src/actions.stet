@@ -2,7 +2,7 @@
 import ./events { Outlet }
 import ./history { Reading }
 import ./machine { Machine }
-import ./runs { Run }
+import ./runs { Pattern, Run }
 import ./spans { Span }
 
 // The longest wait between two pushes of one cleaning cycle.
@@ -10,6 +10,10 @@ const longest_cleaning_rest = 30s
 
 // Nobody can lock in a portafilter and start the head again within this time.
 const quickest_loading = 3s
+
+// Two openings this long may be two pushes against a leaking blind basket, so the first one's water
+// doesn't count toward a shot.
+const overlong_pre_wet = 10s
 
 pub type Kind =
   | shot
@@ -47,21 +51,40 @@ pub spec fn times_assigned(all: [Action], outlet: Outlet, reading: Reading) -> I
 }
 
 // What coffee takes: no repeated pumping against a blocked outlet, water that kept moving, and more
-// of it in one opening than a blind basket holds.
+// of it than a blind basket holds. Two openings add up only if the first was a brief one, and the
+// water never stopped.
 pub spec fn could_be_coffee(group: Runs, machine: Machine) -> Bool {
   last = group[group.size - 1]
-  group.sum(run => run.pushes.count(push => push.pace is :blocked)) <= 1
+  blocked = group.sum(run => run.pushes.count(push => push.pace is :blocked))
+  adds_up = group.size == 2
+    and blocked == 0
+    and group[0].opening.span.length() < 10s
+    and machine.ml(group[0].pulses + last.pulses) > machine.blind_ml
+  blocked <= 1
     and last.pushes.any(push => push.pace is :resisted and push.span.length() >= 10s)
-    and not last.fits_blind_basket(machine)
+    and (not last.fits_blind_basket(machine) or adds_up)
 }
 
 spec fn ends_brewed(group: Runs, machine: Machine) -> Bool {
   group[group.size - 1].pattern(machine) is :brewed
 }
 
+spec fn begins_short_shot(group: Runs, machine: Machine) -> Bool {
+  group.size >= 2 and is_short_shot(group[0], group[1], machine)
+}
+
+spec fn splits_short_shot(earlier: Runs, later: Runs, machine: Machine) -> Bool {
+  earlier.size == 1 and is_short_shot(earlier[0], later[0], machine)
+}
+
+fn pause_between(before: Run, next: Run) -> Duration {
+  next.opening.span.start - before.opening.span.end
+}
+
 // Whether the valve closed between these runs to let one puck soak. The other story is a short
 // rinse or a backflush, and then a new puck.
-fn is_soak(before: Run, pause: Duration, brew: Run, machine: Machine) -> Bool {
+fn is_soak(before: Run, brew: Run, machine: Machine) -> Bool {
+  pause = pause_between(before, brew)
   if pause > machine.longest_soak or not before.could_be_pre_wet(machine) { return false }
   if brew.blocked_pushes() > 0 { return false }
 
@@ -76,19 +99,38 @@ fn is_soak(before: Run, pause: Duration, brew: Run, machine: Machine) -> Bool {
   }
 }
 
+// Whether these runs are a shot that has enough water only with its pre-wet's.
+fn is_short_shot(before: Run, brew: Run, machine: Machine) -> Bool {
+  brew.extracts()
+    and brew.fits_blind_basket(machine)
+    and brew.meets_wet_puck(machine)
+    and is_soak(before, brew, machine)
+    and before.opening.span.length() < overlong_pre_wet
+    and before.blocked_pushes() == 0
+    and machine.ml(before.pulses + brew.pulses) > machine.blind_ml
+}
+
+// The pattern of a group's last run, except that a short shot counts as brewed.
+fn ending(group: Runs, machine: Machine) -> Pattern {
+  if group.size == 2 and is_short_shot(group[0], group[1], machine) { return :brewed }
+  group[group.size - 1].pattern(machine)
+}
+
 // Whether `next` carries on the action that `earlier` has made so far, on the same head.
 fn continues(earlier: Runs, next: Run, machine: Machine) -> Bool {
-  claim if result { not ends_brewed(earlier, machine) }
+  claim if result { ending(earlier, machine) is not :brewed }
   claim if result and next.pattern(machine) is :brewed {
     earlier.size == 1 and earlier[0].blocked_pushes() + next.blocked_pushes() <= 1
   }
 
   last = earlier[earlier.size - 1]
-  pause = next.opening.span.start - last.opening.span.end
-  was_held_back = last.pattern(machine) is :blocked | :wetted
+  if earlier.size == 1 and is_short_shot(last, next, machine) { return true }
+
+  pause = pause_between(last, next)
+  was_held_back = ending(earlier, machine) is :blocked | :wetted
   match next.pattern(machine) {
     // Repeated pumping has been grouped by now, which keeps all of it out of the shot.
-    :brewed => earlier.size == 1 and is_soak(last, pause, next, machine)
+    :brewed => earlier.size == 1 and is_soak(last, next, machine)
     :blocked => was_held_back and pause <= longest_cleaning_rest
     :wetted => was_held_back and pause <= machine.longest_soak
     :flushed | :unclear => false
@@ -96,7 +138,7 @@ fn continues(earlier: Runs, next: Run, machine: Machine) -> Bool {
 }
 
 fn head_kind(group: Runs, machine: Machine) -> Kind {
-  match group[group.size - 1].pattern(machine) {
+  match ending(group, machine) {
     :brewed => :shot
     :flushed => :rinse
     :unclear => :unclear
@@ -122,11 +164,19 @@ fn grouped(outlet: Outlet, take all_runs: List<Run>, machine: Machine) -> List<R
   }
 
   claim every group in result {
-    if ends_brewed(group, machine) { could_be_coffee(group, machine) }
+    if ending(group, machine) is :brewed { could_be_coffee(group, machine) }
   }
 
   claim result.count(group => ends_brewed(group, machine))
     == (old all_runs).count(run => run.pattern(machine) is :brewed)
+
+  claim every group in result {
+    if begins_short_shot(group, machine) or ends_brewed(group, machine) { group.size <= 2 }
+  }
+
+  claim if outlet is :head(_) {
+    every at in 1..result.size { not splits_short_shot(result[at - 1], result[at], machine) }
+  }
 
   var groups = List<Runs>()
   for index, run in take all_runs {
@@ -135,11 +185,19 @@ fn grouped(outlet: Outlet, take all_runs: List<Run>, machine: Machine) -> List<R
     }
 
     invariant every group in groups {
-      if ends_brewed(group, machine) { could_be_coffee(group, machine) }
+      if ending(group, machine) is :brewed { could_be_coffee(group, machine) }
     }
 
     invariant groups.count(group => ends_brewed(group, machine))
       == (old all_runs)[..index].count(each => each.pattern(machine) is :brewed)
+
+    invariant every group in groups {
+      if begins_short_shot(group, machine) or ends_brewed(group, machine) { group.size <= 2 }
+    }
+
+    invariant if outlet is :head(_) {
+      every at in 1..groups.size { not splits_short_shot(groups[at - 1], groups[at], machine) }
+    }
 
     if outlet is :head(_) and edit groups.last() is some(group) and continues(group, run, machine) {
       group.push(run)
@@ -163,8 +221,23 @@ pub fn recognize(outlet: Outlet, take all_runs: List<Run>, machine: Machine) -> 
 
   // No brew goes uncounted, and no two are counted as one.
   claim if outlet is :head(_) {
-    result.count(action => action.kind is :shot)
+    result.count(action => action.kind is :shot and ends_brewed(action.runs, machine))
       == (old all_runs).count(run => run.pattern(machine) is :brewed)
+  }
+
+  // The only other shots are short ones, and none of those is split at its soak or added to.
+  claim if outlet is :head(_) {
+    every action in result {
+      (action.kind is :shot and not ends_brewed(action.runs, machine))
+          == begins_short_shot(action.runs, machine)
+        and if action.kind is :shot { action.runs.size <= 2 }
+    }
+  }
+
+  claim if outlet is :head(_) {
+    every index in 1..result.size {
+      not splits_short_shot(result[index - 1].runs, result[index].runs, machine)
+    }
   }
 
   grouped(outlet, all_runs, machine)

@@ -65,25 +65,45 @@ type Intake = Int where 0 <= it <= 24
 // One push against a blind basket, which fills at any speed and may weep afterward.
 type BlindPush { fill: Quarters, ml: Intake, stall: Quarters, weeps: Bool, rest: Quarters }
 
+// Whether the meter shows just what it would for a short shot: a brief opening, a soak, and a long
+// one, with over 25 ml between them and neither held for the 3 s that show a blocked outlet.
+fn looks_like_short_shot(first: BlindPush, second: BlindPush) -> Bool {
+  first.fill + first.stall < 40
+    and first.rest <= 40
+    and second.fill + second.stall >= 40
+    and first.ml + second.ml > 25
+    and max(first.stall, second.stall) < 12
+}
+
 test "no rhythm of pumping against a blind basket is served as coffee" (
   pushes: List<BlindPush>,
   other_head_brews: Bool,
 ) {
-  var bench = Bench.new(), start = 0.0
+  var bench = Bench.new(), start = 0, look_alikes = List<Text>()
   bench.note(0.0, "pump off")
   if other_head_brews { bench.run(0.0, "head2", shot) }
-  for push in pushes {
+  for index, push in pushes {
+    if pushes.get(index + 1) is some(next) and looks_like_short_shot(push, next) {
+      length = 250ms * (push.fill + push.stall + push.rest + next.fill + next.stall)
+      at = time.format_ms(Moment.from_ms(250 * start))
+      look_alikes.push("{at} head1 shot {seconds(length)}")
+    }
+
     fill = F64(push.fill) / 4.0
     stall = F64(push.stall) / 4.0
-    bench.run(start, "head1", [
+    bench.run(F64(start) / 4.0, "head1", [
       :pumped(fill, F64(push.ml) / fill),
       :pumped(stall, if push.weeps { 0.1 } else { 0.0 }),
     ])
-    start += fill + stall + F64(push.rest) / 4.0
+    start += push.fill + push.stall + push.rest
   }
 
-  served = rows_of(write(bench.events(), Machine {}), "Totals")[0]
-  expect served[3..5] == if other_head_brews { ["1", "114"] } else { ["0", "0"] }
+  report = write(bench.events(), Machine {})
+  excused = rows_of(report, "Actions").filter(row => look_alikes.has(row[1..5].join(" ")))
+  served = rows_of(report, "Totals")[0]
+  count = number_from_end(served, 3) - excused.size
+  pulses = number_from_end(served, 2) - excused.sum(row => number_from_end(row, 2))
+  expect (count, pulses) == if other_head_brews { (1, 114) } else { (0, 0) }
 }
 
 table Noise    | words: Str {

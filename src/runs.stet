@@ -25,7 +25,7 @@ pub type Pace =
 // A time when this valve was open and the pump was running, whoever had started the pump.
 pub data Push { span: Span, pace: Pace }
 
-pub data Run { opening: Opening, pushes: List<Push>, pulses: Int }
+pub data Run { opening: Opening, pushes: List<Push>, pulses: Size }
 
 pub type Pattern =
   | brewed   // Water kept moving slowly, as it does through coffee.
@@ -98,6 +98,17 @@ fn Run.is_free_flowing(self) -> Bool {
   @pushes.max_by(push => push.span.length()) is some(longest) and longest.pace is :free
 }
 
+fn Run.may_have_lost_its_end(self) -> Bool {
+  @opening.is_cut_off or @longest_pause() > longest_hold
+}
+
+// Whether it has all that a shot needs, leaving aside how much water passed.
+pub fn Run.extracts(self) -> Bool {
+  not @may_have_lost_its_end()
+    and @pushes.any(push => push.is_extraction())
+    and not @stalls_after_first_push()
+}
+
 pub fn Run.pattern(self, machine: Machine) -> Pattern {
   claim if result is :brewed {
     @blocked_pushes() <= 1
@@ -105,13 +116,8 @@ pub fn Run.pattern(self, machine: Machine) -> Pattern {
       and not @fits_blind_basket(machine)
   }
 
-  if @opening.is_cut_off or @longest_pause() > longest_hold { return :unclear }
-  if @pushes.any(push => push.is_extraction())
-      and not @stalls_after_first_push()
-      and not @fits_blind_basket(machine) {
-    return :brewed
-  }
-
+  if @extracts() and not @fits_blind_basket(machine) { return :brewed }
+  if @may_have_lost_its_end() { return :unclear }
   if @blocked_pushes() > 0 { return :blocked }
   if @is_free_flowing() { return :flushed }
   if @pulses > 0 and @fits_dry_puck(machine) { :wetted } else { :unclear }

@@ -144,6 +144,39 @@ test "a soaked recipe of over 25 ml is one shot, whether or not its valve closes
   }
 }
 
+const ristretto: List<Stage> = [:pumped(20.0, 1.0)]
+
+test "the limits of a short shot" {
+  expect kinds_with_pause(10.0, [quick_pre_wet, ristretto]) == "shot"
+  expect kinds_with_pause(10.25, [quick_pre_wet, ristretto]) == "rinse unclear"
+  expect kinds_with_pause(5.0, [[:pumped(9.75, 2.0)], ristretto]) == "shot"
+  expect kinds_with_pause(5.0, [[:pumped(10.0, 2.0)], ristretto]) == "unclear"
+  expect kinds_with_pause(5.0, [[:pumped(2.75, 2.0)], ristretto]) == "shot"
+  expect kinds_with_pause(5.0, [[:pumped(2.5, 2.0)], ristretto]) == "unclear"
+  expect kinds_with_pause(5.0, [quick_pre_wet, [:pumped(10.0, 2.0)]]) == "shot"
+  expect kinds_with_pause(5.0, [quick_pre_wet, [:pumped(9.75, 2.0)]]) == "rinse unclear"
+}
+
+test "a short shot needs a wet puck, one pre-wet and water that never stops" {
+  dry: List<Stage> = [:pumped(2.0, 7.0), :pumped(10.0, 1.0)]
+  stalling = ristretto + [:unpumped(2.0, 0.0), :pumped(4.0, 0.0)]
+  expect kinds_with_pause(2.0, [quick_pre_wet, dry]) == "rinse unclear"
+  expect kinds_with_pause(5.0, [rinse, ristretto]) == "rinse unclear"
+  expect kinds_with_pause(5.0, [slow_pre_wet, slow_pre_wet, ristretto]) == "unclear"
+  expect kinds_with_pause(5.0, [backflush, ristretto]) == "blocked"
+  expect kinds_with_pause(5.0, [backflush, slow_pre_wet, ristretto]) == "blocked"
+  expect kinds_with_pause(5.0, [quick_pre_wet, stalling]) == "rinse blocked"
+  expect kinds_with_pause(5.0, [quick_pre_wet, ristretto + [:unpumped(61.0, 0.0)]])
+    == "rinse unclear"
+}
+
+test "a short shot is over when its valve closes, whatever comes next" {
+  short = [quick_pre_wet, ristretto]
+  expect kinds_with_pause(5.0, short + [backflush, backflush]) == "shot cleaning"
+  expect kinds_with_pause(5.0, short + [slow_pre_wet, ristretto]) == "shot shot"
+  expect kinds_with_pause(5.0, short + [soaked_shot]) == "shot shot"
+}
+
 test "a rinse or a backflush before a dry puck isn't a pre-wet" {
   expect kinds_with_pause(3.25, [quick_pre_wet, shot]) == "rinse shot"
   expect kinds_with_pause(5.0, [backflush, shot]) == "blocked shot"
