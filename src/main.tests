@@ -201,6 +201,84 @@ test "two long pushes against a leaking blind basket aren't a shot" with scenari
   })
 }
 
+test "a shot that a refill starves at its end is a disturbed shot" with scenarios {
+  with_tool(() => {
+    bench = recorded([
+      (0.0, "head1", "777777" + "12".repeat(24) + "0010000100"),
+      (27.0, "refill", "0".repeat(14)),
+    ])
+    expect section("Actions", bench) == """
+          start                     outlet  action  seconds  pulses  line
+      #1  1970-01-01T00:00:00.000Z  head1   shot       32.0     116     2
+      #2  1970-01-01T00:00:27.000Z  refill  refill      7.0       0    58
+      """
+    expect section("Shot #1 on head1 at 1970-01-01T00:00:00.000Z: 32.0 s, 58.0 ml", bench) == """
+      phase       from  seconds    ml  ml/s  °C
+      fill         0.0      2.8  17.5  6.36   -
+      extraction   2.8     29.3  40.5  1.38   -
+      overlapped #2 refill for 5.0 s (extraction): 0.20 ml/s during it, 1.63 otherwise
+      too near the log's start to tell if it followed an idle
+      """
+    expect section("Medians on head1 (no undisturbed shot to compare with)", bench) == """
+                     shots  seconds      ml    extraction ml/s    °C
+      overlapped         1     32.0    58.0               1.38     -
+        with refill      1     32.0    58.0               1.38     -
+      idle unknown       1     32.0    58.0               1.38     -
+      """
+  })
+}
+
+test "a rinse that a refill slows at its end is still a rinse" with scenarios {
+  with_tool(() => {
+    bench =
+      recorded([(0.0, "head1", "7".repeat(16) + "4".repeat(8)), (8.0, "refill", "0".repeat(12))])
+    expect section("Actions", bench) == """
+          start                     outlet  action  seconds  pulses  line
+      #1  1970-01-01T00:00:00.000Z  head1   rinse      12.0     144     2
+      #2  1970-01-01T00:00:08.000Z  refill  refill      6.0       0    20
+      """
+  })
+}
+
+test "a refill doesn't excuse a push that had shown no coffee, or had stopped" with scenarios {
+  with_tool(() => {
+    backflushed = "777777" + "0".repeat(22)
+    cleaning = recorded([
+      (0.0, "head1", backflushed),
+      (2.0, "refill", "0".repeat(26)),
+      (24.0, "head1", backflushed),
+      (34.0, "refill", "0".repeat(12)),
+    ])
+    expect section("Actions", cleaning) == """
+          start                     outlet  action               seconds  pulses  line
+      #1  1970-01-01T00:00:00.000Z  head1   cleaning (2 pushes)     38.0      84     2
+      #2  1970-01-01T00:00:02.000Z  refill  refill                  13.0       0     8
+      #3  1970-01-01T00:00:34.000Z  refill  refill                   6.0       0    22
+      """
+
+    choked = recorded([
+      (0.0, "head1", "777777" + "1".repeat(16) + "0".repeat(20)),
+      (17.0, "refill", "0".repeat(12)),
+    ])
+    expect section("Actions", choked) == """
+          start                     outlet  action   seconds  pulses  line
+      #1  1970-01-01T00:00:00.000Z  head1   blocked     21.0      58     2
+      #2  1970-01-01T00:00:17.000Z  refill  refill       6.0       0    26
+      """
+  })
+}
+
+test "a shot isn't taken for a rinse because another head starts during its fill" with scenarios {
+  with_tool(() => {
+    brewed = "777777" + "12".repeat(24)
+    expect section("Actions", recorded([(0.0, "head1", brewed), (2.0, "head2", brewed)])) == """
+          start                     outlet  action  seconds  pulses  line
+      #1  1970-01-01T00:00:00.000Z  head1   shot       27.0     114     2
+      #2  1970-01-01T00:00:02.000Z  head2   shot       27.0     114     8
+      """
+  })
+}
+
 test "the options change what is recognized" with scenarios {
   with_tool(() => {
     var bench = Bench.new()
