@@ -78,6 +78,7 @@ fn looks_like_short_shot(first: BlindPush, second: BlindPush) -> Bool {
 test "no rhythm of pumping against a blind basket is served as coffee" (
   pushes: List<BlindPush>,
   other_head_brews: Bool,
+  refills: List<Quarters>,
 ) {
   var bench = Bench.new(), start = 0, look_alikes = List<Text>()
   bench.note(0.0, "pump off")
@@ -87,6 +88,12 @@ test "no rhythm of pumping against a blind basket is served as coffee" (
       length = 250ms * (push.fill + push.stall + push.rest + next.fill + next.stall)
       at = time.format_ms(Moment.from_ms(250 * start))
       look_alikes.push("{at} head1 shot {seconds(length)}")
+    }
+
+    // A refill may begin at any time in this push, and outlast it.
+    if refills.get(index) is some(delay) and delay < push.fill + push.stall {
+      rest = F64(push.fill + push.stall - delay) / 4.0
+      bench.run(F64(start + delay) / 4.0, "refill", [:pumped(rest + 0.25, 0.0)])
     }
 
     fill = F64(push.fill) / 4.0

@@ -67,3 +67,79 @@ test "a push is only this head's share of a pump run" {
   span = Span { start: Moment.from_seconds(10), end: Moment.from_seconds(14) }
   expect first_run(bench).pushes == [Push { span, pace: :free }]
 }
+
+// Times are in half seconds from here on, and a flow is the pulses in each, which is also its ml/s.
+type Halves = Int where 1 <= it <= 40
+type Flow = Int where 0 <= it <= 9
+type Slack = Int where 0 <= it <= 12
+
+fn digits_of(stages: [(Int, Int)]) -> Text {
+  stages.map(((length, flow)) => "{flow}".repeat(length)).join("")
+}
+
+fn Bench.hold_open(edit self, start: Int, outlet: Str, length: Int) {
+  @replay(F64(start) / 2.0, outlet, "0".repeat(length))
+}
+
+test "coffee stays coffee, and a rinse a rinse, however a neighbor slows the end" (
+  more: Halves,
+  slowed: Halves,
+  flow: Flow,
+  slack: Slack,
+) {
+  is_coffee = each(true, false)
+  usual = if is_coffee { 2 } else { 7 }
+  shown = digits_of([(6, 7), (13 + more, usual)])
+
+  // The neighbor closes as much as 2.5 s before this head does, or after it.
+  var bench = Bench.new()
+  bench.replay(0.0, "head1", shown + digits_of([(slowed, min(flow, usual))]))
+  bench.hold_open(shown.size, each("refill", "head2"), max(slowed + slack - 5, 1))
+  expect first_run(bench).pattern(Machine {}) == if is_coffee { :brewed } else { :flushed }
+}
+
+table Other | label: Str | uses_pump: Bool {
+  refill    | "refill"   | true
+  head      | "head2"    | true
+  wand      | "wand1"    | false
+}
+
+fn pace_alone(digits: Str) -> Pace {
+  var bench = Bench.new()
+  bench.replay(0.0, "head1", digits)
+  first_run(bench).pushes[0].pace
+}
+
+// README.md's rules for late neighbors, by replaying the push without them, cut short.
+fn modeled_pace(digits: Str, openings: [(Other, Int, Int)]) -> Pace {
+  var pace = pace_alone(digits)
+  for (other, opened, closed) in openings {
+    if not other.uses_pump or opened <= 0 or opened >= digits.size { continue }
+    if closed <= digits.size - 6 { continue }
+    then = pace_alone(digits[..opened])
+    ml = F64(digits.bytes[..opened].sum(digit => Int(digit - '0'))) / 2.0
+    if then is :free and ml > 50.0 { return :free }
+    if pace is :blocked and then is :resisted and opened >= 20 and ml > 25.0 { pace = :resisted }
+  }
+
+  pace
+}
+
+test "a push among any neighbors is judged as a plain model does" (
+  stages: [(Halves, Flow); 3],
+  others: List<(Other, Halves, Halves)>,
+) {
+  digits = digits_of(stages.map(((length, flow)) => (Int(length), Int(flow)))) + each("", "000000")
+
+  // Each outlet's openings are laid out backward from just after the push's end.
+  var bench = Bench.new(), before = [digits.size + 4; 3], openings = List<(Other, Int, Int)>()
+  for (other, gap, length) in others {
+    closed = before[Int(other)] - gap
+    before[Int(other)] = closed - length
+    bench.hold_open(closed - length, other.label, length)
+    openings.push((other, closed - length, closed))
+  }
+
+  bench.replay(0.0, "head1", digits)
+  expect first_run(bench).pushes.map(push => push.pace) == [modeled_pace(digits, openings)]
+}
