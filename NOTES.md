@@ -16,6 +16,8 @@
 4. A deliberate soaking pause stays within its shot, a short shot included.
 5. A shot's phases cover all of its time and all of its water, once.
 6. A shot that overlapped other work, or followed a long idle, is never counted as undisturbed.
+7. A push that had already shown itself to be coffee or a rinse, as README.md defines it, stays that
+   when a neighbor slows its end.
 
 ## Other rules
 **The log**
@@ -46,6 +48,7 @@
 - Pushes of under 3 s are too short to show a blocked outlet, and are listed as rinses or unclear.
 
 **Disturbances**
+- An opening of no length, or one that closes just as a push's last 3 s begin, isn't a late neighbor.
 - Any action can overlap a shot, but only while its valve is open, so a cleaning cycle's rests don't.
 - The flow during an overlap is shown if both it and the rest of the extraction last 2 s, and never
   for steaming, which doesn't use the pump.

@@ -46,7 +46,7 @@ A log is from one machine. Each line has an RFC 3339 time and an event, and `#` 
 
 ## What it recognizes
 A *push* is a time when a head's valve is open and the pump is running. It's judged by its flow in
-its last few seconds.
+its last few seconds, unless a late neighbor may have slowed them.
 
 | Action | How it's known |
 |-|-|
@@ -74,6 +74,28 @@ So a short shot is still missed if its valve closes after a pre-wet of 10 s or m
 stalls, or if it starts again with a rush. Those look like cleaning. The other way round, a brief
 push and then a long one against a blind basket are listed as a shot if they meet these rules, which
 takes a basket that leaks, or that is still filling in the long push's last 3 s.
+
+### Late neighbors
+Another head or the refill is a *late neighbor* of a push if its valve opened after the push began,
+and that opening overlaps the push's last 3 s. A wand is never one. For each, the push is also judged
+as if it had ended when that valve opened, with the water that its own opening had passed up to and
+including that moment.
+- If it was then flowing freely, and had passed more than twice `--blind-ml`, it counts as free.
+- Otherwise, a push that ends blocked counts as slow if it had then lasted 10 s or more, was flowing
+  slowly, and had passed more than `--blind-ml`.
+
+Any one late neighbor is enough, and the first rule wins. Times, phases and volumes still cover the
+whole action. These signals can't settle every case:
+- A shot that a neighbor starves from before its tenth second to its end is still listed as blocked.
+  So is one that is starved before its opening has passed more than `--blind-ml`, even a short shot
+  whose pre-wet would make up the rest.
+- A rinse that is slowed before it has passed more than twice `--blind-ml` is judged by its end, and
+  may be listed as a shot.
+- A neighbor that was already open when the push began excuses nothing.
+- A push that had shown enough is a shot even if it then choked by itself, or was against a blind
+  basket that leaked enough to look slow and to pass more than `--blind-ml`.
+- A shot that is still rushing as a late neighbor opens, past twice `--blind-ml`, is listed as a
+  rinse.
 
 ## What is checked
 **Proved,** whenever the analysis finishes:

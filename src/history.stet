@@ -152,13 +152,30 @@ pub fn Opening.pulses_in(self, span: Span) -> Int {
   total_pulses(later[..later.partition_point(reading => reading.at <= span.end)])
 }
 
+fn draws_on_pump(outlet: Outlet) -> Bool { outlet is :head(_) | :refill }
+
 // Whether a head or the refill, other than this outlet, was open at some time in this span.
 pub fn History.shares_pump(self, outlet: Outlet, span: Span) -> Bool {
   @tracks.any((other, track) => {
     next = track.openings.partition_point(opening => opening.span.end <= span.start)
     other != outlet
-      and other is :head(_) | :refill
+      and draws_on_pump(other)
       and track.openings.get(next) is some(opening)
       and opening.span.start < span.end
   })
+}
+
+// The openings of the other heads and the refill that overlap this span, whole and in no order.
+pub fn History.pump_sharers(self, outlet: Outlet, span: Span) -> List<Span> {
+  var found = List<Span>()
+  for other, track in @tracks {
+    if other == outlet or not draws_on_pump(other) { continue }
+    next = track.openings.partition_point(opening => opening.span.end <= span.start)
+    for opening in track.openings[next..] {
+      if opening.span.start >= span.end { break }
+      if opening.span.overlap(span) is not none { found.push(opening.span) }
+    }
+  }
+
+  found
 }

@@ -15,7 +15,8 @@ const shortest_extraction = 10s
 // A valve that stays open for longer than this without the pump has probably lost its closing.
 const longest_hold = 60s
 
-// How the water was moving as a push ended. Its start says little, since every head fills quickly.
+// How the water was moving as a push ended, or just before a neighbor slowed it. Its start says
+// little, since every head fills quickly.
 pub type Pace =
   | free
   | resisted
@@ -34,7 +35,7 @@ pub type Pattern =
   | wetted   // A little water went in, too briefly to tell what it met.
   | unclear
 
-fn pace_of(opening: Opening, push: Span, machine: Machine) -> Pace {
+fn final_pace(opening: Opening, push: Span, machine: Machine) -> Pace {
   is_brief = push.length() < settling_time
   window = if is_brief { push.length() } else { min(push.length() / 3, settling_time) }
   tail = Span { start: push.end - window, end: push.end }
@@ -43,11 +44,53 @@ fn pace_of(opening: Opening, push: Span, machine: Machine) -> Pace {
   if flow >= machine.free_flow { :free } else { :resisted }
 }
 
+// Whether more than `ml` had passed up to and including that moment. This stops once it knows,
+// since an opening that lost its closing may hold days of readings, and is asked at each push.
+fn has_passed(opening: Opening, ml: F64, at: Moment, machine: Machine) -> Bool {
+  var pulses = 0
+  for reading in opening.readings {
+    if reading.at > at { break }
+    pulses += reading.pulses
+    if machine.ml(pulses) > ml { return true }
+  }
+
+  false
+}
+
+// A neighbor that opens during a push may take the pressure from its end. So if the push had shown
+// itself to be a rinse or coffee by then, with more water than a mere fill, it stays that.
+fn pace_of(
+  outlet: Outlet,
+  opening: Opening,
+  push: Span,
+  history: History,
+  machine: Machine,
+) -> Pace {
+  var pace = final_pace(opening, push, machine)
+  tail = Span { start: push.end - settling_time, end: push.end }
+  for neighbor in history.pump_sharers(outlet, tail) {
+    if neighbor.start <= push.start { continue }
+    span = Span { start: push.start, end: neighbor.start }
+    so_far = Push { span, pace: final_pace(opening, span, machine) }
+    if so_far.pace is :free and has_passed(opening, dry_puck_ml(machine), span.end, machine) {
+      return :free
+    }
+
+    if pace is :blocked
+        and so_far.is_extraction()
+        and has_passed(opening, machine.blind_ml, span.end, machine) {
+      pace = :resisted
+    }
+  }
+
+  pace
+}
+
 pub fn Run.of(outlet: Outlet, take opening: Opening, history: History, machine: Machine) -> Run {
   claim result.opening == old opening
 
   var pushes = opening.span.overlaps(history.pump_runs)
-    .map(span => Push { span, pace: pace_of(opening, span, machine) })
+    .map(span => Push { span, pace: pace_of(outlet, opening, span, history, machine) })
 
   // The valve stayed open from the pre-wet to the extraction, so the basket can't have changed.
   if pushes.find_last_where(push => push.is_extraction()) is some(extraction) {
@@ -72,9 +115,9 @@ pub fn Run.fits_blind_basket(self, machine: Machine) -> Bool {
 }
 
 // A dry puck soaks up about as much again as the basket holds.
-fn Run.fits_dry_puck(self, machine: Machine) -> Bool {
-  machine.ml(@pulses) <= 2.0 * machine.blind_ml
-}
+fn dry_puck_ml(machine: Machine) -> F64 { 2.0 * machine.blind_ml }
+
+fn Run.fits_dry_puck(self, machine: Machine) -> Bool { machine.ml(@pulses) <= dry_puck_ml(machine) }
 
 fn Run.longest_pause(self) -> Duration {
   var longest = 0s, since = @opening.span.start

@@ -143,3 +143,57 @@ test "a push among any neighbors is judged as a plain model does" (
   bench.replay(0.0, "head1", digits)
   expect first_run(bench).pushes.map(push => push.pace) == [modeled_pace(digits, openings)]
 }
+
+// The pace of a push that ends with 5 s of no flow, which a refill begins.
+fn pace_when_starved(stages: [(Int, Int)], refill_length: Int = 10) -> Pace {
+  shown = digits_of(stages)
+  var bench = Bench.new()
+  bench.replay(0.0, "head1", shown + digits_of([(10, 0)]))
+  bench.hold_open(shown.size, "refill", refill_length)
+  first_run(bench).pushes[0].pace
+}
+
+test "the limits of what a push has to show before a late neighbor" {
+  expect pace_when_starved([(20, 3)]) == :resisted
+  expect pace_when_starved([(19, 3)]) == :blocked
+  expect pace_when_starved([(25, 2), (1, 1)]) == :resisted
+  expect pace_when_starved([(25, 2)]) == :blocked
+  expect pace_when_starved([(19, 5), (1, 6)]) == :free
+  expect pace_when_starved([(20, 5)]) == :blocked
+  expect pace_when_starved([(20, 3)], refill_length: 5) == :resisted
+  expect pace_when_starved([(20, 3)], refill_length: 4) == :blocked
+}
+
+test "a neighbor that opens with the push, or for no time at all, isn't a late one" {
+  var bench = Bench.new()
+  bench.replay(0.0, "head1", digits_of([(20, 3), (4, 0), (1, 1), (1, 0)]))
+  bench.hold_open(0, "head2", 30)
+  bench.hold_open(21, "refill", 0)
+  expect first_run(bench).pushes[0].pace == :blocked
+}
+
+test "of two late neighbors, the one that saw free flow wins" {
+  (first, second) = each(("refill", "head2"), ("head2", "refill"))
+  var bench = Bench.new()
+  bench.replay(0.0, "head1", digits_of([(16, 7), (10, 2), (10, 0)]))
+  bench.hold_open(26, second, 10)
+  expect first_run(bench).pushes[0].pace == :resisted
+
+  bench.hold_open(16, first, 20)
+  expect first_run(bench).pushes[0].pace == :free
+}
+
+test "the water before a late neighbor is the whole opening's, from its first moment" {
+  var bench = Bench.new()
+  bench.run(0.0, "head1", [
+    :pumped(2.0, 7.0),
+    :unpumped(5.0, 0.0),
+    :pumped(11.0, 1.0),
+    :pumped(5.0, 0.0),
+  ])
+  bench.run(18.0, "refill", [:pumped(5.0, 0.0)])
+  expect first_run(bench).pattern(Machine {}) == :blocked
+
+  bench.note(0.0, "flow head1 1")
+  expect first_run(bench).pattern(Machine {}) == :brewed
+}

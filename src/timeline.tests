@@ -222,6 +222,20 @@ test "two heads that are cleaned together with their valves held open are both c
   expect outline(bench) == ["head1 cleaning 42s 28", "head2 cleaning 42s 28"]
 }
 
+test "a starved shot keeps its soak, but a short one needs its own 25 ml first" {
+  seconds = each(26.0, 25.0)
+  var bench = Bench.new()
+  bench.run(0.0, "head1", quick_pre_wet)
+  bench.run(7.0, "head1", [:pumped(seconds, 1.0), :pumped(5.0, 0.0)])
+  bench.run(7.0 + seconds, "refill", [:pumped(5.0, 0.0)])
+  expect outline(bench)
+    == if seconds > 25.0 {
+      ["head1 shot 38s 80", "refill refill 5s 0"]
+    } else {
+      ["head1 rinse 2s 28", "head1 blocked 30s 50", "refill refill 5s 0"]
+    }
+}
+
 test "an open wand doesn't excuse repeated pumping, since it doesn't use the pump" {
   var bench = Bench.new()
   rest: List<Stage> = [:unpumped(3.0, 0.0)]
