@@ -1,12 +1,10 @@
 # Notes
 
 ## Open questions
-- **What does a real log look like?** SPEC.md gives no format, and came with no logs. README.md
-  defines a plain one. The thresholds there come from typical café machines, and need checking
-  against real logs.
-- **Does each head have its own flow meter?** We assume so, and that it sits after the pump's bypass,
-  so that it stops when the outlet is blocked. One meter for all heads couldn't say whose pulse is
-  whose.
+- **Should a short shot give way to a full one that follows?** Take a small rinse, a gentle pre-wet
+  of 10 s or more, and an extraction, with the valve closed for at most `--longest-soak` between
+  them. The first two meet the rule for a short shot, so two shots are listed, though it may have
+  been a rinse and one soaked shot.
 
 ## Rules that must always hold
 1. Every flow meter pulse is assigned to one action or listed as unexplained: never both, never

@@ -31,6 +31,7 @@ log that can't be read, and with 3 if output was lost.
 
 ## The log
 A log is from one machine. Each line has an RFC 3339 time and an event, and `#` starts a comment.
+Each head has its own flow meter, after the pump's bypass, so it stops when the outlet is blocked.
 
     2027-01-08T07:00:30.000Z valve head1 open
     2027-01-08T07:00:30.000Z pump on
@@ -113,7 +114,8 @@ whole action. These signals can't settle every case:
   undisturbed, are only tested.
 
 **Only tested,** on made-up logs: reading the log, telling the actions apart, keeping a soak within
-its shot, where phases begin, steaming from temperature, idles, medians and everything that's
-printed. The tests include generated shifts on three heads, generated backflushes, jumbled events
-and a log of two million lines, which takes under a second and about 200 MB. No log from a real
-machine has been tried.
+its shot, the rules for late neighbors, where phases begin, steaming from temperature, idles,
+medians and everything that's printed. The tests include generated shifts on three heads, generated
+soaks and backflushes, a plain model of late neighbors, jumbled events and a log of two million
+lines, which takes under a second and about 200 MB. No log from a real machine has been tried, so
+the thresholds, which come from typical café machines, are unchecked.
