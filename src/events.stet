@@ -99,8 +99,15 @@ fn parse(bytes: [u8], line: Size) -> Event? {
   Event { line, at, change: parse_change(words[1..]) }
 }
 
-// The events read so far, in order of time.
+pub spec fn are_chronological(log: [Event]) -> Bool {
+  every later in 0..log.size {
+    every earlier in 0..later { log[earlier].at <= log[later].at }
+  }
+}
+
+// The events read so far.
 pub type EventLog { pub readonly events: List<Event> = [], pub readonly lines_read: Size = 0 }
+  claim are_chronological(@events)
 
 pub fn EventLog.new() -> EventLog { EventLog {} }
 

@@ -1,6 +1,6 @@
 // Sorts a log's events into what each part of the machine did, without judging why.
-import ./events { Celsius, Event, Outlet, Sensor }
-import ./spans { Span }
+import ./events { Celsius, Event, Outlet, Sensor, are_chronological }
+import ./spans { Span, are_in_sequence }
 
 // A meter coasts, and its last report comes late, so pulses this soon after a valve has closed
 // belong to that opening.
@@ -45,9 +45,55 @@ pub spec fn times_tracked(by_outlet: Map<Outlet, Track>, outlet: Outlet, reading
   if by_outlet.get(outlet) is some(track) { track.times_held(reading) } else { 0 }
 }
 
+pub spec fn are_in_time_order(readings: [Reading]) -> Bool {
+  every later in 0..readings.size {
+    every earlier in 0..later { readings[earlier].at <= readings[later].at }
+  }
+}
+
+// It doesn't run backward, and its readings are in order, from its start until 1 s after its end.
+pub spec fn Opening.is_orderly(self) -> Bool {
+  @span.start <= @span.end
+    and are_in_time_order(@readings)
+    and every reading in @readings { @span.start <= reading.at <= @span.end + 1s }
+}
+
+// It has closed, and had its last reading, by that moment.
+pub spec fn Opening.is_over_by(self, at: Moment) -> Bool {
+  @span.end <= at and every reading in @readings { reading.at <= at }
+}
+
+pub spec fn follow_each_other(openings: [Opening]) -> Bool {
+  (every opening in openings { opening.is_orderly() }) and every later in 0..openings.size {
+    every earlier in 0..later { openings[earlier].is_over_by(openings[later].span.start) }
+  }
+}
+
+// What the binary searches, here and in other modules, rely on.
+pub spec fn History.is_orderly(self) -> Bool {
+  are_in_sequence(@pump_runs) and every _, track in @tracks { follow_each_other(track.openings) }
+}
+
+// How a track stands when the log has been read as far as `now`.
+spec fn Track.is_read_until(self, now: Moment, log_end: Moment) -> Bool {
+  follow_each_other(@openings) and every index, opening in @openings {
+    opening.span.start <= now
+      and (every reading in opening.readings { reading.at <= now })
+      and if opening.is_cut_off {
+        index == @openings.size - 1 and opening.span.end == log_end
+      } else {
+        opening.span.end <= now
+      }
+  }
+}
+
 // An opening counts as cut off by the log's end until its valve is seen to close.
 fn Track.open(edit self, line: Size, until_log_ends: Span) {
   claim every reading: Reading { @times_held(reading) == (old self).times_held(reading) }
+  claim if (old self).is_read_until(until_log_ends.start, until_log_ends.end)
+      and until_log_ends.start <= until_log_ends.end {
+    @is_read_until(until_log_ends.start, until_log_ends.end)
+  }
 
   if @openings.last() is some(last) and last.is_cut_off { return }
   @openings.push(Opening { line, span: until_log_ends, is_cut_off: true })
@@ -55,6 +101,9 @@ fn Track.open(edit self, line: Size, until_log_ends: Span) {
 
 fn Track.close(edit self, at: Moment) {
   claim every reading: Reading { @times_held(reading) == (old self).times_held(reading) }
+  claim every log_end: Moment {
+    if (old self).is_read_until(at, log_end) { @is_read_until(at, log_end) }
+  }
 
   if edit @openings.last() is some(last) and last.is_cut_off {
     last.span.end = at
@@ -67,6 +116,10 @@ fn Track.measure(edit self, reading: Reading) {
     @times_held(other) == (old self).times_held(other) + if other == reading { 1 } else { 0 }
   }
 
+  claim every log_end: Moment {
+    if (old self).is_read_until(reading.at, log_end) { @is_read_until(reading.at, log_end) }
+  }
+
   if edit @openings.last() is some(last) and reading.at <= last.span.end + run_on {
     last.readings.push(reading)
   } else {
@@ -75,8 +128,19 @@ fn Track.measure(edit self, reading: Reading) {
 }
 
 fn pump_runs(events: [Event], log_end: Moment) -> List<Span> {
+  proved require are_chronological(events) and every event in events { event.at <= log_end }
+  claim are_in_sequence(result)
+
   var runs = List<Span>(), is_running = false
-  for event in events {
+  for index, event in events {
+    invariant are_in_sequence(runs)
+    invariant if is_running { runs.size > 0 }
+    invariant if runs.last() is some(last) {
+      index > 0
+        and last.start <= events[index - 1].at
+        and (is_running or last.end <= events[index - 1].at)
+    }
+
     :pump(is_on) = event.change else continue
     if is_on == is_running { continue }
     is_running = is_on
@@ -91,6 +155,8 @@ fn pump_runs(events: [Event], log_end: Moment) -> List<Span> {
 }
 
 fn tracks(events: [Event], log_end: Moment) -> Map<Outlet, Track> {
+  proved require are_chronological(events) and every event in events { event.at <= log_end }
+  claim every _, track in result { follow_each_other(track.openings) }
   claim every outlet: Outlet, reading: Reading {
     if reading.pulses > 0 {
       times_tracked(result, outlet, reading) == times_logged(events, outlet, reading)
@@ -105,6 +171,11 @@ fn tracks(events: [Event], log_end: Moment) -> Map<Outlet, Track> {
       }
     }
 
+    invariant every _, track in by_outlet {
+      index > 0 and track.is_read_until(events[index - 1].at, log_end)
+    }
+
+    prove every _, track in by_outlet { track.is_read_until(at, log_end) }
     match change {
       :valve(outlet, true) => {
         by_outlet.get_or_insert(outlet, Track {}).open(line, Span { start: at, end: log_end })
@@ -131,9 +202,10 @@ fn temperatures(events: [Event]) -> Map<Sensor, List<Sample>> {
   by_sensor
 }
 
-// The events must be in order of time.
 pub fn History.of(events: [Event]) -> History {
   require not events.is_empty()
+  proved require are_chronological(events)
+  claim result.is_orderly()
 
   span = Span { start: events[0].at, end: events[events.size - 1].at }
   History {

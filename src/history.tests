@@ -64,3 +64,70 @@ test "a pump run goes on through a restart, but not through a pause" {
   expect span(2000, 5000).overlaps(history.pump_runs) == [span(2000, 4000), span(4500, 5000)]
   expect span(4000, 4500).overlaps(history.pump_runs).is_empty()
 }
+
+type Tick = Int where 0 <= it <= 5  // This is in quarters of a second.
+type Meter = Int where 1 <= it <= 2
+type Signal = pump(Bool) | valve(Meter, Bool) | pulse(Meter)
+
+fn log_of(signals: [(Tick, Signal)]) -> List<(Int, Change)> {
+  var now = 0, log: List<(Int, Change)> = [(0, :pump(false))]
+  for (ticks, signal) in signals {
+    now += 250 * ticks
+    log.push(
+      (
+        now,
+        match signal {
+          :pump(is_on) => :pump(is_on)
+          :valve(head, is_open) => :valve(:head(head), is_open)
+          :pulse(head) => :flow(:head(head), 1)
+        },
+      )
+    )
+  }
+
+  log
+}
+
+// Each time that something was on: its first line, the line that ended it if any did, and its span.
+fn times_on(log: [(Int, Change)], on: Change, off: Change) -> List<(Int, Int?, Span)> {
+  var found = List<(Int, Int?, Span)>()
+  for index, (ms, change) in log {
+    was_on = log[..index].last_where(past => past.1 == on or past.1 == off)?.1 == on
+    if change != on or was_on { continue }
+    end = log[index..].find_where(next => next.1 == off).map(ahead => index + ahead)
+    found.push((index + 1, end.map(at => at + 1), span(ms, log[end else log.size - 1].0)))
+  }
+
+  found
+}
+
+test "openings, and the pulses that they hold, are as a plain model says" (
+  signals: List<(Tick, Signal)>,
+) {
+  log = log_of(signals)
+  outlet = Outlet.head(each(1, 2))
+  track = history_of(log).tracks.get(outlet) else Track {}
+  expected = times_on(log, :valve(outlet, true), :valve(outlet, false))
+  expect track.openings.map(opening => (Int(opening.line), opening.is_cut_off, opening.span))
+    == expected.map(((line, end, open)) => (line, end is none, open))
+
+  for index, (ms, change) in log {
+    if change != :flow(outlet, 1) { continue }
+    latest = expected.find_last_where(opening => opening.0 <= index)
+    is_held = latest is some(at) and Moment.from_ms(ms - 1000) <= expected[at].2.end
+    expect track.openings.find_where(held => held.readings.any(pulse => pulse.line == index + 1))
+      == if is_held { latest } else { none }
+  }
+}
+
+test "the pump runs while it's on, and through stops of under 0.5 s" (
+  signals: List<(Tick, Signal)>,
+) {
+  log = log_of(signals)
+  on = times_on(log, :pump(true), :pump(false)).map(time => time.2)
+  starts = on.filter(own => not on.any(past => past.start < own.start < past.end + 500ms))
+  ends = on.filter(own => not on.any(next => next.end > own.end > next.start - 500ms))
+  found = history_of(log).pump_runs
+  expect found.map(run => run.start) == Set.of(starts.map(run => run.start)).keys()
+  expect found.map(run => run.end) == Set.of(ends.map(run => run.end)).keys()
+}

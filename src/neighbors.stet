@@ -1,6 +1,6 @@
 // Finds the actions that were going on at the same time as each other.
 import ./actions { Action }
-import ./spans { Span }
+import ./spans { Span, share_time }
 
 // Another action, by its place in the timeline, and the times when it overlapped this one.
 pub data Neighbor { index: Size, overlaps: List<Span> }
@@ -59,8 +59,6 @@ fn neighbor(span: Span, index: Size, other: Action) -> Neighbor? {
   overlaps = other.runs.filter_map(run => span.overlap(run.opening.span))
   if overlaps.is_empty() { none } else { Neighbor { index, overlaps } }
 }
-
-spec fn share_time(a: Span, b: Span) -> Bool { max(a.start, b.start) < min(a.end, b.end) }
 
 spec fn works_during(action: Action, span: Span) -> Bool {
   share_time(action.span(), span) and action.runs.any(run => share_time(run.opening.span, span))

@@ -3,7 +3,7 @@ import time
 import unicode
 import ./actions { Action, Kind }
 import ./compare { Comparison, Group }
-import ./events { Event, Outlet }
+import ./events { Event, Outlet, are_chronological }
 import ./history { History, Reading, total_pulses }
 import ./idle { LongIdle }
 import ./machine { Machine }
@@ -209,6 +209,8 @@ fn totals_section(log: [Event], timeline: Timeline, machine: Machine) -> Text {
 }
 
 pub fn write(log: [Event], machine: Machine) -> Text {
+  proved require are_chronological(log)
+
   if log.is_empty() { return "The log has no events.\n" }
   history = History.of(log)
   timeline = Timeline.of(history, machine)

@@ -3,6 +3,15 @@ pub data Span { start: Moment, end: Moment }
 
 pub fn Span.length(self) -> Duration { @end - @start }
 
+pub spec fn share_time(a: Span, b: Span) -> Bool { max(a.start, b.start) < min(a.end, b.end) }
+
+// No span runs backward, and each is over by the time that the next one starts.
+pub spec fn are_in_sequence(all: [Span]) -> Bool {
+  (every span in all { span.start <= span.end }) and every later in 0..all.size {
+    every earlier in 0..later { all[earlier].end <= all[later].start }
+  }
+}
+
 // Returns the time that is in both spans, if there is any.
 pub fn Span.overlap(self, other: Span) -> Span? {
   start = max(@start, other.start)

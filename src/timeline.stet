@@ -1,6 +1,6 @@
 // Everything that was recognized in one log.
 import ./actions { Action, could_be_coffee, times_assigned }
-import ./events { Event, Outlet }
+import ./events { Event, Outlet, are_chronological }
 import ./history { History, Opening, Reading, times_logged, times_tracked }
 import ./machine { Machine }
 import ./runs { Run }
@@ -73,7 +73,7 @@ pub proof fn every_pulse_is_listed_once(
   outlet: Outlet,
   reading: Reading,
 ) {
-  require not log.is_empty(), reading.pulses > 0
+  require not log.is_empty(), are_chronological(log), reading.pulses > 0
   claim if History.of(log) returns history {
     if Timeline.of(history, machine) returns timeline {
       timeline.times_listed(outlet, reading) == times_logged(log, outlet, reading)
