@@ -1,6 +1,6 @@
 // Sorts a log's events into what each part of the machine did, without judging why.
 import ./events { Celsius, Event, Outlet, Sensor, are_chronological }
-import ./spans { Span, are_in_sequence }
+import ./spans { Span, are_in_sequence, share_time }
 
 // A meter coasts, and its last report comes late, so pulses this soon after a valve has closed
 // belong to that opening.
@@ -219,12 +219,27 @@ pub fn History.of(events: [Event]) -> History {
 pub fn total_pulses(readings: [Reading]) -> Int { readings.sum(reading => Int(reading.pulses)) }
 
 // A reading tells of the time before it, so one at the span's very start is left out.
+pub spec fn metered(readings: [Reading], span: Span) -> Int {
+  readings.sum(reading => if span.start < reading.at <= span.end { Int(reading.pulses) } else { 0 })
+}
+
 pub fn Opening.pulses_in(self, span: Span) -> Int {
+  claim if are_in_time_order(@readings) { result == metered(@readings, span) }
+
   later = @readings[@readings.partition_point(reading => reading.at <= span.start)..]
   total_pulses(later[..later.partition_point(reading => reading.at <= span.end)])
 }
 
 fn draws_on_pump(outlet: Outlet) -> Bool { outlet is :head(_) | :refill }
+
+// Whether a head or the refill, other than this outlet, had an opening of just this span.
+pub spec fn History.has_sharer(self, outlet: Outlet, open: Span) -> Bool {
+  any other, track in @tracks {
+    other != outlet
+      and other is :head(_) | :refill
+      and any opening in track.openings { opening.span == open }
+  }
+}
 
 // Whether a head or the refill, other than this outlet, was open at some time in this span.
 pub fn History.shares_pump(self, outlet: Outlet, span: Span) -> Bool {
@@ -239,11 +254,34 @@ pub fn History.shares_pump(self, outlet: Outlet, span: Span) -> Bool {
 
 // The openings of the other heads and the refill that overlap this span, whole and in no order.
 pub fn History.pump_sharers(self, outlet: Outlet, span: Span) -> List<Span> {
+  proved require @is_orderly()
+  claim every open: Span {
+    result.has(open) == (@has_sharer(outlet, open) and share_time(open, span))
+  }
+
   var found = List<Span>()
   for other, track in @tracks {
+    invariant every open in found { @has_sharer(outlet, open) and share_time(open, span) }
+    invariant every done, past in @tracks {
+      if not _rest.has(done) and done != outlet and draws_on_pump(done) {
+        every opening in past.openings {
+          if share_time(opening.span, span) { found.has(opening.span) }
+        }
+      }
+    }
+
     if other == outlet or not draws_on_pump(other) { continue }
     next = track.openings.partition_point(opening => opening.span.end <= span.start)
-    for opening in track.openings[next..] {
+    prove every opening in track.openings[..next] { opening.span.end <= span.start }
+    spec before = found
+    for index, opening in track.openings[next..] {
+      invariant every open in before { found.has(open) }
+      invariant every past in track.openings[..next + index] {
+        if share_time(past.span, span) { found.has(past.span) }
+      }
+
+      invariant every open in found { @has_sharer(outlet, open) and share_time(open, span) }
+
       if opening.span.start >= span.end { break }
       if opening.span.overlap(span) is not none { found.push(opening.span) }
     }

@@ -1,7 +1,8 @@
 // Judges a single opening of a head's valve by how the water moved while the pump pushed it.
 import ./events { Outlet }
-import ./history { History, Opening, shortest_pause, total_pulses }
+import ./history { History, Opening, are_in_time_order, shortest_pause, total_pulses }
 import ./machine { Machine }
+import ./push_rules { pace_at_end, pace_by_rule, pulses_by, shows_coffee, shows_rinse, volume_by }
 import ./spans { Span }
 
 // In ml/s. It's above zero because a blind basket may weep.
@@ -36,6 +37,9 @@ pub type Pattern =
   | unclear
 
 fn final_pace(opening: Opening, push: Span, machine: Machine) -> Pace {
+  proved require are_in_time_order(opening.readings)
+  claim result == pace_at_end(opening, push, machine)
+
   is_brief = push.length() < settling_time
   window = if is_brief { push.length() } else { min(push.length() / 3, settling_time) }
   tail = Span { start: push.end - window, end: push.end }
@@ -47,10 +51,16 @@ fn final_pace(opening: Opening, push: Span, machine: Machine) -> Pace {
 // Whether more than `ml` had passed up to and including that moment. This stops once it knows,
 // since an opening that lost its closing may hold days of readings, and is asked at each push.
 fn has_passed(opening: Opening, ml: F64, at: Moment, machine: Machine) -> Bool {
+  proved require are_in_time_order(opening.readings) and ml > 0.0
+  claim result == (volume_by(opening, at, machine) > ml)
+
   var pulses = 0
-  for reading in opening.readings {
+  for index, reading in opening.readings {
+    invariant pulses == pulses_by(opening.readings[..index], at) and machine.ml(pulses) <= ml
+
     if reading.at > at { break }
     pulses += reading.pulses
+    proof push_rules.volume_never_falls(pulses, pulses_by(opening.readings, at), machine)
     if machine.ml(pulses) > ml { return true }
   }
 
@@ -66,9 +76,28 @@ fn pace_of(
   history: History,
   machine: Machine,
 ) -> Pace {
+  proved require history.is_orderly() and opening.is_orderly()
+  claim result == pace_by_rule(outlet, opening, push, history, machine)
+
   var pace = final_pace(opening, push, machine)
   tail = Span { start: push.end - settling_time, end: push.end }
-  for neighbor in history.pump_sharers(outlet, tail) {
+  sharers = history.pump_sharers(outlet, tail)
+  for index, neighbor in sharers {
+    invariant every other in sharers[..index] {
+      other.start <= push.start
+        or not shows_rinse(opening, Span { start: push.start, end: other.start }, machine)
+    }
+
+    invariant pace
+      == if pace_at_end(opening, push, machine) is :blocked and any other in sharers[..index] {
+        other.start > push.start
+          and shows_coffee(opening, Span { start: push.start, end: other.start }, machine)
+      } {
+        Pace.resisted
+      } else {
+        pace_at_end(opening, push, machine)
+      }
+
     if neighbor.start <= push.start { continue }
     span = Span { start: push.start, end: neighbor.start }
     so_far = Push { span, pace: final_pace(opening, span, machine) }
@@ -87,6 +116,7 @@ fn pace_of(
 }
 
 pub fn Run.of(outlet: Outlet, take opening: Opening, history: History, machine: Machine) -> Run {
+  proved require history.is_orderly() and opening.is_orderly()
   claim result.opening == old opening
 
   var pushes = opening.span.overlaps(history.pump_runs)

@@ -58,7 +58,7 @@ fn steaming_in(fall: [Sample]) -> Opening? {
 
 // The openings of a wand that the boiler's temperature gives away, in order.
 pub fn unlogged_openings(history: History) -> List<Opening> {
-  claim every opening in result { opening.readings.is_empty() }
+  claim every opening in result { opening.readings.is_empty() and opening.is_orderly() }
 
   samples = history.temperatures.get(:boiler) else return []
   falls(samples, logged_causes(history))

@@ -26,6 +26,7 @@ fn actions_at(
   history: History,
   machine: Machine,
 ) -> List<Action> {
+  proved require history.is_orderly() and every opening in openings { opening.is_orderly() }
   claim every other: Outlet, reading: Reading {
     times_assigned(result, other, reading)
       == if other == outlet { openings.sum(opening => opening.times_held(reading)) } else { 0 }
@@ -40,6 +41,7 @@ fn actions_at(
 }
 
 pub fn Timeline.of(history: History, machine: Machine) -> Timeline {
+  proved require history.is_orderly()
   claim every outlet: Outlet, reading: Reading {
     result.times_listed(outlet, reading) == times_tracked(history.tracks, outlet, reading)
   }
