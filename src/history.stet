@@ -241,8 +241,17 @@ pub spec fn History.has_sharer(self, outlet: Outlet, open: Span) -> Bool {
   }
 }
 
+pub spec fn History.has_sharer_during(self, outlet: Outlet, span: Span) -> Bool {
+  any open: Span {
+    @has_sharer(outlet, open) and open.start < span.end and span.start < open.end
+  }
+}
+
 // Whether a head or the refill, other than this outlet, was open at some time in this span.
 pub fn History.shares_pump(self, outlet: Outlet, span: Span) -> Bool {
+  proved require @is_orderly()
+  claim result == @has_sharer_during(outlet, span)
+
   @tracks.any((other, track) => {
     next = track.openings.partition_point(opening => opening.span.end <= span.start)
     other != outlet

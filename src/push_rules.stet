@@ -4,8 +4,8 @@
 import ./events { Outlet }
 import ./history { History, Opening, Reading, metered }
 import ./machine { Machine }
-import ./runs { Pace }
-import ./spans { Span, share_time }
+import ./runs { Pace, Push, Run }
+import ./spans { Span, are_in_sequence, is_shared_part, share_time }
 
 // A claim's sums have no limit, but only an Int can become a float.
 pub spec fn volume(pulses: Int, machine: Machine) -> F64 {
@@ -62,6 +62,10 @@ pub spec fn pace_by_rule(
   history: History,
   machine: Machine,
 ) -> Pace {
+  opaque
+
+  claim result is not :soaking
+
   was_rinse = any other: Span {
     is_late_neighbor(other, outlet, push, history)
       and shows_rinse(opening, Span { start: push.start, end: other.start }, machine)
@@ -75,6 +79,50 @@ pub spec fn pace_by_rule(
   if was_rinse { return :free }
   if was_coffee and stalls(opening, push, machine) { return :resisted }
   pace_at_end(opening, push, machine)
+}
+
+pub spec fn is_long_and_slow(push: Push) -> Bool {
+  push.pace is :resisted and push.span.end - push.span.start >= 10s
+}
+
+// Whether another outlet was open as this push began, and it's between a pre-wet and an extraction.
+pub spec fn is_in_open_soak(pushes: [Push], index: Int, outlet: Outlet, history: History) -> Bool {
+  0 < index < pushes.size
+    and history.has_sharer_during(outlet, Span {
+      start: pushes[index].span.start,
+      end: pushes[index].span.start + 500ms,
+    })
+    and any later in index + 1..pushes.size { is_long_and_slow(pushes[later]) }
+}
+
+// Its pushes come one after another, within the opening, and its pulses are the opening's.
+pub spec fn is_orderly(run: Run) -> Bool {
+  run.opening.is_orderly()
+    and run.pulses == run.opening.readings.sum(reading => Int(reading.pulses))
+    and (every push in run.pushes {
+      run.opening.span.start <= push.span.start < push.span.end <= run.opening.span.end
+    })
+    and every later in 0..run.pushes.size {
+      every earlier in 0..later { run.pushes[earlier].span.end <= run.pushes[later].span.start }
+    }
+}
+
+// It has a push for each time that the pump ran while it was open, and each has the rules' pace.
+pub spec fn is_judged_by_rule(
+  run: Run,
+  outlet: Outlet,
+  history: History,
+  machine: Machine,
+) -> Bool {
+  (every part: Span {
+    (any push in run.pushes { push.span == part })
+      == is_shared_part(part, run.opening.span, history.pump_runs)
+  })
+    and every index, push in run.pushes {
+      pace = pace_by_rule(outlet, run.opening, push.span, history, machine)
+      is_excused = pace is :blocked and is_in_open_soak(run.pushes, index, outlet, history)
+      push.pace == if is_excused { :soaking } else { pace }
+    }
 }
 
 pub proof fn volume_never_falls(fewer: Int, more: Int, machine: Machine) {

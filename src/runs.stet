@@ -118,13 +118,24 @@ fn pace_of(
 pub fn Run.of(outlet: Outlet, take opening: Opening, history: History, machine: Machine) -> Run {
   proved require history.is_orderly() and opening.is_orderly()
   claim result.opening == old opening
+  claim push_rules.is_orderly(result)
+  claim push_rules.is_judged_by_rule(result, outlet, history, machine)
 
   var pushes = opening.span.overlaps(history.pump_runs)
     .map(span => Push { span, pace: pace_of(outlet, opening, span, history, machine) })
 
+  spec judged = pushes
+
   // The valve stayed open from the pre-wet to the extraction, so the basket can't have changed.
   if pushes.find_last_where(push => push.is_extraction()) is some(extraction) {
     for index in 1..extraction {
+      invariant pushes.size == judged.size and every at, each in judged {
+        is_excused = at < index
+          and each.pace is :blocked
+          and push_rules.is_in_open_soak(judged, at, outlet, history)
+        pushes[at] == Push { span: each.span, pace: if is_excused { :soaking } else { each.pace } }
+      }
+
       edit push = pushes[index]
       start = Span { start: push.span.start, end: push.span.start + shortest_pause }
       if push.pace is :blocked and history.shares_pump(outlet, start) { push.pace = :soaking }

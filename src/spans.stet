@@ -19,8 +19,22 @@ pub fn Span.overlap(self, other: Span) -> Span? {
   if start < end { Span { start, end } } else { none }
 }
 
+// Whether `part` is the time that one of the spans shares with `outer`.
+pub spec fn is_shared_part(part: Span, outer: Span, all: [Span]) -> Bool {
+  any span in all {
+    share_time(outer, span)
+      and part.start == max(outer.start, span.start)
+      and part.end == min(outer.end, span.end)
+  }
+}
+
 // Returns the parts of `spans` that are inside this one. They must be in order, and not overlap.
 pub fn Span.overlaps(self, spans: [Span]) -> List<Span> {
+  claim if are_in_sequence(spans) {
+    are_in_sequence(result)
+      and every part: Span { result.has(part) == is_shared_part(part, self, spans) }
+  }
+
   from = spans.partition_point(span => span.end <= @start)
   later = spans[from..]
   later[..later.partition_point(span => span.start < @end)].filter_map(span => @overlap(span))
