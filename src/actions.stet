@@ -3,6 +3,7 @@ import ./events { Outlet }
 import ./history { Reading }
 import ./machine { Machine }
 import ./runs { Pattern, Run }
+import ./shot_rules { is_pre_wet, make_short_shot }
 import ./spans { Span }
 
 // The longest wait between two pushes of one cleaning cycle.
@@ -84,6 +85,8 @@ fn pause_between(before: Run, next: Run) -> Duration {
 // Whether the valve closed between these runs to let one puck soak. The other story is a short
 // rinse or a backflush, and then a new puck.
 fn is_soak(before: Run, brew: Run, machine: Machine) -> Bool {
+  claim if brew.opening.is_orderly() { result == is_pre_wet(before, brew, machine) }
+
   pause = pause_between(before, brew)
   if pause > machine.longest_soak or not before.could_be_pre_wet(machine) { return false }
   if brew.blocked_pushes() > 0 { return false }
@@ -101,6 +104,8 @@ fn is_soak(before: Run, brew: Run, machine: Machine) -> Bool {
 
 // Whether these runs are a shot that has enough water only with its pre-wet's.
 fn is_short_shot(before: Run, brew: Run, machine: Machine) -> Bool {
+  claim if brew.opening.is_orderly() { result == make_short_shot(before, brew, machine) }
+
   brew.extracts()
     and brew.fits_blind_basket(machine)
     and brew.meets_wet_puck(machine)

@@ -3,6 +3,7 @@ import ./events { Outlet }
 import ./history { History, Opening, are_in_time_order, shortest_pause, total_pulses }
 import ./machine { Machine }
 import ./push_rules { pace_at_end, pace_by_rule, pulses_by, shows_coffee, shows_rinse, volume_by }
+import ./shot_rules { has_its_end, has_wet_puck, is_blocked_from, pattern_by_rule }
 import ./spans { Span }
 
 // In ml/s. It's above zero because a blind basket may weep.
@@ -161,8 +162,15 @@ fn dry_puck_ml(machine: Machine) -> F64 { 2.0 * machine.blind_ml }
 fn Run.fits_dry_puck(self, machine: Machine) -> Bool { machine.ml(@pulses) <= dry_puck_ml(machine) }
 
 fn Run.longest_pause(self) -> Duration {
+  claim (result <= 60s)
+    == every index in 0..=@pushes.size { shot_rules.wait_before(self, index) <= 60s }
+
   var longest = 0s, since = @opening.span.start
-  for push in @pushes {
+  for index, push in @pushes {
+    invariant since == if index == 0 { @opening.span.start } else { @pushes[index - 1].span.end }
+    invariant (longest <= 60s)
+      == every done in 0..index { shot_rules.wait_before(self, done) <= 60s }
+
     longest = max(longest, push.span.start - since)
     since = push.span.end
   }
@@ -172,6 +180,7 @@ fn Run.longest_pause(self) -> Duration {
 
 // A pre-wet may go on until the puck is full and the water stops. After that it has to keep moving.
 fn Run.stalls_after_first_push(self) -> Bool {
+  claim result == is_blocked_from(self, 1)
   claim result or @blocked_pushes() <= 1
 
   @pushes.find_last_where(push => push.pace is :blocked) is some(index) and index > 0
@@ -183,17 +192,22 @@ fn Run.is_free_flowing(self) -> Bool {
 }
 
 fn Run.may_have_lost_its_end(self) -> Bool {
+  claim result == not has_its_end(self)
+
   @opening.is_cut_off or @longest_pause() > longest_hold
 }
 
 // Whether it has all that a shot needs, leaving aside how much water passed.
 pub fn Run.extracts(self) -> Bool {
+  claim result == shot_rules.extracts(self)
+
   not @may_have_lost_its_end()
     and @pushes.any(push => push.is_extraction())
     and not @stalls_after_first_push()
 }
 
 pub fn Run.pattern(self, machine: Machine) -> Pattern {
+  claim result == pattern_by_rule(self, machine)
   claim if result is :brewed {
     @blocked_pushes() <= 1
       and @pushes.any(push => push.is_extraction())
@@ -216,6 +230,8 @@ pub fn Run.could_be_pre_wet(self, machine: Machine) -> Bool {
 
 // A dry puck takes in water quickly at first. A soaked one goes straight to a slow extraction.
 pub fn Run.meets_wet_puck(self, machine: Machine) -> Bool {
+  claim if @opening.is_orderly() { result == has_wet_puck(self, machine) }
+
   first = @pushes.first() else return false
   start = Span { start: first.span.start, end: first.span.start + settling_time }
   first.is_extraction()

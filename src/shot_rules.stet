@@ -1,0 +1,94 @@
+// The rules in README.md and NOTES.md for what makes a shot, for the claims to use. Like those in
+// push_rules.stet, they have their own numbers, and call none of the code that they judge.
+import ./history { metered }
+import ./machine { Machine }
+import ./push_rules { is_long_and_slow, volume }
+import ./runs { Pattern, Run }
+import ./spans { Span }
+
+// How long the valve was open without the pump before that push, or after the last one.
+pub spec fn wait_before(run: Run, index: Int) -> Duration {
+  from = if run.pushes.get(index - 1) is some(push) {
+    push.span.end
+  } else {
+    run.opening.span.start
+  }
+
+  to = if run.pushes.get(index) is some(push) { push.span.start } else { run.opening.span.end }
+  to - from
+}
+
+pub spec fn has_its_end(run: Run) -> Bool {
+  not run.opening.is_cut_off
+    and every index in 0..=run.pushes.size { wait_before(run, index) <= 60s }
+}
+
+// Whether any push from this one on was blocked.
+pub spec fn is_blocked_from(run: Run, first: Int) -> Bool {
+  any index, push in run.pushes { index >= first and push.pace is :blocked }
+}
+
+// Only the first push may be blocked, as a pre-wet is when the puck is full.
+pub spec fn extracts(run: Run) -> Bool {
+  has_its_end(run)
+    and not is_blocked_from(run, 1)
+    and any push in run.pushes { is_long_and_slow(push) }
+}
+
+pub spec fn brews(run: Run, machine: Machine) -> Bool {
+  extracts(run) and volume(run.pulses, machine) > machine.blind_ml
+}
+
+pub spec fn pattern_by_rule(run: Run, machine: Machine) -> Pattern {
+  if not has_its_end(run) { return :unclear }
+  if brews(run, machine) { return :brewed }
+  if is_blocked_from(run, 0) { return :blocked }
+  if run.pushes.max_by(push => push.span.length()) is some(longest) and longest.pace is :free {
+    return :flushed
+  }
+
+  if run.pulses > 0 and volume(run.pulses, machine) <= 2.0 * machine.blind_ml {
+    :wetted
+  } else {
+    :unclear
+  }
+}
+
+// The extraction starts at once, with no rush of water in its first 3 s.
+pub spec fn has_wet_puck(run: Run, machine: Machine) -> Bool {
+  first = run.pushes.first() else return false
+  rush = metered(run.opening.readings, Span { start: first.span.start, end: first.span.start + 3s })
+  is_long_and_slow(first)
+    and first.span.start - run.opening.span.start < 500ms
+    and volume(rush, machine) / 3s.float_seconds() < machine.free_flow
+}
+
+// Whether `before` wetted the puck that `brew` went on with, after a soak with the valve closed.
+pub spec fn is_pre_wet(before: Run, brew: Run, machine: Machine) -> Bool {
+  pause = brew.opening.span.start - before.opening.span.end
+  ml = volume(before.pulses, machine)
+  pattern = pattern_by_rule(before, machine)
+  suits_puck = if has_wet_puck(brew, machine) {
+    not (pattern is :flushed and ml > machine.blind_ml and pause > 3s)
+  } else {
+    ml <= machine.blind_ml and (pattern is :wetted or pause <= 3s)
+  }
+
+  pause <= machine.longest_soak
+    and pattern is :flushed | :wetted | :blocked
+    and before.pulses > 0
+    and ml <= 2.0 * machine.blind_ml
+    and not is_blocked_from(before, 1)
+    and not is_blocked_from(brew, 0)
+    and suits_puck
+}
+
+pub spec fn make_short_shot(before: Run, brew: Run, machine: Machine) -> Bool {
+  extracts(brew)
+    and not brews(brew, machine)
+    and has_wet_puck(brew, machine)
+    and is_pre_wet(before, brew, machine)
+    and before.opening.span.end - before.opening.span.start < 10s
+    and not is_blocked_from(before, 0)
+    and volume(before.pulses + brew.pulses, machine) > machine.blind_ml
+}
