@@ -2,8 +2,11 @@
 import ./events { Outlet }
 import ./history { Reading }
 import ./machine { Machine }
+import ./push_rules { is_orderly, volume }
 import ./runs { Pattern, Run }
-import ./shot_rules { is_pre_wet, make_short_shot }
+import ./shot_rules {
+  brews, ends_soak, is_one_shot, is_pre_wet, make_series, make_short_shot, make_soaked_shot,
+}
 import ./spans { Span }
 
 // The longest wait between two pushes of one cleaning cycle.
@@ -60,22 +63,31 @@ pub spec fn could_be_coffee(group: Runs, machine: Machine) -> Bool {
   adds_up = group.size == 2
     and blocked == 0
     and group[0].opening.span.length() < 10s
-    and machine.ml(group[0].pulses + last.pulses) > machine.blind_ml
+    and volume(group[0].pulses + last.pulses, machine) > machine.blind_ml
   blocked <= 1
     and last.pushes.any(push => push.pace is :resisted and push.span.length() >= 10s)
-    and (not last.fits_blind_basket(machine) or adds_up)
+    and (volume(last.pulses, machine) > machine.blind_ml or adds_up)
 }
 
-spec fn ends_brewed(group: Runs, machine: Machine) -> Bool {
-  group[group.size - 1].pattern(machine) is :brewed
+spec fn ends_brewed(group: Runs, machine: Machine) -> Bool { brews(group[group.size - 1], machine) }
+
+spec fn are_orderly(group: [Run]) -> Bool {
+  every run in group { is_orderly(run) }
 }
 
-spec fn begins_short_shot(group: Runs, machine: Machine) -> Bool {
-  group.size >= 2 and is_short_shot(group[0], group[1], machine)
+// A group is one shot, or else a series that doesn't begin with one.
+spec fn is_shot_or_series(group: Runs, machine: Machine) -> Bool {
+  is_one_shot(group, machine)
+    or ((group.size == 1 or not make_soaked_shot(group[0], group[1], machine))
+      and every at in 1..group.size { make_series(group[at - 1], group[at], machine) })
 }
 
-spec fn splits_short_shot(earlier: Runs, later: Runs, machine: Machine) -> Bool {
-  earlier.size == 1 and is_short_shot(earlier[0], later[0], machine)
+spec fn is_pair(group: Runs, first: Run, second: Run) -> Bool {
+  group.size == 2 and group[0] == first and group[1] == second
+}
+
+spec fn splits_soak(earlier: Runs, later: Runs, machine: Machine) -> Bool {
+  earlier.size == 1 and make_soaked_shot(earlier[0], later[0], machine)
 }
 
 fn pause_between(before: Run, next: Run) -> Duration {
@@ -85,7 +97,8 @@ fn pause_between(before: Run, next: Run) -> Duration {
 // Whether the valve closed between these runs to let one puck soak. The other story is a short
 // rinse or a backflush, and then a new puck.
 fn is_soak(before: Run, brew: Run, machine: Machine) -> Bool {
-  claim if brew.opening.is_orderly() { result == is_pre_wet(before, brew, machine) }
+  proved require is_orderly(brew)
+  claim result == is_pre_wet(before, brew, machine)
 
   pause = pause_between(before, brew)
   if pause > machine.longest_soak or not before.could_be_pre_wet(machine) { return false }
@@ -104,7 +117,8 @@ fn is_soak(before: Run, brew: Run, machine: Machine) -> Bool {
 
 // Whether these runs are a shot that has enough water only with its pre-wet's.
 fn is_short_shot(before: Run, brew: Run, machine: Machine) -> Bool {
-  claim if brew.opening.is_orderly() { result == make_short_shot(before, brew, machine) }
+  proved require is_orderly(brew)
+  claim result == make_short_shot(before, brew, machine)
 
   brew.extracts()
     and brew.fits_blind_basket(machine)
@@ -117,16 +131,19 @@ fn is_short_shot(before: Run, brew: Run, machine: Machine) -> Bool {
 
 // The pattern of a group's last run, except that a short shot counts as brewed.
 fn ending(group: Runs, machine: Machine) -> Pattern {
+  proved require are_orderly(group)
+
   if group.size == 2 and is_short_shot(group[0], group[1], machine) { return :brewed }
   group[group.size - 1].pattern(machine)
 }
 
 // Whether `next` carries on the action that `earlier` has made so far, on the same head.
 fn continues(earlier: Runs, next: Run, machine: Machine) -> Bool {
-  claim if result { ending(earlier, machine) is not :brewed }
-  claim if result and next.pattern(machine) is :brewed {
-    earlier.size == 1 and earlier[0].blocked_pushes() + next.blocked_pushes() <= 1
-  }
+  proved require are_orderly(earlier) and is_orderly(next) and is_shot_or_series(earlier, machine)
+  claim result
+    == ((earlier.size == 1 and make_soaked_shot(earlier[0], next, machine))
+      or (not is_one_shot(earlier, machine)
+        and make_series(earlier[earlier.size - 1], next, machine)))
 
   last = earlier[earlier.size - 1]
   if earlier.size == 1 and is_short_shot(last, next, machine) { return true }
@@ -143,6 +160,8 @@ fn continues(earlier: Runs, next: Run, machine: Machine) -> Bool {
 }
 
 fn head_kind(group: Runs, machine: Machine) -> Kind {
+  proved require are_orderly(group)
+
   match ending(group, machine) {
     :brewed => :shot
     :flushed => :rinse
@@ -156,6 +175,10 @@ fn head_kind(group: Runs, machine: Machine) -> Kind {
 }
 
 fn kind_of(outlet: Outlet, group: Runs, machine: Machine) -> Kind {
+  proved require are_orderly(group) and is_shot_or_series(group, machine)
+  claim (result is :shot) == (outlet is :head(_) and is_one_shot(group, machine))
+  claim if result is :shot { could_be_coffee(group, machine) }
+
   match outlet {
     :head(_) => head_kind(group, machine)
     :wand(_) | :unlogged_wand => :steaming
@@ -164,23 +187,26 @@ fn kind_of(outlet: Outlet, group: Runs, machine: Machine) -> Kind {
 }
 
 fn grouped(outlet: Outlet, take all_runs: List<Run>, machine: Machine) -> List<Runs> {
+  proved require are_orderly(all_runs)
   claim every reading: Reading {
     result.sum(group => times_in(group, reading)) == times_in(old all_runs, reading)
   }
 
-  claim every group in result {
-    if ending(group, machine) is :brewed { could_be_coffee(group, machine) }
-  }
+  claim every group in result { are_orderly(group) and is_shot_or_series(group, machine) }
 
   claim result.count(group => ends_brewed(group, machine))
-    == (old all_runs).count(run => run.pattern(machine) is :brewed)
+    == (old all_runs).count(run => brews(run, machine))
 
-  claim every group in result {
-    if begins_short_shot(group, machine) or ends_brewed(group, machine) { group.size <= 2 }
+  claim if outlet is :head(_) {
+    every at in 1..(old all_runs).size {
+      if ends_soak(old all_runs, at, machine) {
+        any group in result { is_pair(group, (old all_runs)[at - 1], (old all_runs)[at]) }
+      }
+    }
   }
 
   claim if outlet is :head(_) {
-    every at in 1..result.size { not splits_short_shot(result[at - 1], result[at], machine) }
+    every at in 1..result.size { not splits_soak(result[at - 1], result[at], machine) }
   }
 
   var groups = List<Runs>()
@@ -189,19 +215,27 @@ fn grouped(outlet: Outlet, take all_runs: List<Run>, machine: Machine) -> List<R
       groups.sum(group => times_in(group, reading)) == times_in((old all_runs)[..index], reading)
     }
 
-    invariant every group in groups {
-      if ending(group, machine) is :brewed { could_be_coffee(group, machine) }
-    }
+    invariant every group in groups { are_orderly(group) and is_shot_or_series(group, machine) }
 
     invariant groups.count(group => ends_brewed(group, machine))
-      == (old all_runs)[..index].count(each => each.pattern(machine) is :brewed)
+      == (old all_runs)[..index].count(each => brews(each, machine))
 
-    invariant every group in groups {
-      if begins_short_shot(group, machine) or ends_brewed(group, machine) { group.size <= 2 }
+    invariant if groups.last() is some(group) {
+      index >= group.size and group == (old all_runs)[index - group.size..index]
+    } else {
+      index == 0
     }
 
     invariant if outlet is :head(_) {
-      every at in 1..groups.size { not splits_short_shot(groups[at - 1], groups[at], machine) }
+      every at in 1..index {
+        if ends_soak(old all_runs, at, machine) {
+          any group in groups { is_pair(group, (old all_runs)[at - 1], (old all_runs)[at]) }
+        }
+      }
+    }
+
+    invariant if outlet is :head(_) {
+      every at in 1..groups.size { not splits_soak(groups[at - 1], groups[at], machine) }
     }
 
     if outlet is :head(_) and edit groups.last() is some(group) and continues(group, run, machine) {
@@ -215,6 +249,7 @@ fn grouped(outlet: Outlet, take all_runs: List<Run>, machine: Machine) -> List<R
 }
 
 pub fn recognize(outlet: Outlet, take all_runs: List<Run>, machine: Machine) -> List<Action> {
+  proved require are_orderly(all_runs)
   claim every other: Outlet, reading: Reading {
     times_assigned(result, other, reading)
       == if other == outlet { times_in(old all_runs, reading) } else { 0 }
@@ -227,21 +262,28 @@ pub fn recognize(outlet: Outlet, take all_runs: List<Run>, machine: Machine) -> 
   // No brew goes uncounted, and no two are counted as one.
   claim if outlet is :head(_) {
     result.count(action => action.kind is :shot and ends_brewed(action.runs, machine))
-      == (old all_runs).count(run => run.pattern(machine) is :brewed)
+      == (old all_runs).count(run => brews(run, machine))
   }
 
-  // The only other shots are short ones, and none of those is split at its soak or added to.
+  // The shots are just those that the rules give, and none is added to or split at its soak.
+  claim every action in result {
+    (action.kind is :shot) == (outlet is :head(_) and is_one_shot(action.runs, machine))
+      and is_shot_or_series(action.runs, machine)
+  }
+
   claim if outlet is :head(_) {
-    every action in result {
-      (action.kind is :shot and not ends_brewed(action.runs, machine))
-          == begins_short_shot(action.runs, machine)
-        and if action.kind is :shot { action.runs.size <= 2 }
+    every at in 1..(old all_runs).size {
+      if ends_soak(old all_runs, at, machine) {
+        any action in result {
+          action.kind is :shot and is_pair(action.runs, (old all_runs)[at - 1], (old all_runs)[at])
+        }
+      }
     }
   }
 
   claim if outlet is :head(_) {
     every index in 1..result.size {
-      not splits_short_shot(result[index - 1].runs, result[index].runs, machine)
+      not splits_soak(result[index - 1].runs, result[index].runs, machine)
     }
   }
 

@@ -92,3 +92,35 @@ pub spec fn make_short_shot(before: Run, brew: Run, machine: Machine) -> Bool {
     and not is_blocked_from(before, 0)
     and volume(before.pulses + brew.pulses, machine) > machine.blind_ml
 }
+
+pub spec fn make_soaked_shot(before: Run, brew: Run, machine: Machine) -> Bool {
+  make_short_shot(before, brew, machine)
+    or (brews(brew, machine) and is_pre_wet(before, brew, machine))
+}
+
+pub spec fn is_one_shot(group: [Run], machine: Machine) -> Bool {
+  (group.size == 1 and brews(group[0], machine))
+    or (group.size == 2 and make_soaked_shot(group[0], group[1], machine))
+}
+
+// Whether these follow each other closely enough to be in a series of blocked or slow openings.
+pub spec fn make_series(before: Run, next: Run, machine: Machine) -> Bool {
+  pause = next.opening.span.start - before.opening.span.end
+  pattern_by_rule(before, machine) is :blocked | :wetted and match pattern_by_rule(next, machine) {
+    :blocked => pause <= 30s
+    :wetted => pause <= machine.longest_soak
+    :brewed | :flushed | :unclear => false
+  }
+}
+
+// Whether the run at this index and the one before it make a shot, and the run before those has no
+// claim on the pre-wet.
+pub spec fn ends_soak(all: [Run], index: Int, machine: Machine) -> Bool {
+  1 <= index < all.size
+    and make_soaked_shot(all[index - 1], all[index], machine)
+    and (index == 1 or not may_join(all[index - 2], all[index - 1], machine))
+}
+
+pub spec fn may_join(before: Run, next: Run, machine: Machine) -> Bool {
+  make_series(before, next, machine) or make_short_shot(before, next, machine)
+}
