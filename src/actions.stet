@@ -86,6 +86,36 @@ spec fn is_pair(group: Runs, first: Run, second: Run) -> Bool {
   group.size == 2 and group[0] == first and group[1] == second
 }
 
+// Its runs are orderly, and each is over before the next begins.
+pub spec fn Action.is_orderly(self) -> Bool { are_orderly(@runs) and come_in_turn(@runs) }
+
+pub spec fn come_in_turn(group: [Run]) -> Bool {
+  every later in 0..group.size {
+    every earlier in 0..later {
+      group[earlier].opening.is_over_by(group[later].opening.span.start)
+    }
+  }
+}
+
+// Each of this outlet's runs is in one of its actions. On a head, each that brews ends a shot, and
+// each soak is within one.
+pub spec fn cover(all: [Action], outlet: Outlet, own: [Run], machine: Machine) -> Bool {
+  every at, run in own {
+    any action in all {
+      action.outlet == outlet
+        and action.runs.has(run)
+        and if outlet is :head(_) {
+          (if brews(run, machine) {
+            action.kind is :shot and action.runs[action.runs.size - 1] == run
+          })
+            and if ends_soak(own, at, machine) {
+              action.kind is :shot and is_pair(action.runs, own[at - 1], run)
+            }
+        }
+    }
+  }
+}
+
 spec fn splits_soak(earlier: Runs, later: Runs, machine: Machine) -> Bool {
   earlier.size == 1 and make_soaked_shot(earlier[0], later[0], machine)
 }
@@ -187,7 +217,15 @@ fn kind_of(outlet: Outlet, group: Runs, machine: Machine) -> Kind {
 }
 
 fn grouped(outlet: Outlet, take all_runs: List<Run>, machine: Machine) -> List<Runs> {
-  proved require are_orderly(all_runs)
+  proved require are_orderly(all_runs) and if outlet is :head(_) { come_in_turn(all_runs) }
+  claim every group in result {
+    come_in_turn(group) and every run in group { (old all_runs).has(run) }
+  }
+
+  claim every run in old all_runs {
+    any group in result { group.has(run) }
+  }
+
   claim every reading: Reading {
     result.sum(group => times_in(group, reading)) == times_in(old all_runs, reading)
   }
@@ -220,6 +258,14 @@ fn grouped(outlet: Outlet, take all_runs: List<Run>, machine: Machine) -> List<R
     invariant groups.count(group => ends_brewed(group, machine))
       == (old all_runs)[..index].count(each => brews(each, machine))
 
+    invariant every group in groups {
+      come_in_turn(group) and every each in group { (old all_runs).has(each) }
+    }
+
+    invariant every each in (old all_runs)[..index] {
+      any group in groups { group.has(each) }
+    }
+
     invariant if groups.last() is some(group) {
       index >= group.size and group == (old all_runs)[index - group.size..index]
     } else {
@@ -249,7 +295,7 @@ fn grouped(outlet: Outlet, take all_runs: List<Run>, machine: Machine) -> List<R
 }
 
 pub fn recognize(outlet: Outlet, take all_runs: List<Run>, machine: Machine) -> List<Action> {
-  proved require are_orderly(all_runs)
+  proved require are_orderly(all_runs) and if outlet is :head(_) { come_in_turn(all_runs) }
   claim every other: Outlet, reading: Reading {
     times_assigned(result, other, reading)
       == if other == outlet { times_in(old all_runs, reading) } else { 0 }
@@ -271,14 +317,11 @@ pub fn recognize(outlet: Outlet, take all_runs: List<Run>, machine: Machine) -> 
       and is_shot_or_series(action.runs, machine)
   }
 
-  claim if outlet is :head(_) {
-    every at in 1..(old all_runs).size {
-      if ends_soak(old all_runs, at, machine) {
-        any action in result {
-          action.kind is :shot and is_pair(action.runs, (old all_runs)[at - 1], (old all_runs)[at])
-        }
-      }
-    }
+  claim cover(result, outlet, old all_runs, machine)
+  claim every action in result {
+    action.outlet == outlet
+      and action.is_orderly()
+      and every run in action.runs { (old all_runs).has(run) }
   }
 
   claim if outlet is :head(_) {

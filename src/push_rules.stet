@@ -129,3 +129,25 @@ pub proof fn volume_never_falls(fewer: Int, more: Int, machine: Machine) {
   require 0 <= fewer <= more
   claim volume(fewer, machine) <= volume(more, machine)
 }
+
+pub spec fn flows_after_ten_seconds(opening: Opening, push: Span, machine: Machine) -> Bool {
+  any so_far: Span {
+    so_far.start == push.start
+      and so_far.end - so_far.start >= 10s
+      and so_far.end <= push.end
+      and not stalls(opening, so_far, machine)
+  }
+}
+
+pub proof fn slow_push_flowed(
+  outlet: Outlet,
+  opening: Opening,
+  push: Span,
+  history: History,
+  machine: Machine,
+) {
+  claim if pace_by_rule(outlet, opening, push, history, machine) is :resisted
+      and push.end - push.start >= 10s {
+    flows_after_ten_seconds(opening, push, machine)
+  }
+}

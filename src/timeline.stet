@@ -1,9 +1,12 @@
 // Everything that was recognized in one log.
-import ./actions { Action, could_be_coffee, times_assigned }
+import ./actions { Action, could_be_coffee, cover, times_assigned }
 import ./events { Event, Outlet, are_chronological }
-import ./history { History, Opening, Reading, times_logged, times_tracked }
+import ./history { History, Opening, Reading, follow_each_other, times_logged, times_tracked }
 import ./machine { Machine }
+import ./push_rules { flows_after_ten_seconds, is_judged_by_rule, stalls }
 import ./runs { Run }
+import ./shot_rules { is_one_shot }
+import ./spans { Span, is_shared_part }
 import ./steam
 
 // Pulses that came while their outlet's valve was closed.
@@ -20,6 +23,51 @@ spec fn Timeline.times_listed(self, outlet: Outlet, reading: Reading) -> Int {
   times_assigned(@actions, outlet, reading) + times_unexplained(@unexplained, outlet, reading)
 }
 
+// Its runs are its own outlet's openings, judged by the rules, and it's a shot just if they make
+// one.
+pub spec fn is_recognized(action: Action, history: History, machine: Machine) -> Bool {
+  opaque
+
+  action.is_orderly()
+    and (action.kind is :shot) == (action.outlet is :head(_) and is_one_shot(action.runs, machine))
+    and every run in action.runs { is_judged_by_rule(run, action.outlet, history, machine) }
+}
+
+spec fn is_from(action: Action, openings: [Opening]) -> Bool {
+  every run in action.runs { openings.has(run.opening) }
+}
+
+spec fn is_from_own_track(action: Action, history: History) -> Bool {
+  opaque
+
+  action.outlet is :unlogged_wand
+    or (history.tracks.get(action.outlet) is some(track) and is_from(action, track.openings))
+}
+
+// Once these openings are judged by the rules, the actions hold all of them, and each shot whole.
+spec fn account_for(
+  all: [Action],
+  outlet: Outlet,
+  openings: [Opening],
+  history: History,
+  machine: Machine,
+) -> Bool {
+  any own: List<Run> {
+    own.size == openings.size
+      and (every at, run in own {
+        run.opening == openings[at] and is_judged_by_rule(run, outlet, history, machine)
+      })
+      and cover(all, outlet, own, machine)
+  }
+}
+
+// Each action began no later than the ones after it.
+pub spec fn begin_in_order(all: [Action]) -> Bool {
+  every later in 0..all.size {
+    every earlier in 0..later { all[earlier].span().start <= all[later].span().start }
+  }
+}
+
 fn actions_at(
   outlet: Outlet,
   openings: [Opening],
@@ -27,6 +75,14 @@ fn actions_at(
   machine: Machine,
 ) -> List<Action> {
   proved require history.is_orderly() and every opening in openings { opening.is_orderly() }
+  proved require if outlet is :head(_) { follow_each_other(openings) }
+  claim account_for(result, outlet, openings, history, machine)
+  claim every action in result {
+    action.outlet == outlet
+      and is_from(action, openings)
+      and is_recognized(action, history, machine)
+  }
+
   claim every other: Outlet, reading: Reading {
     times_assigned(result, other, reading)
       == if other == outlet { openings.sum(opening => opening.times_held(reading)) } else { 0 }
@@ -42,6 +98,15 @@ fn actions_at(
 
 pub fn Timeline.of(history: History, machine: Machine) -> Timeline {
   proved require history.is_orderly()
+  claim begin_in_order(result.actions)
+  claim every action in result.actions { is_recognized(action, history, machine) }
+
+  // No shot holds another head's opening, and no opening is left out.
+  claim every action in result.actions { is_from_own_track(action, history) }
+  claim every outlet, track in history.tracks {
+    account_for(result.actions, outlet, track.openings, history, machine)
+  }
+
   claim every outlet: Outlet, reading: Reading {
     result.times_listed(outlet, reading) == times_tracked(history.tracks, outlet, reading)
   }
@@ -57,12 +122,22 @@ pub fn Timeline.of(history: History, machine: Machine) -> Timeline {
         == if _rest.has(other) { 0 } else { times_tracked(history.tracks, other, reading) }
     }
 
+    invariant every action in found {
+      is_from_own_track(action, history)
+        and is_recognized(action, history, machine)
+        and if action.kind is :shot { could_be_coffee(action.runs, machine) }
+    }
+
+    invariant every other, done in history.tracks {
+      _rest.has(other) or account_for(found, other, done.openings, history, machine)
+    }
+
     found.append(actions_at(outlet, track.openings, history, machine))
     unexplained.append(track.strays.map(reading => Stray { outlet, reading }))
   }
 
   found.append(actions_at(:unlogged_wand, steam.unlogged_openings(history), history, machine))
-  found.sort_by(action => action.line())
+  found.sort_by(action => (action.span().start, action.line()))
   unexplained.sort_by(stray => stray.reading.line)
   Timeline { actions: found, unexplained }
 }
@@ -80,5 +155,40 @@ pub proof fn every_pulse_is_listed_once(
     if Timeline.of(history, machine) returns timeline {
       timeline.times_listed(outlet, reading) == times_logged(log, outlet, reading)
     }
+  }
+}
+
+// The harm that must never happen, in terms of the meter and the pump alone. If the water stopped
+// under the pump in a shot, and no other head or refill was open then, that was its very first
+// push.
+pub proof fn only_a_pre_wet_stalls_alone(
+  action: Action,
+  history: History,
+  machine: Machine,
+  index: Size,
+  push: Span,
+) {
+  require is_recognized(action, history, machine), action.kind is :shot, index < action.runs.size
+  require is_shared_part(push, action.runs[index].opening.span, history.pump_runs)
+  require stalls(action.runs[index].opening, push, machine),
+    not history.has_sharer_during(action.outlet, push)
+  claim index == 0 and push == action.runs[0].pushes[0].span
+}
+
+// However the neighbors excuse its stalls, a shot's own meter showed the water still moving after
+// 10 s or more of one push.
+pub proof fn every_shot_flowed(action: Action, history: History, machine: Machine) {
+  require is_recognized(action, history, machine), action.kind is :shot
+  claim any push in action.last_run().pushes {
+    flows_after_ten_seconds(action.last_run().opening, push.span, machine)
+  }
+
+  brew = action.last_run()
+  prove every push in brew.pushes {
+    if push_rules.is_long_and_slow(push) {
+      flows_after_ten_seconds(brew.opening, push.span, machine)
+    }
+  } by {
+    push_rules.slow_push_flowed(action.outlet, brew.opening, push.span, history, machine)
   }
 }
