@@ -71,7 +71,7 @@ pub spec fn could_be_coffee(group: Runs, machine: Machine) -> Bool {
 
 spec fn ends_brewed(group: Runs, machine: Machine) -> Bool { brews(group[group.size - 1], machine) }
 
-spec fn are_orderly(group: [Run]) -> Bool {
+pub spec fn are_orderly(group: [Run]) -> Bool {
   every run in group { is_orderly(run) }
 }
 

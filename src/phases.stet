@@ -1,8 +1,9 @@
 // Divides a shot into its phases.
-import ./actions { Action }
-import ./history { Opening, Reading, shortest_pause, total_pulses }
+import ./actions { Action, are_orderly, come_in_turn }
+import ./history { Opening, Reading, are_in_time_order, shortest_pause, total_pulses }
 import ./machine { Machine }
-import ./spans { Span }
+import ./runs { Run }
+import ./spans { Span, are_in_sequence }
 
 // The fill is followed with a window of this length, which moves by this step.
 const fill_window = 1s
@@ -25,8 +26,12 @@ type Mark { step: Step, at: Moment }
 
 // When the first rush of water ends, if there is one in the first half of this push.
 fn fill_end(opening: Opening, push: Span, machine: Machine) -> Moment? {
+  claim if result is some(filled) { push.start < filled < push.end }
+
   var end: Moment? = none
   for step in 0..(push.length() / 2 - fill_window) / fill_step {
+    invariant if end is some(filled) { push.start < filled < push.end }
+
     start = push.start + fill_step * step
     window = Span { start, end: start + fill_window }
     if machine.ml_per_second(opening.pulses_in(window), fill_window) >= machine.free_flow {
@@ -39,14 +44,24 @@ fn fill_end(opening: Opening, push: Span, machine: Machine) -> Moment? {
   end
 }
 
+// Each is later than the one before, and all are from `start` and before `end`.
+spec fn rise_within(marks: [Mark], start: Moment, end: Moment) -> Bool {
+  (every mark in marks { start <= mark.at < end })
+    and every index in 1..marks.size { marks[index - 1].at < marks[index].at }
+}
+
 // The longest extraction is the main push, and any before it are pre-wets.
 fn marks_of(shot: Action, machine: Machine) -> List<Mark> {
+  proved require shot.is_orderly()
+  claim rise_within(result, shot.span().start, shot.span().end)
+
   main = shot.last_run().pushes
       .filter(push => push.is_extraction())
       .max_by(push => push.span.length())
     else panic("a shot has an extraction")
   pushes = shot.runs.flat_map(run => run.pushes.map(push => push.span))
   span = shot.span()
+  proof pushes_are_in_sequence(shot.runs)
 
   var marks = List<Mark>()
   if pushes[0].start - span.start >= shortest_pause {
@@ -54,6 +69,12 @@ fn marks_of(shot: Action, machine: Machine) -> List<Mark> {
   }
 
   for index, push in pushes {
+    invariant rise_within(
+      marks,
+      span.start,
+      if index < pushes.size { pushes[index].start } else { span.end },
+    )
+
     is_early = push.start < main.span.start
     if push == main.span and fill_end(shot.last_run().opening, push, machine) is some(filled) {
       marks.extend([Mark { step: :fill, at: push.start }, Mark { step: :extraction, at: filled }])
@@ -80,9 +101,25 @@ spec fn are_joined(phases: [Phase], start: Moment, end: Moment) -> Bool {
     and every index in 1..phases.size { phases[index - 1].span.end == phases[index].span.start }
 }
 
+// The pulses that were reported after that phase's start and up to its end. The first phase also
+// has any from its very start, and the last any that came late.
+spec fn pulses_due(span: Span, index: Int, count: Int, readings: [Reading]) -> Int {
+  readings.sum(reading => {
+    is_due =
+      (index == 0 or span.start < reading.at) and (index == count - 1 or reading.at <= span.end)
+    if is_due { Int(reading.pulses) } else { 0 }
+  })
+}
+
 // The first phase reaches back to the span's start, and the last one takes any late readings.
 fn divide(span: Span, readings: [Reading], marks: [Mark]) -> List<Phase> {
   require not marks.is_empty()
+  proved require rise_within(marks, span.start, span.end) and are_in_time_order(readings)
+  claim every index, phase in result {
+    phase.span.start < phase.span.end
+      and phase.pulses == pulses_due(phase.span, index, result.size, readings)
+  }
+
   claim are_joined(result, span.start, span.end)
   claim result.sum(phase => phase.pulses) == readings.sum(reading => Int(reading.pulses))
 
@@ -91,6 +128,14 @@ fn divide(span: Span, readings: [Reading], marks: [Mark]) -> List<Phase> {
     invariant used <= readings.size and are_joined(phases, span.start, start)
     invariant phases.sum(phase => phase.pulses)
       == readings[..used].sum(reading => Int(reading.pulses))
+
+    invariant phases.size == index - 1
+      and start == if index == 1 { span.start } else { marks[index - 1].at }
+    invariant every at, reading in readings { (at < used) == (index > 1 and reading.at <= start) }
+    invariant every at, phase in phases {
+      phase.span.start < phase.span.end
+        and phase.pulses == pulses_due(phase.span, at, marks.size, readings)
+    }
 
     end = marks[index].at
     count = readings[used..].partition_point(reading => reading.at <= end)
@@ -110,8 +155,39 @@ fn divide(span: Span, readings: [Reading], marks: [Mark]) -> List<Phase> {
 }
 
 pub fn of_shot(shot: Action, machine: Machine) -> List<Phase> {
+  proved require shot.is_orderly()
   claim are_joined(result, shot.span().start, shot.span().end)
   claim result.sum(phase => phase.pulses) == shot.readings().sum(reading => Int(reading.pulses))
+  claim every index, phase in result {
+    phase.span.start < phase.span.end
+      and phase.pulses == pulses_due(phase.span, index, result.size, shot.readings())
+  }
 
+  proof readings_are_in_order(shot.runs)
   divide(shot.span(), shot.readings(), marks_of(shot, machine))
+}
+
+proof fn pushes_are_in_sequence(group: [Run]) {
+  require are_orderly(group), come_in_turn(group)
+
+  spec pushes = group.flat_map(run => run.pushes.map(push => push.span))
+  claim are_in_sequence(pushes)
+  claim every push in pushes {
+    group.size > 0
+      and group[0].opening.span.start
+        <= push.start
+        < push.end
+        <= group[group.size - 1].opening.span.end
+  }
+
+  if group.size > 0 { pushes_are_in_sequence(group[..group.size - 1]) }
+}
+
+proof fn readings_are_in_order(group: [Run]) {
+  require are_orderly(group), come_in_turn(group)
+
+  spec readings = group.flat_map(run => run.opening.readings)
+  claim are_in_time_order(readings)
+
+  if group.size > 0 { readings_are_in_order(group[..group.size - 1]) }
 }

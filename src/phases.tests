@@ -54,3 +54,44 @@ test "a valve that closes for no time at all leaves no empty phase" {
   bench.run(2.0, "head1", [:pumped(20.0, 1.5)])
   expect phases_in(bench) == "pre-wet 2 28, extraction 20 60"
 }
+
+type Quarters = Int where 2 <= it <= 16
+type Bursts = List<(Quarters, Quarters)> where it.size <= 3
+
+// A shot's stages, beside the phase that each should be listed as.
+type Script { stages: List<Stage> = [], expected: List<Text> = [] }
+
+// A flow of 2 ml/s is one pulse in each quarter of a second.
+fn Script.add(edit self, step: Step, quarters: Int, pulses_each: Int) {
+  seconds = F64(quarters) / 4.0
+  flow = 2.0 * F64(pulses_each)
+  is_pumped = step is :pre_wet | :fill | :extraction
+  @stages.push(if is_pumped { :pumped(seconds, flow) } else { :unpumped(seconds, flow) })
+  @expected.push("{step.label} {seconds} {quarters * pulses_each}")
+}
+
+test "each stage of any shot is a phase, with its own name, time and water" (
+  before_pump: Quarters?,
+  pre_wets: Bursts,
+  fill: Quarters?,
+  more: Quarters,
+  restarts: Bursts,
+  after_pump: Quarters?,
+) {
+  var script = Script {}
+  if before_pump is some(quarters) { script.add(:before_pump, quarters, 1) }
+  for (wetting, soak) in pre_wets {
+    script.add(:pre_wet, wetting, each(1, 4))
+    script.add(:soak, soak, 0)
+  }
+
+  if fill is some(quarters) { script.add(:fill, quarters, 4) }
+  script.add(:extraction, 50 + more, 1)
+  for (pause, extracting) in restarts {
+    script.add(:pause, pause, 0)
+    script.add(:extraction, extracting, 2)
+  }
+
+  if after_pump is some(quarters) { script.add(:after_pump, quarters, 1) }
+  expect phases_of(script.stages) == script.expected.join(", ")
+}

@@ -96,6 +96,8 @@ fn Shot.of(
   history: History,
   machine: Machine,
 ) -> Shot {
+  proved require index < timeline.actions.size and timeline.actions[index].is_orderly()
+
   action = timeline.actions[index]
   shot_phases = phases.of_shot(action, machine)
   extracting = shot_phases.filter(phase => phase.step is :extraction)
@@ -116,6 +118,8 @@ fn Shot.of(
 }
 
 pub fn study(history: History, timeline: Timeline, machine: Machine) -> List<Shot> {
+  proved require every action in timeline.actions { action.is_orderly() }
+
   near = neighbors.of_each(timeline.actions)
   var found = List<Shot>()
   for index, action in timeline.actions {
