@@ -53,6 +53,8 @@
 - Steaming isn't inferred at or below 100 °C, or during a refill or a logged wand and for 5 s after.
 - Only an action that passes water through the same head ends an idle. Rinses and unclear runs in
   the minute before a shot don't hide it, and such shots are compared as "after idle, rinsed".
+- If an action goes more than 60 s without a pulse, as when its valve is left open, only its pulses
+  end an idle. Those in the minute before a shot count as a rinse.
 - A head's first shot has an unknown idle, and isn't undisturbed, unless the log is already old
   enough to show a long one.
 - Heads are compared separately, and a disturbed shot counts in every group that fits it.

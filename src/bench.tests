@@ -10,7 +10,7 @@ pub const rinse: List<Stage> = [:pumped(4.0, 8.0)]
 pub const backflush: List<Stage> = [:pumped(2.0, 7.0), :pumped(6.0, 0.0)]
 
 // Each note has a time in milliseconds. The pump runs whenever any outlet wants it.
-pub type Bench { notes: List<(Int, Text)> = [], pump_demand: List<(Int, Int)> = [] }
+pub type Bench { pub notes: List<(Int, Text)> = [], pump_demand: List<(Int, Int)> = [] }
 
 pub fn Bench.new() -> Bench { Bench {} }
 

@@ -1,8 +1,15 @@
 // Finds the shots that followed a long idle on their own head.
 import ./actions { Action }
+import ./events { Outlet }
+import ./history { Reading }
+import ./spans { Span }
 
 // Baristas rinse just before most shots, so a rinse this recent doesn't hide the idle before it.
 const preparation = 60s
+
+// An action that goes longer than this without a pulse may have been left open, or have lost its
+// closing and run into the next one. Then only its pulses show when the head was in use.
+const longest_dry_spell = 60s
 
 // If the idle reaches back to the log's start, it may really have been longer.
 pub data LongIdle { length: Duration, is_from_log_start: Bool, is_rinsed: Bool }
@@ -12,24 +19,52 @@ pub type Idle =
   | long(LongIdle)
   | unknown  // The log began too recently to tell.
 
-// A splash that was too small to recognize hides an idle no more than a rinse does.
-fn prepares(action: Action, shot: Action) -> Bool {
-  action.kind is :rinse | :unclear and shot.span().start - action.span().start <= preparation
+// A time when the head was in use. A rinse may be only the preparation for a shot.
+data Use { span: Span, may_be_rinse: Bool }
+
+fn has_dry_spell(span: Span, readings: [Reading]) -> Bool {
+  var since = span.start
+  for reading in readings {
+    if reading.at - since > longest_dry_spell { return true }
+    since = reading.at
+  }
+
+  span.end - since > longest_dry_spell
+}
+
+fn uses_in(action: Action, head: Outlet) -> List<Use> {
+  if action.outlet != head { return [] }
+  readings = action.readings()
+  if readings.is_empty() { return [] }
+  if has_dry_spell(action.span(), readings) {
+    return readings.map(reading => Use {
+      span: Span { start: reading.at, end: reading.at },
+      may_be_rinse: true,
+    })
+  }
+
+  // A splash that was too small to recognize hides an idle no more than a rinse does.
+  [Use { span: action.span(), may_be_rinse: action.kind is :rinse | :unclear }]
+}
+
+fn Use.prepares(self, shot_start: Moment) -> Bool {
+  @may_be_rinse and shot_start - @span.start <= preparation
 }
 
 // `earlier` has the actions that began before the shot, at any outlet and in order.
 pub fn before(shot: Action, earlier: [Action], log_start: Moment, long_idle: Duration) -> Idle {
   var until = shot.span().start, is_rinsed = false
   for action in reverse earlier {
-    if action.outlet != shot.outlet or action.pulses() == 0 { continue }
-    length = until - action.span().end
-    if length >= long_idle {
-      return :long(LongIdle { length, is_from_log_start: false, is_rinsed })
-    }
+    for use in reverse uses_in(action, shot.outlet) {
+      length = until - use.span.end
+      if length >= long_idle {
+        return :long(LongIdle { length, is_from_log_start: false, is_rinsed })
+      }
 
-    if not prepares(action, shot) { return :short }
-    until = action.span().start
-    is_rinsed = true
+      if not use.prepares(shot.span().start) { return :short }
+      until = use.span.start
+      is_rinsed = true
+    }
   }
 
   length = until - log_start

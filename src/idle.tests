@@ -50,3 +50,37 @@ test "a head's first shot has an unknown idle, unless the log is old enough" {
   expect idle_before(600.0, Bench.new())
     == :long(LongIdle { length: 10m, is_from_log_start: true, is_rinsed: false })
 }
+
+// The first shot's valve is never seen to close, so its opening runs into whatever comes next.
+fn lost_closing() -> Bench {
+  var bench = first_shot()
+  bench.notes.retain(note => note.1 != "valve head1 closed")
+  bench
+}
+
+test "a valve that is left open doesn't hide an idle" {
+  var bench = lost_closing()
+  bench.note(620.0, "valve head1 closed")
+  expect idle_before(626.75, bench) == :short
+  expect idle_before(627.0, bench) == long(10m, false)
+}
+
+test "nor does a rinse that a lost closing joins to the action before it" {
+  var bench = lost_closing()
+
+  // If the pump never rests for long, that opening looks like cleaning.
+  if each(false, true) {
+    for round in 1..18 { bench.run(50.0 * F64(round), "refill", [:pumped(5.0, 0.0)]) }
+  }
+
+  bench.run(926.75, "head1", rinse)
+  expect idle_before(987.0, bench) == long(15m, true)
+  expect idle_before(987.25, bench) == :short
+}
+
+test "an action counts as one use of its head unless it's dry for over a minute" {
+  dry = each(60.0, 60.25)
+  var bench = Bench.new()
+  bench.run(0.0, "head1", [:pumped(2.0, 8.0), :pumped(dry, 0.0)])
+  expect idle_before(602.0, bench) == if dry == 60.0 { :short } else { long(10m, false) }
+}
