@@ -2,6 +2,7 @@
 import ./actions { Action }
 import ./events { Outlet }
 import ./history { Reading }
+import ./idle_rules { all_uses, is_idle_by_rule, only_prepare, quiet_before, uses_by_rule }
 import ./spans { Span }
 
 // Baristas rinse just before most shots, so a rinse this recent doesn't hide the idle before it.
@@ -20,11 +21,17 @@ pub type Idle =
   | unknown  // The log began too recently to tell.
 
 // A time when the head was in use. A rinse may be only the preparation for a shot.
-data Use { span: Span, may_be_rinse: Bool }
+pub data Use { span: Span, may_be_rinse: Bool }
 
 fn has_dry_spell(span: Span, readings: [Reading]) -> Bool {
+  claim result
+    == not every index in 0..=readings.size { quiet_before(span, readings, index) <= 60s }
+
   var since = span.start
-  for reading in readings {
+  for index, reading in readings {
+    invariant since == (readings.get(index - 1)?.at else span.start)
+    invariant every done in 0..index { quiet_before(span, readings, done) <= 60s }
+
     if reading.at - since > longest_dry_spell { return true }
     since = reading.at
   }
@@ -33,6 +40,8 @@ fn has_dry_spell(span: Span, readings: [Reading]) -> Bool {
 }
 
 fn uses_in(action: Action, head: Outlet) -> List<Use> {
+  claim result == uses_by_rule(action, head)
+
   if action.outlet != head { return [] }
   readings = action.readings()
   if readings.is_empty() { return [] }
@@ -53,9 +62,31 @@ fn Use.prepares(self, shot_start: Moment) -> Bool {
 
 // `earlier` has the actions that began before the shot, at any outlet and in order.
 pub fn before(shot: Action, earlier: [Action], log_start: Moment, long_idle: Duration) -> Idle {
+  claim is_idle_by_rule(
+    result,
+    all_uses(earlier, shot.outlet),
+    log_start,
+    shot.span().start,
+    long_idle,
+  )
+
+  spec past = all_uses(earlier, shot.outlet)
+  spec var from = past.size
   var until = shot.span().start, is_rinsed = false
-  for action in reverse earlier {
-    for use in reverse uses_in(action, shot.outlet) {
+  for index, action in reverse earlier {
+    invariant only_prepare(past, from, log_start, shot.span().start, long_idle)
+    invariant past[..from] == all_uses(earlier[..index], shot.outlet)
+    invariant until == (past.get(from)?.span.start else shot.span().start)
+      and is_rinsed == (from < past.size)
+
+    own = uses_in(action, shot.outlet)
+    for at, use in reverse own {
+      invariant only_prepare(past, from, log_start, shot.span().start, long_idle)
+      invariant past[..from] == all_uses(earlier[..index], shot.outlet) + own[..at]
+      invariant until == (past.get(from)?.span.start else shot.span().start)
+        and is_rinsed == (from < past.size)
+
+      prove from > 0 and past[from - 1] == use
       length = until - use.span.end
       if length >= long_idle {
         return :long(LongIdle { length, is_from_log_start: false, is_rinsed })
@@ -64,6 +95,7 @@ pub fn before(shot: Action, earlier: [Action], log_start: Moment, long_idle: Dur
       if not use.prepares(shot.span().start) { return :short }
       until = use.span.start
       is_rinsed = true
+      spec from -= 1
     }
   }
 
