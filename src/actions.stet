@@ -97,6 +97,13 @@ pub spec fn come_in_turn(group: [Run]) -> Bool {
   }
 }
 
+// Each action began no later than the ones after it.
+pub spec fn begin_in_order(all: [Action]) -> Bool {
+  every later in 0..all.size {
+    every earlier in 0..later { all[earlier].span().start <= all[later].span().start }
+  }
+}
+
 // Each of this outlet's runs is in one of its actions. On a head, each that brews ends a shot, and
 // each soak is within one.
 pub spec fn cover(all: [Action], outlet: Outlet, own: [Run], machine: Machine) -> Bool {

@@ -1,5 +1,5 @@
 // Finds the actions that were going on at the same time as each other.
-import ./actions { Action }
+import ./actions { Action, begin_in_order }
 import ./spans { Span, share_time }
 
 // Another action, by its place in the timeline, and the times when it overlapped this one.
@@ -27,6 +27,7 @@ spec fn is_in_order(all: [Span]) -> Bool {
 fn candidates(all: [Span]) -> List<List<Size>> {
   claim result.size == all.size
   claim if is_in_order(all) { lists_every_pair(result, all, all.size) }
+  claim every own, others in result { not others.has(own) }
 
   var found = List<List<Size>>(), active = List<Size>()
   for index, span in all {
@@ -38,9 +39,13 @@ fn candidates(all: [Span]) -> List<List<Size>> {
       }
     }
 
+    invariant found.size == index and every earlier in active { earlier < index }
+    invariant every own, others in found { not others.has(own) }
+
     active.retain(earlier => all[earlier].end > span.start)
     for done, earlier in active {
       invariant every told in active[..done] { found[told].has(index) }
+      invariant found.size == index and every own, others in found { not others.has(own) }
 
       found[earlier].push(index)
     }
@@ -54,28 +59,40 @@ fn candidates(all: [Span]) -> List<List<Size>> {
 
 // Only the time when the other's valve was open counts, and not the rests of a cleaning cycle.
 fn neighbor(span: Span, index: Size, other: Action) -> Neighbor? {
-  claim if works_during(other, span) { result is some(near) and near.index == index }
+  claim (result is not none) == works_during(other, span)
+  claim if result is some(near) { near.index == index }
 
   overlaps = other.runs.filter_map(run => span.overlap(run.opening.span))
   if overlaps.is_empty() { none } else { Neighbor { index, overlaps } }
 }
 
-spec fn works_during(action: Action, span: Span) -> Bool {
-  share_time(action.span(), span) and action.runs.any(run => share_time(run.opening.span, span))
+// Whether the action's valve was open at some time in this span.
+pub spec fn works_during(action: Action, span: Span) -> Bool {
+  action.runs.any(run => share_time(run.opening.span, span))
 }
 
-// Returns the neighbors of each action. The actions must be in the order that they began.
+// Whether the action at `other` overlapped the one at `own`.
+pub spec fn disturbs(all: [Action], other: Int, own: Int) -> Bool {
+  0 <= other < all.size
+    and 0 <= own < all.size
+    and other != own
+    and works_during(all[other], all[own].span())
+}
+
+// Returns the neighbors of each action.
 pub fn of_each(all: [Action]) -> List<List<Neighbor>> {
-  // No overlap is missed.
+  proved require begin_in_order(all) and every action in all { action.is_orderly() }
+
+  // No overlap is missed, and none is made up.
   claim result.size == all.size
-  claim if is_in_order(all.map(action => action.span())) {
-    every own in 0..all.size {
-      every other in 0..all.size {
-        if own != other and works_during(all[other], all[own].span()) {
-          result[own].any(near => near.index == other)
-        }
-      }
+  claim every own in 0..all.size {
+    every other in 0..all.size {
+      if disturbs(all, other, own) { result[own].any(near => near.index == other) }
     }
+  }
+
+  claim every own in 0..all.size {
+    every near in result[own] { disturbs(all, near.index, own) }
   }
 
   nearby = candidates(all.map(action => action.span()))

@@ -111,6 +111,17 @@ spec fn pulses_due(span: Span, index: Int, count: Int, readings: [Reading]) -> I
   })
 }
 
+// They go from the shot's start to its end, and each has some time and just the pulses of that
+// time.
+pub spec fn divide_exactly(phases: [Phase], span: Span, readings: [Reading]) -> Bool {
+  are_joined(phases, span.start, span.end)
+    and phases.sum(phase => phase.pulses) == readings.sum(reading => Int(reading.pulses))
+    and every index, phase in phases {
+      phase.span.start < phase.span.end
+        and phase.pulses == pulses_due(phase.span, index, phases.size, readings)
+    }
+}
+
 // The first phase reaches back to the span's start, and the last one takes any late readings.
 fn divide(span: Span, readings: [Reading], marks: [Mark]) -> List<Phase> {
   require not marks.is_empty()
@@ -156,12 +167,7 @@ fn divide(span: Span, readings: [Reading], marks: [Mark]) -> List<Phase> {
 
 pub fn of_shot(shot: Action, machine: Machine) -> List<Phase> {
   proved require shot.is_orderly()
-  claim are_joined(result, shot.span().start, shot.span().end)
-  claim result.sum(phase => phase.pulses) == shot.readings().sum(reading => Int(reading.pulses))
-  claim every index, phase in result {
-    phase.span.start < phase.span.end
-      and phase.pulses == pulses_due(phase.span, index, result.size, shot.readings())
-  }
+  claim divide_exactly(result, shot.span(), shot.readings())
 
   proof readings_are_in_order(shot.runs)
   divide(shot.span(), shot.readings(), marks_of(shot, machine))

@@ -1,11 +1,12 @@
 // What is known about each shot.
-import ./actions { Action }
+import ./actions { Action, begin_in_order }
 import ./events { Outlet }
 import ./history { History }
 import ./idle { Idle }
+import ./idle_rules { all_uses, is_idle_by_rule }
 import ./machine { Machine }
-import ./neighbors { Neighbor }
-import ./phases { Phase, Step }
+import ./neighbors { Neighbor, disturbs }
+import ./phases { Phase, Step, divide_exactly }
 import ./spans { Span }
 import ./timeline { Timeline }
 
@@ -31,6 +32,29 @@ pub data Shot {
 }
 
 pub fn Shot.is_undisturbed(self) -> Bool { @disturbances.is_empty() and @idle is :short }
+
+// Whether it has its own action's outlet, time, phases and idle.
+spec fn Shot.describes(self, all: [Action], history: History, machine: Machine) -> Bool {
+  action = all.get(@index) else return false
+  @outlet == action.outlet
+    and @span == action.span()
+    and divide_exactly(@phases, @span, action.runs.flat_map(run => run.opening.readings))
+    and is_idle_by_rule(
+      @idle,
+      all_uses(all[..@index], @outlet),
+      history.span.start,
+      @span.start,
+      machine.long_idle,
+    )
+}
+
+// Whether it lists every action that overlapped it, and no other.
+spec fn Shot.lists_overlaps(self, all: [Action]) -> Bool {
+  (every listed in @disturbances { disturbs(all, listed.index, @index) })
+    and every other in 0..all.size {
+      if disturbs(all, other, @index) { @disturbances.any(listed => listed.index == other) }
+    }
+}
 
 // The mean of the head's temperature samples in this span, if it has any.
 pub fn mean_degrees(history: History, outlet: Outlet, span: Span) -> F64? {
@@ -97,6 +121,9 @@ fn Shot.of(
   machine: Machine,
 ) -> Shot {
   proved require index < timeline.actions.size and timeline.actions[index].is_orderly()
+  claim result.index == index and result.describes(timeline.actions, history, machine)
+  claim result.disturbances.size == near.size
+  claim every at, neighbor in near { result.disturbances[at].index == neighbor.index }
 
   action = timeline.actions[index]
   shot_phases = phases.of_shot(action, machine)
@@ -119,13 +146,40 @@ fn Shot.of(
 
 pub fn study(history: History, timeline: Timeline, machine: Machine) -> List<Shot> {
   proved require every action in timeline.actions { action.is_orderly() }
+  proved require begin_in_order(timeline.actions)
+
+  // Each shot is studied once, and nothing else is.
+  claim result.map(shot => Int(shot.index))
+    == range_list(0, timeline.actions.size).filter(index => timeline.actions[index].kind is :shot)
+
+  claim every shot in result {
+    shot.describes(timeline.actions, history, machine) and shot.lists_overlaps(timeline.actions)
+  }
+
+  claim every shot in result {
+    shot.is_undisturbed()
+      == (shot.idle is :short and every other in 0..timeline.actions.size {
+        not disturbs(timeline.actions, other, shot.index)
+      })
+  }
 
   near = neighbors.of_each(timeline.actions)
   var found = List<Shot>()
   for index, action in timeline.actions {
+    invariant found.map(shot => Int(shot.index))
+      == range_list(0, index).filter(at => timeline.actions[at].kind is :shot)
+    invariant every shot in found {
+      shot.describes(timeline.actions, history, machine) and shot.lists_overlaps(timeline.actions)
+    }
+
     if action.kind is :shot {
       found.push(Shot.of(index, timeline, near[index], history, machine))
     }
+  }
+
+  prove every shot in found {
+    shot.disturbances.is_empty()
+      or disturbs(timeline.actions, shot.disturbances[0].index, shot.index)
   }
 
   found

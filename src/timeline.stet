@@ -1,5 +1,5 @@
 // Everything that was recognized in one log.
-import ./actions { Action, could_be_coffee, cover, times_assigned }
+import ./actions { Action, begin_in_order, could_be_coffee, cover, times_assigned }
 import ./events { Event, Outlet, are_chronological }
 import ./history { History, Opening, Reading, follow_each_other, times_logged, times_tracked }
 import ./machine { Machine }
@@ -58,13 +58,6 @@ spec fn account_for(
         run.opening == openings[at] and is_judged_by_rule(run, outlet, history, machine)
       })
       and cover(all, outlet, own, machine)
-  }
-}
-
-// Each action began no later than the ones after it.
-pub spec fn begin_in_order(all: [Action]) -> Bool {
-  every later in 0..all.size {
-    every earlier in 0..later { all[earlier].span().start <= all[later].span().start }
   }
 }
 
