@@ -19,9 +19,15 @@ pub data Summary { group: Group, count: Size, seconds: F64, ml: F64, flow: F64, 
 pub data Comparison { head: Outlet, summaries: List<Summary> }
 
 fn all_groups() -> List<Group> {
+  claim result.has(:undisturbed)
+
   var groups: List<Group> = [:undisturbed, :overlapped]
   for kind in Kind.all { groups.push(:overlapped_by(kind)) }
   groups + [:after_idle, :after_idle_and_rinse, :idle_unknown]
+}
+
+spec fn is_calm_on(head: Outlet, shot: Shot) -> Bool {
+  shot.outlet == head and shot.disturbances.size == 0 and shot.idle is :short
 }
 
 // A disturbed shot may be in several groups.
@@ -39,6 +45,8 @@ fn Group.has(self, shot: Shot, all: [Action]) -> Bool {
 fn median(values: [F64]) -> F64? { (try sorted.quantiles(values, [0.5]))[0] }
 
 fn summarize(group: Group, members: [Shot]) -> Summary? {
+  claim if result is some(summary) { summary.group == group and summary.count == members.size }
+
   Summary {
     group,
     count: members.size,
@@ -49,14 +57,43 @@ fn summarize(group: Group, members: [Shot]) -> Summary? {
   }
 }
 
+// The undisturbed medians are taken from this head's undisturbed shots: all of them, and no others.
+spec fn Comparison.has_true_baseline(self, studied: [Shot]) -> Bool {
+  baseline = summarize(:undisturbed, studied.filter(shot => is_calm_on(@head, shot)))
+  (baseline is none or @summaries.any(summary => summary.group is :undisturbed))
+    and every summary in @summaries {
+      if summary.group is :undisturbed { identical(some(summary), baseline) }
+    }
+}
+
 // Returns a comparison for each head that made a shot, in order of their numbers.
 pub fn by_head(studied: [Shot], all: [Action]) -> List<Comparison> {
+  claim every comparison in result { comparison.has_true_baseline(studied) }
+  claim every shot in studied { result.any(comparison => comparison.head == shot.outlet) }
+
   var comparisons = List<Comparison>()
-  for head, own in studied.group_by(shot => shot.outlet) {
+  by_outlet = studied.group_by(shot => shot.outlet)
+  for head, own in by_outlet {
+    invariant every comparison in comparisons { comparison.has_true_baseline(studied) }
+    invariant every shot in studied {
+      _rest.has(shot.outlet) or comparisons.any(comparison => comparison.head == shot.outlet)
+    }
+
+    proof filters_combine(studied, head, all)
+    prove identical(own, studied.filter(shot => shot.outlet == head))
     summaries =
       all_groups().filter_map(group => summarize(group, own.filter(shot => group.has(shot, all))))
     comparisons.push(Comparison { head, summaries })
   }
 
   comparisons.sorted_by(comparison => (comparison.head.label().size, comparison.head.label()))
+}
+
+proof fn filters_combine(studied: [Shot], head: Outlet, all: [Action]) {
+  claim identical(
+    studied.filter(shot => shot.outlet == head).filter(shot => Group.undisturbed.has(shot, all)),
+    studied.filter(shot => is_calm_on(head, shot)),
+  )
+
+  if studied.size > 0 { filters_combine(studied[..studied.size - 1], head, all) }
 }

@@ -59,6 +59,105 @@ test "whatever the heads do at the same time, each job is found whole" (
   expect printed.sorted() == expected.sorted()
 }
 
+// One job of a shift, in whole seconds.
+type Done { head: Head, job: Job, start: Int }
+
+fn Done.end(self) -> Int { @start + @job.seconds }
+
+// When its valve was open.
+fn Done.openings(self) -> List<(Int, Int)> {
+  match @job {
+    :plain_shot | :open_soak | :quick_rinse => [(@start, @end())]
+    :closed_soak => [(@start, @start + 2), (@start + 8, @end())]
+    :ristretto => [(@start, @start + 3), (@start + 8, @end())]
+    :clean => List.filled_by(3, round => (@start + 13 * round, @start + 13 * round + 8))
+  }
+}
+
+// The rows of its head's comparison that a shot belongs in, by README.md and NOTES.md.
+fn modeled_groups(own: Done, shift: [Done], long_idle: Int) -> List<Text> {
+  var groups = List<Text>()
+  for other in shift {
+    if other != own and other.openings().any(((from, to)) => from < own.end() and own.start < to) {
+      groups.extend(["overlapped", "with {other.job.printed_as}"])
+    }
+  }
+
+  // Go back a second at a time, until the head has been seen to rest for long, or to do real work.
+  var rest = 0, idle: Text = "idle unknown", is_rinsed = false
+  for second in reverse 0..own.start {
+    if shift.first_where(past => past.head == own.head and past.start <= second < past.end())
+        is some(past) {
+      rest = 0
+      is_rinsed = true
+      if past.job is :quick_rinse and own.start - past.start <= 60 { continue }
+      return if groups.is_empty() { ["undisturbed"] } else { groups }
+    }
+
+    rest += 1
+    if rest >= long_idle {
+      idle = if is_rinsed { "after idle, rinsed" } else { "after idle" }
+      break
+    }
+  }
+
+  groups + [idle]
+}
+
+fn plain_median(values: [Int]) -> F64 {
+  rising = values.sorted()
+  F64(rising[(rising.size - 1) / 2] + rising[rising.size / 2]) / 2.0
+}
+
+type Jobs = List<(Head, Delay, Job)> where it.size <= 12
+
+test "each shot is in the medians that a plain model puts it in" (jobs: Jobs, long_idle: Delay) {
+  var bench = Bench.new(), free_at = [0; 4], shift = List<Done>()
+  bench.note(0.0, "pump off")
+  for (head, delay, job) in jobs {
+    done = Done { head, job, start: free_at[head] + delay }
+    bench.perform(job, F64(done.start), "head{head}")
+    free_at[head] = done.end() + if job is :clean { 31 } else { 1 }
+    shift.push(done)
+  }
+
+  idle_seconds = 1 + 2 * long_idle
+  report = write(bench.events(), Machine { long_idle: 1s * idle_seconds })
+  var undisturbed = 0
+  for head, served in shift
+      .filter(done => done.job.printed_as == "shot")
+      .group_by(done => done.head) {
+    var members = Map<Text, List<Done>>()
+    for done in served {
+      for group in modeled_groups(done, shift, idle_seconds) {
+        members.get_or_insert(group, []).push_unique(done)
+      }
+    }
+
+    undisturbed += members.get("undisturbed")?.size else 0
+    expected = members.map((group, all) => {
+      length = plain_median(all.map(done => done.job.seconds))
+      ml = plain_median(all.map(done => done.job.pulses)) / 2.0
+      "{group} {all.size} {length.to_fixed(1)} {ml.to_fixed(1)}"
+    })
+
+    note = if members.has("undisturbed") {
+      "+/- against undisturbed"
+    } else {
+      "no undisturbed shot to compare with"
+    }
+
+    printed = rows_of(report, "Medians on head{head} ({note})").map(row => {
+      figures = row.filter(word => word[0] is not '+' | '-')
+      figures[..figures.size - 1].join(" ")
+    })
+
+    expect printed.sorted() == expected.sorted()
+  }
+
+  expect report.count("\n  undisturbed\n") == undisturbed
+}
+
 type Quarters = Int where 1 <= it <= 160
 type Intake = Int where 0 <= it <= 24
 
