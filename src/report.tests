@@ -212,6 +212,97 @@ test "no rhythm of pumping against a blind basket is served as coffee" (
   expect (count, pulses) == if other_head_brews { (1, 114) } else { (0, 0) }
 }
 
+type QuickFill = Int where 1 <= it <= 28
+type AnyIntake = Int where 0 <= it <= 60
+
+// In hundredths of a ml/s. From 17 up, the meter can give two pulses in 3 s, which reads as 0.33
+// ml/s.
+type Weep = Int where 0 <= it <= 16
+
+// One push against a blind basket of any size, which is full within 7 s.
+type QuickPush { fill: QuickFill, ml: AnyIntake, stall: Quarters, rest: Quarters, stays_open: Bool }
+
+fn quarters(count: Int) -> F64 { F64(count) / 4.0 }
+
+test "a basket that fills within 7 s is never coffee, valve open or closed, beside anything" (
+  pushes: List<QuickPush>,
+  weep: Weep,
+  others: List<(Bool, Quarters, Quarters)>,
+) {
+  var bench = Bench.new(), free_at = [0; 2], busy = List<(Int, Int)>()
+  bench.note(0.0, "pump off")
+  for (is_head, gap, length) in others {
+    edit free = free_at[if is_head { 1 } else { 0 }]
+    from = free + gap - 1
+    bench.run(quarters(from), if is_head { "head2" } else { "refill" }, [
+      :pumped(quarters(length), 0.0),
+    ])
+    free = from + length + 1
+    busy.push((from, from + length))
+  }
+
+  var opened = 0, now = 0, stages = List<Stage>(), is_full = false
+  for index, push in pushes {
+    fill = quarters(push.fill)
+    weeping = F64(weep) / 100.0
+    stages.push(:pumped(fill, if is_full { weeping } else { F64(push.ml) / fill }))
+    stages.push(:pumped(quarters(push.stall), weeping))
+    stopped = now + push.fill + push.stall
+    now = stopped + push.rest
+
+    // An open head takes in more water only if the pump has stopped, and let its pressure go.
+    is_full =
+      push.stays_open and (push.rest < 2 or busy.any(((from, to)) => from < now and stopped < to))
+    if push.stays_open { stages.push(:unpumped(quarters(push.rest), 0.0)) }
+    if not push.stays_open or index == pushes.size - 1 {
+      bench.run(quarters(opened), "head1", stages)
+      stages.clear()
+      opened = now
+    }
+  }
+
+  expect rows_of(write(bench.events(), Machine {}), "Totals")[0][3..] == ["0", "0", "0.0"]
+}
+
+type Leak = Int where 0 <= it <= 100  // This is in hundredths of a ml/s.
+type Rounds = Int where 2 <= it <= 6
+
+test "however a basket leaks, a cleaning program isn't coffee if --blind-ml covers an opening" (
+  push: BlindPush,
+  leak: Leak,
+  rounds: Rounds,
+) {
+  fill = quarters(push.fill)
+  leaking = F64(leak) / 100.0
+  round: List<Stage> = [:pumped(fill, F64(push.ml) / fill), :pumped(quarters(push.stall), leaking)]
+  is_held_open = each(false, true)
+  var bench = Bench.new(), held = List<Stage>()
+  for index in 0..rounds {
+    held.extend(round + [:unpumped(quarters(push.rest), 0.0)])
+    if not is_held_open {
+      bench.run(quarters(index * (push.fill + push.stall + push.rest)), "head1", round)
+    }
+  }
+
+  if is_held_open { bench.run(0.0, "head1", held) }
+  intake = (F64(push.ml) + leaking * quarters(push.stall))
+    * if is_held_open { F64(rounds) } else { 1.0 }
+  report = write(bench.events(), Machine { blind_ml: intake + 0.01 })
+  expect rows_of(report, "Totals")[0][3..] == ["0", "0", "0.0"]
+}
+
+// This is the limit that README.md gives, and the first open question in NOTES.md.
+test "a weep of 0.2 ml/s can read as slow flow, so --blind-ml has to cover it" {
+  var bench = Bench.new()
+  for round in 0..5 {
+    bench.replay(25.0 * F64(round), "head1", "888888" + "00001".repeat(6)[round..round + 24])
+  }
+
+  blind_ml = each(25.0, 26.5)
+  kinds = rows_of(write(bench.events(), Machine { blind_ml }), "Actions").map(row => row[3])
+  expect kinds == if blind_ml == 25.0 { ["blocked", "shot", "cleaning"] } else { ["cleaning"] }
+}
+
 table Noise    | words: Str {
   pump_on      | "pump on"
   pump_off     | "pump off"
