@@ -363,3 +363,23 @@ test "a change in flow is never put down to steam" {
   bench.run(10.0, "wand1", [:unpumped(8.0, 0.0)])
   expect write(bench.events(), Machine {}).contains("steaming on wand1 for 8.0 s (extraction)\n")
 }
+
+test "steaming that only the boiler shows keeps a shot from being undisturbed" {
+  var bench = Bench.new()
+  for start in [0.0, 100.0] { bench.run(start, "head1", shot) }
+  expect write(bench.events(), Machine {}).contains("undisturbed\n")
+
+  bench.note(126.0, "temp boiler 124")
+  bench.note(130.0, "temp boiler 122")
+  report = write(bench.events(), Machine {})
+  expect report.contains("steaming on wand? for 1.0 s") and not report.contains("undisturbed\n")
+}
+
+test "the flow during an overlap is shown if both it and the rest of the extraction last 2 s" {
+  overlap = each(1.75, 2.0, 18.0, 18.25)
+  var bench = Bench.new()
+  bench.run(0.0, "head1", [:pumped(20.0, 2.0)])
+  bench.run(0.0, "refill", [:pumped(overlap, 0.0)])
+  expect write(bench.events(), Machine {}).contains("2.00 ml/s during it")
+    == (2.0 <= overlap <= 18.0)
+}

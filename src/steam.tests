@@ -42,3 +42,46 @@ test "steaming is still seen before the refill that it sets off, and during a sh
   bench.run(34.0, "refill", [:pumped(4.0, 0.0)])
   expect steamed_seconds(bench) == [(20, 34)]
 }
+
+// Each sample is a time in seconds, and the boiler's temperature.
+fn sampled(samples: [(F64, F64)]) -> Bench {
+  var bench = Bench.new()
+  for (at, degrees) in samples { bench.note(at, "temp boiler {degrees}") }
+  bench
+}
+
+test "the limits of a fall: 1.5 °C, at 0.1 °C/s, above 100 °C" {
+  expect steamed_seconds(sampled([(0.0, 124.0), (3.0, 122.5)])) == [(0, 3)]
+  expect steamed_seconds(sampled([(0.0, 124.0), (3.0, 122.6)])).is_empty()
+  expect steamed_seconds(sampled([(0.0, 124.0), (20.0, 122.0)])) == [(0, 20)]
+  expect steamed_seconds(sampled([(0.0, 124.0), (20.25, 122.0)])).is_empty()
+  expect steamed_seconds(sampled([(0.0, 103.0), (3.0, 100.1)])) == [(0, 3)]
+  expect steamed_seconds(sampled([(0.0, 103.0), (3.0, 100.0)])).is_empty()
+  expect steamed_seconds(sampled([(0.0, 124.0), (2.75, 120.0)])).is_empty()
+}
+
+test "a refill or a logged wand explains a fall for 5 s after it closes" {
+  closed = each(5.0, 5.25)
+  var bench = sampled([(10.0, 124.0), (14.0, 122.0)])
+  bench.run(0.0, each("refill", "wand1"), [:unpumped(closed, 0.0)])
+  expect steamed_seconds(bench) == if closed == 5.0 { [(10, 14)] } else { [] }
+}
+
+type Seconds = Int where 8 <= it <= 40
+
+test "each of several steamings is found by itself" (steamings: List<(Seconds, Seconds)>) {
+  var bench = Bench.new(), now = 0, expected = List<(Int, Int)>()
+  for (rest, length) in steamings {
+    for second in 0..rest { bench.note(F64(now + second), "temp boiler 124") }
+    now += rest
+    for second in 0..=length {
+      bench.note(F64(now + second), "temp boiler {124.0 - F64(second) / 4.0}")
+    }
+
+    expected.push((now, now + length))
+    now += length + 1
+  }
+
+  bench.note(F64(now), "temp boiler 124")
+  expect steamed_seconds(bench) == expected
+}
