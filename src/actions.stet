@@ -260,14 +260,11 @@ fn grouped(outlet: Outlet, take all_runs: List<Run>, machine: Machine) -> List<R
       groups.sum(group => times_in(group, reading)) == times_in((old all_runs)[..index], reading)
     }
 
+    // A shot is never added to, and a series never turns into a shot.
     invariant every group in groups { are_orderly(group) and is_shot_or_series(group, machine) }
 
     invariant groups.count(group => ends_brewed(group, machine))
       == (old all_runs)[..index].count(each => brews(each, machine))
-
-    invariant every group in groups {
-      come_in_turn(group) and every each in group { (old all_runs).has(each) }
-    }
 
     invariant every each in (old all_runs)[..index] {
       any group in groups { group.has(each) }
@@ -285,10 +282,6 @@ fn grouped(outlet: Outlet, take all_runs: List<Run>, machine: Machine) -> List<R
           any group in groups { is_pair(group, (old all_runs)[at - 1], (old all_runs)[at]) }
         }
       }
-    }
-
-    invariant if outlet is :head(_) {
-      every at in 1..groups.size { not splits_soak(groups[at - 1], groups[at], machine) }
     }
 
     if outlet is :head(_) and edit groups.last() is some(group) and continues(group, run, machine) {

@@ -133,7 +133,6 @@ fn pump_runs(events: [Event], log_end: Moment) -> List<Span> {
 
   var runs = List<Span>(), is_running = false
   for index, event in events {
-    invariant are_in_sequence(runs)
     invariant if is_running { runs.size > 0 }
     invariant if runs.last() is some(last) {
       index > 0
@@ -281,15 +280,12 @@ pub fn History.pump_sharers(self, outlet: Outlet, span: Span) -> List<Span> {
 
     if other == outlet or not draws_on_pump(other) { continue }
     next = track.openings.partition_point(opening => opening.span.end <= span.start)
-    prove every opening in track.openings[..next] { opening.span.end <= span.start }
     spec before = found
     for index, opening in track.openings[next..] {
       invariant every open in before { found.has(open) }
       invariant every past in track.openings[..next + index] {
         if share_time(past.span, span) { found.has(past.span) }
       }
-
-      invariant every open in found { @has_sharer(outlet, open) and share_time(open, span) }
 
       if opening.span.start >= span.end { break }
       if opening.span.overlap(span) is not none { found.push(opening.span) }

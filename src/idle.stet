@@ -28,10 +28,7 @@ fn has_dry_spell(span: Span, readings: [Reading]) -> Bool {
     == not every index in 0..=readings.size { quiet_before(span, readings, index) <= 60s }
 
   var since = span.start
-  for index, reading in readings {
-    invariant since == (readings.get(index - 1)?.at else span.start)
-    invariant every done in 0..index { quiet_before(span, readings, done) <= 60s }
-
+  for reading in readings {
     if reading.at - since > longest_dry_spell { return true }
     since = reading.at
   }
@@ -74,6 +71,7 @@ pub fn before(shot: Action, earlier: [Action], log_start: Moment, long_idle: Dur
   spec var from = past.size
   var until = shot.span().start, is_rinsed = false
   for index, action in reverse earlier {
+    // The uses from `from` on have been passed over as the shot's preparation.
     invariant only_prepare(past, from, log_start, shot.span().start, long_idle)
     invariant past[..from] == all_uses(earlier[..index], shot.outlet)
     invariant until == (past.get(from)?.span.start else shot.span().start)
@@ -81,12 +79,10 @@ pub fn before(shot: Action, earlier: [Action], log_start: Moment, long_idle: Dur
 
     own = uses_in(action, shot.outlet)
     for at, use in reverse own {
-      invariant only_prepare(past, from, log_start, shot.span().start, long_idle)
       invariant past[..from] == all_uses(earlier[..index], shot.outlet) + own[..at]
       invariant until == (past.get(from)?.span.start else shot.span().start)
         and is_rinsed == (from < past.size)
 
-      prove from > 0 and past[from - 1] == use
       length = until - use.span.end
       if length >= long_idle {
         return :long(LongIdle { length, is_from_log_start: false, is_rinsed })

@@ -40,12 +40,10 @@ fn candidates(all: [Span]) -> List<List<Size>> {
     }
 
     invariant found.size == index and every earlier in active { earlier < index }
-    invariant every own, others in found { not others.has(own) }
 
     active.retain(earlier => all[earlier].end > span.start)
     for done, earlier in active {
       invariant every told in active[..done] { found[told].has(index) }
-      invariant found.size == index and every own, others in found { not others.has(own) }
 
       found[earlier].push(index)
     }

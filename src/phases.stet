@@ -30,8 +30,6 @@ fn fill_end(opening: Opening, push: Span, machine: Machine) -> Moment? {
 
   var end: Moment? = none
   for step in 0..(push.length() / 2 - fill_window) / fill_step {
-    invariant if end is some(filled) { push.start < filled < push.end }
-
     start = push.start + fill_step * step
     window = Span { start, end: start + fill_window }
     if machine.ml_per_second(opening.pulses_in(window), fill_window) >= machine.free_flow {

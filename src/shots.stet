@@ -166,8 +166,6 @@ pub fn study(history: History, timeline: Timeline, machine: Machine) -> List<Sho
   near = neighbors.of_each(timeline.actions)
   var found = List<Shot>()
   for index, action in timeline.actions {
-    invariant found.map(shot => Int(shot.index))
-      == range_list(0, index).filter(at => timeline.actions[at].kind is :shot)
     invariant every shot in found {
       shot.describes(timeline.actions, history, machine) and shot.lists_overlaps(timeline.actions)
     }
