@@ -76,6 +76,12 @@ stalls, or if it starts again with a rush. Those look like cleaning. The other w
 push and then a long one against a blind basket are listed as a shot if they meet these rules, which
 takes a basket that leaks, or that is still filling in the long push's last 3 s.
 
+### Leaking baskets
+A stall is read from whole pulses. At 0.5 ml each, a blind basket that weeps more than 0.16 ml/s can
+give two in a push's last 3 s, which reads as 0.33 ml/s. Such a push is listed as a shot if it lasts
+10 s or more and its opening passes more than `--blind-ml`. So set `--blind-ml` to cover all that a
+head takes in during one opening of a cleaning cycle, leak included.
+
 ### Late neighbors
 Another head or the refill is a *late neighbor* of a push if its valve opened after the push began,
 and that opening overlaps the push's last 3 s. A wand is never one. For each, the push is also judged
@@ -99,23 +105,46 @@ whole action. These signals can't settle every case:
   rinse.
 
 ## What is checked
-**Proved,** whenever the analysis finishes:
-- Each report of pulses goes to exactly one action or to the unexplained list, under the outlet
-  whose meter gave it. So no shot holds another head's water.
-- No shot holds more than one push that was judged blocked. Each has a push of 10 s or more that was
-  judged slow, and more water than `--blind-ml`. If it needs its pre-wet's water for that, it holds
-  no blocked push, and the pre-wet was open for less than 10 s. Judging a push from its flow is only
-  tested.
-- A head has one shot for each valve opening that was judged to be brewing by itself, and its only
-  other shots are short ones. A short shot is never listed as two actions in a row, and nothing
-  that follows is added to it. Judging that openings brewed, or made a short shot, is only tested.
-- A shot's phases join end to end from its start to its end, and their pulses add up to its own.
-- Among actions that are in order of time, no overlap is missed. That order, and calling a shot
-  undisturbed, are only tested.
+The proofs hold whenever the analysis finishes. They begin with the valves' openings, the pump's runs
+and the meters' readings, and end before the report is worded. Most say that the code follows the
+rules above, which are stated again for that in [push_rules.stet](src/push_rules.stet),
+[shot_rules.stet](src/shot_rules.stet) and [idle_rules.stet](src/idle_rules.stet). No proof says that
+those rules suit a real machine.
 
-**Only tested,** on made-up logs: reading the log, telling the actions apart, keeping a soak within
-its shot, the rules for late neighbors, where phases begin, steaming from temperature, idles,
-medians and everything that's printed. The tests include generated shifts on three heads, generated
-soaks and backflushes, a plain model of late neighbors, jumbled events and a log of two million
-lines, which takes under a second and about 200 MB. No log from a real machine has been tried, so
+**Proved:**
+- **Pulses.** Each report of pulses in the log goes to exactly one action or to the unexplained list,
+  under the outlet whose meter gave it. Which opening takes it is only tested.
+- **Pushes.** Each is judged from its meter just as the rules say, including those for late neighbors
+  and for a neighbor that pumps during a soak.
+- **Blocked pumping.** In a shot, the meter never showed a stall under the pump, except in its very
+  first push or in one during which another head or the refill was open. At most one of its pushes
+  counts as blocked, and none in a short shot. Its meter showed water still moving after 10 s or
+  more of one push, and it passed more than `--blind-ml`. A basket that leaks can meet all of that:
+  see "Leaking baskets".
+- **Shots and soaks.** An action is a shot just when its openings make one by the rules. Every opening
+  that brews by itself ends a shot on its own head, and no shot holds another head's opening. An
+  opening is never split, so a soak with the valve open stays within it. A pre-wet and its extraction
+  are one shot, full or short, unless the opening before them has a claim on that pre-wet: as part of
+  a series of blocked or slow openings, or of a short shot. Telling the other kinds of action apart
+  is only tested.
+- **Phases.** A shot's phases join end to end from its start to its end, and each lasts some time.
+  Each has just the pulses that were reported in its time, and the last takes the late ones. Their
+  names, and where one gives way to the next, are only tested.
+- **Overlaps.** The actions are in order of time. A shot lists every other action whose valve was open
+  during it, and no others. Finding steaming from the boiler's temperature is only tested.
+- **Idles.** A shot's idle is the one that the rules give. It's short only if the head had a pulse
+  within `--long-idle` and one minute of the shot.
+- **Undisturbed shots.** A shot is undisturbed just when nothing overlapped it and its idle was short.
+  A head's undisturbed medians are taken from all such shots on that head, and no others. Working
+  out a median, and who is in the other groups, are only tested.
+
+**Only tested,** on made-up logs, besides what's named above: reading the log and the options, finding
+the openings and the pump's runs (only their order is proved), an action's start and end, the volumes,
+flows and temperatures that are reported, and everything that's printed. The tests include plain
+models of the openings, late neighbors, overlaps and the medians' groups, generated shifts on three
+heads, generated soaks, phases and backflushes, jumbled events and a log of two million lines, which
+takes under a second and about 200 MB.
+
+No rule is left to a check at run time, except that the reader refuses a damaged or out-of-order
+line. It isn't proved that the program never panics. No log from a real machine has been tried, so
 the thresholds, which come from typical café machines, are unchecked.
