@@ -105,45 +105,44 @@ whole action. These signals can't settle every case:
   rinse.
 
 ## What is checked
-The proofs hold whenever the analysis finishes. They begin with the valves' openings, the pump's runs
-and the meters' readings, and end before the report is worded. Most say that the code follows the
-rules above, which are stated again for that in [push_rules.stet](src/push_rules.stet),
-[shot_rules.stet](src/shot_rules.stet) and [idle_rules.stet](src/idle_rules.stet). No proof says that
-those rules suit a real machine.
+The proofs hold whenever the analysis finishes. They begin with the valves' openings, the pump's
+runs and the meters' readings, and end before the report is worded. Most say that the code follows
+the rules above, which are stated again for that in [push_rules.stet](src/push_rules.stet),
+[shot_rules.stet](src/shot_rules.stet) and [idle_rules.stet](src/idle_rules.stet). No proof says
+that those rules suit a real machine.
 
 **Proved:**
-- **Pulses.** Each report of pulses in the log goes to exactly one action or to the unexplained list,
-  under the outlet whose meter gave it. Which opening takes it is only tested.
-- **Pushes.** Each is judged from its meter just as the rules say, including those for late neighbors
-  and for a neighbor that pumps during a soak.
-- **Blocked pumping.** In a shot, the meter never showed a stall under the pump, except in its very
-  first push or in one during which another head or the refill was open. At most one of its pushes
-  counts as blocked, and none in a short shot. Its meter showed water still moving after 10 s or
-  more of one push, and it passed more than `--blind-ml`. A basket that leaks can meet all of that:
-  see "Leaking baskets".
-- **Shots and soaks.** An action is a shot just when its openings make one by the rules. Every opening
-  that brews by itself ends a shot on its own head, and no shot holds another head's opening. An
-  opening is never split, so a soak with the valve open stays within it. A pre-wet and its extraction
-  are one shot, full or short, unless the opening before them has a claim on that pre-wet: as part of
-  a series of blocked or slow openings, or of a short shot. Telling the other kinds of action apart
-  is only tested.
+- **Pulses.** Each report of pulses in the log goes to exactly one action or to the unexplained
+  list, under the outlet whose meter gave it. Which opening takes it is only tested.
+- **Pushes.** Each is judged from its meter just as the rules say, including those for late
+  neighbors and for a neighbor that pumps during a soak.
+- **Blocked pumping.** No push of a shot ended in a stall on the meter, except its very first, or
+  one during which another head or the refill was open. At most one of its pushes counts as blocked,
+  and none in a short shot. Its meter showed water still moving after 10 s or more of one push, and
+  it passed more than `--blind-ml`. A basket that leaks can meet all of that: see "Leaking baskets".
+- **Shots and soaks.** An action is a shot just when its openings make one by the rules. Every
+  opening that brews by itself ends a shot on its own head, and no shot holds another head's
+  opening. An opening is never split, so a soak with the valve open stays within it. A pre-wet and
+  its extraction are one shot, full or short, unless the opening before them has a claim on that
+  pre-wet: as part of a series of blocked or slow openings, or of a short shot. Telling the other
+  kinds of action apart is only tested.
 - **Phases.** A shot's phases join end to end from its start to its end, and each lasts some time.
   Each has just the pulses that were reported in its time, and the last takes the late ones. Their
   names, and where one gives way to the next, are only tested.
-- **Overlaps.** The actions are in order of time. A shot lists every other action whose valve was open
-  during it, and no others. Finding steaming from the boiler's temperature is only tested.
+- **Overlaps.** The actions are in order of time. A shot lists every other action whose valve was
+  open during it, and no others. Finding steaming from the boiler's temperature is only tested.
 - **Idles.** A shot's idle is the one that the rules give. It's short only if the head had a pulse
   within `--long-idle` and one minute of the shot.
-- **Undisturbed shots.** A shot is undisturbed just when nothing overlapped it and its idle was short.
-  A head's undisturbed medians are taken from all such shots on that head, and no others. Working
-  out a median, and who is in the other groups, are only tested.
+- **Undisturbed shots.** A shot is undisturbed just when nothing overlapped it and its idle was
+  short. A head's undisturbed medians are taken from all such shots on that head, and no others.
+  Working out a median, and who is in the other groups, are only tested.
 
-**Only tested,** on made-up logs, besides what's named above: reading the log and the options, finding
-the openings and the pump's runs (only their order is proved), an action's start and end, the volumes,
-flows and temperatures that are reported, and everything that's printed. The tests include plain
-models of the openings, late neighbors, overlaps and the medians' groups, generated shifts on three
-heads, generated soaks, phases and backflushes, jumbled events and a log of two million lines, which
-takes under a second and about 200 MB.
+**Only tested,** on made-up logs, besides what's named above: reading the log and the options,
+finding the openings and the pump's runs (only their order is proved), an action's start and end,
+the volumes, flows and temperatures that are reported, and everything that's printed. The tests
+include plain models of the openings, late neighbors, overlaps and the medians' groups, generated
+shifts on three heads, generated soaks, phases and backflushes, jumbled events and a log of two
+million lines, which takes under a second and about 200 MB.
 
 No rule is left to a check at run time, except that the reader refuses a damaged or out-of-order
 line. It isn't proved that the program never panics. No log from a real machine has been tried, so
