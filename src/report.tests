@@ -291,16 +291,14 @@ test "however a basket leaks, a cleaning program isn't coffee if --blind-ml cove
   expect rows_of(report, "Totals")[0][3..] == ["0", "0", "0.0"]
 }
 
-// This is the limit that README.md gives, and the first open question in NOTES.md.
-test "a weep of 0.2 ml/s can read as slow flow, so --blind-ml has to cover it" {
+test "a basket that weeps at 0.2 ml/s is cleaned, wherever its drips fall" {
   var bench = Bench.new()
   for round in 0..5 {
     bench.replay(25.0 * F64(round), "head1", "888888" + "00001".repeat(6)[round..round + 24])
   }
 
-  blind_ml = each(25.0, 26.5)
-  kinds = rows_of(write(bench.events(), Machine { blind_ml }), "Actions").map(row => row[3])
-  expect kinds == if blind_ml == 25.0 { ["blocked", "shot", "cleaning"] } else { ["cleaning"] }
+  report = write(bench.events(), Machine { blind_ml: each(25.0, 26.5) })
+  expect rows_of(report, "Actions").map(row => row[3..6].join(" ")) == ["cleaning (5 pushes)"]
 }
 
 table Noise    | words: Str {
