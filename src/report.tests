@@ -215,9 +215,8 @@ test "no rhythm of pumping against a blind basket is served as coffee" (
 type QuickFill = Int where 1 <= it <= 28
 type AnyIntake = Int where 0 <= it <= 60
 
-// In hundredths of a ml/s. From 17 up, the meter can give two pulses in 3 s, which reads as 0.33
-// ml/s.
-type Weep = Int where 0 <= it <= 16
+// In hundredths of a ml/s. The bench reports four times a second, which makes 0.29 look like 0.33.
+type Weep = Int where 0 <= it <= 28
 
 // One push against a blind basket of any size, which is full within 7 s.
 type QuickPush { fill: QuickFill, ml: AnyIntake, stall: Quarters, rest: Quarters, stays_open: Bool }
@@ -299,6 +298,31 @@ test "a basket that weeps at 0.2 ml/s is cleaned, wherever its drips fall" {
 
   report = write(bench.events(), Machine { blind_ml: each(25.0, 26.5) })
   expect rows_of(report, "Actions").map(row => row[3..6].join(" ")) == ["cleaning (5 pushes)"]
+}
+
+type Trickle = Int where 34 <= it <= 100  // This is in hundredths of a ml/s.
+
+test "on a fine or a coarse meter, a weep is cleaning and a trickle is coffee" (
+  weep: Weep,
+  trickle: Trickle,
+  first_length: Quarters,
+) {
+  ml_per_pulse = each(0.25, 0.5, 1.0)
+  is_coffee = each(false, true)
+  flow = F64(if is_coffee { Int(trickle) } else { Int(weep) }) / 100.0
+
+  // The bench's pulses are 0.5 ml. Each push is a little longer, so its last pulses fall elsewhere.
+  scale = 0.5 / ml_per_pulse
+  var bench = Bench.new(), start = 0.0
+  for round in 0..12 {
+    length = 7.0 + quarters(first_length + round)
+    bench.run(start, "head1", [:pumped(4.0, 7.0 * scale), :pumped(length, flow * scale)])
+    start += 4.0 + length + 15.0
+  }
+
+  rows = rows_of(write(bench.events(), Machine { ml_per_pulse }), "Actions")
+  expect rows.map(row => row[3..row.size - 3].join(" "))
+    == if is_coffee { List<Text>.filled(12, "shot") } else { ["cleaning (12 pushes)"] }
 }
 
 table Noise    | words: Str {
