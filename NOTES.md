@@ -1,11 +1,9 @@
 # Notes
 
 ## Open questions
-- **Should a stall allow for the meter's rounding?** Rule 2 can fail for a blind basket that weeps at
-  0.17 to 0.3 ml/s, if an opening passes more than `--blind-ml` (README.md, "Leaking baskets"). Of five
-  15 s pushes that take 24 ml and then weep at 0.2 ml/s, one is listed as a shot. Calling two pulses
-  in 3 s a stall would stop that, but would list some shots that end below 0.5 ml/s as blocked. The
-  rule stays as the owner gave it, until a real log shows which is commoner.
+- **Can a blind basket leak at 0.3 ml/s or more?** Its meter would show just what a slow shot's does,
+  so rule 2 then holds only if `--blind-ml` covers the leak (README.md, "Leaking baskets"). A higher
+  limit for a stall would list the slowest shots as blocked.
 - **Should a short shot give way to a full one that follows?** Take a small rinse, a gentle pre-wet
   of 10 s or more, and an extraction, with the valve closed for at most `--longest-soak` between
   them. The first two meet the rule for a short shot, so two shots are listed, though it may have

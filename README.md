@@ -77,10 +77,15 @@ push and then a long one against a blind basket are listed as a shot if they mee
 takes a basket that leaks, or that is still filling in the long push's last 3 s.
 
 ### Leaking baskets
-A stall is read from whole pulses. At 0.5 ml each, a blind basket that weeps more than 0.16 ml/s can
-give two in a push's last 3 s, which reads as 0.33 ml/s. Such a push is listed as a shot if it lasts
-10 s or more and its opening passes more than `--blind-ml`. So set `--blind-ml` to cover all that a
-head takes in during one opening of a cleaning cycle, leak included.
+A stall is read from whole pulses, and a push's last 3 s can catch one more than their share. So one
+is left out if any report in that time was a *drip*, which brought less than 0.3 ml/s for the time
+that it took. At 0.5 ml a pulse, a steady weep of up to 0.25 ml/s is a stall, a steady flow from
+0.34 ml/s isn't, and those between can go either way. A coarser meter needs longer to show a stall.
+
+A blind basket that leaks faster, or is still filling as the push ends, looks like coffee. Such a
+push is listed as a shot if it lasts 10 s or more and its opening passes more than `--blind-ml`. So
+set `--blind-ml` to cover all that a head takes in during one opening of a cleaning cycle, leak
+included.
 
 ### Late neighbors
 Another head or the refill is a *late neighbor* of a push if its valve opened after the push began,

@@ -21,21 +21,39 @@ pub spec fn volume_by(opening: Opening, at: Moment, machine: Machine) -> F64 {
   volume(pulses_by(opening.readings, at), machine)
 }
 
-// The ml/s in a push's last third, up to 3 s, or in all of a push that is shorter than 3 s.
-pub spec fn closing_flow(opening: Opening, push: Span, machine: Machine) -> F64 {
+// A push's last third, up to 3 s, or all of a push that is shorter than 3 s.
+spec fn closing_window(push: Span) -> Duration {
   length = push.end - push.start
-  window = if length < 3s { length } else if length < 9s { length / 3 } else { 3s }
-  pulses = metered(opening.readings, Span { start: push.end - window, end: push.end })
-  volume(pulses, machine) / window.float_seconds()
+  if length < 3s { length } else if length < 9s { length / 3 } else { 3s }
+}
+
+spec fn closing_part(push: Span) -> Span {
+  Span { start: push.end - closing_window(push), end: push.end }
+}
+
+// The ml/s in that time, with this many of its pulses left out.
+spec fn closing_flow(opening: Opening, push: Span, left_out: Int, machine: Machine) -> F64 {
+  pulses = metered(opening.readings, closing_part(push))
+  volume(pulses - left_out, machine) / closing_window(push).float_seconds()
+}
+
+// Whether a report in this part of the push brought less than 0.3 ml/s for the time that it took.
+pub spec fn has_drip(readings: [Reading], push: Span, part: Span, machine: Machine) -> Bool {
+  any index, reading in readings {
+    wait = reading.at - max(readings.get(index - 1)?.at else push.start, push.start)
+    part.start < reading.at <= part.end
+      and volume(reading.pulses, machine) < 0.3 * wait.float_seconds()
+  }
 }
 
 pub spec fn stalls(opening: Opening, push: Span, machine: Machine) -> Bool {
-  push.end - push.start >= 3s and closing_flow(opening, push, machine) < 0.3
+  left_out = if has_drip(opening.readings, push, closing_part(push), machine) { 1 } else { 0 }
+  push.end - push.start >= 3s and closing_flow(opening, push, left_out, machine) < 0.3
 }
 
 pub spec fn pace_at_end(opening: Opening, push: Span, machine: Machine) -> Pace {
   if stalls(opening, push, machine) { return :blocked }
-  if closing_flow(opening, push, machine) >= machine.free_flow { :free } else { :resisted }
+  if closing_flow(opening, push, 0, machine) >= machine.free_flow { :free } else { :resisted }
 }
 
 pub spec fn is_late_neighbor(other: Span, outlet: Outlet, push: Span, history: History) -> Bool {

@@ -2,7 +2,9 @@
 import ./events { Outlet }
 import ./history { History, Opening, are_in_time_order, shortest_pause, total_pulses }
 import ./machine { Machine }
-import ./push_rules { pace_at_end, pace_by_rule, pulses_by, shows_coffee, shows_rinse, volume_by }
+import ./push_rules {
+  has_drip, pace_at_end, pace_by_rule, pulses_by, shows_coffee, shows_rinse, volume_by,
+}
 import ./shot_rules { has_its_end, has_wet_puck, is_blocked_from, pattern_by_rule }
 import ./spans { Span }
 
@@ -37,6 +39,24 @@ pub type Pattern =
   | wetted   // A little water went in, too briefly to tell what it met.
   | unclear
 
+// Whether a report in this part of the push was so long in coming that it can only be a drip.
+fn drips_in(opening: Opening, push: Span, part: Span, machine: Machine) -> Bool {
+  proved require are_in_time_order(opening.readings)
+  claim result == has_drip(opening.readings, push, part, machine)
+
+  readings = opening.readings
+  for index in readings.partition_point(reading => reading.at <= part.start)..readings.size {
+    reading = readings[index]
+    if reading.at > part.end { break }
+    since = if index > 0 { max(readings[index - 1].at, push.start) } else { push.start }
+    if machine.ml(reading.pulses) < stalled_flow * (reading.at - since).float_seconds() {
+      return true
+    }
+  }
+
+  false
+}
+
 fn final_pace(opening: Opening, push: Span, machine: Machine) -> Pace {
   proved require are_in_time_order(opening.readings)
   claim result == pace_at_end(opening, push, machine)
@@ -44,9 +64,12 @@ fn final_pace(opening: Opening, push: Span, machine: Machine) -> Pace {
   is_brief = push.length() < settling_time
   window = if is_brief { push.length() } else { min(push.length() / 3, settling_time) }
   tail = Span { start: push.end - window, end: push.end }
-  flow = machine.ml_per_second(opening.pulses_in(tail), window)
-  if flow < stalled_flow and not is_brief { return :blocked }
-  if flow >= machine.free_flow { :free } else { :resisted }
+  pulses = opening.pulses_in(tail)
+
+  // A window can catch one drip more than its share, which mustn't make a weep look like flow.
+  moving = if pulses > 0 and drips_in(opening, push, tail, machine) { pulses - 1 } else { pulses }
+  if machine.ml_per_second(moving, window) < stalled_flow and not is_brief { return :blocked }
+  if machine.ml_per_second(pulses, window) >= machine.free_flow { :free } else { :resisted }
 }
 
 // Whether more than `ml` had passed up to and including that moment. This stops once it knows,
