@@ -397,6 +397,18 @@ test "steaming that only the boiler shows keeps a shot from being undisturbed" {
   expect report.contains("steaming on wand? for 1.0 s") and not report.contains("undisturbed\n")
 }
 
+test "steaming is seen by a sensor that gives whole degrees" {
+  var bench = Bench.new()
+  for start in [0.0, 100.0] { bench.run(start, "head1", shot) }
+  for second in 0..200 {
+    at = F64(second)
+    bench.note(at, "temp boiler {(124.0 - 0.15 * (at.clamp(95.0, 135.0) - 95.0)).round()}")
+  }
+
+  report = write(bench.events(), Machine {})
+  expect report.contains("steaming on wand? for 27.0 s") and not report.contains("undisturbed\n")
+}
+
 test "the flow during an overlap is shown if both it and the rest of the extraction last 2 s" {
   overlap = each(1.75, 2.0, 18.0, 18.25)
   var bench = Bench.new()

@@ -30,6 +30,20 @@ test "a slow fall, a cold boiler and a flickering sensor aren't" {
   expect steamed_seconds(bench).is_empty()
 }
 
+test "a fall of just 0.1 °C/s is steaming" {
+  expect steamed_seconds(falling_boiler(124.0, 0.1)) == [(20, 40)]
+}
+
+test "a flickering sensor doesn't turn slow cooling into steaming" {
+  var bench = Bench.new()
+  for second in 0..100 {
+    degrees = 124.0 - 0.05 * F64(second) + 0.3 * F64(second % 2)
+    bench.note(F64(second), "temp boiler {degrees.to_fixed(2)}")
+  }
+
+  expect steamed_seconds(bench).is_empty()
+}
+
 test "a fall that a refill or a logged wand explains isn't counted again" {
   var bench = falling_boiler(124.0, 0.25)
   bench.run(19.0, each("refill", "wand1"), [:unpumped(17.0, 0.0)])
