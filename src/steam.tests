@@ -1,3 +1,4 @@
+import random
 import ./bench { Bench }
 
 // Logs the boiler for a minute. From 20 s to 40 s it falls at this rate, and then it stays there.
@@ -98,4 +99,48 @@ test "each of several steamings is found by itself" (steamings: List<(Seconds, S
 
   bench.note(F64(now), "temp boiler 124")
   expect steamed_seconds(bench) == expected
+}
+
+// A thermometer's readings are off by up to `noise`, and then rounded to its step.
+table Thermometer | step: F64 | noise: F64 {
+  fine            | 0.1       | 0.0
+  noisy           | 0.1       | 0.3
+  halves          | 0.5       | 0.0
+  whole           | 1.0       | 0.0
+}
+
+// The boiler falls at this rate from 30 s to 70 s, and is steady before and after.
+fn Thermometer.watch(self, rate: F64, samples_per_second: Int, seed: u64) -> Bench {
+  var bench = Bench.new(), rng = random.new(seed)
+  start = 124.0 + rng.float()
+  for tick in 0..=100 * samples_per_second {
+    at = F64(tick) / F64(samples_per_second)
+    sensed = start - rate * (at.clamp(30.0, 70.0) - 30.0) + @noise * (2.0 * rng.float() - 1.0)
+    bench.note(at, "temp boiler {((sensed / @step).round() * @step).to_fixed(1)}")
+  }
+
+  bench
+}
+
+// The rates are in hundredths of a °C/s.
+type QuickFall = Int where 15 <= it <= 50
+type SlowFall = Int where 0 <= it <= 5
+type SampleRate = Int where 1 <= it <= 5
+
+test "on any thermometer, a quick fall is one steaming and a slow fall is none" (
+  thermometer: Thermometer,
+  quick: QuickFall,
+  slow: SlowFall,
+  samples_per_second: SampleRate,
+  seed: u64,
+) {
+  steamed = steamed_seconds(thermometer.watch(F64(quick) / 100.0, samples_per_second, seed))
+  expect steamed.size == 1
+
+  // An error of a degree can hide this many seconds of the fall, or add 10 s of the steady time.
+  hidden = 100 / (quick - 10)
+  (start, end) = steamed[0]
+  expect 20 <= start <= 30 + hidden and 70 - hidden <= end <= 80
+
+  expect steamed_seconds(thermometer.watch(F64(slow) / 100.0, samples_per_second, seed)).is_empty()
 }
