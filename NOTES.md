@@ -54,6 +54,8 @@
 - The flow during an overlap is shown if both it and the rest of the extraction last 2 s, and never
   for steaming, which doesn't use the pump.
 - Steaming isn't inferred at or below 100 °C, or during a refill or a logged wand and for 5 s after.
+- Inferred steaming lasts at least 3 s, and its rate is taken over the whole fall. So two with a brief
+  pause between them are listed as one, and a coarse sensor can put either end out by some seconds.
 - Only an action that passes water through the same head ends an idle. Rinses and unclear runs in
   the minute before a shot don't hide it, and such shots are compared as "after idle, rinsed".
 - If an action goes more than 60 s without a pulse, as when its valve is left open, only its pulses

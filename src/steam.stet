@@ -2,8 +2,11 @@
 import ./history { History, Opening, Sample }
 import ./spans { Span }
 
-// Samples are compared across at least this long, so that sensor noise doesn't look like a fall.
-const window = 3s
+// A fall has to last this long, so that one low sample doesn't look like one.
+const shortest_fall = 3s
+
+// A fall that stops for less than this is one steaming, since a sensor's flicker does that.
+const shortest_pause = 3s
 
 // In °C/s. A boiler that is switched off, or is heating a shot's water, cools more slowly.
 const slowest_fall = 0.1
@@ -14,9 +17,20 @@ const boiling_point = 100.0
 // The sensor goes on falling for this long after a refill or a logged wand has stopped.
 const sensor_lag = 5s
 
+// A float holds tenths only nearly, so these two are rounded before they're compared with a limit.
+fn drop(from: Sample, to: Sample) -> F64 { (from.degrees - to.degrees).round_to(6) }
+
+// How many degrees more the boiler lost between these samples than the slowest fall would have.
+fn lead(from: Sample, to: Sample) -> F64 {
+  (drop(from, to) - slowest_fall * (to.at - from.at).float_seconds()).round_to(6)
+}
+
 fn is_falling(from: Sample, to: Sample) -> Bool {
-  to.degrees > boiling_point
-    and from.degrees - to.degrees >= slowest_fall * (to.at - from.at).float_seconds()
+  to.at > from.at and to.degrees > boiling_point and lead(from, to) >= 0.0
+}
+
+fn shows_steaming(from: Sample, to: Sample) -> Bool {
+  is_falling(from, to) and to.at - from.at >= shortest_fall and drop(from, to) >= smallest_drop
 }
 
 // For each valve that cools the boiler, the times when it was open.
@@ -27,40 +41,43 @@ fn logged_causes(history: History) -> List<List<Span>> {
   })
 }
 
-// The first and last sample of each fall that the valves in the log don't account for.
-fn falls(samples: [Sample], causes: [List<Span>]) -> List<(Size, Size)> {
-  var found = List<(Size, Size)>()
-  for last, to in samples {
-    old_enough = samples.partition_point(sample => sample.at <= to.at - window)
-    first = Size.of(old_enough - 1) else continue
-    from = samples[first]
-    if not is_falling(from, to) { continue }
-
-    suspect = Span { start: from.at - sensor_lag, end: to.at }
-    if causes.any(openings => not suspect.overlaps(openings).is_empty()) { continue }
-    if edit found.last() is some(fall) and first <= fall.1 {
-      fall.1 = last
-    } else {
-      found.push((first, last))
-    }
-  }
-
-  found
+fn is_explained(from: Sample, to: Sample, causes: [List<Span>]) -> Bool {
+  suspect = Span { start: from.at - sensor_lag, end: to.at }
+  causes.any(openings => not suspect.overlaps(openings).is_empty())
 }
 
-// The steaming lasts from the fall's last high point to its first low point.
-fn steaming_in(fall: [Sample]) -> Opening? {
-  peak = try fall.max_by(sample => (sample.degrees, sample.line))
-  trough = try fall.min_by(sample => (sample.degrees, sample.line))
-  if peak.at >= trough.at or peak.degrees - trough.degrees < smallest_drop { return none }
-  Opening { line: peak.line, span: Span { start: peak.at, end: trough.at } }
-}
-
-// The openings of a wand that the boiler's temperature gives away, in order.
+// The openings of a wand that the boiler's temperature gives away, in order. A fall is judged from
+// its top, since a few seconds of it may show nothing but the sensor's steps and noise.
 pub fn unlogged_openings(history: History) -> List<Opening> {
   claim every opening in result { opening.readings.is_empty() and opening.is_orderly() }
 
   samples = history.temperatures.get(:boiler) else return []
-  falls(samples, logged_causes(history))
-    .filter_map(((first, last)) => steaming_in(samples[first..=last]))
+  causes = logged_causes(history)
+  var found = List<Opening>()
+
+  // The last steaming has got as far as `bottom`, and a new one would be measured from `top`.
+  var top = samples.first() else return []
+  var bottom: Sample? = none
+  for sample in samples {
+    invariant if bottom is some(low) { found.last()?.span.end == low.at }
+
+    carries_on = bottom is some(low) and is_falling(low, sample)
+    has_paused = bottom is some(low) and top.at - low.at >= shortest_pause
+    if is_explained(top, sample, causes) {
+      top = sample
+      bottom = none
+    } else if shows_steaming(top, sample) and (has_paused or not carries_on) {
+      found.push(Opening { line: top.line, span: Span { start: top.at, end: sample.at } })
+      top = sample
+      bottom = sample
+    } else if carries_on {
+      found[found.size - 1].span.end = sample.at
+      top = sample
+      bottom = sample
+    } else if lead(top, sample) < 0.0 {
+      top = sample
+    }
+  }
+
+  found
 }

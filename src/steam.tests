@@ -45,6 +45,11 @@ test "a flickering sensor doesn't turn slow cooling into steaming" {
   expect steamed_seconds(bench).is_empty()
 }
 
+test "nor does it split one steaming in two" {
+  bench = sampled([(0.0, 124.0), (4.0, 123.0), (8.0, 122.0), (9.0, 123.0), (13.0, 121.0)])
+  expect steamed_seconds(bench) == [(0, 13)]
+}
+
 test "a fall that a refill or a logged wand explains isn't counted again" {
   var bench = falling_boiler(124.0, 0.25)
   bench.run(19.0, each("refill", "wand1"), [:unpumped(17.0, 0.0)])
@@ -101,6 +106,22 @@ test "each of several steamings is found by itself" (steamings: List<(Seconds, S
   expect steamed_seconds(bench) == expected
 }
 
+type Pause = Int where 1 <= it <= 30
+
+test "a steaming soon after another isn't lost, though the boiler hasn't recovered" (
+  pause: Pause,
+  length: Seconds,
+) {
+  var bench = Bench.new()
+  for second in 0..120 {
+    steamed = min(second, 20) + (second - 20 - pause).clamp(0, length)
+    bench.note(F64(second), "temp boiler {124.0 - F64(steamed) / 4.0}")
+  }
+
+  end = 20 + pause + length
+  expect steamed_seconds(bench) == if pause < 8 { [(0, end)] } else { [(0, 20), (20 + pause, end)] }
+}
+
 // A thermometer's readings are off by up to `noise`, and then rounded to its step.
 table Thermometer | step: F64 | noise: F64 {
   fine            | 0.1       | 0.0
@@ -138,7 +159,7 @@ test "on any thermometer, a quick fall is one steaming and a slow fall is none" 
   expect steamed.size == 1
 
   // An error of a degree can hide this many seconds of the fall, or add 10 s of the steady time.
-  hidden = 100 / (quick - 10)
+  hidden = Int(100).ceil_div(quick - 10)
   (start, end) = steamed[0]
   expect 20 <= start <= 30 + hidden and 70 - hidden <= end <= 80
 
