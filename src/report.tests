@@ -374,6 +374,23 @@ test "on any jumble of events, the printed pulses add up to the log's" (
   expect not report.contains("NaN") and not report.contains("inf")
 }
 
+test "two shots that a gap in the log runs together aren't one undisturbed shot" {
+  var bench = Bench.new()
+  for start in [0.0, 100.0, 50000.0] { bench.run(start, "head1", shot) }
+  log = bench.events().filter(event => not (115 < event.at.seconds() < 50000))
+  report = write(log, Machine {})
+  expect rows_of(report, "Actions").map(row => row[3..5].join(" "))
+    == ["shot 27.0", "unclear 49927.0"]
+}
+
+test "nor are two that a lost closing does, while another head keeps the pump busy" {
+  var bench = Bench.new()
+  for start in [0.0, 600.0] { bench.run(start, "head1", shot) }
+  bench.notes.retain(note => note != (27000, "valve head1 closed"))
+  for round in 1..12 { bench.run(50.0 * F64(round), "head2", rinse) }
+  expect rows_of(write(bench.events(), Machine {}), "Totals")[0][3..] == ["0", "0", "0.0"]
+}
+
 test "a median is rounded as the shot's own figure is" {
   expect compared(37.15, 34.4, 1) == [seconds(37150ms), "+2.7"]
   expect compared(1.001, 1.004, 2) == ["1.00", "+0.00"]
