@@ -229,6 +229,11 @@ pub fn Opening.pulses_in(self, span: Span) -> Int {
   total_pulses(later[..later.partition_point(reading => reading.at <= span.end)])
 }
 
+// How long the meter was quiet before that reading, or after the last one.
+pub spec fn quiet_before(span: Span, readings: [Reading], index: Int) -> Duration {
+  (readings.get(index)?.at else span.end) - (readings.get(index - 1)?.at else span.start)
+}
+
 fn draws_on_pump(outlet: Outlet) -> Bool { outlet is :head(_) | :refill }
 
 // Whether a head or the refill, other than this outlet, had an opening of just this span.

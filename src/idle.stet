@@ -1,8 +1,8 @@
 // Finds the shots that followed a long idle on their own head.
 import ./actions { Action }
 import ./events { Outlet }
-import ./history { Reading }
-import ./idle_rules { all_uses, is_idle_by_rule, only_prepare, quiet_before, uses_by_rule }
+import ./history { Reading, quiet_before }
+import ./idle_rules { all_uses, is_idle_by_rule, only_prepare, uses_by_rule }
 import ./spans { Span }
 
 // Baristas rinse just before most shots, so a rinse this recent doesn't hide the idle before it.

@@ -2,14 +2,9 @@
 // push_rules.stet, they have their own numbers.
 import ./actions { Action }
 import ./events { Outlet }
-import ./history { Reading }
+import ./history { quiet_before }
 import ./idle { Idle, Use }
 import ./spans { Span }
-
-// How long the meter was quiet before that reading, or after the last one.
-pub spec fn quiet_before(span: Span, readings: [Reading], index: Int) -> Duration {
-  (readings.get(index)?.at else span.end) - (readings.get(index - 1)?.at else span.start)
-}
 
 pub spec fn uses_by_rule(action: Action, head: Outlet) -> List<Use> {
   readings = action.runs.flat_map(run => run.opening.readings)

@@ -1,7 +1,9 @@
 // Everything that was recognized in one log.
 import ./actions { Action, begin_in_order, could_be_coffee, cover, times_assigned }
 import ./events { Event, Outlet, are_chronological }
-import ./history { History, Opening, Reading, follow_each_other, times_logged, times_tracked }
+import ./history {
+  History, Opening, Reading, follow_each_other, quiet_before, times_logged, times_tracked,
+}
 import ./machine { Machine }
 import ./push_rules { flows_after_ten_seconds, is_judged_by_rule, stalls }
 import ./runs { Run }
@@ -183,5 +185,20 @@ pub proof fn every_shot_flowed(action: Action, history: History, machine: Machin
     }
   } by {
     push_rules.slow_push_flowed(action.outlet, brew.opening, push.span, history, machine)
+  }
+}
+
+// However many lines the log has lost, no shot spans hours of nothing. While its valve was open,
+// its meter was never quiet for over 2 minutes.
+pub proof fn no_shot_runs_dry(
+  action: Action,
+  history: History,
+  machine: Machine,
+  opening: Opening,
+) {
+  require is_recognized(action, history, machine), action.kind is :shot
+  require any run in action.runs { run.opening == opening }
+  claim every index in 0..=opening.readings.size {
+    quiet_before(opening.span, opening.readings, index) <= 2m
   }
 }
