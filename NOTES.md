@@ -27,7 +27,8 @@
 - Pulses up to 1 s after a valve closes belong to that opening. Later ones are unexplained, even
   during a soak or a cleaning rest. They're listed together while they come at least every 5 s.
 - An opening that the log's end cuts off is marked "log ends", and on a head it's unclear. So is an
-  opening of a head that goes more than 60 s without the pump.
+  opening of a head that goes more than 60 s without the pump, or more than 2 minutes without a pulse
+  unless two of its pushes are blocked. Lost lines may have joined two openings there.
 
 **Soaks**
 - A pre-wet may end with the water stopped. Any later blocked push rules out a shot, unless the pump

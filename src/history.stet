@@ -234,6 +234,19 @@ pub spec fn quiet_before(span: Span, readings: [Reading], index: Int) -> Duratio
   (readings.get(index)?.at else span.end) - (readings.get(index - 1)?.at else span.start)
 }
 
+pub fn has_dry_spell(span: Span, readings: [Reading], longest: Duration) -> Bool {
+  claim result
+    == not every index in 0..=readings.size { quiet_before(span, readings, index) <= longest }
+
+  var since = span.start
+  for reading in readings {
+    if reading.at - since > longest { return true }
+    since = reading.at
+  }
+
+  span.end - since > longest
+}
+
 fn draws_on_pump(outlet: Outlet) -> Bool { outlet is :head(_) | :refill }
 
 // Whether a head or the refill, other than this outlet, had an opening of just this span.

@@ -1,7 +1,7 @@
 // Finds the shots that followed a long idle on their own head.
 import ./actions { Action }
 import ./events { Outlet }
-import ./history { Reading, quiet_before }
+import ./history { has_dry_spell }
 import ./idle_rules { all_uses, is_idle_by_rule, only_prepare, uses_by_rule }
 import ./spans { Span }
 
@@ -23,26 +23,13 @@ pub type Idle =
 // A time when the head was in use. A rinse may be only the preparation for a shot.
 pub data Use { span: Span, may_be_rinse: Bool }
 
-fn has_dry_spell(span: Span, readings: [Reading]) -> Bool {
-  claim result
-    == not every index in 0..=readings.size { quiet_before(span, readings, index) <= 60s }
-
-  var since = span.start
-  for reading in readings {
-    if reading.at - since > longest_dry_spell { return true }
-    since = reading.at
-  }
-
-  span.end - since > longest_dry_spell
-}
-
 fn uses_in(action: Action, head: Outlet) -> List<Use> {
   claim result == uses_by_rule(action, head)
 
   if action.outlet != head { return [] }
   readings = action.readings()
   if readings.is_empty() { return [] }
-  if has_dry_spell(action.span(), readings) {
+  if has_dry_spell(action.span(), readings, longest_dry_spell) {
     return readings.map(reading => Use {
       span: Span { start: reading.at, end: reading.at },
       may_be_rinse: true,

@@ -1,6 +1,8 @@
 // Judges a single opening of a head's valve by how the water moved while the pump pushed it.
 import ./events { Outlet }
-import ./history { History, Opening, are_in_time_order, shortest_pause, total_pulses }
+import ./history {
+  History, Opening, are_in_time_order, has_dry_spell, shortest_pause, total_pulses,
+}
 import ./machine { Machine }
 import ./push_rules {
   has_drip, pace_at_end, pace_by_rule, pulses_by, shows_coffee, shows_rinse, volume_by,
@@ -18,6 +20,9 @@ const shortest_extraction = 10s
 
 // A valve that stays open for longer than this without the pump has probably lost its closing.
 const longest_hold = 60s
+
+// So has one that passes no water for longer than a stalled pre-wet and that hold together.
+const longest_dry_spell = 2m
 
 // How the water was moving as a push ended, or just before a neighbor slowed it. Its start says
 // little, since every head fills quickly.
@@ -217,7 +222,11 @@ fn Run.is_free_flowing(self) -> Bool {
 fn Run.may_have_lost_its_end(self) -> Bool {
   claim result == not has_its_end(self)
 
-  @opening.is_cut_off or @longest_pause() > longest_hold
+  // Cleaning with the valve held open may pass no water at all after its first push.
+  @opening.is_cut_off
+    or @longest_pause() > longest_hold
+    or (has_dry_spell(@opening.span, @opening.readings, longest_dry_spell)
+      and @blocked_pushes() <= 1)
 }
 
 // Whether it has all that a shot needs, leaving aside how much water passed.

@@ -46,6 +46,14 @@ test "a valve may be held open through a soak, but not for ever" {
   expect pattern_of(shot + [:unpumped(61.0, 0.0)]) == :unclear
 }
 
+test "a shot may go 2 minutes without water, and cleaning any time at all" {
+  stall = each(60.0, 60.25)
+  wetting: List<Stage> = [:pumped(2.0, 7.0), :pumped(stall, 0.0), :unpumped(59.75, 0.0)]
+  expect pattern_of(wetting + [:pumped(20.0, 2.0)])
+    == if stall == 60.0 { :brewed } else { :unclear }
+  expect pattern_of(wetting + [:pumped(200.0, 0.0)]) == :blocked
+}
+
 test "a second blocked push rules out coffee" {
   rest: List<Stage> = [:unpumped(3.0, 0.0)]
   expect pattern_of(backflush + rest + backflush + rest + shot) == :blocked

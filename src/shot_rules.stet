@@ -1,6 +1,6 @@
 // The rules in README.md and NOTES.md for what makes a shot, for the claims to use. Like those in
 // push_rules.stet, they have their own numbers, and call none of the code that they judge.
-import ./history { metered }
+import ./history { metered, quiet_before }
 import ./machine { Machine }
 import ./push_rules { is_long_and_slow, volume }
 import ./runs { Pattern, Run }
@@ -20,7 +20,11 @@ pub spec fn wait_before(run: Run, index: Int) -> Duration {
 
 pub spec fn has_its_end(run: Run) -> Bool {
   not run.opening.is_cut_off
-    and every index in 0..=run.pushes.size { wait_before(run, index) <= 60s }
+    and (every index in 0..=run.pushes.size { wait_before(run, index) <= 60s })
+    and (run.pushes.count(push => push.pace is :blocked) > 1
+      or every index in 0..=run.opening.readings.size {
+        quiet_before(run.opening.span, run.opening.readings, index) <= 2m
+      })
 }
 
 // Whether any push from this one on was blocked.
