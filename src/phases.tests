@@ -43,6 +43,11 @@ test "a soak with the valve closed is a phase, and late pulses go to the last on
   expect phases_in(bench) == "pre-wet 2 28, soak 5 1, extraction 20 61"
 }
 
+test "a pre-wet may be longer than its extraction" {
+  expect phases_of([:pumped(20.0, 1.0), :unpumped(5.0, 0.0), :pumped(18.0, 2.0)])
+    == "pre-wet 20 40, soak 5 0, extraction 18 72"
+}
+
 test "the moment between the valve and the pump isn't a phase" {
   expect phases_of([:unpumped(0.25, 0.0), :pumped(20.0, 2.0), :unpumped(0.25, 0.0)])
     == "extraction 20.5 80"

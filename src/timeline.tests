@@ -103,6 +103,12 @@ test "a pre-wet may take in more than a blind basket would" {
   expect kinds_with_pause(2.0, [rinse, soaked_shot]) == "shot"
 }
 
+test "a pre-wet that is long and large enough to look like a shot isn't a second coffee" {
+  gentle: List<Stage> = [:pumped(12.0, 2.5)]
+  rushed: List<Stage> = [:pumped(3.0, 7.0), :pumped(8.0, 1.0)]
+  expect kinds_with_pause(each(2.0, 5.0), [each(gentle, rushed), soaked_shot]) == "shot"
+}
+
 // Times are in quarters of a second, and flows in half ml/s.
 type Recipe {
   pre_wet: PreWet,
