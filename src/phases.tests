@@ -100,3 +100,32 @@ test "each stage of any shot is a phase, with its own name, time and water" (
   if after_pump is some(quarters) { script.add(:after_pump, quarters, 1) }
   expect phases_of(script.stages) == script.expected.join(", ")
 }
+
+type LongSeconds = Int where 10 <= it <= 30
+type PreWetMl = Int where 15 <= it <= 50
+type SoakSeconds = Int where 1 <= it <= 10
+type BrewedMl = Int where 26 <= it <= 40
+
+test "a long pre-wet, a soak and an extraction are just that, whether or not the valve closes" (
+  wetting: LongSeconds,
+  wetting_ml: PreWetMl,
+  soak: SoakSeconds,
+  extracting: LongSeconds,
+  extracted_ml: BrewedMl,
+) {
+  // At most 40 ml in 10 s, so that neither is a rush.
+  pre_wet = Stage.pumped(F64(wetting), min(F64(wetting_ml) / F64(wetting), 4.0))
+  extraction = Stage.pumped(F64(extracting), F64(extracted_ml) / F64(extracting))
+  var bench = Bench.new()
+  if each(false, true) {
+    bench.run(0.0, "head1", [pre_wet, :unpumped(F64(soak), 0.0), extraction])
+  } else {
+    bench.run(0.0, "head1", [pre_wet])
+    bench.run(F64(wetting + soak), "head1", [extraction])
+  }
+
+  found = Timeline.of(History.of(bench.events()), Machine {}).actions
+  expect found.map(action => action.kind) == [:shot]
+  expect of_shot(found[0], Machine {}).map(phase => (phase.step, phase.span.length()))
+    == [(:pre_wet, 1s * wetting), (:soak, 1s * soak), (:extraction, 1s * extracting)]
+}
