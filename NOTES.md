@@ -43,7 +43,9 @@
   over 3 s earlier. Before any other puck it's a pre-wet only if it passed at most `--blind-ml`, and
   either ran slowly or ended within 3 s.
 - So on a machine that starts every shot gently, a small rinse just before a shot is taken for its
-  pre-wet. `--longest-soak 0s` prevents that.
+  pre-wet, and so is a shot of at most twice `--blind-ml`. `--longest-soak 0s` prevents that.
+- A shot's main push is its longest slow one of 10 s or more that ends with over twice `--blind-ml`
+  passed, or else its last slow one of 10 s or more. The pushes before it are shown as pre-wets.
 
 **Cleaning**
 - Two choked shots within 30 s look the same as cleaning, and are listed as that.

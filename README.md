@@ -126,11 +126,12 @@ that those rules suit a real machine.
   and none in a short shot. Its meter showed water still moving after 10 s or more of one push, and
   it passed more than `--blind-ml`. A basket that leaks can meet all of that: see "Leaking baskets".
 - **Shots and soaks.** An action is a shot just when its openings make one by the rules. Every
-  opening that brews by itself ends a shot on its own head, and no shot holds another head's
-  opening. An opening is never split, so a soak with the valve open stays within it. A pre-wet and
-  its extraction are one shot, full or short, unless the opening before them has a claim on that
-  pre-wet: as part of a series of blocked or slow openings, or of a short shot. Telling the other
-  kinds of action apart is only tested.
+  opening that brews by itself is in a shot on its own head, and two are in one shot only if the
+  first could be the second's pre-wet. No shot holds another head's opening, or one that went over
+  2 minutes without a pulse. An opening is never split, so a soak with the valve open stays within
+  it. A pre-wet and its extraction are one shot, full or short, unless the opening before them has a
+  claim on that pre-wet: as part of a series of blocked or slow openings, or of another shot.
+  Telling the other kinds of action apart is only tested.
 - **Phases.** A shot's phases join end to end from its start to its end, and each lasts some time.
   Each has just the pulses that were reported in its time, and the last takes the late ones. Their
   names, and where one gives way to the next, are only tested.
@@ -146,8 +147,8 @@ that those rules suit a real machine.
 finding the openings and the pump's runs (only their order is proved), an action's start and end,
 the volumes, flows and temperatures that are reported, and everything that's printed. The tests
 include plain models of the openings, late neighbors, overlaps and the medians' groups, generated
-shifts on three heads, generated soaks, phases and backflushes, jumbled events and a log of two
-million lines, which takes under a second and about 200 MB.
+shifts on three heads, generated soaks, phases, backflushes and boiler sensors, jumbled events and a
+log of two million lines, which takes under a second and about 200 MB.
 
 No rule is left to a check at run time, except that the reader refuses a damaged or out-of-order
 line. It isn't proved that the program never panics. No log from a real machine has been tried, so

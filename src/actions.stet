@@ -5,7 +5,8 @@ import ./machine { Machine }
 import ./push_rules { is_orderly, volume }
 import ./runs { Pattern, Run }
 import ./shot_rules {
-  brews, ends_soak, is_one_shot, is_pre_wet, make_series, make_short_shot, make_soaked_shot,
+  brews, ends_soak, has_wet_puck, is_one_shot, is_pre_wet, make_series, make_short_shot,
+  make_soaked_shot,
 }
 import ./spans { Span }
 
@@ -69,8 +70,6 @@ pub spec fn could_be_coffee(group: Runs, machine: Machine) -> Bool {
     and (volume(last.pulses, machine) > machine.blind_ml or adds_up)
 }
 
-spec fn ends_brewed(group: Runs, machine: Machine) -> Bool { brews(group[group.size - 1], machine) }
-
 pub spec fn are_orderly(group: [Run]) -> Bool {
   every run in group { is_orderly(run) }
 }
@@ -104,7 +103,7 @@ pub spec fn begin_in_order(all: [Action]) -> Bool {
   }
 }
 
-// Each of this outlet's runs is in one of its actions. On a head, each that brews ends a shot, and
+// Each of this outlet's runs is in one of its actions. On a head, each that brews is in a shot, and
 // each soak is within one.
 pub spec fn cover(all: [Action], outlet: Outlet, own: [Run], machine: Machine) -> Bool {
   every at, run in own {
@@ -112,9 +111,7 @@ pub spec fn cover(all: [Action], outlet: Outlet, own: [Run], machine: Machine) -
       action.outlet == outlet
         and action.runs.has(run)
         and if outlet is :head(_) {
-          (if brews(run, machine) {
-            action.kind is :shot and action.runs[action.runs.size - 1] == run
-          })
+          (if brews(run, machine) { action.kind is :shot })
             and if ends_soak(own, at, machine) {
               action.kind is :shot and is_pair(action.runs, own[at - 1], run)
             }
@@ -147,8 +144,8 @@ fn is_soak(before: Run, brew: Run, machine: Machine) -> Bool {
   match before.pattern(machine) {
     :wetted => is_small or brew.meets_wet_puck(machine)
     :flushed => (is_quick or is_small) and brew.meets_wet_puck(machine)
-    :blocked => brew.meets_wet_puck(machine)
-    :brewed | :unclear => false
+    :blocked | :brewed => brew.meets_wet_puck(machine)
+    :unclear => false
   }
 }
 
@@ -239,9 +236,6 @@ fn grouped(outlet: Outlet, take all_runs: List<Run>, machine: Machine) -> List<R
 
   claim every group in result { are_orderly(group) and is_shot_or_series(group, machine) }
 
-  claim result.count(group => ends_brewed(group, machine))
-    == (old all_runs).count(run => brews(run, machine))
-
   claim if outlet is :head(_) {
     every at in 1..(old all_runs).size {
       if ends_soak(old all_runs, at, machine) {
@@ -260,11 +254,8 @@ fn grouped(outlet: Outlet, take all_runs: List<Run>, machine: Machine) -> List<R
       groups.sum(group => times_in(group, reading)) == times_in((old all_runs)[..index], reading)
     }
 
-    // A shot is never added to, and a series never turns into a shot.
+    // A soaked shot is never added to, and a series never turns into a shot.
     invariant every group in groups { are_orderly(group) and is_shot_or_series(group, machine) }
-
-    invariant groups.count(group => ends_brewed(group, machine))
-      == (old all_runs)[..index].count(each => brews(each, machine))
 
     invariant every each in (old all_runs)[..index] {
       any group in groups { group.has(each) }
@@ -305,10 +296,14 @@ pub fn recognize(outlet: Outlet, take all_runs: List<Run>, machine: Machine) -> 
     if action.kind is :shot { could_be_coffee(action.runs, machine) }
   }
 
-  // No brew goes uncounted, and no two are counted as one.
-  claim if outlet is :head(_) {
-    result.count(action => action.kind is :shot and ends_brewed(action.runs, machine))
-      == (old all_runs).count(run => brews(run, machine))
+  // Two brews are counted as one only if the first could just have wetted the second one's puck.
+  claim every action in result {
+    if action.kind is :shot and action.runs.size > 1 {
+      action.runs.size == 2
+        and volume(action.runs[0].pulses, machine) <= 2.0 * machine.blind_ml
+        and pause_between(action.runs[0], action.runs[1]) <= machine.longest_soak
+        and if brews(action.runs[0], machine) { has_wet_puck(action.runs[1], machine) }
+    }
   }
 
   // The shots are just those that the rules give, and none is added to or split at its soak.

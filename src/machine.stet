@@ -12,6 +12,9 @@ pub data Machine {
 
 pub fn Machine.ml(self, pulses: Int) -> F64 { F64(pulses) * @ml_per_pulse }
 
+// A dry puck soaks up about as much again as the basket holds.
+pub fn Machine.dry_puck_ml(self) -> F64 { 2.0 * @blind_ml }
+
 // The length must be above zero.
 pub fn Machine.ml_per_second(self, pulses: Int, length: Duration) -> F64 {
   @ml(pulses) / length.float_seconds()

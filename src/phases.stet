@@ -2,7 +2,7 @@
 import ./actions { Action, are_orderly, come_in_turn }
 import ./history { Opening, Reading, are_in_time_order, shortest_pause, total_pulses }
 import ./machine { Machine }
-import ./runs { Run }
+import ./runs { Push, Run }
 import ./spans { Span, are_in_sequence }
 
 // The fill is followed with a window of this length, which moves by this step.
@@ -48,15 +48,33 @@ spec fn rise_within(marks: [Mark], start: Moment, end: Moment) -> Bool {
     and every index in 1..marks.size { marks[index - 1].at < marks[index].at }
 }
 
-// The longest extraction is the main push, and any before it are pre-wets.
+// When the shot had passed more water than a dry puck takes in, if it ever did.
+fn wet_through_at(shot: Action, machine: Machine) -> Moment? {
+  var pulses = 0
+  for reading in shot.readings() {
+    pulses += reading.pulses
+    if machine.ml(pulses) > machine.dry_puck_ml() { return reading.at }
+  }
+
+  none
+}
+
+// The longest extraction, leaving aside those that may only have wetted the puck for a later one.
+fn main_push(shot: Action, machine: Machine) -> Push {
+  extractions = shot.last_run().pushes.filter(push => push.is_extraction())
+  wet_through = wet_through_at(shot, machine)
+  longest = extractions
+    .filter(push => wet_through is some(at) and at <= push.span.end)
+    .max_by(push => push.span.length())
+  longest else extractions.last() else panic("a shot has an extraction")
+}
+
+// Any pushes before the main one are pre-wets.
 fn marks_of(shot: Action, machine: Machine) -> List<Mark> {
   proved require shot.is_orderly()
   claim rise_within(result, shot.span().start, shot.span().end)
 
-  main = shot.last_run().pushes
-      .filter(push => push.is_extraction())
-      .max_by(push => push.span.length())
-    else panic("a shot has an extraction")
+  main = main_push(shot, machine)
   pushes = shot.runs.flat_map(run => run.pushes.map(push => push.span))
   span = shot.span()
   proof pushes_are_in_sequence(shot.runs)

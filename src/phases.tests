@@ -48,6 +48,11 @@ test "a pre-wet may be longer than its extraction" {
     == "pre-wet 20 40, soak 5 0, extraction 18 72"
 }
 
+test "a push that ends with over 50 ml passed isn't the pre-wet of a shorter one" {
+  expect phases_of([:pumped(25.25, 2.0), :unpumped(5.0, 0.0), :pumped(18.0, 2.0)])
+    == "extraction 25.25 101, pause 5 0, extraction 18 72"
+}
+
 test "the moment between the valve and the pump isn't a phase" {
   expect phases_of([:unpumped(0.25, 0.0), :pumped(20.0, 2.0), :unpumped(0.25, 0.0)])
     == "extraction 20.5 80"

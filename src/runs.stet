@@ -130,7 +130,7 @@ fn pace_of(
     if neighbor.start <= push.start { continue }
     span = Span { start: push.start, end: neighbor.start }
     so_far = Push { span, pace: final_pace(opening, span, machine) }
-    if so_far.pace is :free and has_passed(opening, dry_puck_ml(machine), span.end, machine) {
+    if so_far.pace is :free and has_passed(opening, machine.dry_puck_ml(), span.end, machine) {
       return :free
     }
 
@@ -184,10 +184,9 @@ pub fn Run.fits_blind_basket(self, machine: Machine) -> Bool {
   machine.ml(@pulses) <= machine.blind_ml
 }
 
-// A dry puck soaks up about as much again as the basket holds.
-fn dry_puck_ml(machine: Machine) -> F64 { 2.0 * machine.blind_ml }
-
-fn Run.fits_dry_puck(self, machine: Machine) -> Bool { machine.ml(@pulses) <= dry_puck_ml(machine) }
+fn Run.fits_dry_puck(self, machine: Machine) -> Bool {
+  machine.ml(@pulses) <= machine.dry_puck_ml()
+}
 
 fn Run.longest_pause(self) -> Duration {
   claim (result <= 60s)
@@ -254,7 +253,7 @@ pub fn Run.pattern(self, machine: Machine) -> Pattern {
 }
 
 pub fn Run.could_be_pre_wet(self, machine: Machine) -> Bool {
-  @pattern(machine) is :flushed | :wetted | :blocked
+  @pattern(machine) is not :unclear
     and @fits_dry_puck(machine)
     and @pulses > 0
     and not @stalls_after_first_push()

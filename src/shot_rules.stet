@@ -79,7 +79,7 @@ pub spec fn is_pre_wet(before: Run, brew: Run, machine: Machine) -> Bool {
   }
 
   pause <= machine.longest_soak
-    and pattern is :flushed | :wetted | :blocked
+    and pattern is :flushed | :wetted | :blocked | :brewed
     and before.pulses > 0
     and ml <= 2.0 * machine.blind_ml
     and not is_blocked_from(before, 1)
@@ -126,5 +126,5 @@ pub spec fn ends_soak(all: [Run], index: Int, machine: Machine) -> Bool {
 }
 
 pub spec fn may_join(before: Run, next: Run, machine: Machine) -> Bool {
-  make_series(before, next, machine) or make_short_shot(before, next, machine)
+  make_series(before, next, machine) or make_soaked_shot(before, next, machine)
 }

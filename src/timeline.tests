@@ -109,6 +109,13 @@ test "a pre-wet that is long and large enough to look like a shot isn't a second
   expect kinds_with_pause(each(2.0, 5.0), [each(gentle, rushed), soaked_shot]) == "shot"
 }
 
+test "two shots stay two if the first is too large, or the second is late or meets a dry puck" {
+  expect kinds_with_pause(10.0, [[:pumped(25.0, 2.0)], soaked_shot]) == "shot"
+  expect kinds_with_pause(10.0, [[:pumped(25.25, 2.0)], soaked_shot]) == "shot shot"
+  expect kinds_with_pause(10.25, [soaked_shot, soaked_shot]) == "shot shot"
+  expect kinds_with_pause(each(2.0, 5.0), [soaked_shot, shot]) == "shot shot"
+}
+
 // Times are in quarters of a second, and flows in half ml/s.
 type Recipe {
   pre_wet: PreWet,
