@@ -4,10 +4,27 @@
 - **Can a blind basket leak at 0.3 ml/s or more?** Its meter would show just what a slow shot's does,
   so rule 2 then holds only if `--blind-ml` covers the leak (README.md, "Leaking baskets"). A higher
   limit for a stall would list the slowest shots as blocked.
+- **Should any open neighbor excuse a stall?** With head 2 standing open, three stalled pushes and a
+  slow one in a single opening of head 1 are a shot, with all of their water, against rule 2. The log
+  doesn't say who started the pump, and a stricter rule would lose soaked shots beside a busy head.
+- **Should a neighbor's pumping be excused at a shot's ends too?** A shot is listed as blocked if its
+  valve is open after its own pump has stopped, and a refill then pumps for 3 s with no flow at the
+  head. So is one whose pre-wet stalls, if a neighbor's pump ran and stopped earlier in that opening.
+  Excusing those would keep these shots, but would widen the question above.
 - **Should a short shot give way to a full one that follows?** Take a small rinse, a gentle pre-wet
   of 10 s or more, and an extraction, with the valve closed for at most `--longest-soak` between
-  them. The first two meet the rule for a short shot, so two shots are listed, though it may have
-  been a rinse and one soaked shot.
+  them. The first two make a shot, so two shots are listed, though it may have been a rinse and one
+  soaked shot.
+- **Which other closed-valve soaks should rule 4 cover?** These are split, or lost as unclear or
+  blocked: two pre-wets, an extraction whose pump starts 0.5 s or more after its valve opens, and a
+  short shot whose pre-wet stalls or lasts 10 s. Joining them would also join some rinses and
+  cleaning.
+- **Can a gently starting head make two shots within 10 s?** If the first is at most 50 ml, it's
+  taken for the second one's pre-wet. Keeping them apart would count each long pre-wet as a coffee.
+- **Should signs of lost lines count for more?** A lost "closed" still joins two shots that are under
+  a minute apart, or two minutes beside a busy head, since a repeated "open" changes nothing. After a
+  lost "open" the pulses are unexplained, and a shot beside them can be called undisturbed. The first
+  could be unclear instead, and the second could count as an overlap.
 
 ## Rules that must always hold
 1. Every flow meter pulse is assigned to one action or listed as unexplained: never both, never
@@ -31,8 +48,9 @@
   unless two of its pushes are blocked. Lost lines may have joined two openings there.
 
 **Soaks**
-- A pre-wet may end with the water stopped. Any later blocked push rules out a shot, unless the pump
-  was running for another outlet and the extraction followed with the valve still open.
+- A pre-wet may end with the water stopped. Any later blocked push rules out a shot, unless another
+  head or the refill was open in its first 0.5 s, and the extraction followed with the valve still
+  open.
 - If another outlet starts the pump during an open soak, that time is shown as more pre-wet.
 - When the valve closes for a soak, a shot has one pre-wet, of at most twice `--blind-ml`. The end of
   a series of blocked or slow openings is never one. The opening after the soak has to pass more than
@@ -57,8 +75,9 @@
 - The flow during an overlap is shown if both it and the rest of the extraction last 2 s, and never
   for steaming, which doesn't use the pump.
 - Steaming isn't inferred at or below 100 °C, or during a refill or a logged wand and for 5 s after.
-- Inferred steaming lasts at least 3 s, and its rate is taken over the whole fall. So two with a brief
-  pause between them are listed as one, and a coarse sensor can put either end out by some seconds.
+- Inferred steaming lasts at least 3 s, and its rate is taken over the whole fall. So two with a
+  brief pause between them are listed as one, and a coarse sensor can put either end out by some
+  seconds.
 - Only an action that passes water through the same head ends an idle. Rinses and unclear runs in
   the minute before a shot don't hide it, and such shots are compared as "after idle, rinsed".
 - If an action goes more than 60 s without a pulse, as when its valve is left open, only its pulses

@@ -79,8 +79,8 @@ takes a basket that leaks, or that is still filling in the long push's last 3 s.
 ### Leaking baskets
 A stall is read from whole pulses, and a push's last 3 s can catch one more than their share. So one
 is left out if any report in that time was a *drip*, which brought less than 0.3 ml/s for the time
-that it took. At 0.5 ml a pulse, a steady weep of up to 0.25 ml/s is a stall, a steady flow from
-0.34 ml/s isn't, and those between can go either way. A coarser meter needs longer to show a stall.
+that it took. At 0.5 ml a pulse, 3 s of steady weeping at up to 0.25 ml/s is a stall, a steady flow
+from 0.34 ml/s isn't, and those between can go either way. A coarser meter needs longer to show it.
 
 A blind basket that leaks faster, or is still filling as the push ends, looks like coffee. Such a
 push is listed as a shot if it lasts 10 s or more and its opening passes more than `--blind-ml`. So
@@ -122,9 +122,10 @@ that those rules suit a real machine.
 - **Pushes.** Each is judged from its meter just as the rules say, including those for late
   neighbors and for a neighbor that pumps during a soak.
 - **Blocked pumping.** No push of a shot ended in a stall on the meter, except its very first, or
-  one during which another head or the refill was open. At most one of its pushes counts as blocked,
-  and none in a short shot. Its meter showed water still moving after 10 s or more of one push, and
-  it passed more than `--blind-ml`. A basket that leaks can meet all of that: see "Leaking baskets".
+  one during which another head or the refill was open. There's no limit on the number of those, and
+  the log doesn't say who started the pump for them (see NOTES.md). Its meter showed water still
+  moving after 10 s or more of one push, and it passed more than `--blind-ml`. A basket that leaks
+  can meet all of that: see "Leaking baskets".
 - **Shots and soaks.** An action is a shot just when its openings make one by the rules. Every
   opening that brews by itself is in a shot on its own head, and two are in one shot only if the
   first could be the second's pre-wet. No shot holds another head's opening, or one that went over
