@@ -64,6 +64,8 @@
   pre-wet, and so is a shot of at most twice `--blind-ml`. `--longest-soak 0s` prevents that.
 - A shot's main push is its longest slow one of 10 s or more that ends with over twice `--blind-ml`
   passed, or else its last slow one of 10 s or more. The pushes before it are shown as pre-wets.
+- A fill is any rush at `--free-flow` in the main push's first half, measured over 1 s. So the meter's
+  rounding can show one in a steady extraction that is within a pulse a second of that flow.
 
 **Cleaning**
 - Two choked shots within 30 s look the same as cleaning, and are listed as that.

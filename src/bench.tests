@@ -34,7 +34,7 @@ pub fn Bench.run(edit self, seconds: F64, outlet: Str, stages: [Stage]) {
     for _ in 0..length / 250 {
       now += 250
       unreported_ml += flow / 4.0
-      pulses = (unreported_ml / 0.5).floor()
+      pulses = (unreported_ml / 0.5).round_to(9).floor()
       unreported_ml -= pulses * 0.5
       if pulses > 0.0 { @notes.push((now, "flow {outlet} {pulses}")) }
     }

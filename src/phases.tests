@@ -53,6 +53,11 @@ test "a push that ends with over 50 ml passed isn't the pre-wet of a shorter one
     == "extraction 25.25 101, pause 5 0, extraction 18 72"
 }
 
+test "a steady extraction has no fill, whatever part of a pulse its pre-wet left over" {
+  expect phases_of([:pumped(22.0, 16.0 / 22.0), :unpumped(1.0, 0.0), :pumped(10.0, 4.0)])
+    == "pre-wet 22 32, soak 1 0, extraction 10 80"
+}
+
 test "the moment between the valve and the pump isn't a phase" {
   expect phases_of([:unpumped(0.25, 0.0), :pumped(20.0, 2.0), :unpumped(0.25, 0.0)])
     == "extraction 20.5 80"
