@@ -279,6 +279,32 @@ test "a shot isn't taken for a rinse because another head starts during its fill
   })
 }
 
+test "five pushes against a basket that leaks 0.6 ml/s are cleaning" with scenarios {
+  with_tool(() => {
+    leaking = "777788" + "010101101011010110"
+    bench = recorded([5.0, 27.0, 49.0, 71.0, 93.0].map(start => (start, "head1", leaking)))
+    expect section("Actions", bench) == """
+          start                     outlet  action               seconds  pulses  line
+      #1  1970-01-01T00:00:05.000Z  head1   cleaning (5 pushes)    100.0     270     2
+      """
+    expect section("Totals", bench).contains("shot (coffee served)      0       0    0.0")
+  })
+}
+
+test "three tight pushes are cleaning, unless a rest is over 15 s" with scenarios {
+  with_tool(() => {
+    tight = "777777" + "1".repeat(34)
+    bench = recorded([5.0, 40.0, 75.0, 200.0, 235.0, 270.5].map(start => (start, "head1", tight)))
+    expect section("Actions", bench) == """
+          start                     outlet  action               seconds  pulses  line
+      #1  1970-01-01T00:00:05.000Z  head1   cleaning (3 pushes)     90.0     228     2
+      #2  1970-01-01T00:03:20.000Z  head1   shot                    20.0      76   134
+      #3  1970-01-01T00:03:55.000Z  head1   shot                    20.0      76   178
+      #4  1970-01-01T00:04:30.500Z  head1   shot                    20.0      76   222
+      """
+  })
+}
+
 test "the options change what is recognized" with scenarios {
   with_tool(() => {
     var bench = Bench.new()
