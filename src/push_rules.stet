@@ -32,7 +32,7 @@ spec fn closing_part(push: Span) -> Span {
 }
 
 // The ml/s in that time, with this many of its pulses left out.
-spec fn closing_flow(opening: Opening, push: Span, left_out: Int, machine: Machine) -> F64 {
+pub spec fn closing_flow(opening: Opening, push: Span, left_out: Int, machine: Machine) -> F64 {
   pulses = metered(opening.readings, closing_part(push))
   volume(pulses - left_out, machine) / closing_window(push).float_seconds()
 }

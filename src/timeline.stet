@@ -6,6 +6,7 @@ import ./history {
 }
 import ./machine { Machine }
 import ./push_rules { flows_after_ten_seconds, is_judged_by_rule, stalls }
+import ./row_rules { is_in_tight_row }
 import ./runs { Run }
 import ./shot_rules { is_one_shot }
 import ./spans { Span, is_shared_part }
@@ -168,6 +169,19 @@ pub proof fn only_a_pre_wet_stalls_alone(
   require stalls(action.runs[index].opening, push, machine),
     not history.has_sharer_during(action.outlet, push)
   claim index == 0 and push == action.runs[0].pushes[0].span
+}
+
+// The same harm, where the basket leaks. No shot holds any push of a tight row, even as its
+// pre-wet.
+pub proof fn no_tight_row_is_served(action: Action, history: History, machine: Machine) {
+  require is_recognized(action, history, machine), action.kind is :shot
+  claim every run in action.runs {
+    every push: Span {
+      if is_shared_part(push, run.opening.span, history.pump_runs) {
+        not is_in_tight_row(push, action.outlet, history, machine)
+      }
+    }
+  }
 }
 
 // However the neighbors excuse its stalls, a shot's own meter showed the water still moving after
