@@ -1,9 +1,6 @@
 # Notes
 
 ## Open questions
-- **Can a blind basket leak at 0.3 ml/s or more?** Its meter would show just what a slow shot's does,
-  so rule 2 then holds only if `--blind-ml` covers the leak (README.md, "Leaking baskets"). A higher
-  limit for a stall would list the slowest shots as blocked.
 - **Should any open neighbor excuse a stall?** With head 2 standing open, three stalled pushes and a
   slow one in a single opening of head 1 are a shot, with all of their water, against rule 2. The log
   doesn't say who started the pump, and a stricter rule would lose soaked shots beside a busy head.
@@ -29,13 +26,14 @@
 ## Rules that must always hold
 1. Every flow meter pulse is assigned to one action or listed as unexplained: never both, never
    twice and never dropped.
-2. Repeated pumping against a blocked outlet is never counted as coffee served.
+2. Repeated pumping against a blocked outlet is never counted as coffee served, a row of tight
+   pushes included.
 3. Simultaneous shots on different heads stay separate, even though they share a pump run.
-4. A deliberate soaking pause stays within its shot, a short shot included.
+4. A deliberate soaking pause stays within its shot, a short shot included, within README.md's limits.
 5. A shot's phases cover all of its time and all of its water, once.
 6. A shot that overlapped other work, or followed a long idle, is never counted as undisturbed.
 7. A push that had already shown itself to be coffee or a rinse, as README.md defines it, stays that
-   when a neighbor slows its end.
+   when a neighbor slows its end, unless it's in a tight row.
 
 ## Other rules
 **The log**

@@ -54,7 +54,7 @@ its last few seconds, unless a late neighbor may have slowed them.
 | shot | A push of 10 s or more ends with slow flow, and more than `--blind-ml` (25) passes while the valve is open. Any pre-wet and soak are part of it, and a short shot counts its pre-wet's water too. |
 | rinse | The flow ends at `--free-flow` (4.5 ml/s) or more. |
 | blocked | One push of 3 s or more ends below 0.3 ml/s. |
-| cleaning | Two or more pushes do, with rests of up to 30 s. |
+| cleaning | Two or more pushes do, with rests of up to 30 s. The pushes of a tight row count as blocked too. |
 | steaming | A wand's valve is open. Or, shown as `wand?`, the boiler falls by 1.5 °C at 0.1 °C/s or faster, and no refill or logged wand explains it. |
 | refill | The refill valve is open. |
 | unclear | A head's valve opened, and none of these fits. |
@@ -82,10 +82,19 @@ is left out if any report in that time was a *drip*, which brought less than 0.3
 that it took. At 0.5 ml a pulse, 3 s of steady weeping at up to 0.25 ml/s is a stall, a steady flow
 from 0.34 ml/s isn't, and those between can go either way. A coarser meter needs longer to show it.
 
-A blind basket that leaks faster, or is still filling as the push ends, looks like coffee. Such a
-push is listed as a shot if it lasts 10 s or more and its opening passes more than `--blind-ml`. So
-set `--blind-ml` to cover all that a head takes in during one opening of a cleaning cycle, leak
-included.
+A basket that leaks faster is known by its rhythm. A push is *tight* if it lasts 5 to 20 s, and its
+closing flow, counting every pulse, is at most 1 ml/s. That flow is from its last third, up to 3 s.
+Three or more of a head's pushes in a row make a *tight row* if all are tight, and each starts at
+most 15 s after the last ended, in one opening or several. They all count as blocked, whatever the
+rules for soaks and neighbors say, and none is a pre-wet. This has limits both ways:
+- Outside a tight row, 0.3 ml/s decides, so a basket that leaks more, or is still filling as the push
+  ends, looks like coffee. That's so if there are only two pushes, or if they're longer, further
+  apart or leak over 1 ml/s. Such a push is listed as a shot if it lasts 10 s or more and its opening
+  passes more than `--blind-ml`. So set `--blind-ml` to cover all that a head takes in during one
+  opening of such a cycle, leak included.
+- Real coffee in a tight row is lost: three short, slow shots in quick succession, one just before or
+  after two backflushes, or a recipe of three tight pushes. An opening is never split, so an
+  extraction in the same opening as such a push is lost with it.
 
 ### Late neighbors
 Another head or the refill is a *late neighbor* of a push if its valve opened after the push began,
@@ -125,7 +134,9 @@ that those rules suit a real machine.
   one during which another head or the refill was open. There's no limit on the number of those, and
   the log doesn't say who started the pump for them (see NOTES.md). Its meter showed water still
   moving after 10 s or more of one push, and it passed more than `--blind-ml`. A basket that leaks
-  can meet all of that: see "Leaking baskets".
+  can meet all of that, outside a tight row: see "Leaking baskets".
+- **Tight rows.** They're found just as the rule says, each of their pushes counts as blocked, and no
+  shot holds one of them.
 - **Shots and soaks.** An action is a shot just when its openings make one by the rules. Every
   opening that brews by itself is in a shot on its own head, and two are in one shot only if the
   first could be the second's pre-wet. No shot holds another head's opening, or one that went over

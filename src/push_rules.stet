@@ -4,6 +4,7 @@
 import ./events { Outlet }
 import ./history { History, Opening, Reading, metered }
 import ./machine { Machine }
+import ./row_rules { is_in_tight_row }
 import ./runs { Pace, Push, Run }
 import ./spans { Span, are_in_sequence, is_shared_part, share_time }
 
@@ -139,7 +140,9 @@ pub spec fn is_judged_by_rule(
     and every index, push in run.pushes {
       pace = pace_by_rule(outlet, run.opening, push.span, history, machine)
       is_excused = pace is :blocked and is_in_open_soak(run.pushes, index, outlet, history)
-      push.pace == if is_excused { :soaking } else { pace }
+      push.is_in_tight_row == is_in_tight_row(push.span, outlet, history, machine)
+        and push.pace
+          == if push.is_in_tight_row { :blocked } else if is_excused { :soaking } else { pace }
     }
 }
 

@@ -290,6 +290,44 @@ test "however a basket leaks, a cleaning program isn't coffee if --blind-ml cove
   expect rows_of(report, "Totals")[0][3..] == ["0", "0", "0.0"]
 }
 
+type TightQuarters = Int where 20 <= it <= 80
+type ShortRest = Int where 2 <= it <= 60
+
+// In hundredths of a ml/s. In a short push, whole pulses can make 0.76 read as more than 1.
+type SmallLeak = Int where 0 <= it <= 75
+
+type TightPush {
+  length: TightQuarters,
+  ml: AnyIntake,
+  leak: SmallLeak,
+  rest: ShortRest,
+  stays_open: Bool,
+}
+
+test "three or more tight pushes are one cleaning cycle, valve open or closed, beside a refill" (
+  first: [TightPush; 3],
+  more: List<TightPush>,
+  refill_opens: Quarters?,
+) {
+  pushes = first.list() + more
+  var bench = Bench.new(), opened = 0, now = 0, stages = List<Stage>()
+  if refill_opens is some(at) { bench.note(quarters(at), "valve refill open") }
+  for index, push in pushes {
+    stages.push(:pumped(3.0, F64(push.ml) / 3.0))
+    stages.push(:pumped(quarters(push.length) - 3.0, F64(push.leak) / 100.0))
+    now += push.length + push.rest
+    if push.stays_open { stages.push(:unpumped(quarters(push.rest), 0.0)) }
+    if not push.stays_open or index == pushes.size - 1 {
+      bench.run(quarters(opened), "head1", stages)
+      stages.clear()
+      opened = now
+    }
+  }
+
+  own = rows_of(write(bench.events(), Machine {}), "Actions").filter(row => row[2] == "head1")
+  expect own.map(row => row[3..row.size - 3].join(" ")) == ["cleaning ({pushes.size} pushes)"]
+}
+
 test "a basket that weeps at 0.2 ml/s is cleaned, wherever its drips fall" {
   var bench = Bench.new()
   for round in 0..5 {
@@ -313,11 +351,14 @@ test "on a fine or a coarse meter, a weep is cleaning and a trickle is coffee" (
 
   // The bench's pulses are 0.5 ml. Each push is a little longer, so its last pulses fall elsewhere.
   scale = 0.5 / ml_per_pulse
+
+  // These rests are too long for a tight row, so the flow alone decides.
+  rest = 15.25
   var bench = Bench.new(), start = 0.0
   for round in 0..12 {
     length = 7.0 + quarters(first_length + round)
     bench.run(start, "head1", [:pumped(4.0, 7.0 * scale), :pumped(length, flow * scale)])
-    start += 4.0 + length + 15.0
+    start += 4.0 + length + rest
   }
 
   rows = rows_of(write(bench.events(), Machine { ml_per_pulse }), "Actions")

@@ -7,7 +7,8 @@ import ./machine { Machine }
 import ./push_rules {
   has_drip, pace_at_end, pace_by_rule, pulses_by, shows_coffee, shows_rinse, volume_by,
 }
-import ./shot_rules { has_its_end, has_wet_puck, is_blocked_from, pattern_by_rule }
+import ./row_rules { is_in_tight_row }
+import ./shot_rules { has_its_end, has_wet_puck, pattern_by_rule }
 import ./spans { Span }
 
 // In ml/s. It's above zero because a blind basket may weep.
@@ -32,8 +33,9 @@ pub type Pace =
   | blocked
   | soaking  // The pump ran for another outlet while this puck soaked, and the puck held.
 
-// A time when this valve was open and the pump was running, whoever had started the pump.
-pub data Push { span: Span, pace: Pace }
+// A time when this valve was open and the pump was running, whoever had started the pump. One in a
+// tight row is always blocked.
+pub data Push { span: Span, pace: Pace, is_in_tight_row: Bool = false }
 
 pub data Run { opening: Opening, pushes: List<Push>, pulses: Size }
 
@@ -62,13 +64,19 @@ fn drips_in(opening: Opening, push: Span, part: Span, machine: Machine) -> Bool 
   false
 }
 
+// The part of a push that its closing flow is measured over.
+pub fn tail_of(push: Span) -> Span {
+  if push.length() < settling_time { return push }
+  Span { start: push.end - min(push.length() / 3, settling_time), end: push.end }
+}
+
 fn final_pace(opening: Opening, push: Span, machine: Machine) -> Pace {
   proved require are_in_time_order(opening.readings)
   claim result == pace_at_end(opening, push, machine)
 
   is_brief = push.length() < settling_time
-  window = if is_brief { push.length() } else { min(push.length() / 3, settling_time) }
-  tail = Span { start: push.end - window, end: push.end }
+  tail = tail_of(push)
+  window = tail.length()
   pulses = opening.pulses_in(tail)
 
   // A window can catch one drip more than its share, which mustn't make a weep look like flow.
@@ -144,14 +152,26 @@ fn pace_of(
   pace
 }
 
-pub fn Run.of(outlet: Outlet, take opening: Opening, history: History, machine: Machine) -> Run {
+pub fn Run.of(
+  outlet: Outlet,
+  take opening: Opening,
+  tight_rows: Set<Span>,
+  history: History,
+  machine: Machine,
+) -> Run {
   proved require history.is_orderly() and opening.is_orderly()
+  proved require every push: Span {
+    tight_rows.has(push) == is_in_tight_row(push, outlet, history, machine)
+  }
+
   claim result.opening == old opening
   claim push_rules.is_orderly(result)
   claim push_rules.is_judged_by_rule(result, outlet, history, machine)
 
-  var pushes = opening.span.overlaps(history.pump_runs)
-    .map(span => Push { span, pace: pace_of(outlet, opening, span, history, machine) })
+  var pushes = opening.span.overlaps(history.pump_runs).map(span => {
+    if tight_rows.has(span) { return Push { span, pace: :blocked, is_in_tight_row: true } }
+    Push { span, pace: pace_of(outlet, opening, span, history, machine) }
+  })
 
   spec judged = pushes
 
@@ -161,11 +181,13 @@ pub fn Run.of(outlet: Outlet, take opening: Opening, history: History, machine: 
       invariant pushes.size == judged.size and every at, each in judged {
         is_excused = at < index
           and each.pace is :blocked
+          and not each.is_in_tight_row
           and push_rules.is_in_open_soak(judged, at, outlet, history)
-        pushes[at] == Push { span: each.span, pace: if is_excused { :soaking } else { each.pace } }
+        pushes[at] == Push { ..each, pace: if is_excused { :soaking } else { each.pace } }
       }
 
       edit push = pushes[index]
+      if push.is_in_tight_row { continue }
       start = Span { start: push.span.start, end: push.span.start + shortest_pause }
       if push.pace is :blocked and history.shares_pump(outlet, start) { push.pace = :soaking }
     }
@@ -206,11 +228,13 @@ fn Run.longest_pause(self) -> Duration {
 }
 
 // A pre-wet may go on until the puck is full and the water stops. After that it has to keep moving.
-fn Run.stalls_after_first_push(self) -> Bool {
-  claim result == is_blocked_from(self, 1)
+// A push in a tight row is no pre-wet, even if it's the first of its opening.
+fn Run.is_blocked_beyond_pre_wet(self) -> Bool {
+  claim result == shot_rules.is_blocked_beyond_pre_wet(self)
   claim result or @blocked_pushes() <= 1
 
-  @pushes.find_last_where(push => push.pace is :blocked) is some(index) and index > 0
+  @pushes.any(push => push.is_in_tight_row)
+    or (@pushes.find_last_where(push => push.pace is :blocked) is some(index) and index > 0)
 }
 
 // The pump may run for another head as this valve opens or closes, so the longest push decides.
@@ -234,7 +258,7 @@ pub fn Run.extracts(self) -> Bool {
 
   not @may_have_lost_its_end()
     and @pushes.any(push => push.is_extraction())
-    and not @stalls_after_first_push()
+    and not @is_blocked_beyond_pre_wet()
 }
 
 pub fn Run.pattern(self, machine: Machine) -> Pattern {
@@ -256,7 +280,7 @@ pub fn Run.could_be_pre_wet(self, machine: Machine) -> Bool {
   @pattern(machine) is not :unclear
     and @fits_dry_puck(machine)
     and @pulses > 0
-    and not @stalls_after_first_push()
+    and not @is_blocked_beyond_pre_wet()
 }
 
 // A dry puck takes in water quickly at first. A soaked one goes straight to a slow extraction.

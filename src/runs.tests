@@ -1,9 +1,12 @@
 import ./bench { Bench, Stage, backflush, rinse, shot }
+import ./rows
 
-fn first_run(bench: Bench) -> Run {
-  history = History.of(bench.events())
-  Run.of(:head(1), history.tracks[:head(1)].openings[0], history, Machine {})
+fn first_run_in(history: History) -> Run {
+  tight_rows = rows.tight_rows(:head(1), history, Machine {})
+  Run.of(:head(1), history.tracks[:head(1)].openings[0], tight_rows, history, Machine {})
 }
+
+fn first_run(bench: Bench) -> Run { first_run_in(History.of(bench.events())) }
 
 fn pattern_of(stages: [Stage]) -> Pattern {
   var bench = Bench.new()
@@ -63,8 +66,7 @@ test "a run that the log cuts off is unclear" {
   var bench = Bench.new()
   bench.run(0.0, "head1", shot)
   log = bench.events()
-  history = History.of(log[..log.size - 2])
-  run = Run.of(:head(1), history.tracks[:head(1)].openings[0], history, Machine {})
+  run = first_run_in(History.of(log[..log.size - 2]))
   expect run.pattern(Machine {}) == :unclear
 }
 

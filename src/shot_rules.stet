@@ -32,10 +32,15 @@ pub spec fn is_blocked_from(run: Run, first: Int) -> Bool {
   any index, push in run.pushes { index >= first and push.pace is :blocked }
 }
 
-// Only the first push may be blocked, as a pre-wet is when the puck is full.
+// Only the first push may be blocked, as a pre-wet is when the puck is full, and not in a tight
+// row.
+pub spec fn is_blocked_beyond_pre_wet(run: Run) -> Bool {
+  is_blocked_from(run, 1) or any push in run.pushes { push.is_in_tight_row }
+}
+
 pub spec fn extracts(run: Run) -> Bool {
   has_its_end(run)
-    and not is_blocked_from(run, 1)
+    and not is_blocked_beyond_pre_wet(run)
     and any push in run.pushes { is_long_and_slow(push) }
 }
 
@@ -82,7 +87,7 @@ pub spec fn is_pre_wet(before: Run, brew: Run, machine: Machine) -> Bool {
     and pattern is :flushed | :wetted | :blocked | :brewed
     and before.pulses > 0
     and ml <= 2.0 * machine.blind_ml
-    and not is_blocked_from(before, 1)
+    and not is_blocked_beyond_pre_wet(before)
     and not is_blocked_from(brew, 0)
     and suits_puck
 }

@@ -7,6 +7,7 @@ import ./history {
 import ./machine { Machine }
 import ./push_rules { flows_after_ten_seconds, is_judged_by_rule, stalls }
 import ./row_rules { is_in_tight_row }
+import ./rows
 import ./runs { Run }
 import ./shot_rules { is_one_shot }
 import ./spans { Span, is_shared_part }
@@ -88,7 +89,8 @@ fn actions_at(
     if action.kind is :shot { could_be_coffee(action.runs, machine) }
   }
 
-  outlet_runs = openings.map(opening => Run.of(outlet, opening, history, machine))
+  tight_rows = rows.tight_rows(outlet, history, machine)
+  outlet_runs = openings.map(opening => Run.of(outlet, opening, tight_rows, history, machine))
   actions.recognize(outlet, outlet_runs, machine)
 }
 

@@ -185,7 +185,9 @@ test "a short shot needs a wet puck, one pre-wet and water that never stops" {
 
 test "a short shot is over when its valve closes, whatever comes next" {
   short = [quick_pre_wet, ristretto]
-  expect kinds_with_pause(5.0, short + [backflush, backflush]) == "shot cleaning"
+  longer = [quick_pre_wet, ristretto + [:pumped(0.25, 1.0)]]
+  expect kinds_with_pause(5.0, short + [backflush]) == "shot blocked"
+  expect kinds_with_pause(5.0, longer + [backflush, backflush]) == "shot cleaning"
   expect kinds_with_pause(5.0, short + [slow_pre_wet, ristretto]) == "shot shot"
   expect kinds_with_pause(5.0, short + [soaked_shot]) == "shot shot"
 }
@@ -221,11 +223,18 @@ test "steaming that only the boiler shows takes its place among the actions" {
   expect outline(bench) == ["head1 shot 27s 114", "wand? steaming 16s 0", "head2 rinse 4s 64"]
 }
 
-test "a neighbor that pumps again and again during a soak doesn't turn the shot into cleaning" {
+test "a neighbor that pumps twice during a soak doesn't turn the shot into cleaning" {
+  var bench = Bench.new()
+  bench.run(0.0, "head1", quick_pre_wet + [:unpumped(36.0, 0.0)] + soaked_shot)
+  for start in [10.0, 23.0] { bench.run(start, "head2", backflush) }
+  expect outline(bench) == ["head1 shot 62s 100", "head2 cleaning 21s 56"]
+}
+
+test "it does if the pre-wet stalled too" {
   var bench = Bench.new()
   bench.run(0.0, "head1", backflush + [:unpumped(30.0, 0.0)] + soaked_shot)
   for start in [10.0, 23.0] { bench.run(start, "head2", backflush) }
-  expect outline(bench) == ["head1 shot 62s 100", "head2 cleaning 21s 56"]
+  expect outline(bench) == ["head1 cleaning 62s 100", "head2 cleaning 21s 56"]
 }
 
 test "two heads that are cleaned together with their valves held open are both cleaning" {
@@ -255,4 +264,67 @@ test "an open wand doesn't excuse repeated pumping, since it doesn't use the pum
   bench.run(0.0, "head1", backflush + rest + backflush + rest + shot)
   bench.run(1.0, "wand1", [:unpumped(40.0, 0.0)])
   expect outline(bench) == ["head1 cleaning 49s 170", "wand1 steaming 40s 0"]
+}
+
+// A push that takes in 21 ml and then leaks.
+fn leaking(seconds: F64, flow: F64 = 1.0) -> List<Stage> {
+  [:pumped(3.0, 7.0), :pumped(seconds - 3.0, flow)]
+}
+
+test "the limits of a tight row" {
+  tight = leaking(12.0)
+  expect kinds_with_pause(15.0, [tight, tight]) == "shot shot"
+  expect kinds_with_pause(15.0, [tight, tight, tight]) == "cleaning"
+  expect kinds_with_pause(15.25, [tight, tight, tight]) == "shot shot shot"
+  expect kinds_with_pause(15.0, [tight, leaking(20.0), tight]) == "cleaning"
+  expect kinds_with_pause(15.0, [tight, leaking(20.25), tight]) == "shot shot shot"
+  expect kinds_with_pause(15.0, [tight, leaking(5.0, 0.5), tight]) == "cleaning"
+  expect kinds_with_pause(15.0, [tight, leaking(4.75, 0.5), tight]) == "shot unclear shot"
+  expect kinds_with_pause(15.0, [tight, leaking(12.0, 7.0 / 6.0), tight]) == "shot shot shot"
+}
+
+test "a drip counts toward a tight push's flow" {
+  dripping: List<Stage> = [:pumped(3.0, 8.0), :pumped(7.0, 0.0), :pumped(1.75, 2.0)]
+  expect kinds_with_pause(15.0, [dripping, dripping, dripping]) == "shot shot shot"
+}
+
+test "any other push ends a tight row, but an opening without one doesn't" {
+  tight = leaking(12.0)
+  expect kinds_with_pause(4.0, [tight, tight, rinse, tight]) == "shot shot rinse shot"
+  expect kinds_with_pause(4.0, [tight, tight, [:unpumped(1.0, 0.0)], tight])
+    == "cleaning unclear blocked"
+}
+
+test "tight pushes on different heads make no row" {
+  var bench = Bench.new()
+  for round in 0..4 {
+    bench.run(13.0 * F64(round), "head{1 + round % 2}", leaking(12.0))
+  }
+
+  expect timeline_of(bench).actions.map(action => action.kind) == [:shot, :shot, :shot, :shot]
+}
+
+test "a slow extraction of up to 20 s may begin a tight row" {
+  expect kinds_with_pause(5.0, [quick_pre_wet, ristretto, backflush, backflush]) == "rinse cleaning"
+}
+
+test "the end of a tight row is never a pre-wet, whether or not the valve closes" {
+  tight = leaking(12.0)
+  expect kinds_with_pause(4.0, [tight, tight, tight, soaked_shot]) == "cleaning shot"
+  expect kinds_with_pause(4.0, [tight, tight, [:unpumped(1.0, 0.0)], tight, soaked_shot])
+    == "cleaning unclear blocked shot"
+  expect kinds_with_pause(4.0, [tight, tight, tight + [:unpumped(4.0, 0.0)] + soaked_shot])
+    == "cleaning"
+}
+
+test "no neighbor excuses a push in a tight row, whether it looked like coffee or a rinse" {
+  starved: List<Stage> = [:pumped(12.0, each(3.0, 7.0)), :pumped(5.0, 0.0)]
+  var bench = Bench.new()
+  for start in [0.0, 30.0, 60.0] {
+    bench.run(start, "head1", starved)
+    bench.run(start + 12.0, "refill", [:pumped(5.0, 0.0)])
+  }
+
+  expect timeline_of(bench).actions.map(action => action.kind)
+    == [:cleaning, :refill, :refill, :refill]
 }
