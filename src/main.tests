@@ -1,6 +1,6 @@
 // These tests run the real main on a simulated machine.
 import server/scenarios { CommandResult, run_command, write_file }
-import ./bench { Bench, backflush, rinse, shot }
+import ./bench { Bench, Stage, backflush, rinse, shot }
 
 fn with_tool(scene: fn()) { scenarios.run(main, autostart: false, scene) }
 
@@ -301,6 +301,21 @@ test "three tight pushes are cleaning, unless a rest is over 15 s" with scenario
       #2  1970-01-01T00:03:20.000Z  head1   shot                    20.0      76   134
       #3  1970-01-01T00:03:55.000Z  head1   shot                    20.0      76   178
       #4  1970-01-01T00:04:30.500Z  head1   shot                    20.0      76   222
+      """
+  })
+}
+
+test "three stalls and a slow push beside an open refill are cleaning" with scenarios {
+  with_tool(() => {
+    stall: List<Stage> = [:pumped(4.0, 0.0), :unpumped(4.0, 0.0)]
+    fill: List<Stage> = [:pumped(2.0, 7.0), :pumped(2.0, 0.0), :unpumped(4.0, 0.0)]
+    var bench = Bench.new()
+    bench.run(4.0, "refill", [:unpumped(45.0, 0.0)])
+    bench.run(5.0, "head1", fill + stall + stall + [:pumped(18.0, 1.5)])
+    expect section("Actions", bench) == """
+          start                     outlet  action               seconds  pulses  line
+      #1  1970-01-01T00:00:04.000Z  refill  refill                  45.0       0     1
+      #2  1970-01-01T00:00:05.000Z  head1   cleaning (3 pushes)     42.0      82     2
       """
   })
 }
