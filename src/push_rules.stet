@@ -104,6 +104,22 @@ pub spec fn is_long_and_slow(push: Push) -> Bool {
   push.pace is :resisted and push.span.end - push.span.start >= 10s
 }
 
+// Whether the push counts as blocked, before a neighbor that was open at its start excuses it.
+pub spec fn is_blocked_by_rule(
+  outlet: Outlet,
+  opening: Opening,
+  push: Span,
+  history: History,
+  machine: Machine,
+) -> Bool {
+  is_in_tight_row(push, outlet, history, machine)
+    or pace_by_rule(outlet, opening, push, history, machine) is :blocked
+}
+
+pub spec fn stall_count(run: Run, outlet: Outlet, history: History, machine: Machine) -> Int {
+  run.pushes.count(push => is_blocked_by_rule(outlet, run.opening, push.span, history, machine))
+}
+
 // Whether another outlet was open as this push began, and it's between a pre-wet and an extraction.
 pub spec fn is_in_open_soak(pushes: [Push], index: Int, outlet: Outlet, history: History) -> Bool {
   0 < index < pushes.size

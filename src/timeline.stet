@@ -5,7 +5,7 @@ import ./history {
   History, Opening, Reading, follow_each_other, quiet_before, times_logged, times_tracked,
 }
 import ./machine { Machine }
-import ./push_rules { flows_after_ten_seconds, is_judged_by_rule, stalls }
+import ./push_rules { flows_after_ten_seconds, is_judged_by_rule, stall_count, stalls }
 import ./row_rules { is_in_tight_row }
 import ./rows
 import ./runs { Run }
@@ -184,6 +184,12 @@ pub proof fn no_tight_row_is_served(action: Action, history: History, machine: M
       }
     }
   }
+}
+
+// And however long a neighbor stands open, no opening of a shot was blocked three times.
+pub proof fn no_shot_stalls_three_times(action: Action, history: History, machine: Machine) {
+  require is_recognized(action, history, machine), action.kind is :shot
+  claim every run in action.runs { stall_count(run, action.outlet, history, machine) < 3 }
 }
 
 // However the neighbors excuse its stalls, a shot's own meter showed the water still moving after
