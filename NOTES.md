@@ -1,9 +1,6 @@
 # Notes
 
 ## Open questions
-- **Should any open neighbor excuse a stall?** With head 2 standing open, three stalled pushes and a
-  slow one in a single opening of head 1 are a shot, with all of their water, against rule 2. The log
-  doesn't say who started the pump, and a stricter rule would lose soaked shots beside a busy head.
 - **Should a neighbor's pumping be excused at a shot's ends too?** A shot is listed as blocked if its
   valve is open after its own pump has stopped, and a refill then pumps for 3 s with no flow at the
   head. So is one whose pre-wet stalls, if a neighbor's pump ran and stopped earlier in that opening.
@@ -48,7 +45,7 @@
 **Soaks**
 - A pre-wet may end with the water stopped. Any later blocked push rules out a shot, unless another
   head or the refill was open in its first 0.5 s, and the extraction followed with the valve still
-  open.
+  open. In an opening with three or more blocked pushes, the first included, none is excused.
 - If another outlet starts the pump during an open soak, that time is shown as more pre-wet.
 - When the valve closes for a soak, a shot has one pre-wet, of at most twice `--blind-ml`. The end of
   a series of blocked or slow openings is never one. The opening after the soak has to pass more than

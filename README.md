@@ -131,8 +131,8 @@ that those rules suit a real machine.
 - **Pushes.** Each is judged from its meter just as the rules say, including those for late
   neighbors and for a neighbor that pumps during a soak.
 - **Blocked pumping.** No push of a shot ended in a stall on the meter, except its very first, or
-  one during which another head or the refill was open. There's no limit on the number of those, and
-  the log doesn't say who started the pump for them (see NOTES.md). Its meter showed water still
+  one during which another head or the refill was open. None of its openings had three
+  blocked pushes, counting those that a neighbor's pumping excuses. Its meter showed water still
   moving after 10 s or more of one push, and it passed more than `--blind-ml`. A basket that leaks
   can meet all of that, outside a tight row: see "Leaking baskets".
 - **Tight rows.** They're found just as the rule says, each of their pushes counts as blocked, and no

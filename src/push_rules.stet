@@ -155,7 +155,9 @@ pub spec fn is_judged_by_rule(
   })
     and every index, push in run.pushes {
       pace = pace_by_rule(outlet, run.opening, push.span, history, machine)
-      is_excused = pace is :blocked and is_in_open_soak(run.pushes, index, outlet, history)
+      is_excused = pace is :blocked
+        and stall_count(run, outlet, history, machine) < 3
+        and is_in_open_soak(run.pushes, index, outlet, history)
       push.is_in_tight_row == is_in_tight_row(push.span, outlet, history, machine)
         and push.pace
           == if push.is_in_tight_row { :blocked } else if is_excused { :soaking } else { pace }

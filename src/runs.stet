@@ -5,7 +5,8 @@ import ./history {
 }
 import ./machine { Machine }
 import ./push_rules {
-  has_drip, pace_at_end, pace_by_rule, pulses_by, shows_coffee, shows_rinse, volume_by,
+  has_drip, is_blocked_by_rule, pace_at_end, pace_by_rule, pulses_by, shows_coffee, shows_rinse,
+  volume_by,
 }
 import ./row_rules { is_in_tight_row }
 import ./shot_rules { has_its_end, has_wet_puck, pattern_by_rule }
@@ -18,6 +19,9 @@ const stalled_flow = 0.3
 const settling_time = 3s
 
 const shortest_extraction = 10s
+
+// An opening with more blocked pushes than this is cleaning, whoever else was open.
+const most_excusable_stalls = 2
 
 // A valve that stays open for longer than this without the pump has probably lost its closing.
 const longest_hold = 60s
@@ -152,6 +156,37 @@ fn pace_of(
   pace
 }
 
+spec fn after_excuses(judged: [Push], at: Int, outlet: Outlet, history: History) -> Push {
+  require 0 <= at < judged.size
+
+  push = judged[at]
+  is_excused = push.pace is :blocked
+    and not push.is_in_tight_row
+    and judged.count(each => each.pace is :blocked) < 3
+    and push_rules.is_in_open_soak(judged, at, outlet, history)
+  if is_excused { Push { ..push, pace: :soaking } } else { push }
+}
+
+// The valve stayed open from the pre-wet to the extraction, so the basket can't have changed.
+fn excuse_stalls(edit pushes: List<Push>, outlet: Outlet, history: History) {
+  proved require history.is_orderly()
+  claim pushes.size == (old pushes).size
+  claim every at, push in pushes { push == after_excuses(old pushes, at, outlet, history) }
+
+  if pushes.count(push => push.pace is :blocked) > most_excusable_stalls { return }
+  extraction = pushes.find_last_where(push => push.is_extraction()) else return
+  for index in 1..extraction {
+    invariant pushes.size == (old pushes).size and every at, judged in old pushes {
+      pushes[at] == if at < index { after_excuses(old pushes, at, outlet, history) } else { judged }
+    }
+
+    edit push = pushes[index]
+    if push.pace is not :blocked or push.is_in_tight_row { continue }
+    start = Span { start: push.span.start, end: push.span.start + shortest_pause }
+    if history.shares_pump(outlet, start) { push.pace = :soaking }
+  }
+}
+
 pub fn Run.of(
   outlet: Outlet,
   take opening: Opening,
@@ -174,26 +209,31 @@ pub fn Run.of(
   })
 
   spec judged = pushes
+  excuse_stalls(edit pushes, outlet, history)
+  proof stalls_are_counted(judged, pushes, outlet, opening, history, machine)
+  Run { pulses: total_pulses(opening.readings), opening, pushes }
+}
 
-  // The valve stayed open from the pre-wet to the extraction, so the basket can't have changed.
-  if pushes.find_last_where(push => push.is_extraction()) is some(extraction) {
-    for index in 1..extraction {
-      invariant pushes.size == judged.size and every at, each in judged {
-        is_excused = at < index
-          and each.pace is :blocked
-          and not each.is_in_tight_row
-          and push_rules.is_in_open_soak(judged, at, outlet, history)
-        pushes[at] == Push { ..each, pace: if is_excused { :soaking } else { each.pace } }
-      }
-
-      edit push = pushes[index]
-      if push.is_in_tight_row { continue }
-      start = Span { start: push.span.start, end: push.span.start + shortest_pause }
-      if push.pace is :blocked and history.shares_pump(outlet, start) { push.pace = :soaking }
-    }
+proof fn stalls_are_counted(
+  judged: [Push],
+  excused: [Push],
+  outlet: Outlet,
+  opening: Opening,
+  history: History,
+  machine: Machine,
+) {
+  require judged.size == excused.size
+  require every at, push in judged {
+    (push.pace is :blocked)
+      == is_blocked_by_rule(outlet, opening, excused[at].span, history, machine)
   }
 
-  Run { pulses: total_pulses(opening.readings), opening, pushes }
+  claim judged.count(push => push.pace is :blocked)
+    == excused.count(push => is_blocked_by_rule(outlet, opening, push.span, history, machine))
+
+  if judged.size > 0 {
+    stalls_are_counted(judged[1..], excused[1..], outlet, opening, history, machine)
+  }
 }
 
 pub fn Push.is_extraction(self) -> Bool {

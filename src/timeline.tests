@@ -328,3 +328,22 @@ test "no neighbor excuses a push in a tight row, whether it looked like coffee o
   expect timeline_of(bench).actions.map(action => action.kind)
     == [:cleaning, :refill, :refill, :refill]
 }
+
+// It's too short to be tight.
+const stall: List<Stage> = [:unpumped(4.0, 0.0), :pumped(4.0, 0.0)]
+
+// The kind of action that one opening is, with the refill standing open.
+fn kind_beside_refill(stages: [Stage]) -> actions.Kind {
+  var bench = Bench.new()
+  bench.note(0.0, "valve refill open")
+  bench.run(1.0, "head1", stages)
+  timeline_of(bench).actions[1].kind
+}
+
+test "a neighbor excuses no stall in an opening with three, its pre-wet's included" {
+  extraction: List<Stage> = [:unpumped(4.0, 0.0), :pumped(24.0, 1.5)]
+  expect kind_beside_refill(quick_pre_wet + stall + stall + extraction) == :shot
+  expect kind_beside_refill(quick_pre_wet + stall + stall + stall + extraction) == :cleaning
+  expect kind_beside_refill(backflush + stall + extraction) == :shot
+  expect kind_beside_refill(backflush + stall + stall + extraction) == :cleaning
+}
