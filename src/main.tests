@@ -320,6 +320,27 @@ test "three stalls and a slow push beside an open refill are cleaning" with scen
   })
 }
 
+test "a shot stays one if a refill pumps before its valve closes" with scenarios {
+  with_tool(() => {
+    var bench = Bench.new()
+    bench.run(5.0, "head1", shot + [:unpumped(5.0, 0.0)])
+    bench.run(33.0, "refill", [:pumped(6.0, 0.0)])
+    expect section("Actions", bench) == """
+          start                     outlet  action  seconds  pulses  line
+      #1  1970-01-01T00:00:05.000Z  head1   shot       32.0     114     1
+      #2  1970-01-01T00:00:33.000Z  refill  refill      6.0       0    88
+      """
+    expect section("Shot #1 on head1 at 1970-01-01T00:00:05.000Z: 32.0 s, 57.0 ml", bench) == """
+      phase       from  seconds    ml  ml/s  °C
+      fill         0.0      2.8  19.0  6.91   -
+      extraction   2.8     24.3  38.0  1.57   -
+      after pump  27.0      5.0   0.0  0.00   -
+      overlapped #2 refill for 4.0 s (after pump)
+      too near the log's start to tell if it followed an idle
+      """
+  })
+}
+
 test "the options change what is recognized" with scenarios {
   with_tool(() => {
     var bench = Bench.new()
