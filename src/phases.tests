@@ -74,7 +74,7 @@ type Quarters = Int where 2 <= it <= 16
 type Bursts = List<(Quarters, Quarters)> where it.size <= 3
 
 // A shot's stages, beside the phase that each should be listed as.
-type Script { stages: List<Stage> = [], expected: List<Text> = [] }
+type Script { stages: List<Stage> = [], expected: List<Text> = [], quarters: Int = 0 }
 
 // A flow of 2 ml/s is one pulse in each quarter of a second.
 fn Script.add(edit self, step: Step, quarters: Int, pulses_each: Int) {
@@ -83,6 +83,7 @@ fn Script.add(edit self, step: Step, quarters: Int, pulses_each: Int) {
   is_pumped = step is :pre_wet | :fill | :extraction
   @stages.push(if is_pumped { :pumped(seconds, flow) } else { :unpumped(seconds, flow) })
   @expected.push("{step.label} {seconds} {quarters * pulses_each}")
+  @quarters += quarters
 }
 
 test "each stage of any shot is a phase, with its own name, time and water" (
@@ -109,6 +110,40 @@ test "each stage of any shot is a phase, with its own name, time and water" (
 
   if after_pump is some(quarters) { script.add(:after_pump, quarters, 1) }
   expect phases_of(script.stages) == script.expected.join(", ")
+}
+
+type StallQuarters = Int where 12 <= it <= 80
+type Stalls = List<(Quarters, StallQuarters)> where 1 <= it.size <= 2
+
+test "a neighbor's pumping after a shot's own changes neither the shot nor its phases" (
+  pre_wet: Quarters?,
+  restart: Quarters?,
+  stalls: Stalls,
+  left_open: Quarters?,
+) {
+  var script = Script {}, bench = Bench.new()
+  if pre_wet is some(quarters) {
+    script.add(:pre_wet, quarters, 4)
+    script.add(:soak, 20, 0)
+  }
+
+  script.add(:extraction, 100, 1)
+  if restart is some(quarters) {
+    script.add(:pause, 4, 0)
+    script.add(:extraction, quarters, 1)
+  }
+
+  neighbor = each("refill", "head2")
+  var now = script.quarters
+  for (wait, length) in stalls {
+    bench.run(F64(now + wait) / 4.0, neighbor, [:pumped(F64(length) / 4.0, 8.0)])
+    now += wait + length
+  }
+
+  script.add(:after_pump, now - script.quarters + (left_open else 0), 0)
+  bench.run(0.0, "head1", script.stages)
+  expect Timeline.of(History.of(bench.events()), Machine {}).actions[0].kind == :shot
+  expect phases_in(bench) == script.expected.join(", ")
 }
 
 type LongSeconds = Int where 10 <= it <= 30
