@@ -1,10 +1,6 @@
 # Notes
 
 ## Open questions
-- **Should a neighbor's pumping be excused at a shot's ends too?** A shot is listed as blocked if its
-  valve is open after its own pump has stopped, and a refill then pumps for 3 s with no flow at the
-  head. So is one whose pre-wet stalls, if a neighbor's pump ran and stopped earlier in that opening.
-  Excusing those would keep these shots, but would widen the question above.
 - **Should a short shot give way to a full one that follows?** Take a small rinse, a gentle pre-wet
   of 10 s or more, and an extraction, with the valve closed for at most `--longest-soak` between
   them. The first two make a shot, so two shots are listed, though it may have been a rinse and one
@@ -43,9 +39,6 @@
   unless two of its pushes are blocked. Lost lines may have joined two openings there.
 
 **Soaks**
-- A pre-wet may end with the water stopped. Any later blocked push rules out a shot, unless another
-  head or the refill was open in its first 0.5 s, and the extraction followed with the valve still
-  open. In an opening with three or more blocked pushes, the first included, none is excused.
 - If another outlet starts the pump during an open soak, that time is shown as more pre-wet.
 - When the valve closes for a soak, a shot has one pre-wet, of at most twice `--blind-ml`. The end of
   a series of blocked or slow openings is never one. The opening after the soak has to pass more than

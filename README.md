@@ -96,6 +96,17 @@ rules for soaks and neighbors say, and none is a pre-wet. This has limits both w
   after two backflushes, or a recipe of three tight pushes. An opening is never split, so an
   extraction in the same opening as such a push is lost with it.
 
+### Stalls beside a neighbor
+A pre-wet may end with the water stopped. Any later blocked push in that opening rules out a shot,
+unless another head or the refill was open in its first 0.5 s, and so may have started the pump. That
+excuses a stall before or after an extraction in the same opening. For the phases, the pump counts as
+off during one that follows the last extraction. The log doesn't say who started the pump, so:
+- In an opening with three or more blocked pushes, a stalled pre-wet included, none is excused. A real
+  shot that a busy neighbor stalls so often is listed as cleaning.
+- One or two stalls and a slow push beside an open neighbor can be a shot, even if they were cleaning.
+- A shot whose pre-wet stalls is listed as blocked or cleaning if a neighbor's pump ran and stopped
+  earlier in that opening, since the pre-wet is then not its first push.
+
 ### Late neighbors
 Another head or the refill is a *late neighbor* of a push if its valve opened after the push began,
 and that opening overlaps the push's last 3 s. A wand is never one. For each, the push is also judged

@@ -69,13 +69,18 @@ fn main_push(shot: Action, machine: Machine) -> Push {
   longest else extractions.last() else panic("a shot has an extraction")
 }
 
+// When the pump ran. It counts as off during a stall after the last extraction.
+fn pumping(run: Run) -> List<Span> {
+  run.pushes.filter(push => push.pace is not :spent).map(push => push.span)
+}
+
 // Any pushes before the main one are pre-wets.
 fn marks_of(shot: Action, machine: Machine) -> List<Mark> {
   proved require shot.is_orderly()
   claim rise_within(result, shot.span().start, shot.span().end)
 
   main = main_push(shot, machine)
-  pushes = shot.runs.flat_map(run => run.pushes.map(push => push.span))
+  pushes = shot.runs.flat_map(run => pumping(run))
   span = shot.span()
   proof pushes_are_in_sequence(shot.runs)
 
@@ -192,7 +197,7 @@ pub fn of_shot(shot: Action, machine: Machine) -> List<Phase> {
 proof fn pushes_are_in_sequence(group: [Run]) {
   require are_orderly(group), come_in_turn(group)
 
-  spec pushes = group.flat_map(run => run.pushes.map(push => push.span))
+  spec pushes = group.flat_map(run => pumping(run))
   claim are_in_sequence(pushes)
   claim every push in pushes {
     group.size > 0

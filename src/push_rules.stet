@@ -83,7 +83,7 @@ pub spec fn pace_by_rule(
 ) -> Pace {
   opaque
 
-  claim result is not :soaking
+  claim result is not :soaking | :spent
 
   was_rinse = any other: Span {
     is_late_neighbor(other, outlet, push, history)
@@ -120,14 +120,17 @@ pub spec fn stall_count(run: Run, outlet: Outlet, history: History, machine: Mac
   run.pushes.count(push => is_blocked_by_rule(outlet, run.opening, push.span, history, machine))
 }
 
-// Whether another outlet was open as this push began, and it's between a pre-wet and an extraction.
-pub spec fn is_in_open_soak(pushes: [Push], index: Int, outlet: Outlet, history: History) -> Bool {
-  0 < index < pushes.size
-    and history.has_sharer_during(outlet, Span {
-      start: pushes[index].span.start,
-      end: pushes[index].span.start + 500ms,
-    })
-    and any later in index + 1..pushes.size { is_long_and_slow(pushes[later]) }
+// A stall after the first push is excused if another outlet was open as it began, and its opening
+// has an extraction.
+pub spec fn pace_of_stall(pushes: [Push], index: Int, outlet: Outlet, history: History) -> Pace {
+  has_neighbor = 0 < index < pushes.size and history.has_sharer_during(outlet, Span {
+    start: pushes[index].span.start,
+    end: pushes[index].span.start + 500ms,
+  })
+
+  if not has_neighbor { return :blocked }
+  if any later in index + 1..pushes.size { is_long_and_slow(pushes[later]) } { return :soaking }
+  if any earlier in 0..index { is_long_and_slow(pushes[earlier]) } { :spent } else { :blocked }
 }
 
 // Its pushes come one after another, within the opening, and its pulses are the opening's.
@@ -155,12 +158,15 @@ pub spec fn is_judged_by_rule(
   })
     and every index, push in run.pushes {
       pace = pace_by_rule(outlet, run.opening, push.span, history, machine)
-      is_excused = pace is :blocked
-        and stall_count(run, outlet, history, machine) < 3
-        and is_in_open_soak(run.pushes, index, outlet, history)
+      is_excusable = pace is :blocked and stall_count(run, outlet, history, machine) < 3
+      outside_row = if is_excusable {
+        pace_of_stall(run.pushes, index, outlet, history)
+      } else {
+        pace
+      }
+
       push.is_in_tight_row == is_in_tight_row(push.span, outlet, history, machine)
-        and push.pace
-          == if push.is_in_tight_row { :blocked } else if is_excused { :soaking } else { pace }
+        and push.pace == if push.is_in_tight_row { :blocked } else { outside_row }
     }
 }
 

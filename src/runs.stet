@@ -5,8 +5,8 @@ import ./history {
 }
 import ./machine { Machine }
 import ./push_rules {
-  has_drip, is_blocked_by_rule, pace_at_end, pace_by_rule, pulses_by, shows_coffee, shows_rinse,
-  volume_by,
+  has_drip, is_blocked_by_rule, pace_at_end, pace_by_rule, pace_of_stall, pulses_by, shows_coffee,
+  shows_rinse, volume_by,
 }
 import ./row_rules { is_in_tight_row }
 import ./shot_rules { has_its_end, has_wet_puck, pattern_by_rule }
@@ -36,6 +36,7 @@ pub type Pace =
   | resisted
   | blocked
   | soaking  // The pump ran for another outlet while this puck soaked, and the puck held.
+  | spent    // It did so after the last extraction, before this valve had closed.
 
 // A time when this valve was open and the pump was running, whoever had started the pump. One in a
 // tight row is always blocked.
@@ -160,14 +161,17 @@ spec fn after_excuses(judged: [Push], at: Int, outlet: Outlet, history: History)
   require 0 <= at < judged.size
 
   push = judged[at]
-  is_excused = push.pace is :blocked
+  is_excusable = push.pace is :blocked
     and not push.is_in_tight_row
     and judged.count(each => each.pace is :blocked) < 3
-    and push_rules.is_in_open_soak(judged, at, outlet, history)
-  if is_excused { Push { ..push, pace: :soaking } } else { push }
+  if is_excusable {
+    Push { ..push, pace: pace_of_stall(judged, at, outlet, history) }
+  } else {
+    push
+  }
 }
 
-// The valve stayed open from the pre-wet to the extraction, so the basket can't have changed.
+// The valve stayed open between the stall and the extraction, so the basket can't have changed.
 fn excuse_stalls(edit pushes: List<Push>, outlet: Outlet, history: History) {
   proved require history.is_orderly()
   claim pushes.size == (old pushes).size
@@ -175,7 +179,7 @@ fn excuse_stalls(edit pushes: List<Push>, outlet: Outlet, history: History) {
 
   if pushes.count(push => push.pace is :blocked) > most_excusable_stalls { return }
   extraction = pushes.find_last_where(push => push.is_extraction()) else return
-  for index in 1..extraction {
+  for index in 1..pushes.size {
     invariant pushes.size == (old pushes).size and every at, judged in old pushes {
       pushes[at] == if at < index { after_excuses(old pushes, at, outlet, history) } else { judged }
     }
@@ -183,7 +187,9 @@ fn excuse_stalls(edit pushes: List<Push>, outlet: Outlet, history: History) {
     edit push = pushes[index]
     if push.pace is not :blocked or push.is_in_tight_row { continue }
     start = Span { start: push.span.start, end: push.span.start + shortest_pause }
-    if history.shares_pump(outlet, start) { push.pace = :soaking }
+    if history.shares_pump(outlet, start) {
+      push.pace = if index < extraction { :soaking } else { :spent }
+    }
   }
 }
 

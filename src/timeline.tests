@@ -347,3 +347,22 @@ test "a neighbor excuses no stall in an opening with three, its pre-wet's includ
   expect kind_beside_refill(backflush + stall + extraction) == :shot
   expect kind_beside_refill(backflush + stall + stall + extraction) == :cleaning
 }
+
+test "a neighbor excuses a stall after the extraction, within the same limit" {
+  extraction: List<Stage> = [:unpumped(4.0, 0.0), :pumped(24.0, 1.5)]
+  expect kind_beside_refill(shot + stall + stall) == :shot
+  expect kind_beside_refill(shot + stall + stall + stall) == :cleaning
+  expect kind_beside_refill(backflush + extraction + stall) == :shot
+  expect kind_beside_refill(quick_pre_wet + stall + extraction + stall) == :shot
+  expect kind_beside_refill(backflush + stall + extraction + stall) == :cleaning
+  expect kind_beside_refill(rinse + stall) == :blocked
+}
+
+test "that neighbor has to be open in the stall's first 0.5 s, and not be a wand" {
+  (outlet, delay) = (each("refill", "head2", "wand1"), each(0.25, 0.5))
+  var bench = Bench.new()
+  bench.run(0.0, "head1", shot + stall)
+  bench.run(31.0 + delay, outlet, [:unpumped(5.0, 0.0)])
+  expect timeline_of(bench).actions[0].kind
+    == if delay < 0.5 and outlet != "wand1" { :shot } else { :blocked }
+}
