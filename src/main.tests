@@ -341,6 +341,28 @@ test "a shot stays one if a refill pumps before its valve closes" with scenarios
   })
 }
 
+test "a small rinse, a gentle pre-wet and an extraction are a rinse and one shot" with scenarios {
+  with_tool(() => {
+    bench = recorded([
+      (5.0, "head1", "8888"),
+      (14.0, "head1", "2".repeat(22)),
+      (30.0, "head1", "12".repeat(24)),
+    ])
+    expect section("Actions", bench) == """
+          start                     outlet  action  seconds  pulses  line
+      #1  1970-01-01T00:00:05.000Z  head1   rinse       2.0      32     2
+      #2  1970-01-01T00:00:14.000Z  head1   shot       40.0     116    10
+      """
+    expect section("Shot #2 on head1 at 1970-01-01T00:00:14.000Z: 40.0 s, 58.0 ml", bench) == """
+      phase       from  seconds    ml  ml/s  °C
+      pre-wet      0.0     11.0  22.0  2.00   -
+      soak        11.0      5.0   0.0  0.00   -
+      extraction  16.0     24.0  36.0  1.50   -
+      too near the log's start to tell if it followed an idle
+      """
+  })
+}
+
 test "the options change what is recognized" with scenarios {
   with_tool(() => {
     var bench = Bench.new()
