@@ -6,7 +6,7 @@ import ./push_rules { is_orderly, volume }
 import ./runs { Pattern, Run }
 import ./shot_rules {
   brews, ends_soak, has_wet_puck, is_one_shot, is_pre_wet, make_series, make_short_shot,
-  make_soaked_shot,
+  make_soaked_shot, wets_full_shot,
 }
 import ./spans { Span }
 
@@ -122,6 +122,13 @@ pub spec fn cover(all: [Action], outlet: Outlet, own: [Run], machine: Machine) -
 
 spec fn splits_soak(earlier: Runs, later: Runs, machine: Machine) -> Bool {
   earlier.size == 1 and make_soaked_shot(earlier[0], later[0], machine)
+}
+
+// Whether a short shot is made of the pre-wet of a full one, so that one coffee is counted twice.
+spec fn takes_pre_wet(earlier: Runs, later: Runs, machine: Machine) -> Bool {
+  earlier.size == 2
+    and make_short_shot(earlier[0], earlier[1], machine)
+    and wets_full_shot(earlier[1], later[0], machine)
 }
 
 fn pause_between(before: Run, next: Run) -> Duration {
@@ -322,6 +329,7 @@ pub fn recognize(outlet: Outlet, take all_runs: List<Run>, machine: Machine) -> 
   claim if outlet is :head(_) {
     every index in 1..result.size {
       not splits_soak(result[index - 1].runs, result[index].runs, machine)
+        and not takes_pre_wet(result[index - 1].runs, result[index].runs, machine)
     }
   }
 

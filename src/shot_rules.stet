@@ -102,6 +102,11 @@ pub spec fn make_short_shot(before: Run, brew: Run, machine: Machine) -> Bool {
     and volume(before.pulses + brew.pulses, machine) > machine.blind_ml
 }
 
+// Whether `before` is the pre-wet of a shot that meets a wet puck, and has enough water of its own.
+pub spec fn wets_full_shot(before: Run, brew: Run, machine: Machine) -> Bool {
+  brews(brew, machine) and has_wet_puck(brew, machine) and is_pre_wet(before, brew, machine)
+}
+
 pub spec fn make_soaked_shot(before: Run, brew: Run, machine: Machine) -> Bool {
   make_short_shot(before, brew, machine)
     or (brews(brew, machine) and is_pre_wet(before, brew, machine))
