@@ -1,10 +1,6 @@
 # Notes
 
 ## Open questions
-- **Should a short shot give way to a full one that follows?** Take a small rinse, a gentle pre-wet
-  of 10 s or more, and an extraction, with the valve closed for at most `--longest-soak` between
-  them. The first two make a shot, so two shots are listed, though it may have been a rinse and one
-  soaked shot.
 - **Which other closed-valve soaks should rule 4 cover?** These are split, or lost as unclear or
   blocked: two pre-wets, an extraction whose pump starts 0.5 s or more after its valve opens, and a
   short shot whose pre-wet stalls or lasts 10 s. Joining them would also join some rinses and

@@ -70,6 +70,9 @@ it, when all of these hold:
 - It meets a wet puck, and the opening before it would be its pre-wet (see NOTES.md).
 - That pre-wet was open for less than 10 s, and had no blocked push.
 - Together they passed more than `--blind-ml`.
+- It wouldn't itself be the pre-wet of a third opening, which meets a wet puck and is a shot by its
+  own water. If it would, those two are the shot, and the first is listed by itself. So a real short
+  shot is lost if a gently starting one follows within `--longest-soak`.
 
 So a short shot is still missed if its valve closes after a pre-wet of 10 s or more, or one that
 stalls, or if it starts again with a rush. Those look like cleaning. The other way round, a brief
@@ -153,7 +156,8 @@ that those rules suit a real machine.
   first could be the second's pre-wet. No shot holds another head's opening, or one that went over
   2 minutes without a pulse. An opening is never split, so a soak with the valve open stays within
   it. A pre-wet and its extraction are one shot, full or short, unless the opening before them has a
-  claim on that pre-wet: as part of a series of blocked or slow openings, or of another shot.
+  claim on that pre-wet: as part of a series of blocked or slow openings, or of another shot. But a short
+  shot gives way to a full one that meets a wet puck, and never takes its pre-wet.
   Telling the other kinds of action apart is only tested.
 - **Phases.** A shot's phases join end to end from its start to its end, and each lasts some time.
   Each has just the pulses that were reported in its time, and the last takes the late ones. Their

@@ -5,8 +5,8 @@ import ./machine { Machine }
 import ./push_rules { is_orderly, volume }
 import ./runs { Pattern, Run }
 import ./shot_rules {
-  brews, ends_soak, has_wet_puck, is_one_shot, is_pre_wet, make_series, make_short_shot,
-  make_soaked_shot, wets_full_shot,
+  brews, ends_soak, gives_way, has_wet_puck, is_one_shot, is_pre_wet, make_series, make_short_shot,
+  make_soaked_shot, wets_full_shot, wets_next,
 }
 import ./spans { Span }
 
@@ -120,8 +120,12 @@ pub spec fn cover(all: [Action], outlet: Outlet, own: [Run], machine: Machine) -
   }
 }
 
+// A short shot is split only to give its second opening to a full one.
 spec fn splits_soak(earlier: Runs, later: Runs, machine: Machine) -> Bool {
-  earlier.size == 1 and make_soaked_shot(earlier[0], later[0], machine)
+  gave_way = make_short_shot(earlier[0], later[0], machine)
+    and later.size == 2
+    and wets_full_shot(later[0], later[1], machine)
+  earlier.size == 1 and make_soaked_shot(earlier[0], later[0], machine) and not gave_way
 }
 
 // Whether a short shot is made of the pre-wet of a full one, so that one coffee is counted twice.
@@ -170,6 +174,21 @@ fn is_short_shot(before: Run, brew: Run, machine: Machine) -> Bool {
     and machine.ml(before.pulses + brew.pulses) > machine.blind_ml
 }
 
+// For each run, whether it would be the pre-wet of the next one, which meets a wet puck and is a
+// shot by its own water.
+fn full_shots_pre_wets(all_runs: [Run], machine: Machine) -> List<Bool> {
+  proved require are_orderly(all_runs)
+  claim result.size == all_runs.size
+  claim every at, is_taken in result { is_taken == wets_next(all_runs, at, machine) }
+
+  List.filled_by(all_runs.size, index => {
+    all_runs.get(index + 1) is some(brew)
+      and is_soak(all_runs[index], brew, machine)
+      and brew.meets_wet_puck(machine)
+      and brew.pattern(machine) is :brewed
+  })
+}
+
 // The pattern of a group's last run, except that a short shot counts as brewed.
 fn ending(group: Runs, machine: Machine) -> Pattern {
   proved require are_orderly(group)
@@ -178,16 +197,19 @@ fn ending(group: Runs, machine: Machine) -> Pattern {
   group[group.size - 1].pattern(machine)
 }
 
-// Whether `next` carries on the action that `earlier` has made so far, on the same head.
-fn continues(earlier: Runs, next: Run, machine: Machine) -> Bool {
+// Whether `next` carries on the action that `earlier` has made so far, on the same head. It ends no
+// short shot if it's the pre-wet of a full one.
+fn continues(earlier: Runs, next: Run, wets_following: Bool, machine: Machine) -> Bool {
   proved require are_orderly(earlier) and is_orderly(next) and is_shot_or_series(earlier, machine)
   claim result
-    == ((earlier.size == 1 and make_soaked_shot(earlier[0], next, machine))
-      or (not is_one_shot(earlier, machine)
-        and make_series(earlier[earlier.size - 1], next, machine)))
+    == if earlier.size == 1 and make_soaked_shot(earlier[0], next, machine) {
+      not (wets_following and make_short_shot(earlier[0], next, machine))
+    } else {
+      not is_one_shot(earlier, machine) and make_series(earlier[earlier.size - 1], next, machine)
+    }
 
   last = earlier[earlier.size - 1]
-  if earlier.size == 1 and is_short_shot(last, next, machine) { return true }
+  if earlier.size == 1 and is_short_shot(last, next, machine) { return not wets_following }
 
   pause = pause_between(last, next)
   was_held_back = ending(earlier, machine) is :blocked | :wetted
@@ -252,9 +274,13 @@ fn grouped(outlet: Outlet, take all_runs: List<Run>, machine: Machine) -> List<R
   }
 
   claim if outlet is :head(_) {
-    every at in 1..result.size { not splits_soak(result[at - 1], result[at], machine) }
+    every at in 1..result.size {
+      not splits_soak(result[at - 1], result[at], machine)
+        and not takes_pre_wet(result[at - 1], result[at], machine)
+    }
   }
 
+  pre_wets = full_shots_pre_wets(all_runs, machine)
   var groups = List<Runs>()
   for index, run in take all_runs {
     invariant every reading: Reading {
@@ -282,7 +308,24 @@ fn grouped(outlet: Outlet, take all_runs: List<Run>, machine: Machine) -> List<R
       }
     }
 
-    if outlet is :head(_) and edit groups.last() is some(group) and continues(group, run, machine) {
+    // The last group may be a pre-wet that is still waiting for its full shot.
+    invariant if outlet is :head(_) {
+      every at in 1..groups.size {
+        is_waiting = at == groups.size - 1
+          and groups[at].size == 1
+          and gives_way(old all_runs, index - 1, machine)
+        (is_waiting or not splits_soak(groups[at - 1], groups[at], machine))
+          and not takes_pre_wet(groups[at - 1], groups[at], machine)
+      }
+    }
+
+    invariant if groups.last() is some(group) and group.size == 2 {
+      not gives_way(old all_runs, index - 1, machine)
+    }
+
+    if outlet is :head(_)
+        and edit groups.last() is some(group)
+        and continues(group, run, pre_wets[index], machine) {
       group.push(run)
     } else {
       groups.push([run])

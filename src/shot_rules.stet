@@ -127,14 +127,30 @@ pub spec fn make_series(before: Run, next: Run, machine: Machine) -> Bool {
   }
 }
 
-// Whether the run at this index and the one before it make a shot, and the run before those has no
-// claim on the pre-wet.
+pub spec fn wets_next(all: [Run], index: Int, machine: Machine) -> Bool {
+  0 <= index < all.size - 1 and wets_full_shot(all[index], all[index + 1], machine)
+}
+
+// Whether the run at this index would end a short shot, but for being the pre-wet of a full one.
+pub spec fn gives_way(all: [Run], index: Int, machine: Machine) -> Bool {
+  index >= 1
+    and wets_next(all, index, machine)
+    and make_short_shot(all[index - 1], all[index], machine)
+}
+
+// Whether the run before this one may have a claim on it.
+spec fn may_join(all: [Run], index: Int, machine: Machine) -> Bool {
+  1 <= index < all.size
+    and (make_series(all[index - 1], all[index], machine)
+      or make_soaked_shot(all[index - 1], all[index], machine))
+}
+
+// Whether the run at this index and the one before it make a shot, and the runs on either side have
+// no claim on them.
 pub spec fn ends_soak(all: [Run], index: Int, machine: Machine) -> Bool {
   1 <= index < all.size
     and make_soaked_shot(all[index - 1], all[index], machine)
-    and (index == 1 or not may_join(all[index - 2], all[index - 1], machine))
-}
-
-pub spec fn may_join(before: Run, next: Run, machine: Machine) -> Bool {
-  make_series(before, next, machine) or make_soaked_shot(before, next, machine)
+    and not gives_way(all, index, machine)
+    and (not may_join(all, index - 1, machine)
+      or (gives_way(all, index - 1, machine) and not may_join(all, index - 2, machine)))
 }

@@ -183,13 +183,35 @@ test "a short shot needs a wet puck, one pre-wet and water that never stops" {
     == "rinse unclear"
 }
 
-test "a short shot is over when its valve closes, whatever comes next" {
+test "a short shot is over when its valve closes, and begins no series" {
   short = [quick_pre_wet, ristretto]
   longer = [quick_pre_wet, ristretto + [:pumped(0.25, 1.0)]]
   expect kinds_with_pause(5.0, short + [backflush]) == "shot blocked"
   expect kinds_with_pause(5.0, longer + [backflush, backflush]) == "shot cleaning"
   expect kinds_with_pause(5.0, short + [slow_pre_wet, ristretto]) == "shot shot"
-  expect kinds_with_pause(5.0, short + [soaked_shot]) == "shot shot"
+}
+
+test "a short shot gives way only to a full one that it would wet" {
+  short = [quick_pre_wet, ristretto]
+  expect kinds_with_pause(each(5.0, 10.0), short + [soaked_shot]) == "rinse shot"
+  expect kinds_with_pause(5.0, [slow_pre_wet, ristretto, soaked_shot]) == "unclear shot"
+  expect kinds_with_pause(each(2.0, 5.0), short + [shot]) == "shot shot"
+  expect kinds_with_pause(5.0, short + [[:pumped(25.0, 1.0)]]) == "shot unclear"
+  expect kinds_with_pause(5.0, short + [[:pumped(25.5, 1.0)]]) == "rinse shot"
+}
+
+test "its first opening is then listed by itself, even if it was slow" {
+  soak = each(10.0, 10.25)
+  var bench = Bench.new()
+  bench.run(0.0, "head1", slow_pre_wet)
+  bench.run(7.0, "head1", ristretto)
+  bench.run(27.0 + soak, "head1", soaked_shot)
+  expect outline(bench)
+    == if soak <= 10.0 {
+      ["head1 unclear 2s 12", "head1 shot 54s 112"]
+    } else {
+      ["head1 shot 27s 52", "head1 shot 24s 72"]
+    }
 }
 
 test "a rinse or a backflush before a dry puck isn't a pre-wet" {
