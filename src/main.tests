@@ -363,6 +363,26 @@ test "a small rinse, a gentle pre-wet and an extraction are a rinse and one shot
   })
 }
 
+test "a ristretto is one shot though its pump starts 1 s after its valve" with scenarios {
+  with_tool(() => {
+    var bench = Bench.new()
+    bench.run(5.0, "head1", [:unpumped(1.0, 0.0), :pumped(3.0, 7.0)])
+    bench.run(14.0, "head1", [:unpumped(1.0, 0.0), :pumped(22.0, 1.0)])
+    expect section("Actions", bench) == """
+          start                     outlet  action  seconds  pulses  line
+      #1  1970-01-01T00:00:05.000Z  head1   shot       32.0      86     1
+      """
+    expect section("Shot #1 on head1 at 1970-01-01T00:00:05.000Z: 32.0 s, 43.0 ml", bench) == """
+      phase        from  seconds    ml  ml/s  °C
+      before pump   0.0      1.0   0.0  0.00   -
+      pre-wet       1.0      3.0  21.0  7.00   -
+      soak          4.0      6.0   0.0  0.00   -
+      extraction   10.0     22.0  22.0  1.00   -
+      too near the log's start to tell if it followed an idle
+      """
+  })
+}
+
 test "the options change what is recognized" with scenarios {
   with_tool(() => {
     var bench = Bench.new()
