@@ -121,6 +121,7 @@ type Recipe {
   pre_wet: PreWet,
   pre_wet_ml: PreWetMl,
   soak: Soak,
+  pump_delay: PumpDelay,
   extraction: Extraction,
   flow: Slow,
 }
@@ -128,6 +129,7 @@ type Recipe {
 type PreWet = Int where 1 <= it < 40
 type PreWetMl = Int where 10 <= it <= 50
 type Soak = Int where 0 <= it <= 40
+type PumpDelay = Int where 0 <= it <= 8
 type Extraction = Int where 40 <= it <= 160
 type Slow = Int where 1 <= it <= 8
 
@@ -135,6 +137,7 @@ test "a soaked recipe of over 25 ml is one shot, whether or not its valve closes
   is_closed = each(false, true)
   wetting = F64(recipe.pre_wet) / 4.0
   pre_wet = Stage.pumped(wetting, F64(recipe.pre_wet_ml) / wetting)
+  delay = Stage.unpumped(F64(recipe.pump_delay) / 4.0, 0.0)
   extraction = Stage.pumped(F64(recipe.extraction) / 4.0, F64(recipe.flow) / 2.0)
 
   // A large pre-wet looks like a rinse, unless the soak is too quick for loading a puck.
@@ -143,13 +146,13 @@ test "a soaked recipe of over 25 ml is one shot, whether or not its valve closes
   var bench = Bench.new()
   if is_closed {
     bench.run(0.0, "head1", [pre_wet])
-    bench.run(wetting + F64(soak) / 4.0, "head1", [extraction])
+    bench.run(wetting + F64(soak) / 4.0, "head1", [delay, extraction])
   } else {
-    bench.run(0.0, "head1", [pre_wet, :unpumped(F64(soak) / 4.0, 0.0), extraction])
+    bench.run(0.0, "head1", [pre_wet, :unpumped(F64(soak) / 4.0, 0.0), delay, extraction])
   }
 
   pulses = timeline_of(bench).actions.sum(action => action.pulses())
-  length = 250ms * (recipe.pre_wet + soak + recipe.extraction)
+  length = 250ms * (recipe.pre_wet + soak + recipe.pump_delay + recipe.extraction)
   if pulses > 50 {
     expect outline(bench) == ["head1 shot {length} {pulses}"]
   } else {
