@@ -1,12 +1,6 @@
 # Notes
 
 ## Open questions
-- **Which other closed-valve soaks should rule 4 cover?** These are split, or lost as unclear or
-  blocked: two pre-wets, an extraction whose pump starts 0.5 s or more after its valve opens, and a
-  short shot whose pre-wet stalls or lasts 10 s. Joining them would also join some rinses and
-  cleaning.
-- **Can a gently starting head make two shots within 10 s?** If the first is at most 50 ml, it's
-  taken for the second one's pre-wet. Keeping them apart would count each long pre-wet as a coffee.
 - **Should signs of lost lines count for more?** A lost "closed" still joins two shots that are under
   a minute apart, or two minutes beside a busy head, since a repeated "open" changes nothing. After a
   lost "open" the pulses are unexplained, and a shot beside them can be called undisturbed. The first
@@ -40,12 +34,9 @@
   a series of blocked or slow openings is never one. The opening after the soak has to pass more than
   `--blind-ml` by itself, unless the two make a short shot, as README.md defines it.
 - A short shot ends with its second opening, which is then no part of what follows.
-- A puck is taken to be wet if its extraction starts at once, with no rush of water. An opening
-  before a wet puck is its pre-wet, unless it ran freely, passed more than `--blind-ml` and ended
-  over 3 s earlier. Before any other puck it's a pre-wet only if it passed at most `--blind-ml`, and
-  either ran slowly or ended within 3 s.
-- So on a machine that starts every shot gently, a small rinse just before a shot is taken for its
-  pre-wet, and so is a shot of at most twice `--blind-ml`. `--longest-soak 0s` prevents that.
+- An opening before a wet puck is its pre-wet, unless it ran freely, passed more than `--blind-ml` and
+  ended over 3 s earlier. Before any other puck it's a pre-wet only if it passed at most `--blind-ml`,
+  and either ran slowly or ended within 3 s.
 - A shot's main push is its longest slow one of 10 s or more that ends with over twice `--blind-ml`
   passed, or else its last slow one of 10 s or more. The pushes before it are shown as pre-wets.
 - A fill is any rush at `--free-flow` in the main push's first half, measured over 1 s. So the meter's

@@ -64,10 +64,21 @@ undisturbed if no other action overlapped it, and its head had rested for less t
 (10m). Set `--ml-per-pulse` (0.5) to the meters' calibration. [NOTES.md](NOTES.md) has the finer
 rules.
 
+### Closed soaks
+An opening meets a *wet puck* if its first push is a slow one of 10 s or more, starts at most 2 s
+after the valve opens, and has no rush. A rush is 3 s worth of `--free-flow` by the end of the push's
+third second, counting any water that came before the pump. NOTES.md says when the opening before it
+is its pre-wet. The limits are:
+- If the pump starts later, or with a rush, the puck is taken to be dry, and the soak may be split.
+- A shot has only one pre-wet with the valve closing. With two, the soak is split or the shot is lost.
+- On a machine that starts every shot gently, a small rinse just before a shot is taken for its
+  pre-wet. So is a shot of at most twice `--blind-ml`, which makes two coffees within `--longest-soak`
+  one. `--longest-soak 0s` prevents that.
+
 ### Short shots
 An opening that falls short of a shot only by its water is a shot, together with the opening before
 it, when all of these hold:
-- It meets a wet puck, and the opening before it would be its pre-wet (see NOTES.md).
+- It meets a wet puck, and the opening before it would be its pre-wet.
 - That pre-wet was open for less than 10 s, and had no blocked push.
 - Together they passed more than `--blind-ml`.
 - It wouldn't itself be the pre-wet of a third opening, which meets a wet puck and is a shot by its

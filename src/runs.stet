@@ -20,6 +20,9 @@ const settling_time = 3s
 
 const shortest_extraction = 10s
 
+// If the pump starts later than this after its valve, the wait is taken for a pre-wet of its own.
+const longest_pump_delay = 2s
+
 // An opening with more blocked pushes than this is cleaning, whoever else was open.
 const most_excusable_stalls = 2
 
@@ -334,8 +337,12 @@ pub fn Run.meets_wet_puck(self, machine: Machine) -> Bool {
   claim if @opening.is_orderly() { result == has_wet_puck(self, machine) }
 
   first = @pushes.first() else return false
-  start = Span { start: first.span.start, end: first.span.start + settling_time }
+
+  // Any water that came before the pump is part of the rush.
+  count =
+    @opening.readings.partition_point(reading => reading.at <= first.span.start + settling_time)
+  rush = total_pulses(@opening.readings[..count])
   first.is_extraction()
-    and first.span.start - @opening.span.start < shortest_pause
-    and machine.ml_per_second(@opening.pulses_in(start), settling_time) < machine.free_flow
+    and first.span.start - @opening.span.start <= longest_pump_delay
+    and machine.ml_per_second(rush, settling_time) < machine.free_flow
 }

@@ -1,10 +1,9 @@
 // The rules in README.md and NOTES.md for what makes a shot, for the claims to use. Like those in
 // push_rules.stet, they have their own numbers, and call none of the code that they judge.
-import ./history { metered, quiet_before }
+import ./history { quiet_before }
 import ./machine { Machine }
-import ./push_rules { is_long_and_slow, volume }
+import ./push_rules { is_long_and_slow, pulses_by, volume }
 import ./runs { Pattern, Run }
-import ./spans { Span }
 
 // How long the valve was open without the pump before that push, or after the last one.
 pub spec fn wait_before(run: Run, index: Int) -> Duration {
@@ -63,12 +62,12 @@ pub spec fn pattern_by_rule(run: Run, machine: Machine) -> Pattern {
   }
 }
 
-// The extraction starts at once, with no rush of water in its first 3 s.
+// The extraction starts within 2 s, and all the water up to its third second makes no rush.
 pub spec fn has_wet_puck(run: Run, machine: Machine) -> Bool {
   first = run.pushes.first() else return false
-  rush = metered(run.opening.readings, Span { start: first.span.start, end: first.span.start + 3s })
+  rush = pulses_by(run.opening.readings, first.span.start + 3s)
   is_long_and_slow(first)
-    and first.span.start - run.opening.span.start < 500ms
+    and first.span.start - run.opening.span.start <= 2s
     and volume(rush, machine) / 3s.float_seconds() < machine.free_flow
 }
 

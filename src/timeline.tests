@@ -186,6 +186,26 @@ test "a short shot needs a wet puck, one pre-wet and water that never stops" {
     == "rinse unclear"
 }
 
+test "a puck is wet if the pump is at most 2 s late, and the water before it makes no rush" {
+  for (delay, flow, kinds) in [
+    (2.0, 0.0, "shot"),
+    (2.25, 0.0, "rinse unclear"),
+    (2.0, 5.0, "shot"),
+    (2.0, 5.25, "rinse unclear"),
+  ] {
+    late: List<Stage> = [:unpumped(delay, flow), :pumped(12.0, 1.0)]
+    expect kinds_with_pause(5.0, [quick_pre_wet, late]) == kinds
+  }
+}
+
+test "a report at the very moment that the valve opens counts toward the rush" {
+  var bench = Bench.new()
+  bench.run(0.0, "head1", quick_pre_wet)
+  bench.run(7.0, "head1", [:unpumped(2.0, 5.0), :pumped(12.0, 1.0)])
+  bench.note(7.0, "flow head1 1")
+  expect outline(bench) == ["head1 rinse 2s 28", "head1 unclear 14s 45"]
+}
+
 test "a short shot is over when its valve closes, and begins no series" {
   short = [quick_pre_wet, ristretto]
   longer = [quick_pre_wet, ristretto + [:pumped(0.25, 1.0)]]
