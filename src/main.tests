@@ -383,6 +383,34 @@ test "a ristretto is one shot though its pump starts 1 s after its valve" with s
   })
 }
 
+test "a shot beside a head whose opening was lost is overlapped" with scenarios {
+  with_tool(() => {
+    var bench = recorded([
+      (5.0, "head1", "8888"),
+      (75.0, "head1", "777777" + "12".repeat(24)),
+      (135.0, "head1", "777777" + "1".repeat(52)),
+      (140.0, "head2", "55555555" + "12".repeat(24)),
+    ])
+    bench.notes.retain(note => note.1 != "valve head2 open")
+    expect section("Shot #3 on head1 at 1970-01-01T00:02:15.000Z: 29.0 s, 47.0 ml", bench) == """
+      phase       from  seconds    ml  ml/s  °C
+      fill         0.0      2.8  17.5  6.36   -
+      extraction   2.8     26.3  29.5  1.12   -
+      overlapped 50.0 ml of unexplained flow on head2
+      """
+    expect section("Medians on head1 (+/- against undisturbed)", bench) == """
+                          shots  seconds          ml         extraction ml/s         °C
+      undisturbed             1     27.0        57.0                    1.63          -
+      overlapped              1     29.0  +2.0  47.0  -10.0             1.12  -0.51   -
+        with unexplained      1     29.0  +2.0  47.0  -10.0             1.12  -0.51   -
+      """
+    expect section("Unexplained pulses", bench) == """
+      start                     outlet  seconds  pulses  first line  last line
+      1970-01-01T00:02:20.500Z  head2      27.5     112          81        184
+      """
+  })
+}
+
 test "the options change what is recognized" with scenarios {
   with_tool(() => {
     var bench = Bench.new()
