@@ -7,8 +7,9 @@ import ./idle_rules { all_uses, is_idle_by_rule }
 import ./machine { Machine }
 import ./neighbors { Neighbor, disturbs }
 import ./phases { Phase, Step, divide_exactly }
+import ./push_rules { volume }
 import ./spans { Span }
-import ./timeline { Timeline }
+import ./timeline { Timeline, stray_pulses }
 
 // Flow over less time than this is mostly the meter's rounding.
 const shortest_flow_sample = 2s
@@ -161,6 +162,16 @@ pub fn study(history: History, timeline: Timeline, machine: Machine) -> List<Sho
       == (shot.idle is :short and every other in 0..timeline.actions.size {
         not disturbs(timeline.actions, other, shot.index)
       })
+  }
+
+  // Whatever lines were lost, no other outlet passed over 5 ml unexplained beside an undisturbed
+  // shot.
+  claim every shot in result {
+    every other: Outlet {
+      if shot.is_undisturbed() and other != shot.outlet {
+        volume(stray_pulses(timeline.unexplained, other, shot.span), machine) <= 5.0
+      }
+    }
   }
 
   near = neighbors.of_each(timeline.actions)

@@ -23,6 +23,14 @@ spec fn times_unexplained(strays: [Stray], outlet: Outlet, reading: Reading) -> 
   strays.count(stray => stray.outlet == outlet and stray.reading == reading)
 }
 
+// The outlet's unexplained pulses after the span's start, up to and including its end.
+pub spec fn stray_pulses(strays: [Stray], outlet: Outlet, span: Span) -> Int {
+  strays.sum(stray => {
+    is_within = stray.outlet == outlet and span.start < stray.reading.at <= span.end
+    if is_within { Int(stray.reading.pulses) } else { 0 }
+  })
+}
+
 spec fn Timeline.times_listed(self, outlet: Outlet, reading: Reading) -> Int {
   times_assigned(@actions, outlet, reading) + times_unexplained(@unexplained, outlet, reading)
 }
