@@ -1,10 +1,6 @@
 # Notes
 
 ## Open questions
-- **Should signs of lost lines count for more?** A lost "closed" still joins two shots that are under
-  a minute apart, or two minutes beside a busy head, since a repeated "open" changes nothing. After a
-  lost "open" the pulses are unexplained, and a shot beside them can be called undisturbed. The first
-  could be unclear instead, and the second could count as an overlap.
 
 ## Rules that must always hold
 1. Every flow meter pulse is assigned to one action or listed as unexplained: never both, never
@@ -14,7 +10,8 @@
 3. Simultaneous shots on different heads stay separate, even though they share a pump run.
 4. A deliberate soaking pause stays within its shot, a short shot included, within README.md's limits.
 5. A shot's phases cover all of its time and all of its water, once.
-6. A shot that overlapped other work, or followed a long idle, is never counted as undisturbed.
+6. A shot that overlapped other work, or over 5 ml of another outlet's unexplained flow, or followed a
+   long idle, is never counted as undisturbed.
 7. A push that had already shown itself to be coffee or a rinse, as README.md defines it, stays that
    when a neighbor slows its end, unless it's in a tight row.
 

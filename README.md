@@ -60,9 +60,9 @@ its last few seconds, unless a late neighbor may have slowed them.
 | unclear | A head's valve opened, and none of these fits. |
 
 A soak may last 60 s with the valve open, or `--longest-soak` (10s) with it closed. A shot is
-undisturbed if no other action overlapped it, and its head had rested for less than `--long-idle`
-(10m). Set `--ml-per-pulse` (0.5) to the meters' calibration. [NOTES.md](NOTES.md) has the finer
-rules.
+undisturbed if no other action or unexplained flow overlapped it, and its head had rested for less
+than `--long-idle` (10m). Set `--ml-per-pulse` (0.5) to the meters' calibration.
+[NOTES.md](NOTES.md) has the finer rules.
 
 ### Closed soaks
 An opening meets a *wet puck* if its first push is a slow one of 10 s or more, starts at most 2 s
@@ -143,6 +143,18 @@ whole action. These signals can't settle every case:
 - A shot that is still rushing as a late neighbor opens, past twice `--blind-ml`, is listed as a
   rinse.
 
+### Lost lines
+After a lost "open", an outlet's pulses are unexplained, and they stay so. But a shot counts as
+overlapped if more than 5 ml of another outlet's unexplained pulses are reported after its start, up
+to and including its end. It gets a line for each such outlet, and is in the medians' "overlapped"
+and "with unexplained":
+
+    overlapped 50.0 ml of unexplained flow on head2
+
+Outlets aren't added together, and such flow excuses no stall. A lost "closed" still joins two shots
+that are under a minute apart, or two minutes beside a busy head, since a repeated "open" changes
+nothing.
+
 ## What is checked
 The proofs hold whenever the analysis finishes. They begin with the valves' openings, the pump's
 runs and the meters' readings, and end before the report is worded. Most say that the code follows
@@ -174,7 +186,9 @@ that those rules suit a real machine.
   Each has just the pulses that were reported in its time, and the last takes the late ones. Their
   names, and where one gives way to the next, are only tested.
 - **Overlaps.** The actions are in order of time. A shot lists every other action whose valve was
-  open during it, and no others. Finding steaming from the boiler's temperature is only tested.
+  open during it, and no others. It also lists just the other outlets that had over 5 ml of
+  unexplained pulses during it, each with those pulses. Finding steaming from the boiler's
+  temperature is only tested.
 - **Idles.** A shot's idle is the one that the rules give. It's short only if the head had a pulse
   within `--long-idle` and one minute of the shot.
 - **Undisturbed shots.** A shot is undisturbed just when nothing overlapped it and its idle was

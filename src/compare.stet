@@ -8,6 +8,7 @@ pub type Group =
   | undisturbed
   | overlapped
   | overlapped_by(Kind)
+  | overlapped_by_unexplained
   | after_idle
   | after_idle_and_rinse
   | idle_unknown
@@ -23,19 +24,23 @@ fn all_groups() -> List<Group> {
 
   var groups: List<Group> = [:undisturbed, :overlapped]
   for kind in Kind.all { groups.push(:overlapped_by(kind)) }
-  groups + [:after_idle, :after_idle_and_rinse, :idle_unknown]
+  groups + [:overlapped_by_unexplained, :after_idle, :after_idle_and_rinse, :idle_unknown]
 }
 
 spec fn is_calm_on(head: Outlet, shot: Shot) -> Bool {
-  shot.outlet == head and shot.disturbances.size == 0 and shot.idle is :short
+  shot.outlet == head
+    and shot.disturbances.size == 0
+    and shot.stray_flows.size == 0
+    and shot.idle is :short
 }
 
 // A disturbed shot may be in several groups.
 fn Group.has(self, shot: Shot, all: [Action]) -> Bool {
   match self {
     :undisturbed => shot.is_undisturbed()
-    :overlapped => not shot.disturbances.is_empty()
+    :overlapped => shot.is_overlapped()
     :overlapped_by(kind) => shot.disturbances.any(other => all[other.index].kind == kind)
+    :overlapped_by_unexplained => not shot.stray_flows.is_empty()
     :after_idle => shot.idle is :long(rest) and not rest.is_rinsed
     :after_idle_and_rinse => shot.idle is :long(rest) and rest.is_rinsed
     :idle_unknown => shot.idle is :unknown

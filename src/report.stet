@@ -8,6 +8,7 @@ import ./history { History, Reading, total_pulses }
 import ./idle { LongIdle }
 import ./machine { Machine }
 import ./shots { Disturbance, Shot }
+import ./strays { StrayFlow }
 import ./timeline { Stray, Timeline }
 
 // Unexplained pulses on one meter are listed together while they come at least this often.
@@ -81,6 +82,11 @@ fn disturbance_line(disturbance: Disturbance, timeline: Timeline) -> Text {
   "{line}\n"
 }
 
+fn stray_flow_line(flow: StrayFlow, machine: Machine) -> Text {
+  ml = machine.ml(flow.pulses).to_fixed(1)
+  "  overlapped {ml} ml of unexplained flow on {flow.outlet.label()}\n"
+}
+
 fn idle_line(rest: LongIdle) -> Text {
   bound = if rest.is_from_log_start { "at least " } else { "" }
   rinse = if rest.is_rinsed { ", then a rinse" } else { "" }
@@ -92,6 +98,7 @@ fn shot_section(shot: Shot, history: History, timeline: Timeline, machine: Machi
   text.add(": {seconds(shot.span.length())} s, {shot.ml.to_fixed(1)} ml\n")
   text.add(phase_table(shot, history, machine))
   for disturbance in shot.disturbances { text.add(disturbance_line(disturbance, timeline)) }
+  for flow in shot.stray_flows { text.add(stray_flow_line(flow, machine)) }
   match shot.idle {
     :long(rest) => text.add(idle_line(rest))
     :unknown => text.add("  too near the log's start to tell if it followed an idle\n")
@@ -107,6 +114,7 @@ fn group_name(group: Group) -> Text {
     :undisturbed => "undisturbed"
     :overlapped => "overlapped"
     :overlapped_by(kind) => "  with {kind.name}"
+    :overlapped_by_unexplained => "  with unexplained"
     :after_idle => "after idle"
     :after_idle_and_rinse => "after idle, rinsed"
     :idle_unknown => "idle unknown"

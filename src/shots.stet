@@ -7,9 +7,9 @@ import ./idle_rules { all_uses, is_idle_by_rule }
 import ./machine { Machine }
 import ./neighbors { Neighbor, disturbs }
 import ./phases { Phase, Step, divide_exactly }
-import ./push_rules { volume }
 import ./spans { Span }
-import ./timeline { Timeline, stray_pulses }
+import ./strays { StrayFlow, are_flows_beside, flows_beside }
+import ./timeline { Timeline, come_in_order }
 
 // Flow over less time than this is mostly the meter's rounding.
 const shortest_flow_sample = 2s
@@ -29,10 +29,15 @@ pub data Shot {
   extraction_flow: F64,  // This is in ml/s.
   degrees: F64?,
   disturbances: List<Disturbance>,
+  stray_flows: List<StrayFlow>,
   idle: Idle,
 }
 
-pub fn Shot.is_undisturbed(self) -> Bool { @disturbances.is_empty() and @idle is :short }
+pub fn Shot.is_overlapped(self) -> Bool {
+  not (@disturbances.is_empty() and @stray_flows.is_empty())
+}
+
+pub fn Shot.is_undisturbed(self) -> Bool { not @is_overlapped() and @idle is :short }
 
 // Whether it has its own action's outlet, time, phases and idle.
 spec fn Shot.describes(self, all: [Action], history: History, machine: Machine) -> Bool {
@@ -55,6 +60,10 @@ spec fn Shot.lists_overlaps(self, all: [Action]) -> Bool {
     and every other in 0..all.size {
       if disturbs(all, other, @index) { @disturbances.any(listed => listed.index == other) }
     }
+}
+
+spec fn Shot.lists_stray_flows(self, timeline: Timeline, machine: Machine) -> Bool {
+  are_flows_beside(@stray_flows, timeline.unexplained, @outlet, @span, machine)
 }
 
 // The mean of the head's temperature samples in this span, if it has any.
@@ -122,7 +131,9 @@ fn Shot.of(
   machine: Machine,
 ) -> Shot {
   proved require index < timeline.actions.size and timeline.actions[index].is_orderly()
+  proved require come_in_order(timeline.unexplained)
   claim result.index == index and result.describes(timeline.actions, history, machine)
+  claim result.lists_stray_flows(timeline, machine)
   claim result.disturbances.size == near.size
   claim every at, neighbor in near { result.disturbances[at].index == neighbor.index }
 
@@ -141,13 +152,14 @@ fn Shot.of(
     ),
     degrees: mean_degrees(history, action.outlet, action.span()),
     disturbances: near.map(neighbor => disturbance(action, shot_phases, neighbor, machine)),
+    stray_flows: strays.beside(action.outlet, action.span(), timeline.unexplained, machine),
     idle: idle.before(action, timeline.actions[..index], history.span.start, machine.long_idle),
   }
 }
 
 pub fn study(history: History, timeline: Timeline, machine: Machine) -> List<Shot> {
   proved require every action in timeline.actions { action.is_orderly() }
-  proved require begin_in_order(timeline.actions)
+  proved require begin_in_order(timeline.actions) and come_in_order(timeline.unexplained)
 
   // Each shot is studied once, and nothing else is.
   claim result.map(shot => Int(shot.index))
@@ -157,26 +169,23 @@ pub fn study(history: History, timeline: Timeline, machine: Machine) -> List<Sho
     shot.describes(timeline.actions, history, machine) and shot.lists_overlaps(timeline.actions)
   }
 
+  claim every shot in result { shot.lists_stray_flows(timeline, machine) }
   claim every shot in result {
-    shot.is_undisturbed()
-      == (shot.idle is :short and every other in 0..timeline.actions.size {
-        not disturbs(timeline.actions, other, shot.index)
-      })
-  }
-
-  // Whatever lines were lost, no other outlet passed over 5 ml unexplained beside an undisturbed
-  // shot.
-  claim every shot in result {
-    every other: Outlet {
-      if shot.is_undisturbed() and other != shot.outlet {
-        volume(stray_pulses(timeline.unexplained, other, shot.span), machine) <= 5.0
-      }
+    has_action = any other in 0..timeline.actions.size {
+      disturbs(timeline.actions, other, shot.index)
     }
+
+    has_flow = any other: Outlet {
+      flows_beside(timeline.unexplained, other, shot.outlet, shot.span, machine)
+    }
+
+    shot.is_undisturbed() == (shot.idle is :short and not has_action and not has_flow)
   }
 
   near = neighbors.of_each(timeline.actions)
   var found = List<Shot>()
   for index, action in timeline.actions {
+    invariant every shot in found { shot.lists_stray_flows(timeline, machine) }
     invariant every shot in found {
       shot.describes(timeline.actions, history, machine) and shot.lists_overlaps(timeline.actions)
     }
@@ -189,6 +198,17 @@ pub fn study(history: History, timeline: Timeline, machine: Machine) -> List<Sho
   prove every shot in found {
     shot.disturbances.is_empty()
       or disturbs(timeline.actions, shot.disturbances[0].index, shot.index)
+  }
+
+  prove every shot in found {
+    shot.stray_flows.is_empty()
+      or flows_beside(
+        timeline.unexplained,
+        shot.stray_flows[0].outlet,
+        shot.outlet,
+        shot.span,
+        machine,
+      )
   }
 
   found

@@ -23,6 +23,12 @@ spec fn times_unexplained(strays: [Stray], outlet: Outlet, reading: Reading) -> 
   strays.count(stray => stray.outlet == outlet and stray.reading == reading)
 }
 
+pub spec fn come_in_order(strays: [Stray]) -> Bool {
+  every later in 0..strays.size {
+    every earlier in 0..later { strays[earlier].reading.at <= strays[later].reading.at }
+  }
+}
+
 // The outlet's unexplained pulses after the span's start, up to and including its end.
 pub spec fn stray_pulses(strays: [Stray], outlet: Outlet, span: Span) -> Int {
   strays.sum(stray => {
@@ -105,6 +111,7 @@ fn actions_at(
 pub fn Timeline.of(history: History, machine: Machine) -> Timeline {
   proved require history.is_orderly()
   claim begin_in_order(result.actions)
+  claim come_in_order(result.unexplained)
   claim every action in result.actions { is_recognized(action, history, machine) }
 
   // No shot holds another head's opening, and no opening is left out.
@@ -144,7 +151,7 @@ pub fn Timeline.of(history: History, machine: Machine) -> Timeline {
 
   found.append(actions_at(:unlogged_wand, steam.unlogged_openings(history), history, machine))
   found.sort_by(action => (action.span().start, action.line()))
-  unexplained.sort_by(stray => stray.reading.line)
+  unexplained.sort_by(stray => (stray.reading.at, stray.reading.line))
   Timeline { actions: found, unexplained }
 }
 
