@@ -437,6 +437,16 @@ test "a log that can't be trusted gets no report" with scenarios {
   })
 }
 
+test "a log with bare CR line ends and a comment first is damaged, not empty" with scenarios {
+  with_tool(() => {
+    log = "# bar machine\n" + recorded([(5.0, "head1", "8888")]).log()
+    expect run_command("-", input: log.replace("\n", "\r")) == CommandResult {
+      exit_code: 1,
+      stderr: "shots: line 1: a comment goes on after a CR; lines must end with LF or CR LF\n",
+    }
+  })
+}
+
 test "an empty log, a missing log and wrong options" with scenarios {
   with_tool(() => {
     expect run_command("-", input: "") == CommandResult { stdout: "The log has no events.\n" }
