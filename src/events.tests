@@ -40,3 +40,30 @@ test "a number that is out of range is refused" {
 test "an outlet's label reads back" (outlet: Outlet) {
   expect parse_outlet(outlet.label()) == if outlet is :unlogged_wand { none } else { some(outlet) }
 }
+
+table Content | text: Str                           | is_event: Bool {
+  blank       | " "                                 | false
+  comment     | "# bar machine"                     | false
+  event       | "2027-01-08T07:00:00Z flow head1 1" | true
+  remarked    | "2027-01-08T07:00:00Z flow head1 1 # a drip" | true
+}
+
+table Ending | text: Str {
+  lf         | "\n"
+  cr_lf      | "\r\n"
+  cr_cr_lf   | "\r\r\n"
+  cr         | "\r"
+}
+
+test "however its lines end, a log is read whole or refused" (lines: List<(Content, Ending)>) {
+  text = lines.map(((content, ending)) => "{content.text}{ending.text}").join("")
+  var log = EventLog.new()
+  for line in text.lines() {
+    log.add_line(line) catch _ {
+      expect lines.any(((_, ending)) => ending is :cr)
+      return
+    }
+  }
+
+  expect log.events.size == lines.count(((content, _)) => content.is_event)
+}
