@@ -31,6 +31,7 @@ log that can't be read, and with 3 if output was lost.
 
 ## The log
 A log is from one machine. Each line has an RFC 3339 time and an event, and `#` starts a comment.
+Lines end with LF or CR LF. A line is damaged if its comment has more than white space after a CR.
 Each head has its own flow meter, after the pump's bypass, so it stops when the outlet is blocked.
 
     2027-01-08T07:00:30.000Z valve head1 open

@@ -24,6 +24,7 @@ pub data Event { line: Size, at: Moment, change: Change }
 
 pub table Problem | message: LogLine {
   not_utf8        | "the line isn't UTF-8"
+  bare_cr         | "a comment goes on after a CR; lines must end with LF or CR LF"
   bad_time        | "expected a time such as 2027-01-08T07:00:00.250Z"
   unknown_event   | "expected pump, valve, flow or temp after the time"
   bad_pump        | "expected `pump on` or `pump off`"
@@ -90,9 +91,15 @@ fn parse_change(words: [Str]) -> Change {
   }
 }
 
+// A bare CR doesn't end a line here, so a comment would swallow all the lines that followed one.
+fn may_hide_lines(comment: [u8]) -> Bool {
+  comment.cut('\r').1 is some(rest) and not rest.trim().is_empty()
+}
+
 // Returns none for a line that is blank or holds only a comment.
 fn parse(bytes: [u8], line: Size) -> Event? {
-  (content, _) = bytes.cut('#')
+  (content, comment) = bytes.cut('#')
+  if comment is some(remark) and may_hide_lines(remark) { fail Problem.bare_cr }
   text = content.utf8() else fail Problem.not_utf8
   words = text.words().list()
   at = time.parse(try words.first()) else fail Problem.bad_time

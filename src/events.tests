@@ -19,6 +19,12 @@ test "blank lines and comments hold no event" {
   expect parse(each("", " \t", "# Café Luna", "  # pump on"), 1) is none
 }
 
+test "only white space may follow a CR in a comment" {
+  expect change_in("pump on #{each("\r", " timer\r \t\r")}") == :pump(is_on: true)
+  expect change_in("pump on\r# timer") == :pump(is_on: true)
+  expect change_in("pump on #{each("\rx", " timer\r# more", "\r \rx\r")}") fails :bare_cr
+}
+
 test "a damaged line is refused" {
   expect parse([0xff], 1) fails :not_utf8
   expect parse("07:00 pump on", 1) fails :bad_time
