@@ -183,10 +183,6 @@ fn excuse_stalls(edit pushes: List<Push>, outlet: Outlet, history: History) {
   if pushes.count(push => push.pace is :blocked) > most_excusable_stalls { return }
   extraction = pushes.find_last_where(push => push.is_extraction()) else return
   for index in 1..pushes.size {
-    invariant pushes.size == (old pushes).size and every at, judged in old pushes {
-      pushes[at] == if at < index { after_excuses(old pushes, at, outlet, history) } else { judged }
-    }
-
     edit push = pushes[index]
     if push.pace is not :blocked or push.is_in_tight_row { continue }
     start = Span { start: push.span.start, end: push.span.start + shortest_pause }

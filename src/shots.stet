@@ -185,7 +185,6 @@ pub fn study(history: History, timeline: Timeline, machine: Machine) -> List<Sho
   near = neighbors.of_each(timeline.actions)
   var found = List<Shot>()
   for index, action in timeline.actions {
-    invariant every shot in found { shot.lists_stray_flows(timeline, machine) }
     invariant every shot in found {
       shot.describes(timeline.actions, history, machine) and shot.lists_overlaps(timeline.actions)
     }

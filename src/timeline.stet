@@ -186,6 +186,11 @@ pub proof fn only_a_pre_wet_stalls_alone(
   require stalls(action.runs[index].opening, push, machine),
     not history.has_sharer_during(action.outlet, push)
   claim index == 0 and push == action.runs[0].pushes[0].span
+
+  // With no neighbor, nothing excuses the stall.
+  prove every judged in action.runs[index].pushes {
+    if judged.span == push { judged.pace is :blocked }
+  }
 }
 
 // The same harm, where the basket leaks. No shot holds any push of a tight row, even as its
