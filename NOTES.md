@@ -1,6 +1,9 @@
 # Notes
 
 ## Open questions
+- **May the last push of a tight row be a shot's stalled pre-wet?** Another blocked push may. This
+  one isn't, since the row outranks the rules for soaks, and by rule 2 its water is never served. So
+  if an extraction follows with the valve still open, the whole opening is listed with the cleaning.
 
 ## Rules that must always hold
 1. Every flow meter pulse is assigned to one action or listed as unexplained: never both, never
@@ -8,10 +11,11 @@
 2. Repeated pumping against a blocked outlet is never counted as coffee served, a row of tight
    pushes included.
 3. Simultaneous shots on different heads stay separate, even though they share a pump run.
-4. A deliberate soaking pause stays within its shot, a short shot included, within README.md's limits.
+4. A deliberate soaking pause stays within its shot, a short shot included, within README.md's
+   limits.
 5. A shot's phases cover all of its time and all of its water, once.
-6. A shot that overlapped other work, or over 5 ml of another outlet's unexplained flow, or followed a
-   long idle, is never counted as undisturbed.
+6. A shot that overlapped other work, or over 5 ml of another outlet's unexplained flow, or followed
+   a long idle, is never counted as undisturbed.
 7. A push that had already shown itself to be coffee or a rinse, as README.md defines it, stays that
    when a neighbor slows its end, unless it's in a tight row.
 
@@ -26,18 +30,19 @@
   unless two of its pushes are blocked. Lost lines may have joined two openings there.
 
 **Soaks**
-- If another outlet starts the pump during an open soak, that time is shown as more pre-wet.
+- If another outlet starts the pump during an open soak, that time is shown as more pre-wet. After
+  the last extraction, its pumping is shown as more extraction if it's too short to be a stall.
 - When the valve closes for a soak, a shot has one pre-wet, of at most twice `--blind-ml`. The end of
   a series of blocked or slow openings is never one. The opening after the soak has to pass more than
   `--blind-ml` by itself, unless the two make a short shot, as README.md defines it.
 - A short shot ends with its second opening, which is then no part of what follows.
-- An opening before a wet puck is its pre-wet, unless it ran freely, passed more than `--blind-ml` and
-  ended over 3 s earlier. Before any other puck it's a pre-wet only if it passed at most `--blind-ml`,
-  and either ran slowly or ended within 3 s.
+- An opening before a wet puck is its pre-wet, unless it ran freely, passed more than `--blind-ml`
+  and ended over 3 s earlier. Before any other puck it's a pre-wet only if it passed at most
+  `--blind-ml`, and either ran slowly or ended within 3 s.
 - A shot's main push is its longest slow one of 10 s or more that ends with over twice `--blind-ml`
   passed, or else its last slow one of 10 s or more. The pushes before it are shown as pre-wets.
-- A fill is any rush at `--free-flow` in the main push's first half, measured over 1 s. So the meter's
-  rounding can show one in a steady extraction that is within a pulse a second of that flow.
+- A fill is any rush at `--free-flow` in the main push's first half, measured over 1 s. So the
+  meter's rounding can show one in a steady extraction that is within a pulse a second of that flow.
 
 **Cleaning**
 - Two choked shots within 30 s look the same as cleaning, and are listed as that.

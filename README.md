@@ -71,10 +71,11 @@ after the valve opens, and has no rush. A rush is 3 s worth of `--free-flow` by 
 third second, counting any water that came before the pump. NOTES.md says when the opening before it
 is its pre-wet. The limits are:
 - If the pump starts later, or with a rush, the puck is taken to be dry, and the soak may be split.
-- A shot has only one pre-wet with the valve closing. With two, the soak is split or the shot is lost.
+- A shot has only one pre-wet with the valve closing. With two, the soak is split or the shot is
+  lost.
 - On a machine that starts every shot gently, a small rinse just before a shot is taken for its
-  pre-wet. So is a shot of at most twice `--blind-ml`, which makes two coffees within `--longest-soak`
-  one. `--longest-soak 0s` prevents that.
+  pre-wet. So is a shot of at most twice `--blind-ml`, which makes two coffees within
+  `--longest-soak` one. `--longest-soak 0s` prevents that.
 
 ### Short shots
 An opening that falls short of a shot only by its water is a shot, together with the opening before
@@ -116,9 +117,10 @@ A pre-wet may end with the water stopped. Any later blocked push in that opening
 unless another head or the refill was open in its first 0.5 s, and so may have started the pump. That
 excuses a stall before or after an extraction in the same opening. For the phases, the pump counts as
 off during one that follows the last extraction. The log doesn't say who started the pump, so:
-- In an opening with three or more blocked pushes, a stalled pre-wet included, none is excused. A real
-  shot that a busy neighbor stalls so often is listed as cleaning.
-- One or two stalls and a slow push beside an open neighbor can be a shot, even if they were cleaning.
+- In an opening with three or more blocked pushes, a stalled pre-wet included, none is excused. A
+  real shot that a busy neighbor stalls so often is listed as cleaning.
+- One or two stalls and a slow push beside an open neighbor can be a shot, even if they were
+  cleaning.
 - A shot whose pre-wet stalls is listed as blocked or cleaning if a neighbor's pump ran and stopped
   earlier in that opening, since the pre-wet is then not its first push.
 
@@ -131,14 +133,14 @@ including that moment.
 - Otherwise, a push that ends blocked counts as slow if it had then lasted 10 s or more, was flowing
   slowly, and had passed more than `--blind-ml`.
 
-Any one late neighbor is enough, and the first rule wins. Times, phases and volumes still cover the
-whole action. These signals can't settle every case:
+Any one late neighbor is enough, and the first rule wins. Neither holds in a tight row. Times,
+phases and volumes still cover the whole action. These signals can't settle every case:
 - A shot that a neighbor starves from before its tenth second to its end is still listed as blocked.
   So is one that is starved before its opening has passed more than `--blind-ml`, even a short shot
   whose pre-wet would make up the rest.
 - A rinse that is slowed before it has passed more than twice `--blind-ml` is judged by its end, and
   may be listed as a shot.
-- A neighbor that was already open when the push began excuses nothing.
+- A neighbor that was already open when the push began excuses nothing by these rules.
 - A push that had shown enough is a shot even if it then choked by itself, or was against a blind
   basket that leaked enough to look slow and to pass more than `--blind-ml`.
 - A shot that is still rushing as a late neighbor opens, past twice `--blind-ml`, is listed as a
@@ -160,14 +162,14 @@ nothing.
 The proofs hold whenever the analysis finishes. They begin with the valves' openings, the pump's
 runs and the meters' readings, and end before the report is worded. Most say that the code follows
 the rules above, which are stated again for that in [push_rules.stet](src/push_rules.stet),
-[shot_rules.stet](src/shot_rules.stet) and [idle_rules.stet](src/idle_rules.stet). No proof says
-that those rules suit a real machine.
+[row_rules.stet](src/row_rules.stet), [shot_rules.stet](src/shot_rules.stet) and
+[idle_rules.stet](src/idle_rules.stet). No proof says that those rules suit a real machine.
 
 **Proved:**
 - **Pulses.** Each report of pulses in the log goes to exactly one action or to the unexplained
   list, under the outlet whose meter gave it. Which opening takes it is only tested.
 - **Pushes.** Each is judged from its meter just as the rules say, including those for late
-  neighbors and for a neighbor that pumps during a soak.
+  neighbors and for a neighbor that pumps during a soak or after the extraction.
 - **Blocked pumping.** No push of a shot ended in a stall on the meter, except its very first, or
   one during which another head or the refill was open. None of its openings had three
   blocked pushes, counting those that a neighbor's pumping excuses. Its meter showed water still
@@ -177,12 +179,12 @@ that those rules suit a real machine.
   shot holds one of them.
 - **Shots and soaks.** An action is a shot just when its openings make one by the rules. Every
   opening that brews by itself is in a shot on its own head, and two are in one shot only if the
-  first could be the second's pre-wet. No shot holds another head's opening, or one that went over
-  2 minutes without a pulse. An opening is never split, so a soak with the valve open stays within
-  it. A pre-wet and its extraction are one shot, full or short, unless the opening before them has a
-  claim on that pre-wet: as part of a series of blocked or slow openings, or of another shot. But a short
-  shot gives way to a full one that meets a wet puck, and never takes its pre-wet.
-  Telling the other kinds of action apart is only tested.
+  first could be the second's pre-wet. No shot holds another head's opening, or one that went over 2
+  minutes without a pulse. An opening is never split, so a soak with the valve open stays within it.
+  A pre-wet and its extraction are one shot, full or short, unless the opening before them has a
+  claim on that pre-wet: as part of a series of blocked or slow openings, or of another shot. But a
+  short shot gives way to a full one that meets a wet puck, and never takes its pre-wet. Telling the
+  other kinds of action apart is only tested.
 - **Phases.** A shot's phases join end to end from its start to its end, and each lasts some time.
   Each has just the pulses that were reported in its time, and the last takes the late ones. Their
   names, and where one gives way to the next, are only tested.
@@ -199,9 +201,9 @@ that those rules suit a real machine.
 **Only tested,** on made-up logs, besides what's named above: reading the log and the options,
 finding the openings and the pump's runs (only their order is proved), an action's start and end,
 the volumes, flows and temperatures that are reported, and everything that's printed. The tests
-include plain models of the openings, late neighbors, overlaps and the medians' groups, generated
-shifts on three heads, generated soaks, phases, backflushes and boiler sensors, jumbled events and a
-log of two million lines, which takes under a second and about 200 MB.
+include plain models of the openings, late neighbors, overlaps, unexplained flow and the medians'
+groups, generated shifts on three heads, generated soaks, phases, backflushes, line ends and boiler
+sensors, jumbled events and a log of two million lines, which takes under a second and about 200 MB.
 
 No rule is left to a check at run time, except that the reader refuses a damaged or out-of-order
 line. It isn't proved that the program never panics. No log from a real machine has been tried, so
