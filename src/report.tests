@@ -41,24 +41,6 @@ fn number_from_end(row: [Text], places: Int) -> Int {
   row[row.size - places].to_int() else panic("that column holds whole numbers")
 }
 
-test "whatever the heads do at the same time, each job is found whole" (
-  first: (Head, Delay, Job),
-  more: List<(Head, Delay, Job)>,
-) {
-  var bench = Bench.new(), free_at = [0; 4], expected = List<Text>()
-  for (head, delay, job) in [first] + more {
-    start = free_at[head] + delay
-    bench.perform(job, F64(start), "head{head}")
-    free_at[head] = start + job.seconds + if job is :clean { 31 } else { 1 }
-    at = time.format_ms(Moment.from_seconds(start))
-    expected.push("{at} head{head} {job.printed_as} {job.seconds}.0 {job.pulses}")
-  }
-
-  printed = rows_of(write(bench.events(), Machine {}), "Actions")
-    .map(row => "{row[1..4].join(" ")} {row[row.size - 3]} {row[row.size - 2]}")
-  expect printed.sorted() == expected.sorted()
-}
-
 // One job of a shift, in whole seconds.
 type Done { head: Head, job: Job, start: Int }
 
@@ -74,12 +56,97 @@ fn Done.openings(self) -> List<(Int, Int)> {
   }
 }
 
+fn Done.wants_pump(self, second: Int) -> Bool {
+  is_soaking = @job is :open_soak and 2 <= second - @start < 17
+  not is_soaking and @openings().any(((from, to)) => from <= second < to)
+}
+
+// An open soak is cleaning if the other heads stall it three times. Its meter stops after 2 s, so
+// each pump run of 3 s that ends before its extraction is a stall.
+fn Done.printed_as(self, shift: [Done]) -> Text {
+  if @job is not :open_soak { return @job.printed_as }
+  var stalls = 0, pumped = 0
+  for second in @start..@start + 17 {
+    if shift.any(done => done.wants_pump(second)) {
+      pumped += 1
+    } else {
+      if pumped >= 3 { stalls += 1 }
+      pumped = 0
+    }
+  }
+
+  if stalls >= 3 { "cleaning" } else { "shot" }
+}
+
+type Listed { head: Head, kind: Text, start: Int, end: Int, pulses: Int }
+
+// Each job is one action, except that a head's cleaning goes on after a rest of up to 30 s.
+fn modeled_actions(shift: [Done]) -> List<Listed> {
+  var all = List<Listed>()
+  for done in shift {
+    kind = done.printed_as(shift)
+    if edit all.last_where(listed => listed.head == done.head) is some(last)
+        and last.kind == "cleaning"
+        and kind == "cleaning"
+        and done.start - last.end <= 30 {
+      last.end = done.end()
+      last.pulses += done.job.pulses
+    } else {
+      all.push(Listed {
+        head: done.head,
+        kind,
+        start: done.start,
+        end: done.end(),
+        pulses: done.job.pulses,
+      })
+    }
+  }
+
+  all
+}
+
+// Does each job once its head is free, and has waited for the delay.
+fn Bench.work(edit self, jobs: [(Head, Delay, Job)]) -> List<Done> {
+  var free_at = [0; 4], shift = List<Done>()
+  for (head, delay, job) in jobs {
+    done = Done { head, job, start: free_at[head] + delay }
+    @perform(job, F64(done.start), "head{head}")
+    free_at[head] = done.end() + if job is :clean { 31 } else { 1 }
+    shift.push(done)
+  }
+
+  shift
+}
+
+test "whatever the heads do at the same time, each job is found whole" (
+  first: (Head, Delay, Job),
+  more: List<(Head, Delay, Job)>,
+) {
+  var bench = Bench.new()
+  expected = modeled_actions(bench.work([first] + more)).map(listed => {
+    at = time.format_ms(Moment.from_seconds(listed.start))
+    "{at} head{listed.head} {listed.kind} {listed.end - listed.start}.0 {listed.pulses}"
+  })
+
+  printed = rows_of(write(bench.events(), Machine {}), "Actions")
+    .map(row => "{row[1..4].join(" ")} {row[row.size - 3]} {row[row.size - 2]}")
+  expect printed.sorted() == expected.sorted()
+}
+
+test "three rinses on another head during an open soak make it cleaning" {
+  var bench = Bench.new()
+  bench.perform(:open_soak, 0.0, "head1")
+  for start in [0.0, 5.0, 10.0] { bench.run(start, "head2", rinse) }
+  expect rows_of(write(bench.events(), Machine {}), "Actions")[0][2..6].join(" ")
+    == "head1 cleaning (3 pushes)"
+}
+
 // The rows of its head's comparison that a shot belongs in, by README.md and NOTES.md.
 fn modeled_groups(own: Done, shift: [Done], long_idle: Int) -> List<Text> {
   var groups = List<Text>()
   for other in shift {
     if other != own and other.openings().any(((from, to)) => from < own.end() and own.start < to) {
-      groups.extend(["overlapped", "with {other.job.printed_as}"])
+      groups.extend(["overlapped", "with {other.printed_as(shift)}"])
     }
   }
 
@@ -112,20 +179,14 @@ fn plain_median(values: [Int]) -> F64 {
 type Jobs = List<(Head, Delay, Job)> where it.size <= 12
 
 test "each shot is in the medians that a plain model puts it in" (jobs: Jobs, long_idle: Delay) {
-  var bench = Bench.new(), free_at = [0; 4], shift = List<Done>()
+  var bench = Bench.new()
   bench.note(0.0, "pump off")
-  for (head, delay, job) in jobs {
-    done = Done { head, job, start: free_at[head] + delay }
-    bench.perform(job, F64(done.start), "head{head}")
-    free_at[head] = done.end() + if job is :clean { 31 } else { 1 }
-    shift.push(done)
-  }
-
+  shift = bench.work(jobs)
   idle_seconds = 1 + 2 * long_idle
   report = write(bench.events(), Machine { long_idle: 1s * idle_seconds })
   var undisturbed = 0
   for head, served in shift
-      .filter(done => done.job.printed_as == "shot")
+      .filter(done => done.printed_as(shift) == "shot")
       .group_by(done => done.head) {
     var members = Map<Text, List<Done>>()
     for done in served {
