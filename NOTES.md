@@ -1,9 +1,7 @@
 # Notes
 
 ## Open questions
-- **May the last push of a tight row be a shot's stalled pre-wet?** Another blocked push may. This
-  one isn't, since the row outranks the rules for soaks, and by rule 2 its water is never served. So
-  if an extraction follows with the valve still open, the whole opening is listed with the cleaning.
+None.
 
 ## Rules that must always hold
 1. Every flow meter pulse is assigned to one action or listed as unexplained: never both, never
@@ -18,6 +16,12 @@
    a long idle, is never counted as undisturbed.
 7. A push that had already shown itself to be coffee or a rinse, as README.md defines it, stays that
    when a neighbor slows its end, unless it's in a tight row.
+8. With `--effects`, a shot is compared only with undisturbed shots on its own head that meet
+   README.md's rules for peers, and never with itself.
+9. With `--effects`, every shot is counted in exactly one row, so the rows add up to the coffee
+   served.
+10. Without `--effects`, the report is the usual one, whatever `--peer-window`, `--worst` and
+    `--worst-by` say.
 
 ## Other rules
 **The log**
@@ -47,6 +51,8 @@
 **Cleaning**
 - Two choked shots within 30 s look the same as cleaning, and are listed as that.
 - Pushes of under 3 s are too short to show a blocked outlet, and are listed as rinses or unclear.
+- A tight row's last push is never a pre-wet, though another blocked push may be. If an extraction
+  follows with the valve still open, the whole opening is listed with the cleaning.
 
 **Disturbances**
 - An opening of no length, or one that closes just as a push's last 3 s begin, isn't a late neighbor.
@@ -63,4 +69,19 @@
   end an idle. Those in the minute before a shot count as a rinse.
 - A head's first shot has an unknown idle, and isn't undisturbed, unless the log is already old
   enough to show a long one.
-- Heads are compared separately, and a disturbed shot counts in every group that fits it.
+- Heads are compared separately. In the usual report's medians, a disturbed shot counts in every
+  group that fits it.
+
+**Effects**
+- Each head that made a shot has a table, in order of their numbers. Empty rows are left out.
+- A shot's causes are in this order: each kind of action that overlapped it, once, in the totals'
+  order, then "unexplained", then "idle" or "rinsed idle".
+- Rows with fewer causes come first, and then they go by the first cause that differs. "too few
+  peers" and "idle unknown" are last. The latter takes every such shot, whatever its causes or peers.
+- Peers with no temperature are left out of their median. If none has one, or the shot hasn't, it has
+  no difference in °C. A row's median leaves out missing differences, and is "-" if all are missing.
+- The worst shots leave out those that lack the chosen difference. They're ranked by the printed
+  figure, and ties by number. Peers are listed by number, and an empty list says "none".
+- Figures are rounded only to print, and one that rounds to zero has "+".
+- `--peer-window` and `--worst` may be zero. A negative one, or an unknown `--worst-by`, is a wrong
+  option, even without `--effects`.
