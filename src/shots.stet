@@ -25,6 +25,7 @@ pub data Shot {
   outlet: Outlet,
   span: Span,
   phases: List<Phase>,
+  pulses: Int,
   ml: F64,
   extraction_flow: F64,  // This is in ml/s.
   degrees: F64?,
@@ -38,6 +39,8 @@ pub fn Shot.is_overlapped(self) -> Bool {
 }
 
 pub fn Shot.is_undisturbed(self) -> Bool { not @is_overlapped() and @idle is :short }
+
+pub fn Shot.has_pre_wet(self) -> Bool { @phases.any(phase => phase.step is :pre_wet) }
 
 // Whether it has its own action's outlet, time, phases and idle.
 spec fn Shot.describes(self, all: [Action], history: History, machine: Machine) -> Bool {
@@ -145,6 +148,7 @@ fn Shot.of(
     outlet: action.outlet,
     span: action.span(),
     phases: shot_phases,
+    pulses: action.pulses(),
     ml: machine.ml(action.pulses()),
     extraction_flow: machine.ml_per_second(
       extracting.sum(phase => phase.pulses),
