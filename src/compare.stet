@@ -47,7 +47,7 @@ fn Group.has(self, shot: Shot, all: [Action]) -> Bool {
   }
 }
 
-fn median(values: [F64]) -> F64? { (try sorted.quantiles(values, [0.5]))[0] }
+pub fn median(values: [F64]) -> F64? { (try sorted.quantiles(values, [0.5]))[0] }
 
 fn summarize(group: Group, members: [Shot]) -> Summary? {
   claim if result is some(summary) { summary.group == group and summary.count == members.size }
@@ -71,6 +71,9 @@ spec fn Comparison.has_true_baseline(self, studied: [Shot]) -> Bool {
     }
 }
 
+// A key that sorts heads by their numbers.
+pub fn head_order(head: Outlet) -> (Int, Text) { (head.label().size, head.label()) }
+
 // Returns a comparison for each head that made a shot, in order of their numbers.
 pub fn by_head(studied: [Shot], all: [Action]) -> List<Comparison> {
   claim every comparison in result { comparison.has_true_baseline(studied) }
@@ -91,7 +94,7 @@ pub fn by_head(studied: [Shot], all: [Action]) -> List<Comparison> {
     comparisons.push(Comparison { head, summaries })
   }
 
-  comparisons.sorted_by(comparison => (comparison.head.label().size, comparison.head.label()))
+  comparisons.sorted_by(comparison => head_order(comparison.head))
 }
 
 proof fn filters_combine(studied: [Shot], head: Outlet, all: [Action]) {

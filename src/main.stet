@@ -2,20 +2,23 @@ import cli
 import io
 import ./events { EventLog }
 import ./machine { Amount, Machine }
-import ./report
+import ./report { EffectsOptions }
 
 type Wait = Duration where it >= 0s, "can't be negative"
 
 const usual = Machine {}
+const usual_effects = EffectsOptions {}
 
 // Recognizes the actions in an espresso machine's log, and finds what disturbed each shot.
 data Options {
-  log: cli.FileOrDash,                        // one machine's log, or - for standard input
-  ml_per_pulse: Amount = usual.ml_per_pulse,  // the flow meters' calibration
-  free_flow: Amount = usual.free_flow,        // the least flow of a rinse, in ml/s
-  blind_ml: Amount = usual.blind_ml,          // the most water that a blocked head takes in
-  longest_soak: Wait = usual.longest_soak,    // the longest soak with the valve closed
-  long_idle: Wait = usual.long_idle,          // how long a head must rest to count as idle
+  log: cli.FileOrDash,                            // one machine's log, or - for standard input
+  ml_per_pulse: Amount = usual.ml_per_pulse,      // the flow meters' calibration
+  free_flow: Amount = usual.free_flow,            // the least flow of a rinse, in ml/s
+  blind_ml: Amount = usual.blind_ml,              // the most water that a blocked head takes in
+  longest_soak: Wait = usual.longest_soak,        // the longest soak with the valve closed
+  long_idle: Wait = usual.long_idle,              // how long a head must rest to count as idle
+  effects: Bool,                                  // compare shots with their peers instead
+  peer_window: Wait = usual_effects.peer_window,  // how far off a shot's peers may start
 }
 
 Options is cli.Cli {
@@ -35,6 +38,10 @@ fn Options.machine(self) -> Machine {
   }
 }
 
+fn Options.effects_options(self) -> EffectsOptions? {
+  if @effects { EffectsOptions { peer_window: @peer_window } } else { none }
+}
+
 fn main() -> u8 {
   options = cli.read<Options>("shots") catch e { return cli.report(e) }
   var log = EventLog.new()
@@ -45,7 +52,8 @@ fn main() -> u8 {
     }
   }
 
-  io.with_stdout(add => add(report.write(log.events, options.machine()))) catch e {
+  text = report.write(log.events, options.machine(), options.effects_options())
+  io.with_stdout(add => add(text)) catch e {
     return io.report(3, "shots: the report is incomplete: {e}")
   }
 

@@ -457,3 +457,141 @@ test "an empty log, a missing log and wrong options" with scenarios {
     }
   })
 }
+
+// Each row has a shot's start, its head, its pulses after a 3 s fill, and any temperature.
+fn brewed(rows: [(F64, Text, Text, F64?)]) -> Bench {
+  var bench = recorded(rows.map(((start, head, digits, _)) => (start, head, "777777{digits}")))
+  for (start, head, _, sample) in rows {
+    if sample is some(degrees) { bench.note(start + 10.0, "temp {head} {degrees}") }
+  }
+
+  bench
+}
+
+// Only the smaller, slower shots are made while milk is steamed.
+fn two_recipes() -> Bench {
+  var bench = brewed([
+    (0.0, "head1", "12212221221222122122212221221222122122212212221222", 92.0),
+    (120.0, "head1", "12212221221222122122212221221222122122212212221222", 92.6),
+    (240.0, "head1", "11111111121111111121111111112111111112", 92.4),
+    (360.0, "head1", "1212212212212212212212212212122122122122122122122122", 92.8),
+    (480.0, "head1", "1111111111111111111211111111111111111112", 92.6),
+    (600.0, "head1", "1111111111111111111211111111111111111112", 91.9),
+    (720.0, "head1", "122212222122221222212222122212222122221222212222", 92.4),
+    (840.0, "head1", "111111111111111111111111111111111111111111", 92.8),
+    (960.0, "head1", "112121211212121121212112121212112121211212121121212112121212", 92.4),
+    (1080.0, "head1", "1111111111111111111211111111111111111112", none),
+  ])
+  for start in [605.0, 1085.0] { bench.run(start, "wand1", [:unpumped(15.0, 0.0)]) }
+  bench.run(968.0, "refill", [:pumped(8.0, 0.0)])
+  bench
+}
+
+// The shots' water is near the limits for peers, one has a pre-wet, and none has a temperature.
+fn scattered_shots() -> Bench {
+  var bench = brewed([
+    (0.0, "head1", "1121212121121212121211212121211212121212", none),
+    (60.0, "head1", "1221221222122122212212212221221222", none),
+    (120.0, "head1", "1221221222122122122212212212221221221222", none),
+    (180.0, "head1", "112112121121121211212112112121121121211212", none),
+    (240.0, "head1", "1221222122122212221221222122212212221222", none),
+    (360.0, "head1", "11111111111111111111111111121111111111111111111111111112", none),
+    (420.0, "head1", "1111121111121111121111211111211111211112", none),
+    (480.0, "head1", "121221212212122121221212212122", none),
+    (540.0, "head1", "11121121121121121121121112112112112112112112", none),
+    (660.0, "head1", "1111111121111111121111111211111111211111111211111112", none),
+  ])
+  bench.run(300.0, "head1", [:pumped(3.0, 7.0), :unpumped(4.0, 0.0), :pumped(20.0, 1.45)])
+  bench.run(366.0, "refill", [:pumped(8.0, 0.0)])
+  bench
+}
+
+fn many_causes() -> Bench {
+  var bench = brewed([
+    (0.0, "head2", "1121212121121212121211212121211212121212", 92.0),
+    (60.0, "head10", "1121212121121212121211212121211212121212", 92.0),
+    (120.0, "head2", "1121212121121212121211212121211212121212", 92.0),
+    (180.0, "head10", "1121212121121212121211212121211212121212", 92.0),
+    (240.0, "head2", "1121212121121212121211212121211212121212", 92.4),
+    (300.0, "head10", "1121212121121212121211212121211212121212", 92.4),
+    (360.0, "head2", "1121212121121212121211212121211212121212", 93.0),
+    (420.0, "head10", "1121212121121212121211212121211212121212", 93.0),
+    (480.0, "head2", "1112111211121112111211211121112111211121112112", 92.2),
+    (485.0, "head10", "1112111211121112111211211121112111211121112112", 92.4),
+    (600.0, "head2", "11111121111121111121111121111112111112111112111112", 91.4),
+    (720.0, "head2", "112112121121121211212112112121121121211212", 92.4),
+    (1500.0, "head2", "1221221222122122212212212221221222", 94.0),
+    (1620.0, "head10", "1121212121121212121211212121211212121212", 92.8),
+  ])
+  bench.run(602.0, "wand1", [:unpumped(10.0, 0.0)])
+  bench.run(615.0, "refill", [:pumped(5.0, 0.0)])
+  for half in 1..=6 { bench.note(725.0 + F64(half) / 2.0, "flow head10 7") }
+  bench.note(728.0, "valve head10 closed")
+  bench.replay(1600.0, "head10", "777777")
+  bench
+}
+
+fn effects_on(head: Str, bench: Bench, options: Str = "") -> Text {
+  section("Effects on {head} (+/- against peers)", bench, "--effects {options}")
+}
+
+test "against its own recipe's shots, steaming costs no flow" with scenarios {
+  with_tool(() => {
+    expect effects_on("head1", two_recipes()) == """
+                     shots  seconds  extraction ml/s    low   high    °C
+      steaming           2     +0.0            +0.00  +0.00  +0.00  -0.7
+      refill             1     +5.0            -0.30  -0.30  -0.30  -0.2
+      too few peers      6
+      idle unknown       1
+      """
+  })
+}
+
+test "a narrow window leaves more shots with too few peers" with scenarios {
+  with_tool(() => {
+    expect effects_on("head1", two_recipes(), "--peer-window 6m") == """
+                     shots  seconds  extraction ml/s    low   high    °C
+      steaming           1     +0.0            +0.00  +0.00  +0.00  -0.7
+      too few peers      8
+      idle unknown       1
+      """
+    expect effects_on("head1", two_recipes(), "--peer-window 0s") == """
+                     shots  seconds  extraction ml/s  low  high  °C
+      too few peers      9
+      idle unknown       1
+      """
+  })
+}
+
+test "the undisturbed row shows the ordinary scatter" with scenarios {
+  with_tool(() => {
+    expect effects_on("head1", scattered_shots()) == """
+                     shots  seconds  extraction ml/s    low   high  °C
+      undisturbed        6     +0.0            +0.02  -0.34  +0.35   -
+      refill             1     +8.0            -0.65  -0.65  -0.65   -
+      too few peers      3
+      idle unknown       1
+      """
+  })
+}
+
+test "shots with just the same causes share a row" with scenarios {
+  with_tool(() => {
+    expect effects_on("head2", many_causes()) == """
+                         shots  seconds  extraction ml/s    low   high    °C
+      shot                   1     +3.0            -0.21  -0.21  -0.21  -0.2
+      unexplained            1     +1.0            -0.08  -0.08  -0.08  +0.0
+      idle                   1     -3.0            +0.28  +0.28  +0.28  +1.6
+      steaming + refill      1     +5.0            -0.32  -0.32  -0.32  -1.0
+      too few peers          3
+      idle unknown           1
+      """
+    expect effects_on("head10", many_causes()) == """
+                     shots  seconds  extraction ml/s    low   high    °C
+      shot               1     +3.0            -0.21  -0.21  -0.21  +0.0
+      rinsed idle        1     +0.0            +0.00  +0.00  +0.00  +0.4
+      too few peers      3
+      idle unknown       1
+      """
+  })
+}

@@ -3,6 +3,7 @@ import time
 import unicode
 import ./actions { Action, Kind }
 import ./compare { Comparison, Group }
+import ./effects { Cause, Table }
 import ./events { Event, Outlet, are_chronological }
 import ./history { History, Reading, total_pulses }
 import ./idle { LongIdle }
@@ -13,6 +14,9 @@ import ./timeline { Stray, Timeline }
 
 // Unexplained pulses on one meter are listed together while they come at least this often.
 const longest_burst_gap = 5s
+
+// What --effects may be asked for.
+pub data EffectsOptions { peer_window: Duration = 2h }
 
 fn seconds(length: Duration) -> Text { length.float_seconds().to_fixed(1) }
 
@@ -125,14 +129,18 @@ fn as_printed(value: F64, places: Int) -> F64 {
   value.to_fixed(places).to_float() else panic("a printed number reads back")
 }
 
+// A figure that rounds to zero has a plus.
+fn signed(change: F64, places: Int) -> Text {
+  sign = if as_printed(change, places) < 0.0 { "-" } else { "+" }
+  "{sign}{change.abs().to_fixed(places)}"
+}
+
 // Two cells: a value, and how far it is from the baseline. Both are rounded first, so they add up.
 fn compared(value: F64?, baseline: F64?, places: Int) -> List<Text> {
   exact = value else return ["-", ""]
   shown = exact.to_fixed(places)
   base = baseline else return [shown, ""]
-  change = as_printed(exact, places) - as_printed(base, places)
-  sign = if change < 0.0 { "-" } else { "+" }
-  [shown, "{sign}{change.abs().to_fixed(places)}"]
+  [shown, signed(as_printed(exact, places) - as_printed(base, places), places)]
 }
 
 fn comparison_section(comparison: Comparison) -> Text {
@@ -155,6 +163,38 @@ fn comparison_section(comparison: Comparison) -> Text {
   }
 
   "Medians on {comparison.head.label()} ({note})\n{columns(rows, 1)}"
+}
+
+fn cause_name(cause: Cause) -> Text {
+  match cause {
+    :overlap(kind) => "{kind.name}"
+    :unexplained => "unexplained"
+    :idle => "idle"
+    :rinsed_idle => "rinsed idle"
+  }
+}
+
+fn causes_name(causes: [Cause]) -> Text {
+  if causes.is_empty() { "undisturbed" } else { causes.map(cause_name).join(" + ") }
+}
+
+fn effects_section(counted: Table) -> Text {
+  var rows: List<List<Text>> = [["", "shots", "seconds", "extraction ml/s", "low", "high", "°C"]]
+  for row in counted.rows {
+    rows.push([
+      causes_name(row.causes),
+      "{row.count}",
+      signed(row.medians.seconds, 1),
+      signed(row.medians.flow, 2),
+      signed(row.low, 2),
+      signed(row.high, 2),
+      row.medians.degrees.map(change => signed(change, 1)) else "-",
+    ])
+  }
+
+  if counted.too_few_peers > 0 { rows.push(["too few peers", "{counted.too_few_peers}"]) }
+  if counted.idle_unknown > 0 { rows.push(["idle unknown", "{counted.idle_unknown}"]) }
+  "Effects on {counted.head.label()} (+/- against peers)\n{columns(rows, 1)}"
 }
 
 type Burst { outlet: Outlet, first: Reading, last: Reading, pulses: Int }
@@ -216,14 +256,12 @@ fn totals_section(log: [Event], timeline: Timeline, machine: Machine) -> Text {
   "Totals\n{columns(rows, 1)}"
 }
 
-pub fn write(log: [Event], machine: Machine) -> Text {
-  proved require are_chronological(log)
-
-  if log.is_empty() { return "The log has no events.\n" }
-  history = History.of(log)
-  timeline = Timeline.of(history, machine)
-  studied = shots.study(history, timeline, machine)
-
+fn usual_sections(
+  studied: [Shot],
+  history: History,
+  timeline: Timeline,
+  machine: Machine,
+) -> List<Text> {
   var sections: List<Text> = [actions_section(timeline)]
   for shot in studied {
     sections.push(shot_section(shot, history, timeline, machine))
@@ -231,6 +269,28 @@ pub fn write(log: [Event], machine: Machine) -> Text {
 
   for head in compare.by_head(studied, timeline.actions) { sections.push(comparison_section(head)) }
   sections.push(unexplained_section(timeline))
+  sections
+}
+
+fn effects_sections(studied: [Shot], timeline: Timeline, options: EffectsOptions) -> List<Text> {
+  findings = effects.find(studied, timeline.actions, options.peer_window)
+  effects.by_head(findings).map(effects_section)
+}
+
+pub fn write(log: [Event], machine: Machine, effects_options: EffectsOptions? = none) -> Text {
+  proved require are_chronological(log)
+
+  if log.is_empty() { return "The log has no events.\n" }
+  history = History.of(log)
+  timeline = Timeline.of(history, machine)
+  studied = shots.study(history, timeline, machine)
+
+  var sections = if effects_options is some(options) {
+    effects_sections(studied, timeline, options)
+  } else {
+    usual_sections(studied, history, timeline, machine)
+  }
+
   sections.push(totals_section(log, timeline, machine))
   sections.join("\n")
 }

@@ -611,3 +611,12 @@ test "the flow during an overlap is shown if both it and the rest of the extract
   expect write(bench.events(), Machine {}).contains("2.00 ml/s during it")
     == (2.0 <= overlap <= 18.0)
 }
+
+test signed {
+  0.0, 1    => "+0.0"
+  -0.04, 1  => "+0.0"
+  -0.004, 2 => "+0.00"
+  -0.006, 2 => "-0.01"
+  -0.25, 1  => "-0.3"
+  0.25, 1   => "+0.3"
+}
