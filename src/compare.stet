@@ -49,6 +49,10 @@ fn Group.has(self, shot: Shot, all: [Action]) -> Bool {
 
 pub fn median(values: [F64]) -> F64? { (try sorted.quantiles(values, [0.5]))[0] }
 
+pub fn as_printed(value: F64, places: Int) -> F64 {
+  value.to_fixed(places).to_float() else panic("a printed number reads back")
+}
+
 fn summarize(group: Group, members: [Shot]) -> Summary? {
   claim if result is some(summary) { summary.group == group and summary.count == members.size }
 

@@ -1,6 +1,6 @@
 // Measures each shot against its peers, and groups the differences by what may have caused them.
 import ./actions { Action, Kind }
-import ./compare { head_order, median }
+import ./compare { as_printed, head_order, median }
 import ./events { Outlet }
 import ./peers
 import ./shots { Shot }
@@ -11,6 +11,21 @@ pub type Cause = overlap(Kind) | unexplained | idle | rinsed_idle
 
 // Each figure is a shot's own, minus its peers' median. The flow is the extraction's, in ml/s.
 pub data Differences { seconds: F64, flow: F64, degrees: F64? }
+
+// Each difference is printed to this many decimal places.
+pub table Measure | places: Int {
+  flow            | 2
+  seconds         | 1
+  degrees         | 1
+}
+
+pub fn Differences.get(self, measure: Measure) -> F64? {
+  match measure {
+    :flow => @flow
+    :seconds => @seconds
+    :degrees => @degrees
+  }
+}
 
 // The shot and its peers are named by their places among the studied shots.
 pub data Effect { place: Size, causes: List<Cause>, peers: List<Size>, differences: Differences }
@@ -116,4 +131,19 @@ fn Table.of(head: Outlet, own: [Finding]) -> Table {
 pub fn by_head(findings: [Finding]) -> List<Table> {
   tables = findings.group_by(finding => finding.head).map((head, own) => Table.of(head, own))
   tables.sorted_by(counted => head_order(counted.head))
+}
+
+// Returns the compared shots that have a cause and the largest differences, of either sign.
+pub fn worst(findings: [Finding], measure: Measure, count: Int) -> List<Effect> {
+  var ranked = List<(F64, Effect)>()
+  for finding in findings {
+    if finding.outcome is :compared(effect)
+        and not effect.causes.is_empty()
+        and effect.differences.get(measure) is some(change) {
+      ranked.push((as_printed(change.abs(), measure.places), effect))
+    }
+  }
+
+  ranked.sort_by(((figure, effect)) => (-figure, effect.place))
+  ranked.first_items(count).map(((_, effect)) => effect)
 }

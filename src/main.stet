@@ -1,8 +1,9 @@
 import cli
 import io
+import ./effects { Measure }
 import ./events { EventLog }
 import ./machine { Amount, Machine }
-import ./report { EffectsOptions }
+import ./report { Count, EffectsOptions }
 
 type Wait = Duration where it >= 0s, "can't be negative"
 
@@ -19,13 +20,16 @@ data Options {
   long_idle: Wait = usual.long_idle,              // how long a head must rest to count as idle
   effects: Bool,                                  // compare shots with their peers instead
   peer_window: Wait = usual_effects.peer_window,  // how far off a shot's peers may start
+  worst: Count = usual_effects.worst,             // how many of the worst shots to list
+  worst_by: Measure = usual_effects.worst_by,     // the difference that ranks them
 }
 
 Options is cli.Cli {
   log as "LOG",
   ml_per_pulse as "--ml-per-pulse ML",
   free_flow as "--free-flow RATE",
-  blind_ml as "--blind-ml ML"
+  blind_ml as "--blind-ml ML",
+  worst_by as "--worst-by"
 }
 
 fn Options.machine(self) -> Machine {
@@ -39,7 +43,8 @@ fn Options.machine(self) -> Machine {
 }
 
 fn Options.effects_options(self) -> EffectsOptions? {
-  if @effects { EffectsOptions { peer_window: @peer_window } } else { none }
+  if not @effects { return none }
+  EffectsOptions { peer_window: @peer_window, worst: @worst, worst_by: @worst_by }
 }
 
 fn main() -> u8 {

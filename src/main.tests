@@ -595,3 +595,105 @@ test "shots with just the same causes share a row" with scenarios {
       """
   })
 }
+
+test "ranks the worst shots by flow, by degrees or by seconds" with scenarios {
+  with_tool(() => {
+    expect section("Worst shots by flow", two_recipes(), "--effects") == """
+           start                     outlet  causes    peers     seconds  extraction ml/s    °C
+      #10  1970-01-01T00:16:00.000Z  head1   refill    #2 #4 #8     +5.0            -0.30  -0.2
+      #6   1970-01-01T00:10:00.000Z  head1   steaming  #3 #5 #9     +0.0            +0.00  -0.7
+      #12  1970-01-01T00:18:00.000Z  head1   steaming  #3 #5 #9     +0.0            +0.00     -
+      """
+    expect section("Worst shots by degrees", two_recipes(), "--effects --worst-by degrees") == """
+           start                     outlet  causes    peers     seconds  extraction ml/s    °C
+      #6   1970-01-01T00:10:00.000Z  head1   steaming  #3 #5 #9     +0.0            +0.00  -0.7
+      #10  1970-01-01T00:16:00.000Z  head1   refill    #2 #4 #8     +5.0            -0.30  -0.2
+      """
+    options = "--effects --peer-window 6m --worst-by seconds"
+    expect section("Worst shots by seconds", two_recipes(), options) == """
+          start                     outlet  causes    peers     seconds  extraction ml/s    °C
+      #6  1970-01-01T00:10:00.000Z  head1   steaming  #3 #5 #9     +0.0            +0.00  -0.7
+      """
+  })
+}
+
+test "a shot with no cause is never among the worst" with scenarios {
+  with_tool(() => {
+    expect section("Worst shots by flow", scattered_shots(), "--effects") == """
+          start                     outlet  causes  peers             seconds  extraction ml/s  °C
+      #7  1970-01-01T00:06:00.000Z  head1   refill  #2 #3 #4 #10 #11     +8.0            -0.65   -
+      """
+  })
+}
+
+test "the worst shots come from all heads, with either sign, up to --worst" with scenarios {
+  with_tool(() => {
+    expect section("Worst shots by flow", many_causes(), "--effects --worst 5") == """
+           start                     outlet  causes             peers     seconds  extraction ml/s    °C
+      #11  1970-01-01T00:10:00.000Z  head2   steaming + refill  #3 #5 #7     +5.0            -0.32  -1.0
+      #15  1970-01-01T00:25:00.000Z  head2   idle               #3 #5 #7     -3.0            +0.28  +1.6
+      #9   1970-01-01T00:08:00.000Z  head2   shot               #3 #5 #7     +3.0            -0.21  -0.2
+      #10  1970-01-01T00:08:05.000Z  head10  shot               #4 #6 #8     +3.0            -0.21  +0.0
+      #14  1970-01-01T00:12:00.000Z  head2   unexplained        #3 #5 #7     +1.0            -0.08  +0.0
+      """
+    expect section("Worst shots by flow", many_causes(), "--effects --worst 0") == "none"
+  })
+}
+
+test "shots whose figures print the same are ranked by number" with scenarios {
+  with_tool(() => {
+    var bench = Bench.new()
+    for index, degrees in [92.0, 92.0, 92.0, 92.0, 92.96, 90.96, 93.06] {
+      start = 100.0 * F64(index)
+      bench.brew(start, "head1", 20.0, degrees)
+      if index >= 4 { bench.run(start, "wand1", [:unpumped(5.0, 0.0)]) }
+    }
+
+    worst = section("Worst shots by degrees", bench, "--effects --worst-by degrees").lines()
+    expect worst[1..].map(line => "{line.cut(' ').0} {line.last_bytes(4)}")
+      == ["#9 +1.1", "#5 +1.0", "#7 -1.0"]
+  })
+}
+
+test "with no shots, --effects prints no head's table" with scenarios {
+  with_tool(() => {
+    write_file("log", recorded([(0.0, "head1", "777777")]).log())
+    expect run_command("--effects log").stdout == """
+      Worst shots by flow
+        none
+
+      Totals
+                              count  pulses    ml
+        shot (coffee served)      0       0   0.0
+        rinse                     1      42  21.0
+        cleaning                  0       0   0.0
+        blocked                   0       0   0.0
+        steaming                  0       0   0.0
+        refill                    0       0   0.0
+        unclear                   0       0   0.0
+        unexplained                       0   0.0
+        in the log                       42  21.0
+
+      """
+    expect run_command("--effects -", input: "").stdout == "The log has no events.\n"
+  })
+}
+
+test "without --effects, its options change nothing" with scenarios {
+  with_tool(() => {
+    write_file("log", two_recipes().log())
+    plain = run_command("log")
+    expect plain.stdout.starts_with("Actions\n")
+    for options in ["--worst 1", "--peer-window 0s --worst 0 --worst-by degrees"] {
+      expect run_command("{options} log") == plain
+    }
+  })
+}
+
+test "a negative window or count, or an unknown measure, is a wrong option" with scenarios {
+  with_tool(() => {
+    (name, value) = each(("--peer-window", "-1s"), ("--worst", "-1"), ("--worst-by", "volume"))
+    ran = run_command("{each("--effects", "")} {name} {value} -")
+    expect ran.exit_code == 2 and ran.stdout == "" and ran.stderr.contains(name)
+  })
+}

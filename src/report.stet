@@ -2,8 +2,8 @@
 import time
 import unicode
 import ./actions { Action, Kind }
-import ./compare { Comparison, Group }
-import ./effects { Cause, Table }
+import ./compare { Comparison, Group, as_printed }
+import ./effects { Cause, Differences, Effect, Measure, Table }
 import ./events { Event, Outlet, are_chronological }
 import ./history { History, Reading, total_pulses }
 import ./idle { LongIdle }
@@ -15,8 +15,10 @@ import ./timeline { Stray, Timeline }
 // Unexplained pulses on one meter are listed together while they come at least this often.
 const longest_burst_gap = 5s
 
+pub type Count = Int where it >= 0, "can't be negative"
+
 // What --effects may be asked for.
-pub data EffectsOptions { peer_window: Duration = 2h }
+pub data EffectsOptions { peer_window: Duration = 2h, worst: Count = 10, worst_by: Measure = :flow }
 
 fn seconds(length: Duration) -> Text { length.float_seconds().to_fixed(1) }
 
@@ -125,10 +127,6 @@ fn group_name(group: Group) -> Text {
   }
 }
 
-fn as_printed(value: F64, places: Int) -> F64 {
-  value.to_fixed(places).to_float() else panic("a printed number reads back")
-}
-
 // A figure that rounds to zero has a plus.
 fn signed(change: F64, places: Int) -> Text {
   sign = if as_printed(change, places) < 0.0 { "-" } else { "+" }
@@ -178,23 +176,50 @@ fn causes_name(causes: [Cause]) -> Text {
   if causes.is_empty() { "undisturbed" } else { causes.map(cause_name).join(" + ") }
 }
 
+fn difference_cell(differences: Differences, measure: Measure) -> Text {
+  differences.get(measure).map(change => signed(change, measure.places)) else "-"
+}
+
 fn effects_section(counted: Table) -> Text {
   var rows: List<List<Text>> = [["", "shots", "seconds", "extraction ml/s", "low", "high", "°C"]]
   for row in counted.rows {
     rows.push([
       causes_name(row.causes),
       "{row.count}",
-      signed(row.medians.seconds, 1),
-      signed(row.medians.flow, 2),
-      signed(row.low, 2),
-      signed(row.high, 2),
-      row.medians.degrees.map(change => signed(change, 1)) else "-",
+      difference_cell(row.medians, :seconds),
+      difference_cell(row.medians, :flow),
+      signed(row.low, Measure.flow.places),
+      signed(row.high, Measure.flow.places),
+      difference_cell(row.medians, :degrees),
     ])
   }
 
   if counted.too_few_peers > 0 { rows.push(["too few peers", "{counted.too_few_peers}"]) }
   if counted.idle_unknown > 0 { rows.push(["idle unknown", "{counted.idle_unknown}"]) }
   "Effects on {counted.head.label()} (+/- against peers)\n{columns(rows, 1)}"
+}
+
+fn worst_section(worst: [Effect], measure: Measure, studied: [Shot]) -> Text {
+  title = "Worst shots by {measure.name}"
+  if worst.is_empty() { return "{title}\n  none\n" }
+  var rows: List<List<Text>> = [
+    ["", "start", "outlet", "causes", "peers", "seconds", "extraction ml/s", "°C"],
+  ]
+  for effect in worst {
+    shot = studied[effect.place]
+    rows.push([
+      "#{shot.index + 1}",
+      time.format_ms(shot.span.start),
+      shot.outlet.label(),
+      causes_name(effect.causes),
+      effect.peers.map(peer => "#{studied[peer].index + 1}").join(" "),
+      difference_cell(effect.differences, :seconds),
+      difference_cell(effect.differences, :flow),
+      difference_cell(effect.differences, :degrees),
+    ])
+  }
+
+  "{title}\n{columns(rows, 5)}"
 }
 
 type Burst { outlet: Outlet, first: Reading, last: Reading, pulses: Int }
@@ -274,7 +299,8 @@ fn usual_sections(
 
 fn effects_sections(studied: [Shot], timeline: Timeline, options: EffectsOptions) -> List<Text> {
   findings = effects.find(studied, timeline.actions, options.peer_window)
-  effects.by_head(findings).map(effects_section)
+  worst = effects.worst(findings, options.worst_by, options.worst)
+  effects.by_head(findings).map(effects_section) + [worst_section(worst, options.worst_by, studied)]
 }
 
 pub fn write(log: [Event], machine: Machine, effects_options: EffectsOptions? = none) -> Text {
