@@ -22,3 +22,19 @@ grep -Eq "^  shot \(coffee served\) +$((10 * 2016)) +$((1197 * 2016)) " report
 grep -Eq "^  cleaning +2016 +$((142 * 2016)) " report
 grep -Eq "^  unexplained +$((3 * 2016)) " report
 grep -Eq "^  in the log +$(awk '$2 == "flow" { sum += $4 } END { print sum }' large.log) " report
+
+# The effects' rows add up to the coffee served, in the usual window and in one as wide as the log.
+for window in 2h 5000h; do
+  start=$(date +%s)
+  "$PROGRAM" --effects --peer-window $window large.log > effects
+  echo "--effects within $window took $(( $(date +%s) - start )) s"
+
+  counted=$(awk -F '  +' '
+    /^Worst shots/ { exit }
+    $3 ~ /^[0-9]+$/ { sum += $3 }
+    END { print sum }
+  ' effects)
+  [ "$counted" = $((10 * 2016)) ]
+  [ "$(grep -c '^  #' effects)" = 10 ]
+  [ "$(tail -n 11 effects)" = "$(tail -n 11 report)" ]
+done
