@@ -1,43 +1,69 @@
 // Finds the undisturbed shots that each shot can fairly be compared with. A shot is named here by
 // its place in the list of all shots, which is in order of their starts.
+import ./events { Outlet }
 import ./shots { Shot }
 
 const most_peers = 5
 
-// The log doesn't name a recipe, so it's told by the water and the pre-wet.
-fn has_recipe_of(other: Shot, shot: Shot) -> Bool {
-  10 * (other.pulses - shot.pulses).abs() <= shot.pulses
-    and other.has_pre_wet() == shot.has_pre_wet()
+// Only shots of one family can be peers.
+type Family { head: Outlet, has_pre_wet: Bool }
+
+fn family_of(shot: Shot) -> Family {
+  Family { head: shot.outlet, has_pre_wet: shot.has_pre_wet() }
 }
 
-// `calm` has the places of the undisturbed shots on this one's head. The search works outward from
-// the shot, so that it can stop at the last peer however wide the window is.
-fn nearest(own: Size, calm: [Size], studied: [Shot], window: Duration) -> List<Size> {
-  shot = studied[own]
-  start = shot.span.start
-  var low = calm.partition_point(other => studied[other].span.start < start)
+// The little that the search needs. It may pass over months of another recipe's shots.
+type Profile { place: Size, start: Moment, pulses: Int }
+
+fn profile_at(place: Size, studied: [Shot]) -> Profile {
+  Profile { place, start: studied[place].span.start, pulses: studied[place].pulses }
+}
+
+fn Profile.suits(self, shot: Profile) -> Bool {
+  10 * (@pulses - shot.pulses).abs() <= shot.pulses and @place != shot.place
+}
+
+// Works outward from the shot, so that it can stop at the last peer however wide the window is.
+fn nearest(shot: Profile, near: [Profile]) -> List<Size> {
+  var low = near.partition_point(other => other.start < shot.start)
   var high = low, found = List<Size>()
-  while found.size < most_peers and (low > 0 or high < calm.size) {
-    is_earlier_next = high == calm.size
-      or (low > 0
-        and start - studied[calm[low - 1]].span.start <= studied[calm[high]].span.start - start)
-    other = calm[if is_earlier_next { low - 1 } else { high }]
-    if (studied[other].span.start - start).abs() > window { break }
-    if other != own and has_recipe_of(studied[other], shot) { found.push(other) }
-    if is_earlier_next { low -= 1 } else { high += 1 }
+  while found.size < most_peers {
+    while low > 0 and not near[low - 1].suits(shot) { low -= 1 }
+    while high < near.size and not near[high].suits(shot) { high += 1 }
+    if low > 0
+        and (high == near.size
+          or shot.start - near[low - 1].start <= near[high].start - shot.start) {
+      low -= 1
+      found.insert(0, near[low].place)
+    } else if high < near.size {
+      found.push(near[high].place)
+      high += 1
+    } else {
+      break
+    }
   }
 
-  found.sorted()
+  found
+}
+
+fn within(window: Duration, start: Moment, calm: [Profile]) -> [Profile] {
+  recent = calm[calm.partition_point(other => start - other.start > window)..]
+  recent[..recent.partition_point(other => other.start - start <= window)]
+}
+
+fn undisturbed_by_family(studied: [Shot]) -> Map<Family, List<Profile>> {
+  List<Profile>
+    .filled_by(studied.size, place => profile_at(place, studied))
+    .filter(profile => studied[profile.place].is_undisturbed())
+    .group_by(profile => family_of(studied[profile.place]))
 }
 
 // Returns the peers of each shot, in order.
 pub fn of_each(studied: [Shot], window: Duration) -> List<List<Size>> {
-  calm_by_head = List<Size>
-    .filled_by(studied.size, place => place)
-    .filter(place => studied[place].is_undisturbed())
-    .group_by(place => studied[place].outlet)
-  List.filled_by(studied.size, own => {
-    calm = calm_by_head.get(studied[own].outlet) else return []
-    nearest(own, calm, studied, window)
+  families = undisturbed_by_family(studied)
+  List.filled_by(studied.size, place => {
+    calm = families.get(family_of(studied[place])) else return []
+    shot = profile_at(place, studied)
+    nearest(shot, within(window, shot.start, calm))
   })
 }
