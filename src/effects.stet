@@ -3,7 +3,7 @@ import ./actions { Action, Kind }
 import ./compare { as_printed, head_order, median }
 import ./events { Outlet }
 import ./peers
-import ./shots { Shot }
+import ./shots { Shot, start_in_order }
 
 const fewest_peers = 3
 
@@ -89,6 +89,8 @@ fn outcome_of(place: Size, peer_places: [Size], studied: [Shot], all: [Action]) 
 
 // Returns a finding for each shot, in the same order.
 pub fn find(studied: [Shot], all: [Action], window: Duration) -> List<Finding> {
+  proved require start_in_order(studied)
+
   peers_of = peers.of_each(studied, window)
   List.filled_by(studied.size, place => Finding {
     head: studied[place].outlet,

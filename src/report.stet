@@ -8,7 +8,7 @@ import ./events { Event, Outlet, are_chronological }
 import ./history { History, Reading, total_pulses }
 import ./idle { LongIdle }
 import ./machine { Machine }
-import ./shots { Disturbance, Shot }
+import ./shots { Disturbance, Shot, start_in_order }
 import ./strays { StrayFlow }
 import ./timeline { Stray, Timeline }
 
@@ -298,6 +298,8 @@ fn usual_sections(
 }
 
 fn effects_sections(studied: [Shot], timeline: Timeline, options: EffectsOptions) -> List<Text> {
+  proved require start_in_order(studied)
+
   findings = effects.find(studied, timeline.actions, options.peer_window)
   worst = effects.worst(findings, options.worst_by, options.worst)
   effects.by_head(findings).map(effects_section) + [worst_section(worst, options.worst_by, studied)]

@@ -42,11 +42,12 @@ pub fn Shot.is_undisturbed(self) -> Bool { not @is_overlapped() and @idle is :sh
 
 pub fn Shot.has_pre_wet(self) -> Bool { @phases.any(phase => phase.step is :pre_wet) }
 
-// Whether it has its own action's outlet, time, phases and idle.
+// Whether it has its own action's outlet, time, pulses, phases and idle.
 spec fn Shot.describes(self, all: [Action], history: History, machine: Machine) -> Bool {
   action = all.get(@index) else return false
   @outlet == action.outlet
     and @span == action.span()
+    and @pulses == action.runs.sum(run => run.pulses)
     and divide_exactly(@phases, @span, action.runs.flat_map(run => run.opening.readings))
     and is_idle_by_rule(
       @idle,
@@ -67,6 +68,12 @@ spec fn Shot.lists_overlaps(self, all: [Action]) -> Bool {
 
 spec fn Shot.lists_stray_flows(self, timeline: Timeline, machine: Machine) -> Bool {
   are_flows_beside(@stray_flows, timeline.unexplained, @outlet, @span, machine)
+}
+
+pub spec fn start_in_order(studied: [Shot]) -> Bool {
+  every later in 0..studied.size {
+    every earlier in 0..later { studied[earlier].span.start <= studied[later].span.start }
+  }
 }
 
 // The mean of the head's temperature samples in this span, if it has any.
@@ -169,6 +176,7 @@ pub fn study(history: History, timeline: Timeline, machine: Machine) -> List<Sho
   claim result.map(shot => Int(shot.index))
     == range_list(0, timeline.actions.size).filter(index => timeline.actions[index].kind is :shot)
 
+  claim start_in_order(result)
   claim every shot in result {
     shot.describes(timeline.actions, history, machine) and shot.lists_overlaps(timeline.actions)
   }
@@ -192,6 +200,8 @@ pub fn study(history: History, timeline: Timeline, machine: Machine) -> List<Sho
     invariant every shot in found {
       shot.describes(timeline.actions, history, machine) and shot.lists_overlaps(timeline.actions)
     }
+
+    invariant start_in_order(found) and every shot in found { shot.index < index }
 
     if action.kind is :shot {
       found.push(Shot.of(index, timeline, near[index], history, machine))
