@@ -2,6 +2,7 @@
 import ./actions { Action, Kind }
 import ./compare { as_printed, head_order, median }
 import ./events { Outlet }
+import ./peer_rules { are_peers, is_calm }
 import ./peers
 import ./shots { Shot, start_in_order }
 
@@ -51,9 +52,30 @@ fn Cause.rank(self) -> Int {
   }
 }
 
+spec fn is_cause(cause: Cause, shot: Shot, all: [Action]) -> Bool {
+  match cause {
+    :overlap(kind) => any other in shot.disturbances { all.get(other.index)?.kind == kind }
+    :unexplained => shot.stray_flows.size > 0
+    :idle => shot.idle is :long(rest) and not rest.is_rinsed
+    :rinsed_idle => shot.idle is :long(rest) and rest.is_rinsed
+  }
+}
+
 fn causes_of(shot: Shot, all: [Action]) -> List<Cause> {
+  claim every cause: Cause { result.has(cause) == is_cause(cause, shot, all) }
+  claim result.is_empty() == (is_calm(shot) or (shot.idle is :unknown and not shot.is_overlapped()))
+
   var causes = List<Cause>()
-  for other in shot.disturbances { causes.push_unique(:overlap(all[other.index].kind)) }
+  for done, other in shot.disturbances {
+    invariant every cause: Cause {
+      causes.has(cause)
+        == (cause is :overlap(kind)
+          and any seen in shot.disturbances[..done] { all.get(seen.index)?.kind == kind })
+    }
+
+    causes.push_unique(:overlap(all[other.index].kind))
+  }
+
   if not shot.stray_flows.is_empty() { causes.push(:unexplained) }
   if shot.idle is :long(rest) {
     causes.push(if rest.is_rinsed { :rinsed_idle } else { :idle })
@@ -75,6 +97,26 @@ fn differences_from(shot: Shot, peer_places: [Size], studied: [Shot]) -> Differe
   }
 }
 
+spec fn Outcome.is_by_rule(
+  self,
+  place: Int,
+  studied: [Shot],
+  all: [Action],
+  window: Duration,
+) -> Bool {
+  shot = studied.get(place) else return false
+  match self {
+    :idle_unknown => shot.idle is :unknown
+    :too_few_peers => shot.idle is not :unknown
+      and any few: List<Size> { are_peers(few, place, studied, window) and few.size < 3 }
+    :compared(effect) => shot.idle is not :unknown
+      and effect.place == place
+      and are_peers(effect.peers, place, studied, window)
+      and effect.peers.size >= 3
+      and every cause: Cause { effect.causes.has(cause) == is_cause(cause, shot, all) }
+  }
+}
+
 fn outcome_of(place: Size, peer_places: [Size], studied: [Shot], all: [Action]) -> Outcome {
   shot = studied[place]
   if shot.idle is :unknown { return :idle_unknown }
@@ -90,6 +132,28 @@ fn outcome_of(place: Size, peer_places: [Size], studied: [Shot], all: [Action]) 
 // Returns a finding for each shot, in the same order.
 pub fn find(studied: [Shot], all: [Action], window: Duration) -> List<Finding> {
   proved require start_in_order(studied)
+  claim result.size == studied.size
+  claim every place, finding in result {
+    finding.head == studied[place].outlet
+      and finding.outcome.is_by_rule(place, studied, all, window)
+  }
+
+  // The differences come from the listed peers, and from no other shots.
+  claim every place, finding in result {
+    if finding.outcome is :compared(effect) {
+      identical(effect.differences, differences_from(studied[place], effect.peers, studied))
+    }
+  }
+
+  // The harm that must never happen: a disturbed shot passes for an ordinary one, or a shot is
+  // measured against itself, another head's or a disturbed one.
+  claim every place, finding in result {
+    if finding.outcome is :compared(effect) {
+      effect.causes.is_empty() == studied[place].is_undisturbed() and every peer in effect.peers {
+        peer != place and studied[peer].outlet == finding.head and studied[peer].is_undisturbed()
+      }
+    }
+  }
 
   peers_of = peers.of_each(studied, window)
   List.filled_by(studied.size, place => Finding {
@@ -103,6 +167,8 @@ fn Finding.effect(self) -> Effect? {
 }
 
 fn Row.of(causes: [Cause], members: [Effect]) -> Row {
+  claim result.causes == causes and result.count == members.size
+
   flows = members.map(effect => effect.differences.flow).sorted_by(flow => flow)
   dropped = flows.size / 4
   Row {
@@ -118,12 +184,66 @@ fn Row.of(causes: [Cause], members: [Effect]) -> Row {
   }
 }
 
+fn rows_of(compared: [Effect]) -> List<Row> {
+  claim result.sum(row => row.count) == compared.size
+  claim every row in result {
+    row.count == compared.count(effect => effect.causes == row.causes)
+  }
+
+  claim every effect in compared { result.count(row => row.causes == effect.causes) == 1 }
+
+  by_causes = compared.group_by(effect => effect.causes)
+  proof sum_by_groups(compared, effect => effect.causes, by_causes, _ => 1)
+  var rows = List<Row>()
+  for causes, members in by_causes {
+    invariant rows.sum(row => row.count) + _rest.entry_list().sum(entry => entry.value.sum(_ => 1))
+      == compared.size
+    invariant every row in rows {
+      row.count == compared.count(effect => effect.causes == row.causes)
+    }
+
+    invariant every other: List<Cause> {
+      rows.count(row => row.causes == other)
+        == if by_causes.has(other) and not _rest.has(other) { 1 } else { 0 }
+    }
+
+    rows.push(Row.of(causes, members))
+  }
+
+  rows.sorted_by(row => (row.causes.size, row.causes.map(cause => cause.rank())))
+}
+
+pub spec fn Table.total(self) -> Int {
+  @rows.sum(row => row.count) + @too_few_peers + @idle_unknown
+}
+
+spec fn Finding.has_causes(self, causes: [Cause]) -> Bool {
+  @outcome is :compared(effect) and effect.causes == causes
+}
+
+// Each of these shots has just one row, and each row counts just its own shots.
+spec fn Table.counts(self, own: [Finding]) -> Bool {
+  @total() == own.size
+    and @too_few_peers == own.count(finding => finding.outcome is :too_few_peers)
+    and @idle_unknown == own.count(finding => finding.outcome is :idle_unknown)
+    and (every row in @rows {
+      row.count == own.count(finding => finding.has_causes(row.causes))
+    })
+    and every finding in own {
+      if finding.outcome is :compared(effect) {
+        @rows.count(row => row.causes == effect.causes) == 1
+      }
+    }
+}
+
 fn Table.of(head: Outlet, own: [Finding]) -> Table {
-  by_causes = own.filter_map(finding => finding.effect()).group_by(effect => effect.causes)
-  rows = by_causes.map((causes, members) => Row.of(causes, members))
+  claim result.head == head and result.counts(own)
+
+  rows = rows_of(own.filter_map(finding => finding.effect()))
+  proof outcomes_add_up(own)
   Table {
     head,
-    rows: rows.sorted_by(row => (row.causes.size, row.causes.map(cause => cause.rank()))),
+    rows,
     too_few_peers: own.count(finding => finding.outcome is :too_few_peers),
     idle_unknown: own.count(finding => finding.outcome is :idle_unknown),
   }
@@ -131,7 +251,32 @@ fn Table.of(head: Outlet, own: [Finding]) -> Table {
 
 // Returns a table for each head that made a shot, in order of their numbers.
 pub fn by_head(findings: [Finding]) -> List<Table> {
-  tables = findings.group_by(finding => finding.head).map((head, own) => Table.of(head, own))
+  claim result.sum(counted => counted.total()) == findings.size
+  claim every finding in findings { result.count(counted => counted.head == finding.head) == 1 }
+  claim every counted in result {
+    counted.counts(findings.filter(finding => finding.head == counted.head))
+  }
+
+  by_outlet = findings.group_by(finding => finding.head)
+  proof sum_by_groups(findings, finding => finding.head, by_outlet, _ => 1)
+  var tables = List<Table>()
+  for head, own in by_outlet {
+    invariant tables.sum(counted => counted.total())
+        + _rest.entry_list().sum(entry => entry.value.sum(_ => 1))
+      == findings.size
+    invariant every counted in tables {
+      counted.counts(findings.filter(finding => finding.head == counted.head))
+    }
+
+    invariant every other: Outlet {
+      tables.count(counted => counted.head == other)
+        == if by_outlet.has(other) and not _rest.has(other) { 1 } else { 0 }
+    }
+
+    prove identical(own, findings.filter(finding => finding.head == head))
+    tables.push(Table.of(head, own))
+  }
+
   tables.sorted_by(counted => head_order(counted.head))
 }
 
@@ -148,4 +293,18 @@ pub fn worst(findings: [Finding], measure: Measure, count: Int) -> List<Effect> 
 
   ranked.sort_by(((figure, effect)) => (-figure, effect.place))
   ranked.first_items(count).map(((_, effect)) => effect)
+}
+
+proof fn outcomes_add_up(own: [Finding]) {
+  spec compared = own.filter_map(finding => finding.effect())
+  claim compared.size
+      + own.count(finding => finding.outcome is :too_few_peers)
+      + own.count(finding => finding.outcome is :idle_unknown)
+    == own.size
+  claim every causes: List<Cause> {
+    compared.count(effect => effect.causes == causes)
+      == own.count(finding => finding.has_causes(causes))
+  }
+
+  if own.size > 0 { outcomes_add_up(own[..own.size - 1]) }
 }

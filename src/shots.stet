@@ -176,6 +176,7 @@ pub fn study(history: History, timeline: Timeline, machine: Machine) -> List<Sho
   claim result.map(shot => Int(shot.index))
     == range_list(0, timeline.actions.size).filter(index => timeline.actions[index].kind is :shot)
 
+  claim result.size == timeline.actions.count(action => action.kind is :shot)
   claim start_in_order(result)
   claim every shot in result {
     shot.describes(timeline.actions, history, machine) and shot.lists_overlaps(timeline.actions)
