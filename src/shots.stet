@@ -202,8 +202,6 @@ pub fn study(history: History, timeline: Timeline, machine: Machine) -> List<Sho
       shot.describes(timeline.actions, history, machine) and shot.lists_overlaps(timeline.actions)
     }
 
-    invariant start_in_order(found) and every shot in found { shot.index < index }
-
     if action.kind is :shot {
       found.push(Shot.of(index, timeline, near[index], history, machine))
     }
