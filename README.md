@@ -24,10 +24,51 @@ whole one, for a made-up log. It includes:
       after idle           1     28.9  -1.5  59.5  -0.8             1.59  +0.05  94.1  +1.5
 
 Times are in UTC. Volumes are water through the meter, which is more than reaches the cup. A puck's
-flow also changes by itself during a shot, so trust the medians over any one overlap.
+flow also changes by itself during a shot, so trust the medians over any one overlap. But the medians
+pool recipes, so where those differ, use `--effects`.
 
 It exits with 1 for a damaged or out-of-order line, which it names, with 2 for a wrong option or a
 log that can't be read, and with 3 if output was lost.
+
+## Effects
+`--effects` compares each shot with its peers. In place of the usual report, it prints a table for
+each head, then the worst shots, then the totals. For a made-up café with two recipes:
+
+    Effects on head1 (+/- against peers)
+                     shots  seconds  extraction ml/s    low   high    °C
+      steaming           2     +0.0            +0.00  +0.00  +0.00  -0.7
+      refill             1     +5.0            -0.30  -0.30  -0.30  -0.2
+      too few peers      6
+      idle unknown       1
+
+    Worst shots by flow
+           start                     outlet  causes    peers     seconds  extraction ml/s    °C
+      #10  2027-01-08T07:16:00.000Z  head1   refill    #2 #4 #8     +5.0            -0.30  -0.2
+      #6   2027-01-08T07:10:00.000Z  head1   steaming  #3 #5 #9     +0.0            +0.00  -0.7
+      #12  2027-01-08T07:18:00.000Z  head1   steaming  #3 #5 #9     +0.0            +0.00     -
+
+Another shot can be a shot's *peer* if:
+- It's undisturbed, and on the same head.
+- It starts at most `--peer-window` (2h) before or after this one starts.
+- Both have a pre-wet phase, or neither has.
+- Its pulses differ from this shot's by at most a tenth of this shot's.
+
+The peers are the five of these whose starts are nearest, or all if there are fewer. The earlier wins
+a tie. A shot is *compared* if it has at least three peers and its idle is known. Its *differences*
+are its seconds, extraction flow and temperature, each minus its peers' median.
+
+A shot's *causes* are the kinds of action that overlapped it, any unexplained flow that did, and a
+long idle before it. Compared shots with just the same causes share a row, such as "steaming +
+refill", which gives the median of each difference. "low" and "high" are the ends of its flow
+differences, once a quarter of them (rounded down) is dropped from each end. The row "undisturbed"
+shows the ordinary scatter.
+
+The worst shots are the `--worst` (10) compared shots, from all heads, that have a cause and the
+largest difference, of either sign. `--worst-by` chooses it: `flow` (the default), `seconds` or
+`degrees`. Shots and peers keep their numbers from the usual report.
+
+Peers are matched by water, since the log doesn't name a recipe. So a disturbance that changes a
+shot's water may leave it with no peers, or with another recipe's.
 
 ## The log
 A log is from one machine. Each line has an RFC 3339 time and an event, and `#` starts a comment.
@@ -162,8 +203,9 @@ nothing.
 The proofs hold whenever the analysis finishes. They begin with the valves' openings, the pump's
 runs and the meters' readings, and end before the report is worded. Most say that the code follows
 the rules above, which are stated again for that in [push_rules.stet](src/push_rules.stet),
-[row_rules.stet](src/row_rules.stet), [shot_rules.stet](src/shot_rules.stet) and
-[idle_rules.stet](src/idle_rules.stet). No proof says that those rules suit a real machine.
+[row_rules.stet](src/row_rules.stet), [shot_rules.stet](src/shot_rules.stet),
+[idle_rules.stet](src/idle_rules.stet) and [peer_rules.stet](src/peer_rules.stet). No proof says that
+those rules suit a real machine.
 
 **Proved:**
 - **Pulses.** Each report of pulses in the log goes to exactly one action or to the unexplained
@@ -197,13 +239,22 @@ the rules above, which are stated again for that in [push_rules.stet](src/push_r
 - **Undisturbed shots.** A shot is undisturbed just when nothing overlapped it and its idle was
   short. A head's undisturbed medians are taken from all such shots on that head, and no others.
   Working out a median, and who is in the other groups, are only tested.
+- **Peers.** A shot's peers are just those that the rules give. So it's compared only with
+  undisturbed shots on its own head, and never with itself. It's compared just when it has three or
+  more and its idle is known, and its differences come from those peers alone. Which shots have a
+  pre-wet phase, and working out a difference, are only tested.
+- **Effects.** A compared shot has just the causes that the rules give, and none only if it's
+  undisturbed. Every shot is counted in exactly one row, on its own head, so the rows add up to the
+  coffee served. The order of the causes and the rows, a row's other figures, and the choice and
+  ranking of the worst shots are only tested.
 
 **Only tested,** on made-up logs, besides what's named above: reading the log and the options,
 finding the openings and the pump's runs (only their order is proved), an action's start and end,
 the volumes, flows and temperatures that are reported, and everything that's printed. The tests
-include plain models of the openings, late neighbors, overlaps, unexplained flow and the medians'
-groups, generated shifts on three heads, generated soaks, phases, backflushes, line ends and boiler
-sensors, jumbled events and a log of two million lines, which takes under a second and about 200 MB.
+include plain models of the openings, late neighbors, overlaps, unexplained flow, the medians' groups,
+the peers and the effects, generated shifts on three heads, generated soaks, phases, backflushes,
+line ends and boiler sensors, jumbled events and a log of two million lines, which takes under a
+second and about 200 MB, with or without `--effects`.
 
 No rule is left to a check at run time, except that the reader refuses a damaged or out-of-order
 line. It isn't proved that the program never panics. No log from a real machine has been tried, so
