@@ -241,8 +241,8 @@ those rules suit a real machine.
   Working out a median, and who is in the other groups, are only tested.
 - **Peers.** A shot's peers are just those that the rules give. So it's compared only with
   undisturbed shots on its own head, and never with itself. It's compared just when it has three or
-  more and its idle is known, and its differences come from those peers alone. Which shots have a
-  pre-wet phase, and working out a difference, are only tested.
+  more and its idle is known. Which shots have a pre-wet phase, and working out the differences from
+  those peers, are only tested.
 - **Effects.** A compared shot has just the causes that the rules give, and none only if it's
   undisturbed. Every shot is counted in exactly one row, on its own head, so the rows add up to the
   coffee served. The order of the causes and the rows, a row's other figures, and the choice and
