@@ -5,7 +5,7 @@ None.
 
 ## Rules that must always hold
 1. Every flow meter pulse is assigned to one action or listed as unexplained: never both, never
-   twice and never dropped.
+   twice and never dropped. A report on a stretch lists an action whole, or not at all.
 2. Repeated pumping against a blocked outlet is never counted as coffee served, a row of tight
    pushes included.
 3. Simultaneous shots on different heads stay separate, even though they share a pump run.
@@ -22,6 +22,9 @@ None.
    served.
 10. Without `--effects`, the report is the usual one, whatever `--peer-window`, `--worst` and
     `--worst-by` say.
+11. With `--from` or `--until`, no shot from outside the stretch is in a median or is a peer.
+12. The coffee served until any moment, and from it, add up to the whole log's.
+13. Without `--from` and `--until`, both reports cover the whole log.
 
 ## Other rules
 **The log**
@@ -85,3 +88,13 @@ None.
 - Figures are rounded only to print, and one that rounds to zero has "+".
 - `--peer-window` and `--worst` may be zero. A negative one, or an unknown `--worst-by`, is a wrong
   option, even without `--effects`.
+
+**Stretches**
+- Actions are recognized from the whole log. One that starts in the stretch keeps all of its time and
+  pulses, even past `--until`, and one that started earlier has none counted. So the totals' last row
+  may differ from the sum of the others.
+- A shot is still overlapped by an action or unexplained flow outside the stretch, by rule 6. Its
+  section gives that action's number, though the action isn't listed.
+- A run of unexplained pulses is cut at the stretch's ends, and only the part inside is listed.
+- The last row is "in the stretch" whenever either option is given, even if that covers the whole log.
+- As in the log, anything in a TIME that's finer than a microsecond is dropped.
