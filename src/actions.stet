@@ -9,6 +9,7 @@ import ./shot_rules {
   make_soaked_shot, wets_full_shot, wets_next,
 }
 import ./spans { Span }
+import ./stretches { Stretch }
 
 // The longest wait between two pushes of one cleaning cycle.
 const longest_cleaning_rest = 30s
@@ -40,6 +41,8 @@ pub fn Action.line(self) -> Size { @runs[0].opening.line }
 pub fn Action.span(self) -> Span {
   Span { start: @runs[0].opening.span.start, end: @last_run().opening.span.end }
 }
+
+pub fn Action.starts_in(self, stretch: Stretch) -> Bool { stretch.has(@span().start) }
 
 pub fn Action.readings(self) -> List<Reading> { @runs.flat_map(run => run.opening.readings) }
 

@@ -4,6 +4,7 @@ import ./effects { Measure }
 import ./events { EventLog }
 import ./machine { Amount, Machine }
 import ./report { Count, EffectsOptions }
+import ./stretches { Stretch }
 
 type Wait = Duration where it >= 0s, "can't be negative"
 
@@ -18,11 +19,13 @@ data Options {
   blind_ml: Amount = usual.blind_ml,              // the most water that a blocked head takes in
   longest_soak: Wait = usual.longest_soak,        // the longest soak with the valve closed
   long_idle: Wait = usual.long_idle,              // how long a head must rest to count as idle
+  from: Moment?,                                  // report from this time, written as in the log
+  until: Moment?,                                 // report until just before this time
   effects: Bool,                                  // compare shots with their peers instead
   peer_window: Wait = usual_effects.peer_window,  // how far off a shot's peers may start
   worst: Count = usual_effects.worst,             // how many of the worst shots to list
   worst_by: Measure = usual_effects.worst_by,     // the difference that ranks them
-}
+} where ends_are_in_order(from, until), "--until has to be later than --from"
 
 Options is cli.Cli {
   log as "LOG",
@@ -30,6 +33,10 @@ Options is cli.Cli {
   free_flow as "--free-flow RATE",
   blind_ml as "--blind-ml ML",
   worst_by as "--worst-by"
+}
+
+fn ends_are_in_order(from: Moment?, until: Moment?) -> Bool {
+  if (from, until) is (some(start), some(end)) { start < end } else { true }
 }
 
 fn Options.machine(self) -> Machine {
@@ -57,7 +64,8 @@ fn main() -> u8 {
     }
   }
 
-  text = report.write(log.events, options.machine(), options.effects_options())
+  stretch = Stretch { from: options.from, until: options.until }
+  text = report.write(log.events, options.machine(), options.effects_options(), stretch)
   io.with_stdout(add => add(text)) catch e {
     return io.report(3, "shots: the report is incomplete: {e}")
   }

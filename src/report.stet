@@ -10,7 +10,8 @@ import ./idle { LongIdle }
 import ./machine { Machine }
 import ./shots { Disturbance, Shot, start_in_order }
 import ./strays { StrayFlow }
-import ./timeline { Stray, Timeline }
+import ./stretches { Stretch }
+import ./timeline { Stray, Timeline, Total }
 
 // Unexplained pulses on one meter are listed together while they come at least this often.
 const longest_burst_gap = 5s
@@ -38,10 +39,11 @@ fn action_name(action: Action) -> Text {
   name
 }
 
-fn actions_section(timeline: Timeline) -> Text {
-  if timeline.actions.is_empty() { return "Actions\n  none\n" }
+fn actions_section(timeline: Timeline, stretch: Stretch) -> Text {
+  if not timeline.actions.any(action => action.starts_in(stretch)) { return "Actions\n  none\n" }
   var rows: List<List<Text>> = [["", "start", "outlet", "action", "seconds", "pulses", "line"]]
   for index, action in timeline.actions {
+    if not action.starts_in(stretch) { continue }
     rows.push([
       "#{index + 1}",
       time.format_ms(action.span().start),
@@ -240,10 +242,10 @@ fn bursts(strays: [Stray]) -> List<Burst> {
   found
 }
 
-fn unexplained_section(timeline: Timeline) -> Text {
-  if timeline.unexplained.is_empty() { return "Unexplained pulses\n  none\n" }
+fn unexplained_section(strays: [Stray]) -> Text {
+  if strays.is_empty() { return "Unexplained pulses\n  none\n" }
   var rows: List<List<Text>> = [["start", "outlet", "seconds", "pulses", "first line", "last line"]]
-  for burst in bursts(timeline.unexplained) {
+  for burst in bursts(strays) {
     rows.push([
       time.format_ms(burst.first.at),
       burst.outlet.label(),
@@ -261,23 +263,26 @@ fn totals_row(name: Str, count: Str, pulses: Int, machine: Machine) -> List<Text
   [name, count, "{pulses}", machine.ml(pulses).to_fixed(1)]
 }
 
-fn logged_pulses(log: [Event]) -> Int {
-  log.sum(event => if event.change is :flow(_, pulses) { Int(pulses) } else { 0 })
+fn logged_pulses(log: [Event], stretch: Stretch) -> Int {
+  log.sum(event => {
+    if event.change is :flow(_, pulses) and stretch.has(event.at) { Int(pulses) } else { 0 }
+  })
 }
 
 // The last row is counted straight from the log, so that a reader can check the others against it.
-fn totals_section(log: [Event], timeline: Timeline, machine: Machine) -> Text {
+// They may differ where an action crosses an end of the stretch.
+fn totals_section(log: [Event], timeline: Timeline, machine: Machine, stretch: Stretch) -> Text {
   var rows: List<List<Text>> = [["", "count", "pulses", "ml"]]
   for kind in Kind.all {
     name = if kind is :shot { "shot (coffee served)" } else { kind.name }
-    count = timeline.actions.count(action => action.kind == kind)
-    pulses = timeline.actions.sum(action => if action.kind == kind { action.pulses() } else { 0 })
+    Total { count, pulses } = timeline.total(kind, stretch)
     rows.push(totals_row(name, "{count}", pulses, machine))
   }
 
-  unexplained = total_pulses(timeline.unexplained.map(stray => stray.reading))
+  unexplained = total_pulses(timeline.unexplained_in(stretch).map(stray => stray.reading))
   rows.push(totals_row("unexplained", "", unexplained, machine))
-  rows.push(totals_row("in the log", "", logged_pulses(log), machine))
+  covered = if stretch.is_whole_log() { "in the log" } else { "in the stretch" }
+  rows.push(totals_row(covered, "", logged_pulses(log, stretch), machine))
   "Totals\n{columns(rows, 1)}"
 }
 
@@ -286,14 +291,15 @@ fn usual_sections(
   history: History,
   timeline: Timeline,
   machine: Machine,
+  stretch: Stretch,
 ) -> List<Text> {
-  var sections: List<Text> = [actions_section(timeline)]
+  var sections: List<Text> = [actions_section(timeline, stretch)]
   for shot in studied {
     sections.push(shot_section(shot, history, timeline, machine))
   }
 
   for head in compare.by_head(studied, timeline.actions) { sections.push(comparison_section(head)) }
-  sections.push(unexplained_section(timeline))
+  sections.push(unexplained_section(timeline.unexplained_in(stretch)))
   sections
 }
 
@@ -305,20 +311,25 @@ fn effects_sections(studied: [Shot], timeline: Timeline, options: EffectsOptions
   effects.by_head(findings).map(effects_section) + [worst_section(worst, options.worst_by, studied)]
 }
 
-pub fn write(log: [Event], machine: Machine, effects_options: EffectsOptions? = none) -> Text {
+pub fn write(
+  log: [Event],
+  machine: Machine,
+  effects_options: EffectsOptions? = none,
+  stretch: Stretch = Stretch {},
+) -> Text {
   proved require are_chronological(log)
 
   if log.is_empty() { return "The log has no events.\n" }
   history = History.of(log)
   timeline = Timeline.of(history, machine)
-  studied = shots.study(history, timeline, machine)
+  studied = shots.study(history, timeline, machine, stretch)
 
   var sections = if effects_options is some(options) {
     effects_sections(studied, timeline, options)
   } else {
-    usual_sections(studied, history, timeline, machine)
+    usual_sections(studied, history, timeline, machine, stretch)
   }
 
-  sections.push(totals_section(log, timeline, machine))
+  sections.push(totals_section(log, timeline, machine, stretch))
   sections.join("\n")
 }

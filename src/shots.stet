@@ -9,6 +9,7 @@ import ./neighbors { Neighbor, disturbs }
 import ./phases { Phase, Step, divide_exactly }
 import ./spans { Span }
 import ./strays { StrayFlow, are_flows_beside, flows_beside }
+import ./stretches { Stretch }
 import ./timeline { Timeline, come_in_order }
 
 // Flow over less time than this is mostly the meter's rounding.
@@ -74,6 +75,10 @@ pub spec fn start_in_order(studied: [Shot]) -> Bool {
   every later in 0..studied.size {
     every earlier in 0..later { studied[earlier].span.start <= studied[later].span.start }
   }
+}
+
+spec fn is_served_in(stretch: Stretch, action: Action) -> Bool {
+  action.kind is :shot and action.starts_in(stretch)
 }
 
 // The mean of the head's temperature samples in this span, if it has any.
@@ -168,15 +173,22 @@ fn Shot.of(
   }
 }
 
-pub fn study(history: History, timeline: Timeline, machine: Machine) -> List<Shot> {
+// Returns the shots that start in the stretch. Each is judged against the whole timeline, since
+// what disturbed it may have begun outside.
+pub fn study(
+  history: History,
+  timeline: Timeline,
+  machine: Machine,
+  stretch: Stretch,
+) -> List<Shot> {
   proved require every action in timeline.actions { action.is_orderly() }
   proved require begin_in_order(timeline.actions) and come_in_order(timeline.unexplained)
 
-  // Each shot is studied once, and nothing else is.
-  claim result.map(shot => Int(shot.index))
-    == range_list(0, timeline.actions.size).filter(index => timeline.actions[index].kind is :shot)
+  // Each shot that starts in the stretch is studied once, and nothing else is.
+  claim result.map(shot => Int(shot.index)) == range_list(0, timeline.actions.size)
+    .filter(index => is_served_in(stretch, timeline.actions[index]))
 
-  claim result.size == timeline.actions.count(action => action.kind is :shot)
+  claim result.size == timeline.actions.count(action => is_served_in(stretch, action))
   claim start_in_order(result)
   claim every shot in result {
     shot.describes(timeline.actions, history, machine) and shot.lists_overlaps(timeline.actions)
@@ -202,7 +214,7 @@ pub fn study(history: History, timeline: Timeline, machine: Machine) -> List<Sho
       shot.describes(timeline.actions, history, machine) and shot.lists_overlaps(timeline.actions)
     }
 
-    if action.kind is :shot {
+    if action.kind is :shot and action.starts_in(stretch) {
       found.push(Shot.of(index, timeline, near[index], history, machine))
     }
   }

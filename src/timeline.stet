@@ -1,5 +1,5 @@
 // Everything that was recognized in one log.
-import ./actions { Action, begin_in_order, could_be_coffee, cover, times_assigned }
+import ./actions { Action, Kind, begin_in_order, could_be_coffee, cover, times_assigned }
 import ./events { Event, Outlet, are_chronological }
 import ./history {
   History, Opening, Reading, follow_each_other, quiet_before, times_logged, times_tracked,
@@ -12,12 +12,15 @@ import ./runs { Run }
 import ./shot_rules { is_one_shot }
 import ./spans { Span, is_shared_part }
 import ./steam
+import ./stretches { Stretch }
 
 // Pulses that came while their outlet's valve was closed.
 pub data Stray { outlet: Outlet, reading: Reading }
 
 // Both lists are in the log's order.
 pub data Timeline { actions: List<Action>, unexplained: List<Stray> }
+
+pub data Total { count: Size, pulses: Int }
 
 spec fn times_unexplained(strays: [Stray], outlet: Outlet, reading: Reading) -> Int {
   strays.count(stray => stray.outlet == outlet and stray.reading == reading)
@@ -153,6 +156,23 @@ pub fn Timeline.of(history: History, machine: Machine) -> Timeline {
   found.sort_by(action => (action.span().start, action.line()))
   unexplained.sort_by(stray => (stray.reading.at, stray.reading.line))
   Timeline { actions: found, unexplained }
+}
+
+// Adds up the actions of this kind that start in the stretch, with all of their pulses.
+pub fn Timeline.total(self, kind: Kind, stretch: Stretch) -> Total {
+  var total = Total { count: 0, pulses: 0 }
+  for action in @actions {
+    if action.kind == kind and action.starts_in(stretch) {
+      total.count += 1
+      total.pulses += action.pulses()
+    }
+  }
+
+  total
+}
+
+pub fn Timeline.unexplained_in(self, stretch: Stretch) -> List<Stray> {
+  @unexplained.filter(stray => stretch.has(stray.reading.at))
 }
 
 // Each report of pulses is listed as often as it was logged, under the outlet whose meter gave it.
