@@ -1,6 +1,7 @@
 // A make-believe machine for the tests. It's told what the barista does, and writes the log.
 import time
 import ./events { Event, EventLog }
+import ./stretches { Stretch }
 
 // Water moves for this many seconds, at this many ml/s.
 pub type Stage = pumped(F64, F64) | unpumped(F64, F64)
@@ -75,4 +76,20 @@ pub fn Bench.events(self) -> List<Event> {
   log = @log()
   for line in log.lines() { parsed.add_line(line) }
   parsed.events
+}
+
+// The plain models' version of a stretch, in milliseconds.
+pub data Cut { from: Int? = none, until: Int? = none }
+
+// Picks two of these times. If they're the same, the later end is open.
+pub fn Cut.among(times: [Int], picks: (Size, Size)) -> Cut {
+  first = times[picks.0 % times.size]
+  second = times[times.size - 1 - picks.1 % times.size]
+  Cut { from: min(first, second), until: if first == second { none } else { max(first, second) } }
+}
+
+pub fn Cut.keeps(self, at: Int) -> Bool { (@from else at) <= at < (@until else at + 1) }
+
+pub fn Cut.stretch(self) -> Stretch {
+  Stretch { from: @from.map(at => Moment.from_ms(at)), until: @until.map(at => Moment.from_ms(at)) }
 }

@@ -1,6 +1,6 @@
 // Generated shifts, whose printed effects are checked against a plain model.
 import time
-import ./bench { Bench, Stage, rinse }
+import ./bench { Bench, Cut, Stage, rinse }
 import ./machine { Machine }
 import ./report { EffectsOptions }
 
@@ -193,11 +193,13 @@ fn modeled_worst(all: [Modeled], figure: Int, count: Few) -> List<Text> {
   [title, "start outlet causes peers seconds extraction ml/s °C"] + lines
 }
 
+// Each shift is checked whole, and as a stretch from one shot's start until another's.
 test "the tables and the worst shots are those of a plain model" (
   rounds: Rounds,
   narrowing: Minutes,
   worst_by: Measure,
   omitted: Few,
+  ends: (Size, Size),
 ) {
   var shift = Shift { bench: Bench.new(), last_used: Map(), made: [] }
   shift.bench.note(0.0, "pump off")
@@ -209,7 +211,9 @@ test "the tables and the worst shots are those of a plain model" (
   // Small numbers are drawn most often, and a wide window and a long list test more.
   window = 90 - narrowing
   worst = 6 - omitted
-  all = shift.made.map(shot => Modeled { shot, peers: modeled_peers(shot, shift.made, window) })
+  cut = each(Cut {}, Cut.among([0] + shift.made.map(shot => 1000 * shot.start), ends))
+  made = shift.made.filter(shot => cut.keeps(1000 * shot.start))
+  all = made.map(shot => Modeled { shot, peers: modeled_peers(shot, made, window) })
   var expected = List<Text>()
   for head in 1..=2 {
     own = all.filter(one => one.shot.head == head)
@@ -219,7 +223,7 @@ test "the tables and the worst shots are those of a plain model" (
   expected.append(modeled_worst(all, Int(worst_by), worst))
 
   options = EffectsOptions { peer_window: 1m * window, worst, worst_by }
-  printed = report.write(shift.bench.events(), Machine {}, options)
+  printed = report.write(shift.bench.events(), Machine {}, options, cut.stretch())
   lines = printed.cut_text("\nTotals\n").0.lines()
   expect lines.map(line => line.words().map(word => "{word}").join(" ")) == expected
 }

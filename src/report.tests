@@ -1,5 +1,5 @@
 // Generated shifts and generated nonsense, checked against the printed report.
-import ./bench { Bench, Stage, backflush, rinse, shot }
+import ./bench { Bench, Cut, Stage, backflush, rinse, shot }
 
 table Job     | printed_as: Str | seconds: Int | pulses: Int {
   plain_shot  | "shot"          | 27           | 114
@@ -178,16 +178,25 @@ fn plain_median(values: [Int]) -> F64 {
 
 type Jobs = List<(Head, Delay, Job)> where it.size <= 12
 
-test "each shot is in the medians that a plain model puts it in" (jobs: Jobs, long_idle: Delay) {
+// Each shift is checked whole, and as a stretch from one job's start until another's.
+test "each shot is in the medians that a plain model puts it in" (
+  jobs: Jobs,
+  long_idle: Delay,
+  ends: (Size, Size),
+) {
   var bench = Bench.new()
   bench.note(0.0, "pump off")
   shift = bench.work(jobs)
   idle_seconds = 1 + 2 * long_idle
-  report = write(bench.events(), Machine { long_idle: 1s * idle_seconds })
+  cut = each(Cut {}, Cut.among([0] + shift.map(done => 1000 * done.start), ends))
+  report = write(bench.events(), Machine { long_idle: 1s * idle_seconds }, stretch: cut.stretch())
+  by_head = shift
+    .filter(done => done.printed_as(shift) == "shot" and cut.keeps(1000 * done.start))
+    .group_by(done => done.head)
+  expect report.count("Medians on") == by_head.size
+
   var undisturbed = 0
-  for head, served in shift
-      .filter(done => done.printed_as(shift) == "shot")
-      .group_by(done => done.head) {
+  for head, served in by_head {
     var members = Map<Text, List<Done>>()
     for done in served {
       for group in modeled_groups(done, shift, idle_seconds) {
@@ -619,4 +628,96 @@ test signed {
   -0.006, 2 => "-0.01"
   -0.25, 1  => "-0.3"
   0.25, 1   => "+0.3"
+}
+
+fn logged_ms(text: Str) -> Int { time.parse(text)?.ms() else panic("that word is a time") }
+
+fn shot_sections(report: Str) -> List<Text> {
+  report.split_text("\n\n").filter(part => part.starts_with("Shot #")).map(part => "{part}")
+}
+
+// The count and the pulses in each of the totals' rows for a kind of action.
+fn kind_totals(report: Str) -> List<(Int, Int)> {
+  rows = rows_of(report, "Totals")[..Kind.all.size]
+  rows.map(row => (number_from_end(row, 3), number_from_end(row, 2)))
+}
+
+type DripGap = Int where 0 <= it <= 8
+type Nudge = Int where -1 <= it <= 1
+
+test "a stretch has the whole report's own actions and shots, and the pulses reported in it" (
+  jobs: Jobs,
+  drip_gaps: List<DripGap>,
+  ends: (Size, Size),
+  nudge: Nudge,
+) {
+  var bench = Bench.new(), drips = List<Int>()
+  bench.note(0.0, "pump off")
+  shift = bench.work(jobs)
+  for gap in drip_gaps { drips.push((drips.last() else 0) + 1000 * gap) }
+  for at in drips { bench.notes.push((at, "flow head4 6")) }
+
+  // The ends fall at the start or in the middle of a job, at a drip, or 1 ms to either side.
+  times = [0] + shift.flat_map(done => [1000 * done.start, 1000 * done.start + 3000]) + drips
+  both = Cut.among(times.map(at => at + nudge), ends)
+  cut = each(both, Cut { from: both.until }, Cut { until: both.until })
+  whole = write(bench.events(), Machine {})
+  part = write(bench.events(), Machine {}, stretch: cut.stretch())
+
+  listed = rows_of(whole, "Actions").filter(row => cut.keeps(logged_ms(row[1])))
+  expect rows_of(part, "Actions") == listed
+  expect shot_sections(part)
+    == shot_sections(whole).filter(text => listed.any(row => text.starts_with("Shot {row[0]} ")))
+  expect kind_totals(part) == Kind.all.map(kind => {
+    own = listed.filter(row => row[3] == kind.name)
+    (own.size, own.sum(row => number_from_end(row, 2)))
+  })
+
+  kept = drips.filter(at => cut.keeps(at))
+  var groups = List<(Int, Int)>()
+  for index, at in kept {
+    if index == 0 or at - kept[index - 1] > 5000 { groups.push((at, 0)) }
+    groups[groups.size - 1].1 += 6
+  }
+
+  expect rows_of(part, "Unexplained pulses")
+      .map(row => (logged_ms(row[0]), number_from_end(row, 3)))
+    == groups
+
+  reported = bench.notes
+    .filter(((at, words)) => cut.keeps(at) and words.starts_with("flow"))
+    .sum(((_, words)) => words.cut_last(' ').1?.to_int() else panic("it ends with its pulses"))
+  expect rows_of(part, "Totals")[Kind.all.size..].map(row => row[..row.size - 1].join(" ")) == [
+    "unexplained {6 * kept.size}",
+    "in the {if cut == Cut {} { "log" } else { "stretch" }} {reported}",
+  ]
+}
+
+test "wherever a soaked shot is cut, it's served once, and whole" {
+  var bench = Bench.new()
+  bench.perform(:closed_soak, 100.0, "head1")
+  at = Moment.from_ms(each(99_999, 100_000, 100_001, 105_000, 108_000, 132_000, 132_001))
+  served = [Stretch { until: at }, Stretch { from: at }].map(stretch => {
+    kind_totals(write(bench.events(), Machine {}, stretch: stretch))[0]
+  })
+
+  expect served.list() == if at.ms() > 100_000 { [(1, 100), (0, 0)] } else { [(0, 0), (1, 100)] }
+}
+
+test "work outside the stretch still keeps a shot from being undisturbed" {
+  var bench = calm_shot()
+  bench.run(95.0, "wand1", [:unpumped(10.0, 0.0)])
+  bench.note(115.0, "flow head2 11")
+  bench.run(120.0, "refill", [:pumped(1.0, 0.0)])
+  report =
+    write(bench.events(), Machine {}, stretch: Cut { from: 100_000, until: 110_000 }.stretch())
+  expect rows_of(report, "Actions").map(row => row[0]) == ["#3"]
+  expect shot_sections(report)[0].lines().filter(line => line.starts_with("  overlapped")) == [
+    "  overlapped #2 steaming on wand1 for 5.0 s (fill, extraction)",
+    "  overlapped #4 refill for 1.0 s (extraction)",
+    "  overlapped 5.5 ml of unexplained flow on head2",
+  ]
+
+  expect report.contains("(no undisturbed shot to compare with)")
+  expect report.contains("Unexplained pulses\n  none\n")
 }
