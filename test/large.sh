@@ -38,3 +38,18 @@ for window in 2h 5000h; do
   [ "$(grep -c '^  #' effects)" = 10 ]
   [ "$(tail -n 11 effects)" = "$(tail -n 11 report)" ]
 done
+
+# The coffee served until a moment, and from it, add up. This one is in the middle of a shot, which
+# is the second of its hour, and the 1,008 hours before that make up half of the log.
+moment=2027-04-01T09:01:50+02:00
+for mode in "" --effects; do
+  start=$(date +%s)
+  "$PROGRAM" $mode --until $moment large.log > earlier
+  "$PROGRAM" $mode --from $moment large.log > later
+  echo "two stretches ${mode:+with $mode }took $(( $(date +%s) - start )) s"
+
+  grep -Eq "^  shot \(coffee served\) +$((10 * 1008 + 2)) +$((1197 * 1008 + 238)) " earlier
+  grep -Eq "^  shot \(coffee served\) +$((10 * 1008 - 2)) +$((1197 * 1008 - 238)) " later
+  reported=$(awk '/^  in the stretch/ { sum += $4 } END { print sum }' earlier later)
+  grep -Eq "^  in the log +$reported " report
+done
