@@ -8,7 +8,7 @@ import ./events { Event, Outlet, are_chronological }
 import ./history { History, Reading, total_pulses }
 import ./idle { LongIdle }
 import ./machine { Machine }
-import ./shots { Disturbance, Shot, start_in_order }
+import ./shots { Disturbance, Shot, start_in_order, start_within }
 import ./strays { StrayFlow }
 import ./stretches { Stretch }
 import ./timeline { Stray, Timeline, Total }
@@ -318,6 +318,10 @@ pub fn write(
   stretch: Stretch = Stretch {},
 ) -> Text {
   proved require are_chronological(log)
+
+  // The harm that must never happen: a shot from outside the stretch is in a median, or is a peer.
+  claim before compare.by_head(pooled, _) { start_within(stretch, pooled) }
+  claim before effects.find(pooled, _, _) { start_within(stretch, pooled) }
 
   if log.is_empty() { return "The log has no events.\n" }
   history = History.of(log)

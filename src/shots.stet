@@ -9,7 +9,7 @@ import ./neighbors { Neighbor, disturbs }
 import ./phases { Phase, Step, divide_exactly }
 import ./spans { Span }
 import ./strays { StrayFlow, are_flows_beside, flows_beside }
-import ./stretches { Stretch }
+import ./stretches { Stretch, is_in_stretch }
 import ./timeline { Timeline, come_in_order }
 
 // Flow over less time than this is mostly the meter's rounding.
@@ -78,7 +78,11 @@ pub spec fn start_in_order(studied: [Shot]) -> Bool {
 }
 
 spec fn is_served_in(stretch: Stretch, action: Action) -> Bool {
-  action.kind is :shot and action.starts_in(stretch)
+  action.kind is :shot and is_in_stretch(action.span().start, stretch)
+}
+
+pub spec fn start_within(stretch: Stretch, studied: [Shot]) -> Bool {
+  every shot in studied { is_in_stretch(shot.span.start, stretch) }
 }
 
 // The mean of the head's temperature samples in this span, if it has any.
@@ -189,7 +193,7 @@ pub fn study(
     .filter(index => is_served_in(stretch, timeline.actions[index]))
 
   claim result.size == timeline.actions.count(action => is_served_in(stretch, action))
-  claim start_in_order(result)
+  claim start_in_order(result) and start_within(stretch, result)
   claim every shot in result {
     shot.describes(timeline.actions, history, machine) and shot.lists_overlaps(timeline.actions)
   }

@@ -12,7 +12,7 @@ import ./runs { Run }
 import ./shot_rules { is_one_shot }
 import ./spans { Span, is_shared_part }
 import ./steam
-import ./stretches { Stretch }
+import ./stretches { Stretch, is_in_stretch }
 
 // Pulses that came while their outlet's valve was closed.
 pub data Stray { outlet: Outlet, reading: Reading }
@@ -158,8 +158,23 @@ pub fn Timeline.of(history: History, machine: Machine) -> Timeline {
   Timeline { actions: found, unexplained }
 }
 
+spec fn is_counted(action: Action, kind: Kind, stretch: Stretch) -> Bool {
+  action.kind == kind and is_in_stretch(action.span().start, stretch)
+}
+
+spec fn counted_pulses(all: [Action], kind: Kind, stretch: Stretch) -> Int {
+  all.sum(action => if is_counted(action, kind, stretch) {
+    action.runs.sum(run => run.pulses)
+  } else {
+    0
+  })
+}
+
 // Adds up the actions of this kind that start in the stretch, with all of their pulses.
 pub fn Timeline.total(self, kind: Kind, stretch: Stretch) -> Total {
+  claim result.count == @actions.count(action => is_counted(action, kind, stretch))
+  claim result.pulses == counted_pulses(@actions, kind, stretch)
+
   var total = Total { count: 0, pulses: 0 }
   for action in @actions {
     if action.kind == kind and action.starts_in(stretch) {
@@ -173,6 +188,17 @@ pub fn Timeline.total(self, kind: Kind, stretch: Stretch) -> Total {
 
 pub fn Timeline.unexplained_in(self, stretch: Stretch) -> List<Stray> {
   @unexplained.filter(stray => stretch.has(stray.reading.at))
+}
+
+// Wherever the log is cut, no coffee is lost or served twice, and nor is any other kind of action.
+pub proof fn stretches_add_up(timeline: Timeline, kind: Kind, at: Moment) {
+  claim if timeline.total(kind, Stretch { until: at }) returns earlier {
+    if timeline.total(kind, Stretch { from: at }) returns later {
+      if timeline.total(kind, Stretch {}) returns whole {
+        earlier.count + later.count == whole.count and earlier.pulses + later.pulses == whole.pulses
+      }
+    }
+  }
 }
 
 // Each report of pulses is listed as often as it was logged, under the outlet whose meter gave it.
