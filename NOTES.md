@@ -90,11 +90,10 @@ None.
   option, even without `--effects`.
 
 **Stretches**
-- Actions are recognized from the whole log. One that starts in the stretch keeps all of its time and
-  pulses, even past `--until`, and one that started earlier has none counted. So the totals' last row
-  may differ from the sum of the others.
-- A shot is still overlapped by an action or unexplained flow outside the stretch, by rule 6. Its
-  section gives that action's number, though the action isn't listed.
+- A shot's section gives the number of an action that overlapped it, even one that starts outside the
+  stretch and so isn't listed. By rule 6, that shot is still disturbed.
+- Each report rounds its own ml, so two stretches' figures may add up to 0.1 more or less than the
+  whole log's. Their counts and pulses add up exactly.
 - A run of unexplained pulses is cut at the stretch's ends, and only the part inside is listed.
 - The last row is "in the stretch" whenever either option is given, even if that covers the whole log.
 - As in the log, anything in a TIME that's finer than a microsecond is dropped.

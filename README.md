@@ -70,6 +70,23 @@ largest difference, of either sign. `--worst-by` chooses it: `flow` (the default
 Peers are matched by water, since the log doesn't name a recipe. So a disturbance that changes a
 shot's water may leave it with no peers, or with another recipe's.
 
+## A stretch of time
+`--from` and `--until`, alone or together, limit either report to a *stretch*. It includes `--from`
+and leaves out `--until`, which must be later. Write each time as in the log, with any offset:
+
+    tmp/main --from 2027-01-08T08:05:00+01:00 --until 2027-01-08T08:10:00+01:00 examples/morning.log
+
+- The actions are those that start in the stretch, with their numbers and lines from the whole log's
+  report. The shots' sections, medians, peers, effects and worst shots come from just those.
+- A shot's own section is the same as in the whole report. So its idle, or something that overlapped
+  it, may be outside the stretch.
+- The unexplained pulses are those reported in the stretch.
+- The totals count those actions and unexplained pulses. Their last row, "in the stretch", gives all
+  the pulses that were reported in it. An action is counted whole, where it starts, so the other rows
+  may not add up to that one if an action crosses either end.
+
+The whole log is still read, so a damaged or out-of-order line is refused wherever it is.
+
 ## The log
 A log is from one machine. Each line has an RFC 3339 time and an event, and `#` starts a comment.
 Lines end with LF or CR LF. A line is damaged if its comment has more than white space after a CR.
@@ -247,14 +264,19 @@ those rules suit a real machine.
   undisturbed. Every shot is counted in exactly one row, on its own head, so the rows add up to the
   coffee served. The order of the causes and the rows, a row's other figures, and the choice and
   ranking of the worst shots are only tested.
+- **Stretches.** The medians and the peers draw on just the shots that start in the stretch, so what
+  is said of them above is about those shots. For each kind of action, the totals count just those
+  that start in it, with all of their pulses. So the shots and pulses of the coffee served until any
+  moment, and from it, add up to the whole log's. Which actions and unexplained pulses are listed, and
+  the totals' last two rows, are only tested.
 
 **Only tested,** on made-up logs, besides what's named above: reading the log and the options,
 finding the openings and the pump's runs (only their order is proved), an action's start and end,
 the volumes, flows and temperatures that are reported, and everything that's printed. The tests
 include plain models of the openings, late neighbors, overlaps, unexplained flow, the medians' groups,
-the peers and the effects, generated shifts on three heads, generated soaks, phases, backflushes,
-line ends and boiler sensors, jumbled events and a log of two million lines, which takes under a
-second and about 200 MB, with or without `--effects`.
+the peers, the effects and stretches, generated shifts on three heads, generated soaks, phases,
+backflushes, line ends and boiler sensors, jumbled events and a log of two million lines, which takes
+under a second and about 200 MB, with or without `--effects` or a stretch.
 
 No rule is left to a check at run time, except that the reader refuses a damaged or out-of-order
 line. It isn't proved that the program never panics. No log from a real machine has been tried, so
