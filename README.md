@@ -217,44 +217,49 @@ that are under a minute apart, or two minutes beside a busy head, since a repeat
 nothing.
 
 ## What is checked
-The proofs hold whenever the analysis finishes. They begin with the valves' openings, the pump's
-runs and the meters' readings, and end before the report is worded. Most say that the code follows
-the rules above, which are stated again for that in [push_rules.stet](src/push_rules.stet),
-[row_rules.stet](src/row_rules.stet), [shot_rules.stet](src/shot_rules.stet),
-[idle_rules.stet](src/idle_rules.stet) and [peer_rules.stet](src/peer_rules.stet). No proof says that
-those rules suit a real machine.
+Most of the proofs say that the code follows the rules above, which are stated again for that in
+[push_rules.stet](src/push_rules.stet), [row_rules.stet](src/row_rules.stet),
+[shot_rules.stet](src/shot_rules.stet), [idle_rules.stet](src/idle_rules.stet) and
+[peer_rules.stet](src/peer_rules.stet). They hold whenever the analysis finishes, with these limits:
+- They begin with the valves' openings, the pump's runs and the meters' readings, and end before the
+  report is worded. That the report gives each step your options, and all of the last step's results,
+  is only tested.
+- "Flow" in them means the pulses that were *reported* in a time, divided by its length. If that time
+  ends between two reports, the real flow may be well above or below it. So a steady rinse can be
+  listed as unclear, or as all or part of a shot. [REVIEWS.md](REVIEWS.md) has cases.
+- Which actions are shots is proved. Telling the other kinds apart, and finding steaming from the
+  boiler's temperature, are only tested. The overlaps, idles, causes and totals rely on both.
+- No proof says that the rules suit a real machine.
 
 **Proved:**
 - **Pulses.** Each report of pulses in the log goes to exactly one action or to the unexplained
   list, under the outlet whose meter gave it. Which opening takes it is only tested.
-- **Pushes.** Each is judged from its meter just as the rules say, including those for late
+- **Pushes.** Each is judged from its reported flow just as the rules say, including those for late
   neighbors and for a neighbor that pumps during a soak or after the extraction.
-- **Blocked pumping.** No push of a shot ended in a stall on the meter, except its very first, or
-  one during which another head or the refill was open. None of its openings had three
-  blocked pushes, counting those that a neighbor's pumping excuses. Its meter showed water still
-  moving after 10 s or more of one push, and it passed more than `--blind-ml`. A basket that leaks
-  can meet all of that, outside a tight row: see "Leaking baskets".
+- **Blocked pumping.** In a shot, a push can end in a stall only if it's the very first, or if
+  another head or the refill was open during it. None of a shot's openings has three blocked pushes,
+  even excused ones. Every shot passed more than `--blind-ml`, and had water still moving 10 s or
+  more into a push. A basket that leaks can meet all of that: see "Leaking baskets".
 - **Tight rows.** They're found just as the rule says, each of their pushes counts as blocked, and no
   shot holds one of them.
-- **Shots and soaks.** An action is a shot just when its openings make one by the rules. Every
-  opening that brews by itself is in a shot on its own head, and two are in one shot only if the
-  first could be the second's pre-wet. No shot holds another head's opening, or one that went over 2
-  minutes without a pulse. An opening is never split, so a soak with the valve open stays within it.
-  A pre-wet and its extraction are one shot, full or short, unless the opening before them has a
-  claim on that pre-wet: as part of a series of blocked or slow openings, or of another shot. But a
-  short shot gives way to a full one that meets a wet puck, and never takes its pre-wet. Telling the
-  other kinds of action apart is only tested.
+- **Shots.** An action is a shot just when its openings make one by the rules. An opening that is a
+  shot by itself is always in one, on its own head. Two openings are in one shot only if the first
+  could be the second's pre-wet. No shot holds another head's opening, or one that went over 2
+  minutes without a pulse.
+- **Soaks.** An opening is never split, so a soak with the valve open stays within it. If the valve
+  closes, a pre-wet and its extraction are one shot, with two exceptions. The pre-wet may join the
+  opening before it instead, in another shot or in a series of blocked or slow openings. And a short
+  shot never takes the pre-wet of a full shot that meets a wet puck.
 - **Phases.** A shot's phases join end to end from its start to its end, and each lasts some time.
   Each has just the pulses that were reported in its time, and the last takes the late ones. Their
   names, and where one gives way to the next, are only tested.
 - **Overlaps.** The actions are in order of time. A shot lists every other action whose valve was
   open during it, and no others. It also lists just the other outlets that had over 5 ml of
-  unexplained pulses during it, each with those pulses. Finding steaming from the boiler's
-  temperature is only tested.
-- **Idles.** A shot's idle is the one that the rules give. It's short only if the head had a pulse
-  within `--long-idle` and one minute of the shot.
-- **Undisturbed shots.** A shot is undisturbed just when nothing overlapped it and its idle was
-  short. A head's undisturbed medians are taken from all such shots on that head, and no others.
+  unexplained pulses during it, each with those pulses. How long an overlap lasted is only tested.
+- **Idles.** A shot's idle is the one that the rules give. It's short only if the head's last pulse
+  came less than `--long-idle` plus one minute before the shot.
+- **Undisturbed shots.** A shot is undisturbed just when it has none of those overlaps and its idle
+  was short. A head's undisturbed medians are taken from all such shots on that head, and no others.
   Working out a median, and who is in the other groups, are only tested.
 - **Peers.** A shot's peers are just those that the rules give. So it's compared only with
   undisturbed shots on its own head, and never with itself. It's compared just when it has three or
@@ -264,11 +269,10 @@ those rules suit a real machine.
   undisturbed. Every shot is counted in exactly one row, on its own head, so the rows add up to the
   coffee served. The order of the causes and the rows, a row's other figures, and the choice and
   ranking of the worst shots are only tested.
-- **Stretches.** The medians and the peers draw on just the shots that start in the stretch, so what
-  is said of them above is about those shots. For each kind of action, the totals count just those
-  that start in it, with all of their pulses. So the shots and pulses of the coffee served until any
-  moment, and from it, add up to the whole log's. Which actions and unexplained pulses are listed, and
-  the totals' last two rows, are only tested.
+- **Stretches.** No shot that starts outside the stretch is in a median or is a peer. For each kind
+  of action, the totals count just those that start in it, with all of their pulses. So the shots and
+  pulses of the coffee served until any moment, and from it, add up to the whole log's. Which actions
+  and unexplained pulses are listed, and the totals' last two rows, are only tested.
 
 **Only tested,** on made-up logs, besides what's named above: reading the log and the options,
 finding the openings and the pump's runs (only their order is proved), an action's start and end,
