@@ -44,17 +44,21 @@ pub fn Bench.run(edit self, seconds: F64, outlet: Str, stages: [Stage]) {
   @notes.push((now, "valve {outlet} closed"))
 }
 
+// Adds only a meter's reports. Each digit is its pulses for the next period.
+pub fn Bench.meter(edit self, seconds: F64, outlet: Str, digits: Str, period_ms: Int = 500) {
+  for index, digit in digits.bytes {
+    if digit != '0' {
+      @notes.push((ms(seconds) + period_ms * (index + 1), "flow {outlet} {Char(digit)}"))
+    }
+  }
+}
+
 // Opens a valve with the pump on. Each digit is the meter's pulses for the next half second.
 pub fn Bench.replay(edit self, seconds: F64, outlet: Str, digits: Str) {
   start = ms(seconds)
   end = start + 500 * digits.size
   @notes.push((start, "valve {outlet} open"))
-  for index, digit in digits.bytes {
-    if digit != '0' {
-      @notes.push((start + 500 * (index + 1), "flow {outlet} {Char(digit)}"))
-    }
-  }
-
+  @meter(seconds, outlet, digits)
   @notes.push((end, "valve {outlet} closed"))
   @pump_demand.extend([(start, 1), (end, -1)])
 }

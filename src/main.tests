@@ -305,6 +305,43 @@ test "three tight pushes are cleaning, unless a rest is over 15 s" with scenario
   })
 }
 
+test "backflushes are cleaning though a refill pumps 0.25 s into one opening" with scenarios {
+  with_tool(() => {
+    var bench = recorded([])
+    for start in [0.0, 22.0, 44.0, 66.0] {
+      bench.run(start, "head1", [:unpumped(1.0, 0.0), :pumped(12.0, 0.0)])
+      bench.meter(start + 1.0, "head1", "777777" + "010110101101011010")
+    }
+
+    bench.run(40.0, "refill", [:pumped(4.25, 0.0)])
+    expect section("Actions", bench) == """
+          start                     outlet  action               seconds  pulses  line
+      #1  1970-01-01T00:00:00.000Z  head1   cleaning (4 pushes)     79.0     208     2
+      #2  1970-01-01T00:00:40.000Z  refill  refill                   4.3       0    42
+      """
+    expect section("Totals", bench).contains("shot (coffee served)      0       0    0.0")
+  })
+}
+
+test "so are those with the valve held open, though a refill pumps in one rest" with scenarios {
+  with_tool(() => {
+    var bench = recorded([])
+    round: List<Stage> = [:pumped(10.0, 0.0), :unpumped(10.0, 0.0)]
+    bench.run(0.0, "head1", round + round + round + [:pumped(10.0, 0.0)])
+    bench.meter(0.0, "head1", "66660101101011010110")
+    bench.meter(20.0, "head1", "22221011010110101101")
+    bench.meter(40.0, "head1", "22220110101101011010")
+    bench.meter(60.0, "head1", "22221101011010110101")
+    bench.run(33.0, "refill", [:pumped(2.0, 0.0)])
+    expect section("Actions", bench) == """
+          start                     outlet  action               seconds  pulses  line
+      #1  1970-01-01T00:00:00.000Z  head1   cleaning (4 pushes)     70.0      86     2
+      #2  1970-01-01T00:00:33.000Z  refill  refill                   2.0       0    34
+      """
+    expect section("Totals", bench).contains("shot (coffee served)      0       0   0.0")
+  })
+}
+
 test "three stalls and a slow push beside an open refill are cleaning" with scenarios {
   with_tool(() => {
     stall: List<Stage> = [:pumped(4.0, 0.0), :unpumped(4.0, 0.0)]
