@@ -340,6 +340,52 @@ test "any other push ends a tight row, but an opening without one doesn't" {
     == "cleaning unclear blocked"
 }
 
+// Times are in quarters of a second. Two brief pushes and their three rests take at most 15 s.
+type TightLength = Int where 20 <= it <= 80
+type BriefLength = Int where 1 <= it < 20
+type Rest = Int where 2 <= it <= 7
+type AnyFlow = Int where 0 <= it <= 8
+
+type Brief { length: BriefLength, flow: AnyFlow, by_refill: Bool, rest: Rest, stays_open: Bool }
+type Briefs = List<Brief> where it.size <= 2
+type Backflush { length: TightLength, rest: Rest, stays_open: Bool, then: Briefs }
+
+test "whoever pumps briefly between tight pushes, just those are a row, and none is coffee" (
+  first: [Backflush; 3],
+  more: List<Backflush>,
+) {
+  var bench = Bench.new(), now = 0.0, is_tight = List<Bool>()
+  var parts = List<(List<Stage>, F64, Bool)>()
+  for round in first.list() + more {
+    (length, rest) = (F64(round.length) / 4.0, F64(round.rest) / 4.0)
+    now += length + rest
+    parts.push((leaking(length, 0.6) + [:unpumped(rest, 0.0)], now, round.stays_open))
+    is_tight.push(true)
+    for brief in round.then {
+      (seconds, wait, flow) = (F64(brief.length) / 4.0, F64(brief.rest) / 4.0, F64(brief.flow))
+      if brief.by_refill { bench.run(now, "refill", [:pumped(seconds, 0.0)]) }
+      own: Stage = if brief.by_refill { :unpumped(seconds, flow) } else { :pumped(seconds, flow) }
+      now += seconds + wait
+      parts.push(([own, :unpumped(wait, 0.0)], now, brief.stays_open))
+      is_tight.push(false)
+    }
+  }
+
+  var opened = 0.0, stages = List<Stage>()
+  for (part, end, stays_open) in parts {
+    stages.extend(part)
+    if stays_open and end < now { continue }
+    bench.run(opened, "head1", stages)
+    stages.clear()
+    opened = end
+  }
+
+  own = timeline_of(bench).actions.filter(action => action.outlet == :head(1))
+  pushes = own.flat_map(action => action.runs.flat_map(run => run.pushes))
+  expect own.count(action => action.kind is :shot) == 0
+  expect pushes.map(push => push.is_in_tight_row) == is_tight
+}
+
 test "tight pushes on different heads make no row" {
   var bench = Bench.new()
   for round in 0..4 {
