@@ -6,8 +6,8 @@ None.
 ## Rules that must always hold
 1. Every flow meter pulse is assigned to one action or listed as unexplained: never both, never
    twice and never dropped. A report on a stretch lists an action whole, or not at all.
-2. Repeated pumping against a blocked outlet is never counted as coffee served, a row of tight
-   pushes included.
+2. Repeated pumping against a blocked outlet is never counted as coffee served, a tight row with
+   brief pushes between included.
 3. Simultaneous shots on different heads stay separate, even though they share a pump run.
 4. A deliberate soaking pause stays within its shot, a short shot included, within README.md's
    limits.
@@ -54,6 +54,9 @@ None.
 **Cleaning**
 - Two choked shots within 30 s look the same as cleaning, and are listed as that.
 - Pushes of under 3 s are too short to show a blocked outlet, and are listed as rinses or unclear.
+- A push of under 5 s amid a tight row is judged by itself, and is among the cleaning's pushes only
+  if it's blocked. In an opening of its own it may be listed apart, as a rinse is. The row's pushes
+  on each side of it are then listed as cleaning, or as blocked if there's just one.
 - A tight row's last push is never a pre-wet, though another blocked push may be. If an extraction
   follows with the valve still open, the whole opening is listed with the cleaning.
 

@@ -159,16 +159,21 @@ from 0.34 ml/s isn't, and those between can go either way. A coarser meter needs
 A basket that leaks faster is known by its rhythm. A push is *tight* if it lasts 5 to 20 s, and its
 closing flow, counting every pulse, is at most 1 ml/s. That flow is from its last third, up to 3 s.
 Three or more of a head's pushes in a row make a *tight row* if all are tight, and each starts at
-most 15 s after the last ended, in one opening or several. They all count as blocked, whatever the
-rules for soaks and neighbors say, and none is a pre-wet. This has limits both ways:
+most 15 s after the last ended, in one opening or several. A push of under 5 s is passed over: it
+doesn't break a row and isn't part of it, so the 15 s are between the tight pushes. Those all count as
+blocked, whatever the rules for soaks and neighbors say, and none is a pre-wet. This has limits both
+ways:
 - Outside a tight row, 0.3 ml/s decides, so a basket that leaks more, or is still filling as the push
   ends, looks like coffee. That's so if there are only two pushes, or if they're longer, further
   apart or leak over 1 ml/s. Such a push is listed as a shot if it lasts 10 s or more and its opening
   passes more than `--blind-ml`. So set `--blind-ml` to cover all that a head takes in during one
   opening of such a cycle, leak included.
 - Real coffee in a tight row is lost: three short, slow shots in quick succession, one just before or
-  after two backflushes, or a recipe of three tight pushes. An opening is never split, so an
-  extraction in the same opening as such a push is lost with it.
+  after two backflushes, or a recipe of three tight pushes. A quick rinse or pre-wet between them
+  doesn't save it. An opening is never split, so an extraction in the same opening as such a push is
+  lost with it.
+- A neighbor's longer pumping can still break a row, by making a push last over 20 s. It can also
+  complete one, by pumping for 5 s or more in the open soak of a short, slow shot.
 
 ### Stalls beside a neighbor
 A pre-wet may end with the water stopped. Any later blocked push in that opening rules out a shot,

@@ -6,8 +6,10 @@ import ./machine { Machine }
 import ./push_rules { closing_flow }
 import ./spans { Span, is_shared_part }
 
-pub spec fn is_push(push: Span, openings: [Opening], pump_runs: [Span]) -> Bool {
-  any opening in openings { is_shared_part(push, opening.span, pump_runs) }
+// A briefer push neither breaks a row nor is part of one.
+pub spec fn is_lasting_push(push: Span, openings: [Opening], pump_runs: [Span]) -> Bool {
+  push.end - push.start >= 5s
+    and any opening in openings { is_shared_part(push, opening.span, pump_runs) }
 }
 
 pub spec fn is_tight(push: Span, openings: [Opening], pump_runs: [Span], machine: Machine) -> Bool {
@@ -16,11 +18,13 @@ pub spec fn is_tight(push: Span, openings: [Opening], pump_runs: [Span], machine
   }
 }
 
-// The later push starts at most 15 s after the earlier one ends, and there is no other between
-// them.
+// The later push starts at most 15 s after the earlier one ends, and none of 5 s or more is
+// between them.
 pub spec fn come_close(earlier: Span, later: Span, openings: [Opening], pump_runs: [Span]) -> Bool {
   0s <= later.start - earlier.end <= 15s and not any other: Span {
-    is_push(other, openings, pump_runs) and earlier.end <= other.start and other.end <= later.start
+    is_lasting_push(other, openings, pump_runs)
+      and earlier.end <= other.start
+      and other.end <= later.start
   }
 }
 

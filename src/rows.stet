@@ -4,11 +4,11 @@ import ./events { Outlet }
 import ./history { History, Opening, are_in_time_order, follow_each_other }
 import ./machine { Machine }
 import ./push_rules { closing_flow }
-import ./row_rules { come_close, is_in_tight_row, is_push }
+import ./row_rules { come_close, is_in_tight_row, is_lasting_push }
 import ./runs { tail_of }
 import ./spans { Span, are_in_sequence }
 
-const shortest_tight = 5s
+const shortest_tight = 5s  // A briefer push is passed over, since a neighbor may have caused it.
 const longest_tight = 20s
 const tight_flow = 1.0  // This is in ml/s.
 const longest_rest = 15s
@@ -24,7 +24,8 @@ fn is_tight(opening: Opening, push: Span, machine: Machine) -> Bool {
     and machine.ml_per_second(opening.pulses_in(tail), tail.length()) <= tight_flow
 }
 
-// These are just the openings' pushes, in order, and each is tight just if the rule says so.
+// These are just the openings' pushes of 5 s or more, in order, and each is tight just if the rule
+// says so.
 spec fn lists_pushes(
   pushes: [Measured],
   openings: [Opening],
@@ -32,7 +33,7 @@ spec fn lists_pushes(
   machine: Machine,
 ) -> Bool {
   (every span: Span {
-    (any push in pushes { push.span == span }) == is_push(span, openings, pump_runs)
+    (any push in pushes { push.span == span }) == is_lasting_push(span, openings, pump_runs)
   })
     and (every push in pushes {
       push.span.start < push.span.end
@@ -51,8 +52,11 @@ fn measure(openings: [Opening], pump_runs: [Span], machine: Machine) -> List<Mea
   for index, opening in openings {
     invariant lists_pushes(pushes, openings[..index], pump_runs, machine)
 
-    pushes.append(opening.span.overlaps(pump_runs)
-      .map(span => Measured { span, is_tight: is_tight(opening, span, machine) }))
+    pushes.append(
+      opening.span.overlaps(pump_runs)
+        .filter(span => span.length() >= shortest_tight)
+        .map(span => Measured { span, is_tight: is_tight(opening, span, machine) })
+    )
   }
 
   pushes

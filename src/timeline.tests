@@ -333,11 +333,22 @@ test "a drip counts toward a tight push's flow" {
   expect kinds_with_pause(15.0, [dripping, dripping, dripping]) == "shot shot shot"
 }
 
-test "any other push ends a tight row, but an opening without one doesn't" {
+test "any other push of 5 s ends a tight row, but a briefer one or none doesn't" {
   tight = leaking(12.0)
-  expect kinds_with_pause(4.0, [tight, tight, rinse, tight]) == "shot shot rinse shot"
+  expect kinds_with_pause(4.0, [tight, tight, [:pumped(5.0, 8.0)], tight]) == "shot shot rinse shot"
+  expect kinds_with_pause(4.0, [tight, tight, [:pumped(4.75, 8.0)], tight])
+    == "cleaning rinse blocked"
   expect kinds_with_pause(4.0, [tight, tight, [:unpumped(1.0, 0.0)], tight])
     == "cleaning unclear blocked"
+}
+
+test "a row's 15 s are between its tight pushes, and a brief one isn't one of its three" {
+  tight = leaking(12.0)
+  expect kinds_with_pause(5.5, [tight, tight, rinse, tight]) == "cleaning rinse blocked"
+  expect kinds_with_pause(5.75, [tight, tight, rinse, tight]) == "shot shot rinse shot"
+
+  // With no row, the brief opening is the second shot's pre-wet.
+  expect kinds_with_pause(4.0, [tight, leaking(4.75, 0.5), tight]) == "shot shot"
 }
 
 // Times are in quarters of a second. Two brief pushes and their three rests take at most 15 s.
