@@ -916,6 +916,33 @@ test "an idle that began before the stretch is measured whole" with scenarios {
   })
 }
 
+test "a stretch's totals add up though a shot crosses each end" with scenarios {
+  with_tool(() => {
+    brewed = "666666" + "12".repeat(28)
+    bench = recorded([
+      (0.0, "head1", "777777"),
+      (100.0, "head1", brewed),
+      (150.0, "head2", "777777"),
+      (200.0, "head1", brewed),
+    ])
+    options = "{each("", "--effects")} --from 1970-01-01T00:01:50Z --until 1970-01-01T00:03:40Z"
+    expect section("Totals", bench, options) == """
+                            count  pulses     ml
+      shot (coffee served)      1     120   60.0
+      rinse                     1      42   21.0
+      cleaning                  0       0    0.0
+      blocked                   0       0    0.0
+      steaming                  0       0    0.0
+      refill                    0       0    0.0
+      unclear                   0       0    0.0
+      unexplained                       0    0.0
+      from earlier actions             65   32.5
+      after the stretch               -35  -17.5
+      in the stretch                  192   96.0
+      """
+  })
+}
+
 test "an empty stretch has none and zeros" with scenarios {
   with_tool(() => {
     expect cafe_report("--from 2027-01-08T09:00:00Z") == """
