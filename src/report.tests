@@ -693,6 +693,27 @@ test "a stretch has the whole report's own actions and shots, and the pulses rep
   ]
 }
 
+test "in either report, on any stretch of any jumble, the totals add up to their last row" (
+  noise: List<(Gap, Noise)>,
+  ends: (Size, Size),
+  nudge: Nudge,
+) {
+  var bench = Bench.new(), at = 0.0
+  bench.perform(:closed_soak, 0.0, "head1")
+  bench.perform(:clean, 1.0, "head3")
+  for (gap, event) in noise {
+    at += gap.seconds
+    bench.note(at, event.words)
+  }
+
+  both = Cut.among(bench.notes.map(note => note.0 + nudge), ends)
+  cut = each(both, Cut { from: both.until }, Cut { until: both.until })
+  effects_options: EffectsOptions? = each(none, EffectsOptions {})
+  report = write(bench.events(), Machine {}, effects_options, cut.stretch())
+  totals = rows_of(report, "Totals").map(row => number_from_end(row, 2))
+  expect totals[..totals.size - 1].sum() == totals[totals.size - 1]
+}
+
 test "wherever a soaked shot is cut, it's served once, and whole" {
   var bench = Bench.new()
   bench.perform(:closed_soak, 100.0, "head1")
