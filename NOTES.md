@@ -5,7 +5,8 @@ None.
 
 ## Rules that must always hold
 1. Every flow meter pulse is assigned to one action or listed as unexplained: never both, never
-   twice and never dropped. A report on a stretch lists an action whole, or not at all.
+   twice and never dropped. A report on a stretch lists an action whole, or not at all. In every
+   report, the totals' pulses add up to their last row.
 2. Repeated pumping against a blocked outlet is never counted as coffee served, a tight row with
    brief pushes between included.
 3. Simultaneous shots on different heads stay separate, even though they share a pump run.

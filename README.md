@@ -82,8 +82,11 @@ and leaves out `--until`, which must be later. Write each time as in the log, wi
   it, may be outside the stretch.
 - The unexplained pulses are those reported in the stretch.
 - The totals count those actions and unexplained pulses. Their last row, "in the stretch", gives all
-  the pulses that were reported in it. An action is counted whole, where it starts, so the other rows
-  may not add up to that one if an action crosses either end.
+  the pulses that were reported in it, and the other rows' pulses add up to that.
+- An action is counted whole, where it starts. So two rows follow "unexplained", each with no count,
+  and left out if it's zero. "from earlier actions" gives the pulses reported in the stretch for
+  actions that started before it. "after the stretch" gives, as a negative figure, those reported
+  from `--until` on for actions that start in it.
 
 The whole log is still read, so a damaged or out-of-order line is refused wherever it is.
 

@@ -270,7 +270,6 @@ fn logged_pulses(log: [Event], stretch: Stretch) -> Int {
 }
 
 // The last row is counted straight from the log, so that a reader can check the others against it.
-// They may differ where an action crosses an end of the stretch.
 fn totals_section(log: [Event], timeline: Timeline, machine: Machine, stretch: Stretch) -> Text {
   var rows: List<List<Text>> = [["", "count", "pulses", "ml"]]
   for kind in Kind.all {
@@ -281,6 +280,18 @@ fn totals_section(log: [Event], timeline: Timeline, machine: Machine, stretch: S
 
   unexplained = total_pulses(timeline.unexplained_in(stretch).map(stray => stray.reading))
   rows.push(totals_row("unexplained", "", unexplained, machine))
+
+  // An action is counted whole, where it starts. These make up for those that cross the ends.
+  earlier = timeline.pulses_from_earlier(stretch)
+  if earlier > 0 {
+    rows.push(totals_row("from earlier actions", "", earlier, machine))
+  }
+
+  after = timeline.pulses_after(stretch)
+  if after > 0 {
+    rows.push(totals_row("after the stretch", "", -after, machine))
+  }
+
   covered = if stretch.is_whole_log() { "in the log" } else { "in the stretch" }
   rows.push(totals_row(covered, "", logged_pulses(log, stretch), machine))
   "Totals\n{columns(rows, 1)}"

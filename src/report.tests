@@ -684,13 +684,23 @@ test "a stretch has the whole report's own actions and shots, and the pulses rep
       .map(row => (logged_ms(row[0]), number_from_end(row, 3)))
     == groups
 
-  reported = bench.notes
-    .filter(((at, words)) => cut.keeps(at) and words.starts_with("flow"))
-    .sum(((_, words)) => words.cut_last(' ').1?.to_int() else panic("it ends with its pulses"))
-  expect rows_of(part, "Totals")[Kind.all.size..].map(row => row[..row.size - 1].join(" ")) == [
-    "unexplained {6 * kept.size}",
-    "in the {if cut == Cut {} { "log" } else { "stretch" }} {reported}",
-  ]
+  var reported = 0, earlier = 0, after = 0
+  all = modeled_actions(shift)
+  for (at, words) in bench.notes {
+    ["flow", meter, count] = words.words().list() else continue
+    pulses = count.to_int() else panic("it ends with its pulses")
+    if cut.keeps(at) { reported += pulses }
+    owner = all.last_where(own => meter == "head{own.head}" and 1000 * own.start < at) else continue
+    if cut.keeps(at) and 1000 * owner.start < (cut.from else Int.min_value()) { earlier += pulses }
+    if cut.keeps(1000 * owner.start) and at >= (cut.until else Int.max_value()) { after += pulses }
+  }
+
+  var last_rows: List<Text> = ["unexplained {6 * kept.size}"]
+  if earlier != 0 { last_rows.push("from earlier actions {earlier}") }
+  if after != 0 { last_rows.push("after the stretch -{after}") }
+  last_rows.push("in the {if cut == Cut {} { "log" } else { "stretch" }} {reported}")
+  expect rows_of(part, "Totals")[Kind.all.size..].map(row => row[..row.size - 1].join(" "))
+    == last_rows
 }
 
 test "in either report, on any stretch of any jumble, the totals add up to their last row" (

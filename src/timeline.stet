@@ -186,6 +186,27 @@ pub fn Timeline.total(self, kind: Kind, stretch: Stretch) -> Total {
   total
 }
 
+// The pulses that were reported in the stretch for actions that started before it.
+pub fn Timeline.pulses_from_earlier(self, stretch: Stretch) -> Int {
+  from = stretch.from else return 0
+  @actions.sum(action => if action.span().start < from {
+    action.pulses_reported_in(stretch)
+  } else {
+    0
+  })
+}
+
+// The pulses that were reported from the stretch's end on, for actions that start in it.
+pub fn Timeline.pulses_after(self, stretch: Stretch) -> Int {
+  until = stretch.until else return 0
+  after = Stretch { from: until }
+  @actions.sum(action => if action.starts_in(stretch) {
+    action.pulses_reported_in(after)
+  } else {
+    0
+  })
+}
+
 pub fn Timeline.unexplained_in(self, stretch: Stretch) -> List<Stray> {
   @unexplained.filter(stray => stretch.has(stray.reading.at))
 }

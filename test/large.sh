@@ -52,4 +52,14 @@ for mode in "" --effects; do
   grep -Eq "^  shot \(coffee served\) +$((10 * 1008 - 2)) +$((1197 * 1008 - 238)) " later
   reported=$(awk '/^  in the stretch/ { sum += $4 } END { print sum }' earlier later)
   grep -Eq "^  in the log +$reported " report
+
+  # The rest of that shot's pulses are taken from one stretch's totals, and added to the other's.
+  crossing=$(awk '/^  from earlier actions/ { print $4 }' later)
+  grep -Eq "^  after the stretch +-$crossing " earlier
+  for stretch in earlier later; do
+    sed '1,/^Totals$/d' $stretch | awk '
+      NR > 1 { sum += last; last = $(NF - 1) }
+      END { exit sum != last }
+    '
+  done
 done
