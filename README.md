@@ -280,7 +280,10 @@ Most of the proofs say that the code follows the rules above, which are stated a
 - **Stretches.** No shot that starts outside the stretch is in a median or is a peer. For each kind
   of action, the totals count just those that start in it, with all of their pulses. So the shots and
   pulses of the coffee served until any moment, and from it, add up to the whole log's. Which actions
-  and unexplained pulses are listed, and the totals' last two rows, are only tested.
+  and unexplained pulses are listed is only tested.
+- **Totals.** For the whole log or any stretch, the actions' pulses, the unexplained ones, those from
+  earlier actions and those after the stretch add up to the pulses reported in it. Each of these
+  figures is the one that its row describes. Printing the rows is only tested.
 
 **Only tested,** on made-up logs, besides what's named above: reading the log and the options,
 finding the openings and the pump's runs (only their order is proved), an action's start and end,

@@ -48,16 +48,6 @@ pub fn Action.readings(self) -> List<Reading> { @runs.flat_map(run => run.openin
 
 pub fn Action.pulses(self) -> Int { @runs.sum(run => run.pulses) }
 
-pub fn Action.pulses_reported_in(self, stretch: Stretch) -> Int {
-  @runs.sum(run => {
-    run.opening.readings.sum(reading => if stretch.has(reading.at) {
-      Int(reading.pulses)
-    } else {
-      0
-    })
-  })
-}
-
 pub fn Action.blocked_pushes(self) -> Int { @runs.sum(run => run.blocked_pushes()) }
 
 pub spec fn times_in(group: [Run], reading: Reading) -> Int {

@@ -5,13 +5,14 @@ import ./actions { Action, Kind }
 import ./compare { Comparison, Group, as_printed }
 import ./effects { Cause, Differences, Effect, Measure, Table }
 import ./events { Event, Outlet, are_chronological }
-import ./history { History, Reading, total_pulses }
+import ./history { History, Reading }
 import ./idle { LongIdle }
 import ./machine { Machine }
 import ./shots { Disturbance, Shot, start_in_order, start_within }
 import ./strays { StrayFlow }
 import ./stretches { Stretch }
 import ./timeline { Stray, Timeline, Total }
+import ./totals { earlier_pulses, later_pulses, logged_pulses, unexplained_pulses }
 
 // Unexplained pulses on one meter are listed together while they come at least this often.
 const longest_burst_gap = 5s
@@ -263,12 +264,6 @@ fn totals_row(name: Str, count: Str, pulses: Int, machine: Machine) -> List<Text
   [name, count, "{pulses}", machine.ml(pulses).to_fixed(1)]
 }
 
-fn logged_pulses(log: [Event], stretch: Stretch) -> Int {
-  log.sum(event => {
-    if event.change is :flow(_, pulses) and stretch.has(event.at) { Int(pulses) } else { 0 }
-  })
-}
-
 // The last row is counted straight from the log, so that a reader can check the others against it.
 fn totals_section(log: [Event], timeline: Timeline, machine: Machine, stretch: Stretch) -> Text {
   var rows: List<List<Text>> = [["", "count", "pulses", "ml"]]
@@ -278,16 +273,16 @@ fn totals_section(log: [Event], timeline: Timeline, machine: Machine, stretch: S
     rows.push(totals_row(name, "{count}", pulses, machine))
   }
 
-  unexplained = total_pulses(timeline.unexplained_in(stretch).map(stray => stray.reading))
+  unexplained = unexplained_pulses(timeline.unexplained, stretch)
   rows.push(totals_row("unexplained", "", unexplained, machine))
 
   // An action is counted whole, where it starts. These make up for those that cross the ends.
-  earlier = timeline.pulses_from_earlier(stretch)
+  earlier = earlier_pulses(timeline.actions, stretch)
   if earlier > 0 {
     rows.push(totals_row("from earlier actions", "", earlier, machine))
   }
 
-  after = timeline.pulses_after(stretch)
+  after = later_pulses(timeline.actions, stretch)
   if after > 0 {
     rows.push(totals_row("after the stretch", "", -after, machine))
   }

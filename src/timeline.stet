@@ -40,7 +40,7 @@ pub spec fn stray_pulses(strays: [Stray], outlet: Outlet, span: Span) -> Int {
   })
 }
 
-spec fn Timeline.times_listed(self, outlet: Outlet, reading: Reading) -> Int {
+pub spec fn Timeline.times_listed(self, outlet: Outlet, reading: Reading) -> Int {
   times_assigned(@actions, outlet, reading) + times_unexplained(@unexplained, outlet, reading)
 }
 
@@ -162,7 +162,7 @@ spec fn is_counted(action: Action, kind: Kind, stretch: Stretch) -> Bool {
   action.kind == kind and is_in_stretch(action.span().start, stretch)
 }
 
-spec fn counted_pulses(all: [Action], kind: Kind, stretch: Stretch) -> Int {
+pub spec fn counted_pulses(all: [Action], kind: Kind, stretch: Stretch) -> Int {
   all.sum(action => if is_counted(action, kind, stretch) {
     action.runs.sum(run => run.pulses)
   } else {
@@ -184,27 +184,6 @@ pub fn Timeline.total(self, kind: Kind, stretch: Stretch) -> Total {
   }
 
   total
-}
-
-// The pulses that were reported in the stretch for actions that started before it.
-pub fn Timeline.pulses_from_earlier(self, stretch: Stretch) -> Int {
-  from = stretch.from else return 0
-  @actions.sum(action => if action.span().start < from {
-    action.pulses_reported_in(stretch)
-  } else {
-    0
-  })
-}
-
-// The pulses that were reported from the stretch's end on, for actions that start in it.
-pub fn Timeline.pulses_after(self, stretch: Stretch) -> Int {
-  until = stretch.until else return 0
-  after = Stretch { from: until }
-  @actions.sum(action => if action.starts_in(stretch) {
-    action.pulses_reported_in(after)
-  } else {
-    0
-  })
 }
 
 pub fn Timeline.unexplained_in(self, stretch: Stretch) -> List<Stray> {

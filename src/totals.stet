@@ -1,0 +1,188 @@
+// The pulses in the totals' last rows, and the proof that all of the rows add up.
+import ./actions { Action, Kind, times_assigned, times_in }
+import ./events { Event, Outlet, are_chronological }
+import ./history { History, Reading, times_logged }
+import ./machine { Machine }
+import ./runs { Run }
+import ./stretches { Stretch, is_in_stretch }
+import ./timeline { Stray, Timeline, counted_pulses }
+
+pub fn unexplained_pulses(strays: [Stray], stretch: Stretch) -> Int {
+  claim result == sum_in(stretch, strays)
+
+  strays.sum(stray => if stretch.has(stray.reading.at) { Int(stray.reading.pulses) } else { 0 })
+}
+
+fn reported_in(stretch: Stretch, action: Action) -> Int {
+  claim result == held_in(stretch, action.runs)
+
+  var pulses = 0
+  for run in action.runs {
+    for reading in run.opening.readings {
+      if stretch.has(reading.at) { pulses += reading.pulses }
+    }
+  }
+
+  pulses
+}
+
+// The pulses that were reported in the stretch for actions that started before it.
+pub fn earlier_pulses(all: [Action], stretch: Stretch) -> Int {
+  claim result == all.sum(action => from_earlier(stretch, action))
+
+  from = stretch.from else return 0
+  all.sum(action => if action.span().start < from { reported_in(stretch, action) } else { 0 })
+}
+
+// The pulses that were reported from the stretch's end on, for actions that start in it.
+pub fn later_pulses(all: [Action], stretch: Stretch) -> Int {
+  claim result == all.sum(action => after(stretch, action))
+
+  until = stretch.until else return 0
+  later = Stretch { from: until }
+  all.sum(action => if action.starts_in(stretch) { reported_in(later, action) } else { 0 })
+}
+
+pub fn logged_pulses(log: [Event], stretch: Stretch) -> Int {
+  claim result == sum_in(stretch, reports_in(log))
+
+  log.sum(event => {
+    if event.change is :flow(_, pulses) and stretch.has(event.at) { Int(pulses) } else { 0 }
+  })
+}
+
+// Wherever a stretch's ends fall, every pulse that was reported in it is accounted for.
+pub proof fn rows_add_up(log: [Event], machine: Machine, stretch: Stretch) {
+  require not log.is_empty(), are_chronological(log)
+  claim if History.of(log) returns history {
+    if Timeline.of(history, machine) returns timeline {
+      Kind.all.sum(kind => counted_pulses(timeline.actions, kind, stretch))
+          + unexplained_pulses(timeline.unexplained, stretch)
+          + earlier_pulses(timeline.actions, stretch)
+          - later_pulses(timeline.actions, stretch)
+        == logged_pulses(log, stretch)
+    }
+  }
+
+  if History.of(log) returns history {
+    if Timeline.of(history, machine) returns timeline {
+      crossings_are_made_up(timeline.actions, stretch)
+      timeline_has_the_logs_pulses(timeline, log, stretch)
+    }
+  }
+}
+
+spec fn pulses_within(stretch: Stretch, reading: Reading) -> Int {
+  if is_in_stretch(reading.at, stretch) { Int(reading.pulses) } else { 0 }
+}
+
+spec fn held_in(stretch: Stretch, group: [Run]) -> Int {
+  group.sum(run => run.opening.readings.sum(reading => pulses_within(stretch, reading)))
+}
+
+spec fn from_earlier(stretch: Stretch, action: Action) -> Int {
+  if stretch.from is some(from) and action.span().start < from {
+    held_in(stretch, action.runs)
+  } else {
+    0
+  }
+}
+
+spec fn after(stretch: Stretch, action: Action) -> Int {
+  if stretch.until is some(until) and is_in_stretch(action.span().start, stretch) {
+    held_in(Stretch { from: until }, action.runs)
+  } else {
+    0
+  }
+}
+
+// No action has a pulse from before its start, so these are the only ways to cross an end.
+proof fn crossings_are_made_up(all: [Action], stretch: Stretch) {
+  require every action in all { action.is_orderly() }
+  claim Kind.all.sum(kind => counted_pulses(all, kind, stretch))
+      + all.sum(action => from_earlier(stretch, action))
+      - all.sum(action => after(stretch, action))
+    == all.sum(action => held_in(stretch, action.runs))
+
+  if all.last() is some(last) {
+    crossings_are_made_up(all[..all.size - 1], stretch)
+    one_crossing_is_made_up(last, stretch)
+  }
+}
+
+proof fn one_crossing_is_made_up(action: Action, stretch: Stretch) {
+  require action.is_orderly()
+  claim held_in(stretch, action.runs)
+    == if is_in_stretch(action.span().start, stretch) {
+      action.runs.sum(run => run.pulses) - after(stretch, action)
+    } else {
+      from_earlier(stretch, action)
+    }
+}
+
+// From here on, a Stray stands for any outlet's report, whether or not it's unexplained.
+spec fn sum_in(stretch: Stretch, reports: [Stray]) -> Int {
+  reports.sum(report => pulses_within(stretch, report.reading))
+}
+
+spec fn reports_in(log: [Event]) -> [Stray] {
+  log.filter_map(event => {
+    if event.change is :flow(outlet, pulses) and pulses > 0 {
+      some(Stray { outlet, reading: Reading { line: event.line, at: event.at, pulses } })
+    } else {
+      none
+    }
+  })
+}
+
+spec fn reports_at(outlet: Outlet, group: [Run]) -> [Stray] {
+  claim every stretch: Stretch { sum_in(stretch, result) == held_in(stretch, group) }
+  claim every report: Stray {
+    result.count_of(report)
+      == if report.outlet == outlet { times_in(group, report.reading) } else { 0 }
+  }
+
+  last = group.last() else return []
+  reports_at(outlet, group[..group.size - 1])
+    + last.opening.readings.map(reading => Stray { outlet, reading })
+}
+
+spec fn reports_of(all: [Action]) -> [Stray] {
+  claim every stretch: Stretch {
+    sum_in(stretch, result) == all.sum(action => held_in(stretch, action.runs))
+  }
+
+  claim every report: Stray {
+    result.count_of(report) == times_assigned(all, report.outlet, report.reading)
+  }
+
+  last = all.last() else return []
+  reports_of(all[..all.size - 1]) + reports_at(last.outlet, last.runs)
+}
+
+proof fn reports_are_logged(log: [Event], report: Stray) {
+  claim reports_in(log).count_of(report)
+    == if report.reading.pulses > 0 { times_logged(log, report.outlet, report.reading) } else { 0 }
+}
+
+// The timeline holds the log's reports in another order, which doesn't change their sum.
+proof fn timeline_has_the_logs_pulses(timeline: Timeline, log: [Event], stretch: Stretch) {
+  require every outlet: Outlet, reading: Reading {
+    if reading.pulses > 0 {
+      timeline.times_listed(outlet, reading) == times_logged(log, outlet, reading)
+    }
+  }
+
+  claim timeline.actions.sum(action => held_in(stretch, action.runs))
+      + sum_in(stretch, timeline.unexplained)
+    == sum_in(stretch, reports_in(log))
+
+  spec listed = (reports_of(timeline.actions) + timeline.unexplained).filter(
+    report => report.reading.pulses > 0
+  )
+  prove every report: Stray { listed.count_of(report) == reports_in(log).count_of(report) } by {
+    reports_are_logged(log, report)
+  }
+
+  permutation_sum(listed, reports_in(log), report => pulses_within(stretch, report.reading))
+}
