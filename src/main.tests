@@ -584,6 +584,59 @@ test "against its own recipe's shots, steaming costs no flow" with scenarios {
   })
 }
 
+test "a refill that only slows a shot's fill doesn't change its extraction" with scenarios {
+  with_tool(() => {
+    extraction = "12".repeat(28)
+    bench = recorded([
+      (0.0, "head1", "777777"),
+      (100.0, "head1", "666666{extraction}"),
+      (200.0, "head1", "666666{extraction}"),
+      (300.0, "head1", "666666{extraction}"),
+      (400.0, "head1", "333333333333{extraction}"),
+      (400.0, "refill", "000000000000"),
+    ])
+    expect effects_on("head1", bench) == """
+                     shots  seconds  extraction ml/s    low   high  °C
+      refill             1     +3.0            +0.00  +0.00  +0.00   -
+      too few peers      3
+      """
+    expect section("Worst shots by flow", bench, "--effects") == """
+          start                     outlet  causes  peers     seconds  extraction ml/s  °C
+      #5  1970-01-01T00:06:40.000Z  head1   refill  #2 #3 #4     +3.0            +0.00   -
+      """
+  })
+}
+
+test "a late fill and one on a meter's own clock are whole, and a fast shot has none"
+    with scenarios {
+  with_tool(() => {
+    var bench = recorded([
+      (0.0, "head1", "777777"),
+      (100.0, "head1", "1".repeat(12) + "6666" + "12".repeat(24)),
+      (200.0, "head1", "3".repeat(40)),
+      (300.0, "head1", "0".repeat(56)),
+    ])
+    bench.meter(300.0, "head1", "4".repeat(10) + "1".repeat(60), period_ms: 400)
+    expect section("Shot #2 on head1 at 1970-01-01T00:01:40.000Z: 32.0 s, 54.0 ml", bench) == """
+      phase       from  seconds    ml  ml/s  °C
+      fill         0.0      8.0  18.0  2.25   -
+      extraction   8.0     24.0  36.0  1.50   -
+      undisturbed
+      """
+    expect section("Shot #3 on head1 at 1970-01-01T00:03:20.000Z: 20.0 s, 60.0 ml", bench) == """
+      phase       from  seconds    ml  ml/s  °C
+      extraction   0.0     20.0  60.0  3.00   -
+      undisturbed
+      """
+    expect section("Shot #4 on head1 at 1970-01-01T00:05:00.000Z: 28.0 s, 50.0 ml", bench) == """
+      phase       from  seconds    ml  ml/s  °C
+      fill         0.0      4.0  20.0  5.00   -
+      extraction   4.0     24.0  30.0  1.25   -
+      undisturbed
+      """
+  })
+}
+
 test "a narrow window leaves more shots with too few peers" with scenarios {
   with_tool(() => {
     expect effects_on("head1", two_recipes(), "--peer-window 6m") == """
