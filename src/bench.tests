@@ -44,6 +44,12 @@ pub fn Bench.run(edit self, seconds: F64, outlet: Str, stages: [Stage]) {
   @notes.push((now, "valve {outlet} closed"))
 }
 
+// Opens a valve with the pump on, and leaves the meter's reports to the caller.
+pub fn Bench.pump(edit self, from: F64, to: F64, outlet: Str) {
+  @notes.extend([(ms(from), "valve {outlet} open"), (ms(to), "valve {outlet} closed")])
+  @pump_demand.extend([(ms(from), 1), (ms(to), -1)])
+}
+
 // Adds only a meter's reports. Each digit is its pulses for the next period.
 pub fn Bench.meter(edit self, seconds: F64, outlet: Str, digits: Str, period_ms: Int = 500) {
   for index, digit in digits.bytes {

@@ -112,6 +112,27 @@ test "each stage of any shot is a phase, with its own name, time and water" (
   expect phases_of(script.stages) == script.expected.join(", ")
 }
 
+type PeriodMs = Int where 200 <= it <= 500
+type Rush = Int where 3 <= it <= 6
+type Rushes = List<Rush> where it.size <= 8
+type Reports = Int where 60 <= it <= 90
+
+test "however a fill is slowed, and however often the meter reports, none of it is extraction" (
+  period: PeriodMs,
+  first: [Rush; 4],
+  more: Rushes,
+  extracting: Reports,
+) {
+  fill = first.list() + more
+  seconds = [fill.size, Int(extracting)].map(reports => F64(reports * period) / 1000.0)
+  digits = fill.map(pulses => "{pulses}").join("") + "1".repeat(extracting)
+  var bench = Bench.new()
+  bench.pump(0.0, seconds.sum(), "head1")
+  bench.meter(0.0, "head1", digits, period)
+  expect phases_in(bench)
+    == "fill {seconds[0]} {fill.sum(pulses => Int(pulses))}, extraction {seconds[1]} {extracting}"
+}
+
 type StallQuarters = Int where 12 <= it <= 80
 type Stalls = List<(Quarters, StallQuarters)> where 1 <= it.size <= 2
 
