@@ -49,8 +49,8 @@ None.
   `--blind-ml`, and either ran slowly or ended within 3 s.
 - A shot's main push is its longest slow one of 10 s or more that ends with over twice `--blind-ml`
   passed, or else its last slow one of 10 s or more. The pushes before it are shown as pre-wets.
-- A fill is any rush at `--free-flow` in the main push's first half, measured over 1 s. So the
-  meter's rounding can show one in a steady extraction that is within a pulse a second of that flow.
+- In finding a fill, reports with the same time count as one, and one just halfway through the push
+  is in its first half.
 
 **Cleaning**
 - Two choked shots within 30 s look the same as cleaning, and are listed as that.

@@ -13,15 +13,15 @@ whole one, for a made-up log. It includes:
 
     Shot #11 on head1 at 2027-01-08T07:07:30.000Z: 34.6 s, 61.0 ml
       phase       from  seconds    ml  ml/s    °C
-      fill         0.0      2.8  18.5  6.73  92.0
-      extraction   2.8     31.9  42.5  1.33  92.1
-      overlapped #12 refill for 7.0 s (extraction): 0.79 ml/s during it, 1.49 otherwise
+      fill         0.0      2.5  18.5  7.40  91.9
+      extraction   2.5     32.1  42.5  1.32  92.1
+      overlapped #12 refill for 7.0 s (extraction): 0.79 ml/s during it, 1.47 otherwise
 
     Medians on head1 (+/- against undisturbed)
                        shots  seconds          ml        extraction ml/s           °C
-      undisturbed          2     30.4        60.3                   1.54         92.6
-        with refill        1     34.6  +4.2  61.0  +0.7             1.33  -0.21  92.1  -0.5
-      after idle           1     28.9  -1.5  59.5  -0.8             1.59  +0.05  94.1  +1.5
+      undisturbed          2     30.4        60.3                   1.49         92.6
+        with refill        1     34.6  +4.2  61.0  +0.7             1.32  -0.17  92.1  -0.5
+      after idle           1     28.9  -1.5  59.5  -0.8             1.53  +0.04  94.1  +1.5
 
 Times are in UTC. Volumes are water through the meter, which is more than reaches the cup. A puck's
 flow also changes by itself during a shot, so trust the medians over any one overlap. But the medians
@@ -37,13 +37,13 @@ each head, then the worst shots, then the totals. For a made-up café with two r
     Effects on head1 (+/- against peers)
                      shots  seconds  extraction ml/s    low   high    °C
       steaming           2     +0.0            +0.00  +0.00  +0.00  -0.7
-      refill             1     +5.0            -0.30  -0.30  -0.30  -0.2
+      refill             1     +5.0            -0.29  -0.29  -0.29  -0.2
       too few peers      6
       idle unknown       1
 
     Worst shots by flow
            start                     outlet  causes    peers     seconds  extraction ml/s    °C
-      #10  2027-01-08T07:16:00.000Z  head1   refill    #2 #4 #8     +5.0            -0.30  -0.2
+      #10  2027-01-08T07:16:00.000Z  head1   refill    #2 #4 #8     +5.0            -0.29  -0.2
       #6   2027-01-08T07:10:00.000Z  head1   steaming  #3 #5 #9     +0.0            +0.00  -0.7
       #12  2027-01-08T07:18:00.000Z  head1   steaming  #3 #5 #9     +0.0            +0.00     -
 
@@ -125,6 +125,17 @@ A soak may last 60 s with the valve open, or `--longest-soak` (10s) with it clos
 undisturbed if no other action or unexplained flow overlapped it, and its head had rested for less
 than `--long-idle` (10m). Set `--ml-per-pulse` (0.5) to the meters' calibration.
 [NOTES.md](NOTES.md) has the finer rules.
+
+### Fills
+A shot's *main push* is the one that makes its coffee, as NOTES.md defines it. Its *steady flow* is
+1.25 times its mean flow, or half `--free-flow` if that's more. Within its first half, take the time,
+from its start or a report to a later report, in which the water gains most on the steady flow. The
+earliest end wins a tie. If that gains at least 1 ml and two pulses' worth, the fill lasts from the
+push's start to that time's end. Otherwise there's none. The limits are:
+- A fill that is slowed to about the steady flow, or past the push's first half, is counted as
+  extraction, in whole or in part. A neighbor that slowed it may then seem to speed up the extraction.
+- A puck that runs fast early on, or before a neighbor starves it, can have that time counted as its
+  fill. So can any slow time before a late rush.
 
 ### Closed soaks
 An opening meets a *wet puck* if its first push is a slow one of 10 s or more, starts at most 2 s

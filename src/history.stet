@@ -222,11 +222,15 @@ pub spec fn metered(readings: [Reading], span: Span) -> Int {
   readings.sum(reading => if span.start < reading.at <= span.end { Int(reading.pulses) } else { 0 })
 }
 
+pub fn Opening.readings_in(self, span: Span) -> [Reading] {
+  later = @readings[@readings.partition_point(reading => reading.at <= span.start)..]
+  later[..later.partition_point(reading => reading.at <= span.end)]
+}
+
 pub fn Opening.pulses_in(self, span: Span) -> Int {
   claim if are_in_time_order(@readings) { result == metered(@readings, span) }
 
-  later = @readings[@readings.partition_point(reading => reading.at <= span.start)..]
-  total_pulses(later[..later.partition_point(reading => reading.at <= span.end)])
+  total_pulses(@readings_in(span))
 }
 
 // How long the meter was quiet before that reading, or after the last one.

@@ -148,9 +148,9 @@ test "compares each head's shots with its own undisturbed ones" with scenarios {
       """
     expect section("Medians on head2 (no undisturbed shot to compare with)", bench) == """
                     shots  seconds      ml    extraction ml/s    °C
-      overlapped        1     27.0    57.0               1.57     -
-        with shot       1     27.0    57.0               1.57     -
-      idle unknown      1     27.0    57.0               1.57     -
+      overlapped        1     27.0    57.0               1.50     -
+        with shot       1     27.0    57.0               1.50     -
+      idle unknown      1     27.0    57.0               1.50     -
       """
   })
 }
@@ -214,16 +214,16 @@ test "a shot that a refill starves at its end is a disturbed shot" with scenario
       """
     expect section("Shot #1 on head1 at 1970-01-01T00:00:00.000Z: 32.0 s, 58.0 ml", bench) == """
       phase       from  seconds    ml  ml/s  °C
-      fill         0.0      2.8  17.5  6.36   -
-      extraction   2.8     29.3  40.5  1.38   -
-      overlapped #2 refill for 5.0 s (extraction): 0.20 ml/s during it, 1.63 otherwise
+      fill         0.0      3.0  21.0  7.00   -
+      extraction   3.0     29.0  37.0  1.28   -
+      overlapped #2 refill for 5.0 s (extraction): 0.20 ml/s during it, 1.50 otherwise
       too near the log's start to tell if it followed an idle
       """
     expect section("Medians on head1 (no undisturbed shot to compare with)", bench) == """
                      shots  seconds      ml    extraction ml/s    °C
-      overlapped         1     32.0    58.0               1.38     -
-        with refill      1     32.0    58.0               1.38     -
-      idle unknown       1     32.0    58.0               1.38     -
+      overlapped         1     32.0    58.0               1.28     -
+        with refill      1     32.0    58.0               1.28     -
+      idle unknown       1     32.0    58.0               1.28     -
       """
   })
 }
@@ -369,8 +369,8 @@ test "a shot stays one if a refill pumps before its valve closes" with scenarios
       """
     expect section("Shot #1 on head1 at 1970-01-01T00:00:05.000Z: 32.0 s, 57.0 ml", bench) == """
       phase       from  seconds    ml  ml/s  °C
-      fill         0.0      2.8  19.0  6.91   -
-      extraction   2.8     24.3  38.0  1.57   -
+      fill         0.0      3.0  21.0  7.00   -
+      extraction   3.0     24.0  36.0  1.50   -
       after pump  27.0      5.0   0.0  0.00   -
       overlapped #2 refill for 4.0 s (after pump)
       too near the log's start to tell if it followed an idle
@@ -431,15 +431,15 @@ test "a shot beside a head whose opening was lost is overlapped" with scenarios 
     bench.notes.retain(note => note.1 != "valve head2 open")
     expect section("Shot #3 on head1 at 1970-01-01T00:02:15.000Z: 29.0 s, 47.0 ml", bench) == """
       phase       from  seconds    ml  ml/s  °C
-      fill         0.0      2.8  17.5  6.36   -
-      extraction   2.8     26.3  29.5  1.12   -
+      fill         0.0      3.0  21.0  7.00   -
+      extraction   3.0     26.0  26.0  1.00   -
       overlapped 50.0 ml of unexplained flow on head2
       """
     expect section("Medians on head1 (+/- against undisturbed)", bench) == """
                           shots  seconds          ml         extraction ml/s         °C
-      undisturbed             1     27.0        57.0                    1.63          -
-      overlapped              1     29.0  +2.0  47.0  -10.0             1.12  -0.51   -
-        with unexplained      1     29.0  +2.0  47.0  -10.0             1.12  -0.51   -
+      undisturbed             1     27.0        57.0                    1.50          -
+      overlapped              1     29.0  +2.0  47.0  -10.0             1.00  -0.50   -
+        with unexplained      1     29.0  +2.0  47.0  -10.0             1.00  -0.50   -
       """
     expect section("Unexplained pulses", bench) == """
       start                     outlet  seconds  pulses  first line  last line
@@ -577,7 +577,7 @@ test "against its own recipe's shots, steaming costs no flow" with scenarios {
     expect effects_on("head1", two_recipes()) == """
                      shots  seconds  extraction ml/s    low   high    °C
       steaming           2     +0.0            +0.00  +0.00  +0.00  -0.7
-      refill             1     +5.0            -0.30  -0.30  -0.30  -0.2
+      refill             1     +5.0            -0.29  -0.29  -0.29  -0.2
       too few peers      6
       idle unknown       1
       """
@@ -657,8 +657,8 @@ test "the undisturbed row shows the ordinary scatter" with scenarios {
   with_tool(() => {
     expect effects_on("head1", scattered_shots()) == """
                      shots  seconds  extraction ml/s    low   high  °C
-      undisturbed        6     +0.0            +0.02  -0.34  +0.35   -
-      refill             1     +8.0            -0.65  -0.65  -0.65   -
+      undisturbed        6     +0.0            +0.05  -0.28  +0.32   -
+      refill             1     +8.0            -0.56  -0.56  -0.56   -
       too few peers      3
       idle unknown       1
       """
@@ -669,16 +669,16 @@ test "shots with just the same causes share a row" with scenarios {
   with_tool(() => {
     expect effects_on("head2", many_causes()) == """
                          shots  seconds  extraction ml/s    low   high    °C
-      shot                   1     +3.0            -0.21  -0.21  -0.21  -0.2
-      unexplained            1     +1.0            -0.08  -0.08  -0.08  +0.0
-      idle                   1     -3.0            +0.28  +0.28  +0.28  +1.6
-      steaming + refill      1     +5.0            -0.32  -0.32  -0.32  -1.0
+      shot                   1     +3.0            -0.19  -0.19  -0.19  -0.2
+      unexplained            1     +1.0            -0.07  -0.07  -0.07  +0.0
+      idle                   1     -3.0            +0.26  +0.26  +0.26  +1.6
+      steaming + refill      1     +5.0            -0.29  -0.29  -0.29  -1.0
       too few peers          3
       idle unknown           1
       """
     expect effects_on("head10", many_causes()) == """
                      shots  seconds  extraction ml/s    low   high    °C
-      shot               1     +3.0            -0.21  -0.21  -0.21  +0.0
+      shot               1     +3.0            -0.19  -0.19  -0.19  +0.0
       rinsed idle        1     +0.0            +0.00  +0.00  +0.00  +0.4
       too few peers      3
       idle unknown       1
@@ -690,14 +690,14 @@ test "ranks the worst shots by flow, by degrees or by seconds" with scenarios {
   with_tool(() => {
     expect section("Worst shots by flow", two_recipes(), "--effects") == """
            start                     outlet  causes    peers     seconds  extraction ml/s    °C
-      #10  1970-01-01T00:16:00.000Z  head1   refill    #2 #4 #8     +5.0            -0.30  -0.2
+      #10  1970-01-01T00:16:00.000Z  head1   refill    #2 #4 #8     +5.0            -0.29  -0.2
       #6   1970-01-01T00:10:00.000Z  head1   steaming  #3 #5 #9     +0.0            +0.00  -0.7
       #12  1970-01-01T00:18:00.000Z  head1   steaming  #3 #5 #9     +0.0            +0.00     -
       """
     expect section("Worst shots by degrees", two_recipes(), "--effects --worst-by degrees") == """
            start                     outlet  causes    peers     seconds  extraction ml/s    °C
       #6   1970-01-01T00:10:00.000Z  head1   steaming  #3 #5 #9     +0.0            +0.00  -0.7
-      #10  1970-01-01T00:16:00.000Z  head1   refill    #2 #4 #8     +5.0            -0.30  -0.2
+      #10  1970-01-01T00:16:00.000Z  head1   refill    #2 #4 #8     +5.0            -0.29  -0.2
       """
     options = "--effects --peer-window 6m --worst-by seconds"
     expect section("Worst shots by seconds", two_recipes(), options) == """
@@ -711,7 +711,7 @@ test "a shot with no cause is never among the worst" with scenarios {
   with_tool(() => {
     expect section("Worst shots by flow", scattered_shots(), "--effects") == """
           start                     outlet  causes  peers             seconds  extraction ml/s  °C
-      #7  1970-01-01T00:06:00.000Z  head1   refill  #2 #3 #4 #10 #11     +8.0            -0.65   -
+      #7  1970-01-01T00:06:00.000Z  head1   refill  #2 #3 #4 #10 #11     +8.0            -0.56   -
       """
   })
 }
@@ -720,11 +720,11 @@ test "the worst shots come from all heads, with either sign, up to --worst" with
   with_tool(() => {
     expect section("Worst shots by flow", many_causes(), "--effects --worst 5") == """
            start                     outlet  causes             peers     seconds  extraction ml/s    °C
-      #11  1970-01-01T00:10:00.000Z  head2   steaming + refill  #3 #5 #7     +5.0            -0.32  -1.0
-      #15  1970-01-01T00:25:00.000Z  head2   idle               #3 #5 #7     -3.0            +0.28  +1.6
-      #9   1970-01-01T00:08:00.000Z  head2   shot               #3 #5 #7     +3.0            -0.21  -0.2
-      #10  1970-01-01T00:08:05.000Z  head10  shot               #4 #6 #8     +3.0            -0.21  +0.0
-      #14  1970-01-01T00:12:00.000Z  head2   unexplained        #3 #5 #7     +1.0            -0.08  +0.0
+      #11  1970-01-01T00:10:00.000Z  head2   steaming + refill  #3 #5 #7     +5.0            -0.29  -1.0
+      #15  1970-01-01T00:25:00.000Z  head2   idle               #3 #5 #7     -3.0            +0.26  +1.6
+      #9   1970-01-01T00:08:00.000Z  head2   shot               #3 #5 #7     +3.0            -0.19  -0.2
+      #10  1970-01-01T00:08:05.000Z  head10  shot               #4 #6 #8     +3.0            -0.19  +0.0
+      #14  1970-01-01T00:12:00.000Z  head2   unexplained        #3 #5 #7     +1.0            -0.07  +0.0
       """
     expect section("Worst shots by flow", many_causes(), "--effects --worst 0") == "none"
   })
@@ -823,21 +823,21 @@ test "a stretch includes --from, leaves out --until, and keeps each action's num
 
       Shot #9 on head1 at 2027-01-08T07:12:00.000Z: 21.0 s, 57.0 ml
         phase       from  seconds    ml  ml/s  °C
-        fill         0.0      3.3  21.0  6.46   -
-        extraction   3.3     17.8  36.0  2.03   -
+        fill         0.0      3.0  21.0  7.00   -
+        extraction   3.0     18.0  36.0  2.00   -
         undisturbed
 
       Shot #10 on head1 at 2027-01-08T07:14:00.000Z: 24.0 s, 57.0 ml
         phase       from  seconds    ml  ml/s  °C
-        fill         0.0      3.3  21.0  6.46   -
-        extraction   3.3     20.8  36.0  1.73   -
-        overlapped #11 refill for 6.0 s (extraction): 1.00 ml/s during it, 2.03 otherwise
+        fill         0.0      3.0  21.0  7.00   -
+        extraction   3.0     21.0  36.0  1.71   -
+        overlapped #11 refill for 6.0 s (extraction): 1.00 ml/s during it, 2.00 otherwise
 
       Medians on head1 (+/- against undisturbed)
                        shots  seconds          ml        extraction ml/s         °C
-        undisturbed        1     21.0        57.0                   2.03          -
-        overlapped         1     24.0  +3.0  57.0  +0.0             1.73  -0.30   -
-          with refill      1     24.0  +3.0  57.0  +0.0             1.73  -0.30   -
+        undisturbed        1     21.0        57.0                   2.00          -
+        overlapped         1     24.0  +3.0  57.0  +0.0             1.71  -0.29   -
+          with refill      1     24.0  +3.0  57.0  +0.0             1.71  -0.29   -
 
       Unexplained pulses
         start                     outlet  seconds  pulses  first line  last line
@@ -870,19 +870,19 @@ test "--until works alone, and with any offset" with scenarios {
 
       Shot #2 on head1 at 2027-01-08T07:02:00.000Z: 27.0 s, 57.0 ml
         phase       from  seconds    ml  ml/s  °C
-        fill         0.0      2.8  17.5  6.36   -
-        extraction   2.8     24.3  39.5  1.63   -
+        fill         0.0      3.0  21.0  7.00   -
+        extraction   3.0     24.0  36.0  1.50   -
         undisturbed
 
       Shot #3 on head1 at 2027-01-08T07:04:00.000Z: 27.0 s, 57.0 ml
         phase       from  seconds    ml  ml/s  °C
-        fill         0.0      2.8  17.5  6.36   -
-        extraction   2.8     24.3  39.5  1.63   -
+        fill         0.0      3.0  21.0  7.00   -
+        extraction   3.0     24.0  36.0  1.50   -
         undisturbed
 
       Medians on head1 (+/- against undisturbed)
                      shots  seconds      ml    extraction ml/s    °C
-        undisturbed      2     27.0    57.0               1.63     -
+        undisturbed      2     27.0    57.0               1.50     -
 
       Unexplained pulses
         none
@@ -942,13 +942,13 @@ test "an idle that began before the stretch is measured whole" with scenarios {
 
       Shot #15 on head1 at 2027-01-08T07:33:21.000Z: 21.0 s, 57.0 ml
         phase       from  seconds    ml  ml/s  °C
-        fill         0.0      3.3  21.0  6.46   -
-        extraction   3.3     17.8  36.0  2.03   -
+        fill         0.0      3.0  21.0  7.00   -
+        extraction   3.0     18.0  36.0  2.00   -
         followed an idle of 13.0 min
 
       Medians on head1 (no undisturbed shot to compare with)
                     shots  seconds      ml    extraction ml/s    °C
-        after idle      1     21.0    57.0               2.03     -
+        after idle      1     21.0    57.0               2.00     -
 
       Unexplained pulses
         none

@@ -5,9 +5,15 @@ import ./machine { Machine }
 import ./runs { Push, Run }
 import ./spans { Span, are_in_sequence }
 
-// The fill is followed with a window of this length, which moves by this step.
-const fill_window = 1s
-const fill_step = 250ms
+// An extraction may run at this many times its push's mean flow, and still be steady.
+const steady_margin = 1.25
+
+// A smaller gain on the steady flow may be only the meter's rounding.
+const least_gain_ml = 1.0
+const least_gain_pulses = 2
+
+// Two gains that are within this many ml of each other are equal, but for a float's rounding.
+const float_error = 1e-9
 
 pub table Step | label: Str {
   before_pump  | "before pump"
@@ -24,22 +30,29 @@ pub data Phase { step: Step, span: Span, pulses: Int }
 // Where a phase begins.
 type Mark { step: Step, at: Moment }
 
-// When the first rush of water ends, if there is one in the first half of this push.
+// When the fill ends, if there is one. That's the end of the time, in this push's first half, in
+// which the water gains most on a steady flow.
 fn fill_end(opening: Opening, push: Span, machine: Machine) -> Moment? {
+  proved require are_in_time_order(opening.readings) and push.start < push.end
   claim if result is some(filled) { push.start < filled < push.end }
 
-  var end: Moment? = none
-  for step in 0..(push.length() / 2 - fill_window) / fill_step {
-    start = push.start + fill_step * step
-    window = Span { start, end: start + fill_window }
-    if machine.ml_per_second(opening.pulses_in(window), fill_window) >= machine.free_flow {
-      end = window.end - fill_window / 2
-    } else if end is not none {
-      break
+  mean_flow = machine.ml_per_second(opening.pulses_in(push), push.length())
+  steady_flow = max(steady_margin * mean_flow, machine.free_flow / 2.0)
+  first_half = Span { start: push.start, end: push.start + push.length() / 2 }
+
+  // `gain` is the most ml that any time up to `now` has gained.
+  var now = push.start, gain = 0.0, best = 0.0, end: Moment? = none
+  for reports in opening.readings_in(first_half).chunks_by(reading => reading.at) {
+    steady_ml = steady_flow * (reports[0].at - now).float_seconds()
+    now = reports[0].at
+    gain = max(gain, 0.0) + machine.ml(total_pulses(reports)) - steady_ml
+    if gain > best + float_error {
+      best = gain
+      end = now
     }
   }
 
-  end
+  if best + float_error >= max(least_gain_ml, machine.ml(least_gain_pulses)) { end } else { none }
 }
 
 // Each is later than the one before, and all are from `start` and before `end`.

@@ -17,7 +17,7 @@ fn phases_of(stages: [Stage]) -> Text {
 }
 
 test "a plain shot fills and then extracts" {
-  expect phases_of(shot) == "fill 2.75 38, extraction 24.25 76"
+  expect phases_of(shot) == "fill 3 42, extraction 24 72"
   expect phases_of([:pumped(20.0, 2.0)]) == "extraction 20 80"
 }
 
@@ -131,6 +131,69 @@ test "however a fill is slowed, and however often the meter reports, none of it 
   bench.meter(0.0, "head1", digits, period)
   expect phases_in(bench)
     == "fill {seconds[0]} {fill.sum(pulses => Int(pulses))}, extraction {seconds[1]} {extracting}"
+}
+
+// The tenths of a second at which a fill ends, in a push from 0 with these reports.
+fn fill_tenths(reports: [(Int, Int)], length: Int, machine: Machine = Machine {}) -> Int? {
+  push = Span { start: Moment.from_ms(0), end: Moment.from_ms(100 * length) }
+  readings = reports.map(((at, pulses)) => Reading {
+    line: 1,
+    at: Moment.from_ms(100 * at),
+    pulses: u16(pulses),
+  })
+
+  fill_end(Opening { line: 1, span: push, readings }, push, machine).map(end => end.ms() / 100)
+}
+
+test "a fill gains 1 ml and two pulses, and ends in the first half" {
+  // The steady flow is 2.25 ml/s, or 4.5 ml in 2 s.
+  expect fill_tenths([(20, 11)], 200) == 20
+  expect fill_tenths([(20, 10)], 200) is none
+  expect fill_tenths([(20, 22)], 200, Machine { ml_per_pulse: 0.25 }) == 20
+  expect fill_tenths([(20, 21)], 200, Machine { ml_per_pulse: 0.25 }) is none
+  expect fill_tenths([(20, 5)], 200, Machine { ml_per_pulse: 1.5 }) == 20
+  expect fill_tenths([(20, 4)], 200, Machine { ml_per_pulse: 1.5 }) is none
+  expect fill_tenths([(95, 1), (100, 9)], 200) == 100
+  expect fill_tenths([(95, 1), (100, 9)], 199) is none
+}
+
+test "water at just the steady flow doesn't lengthen a fill, however its floats are rounded" {
+  steady = List.filled_by(40, index => (12 + 2 * index, 1))
+  expect fill_tenths([(10, each(8..40))] + steady, 400, Machine { ml_per_pulse: 0.45 }) == 10
+}
+
+type Tenths = Int where 0 <= it <= 8
+type Pulses = Int where 1 <= it <= 6
+type SlowEnd = Int where 1 <= it <= 200
+
+fn pulses_between(reports: [(Int, Int)], start: Int, end: Int) -> Int {
+  reports.sum(((at, pulses)) => if start < at <= end { pulses } else { 0 })
+}
+
+test "a fill ends where a plain model, which tries every time in whole numbers, says" (
+  steps: List<(Tenths, Pulses)>,
+  slow_end: SlowEnd,
+) {
+  var reports = List<(Int, Int)>()
+  for (wait, pulses) in steps { reports.push(((reports.last()?.0 else 0) + wait, pulses)) }
+  length = (reports.last()?.0 else 0) + slow_end
+  (pulse, free_flow) = (each(25, 45, 50, 100), each(30, 45))
+
+  // Water is in hundredths of a ml, times 4 * length, and time is in tenths of a second.
+  steady = max(5 * pulse * pulses_between(reports, 0, length), 2 * free_flow * length)
+  var best = 4 * length * max(100, 2 * pulse) - 1, expected: Int? = none
+  for (end, _) in reports {
+    for start in [0] + reports.map(report => report.0) {
+      gain = 4 * length * pulse * pulses_between(reports, start, end) - steady * (end - start)
+      if start < end and 2 * end <= length and gain > best {
+        best = gain
+        expected = end
+      }
+    }
+  }
+
+  machine = Machine { ml_per_pulse: F64(pulse) / 100.0, free_flow: F64(free_flow) / 10.0 }
+  expect fill_tenths(reports, length, machine) == expected
 }
 
 type StallQuarters = Int where 12 <= it <= 80
