@@ -378,6 +378,48 @@ test "a shot stays one if a refill pumps before its valve closes" with scenarios
   })
 }
 
+test "a soak stays a soak though a refill pumps until it ends" with scenarios {
+  with_tool(() => {
+    extraction = "12".repeat(28)
+    var bench = recorded([(0.0, "head1", "777777")])
+    for start in [100.0, 200.0, 300.0] {
+      bench.run(start, "head1", [:pumped(3.0, 0.0), :unpumped(10.0, 0.0), :pumped(28.0, 0.0)])
+      bench.meter(start, "head1", "666666" + "0".repeat(20) + extraction)
+    }
+
+    // This shot has passed too much water for its wait to be a soak.
+    bench.replay(400.0, "head1", "666666" + "12".repeat(6) + "0".repeat(8) + "12".repeat(22))
+    for (from, to) in [(205.0, 213.0), (302.0, 314.0), (409.0, 413.0)] {
+      bench.pump(from, to, "refill")
+    }
+
+    soaked = """
+      phase       from  seconds    ml  ml/s  °C
+      pre-wet      0.0      3.0  18.0  6.00   -
+      soak         3.0     10.0   0.0  0.00   -
+      extraction  13.0     28.0  42.0  1.50   -
+      """
+    expect section("Shot #2 on head1 at 1970-01-01T00:01:40.000Z: 41.0 s, 60.0 ml", bench)
+      == "{soaked}\nundisturbed"
+    expect section("Shot #3 on head1 at 1970-01-01T00:03:20.000Z: 41.0 s, 60.0 ml", bench)
+      == "{soaked}\noverlapped #4 refill for 8.0 s (soak)"
+    expect section("Shot #5 on head1 at 1970-01-01T00:05:00.000Z: 41.0 s, 60.0 ml", bench)
+      == "{soaked}\noverlapped #6 refill for 12.0 s (pre-wet, soak, extraction)"
+    expect section("Shot #7 on head1 at 1970-01-01T00:06:40.000Z: 35.0 s, 60.0 ml", bench) == """
+      phase       from  seconds    ml  ml/s  °C
+      fill         0.0      3.0  18.0  6.00   -
+      extraction   3.0     32.0  42.0  1.31   -
+      overlapped #8 refill for 4.0 s (extraction): 0.00 ml/s during it, 1.50 otherwise
+      """
+    expect section("Medians on head1 (+/- against undisturbed)", bench) == """
+                     shots  seconds          ml        extraction ml/s         °C
+      undisturbed        1     41.0        60.0                   1.50          -
+      overlapped         3     41.0  +0.0  60.0  +0.0             1.50  +0.00   -
+        with refill      3     41.0  +0.0  60.0  +0.0             1.50  +0.00   -
+      """
+  })
+}
+
 test "a small rinse, a gentle pre-wet and an extraction are a rinse and one shot" with scenarios {
   with_tool(() => {
     bench = recorded([
