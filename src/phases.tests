@@ -2,10 +2,11 @@ import ./bench { Bench, Stage, shot }
 import ./history { History }
 import ./timeline { Timeline }
 
-// Each phase's name, seconds and pulses, for the first action.
+// Each phase's name, seconds and pulses, for the first shot.
 fn phases_in(bench: Bench) -> Text {
   timeline = Timeline.of(History.of(bench.events()), Machine {})
-  of_shot(timeline.actions[0], Machine {})
+  first = timeline.actions.first_where(action => action.kind is :shot) else panic("there's no shot")
+  of_shot(first, Machine {})
     .map(phase => "{phase.step.label} {phase.span.length().float_seconds()} {phase.pulses}")
     .join(", ")
 }
@@ -257,4 +258,30 @@ test "a long pre-wet, a soak and an extraction are just that, whether or not the
   expect found.map(action => action.kind) == [:shot]
   expect of_shot(found[0], Machine {}).map(phase => (phase.step, phase.span.length()))
     == [(:pre_wet, 1s * wetting), (:soak, 1s * soak), (:extraction, 1s * extracting)]
+}
+
+// These are in half seconds, which is how often the meter reports.
+type WettingHalves = Int where 1 <= it <= 10
+type SoakHalves = Int where 5 <= it <= 120
+type Halves = Int where 0 <= it <= 130
+
+test "a neighbor that pumps until an open soak ends, from any time, changes no phase" (
+  wetting: WettingHalves,
+  soak: SoakHalves,
+  lead: Halves,
+  overrun: Halves,
+) {
+  fill = each("", "555")
+  (wetted, resumed) = (F64(wetting) / 2.0, F64(wetting + soak) / 2.0)
+  var bench = Bench.new()
+  bench.run(0.0, "head1", [
+    :pumped(wetted, 0.0),
+    :unpumped(resumed - wetted, 0.0),
+    :pumped(F64(fill.size) / 2.0 + 26.0, 0.0),
+  ])
+  bench.meter(0.0, "head1", "5".repeat(wetting) + "0".repeat(soak) + fill + "12".repeat(26))
+  bench.pump(resumed - F64(1 + lead) / 2.0, resumed + F64(overrun) / 2.0, each("refill", "head2"))
+  expect phases_in(bench)
+    == "pre-wet {wetted} {5 * wetting}, soak {resumed - wetted} 0, "
+      + "{if fill == "" { "" } else { "fill 1.5 15, " }}extraction 26 78"
 }
