@@ -30,6 +30,7 @@ None.
 ## Other rules
 **The log**
 - It starts with the pump off and every valve closed. A repeated state changes nothing.
+- A report of 0 pulses counts as no report, so it doesn't end a wait or shorten one.
 - A pump that stops for less than 0.5 s hasn't paused.
 - Pulses up to 1 s after a valve closes belong to that opening. Later ones are unexplained, even
   during a soak or a cleaning rest. They're listed together while they come at least every 5 s.
@@ -38,8 +39,11 @@ None.
   unless two of its pushes are blocked. Lost lines may have joined two openings there.
 
 **Soaks**
-- If another outlet starts the pump during an open soak, that time is shown as more pre-wet. After
-  the last extraction, its pumping is shown as more extraction if it's too short to be a stall.
+- If another outlet starts the pump during an open soak, and stops it before the soak ends, that time
+  is shown as more pre-wet. After the last extraction, its pumping is shown as more extraction if
+  it's too short to be a stall.
+- A soak that runs on into the main push is shown as one phase. A neighbor's opening of no length
+  makes no such soak.
 - When the valve closes for a soak, a shot has one pre-wet, of at most twice `--blind-ml`. The end of
   a series of blocked or slow openings is never one. The opening after the soak has to pass more than
   `--blind-ml` by itself, unless the two make a short shot, as README.md defines it.

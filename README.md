@@ -137,6 +137,20 @@ push's start to that time's end. Otherwise there's none. The limits are:
 - A puck that runs fast early on, or before a neighbor starves it, can have that time counted as its
   fill. So can any slow time before a late rush.
 
+### Soaks beside a neighbor
+If a neighbor's pumping runs into the main push, only the meter shows an open soak. Take a wait of 3 s
+or more between two successive reports of one opening, which begins with the shot at no more than
+`--blind-ml`, and ends in its main push. The part of that push from the wait's start until 0.5 s
+before its end is a soak, if another head or the refill was open during any of it. Only the last such
+soak counts. Pumping before it is pre-wet, and the rest is the main push, in which any fill is found.
+This changes only the phases and what's worked out from them, peers included. The limits are:
+- A soak that a neighbor pumps through is still counted as fill or extraction if it's briefer, begins
+  with more water passed, or comes before its opening's first report. Water that the neighbor pushes
+  into the puck can hide it too.
+- A shot that stalls that early beside a neighbor is shown with a pre-wet and a soak that nobody
+  meant, and so gets other peers.
+- The soak's end is taken from the meter, so it can be out by the time that a pulse takes to come.
+
 ### Closed soaks
 An opening meets a *wet puck* if its first push is a slow one of 10 s or more, starts at most 2 s
 after the valve opens, and has no rush. A rush is 3 s worth of `--free-flow` by the end of the push's

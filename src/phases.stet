@@ -1,6 +1,6 @@
 // Divides a shot into its phases.
 import ./actions { Action, are_orderly, come_in_turn }
-import ./history { Opening, Reading, are_in_time_order, shortest_pause, total_pulses }
+import ./history { History, Opening, Reading, are_in_time_order, shortest_pause, total_pulses }
 import ./machine { Machine }
 import ./runs { Push, Run }
 import ./spans { Span, are_in_sequence }
@@ -14,6 +14,12 @@ const least_gain_pulses = 2
 
 // Two gains that are within this many ml of each other are equal, but for a float's rounding.
 const float_error = 1e-9
+
+// A briefer wait for the meter is no soak.
+const shortest_wait = 3s
+
+// A meter reports at least this often while water moves, so its water may have begun that early.
+const report_period = 500ms
 
 pub table Step | label: Str {
   before_pump  | "before pump"
@@ -87,9 +93,47 @@ fn pumping(run: Run) -> List<Span> {
   run.pushes.filter(push => push.pace is not :spent).map(push => push.span)
 }
 
+// The last soak within the main push. If a neighbor keeps the pump running, only the meter shows
+// it, by a wait before the puck has had much water.
+fn pumped_soak(shot: Action, main: Span, history: History, machine: Machine) -> Span? {
+  proved require history.is_orderly()
+  claim if result is some(soak) { main.start <= soak.start < soak.end < main.end }
+
+  readings = shot.last_run().opening.readings
+  var pulses = shot.pulses() - shot.last_run().pulses, found: Span? = none
+  for index in 1..readings.size {
+    wait = Span { start: readings[index - 1].at, end: readings[index].at }
+    pulses += readings[index - 1].pulses
+    if machine.ml(pulses) > machine.blind_ml or wait.end > main.end { break }
+    if wait.length() < shortest_wait { continue }
+    soak = Span { ..wait, end: wait.end - report_period }.overlap(main) else continue
+    if not history.pump_sharers(shot.outlet, soak).is_empty() { found = soak }
+  }
+
+  found
+}
+
+// The main push may hold a pre-wet and a soak, and then a fill, before its extraction.
+fn main_marks(shot: Action, main: Span, history: History, machine: Machine) -> List<Mark> {
+  proved require shot.is_orderly() and history.is_orderly() and main.start < main.end
+  claim not result.is_empty() and rise_within(result, main.start, main.end)
+
+  var marks = List<Mark>(), rest = main
+  if pumped_soak(shot, main, history, machine) is some(soak) {
+    if main.start < soak.start { marks.push(Mark { step: :pre_wet, at: main.start }) }
+    marks.push(Mark { step: :soak, at: soak.start })
+    rest.start = soak.end
+  }
+
+  filled = fill_end(shot.last_run().opening, rest, machine)
+  if filled is not none { marks.push(Mark { step: :fill, at: rest.start }) }
+  marks.push(Mark { step: :extraction, at: filled else rest.start })
+  marks
+}
+
 // Any pushes before the main one are pre-wets.
-fn marks_of(shot: Action, machine: Machine) -> List<Mark> {
-  proved require shot.is_orderly()
+fn marks_of(shot: Action, history: History, machine: Machine) -> List<Mark> {
+  proved require shot.is_orderly() and history.is_orderly()
   claim rise_within(result, shot.span().start, shot.span().end)
 
   main = main_push(shot, machine)
@@ -110,8 +154,10 @@ fn marks_of(shot: Action, machine: Machine) -> List<Mark> {
     )
 
     is_early = push.start < main.span.start
-    if push == main.span and fill_end(shot.last_run().opening, push, machine) is some(filled) {
-      marks.extend([Mark { step: :fill, at: push.start }, Mark { step: :extraction, at: filled }])
+    if push == main.span {
+      own = main_marks(shot, push, history, machine)
+      soak_goes_on = own[0].step is :soak and marks.last()?.step == :soak
+      marks.extend(if soak_goes_on { own[1..] } else { own })
     } else {
       marks.push(Mark { step: if is_early { :pre_wet } else { :extraction }, at: push.start })
     }
@@ -199,12 +245,12 @@ fn divide(span: Span, readings: [Reading], marks: [Mark]) -> List<Phase> {
   phases
 }
 
-pub fn of_shot(shot: Action, machine: Machine) -> List<Phase> {
-  proved require shot.is_orderly()
+pub fn of_shot(shot: Action, history: History, machine: Machine) -> List<Phase> {
+  proved require shot.is_orderly() and history.is_orderly()
   claim divide_exactly(result, shot.span(), shot.readings())
 
   proof readings_are_in_order(shot.runs)
-  divide(shot.span(), shot.readings(), marks_of(shot, machine))
+  divide(shot.span(), shot.readings(), marks_of(shot, history, machine))
 }
 
 proof fn pushes_are_in_sequence(group: [Run]) {

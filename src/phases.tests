@@ -1,12 +1,12 @@
 import ./bench { Bench, Stage, shot }
-import ./history { History }
 import ./timeline { Timeline }
 
 // Each phase's name, seconds and pulses, for the first shot.
 fn phases_in(bench: Bench) -> Text {
-  timeline = Timeline.of(History.of(bench.events()), Machine {})
+  history = History.of(bench.events())
+  timeline = Timeline.of(history, Machine {})
   first = timeline.actions.first_where(action => action.kind is :shot) else panic("there's no shot")
-  of_shot(first, Machine {})
+  of_shot(first, history, Machine {})
     .map(phase => "{phase.step.label} {phase.span.length().float_seconds()} {phase.pulses}")
     .join(", ")
 }
@@ -254,9 +254,10 @@ test "a long pre-wet, a soak and an extraction are just that, whether or not the
     bench.run(F64(wetting + soak), "head1", [extraction])
   }
 
-  found = Timeline.of(History.of(bench.events()), Machine {}).actions
+  history = History.of(bench.events())
+  found = Timeline.of(history, Machine {}).actions
   expect found.map(action => action.kind) == [:shot]
-  expect of_shot(found[0], Machine {}).map(phase => (phase.step, phase.span.length()))
+  expect of_shot(found[0], history, Machine {}).map(phase => (phase.step, phase.span.length()))
     == [(:pre_wet, 1s * wetting), (:soak, 1s * soak), (:extraction, 1s * extracting)]
 }
 
@@ -284,4 +285,71 @@ test "a neighbor that pumps until an open soak ends, from any time, changes no p
   expect phases_in(bench)
     == "pre-wet {wetted} {5 * wetting}, soak {resumed - wetted} 0, "
       + "{if fill == "" { "" } else { "fill 1.5 15, " }}extraction 26 78"
+}
+
+// The phases of one push with these pulses and then 20 s at 2 ml/s, while a neighbor is open.
+fn phases_beside(digits: Str, from: F64, to: F64, neighbor: Str = "refill") -> Text {
+  var bench = Bench.new()
+  bench.replay(0.0, "head1", digits + "2".repeat(40))
+  bench.pump(from, to, neighbor)
+  phases_in(bench)
+}
+
+test "a wait under the pump is a soak if it lasts 3 s, and begins with at most 25 ml passed" {
+  expect phases_beside("999995" + "00000", 0.0, 30.0)
+    == "pre-wet 3 50, soak 2.5 0, extraction 20 80"
+  expect phases_beside("999995" + "0000", 0.0, 30.0) == "fill 3 50, extraction 22 80"
+  expect phases_beside("999996" + "00000", 0.0, 30.0) == "fill 3 51, extraction 22.5 80"
+}
+
+test "a neighbor that uses the pump has to be open for some of that soak" {
+  digits = "777777" + "0".repeat(10)
+  for (from, to) in [(0.0, 3.001), (7.999, 12.0), (5.0, 5.001)] {
+    expect phases_beside(digits, from, to) == "pre-wet 3 42, soak 5 0, extraction 20 80"
+  }
+
+  for (from, to) in [(0.0, 3.0), (8.0, 12.0), (5.0, 5.0)] {
+    expect phases_beside(digits, from, to) == "fill 3 42, extraction 25 80"
+  }
+
+  expect phases_beside(digits, 0.0, 30.0, "wand1") == "fill 3 42, extraction 25 80"
+}
+
+test "only the last such soak counts" {
+  digits = "77" + "0".repeat(10) + "77" + "0".repeat(10)
+  expect phases_beside(digits, 0.0, 30.0) == "pre-wet 7 28, soak 5 0, extraction 20 80"
+  expect phases_beside(digits, 0.0, 7.0) == "pre-wet 1 14, soak 5 0, fill 1 14, extraction 25 80"
+}
+
+test "the wait for an opening's first report is no soak" {
+  expect phases_beside("0".repeat(10), 0.0, 30.0) == "extraction 25 80"
+}
+
+test "nor is a wait that ends after the main push" {
+  var bench = Bench.new()
+  bench.run(0.0, "head1", [:pumped(12.0, 1.0), :unpumped(4.0, 0.0), :pumped(8.0, 2.0)])
+  bench.pump(0.0, 13.0, "refill")
+  expect phases_in(bench) == "extraction 13 24, pause 3 0, extraction 8 32"
+}
+
+test "the water of a pre-wet whose valve closed counts toward those 25 ml" {
+  var bench = Bench.new()
+  pre_wet = each("9999", "99991")
+  bench.replay(3.0 - F64(pre_wet.size) / 2.0, "head1", pre_wet)
+  bench.replay(5.0, "head1", "77" + "0".repeat(10) + "2".repeat(40))
+  bench.pump(6.0, 11.0, "refill")
+  expect phases_in(bench)
+    == if pre_wet == "9999" {
+      "pre-wet 2 36, soak 2 0, pre-wet 1 14, soak 5 0, extraction 20 80"
+    } else {
+      "pre-wet 2.5 37, soak 2 0, fill 1 14, extraction 25 80"
+    }
+}
+
+test "a soak may follow water that came before the pump, with no pre-wet" {
+  var bench = Bench.new()
+  bench.run(0.0, "head1", [:unpumped(4.0, 2.0), :unpumped(6.0, 0.0), :pumped(20.0, 0.0)])
+  bench.meter(10.0, "head1", "2".repeat(40))
+  bench.pump(6.0, 10.0, "refill")
+  expect phases_in(bench) == "before pump 6 16, soak 4 0, extraction 20 80"
 }

@@ -150,14 +150,14 @@ fn Shot.of(
   machine: Machine,
 ) -> Shot {
   proved require index < timeline.actions.size and timeline.actions[index].is_orderly()
-  proved require come_in_order(timeline.unexplained)
+  proved require history.is_orderly() and come_in_order(timeline.unexplained)
   claim result.index == index and result.describes(timeline.actions, history, machine)
   claim result.lists_stray_flows(timeline, machine)
   claim result.disturbances.size == near.size
   claim every at, neighbor in near { result.disturbances[at].index == neighbor.index }
 
   action = timeline.actions[index]
-  shot_phases = phases.of_shot(action, machine)
+  shot_phases = phases.of_shot(action, history, machine)
   extracting = shot_phases.filter(phase => phase.step is :extraction)
   Shot {
     index,
@@ -185,7 +185,7 @@ pub fn study(
   machine: Machine,
   stretch: Stretch,
 ) -> List<Shot> {
-  proved require every action in timeline.actions { action.is_orderly() }
+  proved require history.is_orderly() and every action in timeline.actions { action.is_orderly() }
   proved require begin_in_order(timeline.actions) and come_in_order(timeline.unexplained)
 
   // Each shot that starts in the stretch is studied once, and nothing else is.
