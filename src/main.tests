@@ -240,6 +240,39 @@ test "a rinse that a refill slows at its end is still a rinse" with scenarios {
   })
 }
 
+test "a rinse that ends between two reports isn't the next shot's pre-wet" with scenarios {
+  with_tool(() => {
+    var bench = recorded([(12.0, "head1", "777777" + "12".repeat(25))])
+    bench.pump(0.0, 4.08, "head1")
+    bench.meter(-0.4, "head1", "166666665")
+    expect section("Actions", bench) == """
+          start                     outlet  action  seconds  pulses  line
+      #1  1970-01-01T00:00:00.000Z  head1   rinse       4.1      48     2
+      #2  1970-01-01T00:00:12.000Z  head1   shot       28.0     117    15
+      """
+    expect section("Shot #2 on head1 at 1970-01-01T00:00:12.000Z: 28.0 s, 58.5 ml", bench) == """
+      phase       from  seconds    ml  ml/s  °C
+      fill         0.0      3.0  21.0  7.00   -
+      extraction   3.0     25.0  37.5  1.50   -
+      too near the log's start to tell if it followed an idle
+      """
+  })
+}
+
+test "a steady 4.75 ml/s is a rinse, but a rush that has stopped isn't" with scenarios {
+  with_tool(() => {
+    var bench = recorded([(60.0, "head1", "77777700")])
+    bench.pump(0.0, 12.1, "head1")
+    bench.meter(0.0, "head1", "444544454454445444544544453", period_ms: 450)
+    expect section("Actions", bench) == """
+          start                     outlet  action   seconds  pulses  line
+      #1  1970-01-01T00:00:00.000Z  head1   rinse       12.1     114     2
+      #2  1970-01-01T00:01:00.000Z  head1   unclear      4.0      42    33
+      """
+    expect section("Totals", bench).contains("shot (coffee served)      0       0   0.0")
+  })
+}
+
 test "a refill doesn't excuse a push that had shown no coffee, or had stopped" with scenarios {
   with_tool(() => {
     backflushed = "777777" + "0".repeat(22)
