@@ -207,3 +207,38 @@ test "the water before a late neighbor is the whole opening's, from its first mo
   bench.note(0.0, "flow head1 1")
   expect first_run(bench).pattern(Machine {}) == :brewed
 }
+
+// These times are in milliseconds.
+type Period = Int where 200 <= it <= 500
+type Offset = Int where 1 <= it <= 500
+type RinseLength = Int where 1000 <= it <= 15000
+type Surplus = Int where 0 <= it <= 300  // This is in hundredths of a ml/s.
+
+test "a steady rinse is free whatever its meter's clock, even if a late neighbor then slows it" (
+  period: Period,
+  offset: Offset,
+  length: RinseLength,
+  surplus: Surplus,
+) {
+  is_slowed = each(false, true)
+  steady = length + if is_slowed { 11000 } else { 0 }
+  end = steady + if is_slowed { 4000 } else { 0 }
+
+  // The reports may be short of one pulse, so the flow is above 4.5 ml/s by at least that.
+  window = if steady < 3000 { Int(steady) } else { min(steady / 3, 3000) }
+  flow = 450 + 50000.ceil_div(window - period) + surplus
+
+  var bench = Bench.new(), reported = 0
+  bench.pump(0.0, F64(end) / 1000.0, "head1")
+  if is_slowed {
+    bench.pump(F64(steady) / 1000.0, F64(end) / 1000.0, "refill")
+  }
+
+  for at in min(offset, period)..end + period by period {
+    pulses = (flow * min(at, steady) + 200 * (at.clamp(steady, end) - steady)) / 50000
+    bench.notes.push((at, "flow head1 {pulses - reported}"))
+    reported = pulses
+  }
+
+  expect first_run(bench).pushes.map(push => push.pace) == [:free]
+}
