@@ -31,6 +31,7 @@ None.
 **The log**
 - It starts with the pump off and every valve closed. A repeated state changes nothing.
 - A report of 0 pulses counts as no report, so it doesn't end a wait or shorten one.
+- A report tells of the time before it, so one just 0.5 s before a push ends isn't in its last 0.5 s.
 - A pump that stops for less than 0.5 s hasn't paused.
 - Pulses up to 1 s after a valve closes belong to that opening. Later ones are unexplained, even
   during a soak or a cleaning rest. They're listed together while they come at least every 5 s.

@@ -114,7 +114,7 @@ its last few seconds, unless a late neighbor may have slowed them.
 | Action | How it's known |
 |-|-|
 | shot | A push of 10 s or more ends with slow flow, and more than `--blind-ml` (25) passes while the valve is open. Any pre-wet and soak are part of it, and a short shot counts its pre-wet's water too. |
-| rinse | The flow ends at `--free-flow` (4.5 ml/s) or more. |
+| rinse | The flow ends at `--free-flow` (4.5 ml/s) or more, measured either way that "Rinses" gives. |
 | blocked | One push of 3 s or more ends below 0.3 ml/s. |
 | cleaning | Two or more pushes do, with rests of up to 30 s. The pushes of a tight row count as blocked too. |
 | steaming | A wand's valve is open. Or, shown as `wand?`, the boiler falls by 1.5 °C at 0.1 °C/s or faster, and no refill or logged wand explains it. |
@@ -125,6 +125,20 @@ A soak may last 60 s with the valve open, or `--longest-soak` (10s) with it clos
 undisturbed if no other action or unexplained flow overlapped it, and its head had rested for less
 than `--long-idle` (10m). Set `--ml-per-pulse` (0.5) to the meters' calibration.
 [NOTES.md](NOTES.md) has the finer rules.
+
+### Rinses
+A push's *closing flow* is the water reported in its last third, up to 3 s, or in all of a push of
+under 3 s, divided by that time. A push that isn't blocked is *free* if that reaches `--free-flow`.
+But a push may end between two reports. So it's also free if a report came in its last 0.5 s, and the
+reports that give its closing flow reach `--free-flow` over the time that they cover. That runs from
+the report before them, or the push's start if later, to the last of them. This also applies as a
+late neighbor opens. Stalls and tight pushes go by the closing flow alone. The limits are:
+- A flow within about a pulse of `--free-flow`, over that time, can go either way. So a rinse that
+  slow may still be served as coffee, and a shot that fast may be a rinse.
+- A rinse can still be missed if it ends before its first report, or if its meter reports less than
+  twice a second.
+- A pre-wet that runs freely is a rinse by this measure too, so a closed soak after it is kept only
+  as NOTES.md says for those.
 
 ### Fills
 A shot's *main push* is the one that makes its coffee, as NOTES.md defines it. Its *steady flow* is
@@ -185,7 +199,7 @@ that it took. At 0.5 ml a pulse, 3 s of steady weeping at up to 0.25 ml/s is a s
 from 0.34 ml/s isn't, and those between can go either way. A coarser meter needs longer to show it.
 
 A basket that leaks faster is known by its rhythm. A push is *tight* if it lasts 5 to 20 s, and its
-closing flow, counting every pulse, is at most 1 ml/s. That flow is from its last third, up to 3 s.
+closing flow, counting every pulse, is at most 1 ml/s.
 Three or more of a head's pushes in a row make a *tight row* if all are tight, and each starts at
 most 15 s after the last ended, in one opening or several. A push of under 5 s is passed over: it
 doesn't break a row and isn't part of it, so the 15 s are between the tight pushes. Those all count as
@@ -258,8 +272,8 @@ Most of the proofs say that the code follows the rules above, which are stated a
   report is worded. That the report gives each step your options, and all of the last step's results,
   is only tested.
 - "Flow" in them means the pulses that were *reported* in a time, divided by its length. If that time
-  ends between two reports, the real flow may be well above or below it. So a steady rinse can be
-  listed as unclear, or as all or part of a shot. [REVIEWS.md](REVIEWS.md) has cases.
+  begins or ends between two reports, the real flow may be above or below it. That a steady rinse is
+  known whatever its meter's clock, within the limits in "Rinses", is only tested.
 - Which actions are shots is proved. Telling the other kinds apart, and finding steaming from the
   boiler's temperature, are only tested. The overlaps, idles, causes and totals rely on both.
 - No proof says that the rules suit a real machine.

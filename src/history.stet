@@ -9,6 +9,9 @@ const run_on = 1s
 // Firmware may restart the pump as it passes between heads. A gap below this isn't a pause.
 pub const shortest_pause = 500ms
 
+// While water moves, a meter reports at least this often.
+pub const report_period = 500ms
+
 // One report from a flow meter.
 pub data Reading { line: Size, at: Moment, pulses: u16 }
 

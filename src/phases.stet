@@ -1,6 +1,8 @@
 // Divides a shot into its phases.
 import ./actions { Action, are_orderly, come_in_turn }
-import ./history { History, Opening, Reading, are_in_time_order, shortest_pause, total_pulses }
+import ./history {
+  History, Opening, Reading, are_in_time_order, report_period, shortest_pause, total_pulses,
+}
 import ./machine { Machine }
 import ./runs { Push, Run }
 import ./spans { Span, are_in_sequence }
@@ -17,9 +19,6 @@ const float_error = 1e-9
 
 // A briefer wait for the meter is no soak.
 const shortest_wait = 3s
-
-// A meter reports at least this often while water moves, so its water may have begun that early.
-const report_period = 500ms
 
 pub table Step | label: Str {
   before_pump  | "before pump"

@@ -52,9 +52,23 @@ pub spec fn stalls(opening: Opening, push: Span, machine: Machine) -> Bool {
   push.end - push.start >= 3s and closing_flow(opening, push, left_out, machine) < 0.3
 }
 
+// Whether a report came in the push's last 0.5 s, and those that give its closing flow reach free
+// flow over the time that they cover.
+pub spec fn reports_free_flow(opening: Opening, push: Span, machine: Machine) -> Bool {
+  part = closing_part(push)
+  last = opening.readings.last_where(reading => reading.at <= part.end) else return false
+  before = opening.readings.last_where(reading => reading.at <= part.start)
+  covered = last.at - max(before?.at else push.start, push.start)
+  last.at > max(part.start, push.end - 500ms)
+    and volume(metered(opening.readings, part), machine) / covered.float_seconds()
+      >= machine.free_flow
+}
+
 pub spec fn pace_at_end(opening: Opening, push: Span, machine: Machine) -> Pace {
   if stalls(opening, push, machine) { return :blocked }
-  if closing_flow(opening, push, 0, machine) >= machine.free_flow { :free } else { :resisted }
+  is_free = closing_flow(opening, push, 0, machine) >= machine.free_flow
+    or reports_free_flow(opening, push, machine)
+  if is_free { :free } else { :resisted }
 }
 
 pub spec fn is_late_neighbor(other: Span, outlet: Outlet, push: Span, history: History) -> Bool {

@@ -1,12 +1,12 @@
 // Judges a single opening of a head's valve by how the water moved while the pump pushed it.
 import ./events { Outlet }
 import ./history {
-  History, Opening, are_in_time_order, has_dry_spell, shortest_pause, total_pulses,
+  History, Opening, are_in_time_order, has_dry_spell, report_period, shortest_pause, total_pulses,
 }
 import ./machine { Machine }
 import ./push_rules {
-  has_drip, is_blocked_by_rule, pace_at_end, pace_by_rule, pace_of_stall, pulses_by, shows_coffee,
-  shows_rinse, volume_by,
+  has_drip, is_blocked_by_rule, pace_at_end, pace_by_rule, pace_of_stall, pulses_by,
+  reports_free_flow, shows_coffee, shows_rinse, volume_by,
 }
 import ./row_rules { is_in_tight_row }
 import ./shot_rules { has_its_end, has_wet_puck, pattern_by_rule }
@@ -78,6 +78,21 @@ pub fn tail_of(push: Span) -> Span {
   Span { start: push.end - min(push.length() / 3, settling_time), end: push.end }
 }
 
+// A push may end between two reports, with its last water still unreported. So if the meter was
+// still going, this measures its closing flow over just the time that the reports cover.
+fn was_running_free(opening: Opening, push: Span, machine: Machine) -> Bool {
+  proved require are_in_time_order(opening.readings)
+  claim result == reports_free_flow(opening, push, machine)
+
+  readings = opening.readings
+  tail = tail_of(push)
+  first = readings.partition_point(reading => reading.at <= tail.start)
+  end = readings.partition_point(reading => reading.at <= tail.end)
+  if end <= first or readings[end - 1].at <= push.end - report_period { return false }
+  since = if first > 0 { max(readings[first - 1].at, push.start) } else { push.start }
+  machine.ml_per_second(opening.pulses_in(tail), readings[end - 1].at - since) >= machine.free_flow
+}
+
 fn final_pace(opening: Opening, push: Span, machine: Machine) -> Pace {
   proved require are_in_time_order(opening.readings)
   claim result == pace_at_end(opening, push, machine)
@@ -90,7 +105,8 @@ fn final_pace(opening: Opening, push: Span, machine: Machine) -> Pace {
   // A window can catch one drip more than its share, which mustn't make a weep look like flow.
   moving = if pulses > 0 and drips_in(opening, push, tail, machine) { pulses - 1 } else { pulses }
   if machine.ml_per_second(moving, window) < stalled_flow and not is_brief { return :blocked }
-  if machine.ml_per_second(pulses, window) >= machine.free_flow { :free } else { :resisted }
+  if machine.ml_per_second(pulses, window) >= machine.free_flow { return :free }
+  if was_running_free(opening, push, machine) { :free } else { :resisted }
 }
 
 // Whether more than `ml` had passed up to and including that moment. This stops once it knows,

@@ -1,4 +1,5 @@
 import ./bench { Bench, Stage, backflush, rinse, shot }
+import ./history { Reading }
 import ./rows
 
 fn first_run_in(history: History) -> Run {
@@ -241,4 +242,28 @@ test "a steady rinse is free whatever its meter's clock, even if a late neighbor
   }
 
   expect first_run(bench).pushes.map(push => push.pace) == [:free]
+}
+
+// The pace of a push from 0 with these reports, each a time in milliseconds and its pulses.
+fn pace_with(reports: [(Int, Int)], end: Int, machine: Machine = Machine {}) -> Pace {
+  readings =
+    reports.map(((at, pulses)) => Reading { line: 1, at: Moment.from_ms(at), pulses: u16(pulses) })
+  push = Span { start: Moment.from_ms(0), end: Moment.from_ms(end) }
+  final_pace(Opening { line: 1, span: push, readings }, push, machine)
+}
+
+test "the limits of a rinse that is known by the time that its reports cover" {
+  expect pace_with([(1000, 9), (2000, 9)], 2499) == :free
+  expect pace_with([(1000, 9), (2000, 9)], 2500) == :resisted
+  expect pace_with([(1000, 9), (2001, 9)], 2499) == :resisted
+
+  // The time runs from the report before, or from the push's start if that's later.
+  expect pace_with([(7112, 1), (10000, 26)], 10400) == :free
+  expect pace_with([(7111, 1), (10000, 26)], 10400) == :resisted
+  expect pace_with([(-400, 1), (2000, 18)], 2400) == :free
+  expect pace_with([(0, 1), (2000, 17)], 2400) == :resisted
+}
+
+test "a stall is still blocked, however little --free-flow asks" {
+  expect pace_with([(9000, 1), (11600, 1)], 12000, Machine { free_flow: 0.19 }) == :blocked
 }
