@@ -79,8 +79,8 @@ None.
   the minute before a shot don't hide it, and such shots are compared as "after idle, rinsed".
 - If an action goes more than 60 s without a pulse, as when its valve is left open, only its pulses
   end an idle. Those in the minute before a shot count as a rinse.
-- A head's first shot has an unknown idle, and isn't undisturbed, unless the log is already old
-  enough to show a long one.
+- If nothing earlier in the log ended an idle on its head, a shot has an unknown idle, and isn't
+  undisturbed, unless the log is already old enough to show a long one.
 - Heads are compared separately. In the usual report's medians, a disturbed shot counts in every
   group that fits it.
 

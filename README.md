@@ -94,6 +94,7 @@ The whole log is still read, so a damaged or out-of-order line is refused wherev
 A log is from one machine. Each line has an RFC 3339 time and an event, and `#` starts a comment.
 Lines end with LF or CR LF. A line is damaged if its comment has more than white space after a CR.
 Each head has its own flow meter, after the pump's bypass, so it stops when the outlet is blocked.
+Leap seconds aren't understood, so a log that runs through one may be refused as out of order.
 
     2027-01-08T07:00:30.000Z valve head1 open
     2027-01-08T07:00:30.000Z pump on
@@ -147,7 +148,7 @@ from its start or a report to a later report, in which the water gains most on t
 earliest end wins a tie. If that gains at least 1 ml and two pulses' worth, the fill lasts from the
 push's start to that time's end. Otherwise there's none. The limits are:
 - A fill that is slowed to about the steady flow, or past the push's first half, is counted as
-  extraction, in whole or in part. A neighbor that slowed it may then seem to speed up the extraction.
+  extraction, in whole or in part. A neighbor that slowed it may then seem to speed the shot up.
 - A puck that runs fast early on, or before a neighbor starves it, can have that time counted as its
   fill. So can any slow time before a late rush.
 
@@ -176,6 +177,7 @@ is its pre-wet. The limits are:
 - On a machine that starts every shot gently, a small rinse just before a shot is taken for its
   pre-wet. So is a shot of at most twice `--blind-ml`, which makes two coffees within
   `--longest-soak` one. `--longest-soak 0s` prevents that.
+- That can happen on any machine if a neighbor slows a shot's fill, since a dry puck then looks wet.
 
 ### Short shots
 An opening that falls short of a shot only by its water is a shot, together with the opening before
@@ -196,15 +198,17 @@ takes a basket that leaks, or that is still filling in the long push's last 3 s.
 A stall is read from whole pulses, and a push's last 3 s can catch one more than their share. So one
 is left out if any report in that time was a *drip*, which brought less than 0.3 ml/s for the time
 that it took. At 0.5 ml a pulse, 3 s of steady weeping at up to 0.25 ml/s is a stall, a steady flow
-from 0.34 ml/s isn't, and those between can go either way. A coarser meter needs longer to show it.
+from 0.34 ml/s usually isn't, and those between can go either way. One of up to about 0.45 ml/s can
+still be read as a stall, and its shot lost, if the reports come each 0.35 to 0.45 s or the push
+lasts only about 3 s. A coarser meter needs longer to show a stall.
 
 A basket that leaks faster is known by its rhythm. A push is *tight* if it lasts 5 to 20 s, and its
 closing flow, counting every pulse, is at most 1 ml/s.
 Three or more of a head's pushes in a row make a *tight row* if all are tight, and each starts at
 most 15 s after the last ended, in one opening or several. A push of under 5 s is passed over: it
-doesn't break a row and isn't part of it, so the 15 s are between the tight pushes. Those all count as
-blocked, whatever the rules for soaks and neighbors say, and none is a pre-wet. This has limits both
-ways:
+doesn't break a row and isn't part of it, so the 15 s are between the tight pushes. Those all count
+as blocked, whatever the rules for soaks and neighbors say, and none is a pre-wet. This has limits
+both ways:
 - Outside a tight row, 0.3 ml/s decides, so a basket that leaks more, or is still filling as the push
   ends, looks like coffee. That's so if there are only two pushes, or if they're longer, further
   apart or leak over 1 ml/s. Such a push is listed as a shot if it lasts 10 s or more and its opening
@@ -214,8 +218,9 @@ ways:
   after two backflushes, or a recipe of three tight pushes. A quick rinse or pre-wet between them
   doesn't save it. An opening is never split, so an extraction in the same opening as such a push is
   lost with it.
-- A neighbor's longer pumping can still break a row, by making a push last over 20 s. It can also
-  complete one, by pumping for 5 s or more in the open soak of a short, slow shot.
+- A neighbor can still break a row, by making a push last over 20 s, or by adding one of 5 s or more
+  that isn't tight. It can also complete a row, by pumping for 5 s or more in the open soak of a
+  short, slow shot.
 
 ### Stalls beside a neighbor
 A pre-wet may end with the water stopped. Any later blocked push in that opening rules out a shot,
@@ -243,9 +248,12 @@ phases and volumes still cover the whole action. These signals can't settle ever
 - A shot that a neighbor starves from before its tenth second to its end is still listed as blocked.
   So is one that is starved before its opening has passed more than `--blind-ml`, even a short shot
   whose pre-wet would make up the rest.
+- So is one whose neighbor closes and opens again, or hands over to another, while it's starved. Only
+  an opening that reaches the push's last 3 s counts, and the flow had stopped before that one began.
 - A rinse that is slowed before it has passed more than twice `--blind-ml` is judged by its end, and
   may be listed as a shot.
-- A neighbor that was already open when the push began excuses nothing by these rules.
+- A neighbor that was already open when the push began excuses nothing by these rules. So two heads
+  that are rinsed together for 10 s or more, and each get less than `--free-flow`, are two shots.
 - A push that had shown enough is a shot even if it then choked by itself, or was against a blind
   basket that leaked enough to look slow and to pass more than `--blind-ml`.
 - A shot that is still rushing as a late neighbor opens, past twice `--blind-ml`, is listed as a
@@ -261,7 +269,23 @@ and "with unexplained":
 
 Outlets aren't added together, and such flow excuses no stall. A lost "closed" still joins two shots
 that are under a minute apart, or two minutes beside a busy head, since a repeated "open" changes
-nothing.
+nothing. Other lost lines give a wrong answer with no warning too:
+- Unexplained water doesn't end a head's idle. So after a shot whose "open" was lost, the next may be
+  said to follow a long one.
+- A wand whose "closed" is lost steams until it next closes, and overlaps every shot in that time.
+- If the "pump on" after an open soak is lost, the shot may be listed as a rinse. If the "pump off"
+  before it is, the soak is counted as extraction, and the shot may still be "undisturbed".
+
+### Thermometers
+Steaming that no wand's valve shows is known only from the boiler's samples, so:
+- It's missed during a refill and for 5 s after, and while the heater holds the boiler level. A shot
+  in that time may be "undisturbed".
+- One faulty sample, 2 °C off, can be listed as steaming, and disturb a shot.
+- Sparse samples stretch it. With one a minute, 20 s of steaming can be listed as 60 s, and overlap a
+  shot that began after it ended.
+
+A shot's temperature is the plain mean of its head's samples. So one faulty sample pulls it, and a
+head that logs only changes gives too much weight to the times when it was changing.
 
 ## What is checked
 Most of the proofs say that the code follows the rules above, which are stated again for that in
@@ -287,8 +311,8 @@ Most of the proofs say that the code follows the rules above, which are stated a
   another head or the refill was open during it. None of a shot's openings has three blocked pushes,
   even excused ones. Every shot passed more than `--blind-ml`, and had water still moving 10 s or
   more into a push. A basket that leaks can meet all of that: see "Leaking baskets".
-- **Tight rows.** They're found just as the rule says, each of their pushes counts as blocked, and no
-  shot holds one of them.
+- **Tight rows.** They're found just as the rule says, whatever brief pushes come between. Each of
+  their tight pushes counts as blocked, and no shot holds one of them.
 - **Shots.** An action is a shot just when its openings make one by the rules. An opening that is a
   shot by itself is always in one, on its own head. Two openings are in one shot only if the first
   could be the second's pre-wet. No shot holds another head's opening, or one that went over 2
@@ -299,7 +323,8 @@ Most of the proofs say that the code follows the rules above, which are stated a
   shot never takes the pre-wet of a full shot that meets a wet puck.
 - **Phases.** A shot's phases join end to end from its start to its end, and each lasts some time.
   Each has just the pulses that were reported in its time, and the last takes the late ones. Their
-  names, and where one gives way to the next, are only tested.
+  names, and where one gives way to the next, are only tested. That includes finding a fill, and a
+  soak beside a neighbor.
 - **Overlaps.** The actions are in order of time. A shot lists every other action whose valve was
   open during it, and no others. It also lists just the other outlets that had over 5 ml of
   unexplained pulses during it, each with those pulses. How long an overlap lasted is only tested.
@@ -328,9 +353,9 @@ Most of the proofs say that the code follows the rules above, which are stated a
 finding the openings and the pump's runs (only their order is proved), an action's start and end,
 the volumes, flows and temperatures that are reported, and everything that's printed. The tests
 include plain models of the openings, late neighbors, overlaps, unexplained flow, the medians' groups,
-the peers, the effects and stretches, generated shifts on three heads, generated soaks, phases,
-backflushes, line ends and boiler sensors, jumbled events and a log of two million lines, which takes
-under a second and about 200 MB, with or without `--effects` or a stretch.
+the peers, the effects, fills and stretches, generated shifts on three heads, generated soaks,
+phases, backflushes, rinses, line ends and boiler sensors, jumbled events and a log of two million
+lines, which takes under a second and about 200 MB, with or without `--effects` or a stretch.
 
 No rule is left to a check at run time, except that the reader refuses a damaged or out-of-order
 line. It isn't proved that the program never panics. No log from a real machine has been tried, so

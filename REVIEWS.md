@@ -1,4 +1,6 @@
 # Reviews
+Bugs 1 to 3 of each review below have since been fixed. README.md gives their other findings as
+limits.
 
 ## 2027-01-09, at febe58b
 I ran the built program on made-up logs, with the usual options unless a case says otherwise.
