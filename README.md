@@ -139,14 +139,24 @@ late neighbor opens. Stalls and tight pushes go by the closing flow alone. The l
 - A rinse can still be missed if it ends before its first report, or if its meter reports less than
   twice a second.
 - A pre-wet that runs freely is a rinse by this measure too, so a closed soak after it is kept only
-  as NOTES.md says for those.
+  as "Pre-wets and closed soaks" says for those.
+
+### The main push
+A shot's *main push* is the one that makes its coffee. It's the longest slow one of 10 s or more that
+ends with over twice `--blind-ml` passed, or else the last slow one of 10 s or more. The pushes before
+it are shown as pre-wets, and those after it as more extraction.
+
+That's so whoever started the pump. If another outlet starts it during an open soak, and stops it
+before the soak ends, that time is shown as more pre-wet. After the last extraction, its pumping is
+shown as more extraction if it's too short to be a stall.
 
 ### Fills
-A shot's *main push* is the one that makes its coffee, as NOTES.md defines it. Its *steady flow* is
-1.25 times its mean flow, or half `--free-flow` if that's more. Within its first half, take the time,
-from its start or a report to a later report, in which the water gains most on the steady flow. The
-earliest end wins a tie. If that gains at least 1 ml and two pulses' worth, the fill lasts from the
-push's start to that time's end. Otherwise there's none. The limits are:
+The main push's *steady flow* is 1.25 times its mean flow, or half `--free-flow` if that's more.
+Within its first half, take the time, from its start or a report to a later report, in which the water
+gains most on the steady flow. Reports with the same time count as one, and one just halfway through
+the push is in its first half. The earliest end wins a tie. If that gains at least 1 ml and two
+pulses' worth, the fill lasts from the push's start to that time's end. Otherwise there's none. The
+limits are:
 - A fill that is slowed to about the steady flow, or past the push's first half, is counted as
   extraction, in whole or in part. A neighbor that slowed it may then seem to speed the shot up.
 - A puck that runs fast early on, or before a neighbor starves it, can have that time counted as its
@@ -158,7 +168,8 @@ or more between two successive reports of one opening, which begins with the sho
 `--blind-ml`, and ends in its main push. The part of that push from the wait's start until 0.5 s
 before its end is a soak, if another head or the refill was open during any of it. Only the last such
 soak counts. Pumping before it is pre-wet, and the rest is the main push, in which any fill is found.
-This changes only the phases and what's worked out from them, peers included. The limits are:
+A soak that began before the main push, and runs on into it, is shown as one phase. This changes
+only the phases and what's worked out from them, peers included. The limits are:
 - A soak that a neighbor pumps through is still counted as fill or extraction if it's briefer, begins
   with more water passed, or comes before its opening's first report. Water that the neighbor pushes
   into the puck can hide it too.
@@ -166,11 +177,24 @@ This changes only the phases and what's worked out from them, peers included. Th
   meant, and so gets other peers.
 - The soak's end is taken from the meter, so it can be out by the time that a pulse takes to come.
 
-### Closed soaks
+### Pre-wets and closed soaks
+If the valve closes for a soak, the openings on each side are one shot when the first is the second's
+*pre-wet*. That depends on what the second one meets.
+
 An opening meets a *wet puck* if its first push is a slow one of 10 s or more, starts at most 2 s
 after the valve opens, and has no rush. A rush is 3 s worth of `--free-flow` by the end of the push's
-third second, counting any water that came before the pump. NOTES.md says when the opening before it
-is its pre-wet. The limits are:
+third second, counting any water that came before the pump.
+- An opening before a wet puck is its pre-wet, unless it ran freely, passed more than `--blind-ml`
+  and ended over 3 s earlier.
+- Before any other puck it's a pre-wet only if it passed at most `--blind-ml`, and either ran slowly
+  or ended within 3 s.
+- Either way, a pre-wet passes at most twice `--blind-ml`, and ends at most `--longest-soak` earlier.
+- A blocked push may be a pre-wet, but no push of a tight row is. Nor is the end of a series of
+  blocked or slow openings.
+- The opening after the soak has to pass more than `--blind-ml` by itself, unless the two make a short
+  shot.
+
+The limits are:
 - If the pump starts later, or with a rush, the puck is taken to be dry, and the soak may be split.
 - A shot has only one pre-wet with the valve closing. With two, the soak is split or the shot is
   lost.
@@ -189,7 +213,9 @@ it, when all of these hold:
   own water. If it would, those two are the shot, and the first is listed by itself. So a real short
   shot is lost if a gently starting one follows within `--longest-soak`.
 
-So a short shot is still missed if its valve closes after a pre-wet of 10 s or more, or one that
+A short shot ends with its second opening, which is then no part of what follows.
+
+A short shot is still missed if its valve closes after a pre-wet of 10 s or more, or one that
 stalls, or if it starts again with a rush. Those look like cleaning. The other way round, a brief
 push and then a long one against a blind basket are listed as a shot if they meet these rules, which
 takes a basket that leaks, or that is still filling in the long push's last 3 s.
@@ -217,7 +243,7 @@ both ways:
 - Real coffee in a tight row is lost: three short, slow shots in quick succession, one just before or
   after two backflushes, or a recipe of three tight pushes. A quick rinse or pre-wet between them
   doesn't save it. An opening is never split, so an extraction in the same opening as such a push is
-  lost with it.
+  listed with the cleaning.
 - A neighbor can still break a row, by making a push last over 20 s, or by adding one of 5 s or more
   that isn't tight. It can also complete a row, by pumping for 5 s or more in the open soak of a
   short, slow shot.
