@@ -1,6 +1,6 @@
 // Generated shifts, whose printed effects are checked against a plain model.
 import time
-import ./bench { Bench, Cut, Stage, rinse }
+import ./testing/bench { Bench, Cut, Stage, rinse }
 import ./machine { Machine }
 import ./report { EffectsOptions }
 

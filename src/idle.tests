@@ -1,4 +1,4 @@
-import ./bench { Bench, rinse, shot }
+import ./testing/bench { Bench, rinse, shot }
 import ./history { History }
 import ./machine { Machine }
 import ./timeline { Timeline }

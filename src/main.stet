@@ -54,7 +54,7 @@ fn Options.effects_options(self) -> EffectsOptions? {
   EffectsOptions { peer_window: @peer_window, worst: @worst, worst_by: @worst_by }
 }
 
-fn main() -> u8 {
+pub fn main() -> u8 {
   options = cli.read<Options>("shots") catch e { return cli.report(e) }
   var log = EventLog.new()
   io.reader_or_stdin(options.log.path()).each_line(line => log.add_line(line)) catch e {

@@ -1,17 +1,8 @@
 // These tests run the real main on a simulated machine.
 import server/scenarios { CommandResult, run_command, write_file }
-import ./bench { Bench, Stage, backflush, rinse, shot }
-
-fn with_tool(scene: fn()) { scenarios.run(main, autostart: false, scene) }
-
-// One section of the report on this log, without its title.
-fn section(title: Str, bench: Bench, options: Str = "") -> Text {
-  write_file("log", bench.log())
-  ran = run_command("log {options}")
-  expect ran.exit_code == 0 and ran.stderr == ""
-  (_, some(rest)) = ran.stdout.cut_text("{title}\n") else panic("the report lacks that section")
-  rest.cut_text("\n\n").0.lines().map(line => line.trim_prefix("  ")).join("\n")
-}
+import ./testing/bench { Bench, Stage, backflush, rinse, shot }
+import ./testing/command { report_on, with_tool }
+import ./testing/printed { section }
 
 fn short_shift() -> Bench {
   var bench = Bench.new()
@@ -26,20 +17,21 @@ fn short_shift() -> Bench {
 
 test "lists the actions, the unexplained pulses and the totals" with scenarios {
   with_tool(() => {
-    expect section("Actions", short_shift()) == """
+    report = report_on(short_shift())
+    expect section(report, "Actions") == """
           start                     outlet  action               seconds  pulses  line
       #1  1970-01-01T00:00:00.000Z  head1   rinse                    4.0      64     1
       #2  1970-01-01T00:00:10.000Z  head1   shot                    27.0     114    21
       #3  1970-01-01T00:00:20.000Z  head2   cleaning (2 pushes)     23.0      56    56
       #4  1970-01-01T00:01:00.000Z  wand1   steaming (log ends)      1.0       0   132
       """
-    expect section("Unexplained pulses", short_shift()) == """
+    expect section(report, "Unexplained pulses") == """
       start                     outlet  seconds  pulses  first line  last line
       1970-01-01T00:00:50.000Z  head1       5.0       4         129        131
       1970-01-01T00:00:52.000Z  head2       0.0       1         130        130
       1970-01-01T00:01:01.000Z  head1       0.0       2         133        133
       """
-    expect section("Totals", short_shift()) == """
+    expect section(report, "Totals") == """
                             count  pulses     ml
       shot (coffee served)      1     114   57.0
       rinse                     1      64   32.0
@@ -63,7 +55,8 @@ test "prints a shot's phases, with its own head's temperature" with scenarios {
     bench.note(7.0, "temp head1 92")
     bench.note(20.0, "temp head1 93")
     bench.note(40.0, "temp head1 80")
-    expect section("Shot #1 on head1 at 1970-01-01T00:00:00.000Z: 31.0 s, 50.0 ml", bench) == """
+    report = report_on(bench)
+    expect section(report, "Shot #1 on head1 at 1970-01-01T00:00:00.000Z: 31.0 s, 50.0 ml") == """
       phase       from  seconds    ml  ml/s    °C
       pre-wet      0.0      2.0  14.0  7.00  90.0
       soak         2.0      5.0   0.0  0.00     -
@@ -87,7 +80,8 @@ test "names the actions that overlapped a shot, and what they did to its flow" w
     bench.run(4.0, "wand1", [:unpumped(28.0, 0.0)])
     bench.run(18.0, "refill", [:pumped(5.0, 0.0)])
     bench.run(33.0, "head2", rinse)
-    expect section("Shot #2 on head1 at 1970-01-01T00:00:03.000Z: 30.0 s, 59.0 ml", bench) == """
+    report = report_on(bench)
+    expect section(report, "Shot #2 on head1 at 1970-01-01T00:00:03.000Z: 30.0 s, 59.0 ml") == """
       phase       from  seconds    ml  ml/s  °C
       pre-wet      0.0      2.0  14.0  7.00   -
       soak         2.0      3.0   0.0  0.00   -
@@ -136,7 +130,8 @@ test "compares each head's shots with its own undisturbed ones" with scenarios {
     bench.brew(1200.0, "head1", 16.0, 96.0)
     bench.run(2000.0, "head1", rinse)
     bench.brew(2010.0, "head1", 20.0, 93.5)
-    expect section("Medians on head1 (+/- against undisturbed)", bench) == """
+    report = report_on(bench)
+    expect section(report, "Medians on head1 (+/- against undisturbed)") == """
                           shots  seconds           ml        extraction ml/s           °C
       undisturbed             3     20.0         40.0                   2.00         92.4
       overlapped              2     36.0  +16.0  40.0  +0.0             1.13  -0.87  90.5  -1.9
@@ -146,7 +141,7 @@ test "compares each head's shots with its own undisturbed ones" with scenarios {
       after idle, rinsed      1     20.0   +0.0  40.0  +0.0             2.00  +0.00  93.5  +1.1
       idle unknown            1     20.0   +0.0  40.0  +0.0             2.00  +0.00  88.0  -4.4
       """
-    expect section("Medians on head2 (no undisturbed shot to compare with)", bench) == """
+    expect section(report, "Medians on head2 (no undisturbed shot to compare with)") == """
                     shots  seconds      ml    extraction ml/s    °C
       overlapped        1     27.0    57.0               1.50     -
         with shot       1     27.0    57.0               1.50     -
@@ -166,24 +161,25 @@ fn recorded(openings: [(F64, Text, Text)]) -> Bench {
 test "a ristretto whose valve closes for the soak is one shot" with scenarios {
   with_tool(() => {
     bench = recorded([(0.0, "head1", "777777"), (8.0, "head1", "1".repeat(44))])
-    expect section("Actions", bench) == """
+    report = report_on(bench)
+    expect section(report, "Actions") == """
           start                     outlet  action  seconds  pulses  line
       #1  1970-01-01T00:00:00.000Z  head1   shot       30.0      86     2
       """
-    expect section("Shot #1 on head1 at 1970-01-01T00:00:00.000Z: 30.0 s, 43.0 ml", bench) == """
+    expect section(report, "Shot #1 on head1 at 1970-01-01T00:00:00.000Z: 30.0 s, 43.0 ml") == """
       phase       from  seconds    ml  ml/s  °C
       pre-wet      0.0      3.0  21.0  7.00   -
       soak         3.0      5.0   0.0  0.00   -
       extraction   8.0     22.0  22.0  1.00   -
       too near the log's start to tell if it followed an idle
       """
-    expect section("Medians on head1 (no undisturbed shot to compare with)", bench) == """
+    expect section(report, "Medians on head1 (no undisturbed shot to compare with)") == """
                     shots  seconds      ml    extraction ml/s    °C
       idle unknown      1     30.0    43.0               1.00     -
       """
-    expect section("Totals", bench).contains("shot (coffee served)      1      86  43.0")
+    expect section(report, "Totals").contains("shot (coffee served)      1      86  43.0")
 
-    expect section("Actions", bench, "--blind-ml 43") == """
+    expect section(report_on(bench, "--blind-ml 43"), "Actions") == """
           start                     outlet  action   seconds  pulses  line
       #1  1970-01-01T00:00:00.000Z  head1   rinse        3.0      42     2
       #2  1970-01-01T00:00:08.000Z  head1   unclear     22.0      44    12
@@ -194,7 +190,8 @@ test "a ristretto whose valve closes for the soak is one shot" with scenarios {
 test "two long pushes against a leaking blind basket aren't a shot" with scenarios {
   with_tool(() => {
     leaking = "6666" + "00101".repeat(4)
-    expect section("Actions", recorded([(0.0, "head1", leaking), (17.0, "head1", leaking)])) == """
+    report = report_on(recorded([(0.0, "head1", leaking), (17.0, "head1", leaking)]))
+    expect section(report, "Actions") == """
           start                     outlet  action   seconds  pulses  line
       #1  1970-01-01T00:00:00.000Z  head1   unclear     29.0      64     2
       """
@@ -207,19 +204,20 @@ test "a shot that a refill starves at its end is a disturbed shot" with scenario
       (0.0, "head1", "777777" + "12".repeat(24) + "0010000100"),
       (27.0, "refill", "0".repeat(14)),
     ])
-    expect section("Actions", bench) == """
+    report = report_on(bench)
+    expect section(report, "Actions") == """
           start                     outlet  action  seconds  pulses  line
       #1  1970-01-01T00:00:00.000Z  head1   shot       32.0     116     2
       #2  1970-01-01T00:00:27.000Z  refill  refill      7.0       0    58
       """
-    expect section("Shot #1 on head1 at 1970-01-01T00:00:00.000Z: 32.0 s, 58.0 ml", bench) == """
+    expect section(report, "Shot #1 on head1 at 1970-01-01T00:00:00.000Z: 32.0 s, 58.0 ml") == """
       phase       from  seconds    ml  ml/s  °C
       fill         0.0      3.0  21.0  7.00   -
       extraction   3.0     29.0  37.0  1.28   -
       overlapped #2 refill for 5.0 s (extraction): 0.20 ml/s during it, 1.50 otherwise
       too near the log's start to tell if it followed an idle
       """
-    expect section("Medians on head1 (no undisturbed shot to compare with)", bench) == """
+    expect section(report, "Medians on head1 (no undisturbed shot to compare with)") == """
                      shots  seconds      ml    extraction ml/s    °C
       overlapped         1     32.0    58.0               1.28     -
         with refill      1     32.0    58.0               1.28     -
@@ -232,7 +230,7 @@ test "a rinse that a refill slows at its end is still a rinse" with scenarios {
   with_tool(() => {
     bench =
       recorded([(0.0, "head1", "7".repeat(16) + "4".repeat(8)), (8.0, "refill", "0".repeat(12))])
-    expect section("Actions", bench) == """
+    expect section(report_on(bench), "Actions") == """
           start                     outlet  action  seconds  pulses  line
       #1  1970-01-01T00:00:00.000Z  head1   rinse      12.0     144     2
       #2  1970-01-01T00:00:08.000Z  refill  refill      6.0       0    20
@@ -245,12 +243,13 @@ test "a rinse that ends between two reports isn't the next shot's pre-wet" with 
     var bench = recorded([(12.0, "head1", "777777" + "12".repeat(25))])
     bench.pump(0.0, 4.08, "head1")
     bench.meter(-0.4, "head1", "166666665")
-    expect section("Actions", bench) == """
+    report = report_on(bench)
+    expect section(report, "Actions") == """
           start                     outlet  action  seconds  pulses  line
       #1  1970-01-01T00:00:00.000Z  head1   rinse       4.1      48     2
       #2  1970-01-01T00:00:12.000Z  head1   shot       28.0     117    15
       """
-    expect section("Shot #2 on head1 at 1970-01-01T00:00:12.000Z: 28.0 s, 58.5 ml", bench) == """
+    expect section(report, "Shot #2 on head1 at 1970-01-01T00:00:12.000Z: 28.0 s, 58.5 ml") == """
       phase       from  seconds    ml  ml/s  °C
       fill         0.0      3.0  21.0  7.00   -
       extraction   3.0     25.0  37.5  1.50   -
@@ -264,12 +263,13 @@ test "a steady 4.75 ml/s is a rinse, but a rush that has stopped isn't" with sce
     var bench = recorded([(60.0, "head1", "77777700")])
     bench.pump(0.0, 12.1, "head1")
     bench.meter(0.0, "head1", "444544454454445444544544453", period_ms: 450)
-    expect section("Actions", bench) == """
+    report = report_on(bench)
+    expect section(report, "Actions") == """
           start                     outlet  action   seconds  pulses  line
       #1  1970-01-01T00:00:00.000Z  head1   rinse       12.1     114     2
       #2  1970-01-01T00:01:00.000Z  head1   unclear      4.0      42    33
       """
-    expect section("Totals", bench).contains("shot (coffee served)      0       0   0.0")
+    expect section(report, "Totals").contains("shot (coffee served)      0       0   0.0")
   })
 }
 
@@ -282,7 +282,7 @@ test "a refill doesn't excuse a push that had shown no coffee, or had stopped" w
       (24.0, "head1", backflushed),
       (34.0, "refill", "0".repeat(12)),
     ])
-    expect section("Actions", cleaning) == """
+    expect section(report_on(cleaning), "Actions") == """
           start                     outlet  action               seconds  pulses  line
       #1  1970-01-01T00:00:00.000Z  head1   cleaning (2 pushes)     38.0      84     2
       #2  1970-01-01T00:00:02.000Z  refill  refill                  13.0       0     8
@@ -293,7 +293,7 @@ test "a refill doesn't excuse a push that had shown no coffee, or had stopped" w
       (0.0, "head1", "777777" + "1".repeat(16) + "0".repeat(20)),
       (17.0, "refill", "0".repeat(12)),
     ])
-    expect section("Actions", choked) == """
+    expect section(report_on(choked), "Actions") == """
           start                     outlet  action   seconds  pulses  line
       #1  1970-01-01T00:00:00.000Z  head1   blocked     21.0      58     2
       #2  1970-01-01T00:00:17.000Z  refill  refill       6.0       0    26
@@ -304,11 +304,12 @@ test "a refill doesn't excuse a push that had shown no coffee, or had stopped" w
 test "a shot isn't taken for a rinse because another head starts during its fill" with scenarios {
   with_tool(() => {
     brewed = "777777" + "12".repeat(24)
-    expect section("Actions", recorded([(0.0, "head1", brewed), (2.0, "head2", brewed)])) == """
-          start                     outlet  action  seconds  pulses  line
-      #1  1970-01-01T00:00:00.000Z  head1   shot       27.0     114     2
-      #2  1970-01-01T00:00:02.000Z  head2   shot       27.0     114     8
-      """
+    expect section(report_on(recorded([(0.0, "head1", brewed), (2.0, "head2", brewed)])), "Actions")
+      == """
+            start                     outlet  action  seconds  pulses  line
+        #1  1970-01-01T00:00:00.000Z  head1   shot       27.0     114     2
+        #2  1970-01-01T00:00:02.000Z  head2   shot       27.0     114     8
+        """
   })
 }
 
@@ -316,11 +317,12 @@ test "five pushes against a basket that leaks 0.6 ml/s are cleaning" with scenar
   with_tool(() => {
     leaking = "777788" + "010101101011010110"
     bench = recorded([5.0, 27.0, 49.0, 71.0, 93.0].map(start => (start, "head1", leaking)))
-    expect section("Actions", bench) == """
+    report = report_on(bench)
+    expect section(report, "Actions") == """
           start                     outlet  action               seconds  pulses  line
       #1  1970-01-01T00:00:05.000Z  head1   cleaning (5 pushes)    100.0     270     2
       """
-    expect section("Totals", bench).contains("shot (coffee served)      0       0    0.0")
+    expect section(report, "Totals").contains("shot (coffee served)      0       0    0.0")
   })
 }
 
@@ -328,7 +330,7 @@ test "three tight pushes are cleaning, unless a rest is over 15 s" with scenario
   with_tool(() => {
     tight = "777777" + "1".repeat(34)
     bench = recorded([5.0, 40.0, 75.0, 200.0, 235.0, 270.5].map(start => (start, "head1", tight)))
-    expect section("Actions", bench) == """
+    expect section(report_on(bench), "Actions") == """
           start                     outlet  action               seconds  pulses  line
       #1  1970-01-01T00:00:05.000Z  head1   cleaning (3 pushes)     90.0     228     2
       #2  1970-01-01T00:03:20.000Z  head1   shot                    20.0      76   134
@@ -347,12 +349,13 @@ test "backflushes are cleaning though a refill pumps 0.25 s into one opening" wi
     }
 
     bench.run(40.0, "refill", [:pumped(4.25, 0.0)])
-    expect section("Actions", bench) == """
+    report = report_on(bench)
+    expect section(report, "Actions") == """
           start                     outlet  action               seconds  pulses  line
       #1  1970-01-01T00:00:00.000Z  head1   cleaning (4 pushes)     79.0     208     2
       #2  1970-01-01T00:00:40.000Z  refill  refill                   4.3       0    42
       """
-    expect section("Totals", bench).contains("shot (coffee served)      0       0    0.0")
+    expect section(report, "Totals").contains("shot (coffee served)      0       0    0.0")
   })
 }
 
@@ -366,12 +369,13 @@ test "so are those with the valve held open, though a refill pumps in one rest" 
     bench.meter(40.0, "head1", "22220110101101011010")
     bench.meter(60.0, "head1", "22221101011010110101")
     bench.run(33.0, "refill", [:pumped(2.0, 0.0)])
-    expect section("Actions", bench) == """
+    report = report_on(bench)
+    expect section(report, "Actions") == """
           start                     outlet  action               seconds  pulses  line
       #1  1970-01-01T00:00:00.000Z  head1   cleaning (4 pushes)     70.0      86     2
       #2  1970-01-01T00:00:33.000Z  refill  refill                   2.0       0    34
       """
-    expect section("Totals", bench).contains("shot (coffee served)      0       0   0.0")
+    expect section(report, "Totals").contains("shot (coffee served)      0       0   0.0")
   })
 }
 
@@ -382,7 +386,7 @@ test "three stalls and a slow push beside an open refill are cleaning" with scen
     var bench = Bench.new()
     bench.run(4.0, "refill", [:unpumped(45.0, 0.0)])
     bench.run(5.0, "head1", fill + stall + stall + [:pumped(18.0, 1.5)])
-    expect section("Actions", bench) == """
+    expect section(report_on(bench), "Actions") == """
           start                     outlet  action               seconds  pulses  line
       #1  1970-01-01T00:00:04.000Z  refill  refill                  45.0       0     1
       #2  1970-01-01T00:00:05.000Z  head1   cleaning (3 pushes)     42.0      82     2
@@ -395,12 +399,13 @@ test "a shot stays one if a refill pumps before its valve closes" with scenarios
     var bench = Bench.new()
     bench.run(5.0, "head1", shot + [:unpumped(5.0, 0.0)])
     bench.run(33.0, "refill", [:pumped(6.0, 0.0)])
-    expect section("Actions", bench) == """
+    report = report_on(bench)
+    expect section(report, "Actions") == """
           start                     outlet  action  seconds  pulses  line
       #1  1970-01-01T00:00:05.000Z  head1   shot       32.0     114     1
       #2  1970-01-01T00:00:33.000Z  refill  refill      6.0       0    88
       """
-    expect section("Shot #1 on head1 at 1970-01-01T00:00:05.000Z: 32.0 s, 57.0 ml", bench) == """
+    expect section(report, "Shot #1 on head1 at 1970-01-01T00:00:05.000Z: 32.0 s, 57.0 ml") == """
       phase       from  seconds    ml  ml/s  °C
       fill         0.0      3.0  21.0  7.00   -
       extraction   3.0     24.0  36.0  1.50   -
@@ -432,19 +437,20 @@ test "a soak stays a soak though a refill pumps until it ends" with scenarios {
       soak         3.0     10.0   0.0  0.00   -
       extraction  13.0     28.0  42.0  1.50   -
       """
-    expect section("Shot #2 on head1 at 1970-01-01T00:01:40.000Z: 41.0 s, 60.0 ml", bench)
+    report = report_on(bench)
+    expect section(report, "Shot #2 on head1 at 1970-01-01T00:01:40.000Z: 41.0 s, 60.0 ml")
       == "{soaked}\nundisturbed"
-    expect section("Shot #3 on head1 at 1970-01-01T00:03:20.000Z: 41.0 s, 60.0 ml", bench)
+    expect section(report, "Shot #3 on head1 at 1970-01-01T00:03:20.000Z: 41.0 s, 60.0 ml")
       == "{soaked}\noverlapped #4 refill for 8.0 s (soak)"
-    expect section("Shot #5 on head1 at 1970-01-01T00:05:00.000Z: 41.0 s, 60.0 ml", bench)
+    expect section(report, "Shot #5 on head1 at 1970-01-01T00:05:00.000Z: 41.0 s, 60.0 ml")
       == "{soaked}\noverlapped #6 refill for 12.0 s (pre-wet, soak, extraction)"
-    expect section("Shot #7 on head1 at 1970-01-01T00:06:40.000Z: 35.0 s, 60.0 ml", bench) == """
+    expect section(report, "Shot #7 on head1 at 1970-01-01T00:06:40.000Z: 35.0 s, 60.0 ml") == """
       phase       from  seconds    ml  ml/s  °C
       fill         0.0      3.0  18.0  6.00   -
       extraction   3.0     32.0  42.0  1.31   -
       overlapped #8 refill for 4.0 s (extraction): 0.00 ml/s during it, 1.50 otherwise
       """
-    expect section("Medians on head1 (+/- against undisturbed)", bench) == """
+    expect section(report, "Medians on head1 (+/- against undisturbed)") == """
                      shots  seconds          ml        extraction ml/s         °C
       undisturbed        1     41.0        60.0                   1.50          -
       overlapped         3     41.0  +0.0  60.0  +0.0             1.50  +0.00   -
@@ -460,12 +466,13 @@ test "a small rinse, a gentle pre-wet and an extraction are a rinse and one shot
       (14.0, "head1", "2".repeat(22)),
       (30.0, "head1", "12".repeat(24)),
     ])
-    expect section("Actions", bench) == """
+    report = report_on(bench)
+    expect section(report, "Actions") == """
           start                     outlet  action  seconds  pulses  line
       #1  1970-01-01T00:00:05.000Z  head1   rinse       2.0      32     2
       #2  1970-01-01T00:00:14.000Z  head1   shot       40.0     116    10
       """
-    expect section("Shot #2 on head1 at 1970-01-01T00:00:14.000Z: 40.0 s, 58.0 ml", bench) == """
+    expect section(report, "Shot #2 on head1 at 1970-01-01T00:00:14.000Z: 40.0 s, 58.0 ml") == """
       phase       from  seconds    ml  ml/s  °C
       pre-wet      0.0     11.0  22.0  2.00   -
       soak        11.0      5.0   0.0  0.00   -
@@ -480,11 +487,12 @@ test "a ristretto is one shot though its pump starts 1 s after its valve" with s
     var bench = Bench.new()
     bench.run(5.0, "head1", [:unpumped(1.0, 0.0), :pumped(3.0, 7.0)])
     bench.run(14.0, "head1", [:unpumped(1.0, 0.0), :pumped(22.0, 1.0)])
-    expect section("Actions", bench) == """
+    report = report_on(bench)
+    expect section(report, "Actions") == """
           start                     outlet  action  seconds  pulses  line
       #1  1970-01-01T00:00:05.000Z  head1   shot       32.0      86     1
       """
-    expect section("Shot #1 on head1 at 1970-01-01T00:00:05.000Z: 32.0 s, 43.0 ml", bench) == """
+    expect section(report, "Shot #1 on head1 at 1970-01-01T00:00:05.000Z: 32.0 s, 43.0 ml") == """
       phase        from  seconds    ml  ml/s  °C
       before pump   0.0      1.0   0.0  0.00   -
       pre-wet       1.0      3.0  21.0  7.00   -
@@ -504,19 +512,20 @@ test "a shot beside a head whose opening was lost is overlapped" with scenarios 
       (140.0, "head2", "55555555" + "12".repeat(24)),
     ])
     bench.notes.retain(note => note.1 != "valve head2 open")
-    expect section("Shot #3 on head1 at 1970-01-01T00:02:15.000Z: 29.0 s, 47.0 ml", bench) == """
+    report = report_on(bench)
+    expect section(report, "Shot #3 on head1 at 1970-01-01T00:02:15.000Z: 29.0 s, 47.0 ml") == """
       phase       from  seconds    ml  ml/s  °C
       fill         0.0      3.0  21.0  7.00   -
       extraction   3.0     26.0  26.0  1.00   -
       overlapped 50.0 ml of unexplained flow on head2
       """
-    expect section("Medians on head1 (+/- against undisturbed)", bench) == """
+    expect section(report, "Medians on head1 (+/- against undisturbed)") == """
                           shots  seconds          ml         extraction ml/s         °C
       undisturbed             1     27.0        57.0                    1.50          -
       overlapped              1     29.0  +2.0  47.0  -10.0             1.00  -0.50   -
         with unexplained      1     29.0  +2.0  47.0  -10.0             1.00  -0.50   -
       """
-    expect section("Unexplained pulses", bench) == """
+    expect section(report, "Unexplained pulses") == """
       start                     outlet  seconds  pulses  first line  last line
       1970-01-01T00:02:20.500Z  head2      27.5     112          81        184
       """
@@ -528,11 +537,11 @@ test "the options change what is recognized" with scenarios {
     var bench = Bench.new()
     bench.run(0.0, "head1", [:pumped(2.0, 7.0)])
     bench.run(14.0, "head1", [:pumped(24.0, 1.5)])
-    expect section("Actions", bench).count("#") == 2
-    expect section("Actions", bench, "--longest-soak 12s").count("#") == 1
-    expect section("Actions", bench, "--free-flow 1").count("rinse") == 2
-    expect section("Actions", bench, "--ml-per-pulse 2").count("rinse") == 2
-    expect section("Actions", bench, "--blind-ml 40").count("shot") == 0
+    expect section(report_on(bench), "Actions").count("#") == 2
+    expect section(report_on(bench, "--longest-soak 12s"), "Actions").count("#") == 1
+    expect section(report_on(bench, "--free-flow 1"), "Actions").count("rinse") == 2
+    expect section(report_on(bench, "--ml-per-pulse 2"), "Actions").count("rinse") == 2
+    expect section(report_on(bench, "--blind-ml 40"), "Actions").count("shot") == 0
   })
 }
 
@@ -644,7 +653,7 @@ fn many_causes() -> Bench {
 }
 
 fn effects_on(head: Str, bench: Bench, options: Str = "") -> Text {
-  section("Effects on {head} (+/- against peers)", bench, "--effects {options}")
+  section(report_on(bench, "--effects {options}"), "Effects on {head} (+/- against peers)")
 }
 
 test "against its own recipe's shots, steaming costs no flow" with scenarios {
@@ -675,7 +684,7 @@ test "a refill that only slows a shot's fill doesn't change its extraction" with
       refill             1     +3.0            +0.00  +0.00  +0.00   -
       too few peers      3
       """
-    expect section("Worst shots by flow", bench, "--effects") == """
+    expect section(report_on(bench, "--effects"), "Worst shots by flow") == """
           start                     outlet  causes  peers     seconds  extraction ml/s  °C
       #5  1970-01-01T00:06:40.000Z  head1   refill  #2 #3 #4     +3.0            +0.00   -
       """
@@ -692,18 +701,19 @@ test "a late fill and one on a meter's own clock are whole, and a fast shot has 
       (300.0, "head1", "0".repeat(56)),
     ])
     bench.meter(300.0, "head1", "4".repeat(10) + "1".repeat(60), period_ms: 400)
-    expect section("Shot #2 on head1 at 1970-01-01T00:01:40.000Z: 32.0 s, 54.0 ml", bench) == """
+    report = report_on(bench)
+    expect section(report, "Shot #2 on head1 at 1970-01-01T00:01:40.000Z: 32.0 s, 54.0 ml") == """
       phase       from  seconds    ml  ml/s  °C
       fill         0.0      8.0  18.0  2.25   -
       extraction   8.0     24.0  36.0  1.50   -
       undisturbed
       """
-    expect section("Shot #3 on head1 at 1970-01-01T00:03:20.000Z: 20.0 s, 60.0 ml", bench) == """
+    expect section(report, "Shot #3 on head1 at 1970-01-01T00:03:20.000Z: 20.0 s, 60.0 ml") == """
       phase       from  seconds    ml  ml/s  °C
       extraction   0.0     20.0  60.0  3.00   -
       undisturbed
       """
-    expect section("Shot #4 on head1 at 1970-01-01T00:05:00.000Z: 28.0 s, 50.0 ml", bench) == """
+    expect section(report, "Shot #4 on head1 at 1970-01-01T00:05:00.000Z: 28.0 s, 50.0 ml") == """
       phase       from  seconds    ml  ml/s  °C
       fill         0.0      4.0  20.0  5.00   -
       extraction   4.0     24.0  30.0  1.25   -
@@ -763,19 +773,20 @@ test "shots with just the same causes share a row" with scenarios {
 
 test "ranks the worst shots by flow, by degrees or by seconds" with scenarios {
   with_tool(() => {
-    expect section("Worst shots by flow", two_recipes(), "--effects") == """
+    expect section(report_on(two_recipes(), "--effects"), "Worst shots by flow") == """
            start                     outlet  causes    peers     seconds  extraction ml/s    °C
       #10  1970-01-01T00:16:00.000Z  head1   refill    #2 #4 #8     +5.0            -0.29  -0.2
       #6   1970-01-01T00:10:00.000Z  head1   steaming  #3 #5 #9     +0.0            +0.00  -0.7
       #12  1970-01-01T00:18:00.000Z  head1   steaming  #3 #5 #9     +0.0            +0.00     -
       """
-    expect section("Worst shots by degrees", two_recipes(), "--effects --worst-by degrees") == """
+    report = report_on(two_recipes(), "--effects --worst-by degrees")
+    expect section(report, "Worst shots by degrees") == """
            start                     outlet  causes    peers     seconds  extraction ml/s    °C
       #6   1970-01-01T00:10:00.000Z  head1   steaming  #3 #5 #9     +0.0            +0.00  -0.7
       #10  1970-01-01T00:16:00.000Z  head1   refill    #2 #4 #8     +5.0            -0.29  -0.2
       """
     options = "--effects --peer-window 6m --worst-by seconds"
-    expect section("Worst shots by seconds", two_recipes(), options) == """
+    expect section(report_on(two_recipes(), options), "Worst shots by seconds") == """
           start                     outlet  causes    peers     seconds  extraction ml/s    °C
       #6  1970-01-01T00:10:00.000Z  head1   steaming  #3 #5 #9     +0.0            +0.00  -0.7
       """
@@ -784,7 +795,7 @@ test "ranks the worst shots by flow, by degrees or by seconds" with scenarios {
 
 test "a shot with no cause is never among the worst" with scenarios {
   with_tool(() => {
-    expect section("Worst shots by flow", scattered_shots(), "--effects") == """
+    expect section(report_on(scattered_shots(), "--effects"), "Worst shots by flow") == """
           start                     outlet  causes  peers             seconds  extraction ml/s  °C
       #7  1970-01-01T00:06:00.000Z  head1   refill  #2 #3 #4 #10 #11     +8.0            -0.56   -
       """
@@ -793,7 +804,7 @@ test "a shot with no cause is never among the worst" with scenarios {
 
 test "the worst shots come from all heads, with either sign, up to --worst" with scenarios {
   with_tool(() => {
-    expect section("Worst shots by flow", many_causes(), "--effects --worst 5") == """
+    expect section(report_on(many_causes(), "--effects --worst 5"), "Worst shots by flow") == """
            start                     outlet  causes             peers     seconds  extraction ml/s    °C
       #11  1970-01-01T00:10:00.000Z  head2   steaming + refill  #3 #5 #7     +5.0            -0.29  -1.0
       #15  1970-01-01T00:25:00.000Z  head2   idle               #3 #5 #7     -3.0            +0.26  +1.6
@@ -801,7 +812,7 @@ test "the worst shots come from all heads, with either sign, up to --worst" with
       #10  1970-01-01T00:08:05.000Z  head10  shot               #4 #6 #8     +3.0            -0.19  +0.0
       #14  1970-01-01T00:12:00.000Z  head2   unexplained        #3 #5 #7     +1.0            -0.07  +0.0
       """
-    expect section("Worst shots by flow", many_causes(), "--effects --worst 0") == "none"
+    expect section(report_on(many_causes(), "--effects --worst 0"), "Worst shots by flow") == "none"
   })
 }
 
@@ -814,7 +825,8 @@ test "shots whose figures print the same are ranked by number" with scenarios {
       if index >= 4 { bench.run(start, "wand1", [:unpumped(5.0, 0.0)]) }
     }
 
-    worst = section("Worst shots by degrees", bench, "--effects --worst-by degrees").lines()
+    worst =
+      section(report_on(bench, "--effects --worst-by degrees"), "Worst shots by degrees").lines()
     expect worst[1..].map(line => "{line.cut(' ').0} {line.last_bytes(4)}")
       == ["#9 +1.1", "#5 +1.0", "#7 -1.0"]
   })
@@ -1054,7 +1066,7 @@ test "a stretch's totals add up though a shot crosses each end" with scenarios {
       (200.0, "head1", brewed),
     ])
     options = "{each("", "--effects")} --from 1970-01-01T00:01:50Z --until 1970-01-01T00:03:40Z"
-    expect section("Totals", bench, options) == """
+    expect section(report_on(bench, options), "Totals") == """
                             count  pulses     ml
       shot (coffee served)      1     120   60.0
       rinse                     1      42   21.0

@@ -1,4 +1,4 @@
-import ./bench { Bench, Stage, shot }
+import ./testing/bench { Bench, Stage, shot }
 import ./timeline { Timeline }
 
 // Each phase's name, seconds and pulses, for the first shot.

@@ -1,5 +1,6 @@
 // Generated shifts and generated nonsense, checked against the printed report.
-import ./bench { Bench, Cut, Stage, backflush, rinse, shot }
+import ./testing/bench { Bench, Cut, Stage, backflush, rinse, shot }
+import ./testing/printed { number_from_end, rows_of }
 
 table Job     | printed_as: Str | seconds: Int | pulses: Int {
   plain_shot  | "shot"          | 27           | 114
@@ -28,17 +29,6 @@ fn Bench.perform(edit self, job: Job, start: F64, head: Str) {
     :quick_rinse => @run(start, head, rinse)
     :clean => for round in 0..3 { @run(start + 13.0 * F64(round), head, backflush) }
   }
-}
-
-// The words of each row in one of the report's tables.
-fn rows_of(report: Str, title: Str) -> List<List<Text>> {
-  (_, some(rest)) = report.cut_text("{title}\n") else panic("the report lacks that section")
-  lines = rest.cut_text("\n\n").0.lines()
-  lines[1..].map(line => line.words().map(word => "{word}"))
-}
-
-fn number_from_end(row: [Text], places: Int) -> Int {
-  row[row.size - places].to_int() else panic("that column holds whole numbers")
 }
 
 // One job of a shift, in whole seconds.

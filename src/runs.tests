@@ -1,4 +1,4 @@
-import ./bench { Bench, Stage, backflush, rinse, shot }
+import ./testing/bench { Bench, Stage, backflush, rinse, shot }
 import ./history { Reading }
 import ./rows
 

@@ -1,5 +1,5 @@
 import random
-import ./bench { Bench }
+import ./testing/bench { Bench }
 
 // Logs the boiler for a minute. From 20 s to 40 s it falls at this rate, and then it stays there.
 fn falling_boiler(start: F64, rate: F64, samples_per_second: Int = 1) -> Bench {

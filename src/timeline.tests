@@ -1,4 +1,4 @@
-import ./bench { Bench, Stage, backflush, rinse, shot }
+import ./testing/bench { Bench, Stage, backflush, rinse, shot }
 
 fn timeline_of(bench: Bench) -> Timeline { Timeline.of(History.of(bench.events()), Machine {}) }
 

@@ -1,7 +1,7 @@
 // A make-believe machine for the tests. It's told what the barista does, and writes the log.
 import time
-import ./events { Event, EventLog }
-import ./stretches { Stretch }
+import ../events { Event, EventLog }
+import ../stretches { Stretch }
 
 // Water moves for this many seconds, at this many ml/s.
 pub type Stage = pumped(F64, F64) | unpumped(F64, F64)
