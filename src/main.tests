@@ -1,6 +1,6 @@
 // These tests run the real main on a simulated machine.
 import server/scenarios { CommandResult, run_command, write_file }
-import ./testing/bench { Bench, Stage, backflush, rinse, shot }
+import ./testing/bench { Bench, Stage, backflush, recorded, rinse, shot }
 import ./testing/command { report_on, with_tool }
 import ./testing/printed { section }
 
@@ -110,12 +110,6 @@ test "says which shots followed an idle, and which were undisturbed" with scenar
   })
 }
 
-// A shot of 40 ml that takes this long, with one temperature sample.
-fn Bench.brew(edit self, start: F64, head: Str, seconds: F64, degrees: F64) {
-  @run(start, head, [:pumped(seconds, 40.0 / seconds)])
-  @note(start + 1.0, "temp {head} {degrees}")
-}
-
 test "compares each head's shots with its own undisturbed ones" with scenarios {
   with_tool(() => {
     var bench = Bench.new()
@@ -148,14 +142,6 @@ test "compares each head's shots with its own undisturbed ones" with scenarios {
       idle unknown      1     27.0    57.0               1.50     -
       """
   })
-}
-
-// Each row has an opening's start, its outlet and its pulses, as Bench.replay takes them.
-fn recorded(openings: [(F64, Text, Text)]) -> Bench {
-  var bench = Bench.new()
-  bench.note(0.0, "pump off")
-  for (start, outlet, digits) in openings { bench.replay(start, outlet, digits) }
-  bench
 }
 
 test "a ristretto whose valve closes for the soak is one shot" with scenarios {

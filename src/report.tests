@@ -1,119 +1,15 @@
 // Generated shifts and generated nonsense, checked against the printed report.
-import ./testing/bench { Bench, Cut, Stage, backflush, rinse, shot }
+import ./testing/bench { Bench, Cut, Stage, calm_shot, rinse, shot }
+import ./testing/noise { Gap, Noise }
 import ./testing/printed { number_from_end, rows_of }
-
-table Job     | printed_as: Str | seconds: Int | pulses: Int {
-  plain_shot  | "shot"          | 27           | 114
-  open_soak   | "shot"          | 41           | 100
-  closed_soak | "shot"          | 32           | 100
-  ristretto   | "shot"          | 30           | 86
-  quick_rinse | "rinse"         | 4            | 64
-  clean       | "cleaning"      | 34           | 84
-}
-
-type Head = Int where 1 <= it <= 3
-type Delay = Int where 0 <= it <= 40
-
-fn Bench.perform(edit self, job: Job, start: F64, head: Str) {
-  match job {
-    :plain_shot => @run(start, head, shot)
-    :open_soak => @run(start, head, [:pumped(2.0, 7.0), :unpumped(15.0, 0.0), :pumped(24.0, 1.5)])
-    :closed_soak => {
-      @run(start, head, [:pumped(2.0, 7.0)])
-      @run(start + 8.0, head, [:pumped(24.0, 1.5)])
-    }
-    :ristretto => {
-      @run(start, head, [:pumped(3.0, 7.0)])
-      @run(start + 8.0, head, [:pumped(22.0, 1.0)])
-    }
-    :quick_rinse => @run(start, head, rinse)
-    :clean => for round in 0..3 { @run(start + 13.0 * F64(round), head, backflush) }
-  }
-}
-
-// One job of a shift, in whole seconds.
-type Done { head: Head, job: Job, start: Int }
-
-fn Done.end(self) -> Int { @start + @job.seconds }
-
-// When its valve was open.
-fn Done.openings(self) -> List<(Int, Int)> {
-  match @job {
-    :plain_shot | :open_soak | :quick_rinse => [(@start, @end())]
-    :closed_soak => [(@start, @start + 2), (@start + 8, @end())]
-    :ristretto => [(@start, @start + 3), (@start + 8, @end())]
-    :clean => List.filled_by(3, round => (@start + 13 * round, @start + 13 * round + 8))
-  }
-}
-
-fn Done.wants_pump(self, second: Int) -> Bool {
-  is_soaking = @job is :open_soak and 2 <= second - @start < 17
-  not is_soaking and @openings().any(((from, to)) => from <= second < to)
-}
-
-// An open soak is cleaning if the other heads stall it three times. Its meter stops after 2 s, so
-// each pump run of 3 s that ends before its extraction is a stall.
-fn Done.printed_as(self, shift: [Done]) -> Text {
-  if @job is not :open_soak { return @job.printed_as }
-  var stalls = 0, pumped = 0
-  for second in @start..@start + 17 {
-    if shift.any(done => done.wants_pump(second)) {
-      pumped += 1
-    } else {
-      if pumped >= 3 { stalls += 1 }
-      pumped = 0
-    }
-  }
-
-  if stalls >= 3 { "cleaning" } else { "shot" }
-}
-
-type Listed { head: Head, kind: Text, start: Int, end: Int, pulses: Int }
-
-// Each job is one action, except that a head's cleaning goes on after a rest of up to 30 s.
-fn modeled_actions(shift: [Done]) -> List<Listed> {
-  var all = List<Listed>()
-  for done in shift {
-    kind = done.printed_as(shift)
-    if edit all.last_where(listed => listed.head == done.head) is some(last)
-        and last.kind == "cleaning"
-        and kind == "cleaning"
-        and done.start - last.end <= 30 {
-      last.end = done.end()
-      last.pulses += done.job.pulses
-    } else {
-      all.push(Listed {
-        head: done.head,
-        kind,
-        start: done.start,
-        end: done.end(),
-        pulses: done.job.pulses,
-      })
-    }
-  }
-
-  all
-}
-
-// Does each job once its head is free, and has waited for the delay.
-fn Bench.work(edit self, jobs: [(Head, Delay, Job)]) -> List<Done> {
-  var free_at = [0; 4], shift = List<Done>()
-  for (head, delay, job) in jobs {
-    done = Done { head, job, start: free_at[head] + delay }
-    @perform(job, F64(done.start), "head{head}")
-    free_at[head] = done.end() + if job is :clean { 31 } else { 1 }
-    shift.push(done)
-  }
-
-  shift
-}
+import ./testing/shifts { Delay, Done, Head, Job, Jobs, modeled_actions, perform, work }
 
 test "whatever the heads do at the same time, each job is found whole" (
   first: (Head, Delay, Job),
   more: List<(Head, Delay, Job)>,
 ) {
   var bench = Bench.new()
-  expected = modeled_actions(bench.work([first] + more)).map(listed => {
+  expected = modeled_actions(work(edit bench, [first] + more)).map(listed => {
     at = time.format_ms(Moment.from_seconds(listed.start))
     "{at} head{listed.head} {listed.kind} {listed.end - listed.start}.0 {listed.pulses}"
   })
@@ -125,7 +21,7 @@ test "whatever the heads do at the same time, each job is found whole" (
 
 test "three rinses on another head during an open soak make it cleaning" {
   var bench = Bench.new()
-  bench.perform(:open_soak, 0.0, "head1")
+  perform(edit bench, :open_soak, 0.0, "head1")
   for start in [0.0, 5.0, 10.0] { bench.run(start, "head2", rinse) }
   expect rows_of(write(bench.events(), Machine {}), "Actions")[0][2..6].join(" ")
     == "head1 cleaning (3 pushes)"
@@ -166,8 +62,6 @@ fn plain_median(values: [Int]) -> F64 {
   F64(rising[(rising.size - 1) / 2] + rising[rising.size / 2]) / 2.0
 }
 
-type Jobs = List<(Head, Delay, Job)> where it.size <= 12
-
 // Each shift is checked whole, and as a stretch from one job's start until another's.
 test "each shot is in the medians that a plain model puts it in" (
   jobs: Jobs,
@@ -176,7 +70,7 @@ test "each shot is in the medians that a plain model puts it in" (
 ) {
   var bench = Bench.new()
   bench.note(0.0, "pump off")
-  shift = bench.work(jobs)
+  shift = work(edit bench, jobs)
   idle_seconds = 1 + 2 * long_idle
   cut = each(Cut {}, Cut.among([0] + shift.map(done => 1000 * done.start), ends))
   report = write(bench.events(), Machine { long_idle: 1s * idle_seconds }, stretch: cut.stretch())
@@ -426,27 +320,6 @@ test "on a fine or a coarse meter, a weep is cleaning and a trickle is coffee" (
     == if is_coffee { List<Text>.filled(12, "shot") } else { ["cleaning (12 pushes)"] }
 }
 
-table Noise    | words: Str {
-  pump_on      | "pump on"
-  pump_off     | "pump off"
-  open_head    | "valve head1 open"
-  close_head   | "valve head1 closed"
-  drip         | "flow head1 4"
-  gush         | "flow head1 60"
-  other_head   | "flow head2 7"
-  open_refill  | "valve refill open"
-  close_refill | "valve refill closed"
-  hot          | "temp boiler 124"
-  cool         | "temp boiler 119"
-}
-
-table Gap   | seconds: F64 {
-  same_time | 0.0
-  instant   | 0.001
-  short     | 0.5
-  long      | 6.0
-}
-
 test "on any jumble of events, the printed pulses add up to the log's" (
   noise: List<(Gap, Noise)>,
   is_mid_shot: Bool,
@@ -490,14 +363,6 @@ test "nor are two that a lost closing does, while another head keeps the pump bu
   bench.notes.retain(note => note != (27000, "valve head1 closed"))
   for round in 1..12 { bench.run(50.0 * F64(round), "head2", rinse) }
   expect rows_of(write(bench.events(), Machine {}), "Totals")[0][3..] == ["0", "0", "0.0"]
-}
-
-// A shot on head 1 from 100 s to 127 s, after a short idle.
-fn calm_shot() -> Bench {
-  var bench = Bench.new()
-  bench.run(0.0, "head1", rinse)
-  bench.run(100.0, "head1", shot)
-  bench
 }
 
 // The lines that say what overlapped a shot, or that nothing did.
@@ -546,7 +411,7 @@ test "a shot lists each outlet that passed over 5 ml unexplained during it" (
 test "5 ml unexplained on each other outlet disturbs no shot, and nor does any on its own" {
   var bench = Bench.new()
   bench.run(0.0, "head1", rinse)
-  bench.perform(:closed_soak, 100.0, "head1")
+  perform(edit bench, :closed_soak, 100.0, "head1")
   for words in ["flow head1 20", "flow head2 10", "flow refill 10"] { bench.note(105.0, words) }
   expect verdicts(bench) == ["undisturbed"]
 }
@@ -643,7 +508,7 @@ test "a stretch has the whole report's own actions and shots, and the pulses rep
 ) {
   var bench = Bench.new(), drips = List<Int>()
   bench.note(0.0, "pump off")
-  shift = bench.work(jobs)
+  shift = work(edit bench, jobs)
   for gap in drip_gaps { drips.push((drips.last() else 0) + 1000 * gap) }
   for at in drips { bench.notes.push((at, "flow head4 6")) }
 
@@ -699,8 +564,8 @@ test "in either report, on any stretch of any jumble, the totals add up to their
   nudge: Nudge,
 ) {
   var bench = Bench.new(), at = 0.0
-  bench.perform(:closed_soak, 0.0, "head1")
-  bench.perform(:clean, 1.0, "head3")
+  perform(edit bench, :closed_soak, 0.0, "head1")
+  perform(edit bench, :clean, 1.0, "head3")
   for (gap, event) in noise {
     at += gap.seconds
     bench.note(at, event.words)
@@ -716,7 +581,7 @@ test "in either report, on any stretch of any jumble, the totals add up to their
 
 test "wherever a soaked shot is cut, it's served once, and whole" {
   var bench = Bench.new()
-  bench.perform(:closed_soak, 100.0, "head1")
+  perform(edit bench, :closed_soak, 100.0, "head1")
   at = Moment.from_ms(each(99_999, 100_000, 100_001, 105_000, 108_000, 132_000, 132_001))
   served = [Stretch { until: at }, Stretch { from: at }].map(stretch => {
     kind_totals(write(bench.events(), Machine {}, stretch: stretch))[0]

@@ -1,13 +1,7 @@
-import ./testing/bench { Bench, Stage, backflush, rinse, shot }
-
-fn timeline_of(bench: Bench) -> Timeline { Timeline.of(History.of(bench.events()), Machine {}) }
-
-// Each action's outlet, kind, seconds and pulses.
-fn outline(bench: Bench) -> List<Text> {
-  timeline_of(bench).actions.map(action => {
-    "{action.outlet.label()} {action.kind.name} {action.span().length()} {action.pulses()}"
-  })
+import ./testing/bench {
+  Bench, Stage, backflush, quick_pre_wet, rinse, ristretto, shot, slow_pre_wet, soaked_shot,
 }
+import ./testing/outlines { kinds_with_pause, outline, timeline_of }
 
 test "recognizes each kind of action" {
   var bench = Bench.new()
@@ -57,26 +51,6 @@ test "pulses behind a closed valve are unexplained, even while the pump runs" {
   expect timeline_of(bench).unexplained.map(stray => (stray.outlet, stray.reading.pulses))
     == [(:head(2), 3), (:head(1), 1)]
   expect outline(bench) == ["head1 shot 27s 114"]
-}
-
-const quick_pre_wet: List<Stage> = [:pumped(2.0, 7.0)]
-const slow_pre_wet: List<Stage> = [:pumped(2.0, 3.0)]
-const soaked_shot: List<Stage> = [:pumped(24.0, 1.5)]
-
-// The kinds of action that are found when these runs follow each other on one head.
-fn kinds_with_pause(pause: F64, openings: [List<Stage>]) -> Text {
-  var bench = Bench.new(), start = 0.0
-  for stages in openings {
-    bench.run(start, "head1", stages)
-    start += pause
-    for stage in stages {
-      match stage {
-        :pumped(seconds, _) | :unpumped(seconds, _) => start += seconds
-      }
-    }
-  }
-
-  timeline_of(bench).actions.map(action => action.kind.name).join(" ")
 }
 
 test "a soak with the valve open stays in its shot, even if a refill starts the pump" {
@@ -159,8 +133,6 @@ test "a soaked recipe of over 25 ml is one shot, whether or not its valve closes
     expect timeline_of(bench).actions.all(action => action.kind is not :shot)
   }
 }
-
-const ristretto: List<Stage> = [:pumped(20.0, 1.0)]
 
 test "the limits of a short shot" {
   expect kinds_with_pause(10.0, [quick_pre_wet, ristretto]) == "shot"

@@ -9,6 +9,10 @@ pub type Stage = pumped(F64, F64) | unpumped(F64, F64)
 pub const shot: List<Stage> = [:pumped(3.0, 7.0), :pumped(24.0, 1.5)]
 pub const rinse: List<Stage> = [:pumped(4.0, 8.0)]
 pub const backflush: List<Stage> = [:pumped(2.0, 7.0), :pumped(6.0, 0.0)]
+pub const quick_pre_wet: List<Stage> = [:pumped(2.0, 7.0)]
+pub const slow_pre_wet: List<Stage> = [:pumped(2.0, 3.0)]
+pub const soaked_shot: List<Stage> = [:pumped(24.0, 1.5)]
+pub const ristretto: List<Stage> = [:pumped(20.0, 1.0)]
 
 // Each note has a time in milliseconds. The pump runs whenever any outlet wants it.
 pub type Bench { pub notes: List<(Int, Text)> = [], pump_demand: List<(Int, Int)> = [] }
@@ -67,6 +71,28 @@ pub fn Bench.replay(edit self, seconds: F64, outlet: Str, digits: Str) {
   @meter(seconds, outlet, digits)
   @notes.push((end, "valve {outlet} closed"))
   @pump_demand.extend([(start, 1), (end, -1)])
+}
+
+// A shot of 40 ml that takes this long, with one temperature sample.
+pub fn Bench.brew(edit self, start: F64, head: Str, seconds: F64, degrees: F64) {
+  @run(start, head, [:pumped(seconds, 40.0 / seconds)])
+  @note(start + 1.0, "temp {head} {degrees}")
+}
+
+// Each row has an opening's start, its outlet and its pulses, as Bench.replay takes them.
+pub fn recorded(openings: [(F64, Text, Text)]) -> Bench {
+  var bench = Bench.new()
+  bench.note(0.0, "pump off")
+  for (start, outlet, digits) in openings { bench.replay(start, outlet, digits) }
+  bench
+}
+
+// A shot on head 1 from 100 s to 127 s, after a short idle.
+pub fn calm_shot() -> Bench {
+  var bench = Bench.new()
+  bench.run(0.0, "head1", rinse)
+  bench.run(100.0, "head1", shot)
+  bench
 }
 
 pub fn Bench.log(self) -> Text {

@@ -1,0 +1,30 @@
+// Brief outlines of the actions that are recognized in a bench's log.
+import ./bench { Bench, Stage }
+import ../history { History }
+import ../machine { Machine }
+import ../timeline { Timeline }
+
+pub fn timeline_of(bench: Bench) -> Timeline { Timeline.of(History.of(bench.events()), Machine {}) }
+
+// Each action's outlet, kind, seconds and pulses.
+pub fn outline(bench: Bench) -> List<Text> {
+  timeline_of(bench).actions.map(action => {
+    "{action.outlet.label()} {action.kind.name} {action.span().length()} {action.pulses()}"
+  })
+}
+
+// The kinds of action that are found when these runs follow each other on one head.
+pub fn kinds_with_pause(pause: F64, openings: [List<Stage>]) -> Text {
+  var bench = Bench.new(), start = 0.0
+  for stages in openings {
+    bench.run(start, "head1", stages)
+    start += pause
+    for stage in stages {
+      match stage {
+        :pumped(seconds, _) | :unpumped(seconds, _) => start += seconds
+      }
+    }
+  }
+
+  timeline_of(bench).actions.map(action => action.kind.name).join(" ")
+}
