@@ -65,7 +65,7 @@ test "a valve that is left open doesn't hide an idle" {
   expect idle_before(627.0, bench) == long(10m, false)
 }
 
-test "nor does a rinse that a lost closing joins to the action before it" {
+test "a rinse that a lost closing joins to the action before it doesn't hide an idle" {
   var bench = lost_closing()
 
   // If the pump never rests for long, that opening looks like cleaning.

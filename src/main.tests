@@ -345,7 +345,7 @@ test "backflushes are cleaning though a refill pumps 0.25 s into one opening" wi
   })
 }
 
-test "so are those with the valve held open, though a refill pumps in one rest" with scenarios {
+test "held-open backflushes are cleaning though a refill pumps in one rest" with scenarios {
   with_tool(() => {
     var bench = recorded([])
     round: List<Stage> = [:pumped(10.0, 0.0), :unpumped(10.0, 0.0)]
@@ -554,7 +554,7 @@ test "a log with bare CR line ends and a comment first is damaged, not empty" wi
   })
 }
 
-test "an empty log, a missing log and wrong options" with scenarios {
+test "an empty log is no error, but a missing log and a wrong option exit with 2" with scenarios {
   with_tool(() => {
     expect run_command("-", input: "") == CommandResult { stdout: "The log has no events.\n" }
     expect run_command("gone")
@@ -1069,7 +1069,7 @@ test "a stretch's totals add up though a shot crosses each end" with scenarios {
   })
 }
 
-test "an empty stretch has none and zeros" with scenarios {
+test "an empty stretch lists nothing, and its totals are zero" with scenarios {
   with_tool(() => {
     expect cafe_report("--from 2027-01-08T09:00:00Z") == """
       Actions

@@ -22,7 +22,9 @@ fn Plan.is_open(self, second: Int) -> Bool {
   @start <= second < @start + @first or @end() - @second <= second < @end()
 }
 
-test "agrees with looking at every pair in every second" (unsorted: List<Plan>) {
+test "each action's neighbors are those found by looking at every pair in every second" (
+  unsorted: List<Plan>,
+) {
   plans = unsorted.sorted_by(plan => plan.start)
   found = of_each(plans.map(plan => plan.action()))
   for index, plan in plans {

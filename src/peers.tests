@@ -59,12 +59,12 @@ test "a peer's pulses are within a tenth of the shot's, and not of its own" {
   expect found == [[2, 3], [2], [1], [0, 4], [0, 3]]
 }
 
-test "the window includes both of its ends" {
+test "the peer window includes both of its ends" {
   expect peers_among(at_minutes([0, 1, 121, 241, 242]))[2] == [1, 3]
   expect peers_among(at_minutes([0, 1]), 0s) == [[], []]
 }
 
-test "the five nearest are taken, and the earlier wins a tie" {
+test "the five nearest peers are taken, and the earlier wins a tie" {
   found = peers_among(at_minutes([0, 1, 2, 3, 4, 5, 6]))
   expect found[0] == [1, 2, 3, 4, 5]
   expect found[3] == [0, 1, 2, 4, 5]

@@ -302,7 +302,7 @@ test "a wait under the pump is a soak if it lasts 3 s, and begins with at most 2
   expect phases_beside("999996" + "00000", 0.0, 30.0) == "fill 3 51, extraction 22.5 80"
 }
 
-test "a neighbor that uses the pump has to be open for some of that soak" {
+test "a wait under the pump is a soak only if another head or the refill is open for some of it" {
   digits = "777777" + "0".repeat(10)
   for (from, to) in [(0.0, 3.001), (7.999, 12.0), (5.0, 5.001)] {
     expect phases_beside(digits, from, to) == "pre-wet 3 42, soak 5 0, extraction 20 80"
@@ -315,7 +315,7 @@ test "a neighbor that uses the pump has to be open for some of that soak" {
   expect phases_beside(digits, 0.0, 30.0, "wand1") == "fill 3 42, extraction 25 80"
 }
 
-test "only the last such soak counts" {
+test "of two soaks that a neighbor pumps through, only the last counts" {
   digits = "77" + "0".repeat(10) + "77" + "0".repeat(10)
   expect phases_beside(digits, 0.0, 30.0) == "pre-wet 7 28, soak 5 0, extraction 20 80"
   expect phases_beside(digits, 0.0, 7.0) == "pre-wet 1 14, soak 5 0, fill 1 14, extraction 25 80"
@@ -325,14 +325,14 @@ test "the wait for an opening's first report is no soak" {
   expect phases_beside("0".repeat(10), 0.0, 30.0) == "extraction 25 80"
 }
 
-test "nor is a wait that ends after the main push" {
+test "a wait that ends after the main push is no soak" {
   var bench = Bench.new()
   bench.run(0.0, "head1", [:pumped(12.0, 1.0), :unpumped(4.0, 0.0), :pumped(8.0, 2.0)])
   bench.pump(0.0, 13.0, "refill")
   expect phases_in(bench) == "extraction 13 24, pause 3 0, extraction 8 32"
 }
 
-test "the water of a pre-wet whose valve closed counts toward those 25 ml" {
+test "a pre-wet whose valve closed counts toward the 25 ml that may pass before a pumped soak" {
   var bench = Bench.new()
   pre_wet = each("9999", "99991")
   bench.replay(3.0 - F64(pre_wet.size) / 2.0, "head1", pre_wet)

@@ -357,7 +357,7 @@ test "two shots that a gap in the log runs together aren't one undisturbed shot"
     == ["shot 27.0", "unclear 49927.0"]
 }
 
-test "nor are two that a lost closing does, while another head keeps the pump busy" {
+test "two shots that a lost closing joins aren't coffee, though another head keeps the pump busy" {
   var bench = Bench.new()
   for start in [0.0, 600.0] { bench.run(start, "head1", shot) }
   bench.notes.retain(note => note != (27000, "valve head1 closed"))

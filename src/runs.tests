@@ -30,7 +30,7 @@ test "slow, fast and late shots are all brewed" {
   expect pattern_of([:pumped(3.0, 7.0), :pumped(8.0, 0.0), :pumped(20.0, 1.5)]) == :brewed
 }
 
-test "the limits of a shot" {
+test "a shot needs a push of 10 s that ends under 4.5 ml/s, and over 25 ml" {
   expect pattern_of([:pumped(10.0, 3.0)]) == :brewed
   expect pattern_of([:pumped(9.75, 3.0)]) == :wetted
   expect pattern_of([:pumped(6.0, 7.0), :pumped(3.5, 3.0)]) == :unclear
@@ -164,7 +164,7 @@ fn pace_when_starved(stages: [(Int, Int)], refill_length: Int = 10) -> Pace {
   first_run(bench).pushes[0].pace
 }
 
-test "the limits of what a push has to show before a late neighbor" {
+test "before a late neighbor, coffee has to show 10 s and over 25 ml, and a rinse over 50 ml" {
   expect pace_when_starved([(20, 3)]) == :resisted
   expect pace_when_starved([(19, 3)]) == :blocked
   expect pace_when_starved([(25, 2), (1, 1)]) == :resisted
@@ -252,7 +252,7 @@ fn pace_with(reports: [(Int, Int)], end: Int, machine: Machine = Machine {}) -> 
   final_pace(Opening { line: 1, span: push, readings }, push, machine)
 }
 
-test "the limits of a rinse that is known by the time that its reports cover" {
+test "a push is free if a report came in its last 0.5 s, and its reports show 4.5 ml/s" {
   expect pace_with([(1000, 9), (2000, 9)], 2499) == :free
   expect pace_with([(1000, 9), (2000, 9)], 2500) == :resisted
   expect pace_with([(1000, 9), (2001, 9)], 2499) == :resisted

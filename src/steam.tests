@@ -22,7 +22,7 @@ test "a quick fall of the boiler is steaming" {
   expect steamed_seconds(falling_boiler(124.0, 0.25, 10)) == [(20, 39)]
 }
 
-test "a slow fall, a cold boiler and a flickering sensor aren't" {
+test "a slow fall, a cold boiler and a flickering sensor aren't steaming" {
   expect steamed_seconds(falling_boiler(124.0, 0.08)).is_empty()
   expect steamed_seconds(falling_boiler(95.0, 0.25)).is_empty()
 
@@ -45,7 +45,7 @@ test "a flickering sensor doesn't turn slow cooling into steaming" {
   expect steamed_seconds(bench).is_empty()
 }
 
-test "nor does it split one steaming in two" {
+test "a flickering sensor doesn't split one steaming in two" {
   bench = sampled([(0.0, 124.0), (4.0, 123.0), (8.0, 122.0), (9.0, 123.0), (13.0, 121.0)])
   expect steamed_seconds(bench) == [(0, 13)]
 }
@@ -70,7 +70,7 @@ fn sampled(samples: [(F64, F64)]) -> Bench {
   bench
 }
 
-test "the limits of a fall: 1.5 °C, at 0.1 °C/s, above 100 °C" {
+test "steaming needs a fall of 1.5 °C, at 0.1 °C/s, above 100 °C" {
   expect steamed_seconds(sampled([(0.0, 124.0), (3.0, 122.5)])) == [(0, 3)]
   expect steamed_seconds(sampled([(0.0, 124.0), (3.0, 122.6)])).is_empty()
   expect steamed_seconds(sampled([(0.0, 124.0), (20.0, 122.0)])) == [(0, 20)]

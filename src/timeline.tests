@@ -134,7 +134,7 @@ test "a soaked recipe of over 25 ml is one shot, whether or not its valve closes
   }
 }
 
-test "the limits of a short shot" {
+test "a short shot is found up to the limits on its pre-wet, soak, extraction and water" {
   expect kinds_with_pause(10.0, [quick_pre_wet, ristretto]) == "shot"
   expect kinds_with_pause(10.25, [quick_pre_wet, ristretto]) == "rinse unclear"
   expect kinds_with_pause(5.0, [[:pumped(9.75, 2.0)], ristretto]) == "shot"
@@ -195,7 +195,7 @@ test "a short shot gives way only to a full one that it would wet" {
   expect kinds_with_pause(5.0, short + [[:pumped(25.5, 1.0)]]) == "rinse shot"
 }
 
-test "its first opening is then listed by itself, even if it was slow" {
+test "when a short shot gives way, its first opening is listed by itself, even if it was slow" {
   soak = each(10.0, 10.25)
   var bench = Bench.new()
   bench.run(0.0, "head1", slow_pre_wet)
@@ -247,7 +247,7 @@ test "a neighbor that pumps twice during a soak doesn't turn the shot into clean
   expect outline(bench) == ["head1 shot 62s 100", "head2 cleaning 21s 56"]
 }
 
-test "it does if the pre-wet stalled too" {
+test "a neighbor that pumps twice during a soak makes it cleaning if the pre-wet stalled too" {
   var bench = Bench.new()
   bench.run(0.0, "head1", backflush + [:unpumped(30.0, 0.0)] + soaked_shot)
   for start in [10.0, 23.0] { bench.run(start, "head2", backflush) }
@@ -288,7 +288,7 @@ fn leaking(seconds: F64, flow: F64 = 1.0) -> List<Stage> {
   [:pumped(3.0, 7.0), :pumped(seconds - 3.0, flow)]
 }
 
-test "the limits of a tight row" {
+test "a tight row takes three pushes of 5 to 20 s, at most 1 ml/s and at most 15 s apart" {
   tight = leaking(12.0)
   expect kinds_with_pause(15.0, [tight, tight]) == "shot shot"
   expect kinds_with_pause(15.0, [tight, tight, tight]) == "cleaning"
@@ -305,7 +305,7 @@ test "a drip counts toward a tight push's flow" {
   expect kinds_with_pause(15.0, [dripping, dripping, dripping]) == "shot shot shot"
 }
 
-test "any other push of 5 s ends a tight row, but a briefer one or none doesn't" {
+test "a push of 5 s that isn't tight ends a tight row, but a briefer one or none doesn't" {
   tight = leaking(12.0)
   expect kinds_with_pause(4.0, [tight, tight, [:pumped(5.0, 8.0)], tight]) == "shot shot rinse shot"
   expect kinds_with_pause(4.0, [tight, tight, [:pumped(4.75, 8.0)], tight])
@@ -422,7 +422,7 @@ test "a neighbor excuses no stall in an opening with three, its pre-wet's includ
   expect kind_beside_refill(backflush + stall + stall + extraction) == :cleaning
 }
 
-test "a neighbor excuses a stall after the extraction, within the same limit" {
+test "a neighbor excuses a stall after the extraction, unless the opening has three" {
   extraction: List<Stage> = [:unpumped(4.0, 0.0), :pumped(24.0, 1.5)]
   expect kind_beside_refill(shot + stall + stall) == :shot
   expect kind_beside_refill(shot + stall + stall + stall) == :cleaning
@@ -432,7 +432,7 @@ test "a neighbor excuses a stall after the extraction, within the same limit" {
   expect kind_beside_refill(rinse + stall) == :blocked
 }
 
-test "that neighbor has to be open in the stall's first 0.5 s, and not be a wand" {
+test "a neighbor excuses a stall only if it's open in the first 0.5 s, and isn't a wand" {
   (outlet, delay) = (each("refill", "head2", "wand1"), each(0.25, 0.5))
   var bench = Bench.new()
   bench.run(0.0, "head1", shot + stall)
