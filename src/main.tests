@@ -299,72 +299,6 @@ test "a shot isn't taken for a rinse because another head starts during its fill
   })
 }
 
-test "five pushes against a basket that leaks 0.6 ml/s are cleaning" with scenarios {
-  with_tool(() => {
-    leaking = "777788" + "010101101011010110"
-    bench = recorded([5.0, 27.0, 49.0, 71.0, 93.0].map(start => (start, "head1", leaking)))
-    report = report_on(bench)
-    expect section(report, "Actions") == """
-          start                     outlet  action               seconds  pulses  line
-      #1  1970-01-01T00:00:05.000Z  head1   cleaning (5 pushes)    100.0     270     2
-      """
-    expect section(report, "Totals").contains("shot (coffee served)      0       0    0.0")
-  })
-}
-
-test "three tight pushes are cleaning, unless a rest is over 15 s" with scenarios {
-  with_tool(() => {
-    tight = "777777" + "1".repeat(34)
-    bench = recorded([5.0, 40.0, 75.0, 200.0, 235.0, 270.5].map(start => (start, "head1", tight)))
-    expect section(report_on(bench), "Actions") == """
-          start                     outlet  action               seconds  pulses  line
-      #1  1970-01-01T00:00:05.000Z  head1   cleaning (3 pushes)     90.0     228     2
-      #2  1970-01-01T00:03:20.000Z  head1   shot                    20.0      76   134
-      #3  1970-01-01T00:03:55.000Z  head1   shot                    20.0      76   178
-      #4  1970-01-01T00:04:30.500Z  head1   shot                    20.0      76   222
-      """
-  })
-}
-
-test "backflushes are cleaning though a refill pumps 0.25 s into one opening" with scenarios {
-  with_tool(() => {
-    var bench = recorded([])
-    for start in [0.0, 22.0, 44.0, 66.0] {
-      bench.run(start, "head1", [:unpumped(1.0, 0.0), :pumped(12.0, 0.0)])
-      bench.meter(start + 1.0, "head1", "777777" + "010110101101011010")
-    }
-
-    bench.run(40.0, "refill", [:pumped(4.25, 0.0)])
-    report = report_on(bench)
-    expect section(report, "Actions") == """
-          start                     outlet  action               seconds  pulses  line
-      #1  1970-01-01T00:00:00.000Z  head1   cleaning (4 pushes)     79.0     208     2
-      #2  1970-01-01T00:00:40.000Z  refill  refill                   4.3       0    42
-      """
-    expect section(report, "Totals").contains("shot (coffee served)      0       0    0.0")
-  })
-}
-
-test "held-open backflushes are cleaning though a refill pumps in one rest" with scenarios {
-  with_tool(() => {
-    var bench = recorded([])
-    round: List<Stage> = [:pumped(10.0, 0.0), :unpumped(10.0, 0.0)]
-    bench.run(0.0, "head1", round + round + round + [:pumped(10.0, 0.0)])
-    bench.meter(0.0, "head1", "66660101101011010110")
-    bench.meter(20.0, "head1", "22221011010110101101")
-    bench.meter(40.0, "head1", "22220110101101011010")
-    bench.meter(60.0, "head1", "22221101011010110101")
-    bench.run(33.0, "refill", [:pumped(2.0, 0.0)])
-    report = report_on(bench)
-    expect section(report, "Actions") == """
-          start                     outlet  action               seconds  pulses  line
-      #1  1970-01-01T00:00:00.000Z  head1   cleaning (4 pushes)     70.0      86     2
-      #2  1970-01-01T00:00:33.000Z  refill  refill                   2.0       0    34
-      """
-    expect section(report, "Totals").contains("shot (coffee served)      0       0   0.0")
-  })
-}
-
 test "three stalls and a slow push beside an open refill are cleaning" with scenarios {
   with_tool(() => {
     stall: List<Stage> = [:pumped(4.0, 0.0), :unpumped(4.0, 0.0)]

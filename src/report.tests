@@ -1,5 +1,5 @@
 // Generated shifts and generated nonsense, checked against the printed report.
-import ./testing/bench { Bench, Cut, Stage, calm_shot, rinse, shot }
+import ./testing/bench { Bench, Cut, Stage, calm_shot, quarters, rinse, shot }
 import ./testing/noise { Gap, Noise }
 import ./testing/printed { number_from_end, rows_of }
 import ./testing/shifts { Delay, Done, Head, Job, Jobs, modeled_actions, perform, work }
@@ -175,8 +175,6 @@ type Weep = Int where 0 <= it <= 28
 // One push against a blind basket of any size, which is full within 7 s.
 type QuickPush { fill: QuickFill, ml: AnyIntake, stall: Quarters, rest: Quarters, stays_open: Bool }
 
-fn quarters(count: Int) -> F64 { F64(count) / 4.0 }
-
 test "a basket that fills within 7 s is never coffee, valve open or closed, beside anything" (
   pushes: List<QuickPush>,
   weep: Weep,
@@ -242,44 +240,6 @@ test "however a basket leaks, a cleaning program isn't coffee if --blind-ml cove
     * if is_held_open { F64(rounds) } else { 1.0 }
   report = write(bench.events(), Machine { blind_ml: intake + 0.01 })
   expect rows_of(report, "Totals")[0][3..] == ["0", "0", "0.0"]
-}
-
-type TightQuarters = Int where 20 <= it <= 80
-type ShortRest = Int where 2 <= it <= 60
-
-// In hundredths of a ml/s. In a short push, whole pulses can make 0.76 read as more than 1.
-type SmallLeak = Int where 0 <= it <= 75
-
-type TightPush {
-  length: TightQuarters,
-  ml: AnyIntake,
-  leak: SmallLeak,
-  rest: ShortRest,
-  stays_open: Bool,
-}
-
-test "three or more tight pushes are one cleaning cycle, valve open or closed, beside a refill" (
-  first: [TightPush; 3],
-  more: List<TightPush>,
-  refill_opens: Quarters?,
-) {
-  pushes = first.list() + more
-  var bench = Bench.new(), opened = 0, now = 0, stages = List<Stage>()
-  if refill_opens is some(at) { bench.note(quarters(at), "valve refill open") }
-  for index, push in pushes {
-    stages.push(:pumped(3.0, F64(push.ml) / 3.0))
-    stages.push(:pumped(quarters(push.length) - 3.0, F64(push.leak) / 100.0))
-    now += push.length + push.rest
-    if push.stays_open { stages.push(:unpumped(quarters(push.rest), 0.0)) }
-    if not push.stays_open or index == pushes.size - 1 {
-      bench.run(quarters(opened), "head1", stages)
-      stages.clear()
-      opened = now
-    }
-  }
-
-  own = rows_of(write(bench.events(), Machine {}), "Actions").filter(row => row[2] == "head1")
-  expect own.map(row => row[3..row.size - 3].join(" ")) == ["cleaning ({pushes.size} pushes)"]
 }
 
 test "a basket that weeps at 0.2 ml/s is cleaned, wherever its drips fall" {

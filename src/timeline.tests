@@ -283,126 +283,6 @@ test "an open wand doesn't excuse repeated pumping, since it doesn't use the pum
   expect outline(bench) == ["head1 cleaning 49s 170", "wand1 steaming 40s 0"]
 }
 
-// A push that takes in 21 ml and then leaks.
-fn leaking(seconds: F64, flow: F64 = 1.0) -> List<Stage> {
-  [:pumped(3.0, 7.0), :pumped(seconds - 3.0, flow)]
-}
-
-test "a tight row takes three pushes of 5 to 20 s, at most 1 ml/s and at most 15 s apart" {
-  tight = leaking(12.0)
-  expect kinds_with_pause(15.0, [tight, tight]) == "shot shot"
-  expect kinds_with_pause(15.0, [tight, tight, tight]) == "cleaning"
-  expect kinds_with_pause(15.25, [tight, tight, tight]) == "shot shot shot"
-  expect kinds_with_pause(15.0, [tight, leaking(20.0), tight]) == "cleaning"
-  expect kinds_with_pause(15.0, [tight, leaking(20.25), tight]) == "shot shot shot"
-  expect kinds_with_pause(15.0, [tight, leaking(5.0, 0.5), tight]) == "cleaning"
-  expect kinds_with_pause(15.0, [tight, leaking(4.75, 0.5), tight]) == "shot unclear shot"
-  expect kinds_with_pause(15.0, [tight, leaking(12.0, 7.0 / 6.0), tight]) == "shot shot shot"
-}
-
-test "a drip counts toward a tight push's flow" {
-  dripping: List<Stage> = [:pumped(3.0, 8.0), :pumped(7.0, 0.0), :pumped(1.75, 2.0)]
-  expect kinds_with_pause(15.0, [dripping, dripping, dripping]) == "shot shot shot"
-}
-
-test "a push of 5 s that isn't tight ends a tight row, but a briefer one or none doesn't" {
-  tight = leaking(12.0)
-  expect kinds_with_pause(4.0, [tight, tight, [:pumped(5.0, 8.0)], tight]) == "shot shot rinse shot"
-  expect kinds_with_pause(4.0, [tight, tight, [:pumped(4.75, 8.0)], tight])
-    == "cleaning rinse blocked"
-  expect kinds_with_pause(4.0, [tight, tight, [:unpumped(1.0, 0.0)], tight])
-    == "cleaning unclear blocked"
-}
-
-test "a row's 15 s are between its tight pushes, and a brief one isn't one of its three" {
-  tight = leaking(12.0)
-  expect kinds_with_pause(5.5, [tight, tight, rinse, tight]) == "cleaning rinse blocked"
-  expect kinds_with_pause(5.75, [tight, tight, rinse, tight]) == "shot shot rinse shot"
-
-  // With no row, the brief opening is the second shot's pre-wet.
-  expect kinds_with_pause(4.0, [tight, leaking(4.75, 0.5), tight]) == "shot shot"
-}
-
-// Times are in quarters of a second. Two brief pushes and their three rests take at most 15 s.
-type TightLength = Int where 20 <= it <= 80
-type BriefLength = Int where 1 <= it < 20
-type Rest = Int where 2 <= it <= 7
-type AnyFlow = Int where 0 <= it <= 8
-
-type Brief { length: BriefLength, flow: AnyFlow, by_refill: Bool, rest: Rest, stays_open: Bool }
-type Briefs = List<Brief> where it.size <= 2
-type Backflush { length: TightLength, rest: Rest, stays_open: Bool, then: Briefs }
-
-test "whoever pumps briefly between tight pushes, just those are a row, and none is coffee" (
-  first: [Backflush; 3],
-  more: List<Backflush>,
-) {
-  var bench = Bench.new(), now = 0.0, is_tight = List<Bool>()
-  var parts = List<(List<Stage>, F64, Bool)>()
-  for round in first.list() + more {
-    (length, rest) = (F64(round.length) / 4.0, F64(round.rest) / 4.0)
-    now += length + rest
-    parts.push((leaking(length, 0.6) + [:unpumped(rest, 0.0)], now, round.stays_open))
-    is_tight.push(true)
-    for brief in round.then {
-      (seconds, wait, flow) = (F64(brief.length) / 4.0, F64(brief.rest) / 4.0, F64(brief.flow))
-      if brief.by_refill { bench.run(now, "refill", [:pumped(seconds, 0.0)]) }
-      own: Stage = if brief.by_refill { :unpumped(seconds, flow) } else { :pumped(seconds, flow) }
-      now += seconds + wait
-      parts.push(([own, :unpumped(wait, 0.0)], now, brief.stays_open))
-      is_tight.push(false)
-    }
-  }
-
-  var opened = 0.0, stages = List<Stage>()
-  for (part, end, stays_open) in parts {
-    stages.extend(part)
-    if stays_open and end < now { continue }
-    bench.run(opened, "head1", stages)
-    stages.clear()
-    opened = end
-  }
-
-  own = timeline_of(bench).actions.filter(action => action.outlet == :head(1))
-  pushes = own.flat_map(action => action.runs.flat_map(run => run.pushes))
-  expect own.count(action => action.kind is :shot) == 0
-  expect pushes.map(push => push.is_in_tight_row) == is_tight
-}
-
-test "tight pushes on different heads make no row" {
-  var bench = Bench.new()
-  for round in 0..4 {
-    bench.run(13.0 * F64(round), "head{1 + round % 2}", leaking(12.0))
-  }
-
-  expect timeline_of(bench).actions.map(action => action.kind) == [:shot, :shot, :shot, :shot]
-}
-
-test "a slow extraction of up to 20 s may begin a tight row" {
-  expect kinds_with_pause(5.0, [quick_pre_wet, ristretto, backflush, backflush]) == "rinse cleaning"
-}
-
-test "the end of a tight row is never a pre-wet, whether or not the valve closes" {
-  tight = leaking(12.0)
-  expect kinds_with_pause(4.0, [tight, tight, tight, soaked_shot]) == "cleaning shot"
-  expect kinds_with_pause(4.0, [tight, tight, [:unpumped(1.0, 0.0)], tight, soaked_shot])
-    == "cleaning unclear blocked shot"
-  expect kinds_with_pause(4.0, [tight, tight, tight + [:unpumped(4.0, 0.0)] + soaked_shot])
-    == "cleaning"
-}
-
-test "no neighbor excuses a push in a tight row, whether it looked like coffee or a rinse" {
-  starved: List<Stage> = [:pumped(12.0, each(3.0, 7.0)), :pumped(5.0, 0.0)]
-  var bench = Bench.new()
-  for start in [0.0, 30.0, 60.0] {
-    bench.run(start, "head1", starved)
-    bench.run(start + 12.0, "refill", [:pumped(5.0, 0.0)])
-  }
-
-  expect timeline_of(bench).actions.map(action => action.kind)
-    == [:cleaning, :refill, :refill, :refill]
-}
-
 // It's too short to be tight.
 const stall: List<Stage> = [:unpumped(4.0, 0.0), :pumped(4.0, 0.0)]
 

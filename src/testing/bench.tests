@@ -23,6 +23,8 @@ fn ms(seconds: F64) -> Int {
   (seconds * 1000.0).round().to_int() else panic("a test's time fits")
 }
 
+pub fn quarters(count: Int) -> F64 { F64(count) / 4.0 }
+
 pub fn Bench.note(edit self, seconds: F64, words: Str) { @notes.push((ms(seconds), words)) }
 
 // Opens a valve, goes through the stages and closes it. The meter gives a pulse for each 0.5 ml,
