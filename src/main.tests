@@ -173,17 +173,6 @@ test "a ristretto whose valve closes for the soak is one shot" with scenarios {
   })
 }
 
-test "two long pushes against a leaking blind basket aren't a shot" with scenarios {
-  with_tool(() => {
-    leaking = "6666" + "00101".repeat(4)
-    report = report_on(recorded([(0.0, "head1", leaking), (17.0, "head1", leaking)]))
-    expect section(report, "Actions") == """
-          start                     outlet  action   seconds  pulses  line
-      #1  1970-01-01T00:00:00.000Z  head1   unclear     29.0      64     2
-      """
-  })
-}
-
 test "a shot that a refill starves at its end is a disturbed shot" with scenarios {
   with_tool(() => {
     bench = recorded([

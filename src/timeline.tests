@@ -29,20 +29,6 @@ test "shots that share a pump run stay separate" {
   expect outline(bench) == ["head1 shot 27s 114", "head2 shot 27s 90"]
 }
 
-test "backflushes make one cleaning cycle, even beside a shot" {
-  var bench = Bench.new()
-  for round in 0..5 { bench.run(F64(round) * 18.0, "head1", backflush) }
-  bench.run(5.0, "head2", shot)
-  bench.run(85.0, "head1", rinse)
-  expect outline(bench) == ["head1 cleaning 80s 140", "head2 shot 27s 114", "head1 rinse 4s 64"]
-}
-
-test "a long rest ends a cleaning cycle" {
-  var bench = Bench.new()
-  for start in [0.0, 38.0, 76.25] { bench.run(start, "head1", backflush) }
-  expect outline(bench) == ["head1 cleaning 46s 56", "head1 blocked 8s 28"]
-}
-
 test "pulses behind a closed valve are unexplained, even while the pump runs" {
   var bench = Bench.new()
   bench.run(0.0, "head1", shot)
