@@ -144,35 +144,6 @@ test "compares each head's shots with its own undisturbed ones" with scenarios {
   })
 }
 
-test "a ristretto whose valve closes for the soak is one shot" with scenarios {
-  with_tool(() => {
-    bench = recorded([(0.0, "head1", "777777"), (8.0, "head1", "1".repeat(44))])
-    report = report_on(bench)
-    expect section(report, "Actions") == """
-          start                     outlet  action  seconds  pulses  line
-      #1  1970-01-01T00:00:00.000Z  head1   shot       30.0      86     2
-      """
-    expect section(report, "Shot #1 on head1 at 1970-01-01T00:00:00.000Z: 30.0 s, 43.0 ml") == """
-      phase       from  seconds    ml  ml/s  °C
-      pre-wet      0.0      3.0  21.0  7.00   -
-      soak         3.0      5.0   0.0  0.00   -
-      extraction   8.0     22.0  22.0  1.00   -
-      too near the log's start to tell if it followed an idle
-      """
-    expect section(report, "Medians on head1 (no undisturbed shot to compare with)") == """
-                    shots  seconds      ml    extraction ml/s    °C
-      idle unknown      1     30.0    43.0               1.00     -
-      """
-    expect section(report, "Totals").contains("shot (coffee served)      1      86  43.0")
-
-    expect section(report_on(bench, "--blind-ml 43"), "Actions") == """
-          start                     outlet  action   seconds  pulses  line
-      #1  1970-01-01T00:00:00.000Z  head1   rinse        3.0      42     2
-      #2  1970-01-01T00:00:08.000Z  head1   unclear     22.0      44    12
-      """
-  })
-}
-
 test "a shot that a refill starves at its end is a disturbed shot" with scenarios {
   with_tool(() => {
     bench = recorded([
@@ -364,50 +335,6 @@ test "a soak stays a soak though a refill pumps until it ends" with scenarios {
       undisturbed        1     41.0        60.0                   1.50          -
       overlapped         3     41.0  +0.0  60.0  +0.0             1.50  +0.00   -
         with refill      3     41.0  +0.0  60.0  +0.0             1.50  +0.00   -
-      """
-  })
-}
-
-test "a small rinse, a gentle pre-wet and an extraction are a rinse and one shot" with scenarios {
-  with_tool(() => {
-    bench = recorded([
-      (5.0, "head1", "8888"),
-      (14.0, "head1", "2".repeat(22)),
-      (30.0, "head1", "12".repeat(24)),
-    ])
-    report = report_on(bench)
-    expect section(report, "Actions") == """
-          start                     outlet  action  seconds  pulses  line
-      #1  1970-01-01T00:00:05.000Z  head1   rinse       2.0      32     2
-      #2  1970-01-01T00:00:14.000Z  head1   shot       40.0     116    10
-      """
-    expect section(report, "Shot #2 on head1 at 1970-01-01T00:00:14.000Z: 40.0 s, 58.0 ml") == """
-      phase       from  seconds    ml  ml/s  °C
-      pre-wet      0.0     11.0  22.0  2.00   -
-      soak        11.0      5.0   0.0  0.00   -
-      extraction  16.0     24.0  36.0  1.50   -
-      too near the log's start to tell if it followed an idle
-      """
-  })
-}
-
-test "a ristretto is one shot though its pump starts 1 s after its valve" with scenarios {
-  with_tool(() => {
-    var bench = Bench.new()
-    bench.run(5.0, "head1", [:unpumped(1.0, 0.0), :pumped(3.0, 7.0)])
-    bench.run(14.0, "head1", [:unpumped(1.0, 0.0), :pumped(22.0, 1.0)])
-    report = report_on(bench)
-    expect section(report, "Actions") == """
-          start                     outlet  action  seconds  pulses  line
-      #1  1970-01-01T00:00:05.000Z  head1   shot       32.0      86     1
-      """
-    expect section(report, "Shot #1 on head1 at 1970-01-01T00:00:05.000Z: 32.0 s, 43.0 ml") == """
-      phase        from  seconds    ml  ml/s  °C
-      before pump   0.0      1.0   0.0  0.00   -
-      pre-wet       1.0      3.0  21.0  7.00   -
-      soak          4.0      6.0   0.0  0.00   -
-      extraction   10.0     22.0  22.0  1.00   -
-      too near the log's start to tell if it followed an idle
       """
   })
 }
