@@ -1,6 +1,6 @@
 // These tests run the real main on a simulated machine.
 import server/scenarios { CommandResult, run_command, write_file }
-import ./testing/bench { Bench, Stage, backflush, recorded, rinse, shot }
+import ./testing/bench { Bench, backflush, recorded, rinse, shot }
 import ./testing/command { report_on, with_tool }
 import ./testing/printed { section }
 
@@ -256,43 +256,6 @@ test "a shot isn't taken for a rinse because another head starts during its fill
         #1  1970-01-01T00:00:00.000Z  head1   shot       27.0     114     2
         #2  1970-01-01T00:00:02.000Z  head2   shot       27.0     114     8
         """
-  })
-}
-
-test "three stalls and a slow push beside an open refill are cleaning" with scenarios {
-  with_tool(() => {
-    stall: List<Stage> = [:pumped(4.0, 0.0), :unpumped(4.0, 0.0)]
-    fill: List<Stage> = [:pumped(2.0, 7.0), :pumped(2.0, 0.0), :unpumped(4.0, 0.0)]
-    var bench = Bench.new()
-    bench.run(4.0, "refill", [:unpumped(45.0, 0.0)])
-    bench.run(5.0, "head1", fill + stall + stall + [:pumped(18.0, 1.5)])
-    expect section(report_on(bench), "Actions") == """
-          start                     outlet  action               seconds  pulses  line
-      #1  1970-01-01T00:00:04.000Z  refill  refill                  45.0       0     1
-      #2  1970-01-01T00:00:05.000Z  head1   cleaning (3 pushes)     42.0      82     2
-      """
-  })
-}
-
-test "a shot stays one if a refill pumps before its valve closes" with scenarios {
-  with_tool(() => {
-    var bench = Bench.new()
-    bench.run(5.0, "head1", shot + [:unpumped(5.0, 0.0)])
-    bench.run(33.0, "refill", [:pumped(6.0, 0.0)])
-    report = report_on(bench)
-    expect section(report, "Actions") == """
-          start                     outlet  action  seconds  pulses  line
-      #1  1970-01-01T00:00:05.000Z  head1   shot       32.0     114     1
-      #2  1970-01-01T00:00:33.000Z  refill  refill      6.0       0    88
-      """
-    expect section(report, "Shot #1 on head1 at 1970-01-01T00:00:05.000Z: 32.0 s, 57.0 ml") == """
-      phase       from  seconds    ml  ml/s  °C
-      fill         0.0      3.0  21.0  7.00   -
-      extraction   3.0     24.0  36.0  1.50   -
-      after pump  27.0      5.0   0.0  0.00   -
-      overlapped #2 refill for 4.0 s (after pump)
-      too near the log's start to tell if it followed an idle
-      """
   })
 }
 

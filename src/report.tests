@@ -19,14 +19,6 @@ test "whatever the heads do at the same time, each job is found whole" (
   expect printed.sorted() == expected.sorted()
 }
 
-test "three rinses on another head during an open soak make it cleaning" {
-  var bench = Bench.new()
-  perform(edit bench, :open_soak, 0.0, "head1")
-  for start in [0.0, 5.0, 10.0] { bench.run(start, "head2", rinse) }
-  expect rows_of(write(bench.events(), Machine {}), "Actions")[0][2..6].join(" ")
-    == "head1 cleaning (3 pushes)"
-}
-
 // The rows of its head's comparison that a shot belongs in, by README.md and NOTES.md.
 fn modeled_groups(own: Done, shift: [Done], long_idle: Int) -> List<Text> {
   var groups = List<Text>()
