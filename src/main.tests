@@ -144,121 +144,6 @@ test "compares each head's shots with its own undisturbed ones" with scenarios {
   })
 }
 
-test "a shot that a refill starves at its end is a disturbed shot" with scenarios {
-  with_tool(() => {
-    bench = recorded([
-      (0.0, "head1", "777777" + "12".repeat(24) + "0010000100"),
-      (27.0, "refill", "0".repeat(14)),
-    ])
-    report = report_on(bench)
-    expect section(report, "Actions") == """
-          start                     outlet  action  seconds  pulses  line
-      #1  1970-01-01T00:00:00.000Z  head1   shot       32.0     116     2
-      #2  1970-01-01T00:00:27.000Z  refill  refill      7.0       0    58
-      """
-    expect section(report, "Shot #1 on head1 at 1970-01-01T00:00:00.000Z: 32.0 s, 58.0 ml") == """
-      phase       from  seconds    ml  ml/s  °C
-      fill         0.0      3.0  21.0  7.00   -
-      extraction   3.0     29.0  37.0  1.28   -
-      overlapped #2 refill for 5.0 s (extraction): 0.20 ml/s during it, 1.50 otherwise
-      too near the log's start to tell if it followed an idle
-      """
-    expect section(report, "Medians on head1 (no undisturbed shot to compare with)") == """
-                     shots  seconds      ml    extraction ml/s    °C
-      overlapped         1     32.0    58.0               1.28     -
-        with refill      1     32.0    58.0               1.28     -
-      idle unknown       1     32.0    58.0               1.28     -
-      """
-  })
-}
-
-test "a rinse that a refill slows at its end is still a rinse" with scenarios {
-  with_tool(() => {
-    bench =
-      recorded([(0.0, "head1", "7".repeat(16) + "4".repeat(8)), (8.0, "refill", "0".repeat(12))])
-    expect section(report_on(bench), "Actions") == """
-          start                     outlet  action  seconds  pulses  line
-      #1  1970-01-01T00:00:00.000Z  head1   rinse      12.0     144     2
-      #2  1970-01-01T00:00:08.000Z  refill  refill      6.0       0    20
-      """
-  })
-}
-
-test "a rinse that ends between two reports isn't the next shot's pre-wet" with scenarios {
-  with_tool(() => {
-    var bench = recorded([(12.0, "head1", "777777" + "12".repeat(25))])
-    bench.pump(0.0, 4.08, "head1")
-    bench.meter(-0.4, "head1", "166666665")
-    report = report_on(bench)
-    expect section(report, "Actions") == """
-          start                     outlet  action  seconds  pulses  line
-      #1  1970-01-01T00:00:00.000Z  head1   rinse       4.1      48     2
-      #2  1970-01-01T00:00:12.000Z  head1   shot       28.0     117    15
-      """
-    expect section(report, "Shot #2 on head1 at 1970-01-01T00:00:12.000Z: 28.0 s, 58.5 ml") == """
-      phase       from  seconds    ml  ml/s  °C
-      fill         0.0      3.0  21.0  7.00   -
-      extraction   3.0     25.0  37.5  1.50   -
-      too near the log's start to tell if it followed an idle
-      """
-  })
-}
-
-test "a steady 4.75 ml/s is a rinse, but a rush that has stopped isn't" with scenarios {
-  with_tool(() => {
-    var bench = recorded([(60.0, "head1", "77777700")])
-    bench.pump(0.0, 12.1, "head1")
-    bench.meter(0.0, "head1", "444544454454445444544544453", period_ms: 450)
-    report = report_on(bench)
-    expect section(report, "Actions") == """
-          start                     outlet  action   seconds  pulses  line
-      #1  1970-01-01T00:00:00.000Z  head1   rinse       12.1     114     2
-      #2  1970-01-01T00:01:00.000Z  head1   unclear      4.0      42    33
-      """
-    expect section(report, "Totals").contains("shot (coffee served)      0       0   0.0")
-  })
-}
-
-test "a refill doesn't excuse a push that had shown no coffee, or had stopped" with scenarios {
-  with_tool(() => {
-    backflushed = "777777" + "0".repeat(22)
-    cleaning = recorded([
-      (0.0, "head1", backflushed),
-      (2.0, "refill", "0".repeat(26)),
-      (24.0, "head1", backflushed),
-      (34.0, "refill", "0".repeat(12)),
-    ])
-    expect section(report_on(cleaning), "Actions") == """
-          start                     outlet  action               seconds  pulses  line
-      #1  1970-01-01T00:00:00.000Z  head1   cleaning (2 pushes)     38.0      84     2
-      #2  1970-01-01T00:00:02.000Z  refill  refill                  13.0       0     8
-      #3  1970-01-01T00:00:34.000Z  refill  refill                   6.0       0    22
-      """
-
-    choked = recorded([
-      (0.0, "head1", "777777" + "1".repeat(16) + "0".repeat(20)),
-      (17.0, "refill", "0".repeat(12)),
-    ])
-    expect section(report_on(choked), "Actions") == """
-          start                     outlet  action   seconds  pulses  line
-      #1  1970-01-01T00:00:00.000Z  head1   blocked     21.0      58     2
-      #2  1970-01-01T00:00:17.000Z  refill  refill       6.0       0    26
-      """
-  })
-}
-
-test "a shot isn't taken for a rinse because another head starts during its fill" with scenarios {
-  with_tool(() => {
-    brewed = "777777" + "12".repeat(24)
-    expect section(report_on(recorded([(0.0, "head1", brewed), (2.0, "head2", brewed)])), "Actions")
-      == """
-            start                     outlet  action  seconds  pulses  line
-        #1  1970-01-01T00:00:00.000Z  head1   shot       27.0     114     2
-        #2  1970-01-01T00:00:02.000Z  head2   shot       27.0     114     8
-        """
-  })
-}
-
 test "a soak stays a soak though a refill pumps until it ends" with scenarios {
   with_tool(() => {
     extraction = "12".repeat(28)

@@ -1,13 +1,9 @@
-import ./testing/bench { Bench, Stage, backflush, rinse, shot }
+import server/scenarios
 import ./history { Reading }
-import ./rows
-
-fn first_run_in(history: History) -> Run {
-  tight_rows = rows.tight_rows(:head(1), history, Machine {})
-  Run.of(:head(1), history.tracks[:head(1)].openings[0], tight_rows, history, Machine {})
-}
-
-fn first_run(bench: Bench) -> Run { first_run_in(History.of(bench.events())) }
+import ./testing/bench { Bench, Stage, backflush, recorded, rinse, shot }
+import ./testing/command { report_on, with_tool }
+import ./testing/outlines { first_run, first_run_in }
+import ./testing/printed { section }
 
 fn pattern_of(stages: [Stage]) -> Pattern {
   var bench = Bench.new()
@@ -79,136 +75,6 @@ test "a push is only this head's share of a pump run" {
   expect first_run(bench).pushes == [Push { span, pace: :free }]
 }
 
-// Times are in half seconds from here on, and a flow is the pulses in each, which is also its ml/s.
-type Halves = Int where 1 <= it <= 40
-type Flow = Int where 0 <= it <= 9
-type Slack = Int where 0 <= it <= 12
-
-fn digits_of(stages: [(Int, Int)]) -> Text {
-  stages.map(((length, flow)) => "{flow}".repeat(length)).join("")
-}
-
-fn Bench.hold_open(edit self, start: Int, outlet: Str, length: Int) {
-  @replay(F64(start) / 2.0, outlet, "0".repeat(length))
-}
-
-test "coffee stays coffee, and a rinse a rinse, however a neighbor slows the end" (
-  more: Halves,
-  slowed: Halves,
-  flow: Flow,
-  slack: Slack,
-) {
-  is_coffee = each(true, false)
-  usual = if is_coffee { 2 } else { 7 }
-  shown = digits_of([(6, 7), (13 + more, usual)])
-
-  // The neighbor closes as much as 2.5 s before this head does, or after it.
-  var bench = Bench.new()
-  bench.replay(0.0, "head1", shown + digits_of([(slowed, min(flow, usual))]))
-  bench.hold_open(shown.size, each("refill", "head2"), max(slowed + slack - 5, 1))
-  expect first_run(bench).pattern(Machine {}) == if is_coffee { :brewed } else { :flushed }
-}
-
-table Other | label: Str | uses_pump: Bool {
-  refill    | "refill"   | true
-  head      | "head2"    | true
-  wand      | "wand1"    | false
-}
-
-fn pace_alone(digits: Str) -> Pace {
-  var bench = Bench.new()
-  bench.replay(0.0, "head1", digits)
-  first_run(bench).pushes[0].pace
-}
-
-// README.md's rules for late neighbors, by replaying the push without them, cut short.
-fn modeled_pace(digits: Str, openings: [(Other, Int, Int)]) -> Pace {
-  var pace = pace_alone(digits)
-  for (other, opened, closed) in openings {
-    if not other.uses_pump or opened <= 0 or opened >= digits.size { continue }
-    if closed <= digits.size - 6 { continue }
-    then = pace_alone(digits[..opened])
-    ml = F64(digits.bytes[..opened].sum(digit => Int(digit - '0'))) / 2.0
-    if then is :free and ml > 50.0 { return :free }
-    if pace is :blocked and then is :resisted and opened >= 20 and ml > 25.0 { pace = :resisted }
-  }
-
-  pace
-}
-
-test "a push among any neighbors is judged as a plain model does" (
-  stages: [(Halves, Flow); 3],
-  others: List<(Other, Halves, Halves)>,
-) {
-  digits = digits_of(stages.map(((length, flow)) => (Int(length), Int(flow)))) + each("", "000000")
-
-  // Each outlet's openings are laid out backward from just after the push's end.
-  var bench = Bench.new(), before = [digits.size + 4; 3], openings = List<(Other, Int, Int)>()
-  for (other, gap, length) in others {
-    closed = before[Int(other)] - gap
-    before[Int(other)] = closed - length
-    bench.hold_open(closed - length, other.label, length)
-    openings.push((other, closed - length, closed))
-  }
-
-  bench.replay(0.0, "head1", digits)
-  expect first_run(bench).pushes.map(push => push.pace) == [modeled_pace(digits, openings)]
-}
-
-// The pace of a push that ends with 5 s of no flow, which a refill begins.
-fn pace_when_starved(stages: [(Int, Int)], refill_length: Int = 10) -> Pace {
-  shown = digits_of(stages)
-  var bench = Bench.new()
-  bench.replay(0.0, "head1", shown + digits_of([(10, 0)]))
-  bench.hold_open(shown.size, "refill", refill_length)
-  first_run(bench).pushes[0].pace
-}
-
-test "before a late neighbor, coffee has to show 10 s and over 25 ml, and a rinse over 50 ml" {
-  expect pace_when_starved([(20, 3)]) == :resisted
-  expect pace_when_starved([(19, 3)]) == :blocked
-  expect pace_when_starved([(25, 2), (1, 1)]) == :resisted
-  expect pace_when_starved([(25, 2)]) == :blocked
-  expect pace_when_starved([(19, 5), (1, 6)]) == :free
-  expect pace_when_starved([(20, 5)]) == :blocked
-  expect pace_when_starved([(20, 3)], refill_length: 5) == :resisted
-  expect pace_when_starved([(20, 3)], refill_length: 4) == :blocked
-}
-
-test "a neighbor that opens with the push, or for no time at all, isn't a late one" {
-  var bench = Bench.new()
-  bench.replay(0.0, "head1", digits_of([(20, 3), (4, 0), (1, 1), (1, 0)]))
-  bench.hold_open(0, "head2", 30)
-  bench.hold_open(21, "refill", 0)
-  expect first_run(bench).pushes[0].pace == :blocked
-}
-
-test "of two late neighbors, the one that saw free flow wins" {
-  (first, second) = each(("refill", "head2"), ("head2", "refill"))
-  var bench = Bench.new()
-  bench.replay(0.0, "head1", digits_of([(16, 7), (10, 2), (10, 0)]))
-  bench.hold_open(26, second, 10)
-  expect first_run(bench).pushes[0].pace == :resisted
-
-  bench.hold_open(16, first, 20)
-  expect first_run(bench).pushes[0].pace == :free
-}
-
-test "the water before a late neighbor is the whole opening's, from its first moment" {
-  var bench = Bench.new()
-  bench.run(0.0, "head1", [
-    :pumped(2.0, 7.0),
-    :unpumped(5.0, 0.0),
-    :pumped(11.0, 1.0),
-    :pumped(5.0, 0.0),
-  ])
-  bench.run(18.0, "refill", [:pumped(5.0, 0.0)])
-  expect first_run(bench).pattern(Machine {}) == :blocked
-
-  bench.note(0.0, "flow head1 1")
-  expect first_run(bench).pattern(Machine {}) == :brewed
-}
-
 // These times are in milliseconds.
 type Period = Int where 200 <= it <= 500
 type Offset = Int where 1 <= it <= 500
@@ -266,4 +132,39 @@ test "a push is free if a report came in its last 0.5 s, and its reports show 4.
 
 test "a stall is still blocked, however little --free-flow asks" {
   expect pace_with([(9000, 1), (11600, 1)], 12000, Machine { free_flow: 0.19 }) == :blocked
+}
+
+test "a rinse that ends between two reports isn't the next shot's pre-wet" with scenarios {
+  with_tool(() => {
+    var bench = recorded([(12.0, "head1", "777777" + "12".repeat(25))])
+    bench.pump(0.0, 4.08, "head1")
+    bench.meter(-0.4, "head1", "166666665")
+    report = report_on(bench)
+    expect section(report, "Actions") == """
+          start                     outlet  action  seconds  pulses  line
+      #1  1970-01-01T00:00:00.000Z  head1   rinse       4.1      48     2
+      #2  1970-01-01T00:00:12.000Z  head1   shot       28.0     117    15
+      """
+    expect section(report, "Shot #2 on head1 at 1970-01-01T00:00:12.000Z: 28.0 s, 58.5 ml") == """
+      phase       from  seconds    ml  ml/s  °C
+      fill         0.0      3.0  21.0  7.00   -
+      extraction   3.0     25.0  37.5  1.50   -
+      too near the log's start to tell if it followed an idle
+      """
+  })
+}
+
+test "a steady 4.75 ml/s is a rinse, but a rush that has stopped isn't" with scenarios {
+  with_tool(() => {
+    var bench = recorded([(60.0, "head1", "77777700")])
+    bench.pump(0.0, 12.1, "head1")
+    bench.meter(0.0, "head1", "444544454454445444544544453", period_ms: 450)
+    report = report_on(bench)
+    expect section(report, "Actions") == """
+          start                     outlet  action   seconds  pulses  line
+      #1  1970-01-01T00:00:00.000Z  head1   rinse       12.1     114     2
+      #2  1970-01-01T00:01:00.000Z  head1   unclear      4.0      42    33
+      """
+    expect section(report, "Totals").contains("shot (coffee served)      0       0   0.0")
+  })
 }

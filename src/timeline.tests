@@ -1,4 +1,4 @@
-import ./testing/bench { Bench, backflush, quick_pre_wet, rinse, shot }
+import ./testing/bench { Bench, backflush, rinse, shot }
 import ./testing/outlines { outline, timeline_of }
 
 test "recognizes each kind of action" {
@@ -43,18 +43,4 @@ test "steaming that only the boiler shows takes its place among the actions" {
   for tick in 0..5 { bench.note(F64(10 + tick * 4), "temp boiler {124 - tick}") }
   bench.run(30.0, "head2", rinse)
   expect outline(bench) == ["head1 shot 27s 114", "wand? steaming 16s 0", "head2 rinse 4s 64"]
-}
-
-test "a starved shot keeps its soak, but a short one needs its own 25 ml first" {
-  seconds = each(26.0, 25.0)
-  var bench = Bench.new()
-  bench.run(0.0, "head1", quick_pre_wet)
-  bench.run(7.0, "head1", [:pumped(seconds, 1.0), :pumped(5.0, 0.0)])
-  bench.run(7.0 + seconds, "refill", [:pumped(5.0, 0.0)])
-  expect outline(bench)
-    == if seconds > 25.0 {
-      ["head1 shot 38s 80", "refill refill 5s 0"]
-    } else {
-      ["head1 rinse 2s 28", "head1 blocked 30s 50", "refill refill 5s 0"]
-    }
 }

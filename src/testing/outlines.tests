@@ -2,6 +2,8 @@
 import ./bench { Bench, Stage }
 import ../history { History }
 import ../machine { Machine }
+import ../rows
+import ../runs { Run }
 import ../timeline { Timeline }
 
 pub fn timeline_of(bench: Bench) -> Timeline { Timeline.of(History.of(bench.events()), Machine {}) }
@@ -28,3 +30,11 @@ pub fn kinds_with_pause(pause: F64, openings: [List<Stage>]) -> Text {
 
   timeline_of(bench).actions.map(action => action.kind.name).join(" ")
 }
+
+// The first opening of head 1, as it's judged.
+pub fn first_run_in(history: History) -> Run {
+  tight_rows = rows.tight_rows(:head(1), history, Machine {})
+  Run.of(:head(1), history.tracks[:head(1)].openings[0], tight_rows, history, Machine {})
+}
+
+pub fn first_run(bench: Bench) -> Run { first_run_in(History.of(bench.events())) }
