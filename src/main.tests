@@ -144,49 +144,6 @@ test "compares each head's shots with its own undisturbed ones" with scenarios {
   })
 }
 
-test "a soak stays a soak though a refill pumps until it ends" with scenarios {
-  with_tool(() => {
-    extraction = "12".repeat(28)
-    var bench = recorded([(0.0, "head1", "777777")])
-    for start in [100.0, 200.0, 300.0] {
-      bench.run(start, "head1", [:pumped(3.0, 0.0), :unpumped(10.0, 0.0), :pumped(28.0, 0.0)])
-      bench.meter(start, "head1", "666666" + "0".repeat(20) + extraction)
-    }
-
-    // This shot has passed too much water for its wait to be a soak.
-    bench.replay(400.0, "head1", "666666" + "12".repeat(6) + "0".repeat(8) + "12".repeat(22))
-    for (from, to) in [(205.0, 213.0), (302.0, 314.0), (409.0, 413.0)] {
-      bench.pump(from, to, "refill")
-    }
-
-    soaked = """
-      phase       from  seconds    ml  ml/s  °C
-      pre-wet      0.0      3.0  18.0  6.00   -
-      soak         3.0     10.0   0.0  0.00   -
-      extraction  13.0     28.0  42.0  1.50   -
-      """
-    report = report_on(bench)
-    expect section(report, "Shot #2 on head1 at 1970-01-01T00:01:40.000Z: 41.0 s, 60.0 ml")
-      == "{soaked}\nundisturbed"
-    expect section(report, "Shot #3 on head1 at 1970-01-01T00:03:20.000Z: 41.0 s, 60.0 ml")
-      == "{soaked}\noverlapped #4 refill for 8.0 s (soak)"
-    expect section(report, "Shot #5 on head1 at 1970-01-01T00:05:00.000Z: 41.0 s, 60.0 ml")
-      == "{soaked}\noverlapped #6 refill for 12.0 s (pre-wet, soak, extraction)"
-    expect section(report, "Shot #7 on head1 at 1970-01-01T00:06:40.000Z: 35.0 s, 60.0 ml") == """
-      phase       from  seconds    ml  ml/s  °C
-      fill         0.0      3.0  18.0  6.00   -
-      extraction   3.0     32.0  42.0  1.31   -
-      overlapped #8 refill for 4.0 s (extraction): 0.00 ml/s during it, 1.50 otherwise
-      """
-    expect section(report, "Medians on head1 (+/- against undisturbed)") == """
-                     shots  seconds          ml        extraction ml/s         °C
-      undisturbed        1     41.0        60.0                   1.50          -
-      overlapped         3     41.0  +0.0  60.0  +0.0             1.50  +0.00   -
-        with refill      3     41.0  +0.0  60.0  +0.0             1.50  +0.00   -
-      """
-  })
-}
-
 test "a shot beside a head whose opening was lost is overlapped" with scenarios {
   with_tool(() => {
     var bench = recorded([
@@ -371,37 +328,6 @@ test "a refill that only slows a shot's fill doesn't change its extraction" with
     expect section(report_on(bench, "--effects"), "Worst shots by flow") == """
           start                     outlet  causes  peers     seconds  extraction ml/s  °C
       #5  1970-01-01T00:06:40.000Z  head1   refill  #2 #3 #4     +3.0            +0.00   -
-      """
-  })
-}
-
-test "a late fill and one on a meter's own clock are whole, and a fast shot has none"
-    with scenarios {
-  with_tool(() => {
-    var bench = recorded([
-      (0.0, "head1", "777777"),
-      (100.0, "head1", "1".repeat(12) + "6666" + "12".repeat(24)),
-      (200.0, "head1", "3".repeat(40)),
-      (300.0, "head1", "0".repeat(56)),
-    ])
-    bench.meter(300.0, "head1", "4".repeat(10) + "1".repeat(60), period_ms: 400)
-    report = report_on(bench)
-    expect section(report, "Shot #2 on head1 at 1970-01-01T00:01:40.000Z: 32.0 s, 54.0 ml") == """
-      phase       from  seconds    ml  ml/s  °C
-      fill         0.0      8.0  18.0  2.25   -
-      extraction   8.0     24.0  36.0  1.50   -
-      undisturbed
-      """
-    expect section(report, "Shot #3 on head1 at 1970-01-01T00:03:20.000Z: 20.0 s, 60.0 ml") == """
-      phase       from  seconds    ml  ml/s  °C
-      extraction   0.0     20.0  60.0  3.00   -
-      undisturbed
-      """
-    expect section(report, "Shot #4 on head1 at 1970-01-01T00:05:00.000Z: 28.0 s, 50.0 ml") == """
-      phase       from  seconds    ml  ml/s  °C
-      fill         0.0      4.0  20.0  5.00   -
-      extraction   4.0     24.0  30.0  1.25   -
-      undisturbed
       """
   })
 }

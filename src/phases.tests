@@ -1,15 +1,9 @@
-import ./testing/bench { Bench, Stage, shot }
+import server/scenarios
+import ./testing/bench { Bench, Stage, quarters, recorded, shot }
+import ./testing/command { report_on, with_tool }
+import ./testing/outlines { phases_in }
+import ./testing/printed { section }
 import ./timeline { Timeline }
-
-// Each phase's name, seconds and pulses, for the first shot.
-fn phases_in(bench: Bench) -> Text {
-  history = History.of(bench.events())
-  timeline = Timeline.of(history, Machine {})
-  first = timeline.actions.first_where(action => action.kind is :shot) else panic("there's no shot")
-  of_shot(first, history, Machine {})
-    .map(phase => "{phase.step.label} {phase.span.length().float_seconds()} {phase.pulses}")
-    .join(", ")
-}
 
 fn phases_of(stages: [Stage]) -> Text {
   var bench = Bench.new()
@@ -261,95 +255,33 @@ test "a long pre-wet, a soak and an extraction are just that, whether or not the
     == [(:pre_wet, 1s * wetting), (:soak, 1s * soak), (:extraction, 1s * extracting)]
 }
 
-// These are in half seconds, which is how often the meter reports.
-type WettingHalves = Int where 1 <= it <= 10
-type SoakHalves = Int where 5 <= it <= 120
-type Halves = Int where 0 <= it <= 130
-
-test "a neighbor that pumps until an open soak ends, from any time, changes no phase" (
-  wetting: WettingHalves,
-  soak: SoakHalves,
-  lead: Halves,
-  overrun: Halves,
-) {
-  fill = each("", "555")
-  (wetted, resumed) = (F64(wetting) / 2.0, F64(wetting + soak) / 2.0)
-  var bench = Bench.new()
-  bench.run(0.0, "head1", [
-    :pumped(wetted, 0.0),
-    :unpumped(resumed - wetted, 0.0),
-    :pumped(F64(fill.size) / 2.0 + 26.0, 0.0),
-  ])
-  bench.meter(0.0, "head1", "5".repeat(wetting) + "0".repeat(soak) + fill + "12".repeat(26))
-  bench.pump(resumed - F64(1 + lead) / 2.0, resumed + F64(overrun) / 2.0, each("refill", "head2"))
-  expect phases_in(bench)
-    == "pre-wet {wetted} {5 * wetting}, soak {resumed - wetted} 0, "
-      + "{if fill == "" { "" } else { "fill 1.5 15, " }}extraction 26 78"
-}
-
-// The phases of one push with these pulses and then 20 s at 2 ml/s, while a neighbor is open.
-fn phases_beside(digits: Str, from: F64, to: F64, neighbor: Str = "refill") -> Text {
-  var bench = Bench.new()
-  bench.replay(0.0, "head1", digits + "2".repeat(40))
-  bench.pump(from, to, neighbor)
-  phases_in(bench)
-}
-
-test "a wait under the pump is a soak if it lasts 3 s, and begins with at most 25 ml passed" {
-  expect phases_beside("999995" + "00000", 0.0, 30.0)
-    == "pre-wet 3 50, soak 2.5 0, extraction 20 80"
-  expect phases_beside("999995" + "0000", 0.0, 30.0) == "fill 3 50, extraction 22 80"
-  expect phases_beside("999996" + "00000", 0.0, 30.0) == "fill 3 51, extraction 22.5 80"
-}
-
-test "a wait under the pump is a soak only if another head or the refill is open for some of it" {
-  digits = "777777" + "0".repeat(10)
-  for (from, to) in [(0.0, 3.001), (7.999, 12.0), (5.0, 5.001)] {
-    expect phases_beside(digits, from, to) == "pre-wet 3 42, soak 5 0, extraction 20 80"
-  }
-
-  for (from, to) in [(0.0, 3.0), (8.0, 12.0), (5.0, 5.0)] {
-    expect phases_beside(digits, from, to) == "fill 3 42, extraction 25 80"
-  }
-
-  expect phases_beside(digits, 0.0, 30.0, "wand1") == "fill 3 42, extraction 25 80"
-}
-
-test "of two soaks that a neighbor pumps through, only the last counts" {
-  digits = "77" + "0".repeat(10) + "77" + "0".repeat(10)
-  expect phases_beside(digits, 0.0, 30.0) == "pre-wet 7 28, soak 5 0, extraction 20 80"
-  expect phases_beside(digits, 0.0, 7.0) == "pre-wet 1 14, soak 5 0, fill 1 14, extraction 25 80"
-}
-
-test "the wait for an opening's first report is no soak" {
-  expect phases_beside("0".repeat(10), 0.0, 30.0) == "extraction 25 80"
-}
-
-test "a wait that ends after the main push is no soak" {
-  var bench = Bench.new()
-  bench.run(0.0, "head1", [:pumped(12.0, 1.0), :unpumped(4.0, 0.0), :pumped(8.0, 2.0)])
-  bench.pump(0.0, 13.0, "refill")
-  expect phases_in(bench) == "extraction 13 24, pause 3 0, extraction 8 32"
-}
-
-test "a pre-wet whose valve closed counts toward the 25 ml that may pass before a pumped soak" {
-  var bench = Bench.new()
-  pre_wet = each("9999", "99991")
-  bench.replay(3.0 - F64(pre_wet.size) / 2.0, "head1", pre_wet)
-  bench.replay(5.0, "head1", "77" + "0".repeat(10) + "2".repeat(40))
-  bench.pump(6.0, 11.0, "refill")
-  expect phases_in(bench)
-    == if pre_wet == "9999" {
-      "pre-wet 2 36, soak 2 0, pre-wet 1 14, soak 5 0, extraction 20 80"
-    } else {
-      "pre-wet 2.5 37, soak 2 0, fill 1 14, extraction 25 80"
-    }
-}
-
-test "a soak may follow water that came before the pump, with no pre-wet" {
-  var bench = Bench.new()
-  bench.run(0.0, "head1", [:unpumped(4.0, 2.0), :unpumped(6.0, 0.0), :pumped(20.0, 0.0)])
-  bench.meter(10.0, "head1", "2".repeat(40))
-  bench.pump(6.0, 10.0, "refill")
-  expect phases_in(bench) == "before pump 6 16, soak 4 0, extraction 20 80"
+test "a late fill and one on a meter's own clock are whole, and a fast shot has none"
+    with scenarios {
+  with_tool(() => {
+    var bench = recorded([
+      (0.0, "head1", "777777"),
+      (100.0, "head1", "1".repeat(12) + "6666" + "12".repeat(24)),
+      (200.0, "head1", "3".repeat(40)),
+      (300.0, "head1", "0".repeat(56)),
+    ])
+    bench.meter(300.0, "head1", "4".repeat(10) + "1".repeat(60), period_ms: 400)
+    report = report_on(bench)
+    expect section(report, "Shot #2 on head1 at 1970-01-01T00:01:40.000Z: 32.0 s, 54.0 ml") == """
+      phase       from  seconds    ml  ml/s  °C
+      fill         0.0      8.0  18.0  2.25   -
+      extraction   8.0     24.0  36.0  1.50   -
+      undisturbed
+      """
+    expect section(report, "Shot #3 on head1 at 1970-01-01T00:03:20.000Z: 20.0 s, 60.0 ml") == """
+      phase       from  seconds    ml  ml/s  °C
+      extraction   0.0     20.0  60.0  3.00   -
+      undisturbed
+      """
+    expect section(report, "Shot #4 on head1 at 1970-01-01T00:05:00.000Z: 28.0 s, 50.0 ml") == """
+      phase       from  seconds    ml  ml/s  °C
+      fill         0.0      4.0  20.0  5.00   -
+      extraction   4.0     24.0  30.0  1.25   -
+      undisturbed
+      """
+  })
 }

@@ -2,6 +2,7 @@
 import ./bench { Bench, Stage }
 import ../history { History }
 import ../machine { Machine }
+import ../phases
 import ../rows
 import ../runs { Run }
 import ../timeline { Timeline }
@@ -38,3 +39,13 @@ pub fn first_run_in(history: History) -> Run {
 }
 
 pub fn first_run(bench: Bench) -> Run { first_run_in(History.of(bench.events())) }
+
+// Each phase's name, seconds and pulses, for the first shot.
+pub fn phases_in(bench: Bench) -> Text {
+  history = History.of(bench.events())
+  timeline = Timeline.of(history, Machine {})
+  first = timeline.actions.first_where(action => action.kind is :shot) else panic("there's no shot")
+  phases.of_shot(first, history, Machine {})
+    .map(phase => "{phase.step.label} {phase.span.length().float_seconds()} {phase.pulses}")
+    .join(", ")
+}
