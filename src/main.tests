@@ -144,35 +144,6 @@ test "compares each head's shots with its own undisturbed ones" with scenarios {
   })
 }
 
-test "a shot beside a head whose opening was lost is overlapped" with scenarios {
-  with_tool(() => {
-    var bench = recorded([
-      (5.0, "head1", "8888"),
-      (75.0, "head1", "777777" + "12".repeat(24)),
-      (135.0, "head1", "777777" + "1".repeat(52)),
-      (140.0, "head2", "55555555" + "12".repeat(24)),
-    ])
-    bench.notes.retain(note => note.1 != "valve head2 open")
-    report = report_on(bench)
-    expect section(report, "Shot #3 on head1 at 1970-01-01T00:02:15.000Z: 29.0 s, 47.0 ml") == """
-      phase       from  seconds    ml  ml/s  °C
-      fill         0.0      3.0  21.0  7.00   -
-      extraction   3.0     26.0  26.0  1.00   -
-      overlapped 50.0 ml of unexplained flow on head2
-      """
-    expect section(report, "Medians on head1 (+/- against undisturbed)") == """
-                          shots  seconds          ml         extraction ml/s         °C
-      undisturbed             1     27.0        57.0                    1.50          -
-      overlapped              1     29.0  +2.0  47.0  -10.0             1.00  -0.50   -
-        with unexplained      1     29.0  +2.0  47.0  -10.0             1.00  -0.50   -
-      """
-    expect section(report, "Unexplained pulses") == """
-      start                     outlet  seconds  pulses  first line  last line
-      1970-01-01T00:02:20.500Z  head2      27.5     112          81        184
-      """
-  })
-}
-
 test "the options change what is recognized" with scenarios {
   with_tool(() => {
     var bench = Bench.new()

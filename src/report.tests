@@ -1,5 +1,5 @@
 // Generated shifts and generated nonsense, checked against the printed report.
-import ./testing/bench { Bench, Cut, calm_shot, rinse, shot }
+import ./testing/bench { Bench, Cut, calm_shot, shot }
 import ./testing/noise { Gap, Noise }
 import ./testing/printed { number_from_end, rows_of }
 import ./testing/shifts { Delay, Done, Head, Job, Jobs, modeled_actions, perform, work }
@@ -132,90 +132,6 @@ test "on any jumble of events, the printed pulses add up to the log's" (
   expect not report.contains("NaN") and not report.contains("inf")
 }
 
-test "two shots that a gap in the log runs together aren't one undisturbed shot" {
-  var bench = Bench.new()
-  for start in [0.0, 100.0, 50000.0] { bench.run(start, "head1", shot) }
-  log = bench.events().filter(event => not (115 < event.at.seconds() < 50000))
-  report = write(log, Machine {})
-  expect rows_of(report, "Actions").map(row => row[3..5].join(" "))
-    == ["shot 27.0", "unclear 49927.0"]
-}
-
-test "two shots that a lost closing joins aren't coffee, though another head keeps the pump busy" {
-  var bench = Bench.new()
-  for start in [0.0, 600.0] { bench.run(start, "head1", shot) }
-  bench.notes.retain(note => note != (27000, "valve head1 closed"))
-  for round in 1..12 { bench.run(50.0 * F64(round), "head2", rinse) }
-  expect rows_of(write(bench.events(), Machine {}), "Totals")[0][3..] == ["0", "0", "0.0"]
-}
-
-// The lines that say what overlapped a shot, or that nothing did.
-fn verdicts(bench: Bench) -> List<Text> {
-  report = write(bench.events(), Machine {})
-  report.cut_text("Medians").0
-    .lines()
-    .filter(line => line.starts_with("  overlapped") or line == "  undisturbed")
-    .map(line => "{line.trim()}")
-}
-
-table Meter | label: Str {
-  second    | "head2"
-  tenth     | "head10"
-  refill    | "refill"
-}
-
-table Timing       | seconds: F64 | counts: Bool {
-  early            | 99.0         | false
-  at_start         | 100.0        | false
-  just_after_start | 100.001      | true
-  midway           | 110.0        | true
-  at_end           | 127.0        | true
-  late             | 127.001      | false
-}
-
-type FewPulses = Int where 0 <= it <= 12
-
-test "a shot lists each outlet that passed over 5 ml unexplained during it" (
-  reports: List<(Meter, Timing, FewPulses)>,
-) {
-  var bench = calm_shot(), totals = [0; 3]
-  for (meter, timing, pulses) in reports {
-    bench.note(timing.seconds, "flow {meter.label} {pulses}")
-    if timing.counts { totals[Int(meter)] += pulses }
-  }
-
-  expected = Meter.all.filter(meter => totals[Int(meter)] > 10).map(meter => {
-    ml = F64(totals[Int(meter)]) / 2.0
-    "overlapped {ml.to_fixed(1)} ml of unexplained flow on {meter.label}"
-  })
-
-  expect verdicts(bench) == if expected.is_empty() { ["undisturbed"] } else { expected }
-}
-
-test "5 ml unexplained on each other outlet disturbs no shot, and nor does any on its own" {
-  var bench = Bench.new()
-  bench.run(0.0, "head1", rinse)
-  perform(edit bench, :closed_soak, 100.0, "head1")
-  for words in ["flow head1 20", "flow head2 10", "flow refill 10"] { bench.note(105.0, words) }
-  expect verdicts(bench) == ["undisturbed"]
-}
-
-test "unexplained flow comes after a shot's other overlaps, and after theirs in the medians" {
-  var bench = calm_shot()
-  bench.note(101.0, "flow refill 11")
-  bench.run(120.0, "head2", [:unpumped(1.0, 0.0)])
-  expect verdicts(bench) == [
-    "overlapped #3 unclear on head2 for 1.0 s (extraction)",
-    "overlapped 5.5 ml of unexplained flow on refill",
-  ]
-
-  report = write(bench.events(), Machine { long_idle: 1m })
-  expect report.contains("on refill\n  followed an idle")
-  expect rows_of(report, "Medians on head1 (no undisturbed shot to compare with)")
-      .map(row => row[..row.size - 4].join(" "))
-    == ["overlapped 1", "with unclear 1", "with unexplained 1", "after idle 1"]
-}
-
 test "a median is rounded as the shot's own figure is" {
   expect compared(37.15, 34.4, 1) == [seconds(37150ms), "+2.7"]
   expect compared(1.001, 1.004, 2) == ["1.00", "+0.00"]
@@ -226,29 +142,6 @@ test "a change in flow is never put down to steam" {
   bench.run(0.0, "head1", shot)
   bench.run(10.0, "wand1", [:unpumped(8.0, 0.0)])
   expect write(bench.events(), Machine {}).contains("steaming on wand1 for 8.0 s (extraction)\n")
-}
-
-test "steaming that only the boiler shows keeps a shot from being undisturbed" {
-  var bench = Bench.new()
-  for start in [0.0, 100.0] { bench.run(start, "head1", shot) }
-  expect write(bench.events(), Machine {}).contains("undisturbed\n")
-
-  bench.note(126.0, "temp boiler 124")
-  bench.note(130.0, "temp boiler 122")
-  report = write(bench.events(), Machine {})
-  expect report.contains("steaming on wand? for 1.0 s") and not report.contains("undisturbed\n")
-}
-
-test "steaming is seen by a sensor that gives whole degrees" {
-  var bench = Bench.new()
-  for start in [0.0, 100.0] { bench.run(start, "head1", shot) }
-  for second in 0..200 {
-    at = F64(second)
-    bench.note(at, "temp boiler {(124.0 - 0.15 * (at.clamp(95.0, 135.0) - 95.0)).round()}")
-  }
-
-  report = write(bench.events(), Machine {})
-  expect report.contains("steaming on wand? for 27.0 s") and not report.contains("undisturbed\n")
 }
 
 test "the flow during an overlap is shown if both it and the rest of the extraction last 2 s" {

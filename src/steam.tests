@@ -1,5 +1,8 @@
 import random
-import ./testing/bench { Bench }
+import ./machine { Machine }
+import ./report { write }
+import ./testing/bench { Bench, rinse, shot }
+import ./testing/outlines { outline }
 
 // Logs the boiler for a minute. From 20 s to 40 s it falls at this rate, and then it stays there.
 fn falling_boiler(start: F64, rate: F64, samples_per_second: Int = 1) -> Bench {
@@ -164,4 +167,35 @@ test "on any thermometer, a quick fall is one steaming and a slow fall is none" 
   expect 20 <= start <= 30 + hidden and 70 - hidden <= end <= 80
 
   expect steamed_seconds(thermometer.watch(F64(slow) / 100.0, samples_per_second, seed)).is_empty()
+}
+
+test "steaming that only the boiler shows keeps a shot from being undisturbed" {
+  var bench = Bench.new()
+  for start in [0.0, 100.0] { bench.run(start, "head1", shot) }
+  expect write(bench.events(), Machine {}).contains("undisturbed\n")
+
+  bench.note(126.0, "temp boiler 124")
+  bench.note(130.0, "temp boiler 122")
+  report = write(bench.events(), Machine {})
+  expect report.contains("steaming on wand? for 1.0 s") and not report.contains("undisturbed\n")
+}
+
+test "steaming is seen by a sensor that gives whole degrees" {
+  var bench = Bench.new()
+  for start in [0.0, 100.0] { bench.run(start, "head1", shot) }
+  for second in 0..200 {
+    at = F64(second)
+    bench.note(at, "temp boiler {(124.0 - 0.15 * (at.clamp(95.0, 135.0) - 95.0)).round()}")
+  }
+
+  report = write(bench.events(), Machine {})
+  expect report.contains("steaming on wand? for 27.0 s") and not report.contains("undisturbed\n")
+}
+
+test "steaming that only the boiler shows takes its place among the actions" {
+  var bench = Bench.new()
+  bench.run(0.0, "head1", shot)
+  for tick in 0..5 { bench.note(F64(10 + tick * 4), "temp boiler {124 - tick}") }
+  bench.run(30.0, "head2", rinse)
+  expect outline(bench) == ["head1 shot 27s 114", "wand? steaming 16s 0", "head2 rinse 4s 64"]
 }

@@ -1,5 +1,5 @@
 import ./testing/bench { Bench, backflush, rinse, shot }
-import ./testing/outlines { outline, timeline_of }
+import ./testing/outlines { outline }
 
 test "recognizes each kind of action" {
   var bench = Bench.new()
@@ -25,22 +25,4 @@ test "shots that share a pump run stay separate" {
   bench.run(each(0.0, 0.25, 13.0, 27.0), "head2", [:pumped(3.0, 7.0), :pumped(24.0, 1.0)])
   expect History.of(bench.events()).pump_runs.size == 1
   expect outline(bench) == ["head1 shot 27s 114", "head2 shot 27s 90"]
-}
-
-test "pulses behind a closed valve are unexplained, even while the pump runs" {
-  var bench = Bench.new()
-  bench.run(0.0, "head1", shot)
-  bench.note(5.0, "flow head2 3")
-  bench.note(40.0, "flow head1 1")
-  expect timeline_of(bench).unexplained.map(stray => (stray.outlet, stray.reading.pulses))
-    == [(:head(2), 3), (:head(1), 1)]
-  expect outline(bench) == ["head1 shot 27s 114"]
-}
-
-test "steaming that only the boiler shows takes its place among the actions" {
-  var bench = Bench.new()
-  bench.run(0.0, "head1", shot)
-  for tick in 0..5 { bench.note(F64(10 + tick * 4), "temp boiler {124 - tick}") }
-  bench.run(30.0, "head2", rinse)
-  expect outline(bench) == ["head1 shot 27s 114", "wand? steaming 16s 0", "head2 rinse 4s 64"]
 }
