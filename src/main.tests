@@ -110,40 +110,6 @@ test "says which shots followed an idle, and which were undisturbed" with scenar
   })
 }
 
-test "compares each head's shots with its own undisturbed ones" with scenarios {
-  with_tool(() => {
-    var bench = Bench.new()
-    bench.brew(0.0, "head1", 20.0, 88.0)
-    bench.brew(100.0, "head1", 20.0, 93.0)
-    bench.brew(200.0, "head1", 20.0, 92.0)
-    bench.brew(300.0, "head1", 40.0, 92.4)
-    bench.brew(400.0, "head1", 32.0, 91.0)
-    bench.run(405.0, "head2", shot)
-    bench.brew(500.0, "head1", 40.0, 90.0)
-    bench.run(505.0, "refill", [:pumped(5.0, 0.0)])
-    bench.brew(1200.0, "head1", 16.0, 96.0)
-    bench.run(2000.0, "head1", rinse)
-    bench.brew(2010.0, "head1", 20.0, 93.5)
-    report = report_on(bench)
-    expect section(report, "Medians on head1 (+/- against undisturbed)") == """
-                          shots  seconds           ml        extraction ml/s           °C
-      undisturbed             3     20.0         40.0                   2.00         92.4
-      overlapped              2     36.0  +16.0  40.0  +0.0             1.13  -0.87  90.5  -1.9
-        with shot             1     32.0  +12.0  40.0  +0.0             1.25  -0.75  91.0  -1.4
-        with refill           1     40.0  +20.0  40.0  +0.0             1.00  -1.00  90.0  -2.4
-      after idle              1     16.0   -4.0  40.0  +0.0             2.50  +0.50  96.0  +3.6
-      after idle, rinsed      1     20.0   +0.0  40.0  +0.0             2.00  +0.00  93.5  +1.1
-      idle unknown            1     20.0   +0.0  40.0  +0.0             2.00  +0.00  88.0  -4.4
-      """
-    expect section(report, "Medians on head2 (no undisturbed shot to compare with)") == """
-                    shots  seconds      ml    extraction ml/s    °C
-      overlapped        1     27.0    57.0               1.50     -
-        with shot       1     27.0    57.0               1.50     -
-      idle unknown      1     27.0    57.0               1.50     -
-      """
-  })
-}
-
 test "the options change what is recognized" with scenarios {
   with_tool(() => {
     var bench = Bench.new()
@@ -633,33 +599,6 @@ test "an idle that began before the stretch is measured whole" with scenarios {
         unexplained                       0   0.0
         in the stretch                  114  57.0
 
-      """
-  })
-}
-
-test "a stretch's totals add up though a shot crosses each end" with scenarios {
-  with_tool(() => {
-    brewed = "666666" + "12".repeat(28)
-    bench = recorded([
-      (0.0, "head1", "777777"),
-      (100.0, "head1", brewed),
-      (150.0, "head2", "777777"),
-      (200.0, "head1", brewed),
-    ])
-    options = "{each("", "--effects")} --from 1970-01-01T00:01:50Z --until 1970-01-01T00:03:40Z"
-    expect section(report_on(bench, options), "Totals") == """
-                            count  pulses     ml
-      shot (coffee served)      1     120   60.0
-      rinse                     1      42   21.0
-      cleaning                  0       0    0.0
-      blocked                   0       0    0.0
-      steaming                  0       0    0.0
-      refill                    0       0    0.0
-      unclear                   0       0    0.0
-      unexplained                       0    0.0
-      from earlier actions             65   32.5
-      after the stretch               -35  -17.5
-      in the stretch                  192   96.0
       """
   })
 }

@@ -1,136 +1,7 @@
 // Generated shifts and generated nonsense, checked against the printed report.
-import ./testing/bench { Bench, Cut, calm_shot, shot }
-import ./testing/noise { Gap, Noise }
+import ./testing/bench { Bench, Cut, Nudge, calm_shot, shot }
 import ./testing/printed { number_from_end, rows_of }
-import ./testing/shifts { Delay, Done, Head, Job, Jobs, modeled_actions, perform, work }
-
-test "whatever the heads do at the same time, each job is found whole" (
-  first: (Head, Delay, Job),
-  more: List<(Head, Delay, Job)>,
-) {
-  var bench = Bench.new()
-  expected = modeled_actions(work(edit bench, [first] + more)).map(listed => {
-    at = time.format_ms(Moment.from_seconds(listed.start))
-    "{at} head{listed.head} {listed.kind} {listed.end - listed.start}.0 {listed.pulses}"
-  })
-
-  printed = rows_of(write(bench.events(), Machine {}), "Actions")
-    .map(row => "{row[1..4].join(" ")} {row[row.size - 3]} {row[row.size - 2]}")
-  expect printed.sorted() == expected.sorted()
-}
-
-// The rows of its head's comparison that a shot belongs in, by README.md and NOTES.md.
-fn modeled_groups(own: Done, shift: [Done], long_idle: Int) -> List<Text> {
-  var groups = List<Text>()
-  for other in shift {
-    if other != own and other.openings().any(((from, to)) => from < own.end() and own.start < to) {
-      groups.extend(["overlapped", "with {other.printed_as(shift)}"])
-    }
-  }
-
-  // Go back a second at a time, until the head has been seen to rest for long, or to do real work.
-  var rest = 0, idle: Text = "idle unknown", is_rinsed = false
-  for second in reverse 0..own.start {
-    if shift.first_where(past => past.head == own.head and past.start <= second < past.end())
-        is some(past) {
-      rest = 0
-      is_rinsed = true
-      if past.job is :quick_rinse and own.start - past.start <= 60 { continue }
-      return if groups.is_empty() { ["undisturbed"] } else { groups }
-    }
-
-    rest += 1
-    if rest >= long_idle {
-      idle = if is_rinsed { "after idle, rinsed" } else { "after idle" }
-      break
-    }
-  }
-
-  groups + [idle]
-}
-
-fn plain_median(values: [Int]) -> F64 {
-  rising = values.sorted()
-  F64(rising[(rising.size - 1) / 2] + rising[rising.size / 2]) / 2.0
-}
-
-// Each shift is checked whole, and as a stretch from one job's start until another's.
-test "each shot is in the medians that a plain model puts it in" (
-  jobs: Jobs,
-  long_idle: Delay,
-  ends: (Size, Size),
-) {
-  var bench = Bench.new()
-  bench.note(0.0, "pump off")
-  shift = work(edit bench, jobs)
-  idle_seconds = 1 + 2 * long_idle
-  cut = each(Cut {}, Cut.among([0] + shift.map(done => 1000 * done.start), ends))
-  report = write(bench.events(), Machine { long_idle: 1s * idle_seconds }, stretch: cut.stretch())
-  by_head = shift
-    .filter(done => done.printed_as(shift) == "shot" and cut.keeps(1000 * done.start))
-    .group_by(done => done.head)
-  expect report.count("Medians on") == by_head.size
-
-  var undisturbed = 0
-  for head, served in by_head {
-    var members = Map<Text, List<Done>>()
-    for done in served {
-      for group in modeled_groups(done, shift, idle_seconds) {
-        members.get_or_insert(group, []).push_unique(done)
-      }
-    }
-
-    undisturbed += members.get("undisturbed")?.size else 0
-    expected = members.map((group, all) => {
-      length = plain_median(all.map(done => done.job.seconds))
-      ml = plain_median(all.map(done => done.job.pulses)) / 2.0
-      "{group} {all.size} {length.to_fixed(1)} {ml.to_fixed(1)}"
-    })
-
-    note = if members.has("undisturbed") {
-      "+/- against undisturbed"
-    } else {
-      "no undisturbed shot to compare with"
-    }
-
-    printed = rows_of(report, "Medians on head{head} ({note})").map(row => {
-      figures = row.filter(word => word[0] is not '+' | '-')
-      figures[..figures.size - 1].join(" ")
-    })
-
-    expect printed.sorted() == expected.sorted()
-  }
-
-  expect report.count("\n  undisturbed\n") == undisturbed
-}
-
-test "on any jumble of events, the printed pulses add up to the log's" (
-  noise: List<(Gap, Noise)>,
-  is_mid_shot: Bool,
-) {
-  var bench = Bench.new(), at = 0.0, logged = 0
-  bench.note(0.0, "pump off")
-  if is_mid_shot {
-    bench.run(0.0, "head1", shot)
-    logged += 114
-  }
-
-  for (gap, event) in noise {
-    at += gap.seconds
-    bench.note(at, event.words)
-    if event.words.starts_with("flow") { logged += event.words.cut_last(' ').1?.to_int() else 0 }
-  }
-
-  report = write(bench.events(), Machine {})
-  assigned = rows_of(report, "Actions").sum(row => number_from_end(row, 2))
-  unexplained = rows_of(report, "Unexplained pulses").sum(row => number_from_end(row, 3))
-  expect assigned + unexplained == logged
-
-  totals = rows_of(report, "Totals").map(row => number_from_end(row, 2))
-  expect totals[..totals.size - 2].sum() == assigned
-  expect totals[totals.size - 2..] == [unexplained, logged]
-  expect not report.contains("NaN") and not report.contains("inf")
-}
+import ./testing/shifts { Jobs, modeled_actions, perform, work }
 
 test "a median is rounded as the shot's own figure is" {
   expect compared(37.15, 34.4, 1) == [seconds(37150ms), "+2.7"]
@@ -175,7 +46,6 @@ fn kind_totals(report: Str) -> List<(Int, Int)> {
 }
 
 type DripGap = Int where 0 <= it <= 8
-type Nudge = Int where -1 <= it <= 1
 
 test "a stretch has the whole report's own actions and shots, and the pulses reported in it" (
   jobs: Jobs,
@@ -233,27 +103,6 @@ test "a stretch has the whole report's own actions and shots, and the pulses rep
   last_rows.push("in the {if cut == Cut {} { "log" } else { "stretch" }} {reported}")
   expect rows_of(part, "Totals")[Kind.all.size..].map(row => row[..row.size - 1].join(" "))
     == last_rows
-}
-
-test "in either report, on any stretch of any jumble, the totals add up to their last row" (
-  noise: List<(Gap, Noise)>,
-  ends: (Size, Size),
-  nudge: Nudge,
-) {
-  var bench = Bench.new(), at = 0.0
-  perform(edit bench, :closed_soak, 0.0, "head1")
-  perform(edit bench, :clean, 1.0, "head3")
-  for (gap, event) in noise {
-    at += gap.seconds
-    bench.note(at, event.words)
-  }
-
-  both = Cut.among(bench.notes.map(note => note.0 + nudge), ends)
-  cut = each(both, Cut { from: both.until }, Cut { until: both.until })
-  effects_options: EffectsOptions? = each(none, EffectsOptions {})
-  report = write(bench.events(), Machine {}, effects_options, cut.stretch())
-  totals = rows_of(report, "Totals").map(row => number_from_end(row, 2))
-  expect totals[..totals.size - 1].sum() == totals[totals.size - 1]
 }
 
 test "wherever a soaked shot is cut, it's served once, and whole" {

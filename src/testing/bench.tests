@@ -119,6 +119,9 @@ pub fn Bench.events(self) -> List<Event> {
 // The plain models' version of a stretch, in milliseconds.
 pub data Cut { from: Int? = none, until: Int? = none }
 
+// How many milliseconds a stretch's end misses an event by.
+pub type Nudge = Int where -1 <= it <= 1
+
 // Picks two of these times. If they're the same, the later end is open.
 pub fn Cut.among(times: [Int], picks: (Size, Size)) -> Cut {
   first = times[picks.0 % times.size]
