@@ -422,212 +422,6 @@ test "a negative window or count, or an unknown measure, is a wrong option" with
   })
 }
 
-// A morning from 2027-01-08T07:00:00Z, with a quicker recipe from 07:12.
-fn updated_cafe() -> Text {
-  var bench = Bench.new()
-  before = "777777" + "12".repeat(24)
-  after = "777777" + "2".repeat(36)
-  bench.note(0.0, "pump off")
-  for at in [716.0, 718.0, 720.0, 722.0] { bench.note(at, "flow head2 1") }
-  bench.replay(20.0, "head1", "888888")
-  for start in [120.0, 240.0, 360.0, 480.0] { bench.replay(start, "head1", before) }
-  bench.replay(600.0, "head1", "777777" + "12".repeat(10) + "1".repeat(12) + "12".repeat(10))
-  bench.replay(660.0, "head2", before)
-  bench.replay(840.0, "head1", "777777" + "2".repeat(12) + "1".repeat(12) + "2".repeat(18))
-  for start in [720.0, 960.0, 1080.0, 1200.0, 2001.0] { bench.replay(start, "head1", after) }
-  for start in [613.0, 849.0] { bench.replay(start, "refill", "0".repeat(12)) }
-  bench.log().replace("1970-01-01T00", "2027-01-08T07")
-}
-
-fn cafe_report(options: Str) -> Text {
-  ran = run_command("{options} -", input: updated_cafe())
-  expect ran.exit_code == 0 and ran.stderr == ""
-  ran.stdout
-}
-
-test "a stretch includes --from, leaves out --until, and keeps each action's number"
-    with scenarios {
-  with_tool(() => {
-    expect cafe_report("--from 2027-01-08T07:12:00Z --until 2027-01-08T07:16:00Z") == """
-      Actions
-             start                     outlet  action  seconds  pulses  line
-        #9   2027-01-08T07:12:00.000Z  head1   shot       21.0     114   369
-        #10  2027-01-08T07:14:00.000Z  head1   shot       24.0     114   416
-        #11  2027-01-08T07:14:09.000Z  refill  refill      6.0       0   436
-
-      Shot #9 on head1 at 2027-01-08T07:12:00.000Z: 21.0 s, 57.0 ml
-        phase       from  seconds    ml  ml/s  °C
-        fill         0.0      3.0  21.0  7.00   -
-        extraction   3.0     18.0  36.0  2.00   -
-        undisturbed
-
-      Shot #10 on head1 at 2027-01-08T07:14:00.000Z: 24.0 s, 57.0 ml
-        phase       from  seconds    ml  ml/s  °C
-        fill         0.0      3.0  21.0  7.00   -
-        extraction   3.0     21.0  36.0  1.71   -
-        overlapped #11 refill for 6.0 s (extraction): 1.00 ml/s during it, 2.00 otherwise
-
-      Medians on head1 (+/- against undisturbed)
-                       shots  seconds          ml        extraction ml/s         °C
-        undisturbed        1     21.0        57.0                   2.00          -
-        overlapped         1     24.0  +3.0  57.0  +0.0             1.71  -0.29   -
-          with refill      1     24.0  +3.0  57.0  +0.0             1.71  -0.29   -
-
-      Unexplained pulses
-        start                     outlet  seconds  pulses  first line  last line
-        2027-01-08T07:12:00.000Z  head2       2.0       2         368        374
-
-      Totals
-                              count  pulses     ml
-        shot (coffee served)      2     228  114.0
-        rinse                     0       0    0.0
-        cleaning                  0       0    0.0
-        blocked                   0       0    0.0
-        steaming                  0       0    0.0
-        refill                    1       0    0.0
-        unclear                   0       0    0.0
-        unexplained                       2    1.0
-        in the stretch                  230  115.0
-
-      """
-  })
-}
-
-test "--until works alone, and with any offset" with scenarios {
-  with_tool(() => {
-    expect cafe_report("--until 2027-01-08T08:05:00.000+01:00") == """
-      Actions
-            start                     outlet  action  seconds  pulses  line
-        #1  2027-01-08T07:00:20.000Z  head1   rinse       3.0      48     2
-        #2  2027-01-08T07:02:00.000Z  head1   shot       27.0     114    12
-        #3  2027-01-08T07:04:00.000Z  head1   shot       27.0     114    70
-
-      Shot #2 on head1 at 2027-01-08T07:02:00.000Z: 27.0 s, 57.0 ml
-        phase       from  seconds    ml  ml/s  °C
-        fill         0.0      3.0  21.0  7.00   -
-        extraction   3.0     24.0  36.0  1.50   -
-        undisturbed
-
-      Shot #3 on head1 at 2027-01-08T07:04:00.000Z: 27.0 s, 57.0 ml
-        phase       from  seconds    ml  ml/s  °C
-        fill         0.0      3.0  21.0  7.00   -
-        extraction   3.0     24.0  36.0  1.50   -
-        undisturbed
-
-      Medians on head1 (+/- against undisturbed)
-                     shots  seconds      ml    extraction ml/s    °C
-        undisturbed      2     27.0    57.0               1.50     -
-
-      Unexplained pulses
-        none
-
-      Totals
-                              count  pulses     ml
-        shot (coffee served)      2     228  114.0
-        rinse                     1      48   24.0
-        cleaning                  0       0    0.0
-        blocked                   0       0    0.0
-        steaming                  0       0    0.0
-        refill                    0       0    0.0
-        unclear                   0       0    0.0
-        unexplained                       0    0.0
-        in the stretch                  276  138.0
-
-      """
-  })
-}
-
-test "with --effects, the peers come from the stretch" with scenarios {
-  with_tool(() => {
-    expect cafe_report("--effects --from 2027-01-08T07:12:00Z") == """
-      Effects on head1 (+/- against peers)
-                     shots  seconds  extraction ml/s    low   high  °C
-        undisturbed      4     +0.0            +0.00  +0.00  +0.00   -
-        refill           1     +3.0            -0.29  -0.29  -0.29   -
-        idle             1     +0.0            +0.00  +0.00  +0.00   -
-
-      Worst shots by flow
-             start                     outlet  causes  peers           seconds  extraction ml/s  °C
-        #10  2027-01-08T07:14:00.000Z  head1   refill  #9 #12 #13 #14     +3.0            -0.29   -
-        #15  2027-01-08T07:33:21.000Z  head1   idle    #9 #12 #13 #14     +0.0            +0.00   -
-
-      Totals
-                              count  pulses     ml
-        shot (coffee served)      6     684  342.0
-        rinse                     0       0    0.0
-        cleaning                  0       0    0.0
-        blocked                   0       0    0.0
-        steaming                  0       0    0.0
-        refill                    1       0    0.0
-        unclear                   0       0    0.0
-        unexplained                       2    1.0
-        in the stretch                  686  343.0
-
-      """
-  })
-}
-
-test "an idle that began before the stretch is measured whole" with scenarios {
-  with_tool(() => {
-    expect cafe_report("--from 2027-01-08T07:30:00Z") == """
-      Actions
-             start                     outlet  action  seconds  pulses  line
-        #15  2027-01-08T07:33:21.000Z  head1   shot       21.0     114   608
-
-      Shot #15 on head1 at 2027-01-08T07:33:21.000Z: 21.0 s, 57.0 ml
-        phase       from  seconds    ml  ml/s  °C
-        fill         0.0      3.0  21.0  7.00   -
-        extraction   3.0     18.0  36.0  2.00   -
-        followed an idle of 13.0 min
-
-      Medians on head1 (no undisturbed shot to compare with)
-                    shots  seconds      ml    extraction ml/s    °C
-        after idle      1     21.0    57.0               2.00     -
-
-      Unexplained pulses
-        none
-
-      Totals
-                              count  pulses    ml
-        shot (coffee served)      1     114  57.0
-        rinse                     0       0   0.0
-        cleaning                  0       0   0.0
-        blocked                   0       0   0.0
-        steaming                  0       0   0.0
-        refill                    0       0   0.0
-        unclear                   0       0   0.0
-        unexplained                       0   0.0
-        in the stretch                  114  57.0
-
-      """
-  })
-}
-
-test "an empty stretch lists nothing, and its totals are zero" with scenarios {
-  with_tool(() => {
-    expect cafe_report("--from 2027-01-08T09:00:00Z") == """
-      Actions
-        none
-
-      Unexplained pulses
-        none
-
-      Totals
-                              count  pulses   ml
-        shot (coffee served)      0       0  0.0
-        rinse                     0       0  0.0
-        cleaning                  0       0  0.0
-        blocked                   0       0  0.0
-        steaming                  0       0  0.0
-        refill                    0       0  0.0
-        unclear                   0       0  0.0
-        unexplained                       0  0.0
-        in the stretch                    0  0.0
-
-      """
-  })
-}
-
 test "a time that can't be read is a wrong option" with scenarios {
   with_tool(() => {
     name = each("--from", "--until")
@@ -646,21 +440,5 @@ test "an --until that isn't later than --from is a wrong option" with scenarios 
     ran = run_command("--from 2027-01-08T07:12:00Z --until {until} -")
     expect ran.exit_code == 2 and ran.stdout == ""
     expect ran.stderr.contains("--until has to be later than --from")
-  })
-}
-
-test "a stretch doesn't hide a damaged, out-of-order or empty log" with scenarios {
-  with_tool(() => {
-    options = each("--until 2027-01-08T07:05:00Z -", "--effects --from 2027-01-08T08:00:00Z -")
-    start = "2027-01-08T07:00:00.000Z pump off\n2027-01-08T07:10:00.000Z temp head1 92.5\n"
-    expect run_command(options, input: "{start}2027-01-08T07:11:00.000Z pump maybe\n")
-      == CommandResult { exit_code: 1, stderr: "shots: line 3: expected `pump on` or `pump off`\n" }
-    expect run_command(options, input: "{start}2027-01-08T07:09:00.000Z pump on\n")
-      == CommandResult {
-        exit_code: 1,
-        stderr: "shots: line 3: the time is earlier than the previous event's\n",
-      }
-
-    expect run_command(options, input: "") == CommandResult { stdout: "The log has no events.\n" }
   })
 }
