@@ -1,229 +1,262 @@
-// Generated shifts, whose printed effects are checked against a plain model.
-import time
-import ./testing/bench { Bench, Cut, Stage, rinse }
-import ./machine { Machine }
-import ./report { EffectsOptions }
+// The report that --effects prints, for some made-up cafés. effects_model.tests has generated ones.
+import server/scenarios { run_command, write_file }
+import ./testing/bench { Bench, recorded }
+import ./testing/command { report_on, with_tool }
+import ./testing/printed { section }
 
-type Head = Int where 1 <= it <= 2
-type Variation = Int where 0 <= it <= 3
-type Few = Int where 0 <= it <= 6
-type Minutes = Int where 0 <= it <= 90
+// Each row has a shot's start, its head, its pulses after a 3 s fill, and any temperature.
+fn brewed(rows: [(F64, Text, Text, F64?)]) -> Bench {
+  var bench = recorded(rows.map(((start, head, digits, _)) => (start, head, "777777{digits}")))
+  for (start, head, _, sample) in rows {
+    if sample is some(degrees) { bench.note(start + 10.0, "temp {head} {degrees}") }
+  }
 
-// Something that happens during a shot or before it, or that sets it apart.
-type Twist = steaming | refill | other_rinse | lost_opening | rest | own_rinse | pre_wet | no_sample
-type Twists = List<Twist> where it.size <= 3
-
-// The figures are binary fractions, so that the model's arithmetic is exact.
-type Recipe { is_long: Bool, pace: Variation, warmth: Variation }
-
-// Several plain shots, so that there are peers, and then one with some twists.
-type Round { head: Head, plain: Recipes, last: Recipe, twists: Twists }
-type Recipes = List<Recipe> where it.size <= 3
-type Rounds = List<Round> where it.size <= 8
-
-// A shot as the barista made it. Its figures are its flow, its seconds and its temperature.
-type Made {
-  number: Int,
-  head: Head,
-  start: Int,
-  ml: F64,
-  has_pre_wet: Bool,
-  is_idle_known: Bool,
-  causes: List<Text>,
-  figures: List<F64?>,
+  bench
 }
 
-const cause_order: List<Text> = [
-  "rinse", "steaming", "refill", "unexplained", "idle", "rinsed idle",
-]
-
-// `last_used` says when each head's last shot ended.
-type Shift {
-  bench: Bench,
-  now: Int = 0,
-  actions: Int = 0,
-  last_used: Map<Int, Int>,
-  made: List<Made>,
+// Only the smaller, slower shots are made while milk is steamed.
+fn two_recipes() -> Bench {
+  var bench = brewed([
+    (0.0, "head1", "12212221221222122122212221221222122122212212221222", 92.0),
+    (120.0, "head1", "12212221221222122122212221221222122122212212221222", 92.6),
+    (240.0, "head1", "11111111121111111121111111112111111112", 92.4),
+    (360.0, "head1", "1212212212212212212212212212122122122122122122122122", 92.8),
+    (480.0, "head1", "1111111111111111111211111111111111111112", 92.6),
+    (600.0, "head1", "1111111111111111111211111111111111111112", 91.9),
+    (720.0, "head1", "122212222122221222212222122212222122221222212222", 92.4),
+    (840.0, "head1", "111111111111111111111111111111111111111111", 92.8),
+    (960.0, "head1", "112121211212121121212112121212112121211212121121212112121212", 92.4),
+    (1080.0, "head1", "1111111111111111111211111111111111111112", none),
+  ])
+  for start in [605.0, 1085.0] { bench.run(start, "wand1", [:unpumped(15.0, 0.0)]) }
+  bench.run(968.0, "refill", [:pumped(8.0, 0.0)])
+  bench
 }
 
-fn Shift.act(edit self, at: Int, outlet: Str, stages: [Stage]) {
-  @bench.run(F64(at), outlet, stages)
-  @actions += 1
+// The shots' water is near the limits for peers, one has a pre-wet, and none has a temperature.
+fn scattered_shots() -> Bench {
+  var bench = brewed([
+    (0.0, "head1", "1121212121121212121211212121211212121212", none),
+    (60.0, "head1", "1221221222122122212212212221221222", none),
+    (120.0, "head1", "1221221222122122122212212212221221221222", none),
+    (180.0, "head1", "112112121121121211212112112121121121211212", none),
+    (240.0, "head1", "1221222122122212221221222122212212221222", none),
+    (360.0, "head1", "11111111111111111111111111121111111111111111111111111112", none),
+    (420.0, "head1", "1111121111121111121111211111211111211112", none),
+    (480.0, "head1", "121221212212122121221212212122", none),
+    (540.0, "head1", "11121121121121121121121112112112112112112112", none),
+    (660.0, "head1", "1111111121111111121111111211111111211111111211111112", none),
+  ])
+  bench.run(300.0, "head1", [:pumped(3.0, 7.0), :unpumped(4.0, 0.0), :pumped(20.0, 1.45)])
+  bench.run(366.0, "refill", [:pumped(8.0, 0.0)])
+  bench
 }
 
-fn Shift.brew(edit self, head: Head, recipe: Recipe, twists: [Twist]) {
-  @now += if twists.has(:rest) { 900 } else { 120 }
-  start = @now
-  is_rinsed = twists.has(:own_rinse)
-  if is_rinsed { @act(start - 20, "head{head}", rinse) }
-  rested = start - (if is_rinsed { 20 } else { 0 }) - (@last_used.get(head) else 0)
+fn many_causes() -> Bench {
+  var bench = brewed([
+    (0.0, "head2", "1121212121121212121211212121211212121212", 92.0),
+    (60.0, "head10", "1121212121121212121211212121211212121212", 92.0),
+    (120.0, "head2", "1121212121121212121211212121211212121212", 92.0),
+    (180.0, "head10", "1121212121121212121211212121211212121212", 92.0),
+    (240.0, "head2", "1121212121121212121211212121211212121212", 92.4),
+    (300.0, "head10", "1121212121121212121211212121211212121212", 92.4),
+    (360.0, "head2", "1121212121121212121211212121211212121212", 93.0),
+    (420.0, "head10", "1121212121121212121211212121211212121212", 93.0),
+    (480.0, "head2", "1112111211121112111211211121112111211121112112", 92.2),
+    (485.0, "head10", "1112111211121112111211211121112111211121112112", 92.4),
+    (600.0, "head2", "11111121111121111121111121111112111112111112111112", 91.4),
+    (720.0, "head2", "112112121121121211212112112121121121211212", 92.4),
+    (1500.0, "head2", "1221221222122122212212212221221222", 94.0),
+    (1620.0, "head10", "1121212121121212121211212121211212121212", 92.8),
+  ])
+  bench.run(602.0, "wand1", [:unpumped(10.0, 0.0)])
+  bench.run(615.0, "refill", [:pumped(5.0, 0.0)])
+  for half in 1..=6 { bench.note(725.0 + F64(half) / 2.0, "flow head10 7") }
+  bench.note(728.0, "valve head10 closed")
+  bench.replay(1600.0, "head10", "777777")
+  bench
+}
 
-  flow = 1.5 + F64(recipe.pace) / 8.0
-  extraction = if recipe.is_long { 32 } else { 28 }
-  has_pre_wet = twists.has(:pre_wet)
-  soak: List<Stage> = if has_pre_wet { [:pumped(1.0, 3.0), :unpumped(4.0, 0.0)] } else { [] }
-  @act(start, "head{head}", soak + [:pumped(F64(extraction), flow)])
-  number = @actions
-  seconds = extraction + if has_pre_wet { 5 } else { 0 }
-  @last_used[head] = start + seconds
+fn effects_on(head: Str, bench: Bench, options: Str = "") -> Text {
+  section(report_on(bench, "--effects {options}"), "Effects on {head} (+/- against peers)")
+}
 
-  degrees: F64? = if twists.has(:no_sample) { none } else { 92.0 + F64(recipe.warmth) / 4.0 }
-  if degrees is some(sample) { @bench.note(F64(start + 1), "temp head{head} {sample}") }
-
-  // These come in another order than the causes', and steaming comes twice.
-  var causes = List<Text>()
-  if twists.has(:refill) {
-    @act(start + 6, "refill", [:pumped(2.0, 0.0)])
-    causes.push("refill")
-  }
-
-  if twists.has(:steaming) {
-    for wand in 1..=2 { @act(start + 8 + wand, "wand{wand}", [:unpumped(5.0, 0.0)]) }
-    causes.push("steaming")
-  }
-
-  if twists.has(:other_rinse) {
-    @act(start + 12, "head3", rinse)
-    causes.push("rinse")
-  }
-
-  if twists.has(:lost_opening) {
-    @bench.note(F64(start + 20), "flow head4 11")
-    causes.push("unexplained")
-  }
-
-  if rested >= 600 {
-    causes.push(if is_rinsed { "rinsed idle" } else { "idle" })
-  }
-
-  @made.push(Made {
-    number,
-    head,
-    start,
-    ml: flow * F64(extraction) + if has_pre_wet { 3.0 } else { 0.0 },
-    has_pre_wet,
-    is_idle_known: rested >= 600 or @made.any(earlier => earlier.head == head),
-    causes: cause_order.filter(cause => causes.has(cause)),
-    figures: [flow, F64(seconds), degrees],
+test "against its own recipe's shots, steaming costs no flow" with scenarios {
+  with_tool(() => {
+    expect effects_on("head1", two_recipes()) == """
+                     shots  seconds  extraction ml/s    low   high    °C
+      steaming           2     +0.0            +0.00  +0.00  +0.00  -0.7
+      refill             1     +5.0            -0.29  -0.29  -0.29  -0.2
+      too few peers      6
+      idle unknown       1
+      """
   })
 }
 
-fn plain_median(values: [F64]) -> F64? {
-  if values.is_empty() { return none }
-  rising = values.sorted_by(value => value)
-  (rising[(values.size - 1) / 2] + rising[values.size / 2]) / 2.0
-}
-
-fn modeled_peers(shot: Made, made: [Made], window: Minutes) -> List<Made> {
-  fitting = made.filter(other => {
-    other.number != shot.number
-      and other.head == shot.head
-      and other.is_idle_known
-      and other.causes.is_empty()
-      and (other.start - shot.start).abs() <= 60 * window
-      and other.has_pre_wet == shot.has_pre_wet
-      and 10.0 * (other.ml - shot.ml).abs() <= shot.ml
+test "a refill that only slows a shot's fill doesn't change its extraction" with scenarios {
+  with_tool(() => {
+    extraction = "12".repeat(28)
+    bench = recorded([
+      (0.0, "head1", "777777"),
+      (100.0, "head1", "666666{extraction}"),
+      (200.0, "head1", "666666{extraction}"),
+      (300.0, "head1", "666666{extraction}"),
+      (400.0, "head1", "333333333333{extraction}"),
+      (400.0, "refill", "000000000000"),
+    ])
+    expect effects_on("head1", bench) == """
+                     shots  seconds  extraction ml/s    low   high  °C
+      refill             1     +3.0            +0.00  +0.00  +0.00   -
+      too few peers      3
+      """
+    expect section(report_on(bench, "--effects"), "Worst shots by flow") == """
+          start                     outlet  causes  peers     seconds  extraction ml/s  °C
+      #5  1970-01-01T00:06:40.000Z  head1   refill  #2 #3 #4     +3.0            +0.00   -
+      """
   })
-
-  ranked = fitting.sorted_by(other => ((other.start - shot.start).abs(), other.start))
-  ranked.first_items(5).sorted_by(other => other.number)
 }
 
-type Modeled { shot: Made, peers: List<Made> }
-
-fn Modeled.is_compared(self) -> Bool { @shot.is_idle_known and @peers.size >= 3 }
-
-fn Modeled.change(self, figure: Int) -> F64? {
-  (try @shot.figures[figure]) - (try plain_median(@peers.filter_map(peer => peer.figures[figure])))
-}
-
-fn shown(change: F64?, figure: Int) -> Text {
-  exact = change else return "-"
-  digits = exact.abs().to_fixed(if figure == 0 { 2 } else { 1 })
-  if exact < 0.0 and digits != "0.0" and digits != "0.00" { "-{digits}" } else { "+{digits}" }
-}
-
-fn modeled_table(head: Head, own: [Modeled]) -> List<Text> {
-  var lines: List<Text> = [
-    "Effects on head{head} (+/- against peers)",
-    "shots seconds extraction ml/s low high °C",
-  ]
-
-  compared = own.filter(one => one.is_compared())
-  var labels = List<List<Text>>()
-  for one in compared { labels.push_unique(one.shot.causes) }
-  labels.sort_by(causes => (causes.size, causes.filter_map(cause => cause_order.find(cause))))
-  for causes in labels {
-    members = compared.filter(one => one.shot.causes == causes)
-    medians =
-      [0, 1, 2].map(at => shown(plain_median(members.filter_map(one => one.change(at))), at))
-    flows = members.filter_map(one => one.change(0)).sorted_by(flow => flow)
-    middle = flows[flows.size / 4..flows.size - flows.size / 4]
-    ends = "{shown(middle.first(), 0)} {shown(middle.last(), 0)}"
-    name = if causes.is_empty() { "undisturbed" } else { causes.join(" + ") }
-    lines.push("{name} {members.size} {medians[1]} {medians[0]} {ends} {medians[2]}")
-  }
-
-  unknown = own.count(one => not one.shot.is_idle_known)
-  too_few = own.size - compared.size - unknown
-  if too_few > 0 { lines.push("too few peers {too_few}") }
-  if unknown > 0 { lines.push("idle unknown {unknown}") }
-  lines + [""]
-}
-
-fn modeled_worst(all: [Modeled], figure: Int, count: Few) -> List<Text> {
-  title = "Worst shots by {["flow", "seconds", "degrees"][figure]}"
-  ranked = all
-    .filter(
-      one => one.is_compared() and one.shot.causes.size > 0 and one.change(figure) is not none
-    )
-    .sorted_by(one => {
-      printed = shown(one.change(figure), figure)[1..].to_float() else panic("it's a number")
-      (-printed, one.shot.number)
-    })
-
-  lines = ranked.first_items(count).map(one => {
-    start = time.format_ms(Moment.from_seconds(one.shot.start))
-    numbers = one.peers.map(peer => "#{peer.number}").join(" ")
-    changes = [1, 0, 2].map(at => shown(one.change(at), at)).join(" ")
-    "#{one.shot.number} {start} head{one.shot.head} {one.shot.causes.join(" + ")} {numbers} {changes}"
+test "a narrow window leaves more shots with too few peers" with scenarios {
+  with_tool(() => {
+    expect effects_on("head1", two_recipes(), "--peer-window 6m") == """
+                     shots  seconds  extraction ml/s    low   high    °C
+      steaming           1     +0.0            +0.00  +0.00  +0.00  -0.7
+      too few peers      8
+      idle unknown       1
+      """
+    expect effects_on("head1", two_recipes(), "--peer-window 0s") == """
+                     shots  seconds  extraction ml/s  low  high  °C
+      too few peers      9
+      idle unknown       1
+      """
   })
-
-  if lines.is_empty() { return [title, "none"] }
-  [title, "start outlet causes peers seconds extraction ml/s °C"] + lines
 }
 
-// Each shift is checked whole, and as a stretch from one shot's start until another's.
-test "the tables and the worst shots are those of a plain model" (
-  rounds: Rounds,
-  narrowing: Minutes,
-  worst_by: Measure,
-  omitted: Few,
-  ends: (Size, Size),
-) {
-  var shift = Shift { bench: Bench.new(), last_used: Map(), made: [] }
-  shift.bench.note(0.0, "pump off")
-  for round in rounds + rounds.reversed() {
-    for recipe in round.plain { shift.brew(round.head, recipe, []) }
-    shift.brew(round.head, round.last, round.twists)
-  }
+test "the undisturbed row shows the ordinary scatter" with scenarios {
+  with_tool(() => {
+    expect effects_on("head1", scattered_shots()) == """
+                     shots  seconds  extraction ml/s    low   high  °C
+      undisturbed        6     +0.0            +0.05  -0.28  +0.32   -
+      refill             1     +8.0            -0.56  -0.56  -0.56   -
+      too few peers      3
+      idle unknown       1
+      """
+  })
+}
 
-  // Small numbers are drawn most often, and a wide window and a long list test more.
-  window = 90 - narrowing
-  worst = 6 - omitted
-  cut = each(Cut {}, Cut.among([0] + shift.made.map(shot => 1000 * shot.start), ends))
-  made = shift.made.filter(shot => cut.keeps(1000 * shot.start))
-  all = made.map(shot => Modeled { shot, peers: modeled_peers(shot, made, window) })
-  var expected = List<Text>()
-  for head in 1..=2 {
-    own = all.filter(one => one.shot.head == head)
-    if not own.is_empty() { expected.append(modeled_table(head, own)) }
-  }
+test "shots with just the same causes share a row" with scenarios {
+  with_tool(() => {
+    expect effects_on("head2", many_causes()) == """
+                         shots  seconds  extraction ml/s    low   high    °C
+      shot                   1     +3.0            -0.19  -0.19  -0.19  -0.2
+      unexplained            1     +1.0            -0.07  -0.07  -0.07  +0.0
+      idle                   1     -3.0            +0.26  +0.26  +0.26  +1.6
+      steaming + refill      1     +5.0            -0.29  -0.29  -0.29  -1.0
+      too few peers          3
+      idle unknown           1
+      """
+    expect effects_on("head10", many_causes()) == """
+                     shots  seconds  extraction ml/s    low   high    °C
+      shot               1     +3.0            -0.19  -0.19  -0.19  +0.0
+      rinsed idle        1     +0.0            +0.00  +0.00  +0.00  +0.4
+      too few peers      3
+      idle unknown       1
+      """
+  })
+}
 
-  expected.append(modeled_worst(all, Int(worst_by), worst))
+test "ranks the worst shots by flow, by degrees or by seconds" with scenarios {
+  with_tool(() => {
+    expect section(report_on(two_recipes(), "--effects"), "Worst shots by flow") == """
+           start                     outlet  causes    peers     seconds  extraction ml/s    °C
+      #10  1970-01-01T00:16:00.000Z  head1   refill    #2 #4 #8     +5.0            -0.29  -0.2
+      #6   1970-01-01T00:10:00.000Z  head1   steaming  #3 #5 #9     +0.0            +0.00  -0.7
+      #12  1970-01-01T00:18:00.000Z  head1   steaming  #3 #5 #9     +0.0            +0.00     -
+      """
+    report = report_on(two_recipes(), "--effects --worst-by degrees")
+    expect section(report, "Worst shots by degrees") == """
+           start                     outlet  causes    peers     seconds  extraction ml/s    °C
+      #6   1970-01-01T00:10:00.000Z  head1   steaming  #3 #5 #9     +0.0            +0.00  -0.7
+      #10  1970-01-01T00:16:00.000Z  head1   refill    #2 #4 #8     +5.0            -0.29  -0.2
+      """
+    options = "--effects --peer-window 6m --worst-by seconds"
+    expect section(report_on(two_recipes(), options), "Worst shots by seconds") == """
+          start                     outlet  causes    peers     seconds  extraction ml/s    °C
+      #6  1970-01-01T00:10:00.000Z  head1   steaming  #3 #5 #9     +0.0            +0.00  -0.7
+      """
+  })
+}
 
-  options = EffectsOptions { peer_window: 1m * window, worst, worst_by }
-  printed = report.write(shift.bench.events(), Machine {}, options, cut.stretch())
-  lines = printed.cut_text("\nTotals\n").0.lines()
-  expect lines.map(line => line.words().map(word => "{word}").join(" ")) == expected
+test "a shot with no cause is never among the worst" with scenarios {
+  with_tool(() => {
+    expect section(report_on(scattered_shots(), "--effects"), "Worst shots by flow") == """
+          start                     outlet  causes  peers             seconds  extraction ml/s  °C
+      #7  1970-01-01T00:06:00.000Z  head1   refill  #2 #3 #4 #10 #11     +8.0            -0.56   -
+      """
+  })
+}
+
+test "the worst shots come from all heads, with either sign, up to --worst" with scenarios {
+  with_tool(() => {
+    expect section(report_on(many_causes(), "--effects --worst 5"), "Worst shots by flow") == """
+           start                     outlet  causes             peers     seconds  extraction ml/s    °C
+      #11  1970-01-01T00:10:00.000Z  head2   steaming + refill  #3 #5 #7     +5.0            -0.29  -1.0
+      #15  1970-01-01T00:25:00.000Z  head2   idle               #3 #5 #7     -3.0            +0.26  +1.6
+      #9   1970-01-01T00:08:00.000Z  head2   shot               #3 #5 #7     +3.0            -0.19  -0.2
+      #10  1970-01-01T00:08:05.000Z  head10  shot               #4 #6 #8     +3.0            -0.19  +0.0
+      #14  1970-01-01T00:12:00.000Z  head2   unexplained        #3 #5 #7     +1.0            -0.07  +0.0
+      """
+    expect section(report_on(many_causes(), "--effects --worst 0"), "Worst shots by flow") == "none"
+  })
+}
+
+test "shots whose figures print the same are ranked by number" with scenarios {
+  with_tool(() => {
+    var bench = Bench.new()
+    for index, degrees in [92.0, 92.0, 92.0, 92.0, 92.96, 90.96, 93.06] {
+      start = 100.0 * F64(index)
+      bench.brew(start, "head1", 20.0, degrees)
+      if index >= 4 { bench.run(start, "wand1", [:unpumped(5.0, 0.0)]) }
+    }
+
+    worst =
+      section(report_on(bench, "--effects --worst-by degrees"), "Worst shots by degrees").lines()
+    expect worst[1..].map(line => "{line.cut(' ').0} {line.last_bytes(4)}")
+      == ["#9 +1.1", "#5 +1.0", "#7 -1.0"]
+  })
+}
+
+test "with no shots, --effects prints no head's table" with scenarios {
+  with_tool(() => {
+    write_file("log", recorded([(0.0, "head1", "777777")]).log())
+    expect run_command("--effects log").stdout == """
+      Worst shots by flow
+        none
+
+      Totals
+                              count  pulses    ml
+        shot (coffee served)      0       0   0.0
+        rinse                     1      42  21.0
+        cleaning                  0       0   0.0
+        blocked                   0       0   0.0
+        steaming                  0       0   0.0
+        refill                    0       0   0.0
+        unclear                   0       0   0.0
+        unexplained                       0   0.0
+        in the log                       42  21.0
+
+      """
+    expect run_command("--effects -", input: "").stdout == "The log has no events.\n"
+  })
+}
+
+test "without --effects, its options change nothing" with scenarios {
+  with_tool(() => {
+    write_file("log", two_recipes().log())
+    plain = run_command("log")
+    expect plain.stdout.starts_with("Actions\n")
+    for options in ["--worst 1", "--peer-window 0s --worst 0 --worst-by degrees"] {
+      expect run_command("{options} log") == plain
+    }
+  })
 }
