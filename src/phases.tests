@@ -1,3 +1,4 @@
+// A shot's phases, and its fill. Soaks that a neighbor pumps through are in neighbor_soaks.tests.
 import server/scenarios
 import ./testing/bench { Bench, Stage, quarters, recorded, shot }
 import ./testing/command { report_on, with_tool }

@@ -1,3 +1,4 @@
+// Each kind of action is recognized, whatever the other outlets do.
 import time
 import ./report { write }
 import ./testing/bench { Bench, backflush, rinse, shot }
