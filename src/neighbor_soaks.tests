@@ -140,3 +140,58 @@ test "a soak stays a soak though a refill pumps until it ends" with scenarios {
       """
   })
 }
+
+test "--blind-ml sets how much water may pass before a soak under the pump" with scenarios {
+  with_tool(() => {
+    rest = "0".repeat(12) + "12".repeat(24)
+    var bench = recorded([
+      (0.0, "head1", "777777"),
+      (100.0, "head1", "7".repeat(8) + rest),
+      (200.0, "head1", "8".repeat(6) + "55" + rest),
+    ])
+    for start in [103.0, 203.0] { bench.pump(start, start + 8.0, "refill") }
+    expect report_on(bench, "--blind-ml 28") == """
+      Actions
+            start                     outlet  action  seconds  pulses  line
+        #1  1970-01-01T00:00:00.000Z  head1   rinse       3.0      42     2
+        #2  1970-01-01T00:01:40.000Z  head1   shot       34.0     128    12
+        #3  1970-01-01T00:01:43.000Z  refill  refill      8.0       0    20
+        #4  1970-01-01T00:03:20.000Z  head1   shot       34.0     130    74
+        #5  1970-01-01T00:03:23.000Z  refill  refill      8.0       0    82
+
+      Shot #2 on head1 at 1970-01-01T00:01:40.000Z: 34.0 s, 64.0 ml
+        phase       from  seconds    ml  ml/s  °C
+        pre-wet      0.0      4.0  28.0  7.00   -
+        soak         4.0      6.0   0.0  0.00   -
+        extraction  10.0     24.0  36.0  1.50   -
+        overlapped #3 refill for 8.0 s (pre-wet, soak, extraction)
+
+      Shot #4 on head1 at 1970-01-01T00:03:20.000Z: 34.0 s, 65.0 ml
+        phase       from  seconds    ml  ml/s  °C
+        fill         0.0      4.0  29.0  7.25   -
+        extraction   4.0     30.0  36.0  1.20   -
+        overlapped #5 refill for 8.0 s (fill, extraction): 0.21 ml/s during it, 1.50 otherwise
+
+      Medians on head1 (no undisturbed shot to compare with)
+                       shots  seconds      ml    extraction ml/s    °C
+        overlapped         2     34.0    64.5               1.35     -
+          with refill      2     34.0    64.5               1.35     -
+
+      Unexplained pulses
+        none
+
+      Totals
+                              count  pulses     ml
+        shot (coffee served)      2     258  129.0
+        rinse                     1      42   21.0
+        cleaning                  0       0    0.0
+        blocked                   0       0    0.0
+        steaming                  0       0    0.0
+        refill                    2       0    0.0
+        unclear                   0       0    0.0
+        unexplained                       0    0.0
+        in the log                      300  150.0
+
+      """
+  })
+}

@@ -1,7 +1,9 @@
 import random
+import server/scenarios
 import ./machine { Machine }
 import ./report { write }
-import ./testing/bench { Bench, rinse, shot }
+import ./testing/bench { Bench, recorded, rinse, shot }
+import ./testing/command { report_on, with_tool }
 import ./testing/outlines { outline }
 
 // Logs the boiler for a minute. From 20 s to 40 s it falls at this rate, and then it stays there.
@@ -198,4 +200,61 @@ test "steaming that only the boiler shows takes its place among the actions" {
   for tick in 0..5 { bench.note(F64(10 + tick * 4), "temp boiler {124 - tick}") }
   bench.run(30.0, "head2", rinse)
   expect outline(bench) == ["head1 shot 27s 114", "wand? steaming 16s 0", "head2 rinse 4s 64"]
+}
+
+test "a fall of the boiler is listed as steaming, unless a refill explains it" with scenarios {
+  with_tool(() => {
+    var bench = recorded([(0.0, "head1", "777777")])
+    for start in [100.0, 220.0] { bench.replay(start, "head1", "777777" + "12".repeat(24)) }
+    bench.pump(200.0, 208.0, "refill")
+    steamed = [(100.0, 124.0), (105.0, 124.0), (110.0, 123.0), (115.0, 122.0), (120.0, 122.0)]
+    refilled = [(190.0, 124.0), (200.0, 124.0), (205.0, 122.5), (210.0, 121.0), (215.0, 121.0)]
+    for (at, degrees) in steamed.list() + refilled.list() {
+      bench.note(at, "temp boiler {degrees}")
+    }
+
+    expect report_on(bench) == """
+      Actions
+            start                     outlet  action    seconds  pulses  line
+        #1  1970-01-01T00:00:00.000Z  head1   rinse         3.0      42     2
+        #2  1970-01-01T00:01:40.000Z  head1   shot         27.0     114    12
+        #3  1970-01-01T00:01:45.000Z  wand?   steaming     10.0       0    25
+        #4  1970-01-01T00:03:20.000Z  refill  refill        8.0       0    76
+        #5  1970-01-01T00:03:40.000Z  head1   shot         27.0     114    84
+
+      Shot #2 on head1 at 1970-01-01T00:01:40.000Z: 27.0 s, 57.0 ml
+        phase       from  seconds    ml  ml/s  °C
+        fill         0.0      3.0  21.0  7.00   -
+        extraction   3.0     24.0  36.0  1.50   -
+        overlapped #3 steaming on wand? for 10.0 s (extraction)
+
+      Shot #5 on head1 at 1970-01-01T00:03:40.000Z: 27.0 s, 57.0 ml
+        phase       from  seconds    ml  ml/s  °C
+        fill         0.0      3.0  21.0  7.00   -
+        extraction   3.0     24.0  36.0  1.50   -
+        undisturbed
+
+      Medians on head1 (+/- against undisturbed)
+                         shots  seconds          ml        extraction ml/s         °C
+        undisturbed          1     27.0        57.0                   1.50          -
+        overlapped           1     27.0  +0.0  57.0  +0.0             1.50  +0.00   -
+          with steaming      1     27.0  +0.0  57.0  +0.0             1.50  +0.00   -
+
+      Unexplained pulses
+        none
+
+      Totals
+                              count  pulses     ml
+        shot (coffee served)      2     228  114.0
+        rinse                     1      42   21.0
+        cleaning                  0       0    0.0
+        blocked                   0       0    0.0
+        steaming                  1       0    0.0
+        refill                    1       0    0.0
+        unclear                   0       0    0.0
+        unexplained                       0    0.0
+        in the log                      270  135.0
+
+      """
+  })
 }

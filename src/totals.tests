@@ -82,3 +82,50 @@ test "a stretch's totals add up though a shot crosses each end" with scenarios {
       """
   })
 }
+
+test "the rows for a stretch's ends give their ml by --ml-per-pulse" with scenarios {
+  with_tool(() => {
+    var bench = recorded([])
+    for (start, length) in [(0.0, 3), (100.0, 27), (200.0, 27)] {
+      bench.pump(start, start + F64(length), "head1")
+      for half in 1..=2 * length {
+        bench.note(start + F64(half) / 2.0, "flow head1 {if half <= 6 { 14 } else { 3 }}")
+      }
+    }
+
+    options = "--ml-per-pulse 0.25 --from 1970-01-01T00:01:50Z --until 1970-01-01T00:03:40Z"
+    expect report_on(bench, options) == """
+      Actions
+            start                     outlet  action  seconds  pulses  line
+        #3  1970-01-01T00:03:20.000Z  head1   shot       27.0     228    70
+
+      Shot #3 on head1 at 1970-01-01T00:03:20.000Z: 27.0 s, 57.0 ml
+        phase       from  seconds    ml  ml/s  °C
+        fill         0.0      3.0  21.0  7.00   -
+        extraction   3.0     24.0  36.0  1.50   -
+        undisturbed
+
+      Medians on head1 (+/- against undisturbed)
+                     shots  seconds      ml    extraction ml/s    °C
+        undisturbed      1     27.0    57.0               1.50     -
+
+      Unexplained pulses
+        none
+
+      Totals
+                              count  pulses     ml
+        shot (coffee served)      1     228   57.0
+        rinse                     0       0    0.0
+        cleaning                  0       0    0.0
+        blocked                   0       0    0.0
+        steaming                  0       0    0.0
+        refill                    0       0    0.0
+        unclear                   0       0    0.0
+        unexplained                       0    0.0
+        from earlier actions            105   26.3
+        after the stretch               -45  -11.3
+        in the stretch                  288   72.0
+
+      """
+  })
+}
