@@ -1,5 +1,5 @@
 // The command line: its options, its exit codes and its errors.
-import server/scenarios { CommandResult, run_command }
+import server/scenarios { CommandResult, run_command, write_file }
 import ./testing/bench { Bench, recorded }
 import ./testing/command { report_on, with_tool }
 import ./testing/printed { section }
@@ -14,6 +14,119 @@ test "the options change what is recognized" with scenarios {
     expect section(report_on(bench, "--free-flow 1"), "Actions").count("rinse") == 2
     expect section(report_on(bench, "--ml-per-pulse 2"), "Actions").count("rinse") == 2
     expect section(report_on(bench, "--blind-ml 40"), "Actions").count("shot") == 0
+  })
+}
+
+test "--long-idle and --longest-soak set how long an idle and a closed soak are" with scenarios {
+  with_tool(() => {
+    extraction = "12".repeat(24)
+    bench = recorded([
+      (330.0, "head1", "777777"),
+      (360.0, "head1", "777777" + extraction),
+      (420.0, "head1", "7777"),
+      (434.0, "head1", extraction),
+      (758.0, "head1", "777777" + extraction),
+    ])
+    expect report_on(bench, "--long-idle 5m --longest-soak 12s") == """
+      Actions
+            start                     outlet  action  seconds  pulses  line
+        #1  1970-01-01T00:05:30.000Z  head1   rinse       3.0      42     2
+        #2  1970-01-01T00:06:00.000Z  head1   shot       27.0     114    12
+        #3  1970-01-01T00:07:00.000Z  head1   shot       38.0     100    70
+        #4  1970-01-01T00:12:38.000Z  head1   shot       27.0     114   130
+
+      Shot #2 on head1 at 1970-01-01T00:06:00.000Z: 27.0 s, 57.0 ml
+        phase       from  seconds    ml  ml/s  °C
+        fill         0.0      3.0  21.0  7.00   -
+        extraction   3.0     24.0  36.0  1.50   -
+        followed an idle of at least 5.5 min, then a rinse
+
+      Shot #3 on head1 at 1970-01-01T00:07:00.000Z: 38.0 s, 50.0 ml
+        phase       from  seconds    ml  ml/s  °C
+        pre-wet      0.0      2.0  14.0  7.00   -
+        soak         2.0     12.0   0.0  0.00   -
+        extraction  14.0     24.0  36.0  1.50   -
+        undisturbed
+
+      Shot #4 on head1 at 1970-01-01T00:12:38.000Z: 27.0 s, 57.0 ml
+        phase       from  seconds    ml  ml/s  °C
+        fill         0.0      3.0  21.0  7.00   -
+        extraction   3.0     24.0  36.0  1.50   -
+        followed an idle of 5.0 min
+
+      Medians on head1 (+/- against undisturbed)
+                            shots  seconds           ml        extraction ml/s         °C
+        undisturbed             1     38.0         50.0                   1.50          -
+        after idle              1     27.0  -11.0  57.0  +7.0             1.50  +0.00   -
+        after idle, rinsed      1     27.0  -11.0  57.0  +7.0             1.50  +0.00   -
+
+      Unexplained pulses
+        none
+
+      Totals
+                              count  pulses     ml
+        shot (coffee served)      3     328  164.0
+        rinse                     1      42   21.0
+        cleaning                  0       0    0.0
+        blocked                   0       0    0.0
+        steaming                  0       0    0.0
+        refill                    0       0    0.0
+        unclear                   0       0    0.0
+        unexplained                       0    0.0
+        in the log                      370  185.0
+
+      """
+  })
+}
+
+test "--free-flow sets what is a rinse, and what is fast enough for a fill" with scenarios {
+  with_tool(() => {
+    bench = recorded([
+      (0.0, "head1", "777777"),
+      (60.0, "head1", "9999" + "5".repeat(24)),
+      (120.0, "head1", "3".repeat(12) + "12".repeat(24)),
+      (180.0, "head1", "6".repeat(24)),
+    ])
+    expect report_on(bench, "--free-flow 6") == """
+      Actions
+            start                     outlet  action  seconds  pulses  line
+        #1  1970-01-01T00:00:00.000Z  head1   rinse       3.0      42     2
+        #2  1970-01-01T00:01:00.000Z  head1   shot       14.0     156    12
+        #3  1970-01-01T00:02:00.000Z  head1   shot       30.0     108    44
+        #4  1970-01-01T00:03:00.000Z  head1   rinse      12.0     144   108
+
+      Shot #2 on head1 at 1970-01-01T00:01:00.000Z: 14.0 s, 78.0 ml
+        phase       from  seconds    ml  ml/s  °C
+        fill         0.0      2.0  18.0  9.00   -
+        extraction   2.0     12.0  60.0  5.00   -
+        too near the log's start to tell if it followed an idle
+
+      Shot #3 on head1 at 1970-01-01T00:02:00.000Z: 30.0 s, 54.0 ml
+        phase       from  seconds    ml  ml/s  °C
+        extraction   0.0     30.0  54.0  1.80   -
+        undisturbed
+
+      Medians on head1 (+/- against undisturbed)
+                      shots  seconds           ml         extraction ml/s         °C
+        undisturbed       1     30.0         54.0                    1.80          -
+        idle unknown      1     14.0  -16.0  78.0  +24.0             5.00  +3.20   -
+
+      Unexplained pulses
+        none
+
+      Totals
+                              count  pulses     ml
+        shot (coffee served)      2     264  132.0
+        rinse                     2     186   93.0
+        cleaning                  0       0    0.0
+        blocked                   0       0    0.0
+        steaming                  0       0    0.0
+        refill                    0       0    0.0
+        unclear                   0       0    0.0
+        unexplained                       0    0.0
+        in the log                      450  225.0
+
+      """
   })
 }
 
@@ -43,8 +156,10 @@ test "a log with bare CR line ends and a comment first is damaged, not empty" wi
 test "an empty log is no error, but a missing log and a wrong option exit with 2" with scenarios {
   with_tool(() => {
     expect run_command("-", input: "") == CommandResult { stdout: "The log has no events.\n" }
-    expect run_command("gone")
-      == CommandResult { exit_code: 2, stderr: "shots: \"gone\": no such file or folder\n" }
+    write_file("cafe.log", "# Nothing was logged today.\n\n")
+    expect run_command("cafe.log") == CommandResult { stdout: "The log has no events.\n" }
+    expect run_command("missing.log")
+      == CommandResult { exit_code: 2, stderr: "shots: \"missing.log\": no such file or folder\n" }
     for arguments in ["", "- --ml-per-pulse 0", "- --free-flow nan", "- --longest-soak=-1s"] {
       expect run_command(arguments).exit_code == 2
     }

@@ -1,6 +1,6 @@
 // The usual report's wording, and how its figures are printed.
 import server/scenarios { run_command, write_file }
-import ./testing/bench { Bench, backflush, rinse, shot }
+import ./testing/bench { Bench, backflush, recorded, rinse, shot }
 import ./testing/command { report_on, with_tool }
 import ./testing/printed { section }
 
@@ -107,6 +107,69 @@ test "says which shots followed an idle, and which were undisturbed" with scenar
       "  undisturbed",
       "  followed an idle of 6.0 min",
     ]
+  })
+}
+
+test "prints a pause, an overlap with cleaning, and what the log's end cuts off" with scenarios {
+  with_tool(() => {
+    var bench = recorded([(0.0, "head1", "777777")])
+    bench.meter(100.0, "head1", "777777" + "12".repeat(20) + "0000" + "2".repeat(8))
+    bench.run(100.0, "head1", [:pumped(23.0, 0.0), :unpumped(2.0, 0.0), :pumped(4.0, 0.0)])
+    bench.replay(101.0, "head2", "777777")
+    for start in [200.0, 220.0] { bench.replay(start, "head2", "7777" + "0".repeat(12)) }
+    bench.replay(203.0, "head1", "777777" + "12".repeat(24))
+
+    // The log ends at 320 s, with these two valves still open.
+    for words in ["valve head1 open", "pump on"] { bench.note(300.0, words) }
+    bench.meter(300.0, "head1", "777777" + "12".repeat(17))
+    bench.note(305.0, "valve wand1 open")
+    expect report_on(bench) == """
+      Actions
+            start                     outlet  action               seconds  pulses  line
+        #1  1970-01-01T00:00:00.000Z  head1   rinse                    3.0      42     2
+        #2  1970-01-01T00:01:40.000Z  head1   shot                    29.0     118    12
+        #3  1970-01-01T00:01:41.000Z  head2   rinse                    3.0      42    16
+        #4  1970-01-01T00:03:20.000Z  head2   cleaning (2 pushes)     28.0      56    80
+        #5  1970-01-01T00:03:23.000Z  head1   shot                    27.0     114    86
+        #6  1970-01-01T00:05:00.000Z  head1   unclear (log ends)      20.0      93   150
+        #7  1970-01-01T00:05:05.000Z  wand1   steaming (log ends)     15.0       0   162
+
+      Shot #2 on head1 at 1970-01-01T00:01:40.000Z: 29.0 s, 59.0 ml
+        phase       from  seconds    ml  ml/s  °C
+        fill         0.0      3.0  21.0  7.00   -
+        extraction   3.0     20.0  30.0  1.50   -
+        pause       23.0      2.0   0.0  0.00   -
+        extraction  25.0      4.0   8.0  2.00   -
+        overlapped #3 rinse on head2 for 3.0 s (fill, extraction)
+
+      Shot #5 on head1 at 1970-01-01T00:03:23.000Z: 27.0 s, 57.0 ml
+        phase       from  seconds    ml  ml/s  °C
+        fill         0.0      3.0  21.0  7.00   -
+        extraction   3.0     24.0  36.0  1.50   -
+        overlapped #4 cleaning on head2 for 13.0 s (fill, extraction): 1.50 ml/s during it, 1.50 otherwise
+
+      Medians on head1 (no undisturbed shot to compare with)
+                         shots  seconds      ml    extraction ml/s    °C
+        overlapped           2     28.0    58.0               1.54     -
+          with rinse         1     29.0    59.0               1.58     -
+          with cleaning      1     27.0    57.0               1.50     -
+
+      Unexplained pulses
+        none
+
+      Totals
+                              count  pulses     ml
+        shot (coffee served)      2     232  116.0
+        rinse                     2      84   42.0
+        cleaning                  1      56   28.0
+        blocked                   0       0    0.0
+        steaming                  1       0    0.0
+        refill                    0       0    0.0
+        unclear                   1      93   46.5
+        unexplained                       0    0.0
+        in the log                      465  232.5
+
+      """
   })
 }
 
