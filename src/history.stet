@@ -7,7 +7,7 @@ import ./spans { Span, are_in_sequence, share_time }
 const run_on = 1s
 
 // Firmware may restart the pump as it passes between heads. A gap below this isn't a pause.
-pub const shortest_pause = 500ms
+const pump_restart_gap = 500ms
 
 // While water moves, a meter reports at least this often.
 pub const report_period = 500ms
@@ -146,7 +146,7 @@ fn pump_runs(events: [Event], log_end: Moment) -> List<Span> {
     :pump(is_on) = event.change else continue
     if is_on == is_running { continue }
     is_running = is_on
-    if edit runs.last() is some(last) and (not is_on or event.at - last.end < shortest_pause) {
+    if edit runs.last() is some(last) and (not is_on or event.at - last.end < pump_restart_gap) {
       last.end = if is_on { log_end } else { event.at }
     } else {
       runs.push(Span { start: event.at, end: log_end })

@@ -10,7 +10,7 @@ const preparation = 60s
 
 // An action that goes longer than this without a pulse may have been left open, or have lost its
 // closing and run into the next one. Then only its pulses show when the head was in use.
-const longest_dry_spell = 60s
+const longest_gap_in_use = 60s
 
 // If the idle reaches back to the log's start, it may really have been longer.
 pub data LongIdle { length: Duration, is_from_log_start: Bool, is_rinsed: Bool }
@@ -29,7 +29,7 @@ fn uses_in(action: Action, head: Outlet) -> List<Use> {
   if action.outlet != head { return [] }
   readings = action.readings()
   if readings.is_empty() { return [] }
-  if has_dry_spell(action.span(), readings, longest_dry_spell) {
+  if has_dry_spell(action.span(), readings, longest_gap_in_use) {
     return readings.map(reading => Use {
       span: Span { start: reading.at, end: reading.at },
       may_be_rinse: true,

@@ -1,8 +1,6 @@
 // Divides a shot into its phases.
 import ./actions { Action, are_orderly, come_in_turn }
-import ./history {
-  History, Opening, Reading, are_in_time_order, report_period, shortest_pause, total_pulses,
-}
+import ./history { History, Opening, Reading, are_in_time_order, report_period, total_pulses }
 import ./machine { Machine }
 import ./runs { Push, Run }
 import ./spans { Span, are_in_sequence }
@@ -16,6 +14,9 @@ const least_gain_pulses = 2
 
 // Two gains that are within this many ml of each other are equal, but for a float's rounding.
 const float_error = 1e-9
+
+// A briefer time between the valve and the pump, at either end of a shot, is no phase of its own.
+const shortest_unpumped_end = 500ms
 
 // A briefer wait for the meter is no soak.
 const shortest_wait = 3s
@@ -141,7 +142,7 @@ fn marks_of(shot: Action, history: History, machine: Machine) -> List<Mark> {
   proof pushes_are_in_sequence(shot.runs)
 
   var marks = List<Mark>()
-  if pushes[0].start - span.start >= shortest_pause {
+  if pushes[0].start - span.start >= shortest_unpumped_end {
     marks.push(Mark { step: :before_pump, at: span.start })
   }
 
@@ -164,7 +165,7 @@ fn marks_of(shot: Action, history: History, machine: Machine) -> List<Mark> {
     if pushes.get(index + 1) is some(next) {
       step: Step = if is_early { :soak } else { :pause }
       if push.end < next.start { marks.push(Mark { step, at: push.end }) }
-    } else if span.end - push.end >= shortest_pause {
+    } else if span.end - push.end >= shortest_unpumped_end {
       marks.push(Mark { step: :after_pump, at: push.end })
     }
   }

@@ -1,7 +1,7 @@
 // Judges a single opening of a head's valve by how the water moved while the pump pushed it.
 import ./events { Outlet }
 import ./history {
-  History, Opening, are_in_time_order, has_dry_spell, report_period, shortest_pause, total_pulses,
+  History, Opening, Reading, are_in_time_order, has_dry_spell, report_period, total_pulses,
 }
 import ./machine { Machine }
 import ./push_rules {
@@ -20,17 +20,23 @@ const settling_time = 3s
 
 const shortest_extraction = 10s
 
+// A dry puck's rush shows within this time of the pump's start.
+const rush_time = 3s
+
 // If the pump starts later than this after its valve, the wait is taken for a pre-wet of its own.
 const longest_pump_delay = 2s
 
 // An opening with more blocked pushes than this is cleaning, whoever else was open.
 const most_excusable_stalls = 2
 
+// A neighbor that is open this early in a push may have started the pump.
+const pump_start_time = 500ms
+
 // A valve that stays open for longer than this without the pump has probably lost its closing.
 const longest_hold = 60s
 
 // So has one that passes no water for longer than a stalled pre-wet and that hold together.
-const longest_dry_spell = 2m
+const longest_dry_opening = 2m
 
 // How the water was moving as a push ended, or just before a neighbor slowed it. Its start says
 // little, since every head fills quickly.
@@ -54,6 +60,11 @@ pub type Pattern =
   | wetted   // A little water went in, too briefly to tell what it met.
   | unclear
 
+// When the time that this report tells of began: at the report before it, or else with the push.
+fn report_start(readings: [Reading], index: Int, push: Span) -> Moment {
+  if index > 0 { max(readings[index - 1].at, push.start) } else { push.start }
+}
+
 // Whether a report in this part of the push was so long in coming that it can only be a drip.
 fn drips_in(opening: Opening, push: Span, part: Span, machine: Machine) -> Bool {
   proved require are_in_time_order(opening.readings)
@@ -63,7 +74,7 @@ fn drips_in(opening: Opening, push: Span, part: Span, machine: Machine) -> Bool 
   for index in readings.partition_point(reading => reading.at <= part.start)..readings.size {
     reading = readings[index]
     if reading.at > part.end { break }
-    since = if index > 0 { max(readings[index - 1].at, push.start) } else { push.start }
+    since = report_start(readings, index, push)
     if machine.ml(reading.pulses) < stalled_flow * (reading.at - since).float_seconds() {
       return true
     }
@@ -89,7 +100,7 @@ fn was_running_free(opening: Opening, push: Span, machine: Machine) -> Bool {
   first = readings.partition_point(reading => reading.at <= tail.start)
   end = readings.partition_point(reading => reading.at <= tail.end)
   if end <= first or readings[end - 1].at <= push.end - report_period { return false }
-  since = if first > 0 { max(readings[first - 1].at, push.start) } else { push.start }
+  since = report_start(readings, first, push)
   machine.ml_per_second(opening.pulses_in(tail), readings[end - 1].at - since) >= machine.free_flow
 }
 
@@ -141,8 +152,8 @@ fn pace_of(
   claim result == pace_by_rule(outlet, opening, push, history, machine)
 
   var pace = final_pace(opening, push, machine)
-  tail = Span { start: push.end - settling_time, end: push.end }
-  sharers = history.pump_sharers(outlet, tail)
+  last_seconds = Span { start: push.end - settling_time, end: push.end }
+  sharers = history.pump_sharers(outlet, last_seconds)
   for index, neighbor in sharers {
     invariant every other in sharers[..index] {
       other.start <= push.start
@@ -201,7 +212,7 @@ fn excuse_stalls(edit pushes: List<Push>, outlet: Outlet, history: History) {
   for index in 1..pushes.size {
     edit push = pushes[index]
     if push.pace is not :blocked or push.is_in_tight_row { continue }
-    start = Span { start: push.span.start, end: push.span.start + shortest_pause }
+    start = Span { start: push.span.start, end: push.span.start + pump_start_time }
     if history.shares_pump(outlet, start) {
       push.pace = if index < extraction { :soaking } else { :spent }
     }
@@ -309,7 +320,7 @@ fn Run.may_have_lost_its_end(self) -> Bool {
   // Cleaning with the valve held open may pass no water at all after its first push.
   @opening.is_cut_off
     or @longest_pause() > longest_hold
-    or (has_dry_spell(@opening.span, @opening.readings, longest_dry_spell)
+    or (has_dry_spell(@opening.span, @opening.readings, longest_dry_opening)
       and @blocked_pushes() <= 1)
 }
 
@@ -351,10 +362,9 @@ pub fn Run.meets_wet_puck(self, machine: Machine) -> Bool {
   first = @pushes.first() else return false
 
   // Any water that came before the pump is part of the rush.
-  count =
-    @opening.readings.partition_point(reading => reading.at <= first.span.start + settling_time)
+  count = @opening.readings.partition_point(reading => reading.at <= first.span.start + rush_time)
   rush = total_pulses(@opening.readings[..count])
   first.is_extraction()
     and first.span.start - @opening.span.start <= longest_pump_delay
-    and machine.ml_per_second(rush, settling_time) < machine.free_flow
+    and machine.ml_per_second(rush, rush_time) < machine.free_flow
 }

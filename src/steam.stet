@@ -6,7 +6,7 @@ import ./spans { Span }
 const shortest_fall = 3s
 
 // A fall that stops for less than this is one steaming, since a sensor's flicker does that.
-const shortest_pause = 3s
+const shortest_steaming_break = 3s
 
 // In °C/s. A boiler that is switched off, or is heating a shot's water, cools more slowly.
 const slowest_fall = 0.1
@@ -62,7 +62,7 @@ pub fn unlogged_openings(history: History) -> List<Opening> {
     invariant if bottom is some(low) { found.last()?.span.end == low.at }
 
     carries_on = bottom is some(low) and is_falling(low, sample)
-    has_paused = bottom is some(low) and top.at - low.at >= shortest_pause
+    has_paused = bottom is some(low) and top.at - low.at >= shortest_steaming_break
     if is_explained(top, sample, causes) {
       top = sample
       bottom = none
