@@ -1,7 +1,7 @@
 // A push that had shown itself to be coffee or a rinse stays that when a neighbor slows its end.
 import server/scenarios
 import ./machine { Machine }
-import ./runs { Pace }
+import ./pushes { Pace }
 import ./testing/bench { Bench, quick_pre_wet, recorded }
 import ./testing/command { report_on, with_tool }
 import ./testing/outlines { first_run, outline }

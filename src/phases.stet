@@ -2,7 +2,8 @@
 import ./actions { Action, are_orderly, come_in_turn }
 import ./history { History, Opening, Reading, are_in_time_order, report_period, total_pulses }
 import ./machine { Machine }
-import ./runs { Push, Run }
+import ./pushes { Push }
+import ./runs { Run }
 import ./spans { Span, are_in_sequence }
 
 // An extraction may run at this many times its push's mean flow, and still be steady.

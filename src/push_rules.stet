@@ -1,11 +1,12 @@
 // README.md's rules for judging a push, for the claims to use. They're stated on the meter's
-// readings and the valves' times, with their own numbers, so that a slip in runs.stet can't change
-// them too.
+// readings and the valves' times, with their own numbers, so that a slip in pushes.stet can't
+// change them too.
 import ./events { Outlet }
 import ./history { History, Opening, Reading, metered }
 import ./machine { Machine }
+import ./pushes { Pace, Push }
 import ./row_rules { is_in_tight_row }
-import ./runs { Pace, Push, Run }
+import ./runs { Run }
 import ./spans { Span, are_in_sequence, is_shared_part, share_time }
 
 // A claim's sums have no limit, but only an Int can become a float.

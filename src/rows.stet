@@ -4,8 +4,8 @@ import ./events { Outlet }
 import ./history { History, Opening, are_in_time_order, follow_each_other }
 import ./machine { Machine }
 import ./push_rules { closing_flow }
+import ./pushes { tail_of }
 import ./row_rules { come_close, is_in_tight_row, is_lasting_push }
-import ./runs { tail_of }
 import ./spans { Span, are_in_sequence }
 
 const shortest_tight = 5s  // A briefer push is passed over, since a neighbor may have caused it.
