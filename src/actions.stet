@@ -1,9 +1,9 @@
-// Groups one outlet's runs into the things that a barista, or the machine, set out to do.
+// Groups one outlet's openings into the things that a barista, or the machine, set out to do.
 import ./events { Outlet }
 import ./history { Reading }
 import ./machine { Machine }
+import ./openings { JudgedOpening, Pattern }
 import ./push_rules { is_orderly, volume }
-import ./runs { Pattern, Run }
 import ./shot_rules {
   brews, ends_soak, gives_way, has_wet_puck, is_one_shot, is_pre_wet, make_series, make_short_shot,
   make_soaked_shot, wets_full_shot, wets_next,
@@ -30,71 +30,73 @@ pub type Kind =
   | refill
   | unclear
 
-pub type Runs = List<Run> where it.size > 0
+pub type Openings = List<JudgedOpening> where it.size > 0
 
-pub data Action { kind: Kind, outlet: Outlet, runs: Runs }
+pub data Action { kind: Kind, outlet: Outlet, openings: Openings }
 
-pub fn Action.last_run(self) -> read Run { @runs[@runs.size - 1] }
+pub fn Action.last_opening(self) -> read JudgedOpening { @openings[@openings.size - 1] }
 
-pub fn Action.line(self) -> Size { @runs[0].opening.line }
+pub fn Action.line(self) -> Size { @openings[0].logged.line }
 
 pub fn Action.span(self) -> Span {
-  Span { start: @runs[0].opening.span.start, end: @last_run().opening.span.end }
+  Span { start: @openings[0].logged.span.start, end: @last_opening().logged.span.end }
 }
 
 pub fn Action.starts_in(self, stretch: Stretch) -> Bool { stretch.has(@span().start) }
 
-pub fn Action.readings(self) -> List<Reading> { @runs.flat_map(run => run.opening.readings) }
+pub fn Action.readings(self) -> List<Reading> {
+  @openings.flat_map(opening => opening.logged.readings)
+}
 
-pub fn Action.pulses(self) -> Int { @runs.sum(run => run.pulses) }
+pub fn Action.pulses(self) -> Int { @openings.sum(opening => opening.pulses) }
 
-pub fn Action.blocked_pushes(self) -> Int { @runs.sum(run => run.blocked_pushes()) }
+pub fn Action.blocked_pushes(self) -> Int { @openings.sum(opening => opening.blocked_pushes()) }
 
-pub spec fn times_in(group: [Run], reading: Reading) -> Int {
-  group.sum(run => run.opening.times_held(reading))
+pub spec fn times_in(group: [JudgedOpening], reading: Reading) -> Int {
+  group.sum(opening => opening.logged.times_held(reading))
 }
 
 pub spec fn times_assigned(all: [Action], outlet: Outlet, reading: Reading) -> Int {
-  all.sum(action => if action.outlet == outlet { times_in(action.runs, reading) } else { 0 })
+  all.sum(action => if action.outlet == outlet { times_in(action.openings, reading) } else { 0 })
 }
 
 // What coffee takes: no repeated pumping against a blocked outlet, water that kept moving, and more
 // of it than a blind basket holds. Two openings add up only if the first was a brief one, and the
 // water never stopped.
-pub spec fn could_be_coffee(group: Runs, machine: Machine) -> Bool {
+pub spec fn could_be_coffee(group: Openings, machine: Machine) -> Bool {
   last = group[group.size - 1]
-  blocked = group.sum(run => run.pushes.count(push => push.pace is :blocked))
+  blocked = group.sum(opening => opening.pushes.count(push => push.pace is :blocked))
   adds_up = group.size == 2
     and blocked == 0
-    and group[0].opening.span.length() < 10s
+    and group[0].logged.span.length() < 10s
     and volume(group[0].pulses + last.pulses, machine) > machine.blind_ml
   blocked <= 1
     and last.pushes.any(push => push.pace is :resisted and push.span.length() >= 10s)
     and (volume(last.pulses, machine) > machine.blind_ml or adds_up)
 }
 
-pub spec fn are_orderly(group: [Run]) -> Bool {
-  every run in group { is_orderly(run) }
+pub spec fn are_orderly(group: [JudgedOpening]) -> Bool {
+  every opening in group { is_orderly(opening) }
 }
 
 // A group is one shot, or else a series that doesn't begin with one.
-spec fn is_shot_or_series(group: Runs, machine: Machine) -> Bool {
+spec fn is_shot_or_series(group: Openings, machine: Machine) -> Bool {
   is_one_shot(group, machine)
     or ((group.size == 1 or not make_soaked_shot(group[0], group[1], machine))
       and every at in 1..group.size { make_series(group[at - 1], group[at], machine) })
 }
 
-spec fn is_pair(group: Runs, first: Run, second: Run) -> Bool {
+spec fn is_pair(group: Openings, first: JudgedOpening, second: JudgedOpening) -> Bool {
   group.size == 2 and group[0] == first and group[1] == second
 }
 
-// Its runs are orderly, and each is over before the next begins.
-pub spec fn Action.is_orderly(self) -> Bool { are_orderly(@runs) and come_in_turn(@runs) }
+// Its openings are orderly, and each is over before the next begins.
+pub spec fn Action.is_orderly(self) -> Bool { are_orderly(@openings) and come_in_turn(@openings) }
 
-pub spec fn come_in_turn(group: [Run]) -> Bool {
+pub spec fn come_in_turn(group: [JudgedOpening]) -> Bool {
   every later in 0..group.size {
     every earlier in 0..later {
-      group[earlier].opening.is_over_by(group[later].opening.span.start)
+      group[earlier].logged.is_over_by(group[later].logged.span.start)
     }
   }
 }
@@ -106,17 +108,17 @@ pub spec fn begin_in_order(all: [Action]) -> Bool {
   }
 }
 
-// Each of this outlet's runs is in one of its actions. On a head, each that brews is in a shot, and
-// each soak is within one.
-pub spec fn cover(all: [Action], outlet: Outlet, own: [Run], machine: Machine) -> Bool {
-  every at, run in own {
+// Each of this outlet's openings is in one of its actions. On a head, each that brews is in a shot,
+// and each soak is within one.
+pub spec fn cover(all: [Action], outlet: Outlet, own: [JudgedOpening], machine: Machine) -> Bool {
+  every at, opening in own {
     any action in all {
       action.outlet == outlet
-        and action.runs.has(run)
+        and action.openings.has(opening)
         and if outlet is :head(_) {
-          (if brews(run, machine) { action.kind is :shot })
+          (if brews(opening, machine) { action.kind is :shot })
             and if ends_soak(own, at, machine) {
-              action.kind is :shot and is_pair(action.runs, own[at - 1], run)
+              action.kind is :shot and is_pair(action.openings, own[at - 1], opening)
             }
         }
     }
@@ -124,7 +126,7 @@ pub spec fn cover(all: [Action], outlet: Outlet, own: [Run], machine: Machine) -
 }
 
 // A short shot is split only to give its second opening to a full one.
-spec fn splits_soak(earlier: Runs, later: Runs, machine: Machine) -> Bool {
+spec fn splits_soak(earlier: Openings, later: Openings, machine: Machine) -> Bool {
   gave_way = make_short_shot(earlier[0], later[0], machine)
     and later.size == 2
     and wets_full_shot(later[0], later[1], machine)
@@ -132,19 +134,19 @@ spec fn splits_soak(earlier: Runs, later: Runs, machine: Machine) -> Bool {
 }
 
 // Whether a short shot is made of the pre-wet of a full one, so that one coffee is counted twice.
-spec fn takes_pre_wet(earlier: Runs, later: Runs, machine: Machine) -> Bool {
+spec fn takes_pre_wet(earlier: Openings, later: Openings, machine: Machine) -> Bool {
   earlier.size == 2
     and make_short_shot(earlier[0], earlier[1], machine)
     and wets_full_shot(earlier[1], later[0], machine)
 }
 
-fn pause_between(before: Run, next: Run) -> Duration {
-  next.opening.span.start - before.opening.span.end
+fn pause_between(before: JudgedOpening, next: JudgedOpening) -> Duration {
+  next.logged.span.start - before.logged.span.end
 }
 
-// Whether the valve closed between these runs to let one puck soak. The other story is a short
+// Whether the valve closed between these openings to let one puck soak. The other story is a short
 // rinse or a backflush, and then a new puck.
-fn is_soak(before: Run, brew: Run, machine: Machine) -> Bool {
+fn is_soak(before: JudgedOpening, brew: JudgedOpening, machine: Machine) -> Bool {
   proved require is_orderly(brew)
   claim result == is_pre_wet(before, brew, machine)
 
@@ -163,8 +165,8 @@ fn is_soak(before: Run, brew: Run, machine: Machine) -> Bool {
   }
 }
 
-// Whether these runs are a shot that has enough water only with its pre-wet's.
-fn is_short_shot(before: Run, brew: Run, machine: Machine) -> Bool {
+// Whether these openings are a shot that has enough water only with its pre-wet's.
+fn is_short_shot(before: JudgedOpening, brew: JudgedOpening, machine: Machine) -> Bool {
   proved require is_orderly(brew)
   claim result == make_short_shot(before, brew, machine)
 
@@ -172,28 +174,28 @@ fn is_short_shot(before: Run, brew: Run, machine: Machine) -> Bool {
     and brew.fits_blind_basket(machine)
     and brew.meets_wet_puck(machine)
     and is_soak(before, brew, machine)
-    and before.opening.span.length() < overlong_pre_wet
+    and before.logged.span.length() < overlong_pre_wet
     and before.blocked_pushes() == 0
     and machine.ml(before.pulses + brew.pulses) > machine.blind_ml
 }
 
-// For each run, whether it would be the pre-wet of the next one, which meets a wet puck and is a
-// shot by its own water.
-fn full_shots_pre_wets(all_runs: [Run], machine: Machine) -> List<Bool> {
-  proved require are_orderly(all_runs)
-  claim result.size == all_runs.size
-  claim every at, is_taken in result { is_taken == wets_next(all_runs, at, machine) }
+// For each opening, whether it would be the pre-wet of the next one, which meets a wet puck and is
+// a shot by its own water.
+fn full_shots_pre_wets(judged: [JudgedOpening], machine: Machine) -> List<Bool> {
+  proved require are_orderly(judged)
+  claim result.size == judged.size
+  claim every at, is_taken in result { is_taken == wets_next(judged, at, machine) }
 
-  List.filled_by(all_runs.size, index => {
-    all_runs.get(index + 1) is some(brew)
-      and is_soak(all_runs[index], brew, machine)
+  List.filled_by(judged.size, index => {
+    judged.get(index + 1) is some(brew)
+      and is_soak(judged[index], brew, machine)
       and brew.meets_wet_puck(machine)
       and brew.pattern(machine) is :brewed
   })
 }
 
-// The pattern of a group's last run, except that a short shot counts as brewed.
-fn ending(group: Runs, machine: Machine) -> Pattern {
+// The pattern of a group's last opening, except that a short shot counts as brewed.
+fn ending(group: Openings, machine: Machine) -> Pattern {
   proved require are_orderly(group)
 
   if group.size == 2 and is_short_shot(group[0], group[1], machine) { return :brewed }
@@ -202,7 +204,12 @@ fn ending(group: Runs, machine: Machine) -> Pattern {
 
 // Whether `next` carries on the action that `earlier` has made so far, on the same head. It ends no
 // short shot if it's the pre-wet of a full one.
-fn continues(earlier: Runs, next: Run, wets_following: Bool, machine: Machine) -> Bool {
+fn continues(
+  earlier: Openings,
+  next: JudgedOpening,
+  wets_following: Bool,
+  machine: Machine,
+) -> Bool {
   proved require are_orderly(earlier) and is_orderly(next) and is_shot_or_series(earlier, machine)
   claim result
     == if earlier.size == 1 and make_soaked_shot(earlier[0], next, machine) {
@@ -225,14 +232,14 @@ fn continues(earlier: Runs, next: Run, wets_following: Bool, machine: Machine) -
   }
 }
 
-fn head_kind(group: Runs, machine: Machine) -> Kind {
+fn head_kind(group: Openings, machine: Machine) -> Kind {
   proved require are_orderly(group)
 
   match ending(group, machine) {
     :brewed => :shot
     :flushed => :rinse
     :unclear => :unclear
-    :blocked | :wetted => match group.sum(run => run.blocked_pushes()) {
+    :blocked | :wetted => match group.sum(opening => opening.blocked_pushes()) {
       0 => :unclear
       1 => :blocked
       else => :cleaning
@@ -240,7 +247,7 @@ fn head_kind(group: Runs, machine: Machine) -> Kind {
   }
 }
 
-fn kind_of(outlet: Outlet, group: Runs, machine: Machine) -> Kind {
+fn kind_of(outlet: Outlet, group: Openings, machine: Machine) -> Kind {
   proved require are_orderly(group) and is_shot_or_series(group, machine)
   claim (result is :shot) == (outlet is :head(_) and is_one_shot(group, machine))
   claim if result is :shot { could_be_coffee(group, machine) }
@@ -252,26 +259,26 @@ fn kind_of(outlet: Outlet, group: Runs, machine: Machine) -> Kind {
   }
 }
 
-fn grouped(outlet: Outlet, take all_runs: List<Run>, machine: Machine) -> List<Runs> {
-  proved require are_orderly(all_runs) and if outlet is :head(_) { come_in_turn(all_runs) }
+fn grouped(outlet: Outlet, take judged: List<JudgedOpening>, machine: Machine) -> List<Openings> {
+  proved require are_orderly(judged) and if outlet is :head(_) { come_in_turn(judged) }
   claim every group in result {
-    come_in_turn(group) and every run in group { (old all_runs).has(run) }
+    come_in_turn(group) and every opening in group { (old judged).has(opening) }
   }
 
-  claim every run in old all_runs {
-    any group in result { group.has(run) }
+  claim every opening in old judged {
+    any group in result { group.has(opening) }
   }
 
   claim every reading: Reading {
-    result.sum(group => times_in(group, reading)) == times_in(old all_runs, reading)
+    result.sum(group => times_in(group, reading)) == times_in(old judged, reading)
   }
 
   claim every group in result { are_orderly(group) and is_shot_or_series(group, machine) }
 
   claim if outlet is :head(_) {
-    every at in 1..(old all_runs).size {
-      if ends_soak(old all_runs, at, machine) {
-        any group in result { is_pair(group, (old all_runs)[at - 1], (old all_runs)[at]) }
+    every at in 1..(old judged).size {
+      if ends_soak(old judged, at, machine) {
+        any group in result { is_pair(group, (old judged)[at - 1], (old judged)[at]) }
       }
     }
   }
@@ -283,30 +290,30 @@ fn grouped(outlet: Outlet, take all_runs: List<Run>, machine: Machine) -> List<R
     }
   }
 
-  pre_wets = full_shots_pre_wets(all_runs, machine)
-  var groups = List<Runs>()
-  for index, run in take all_runs {
+  pre_wets = full_shots_pre_wets(judged, machine)
+  var groups = List<Openings>()
+  for index, opening in take judged {
     invariant every reading: Reading {
-      groups.sum(group => times_in(group, reading)) == times_in((old all_runs)[..index], reading)
+      groups.sum(group => times_in(group, reading)) == times_in((old judged)[..index], reading)
     }
 
     // A soaked shot is never added to, and a series never turns into a shot.
     invariant every group in groups { are_orderly(group) and is_shot_or_series(group, machine) }
 
-    invariant every each in (old all_runs)[..index] {
+    invariant every each in (old judged)[..index] {
       any group in groups { group.has(each) }
     }
 
     invariant if groups.last() is some(group) {
-      index >= group.size and group == (old all_runs)[index - group.size..index]
+      index >= group.size and group == (old judged)[index - group.size..index]
     } else {
       index == 0
     }
 
     invariant if outlet is :head(_) {
       every at in 1..index {
-        if ends_soak(old all_runs, at, machine) {
-          any group in groups { is_pair(group, (old all_runs)[at - 1], (old all_runs)[at]) }
+        if ends_soak(old judged, at, machine) {
+          any group in groups { is_pair(group, (old judged)[at - 1], (old judged)[at]) }
         }
       }
     }
@@ -316,69 +323,73 @@ fn grouped(outlet: Outlet, take all_runs: List<Run>, machine: Machine) -> List<R
       every at in 1..groups.size {
         is_waiting = at == groups.size - 1
           and groups[at].size == 1
-          and gives_way(old all_runs, index - 1, machine)
+          and gives_way(old judged, index - 1, machine)
         (is_waiting or not splits_soak(groups[at - 1], groups[at], machine))
           and not takes_pre_wet(groups[at - 1], groups[at], machine)
       }
     }
 
     invariant if groups.last() is some(group) and group.size == 2 {
-      not gives_way(old all_runs, index - 1, machine)
+      not gives_way(old judged, index - 1, machine)
     }
 
     if outlet is :head(_)
         and edit groups.last() is some(group)
-        and continues(group, run, pre_wets[index], machine) {
-      group.push(run)
+        and continues(group, opening, pre_wets[index], machine) {
+      group.push(opening)
     } else {
-      groups.push([run])
+      groups.push([opening])
     }
   }
 
   groups
 }
 
-pub fn recognize(outlet: Outlet, take all_runs: List<Run>, machine: Machine) -> List<Action> {
-  proved require are_orderly(all_runs) and if outlet is :head(_) { come_in_turn(all_runs) }
+pub fn recognize(
+  outlet: Outlet,
+  take judged: List<JudgedOpening>,
+  machine: Machine,
+) -> List<Action> {
+  proved require are_orderly(judged) and if outlet is :head(_) { come_in_turn(judged) }
   claim every other: Outlet, reading: Reading {
     times_assigned(result, other, reading)
-      == if other == outlet { times_in(old all_runs, reading) } else { 0 }
+      == if other == outlet { times_in(old judged, reading) } else { 0 }
   }
 
   claim every action in result {
-    if action.kind is :shot { could_be_coffee(action.runs, machine) }
+    if action.kind is :shot { could_be_coffee(action.openings, machine) }
   }
 
   // Two brews are counted as one only if the first could just have wetted the second one's puck.
   claim every action in result {
-    if action.kind is :shot and action.runs.size > 1 {
-      action.runs.size == 2
-        and volume(action.runs[0].pulses, machine) <= 2.0 * machine.blind_ml
-        and pause_between(action.runs[0], action.runs[1]) <= machine.longest_soak
-        and if brews(action.runs[0], machine) { has_wet_puck(action.runs[1], machine) }
+    if action.kind is :shot and action.openings.size > 1 {
+      action.openings.size == 2
+        and volume(action.openings[0].pulses, machine) <= 2.0 * machine.blind_ml
+        and pause_between(action.openings[0], action.openings[1]) <= machine.longest_soak
+        and if brews(action.openings[0], machine) { has_wet_puck(action.openings[1], machine) }
     }
   }
 
   // The shots are just those that the rules give, and none is added to or split at its soak.
   claim every action in result {
-    (action.kind is :shot) == (outlet is :head(_) and is_one_shot(action.runs, machine))
-      and is_shot_or_series(action.runs, machine)
+    (action.kind is :shot) == (outlet is :head(_) and is_one_shot(action.openings, machine))
+      and is_shot_or_series(action.openings, machine)
   }
 
-  claim cover(result, outlet, old all_runs, machine)
+  claim cover(result, outlet, old judged, machine)
   claim every action in result {
     action.outlet == outlet
       and action.is_orderly()
-      and every run in action.runs { (old all_runs).has(run) }
+      and every opening in action.openings { (old judged).has(opening) }
   }
 
   claim if outlet is :head(_) {
     every index in 1..result.size {
-      not splits_soak(result[index - 1].runs, result[index].runs, machine)
-        and not takes_pre_wet(result[index - 1].runs, result[index].runs, machine)
+      not splits_soak(result[index - 1].openings, result[index].openings, machine)
+        and not takes_pre_wet(result[index - 1].openings, result[index].openings, machine)
     }
   }
 
-  grouped(outlet, all_runs, machine)
-    .map(group => Action { kind: kind_of(outlet, group, machine), outlet, runs: group })
+  grouped(outlet, judged, machine)
+    .map(group => Action { kind: kind_of(outlet, group, machine), outlet, openings: group })
 }

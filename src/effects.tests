@@ -1,4 +1,4 @@
-// The report that --effects prints, for some made-up cafés. effects_model.tests has generated ones.
+// What --effects prints for some made-up cafés. effects_model.tests has generated ones.
 import server/scenarios { run_command, write_file }
 import ./testing/bench { Bench, recorded }
 import ./testing/command { report_on, with_tool }

@@ -7,7 +7,7 @@ import ./idle { Idle, Use }
 import ./spans { Span }
 
 pub spec fn uses_by_rule(action: Action, head: Outlet) -> List<Use> {
-  readings = action.runs.flat_map(run => run.opening.readings)
+  readings = action.openings.flat_map(opening => opening.logged.readings)
   if action.outlet != head or readings.size == 0 { return [] }
   if every index in 0..=readings.size { quiet_before(action.span(), readings, index) <= 60s } {
     return [Use { span: action.span(), may_be_rinse: action.kind is :rinse | :unclear }]
@@ -76,9 +76,10 @@ pub spec fn is_idle_by_rule(
 // Whether this head's meter gave a pulse no more than a minute before that moment, or any later.
 pub spec fn had_water_near(at: Moment, all: [Action], head: Outlet) -> Bool {
   any action in all {
-    action.outlet == head and any reading in action.runs.flat_map(run => run.opening.readings) {
-      at - reading.at <= 60s
-    }
+    action.outlet == head
+      and any reading in action.openings.flat_map(opening => opening.logged.readings) {
+        at - reading.at <= 60s
+      }
   }
 }
 

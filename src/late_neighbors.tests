@@ -4,7 +4,7 @@ import ./machine { Machine }
 import ./pushes { Pace }
 import ./testing/bench { Bench, quick_pre_wet, recorded }
 import ./testing/command { report_on, with_tool }
-import ./testing/outlines { first_run, outline }
+import ./testing/outlines { first_opening, outline }
 import ./testing/printed { section }
 
 // Times are in half seconds, and a flow is the pulses in each, which is also its ml/s.
@@ -34,7 +34,7 @@ test "coffee stays coffee, and a rinse a rinse, however a neighbor slows the end
   var bench = Bench.new()
   bench.replay(0.0, "head1", shown + digits_of([(slowed, min(flow, usual))]))
   bench.hold_open(shown.size, each("refill", "head2"), max(slowed + slack - 5, 1))
-  expect first_run(bench).pattern(Machine {}) == if is_coffee { :brewed } else { :flushed }
+  expect first_opening(bench).pattern(Machine {}) == if is_coffee { :brewed } else { :flushed }
 }
 
 table Other | label: Str | uses_pump: Bool {
@@ -46,7 +46,7 @@ table Other | label: Str | uses_pump: Bool {
 fn pace_alone(digits: Str) -> Pace {
   var bench = Bench.new()
   bench.replay(0.0, "head1", digits)
-  first_run(bench).pushes[0].pace
+  first_opening(bench).pushes[0].pace
 }
 
 // README.md's rules for late neighbors, by replaying the push without them, cut short.
@@ -80,7 +80,7 @@ test "a push among any neighbors is judged as a plain model does" (
   }
 
   bench.replay(0.0, "head1", digits)
-  expect first_run(bench).pushes.map(push => push.pace) == [modeled_pace(digits, openings)]
+  expect first_opening(bench).pushes.map(push => push.pace) == [modeled_pace(digits, openings)]
 }
 
 // The pace of a push that ends with 5 s of no flow, which a refill begins.
@@ -89,7 +89,7 @@ fn pace_when_starved(stages: [(Int, Int)], refill_length: Int = 10) -> Pace {
   var bench = Bench.new()
   bench.replay(0.0, "head1", shown + digits_of([(10, 0)]))
   bench.hold_open(shown.size, "refill", refill_length)
-  first_run(bench).pushes[0].pace
+  first_opening(bench).pushes[0].pace
 }
 
 test "before a late neighbor, coffee has to show 10 s and over 25 ml, and a rinse over 50 ml" {
@@ -108,7 +108,7 @@ test "a neighbor that opens with the push, or for no time at all, isn't a late o
   bench.replay(0.0, "head1", digits_of([(20, 3), (4, 0), (1, 1), (1, 0)]))
   bench.hold_open(0, "head2", 30)
   bench.hold_open(21, "refill", 0)
-  expect first_run(bench).pushes[0].pace == :blocked
+  expect first_opening(bench).pushes[0].pace == :blocked
 }
 
 test "of two late neighbors, the one that saw free flow wins" {
@@ -116,10 +116,10 @@ test "of two late neighbors, the one that saw free flow wins" {
   var bench = Bench.new()
   bench.replay(0.0, "head1", digits_of([(16, 7), (10, 2), (10, 0)]))
   bench.hold_open(26, second, 10)
-  expect first_run(bench).pushes[0].pace == :resisted
+  expect first_opening(bench).pushes[0].pace == :resisted
 
   bench.hold_open(16, first, 20)
-  expect first_run(bench).pushes[0].pace == :free
+  expect first_opening(bench).pushes[0].pace == :free
 }
 
 test "the water before a late neighbor is the whole opening's, from its first moment" {
@@ -131,10 +131,10 @@ test "the water before a late neighbor is the whole opening's, from its first mo
     :pumped(5.0, 0.0),
   ])
   bench.run(18.0, "refill", [:pumped(5.0, 0.0)])
-  expect first_run(bench).pattern(Machine {}) == :blocked
+  expect first_opening(bench).pattern(Machine {}) == :blocked
 
   bench.note(0.0, "flow head1 1")
-  expect first_run(bench).pattern(Machine {}) == :brewed
+  expect first_opening(bench).pattern(Machine {}) == :brewed
 }
 
 test "a starved shot keeps its soak, but a short one needs its own 25 ml first" {

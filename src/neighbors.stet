@@ -60,13 +60,13 @@ fn neighbor(span: Span, index: Size, other: Action) -> Neighbor? {
   claim (result is not none) == works_during(other, span)
   claim if result is some(near) { near.index == index }
 
-  overlaps = other.runs.filter_map(run => span.overlap(run.opening.span))
+  overlaps = other.openings.filter_map(opening => span.overlap(opening.logged.span))
   if overlaps.is_empty() { none } else { Neighbor { index, overlaps } }
 }
 
 // Whether the action's valve was open at some time in this span.
 pub spec fn works_during(action: Action, span: Span) -> Bool {
-  action.runs.any(run => share_time(run.opening.span, span))
+  action.openings.any(opening => share_time(opening.logged.span, span))
 }
 
 // Whether the action at `other` overlapped the one at `own`.

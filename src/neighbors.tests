@@ -1,21 +1,21 @@
 import ./history { Opening }
-import ./runs { Run }
+import ./openings { JudgedOpening }
 
 type Seconds = Int where 0 <= it <= 12
 
 // An action whose valve opens twice, with a rest between.
 type Plan { start: Seconds, first: Seconds, rest: Seconds, second: Seconds }
 
-fn run_between(start: Int, end: Int) -> Run {
+fn opening_between(start: Int, end: Int) -> JudgedOpening {
   span = Span { start: Moment.from_seconds(start), end: Moment.from_seconds(end) }
-  Run { opening: Opening { line: 1, span }, pushes: [], pulses: 0 }
+  JudgedOpening { logged: Opening { line: 1, span }, pushes: [], pulses: 0 }
 }
 
 fn Plan.end(self) -> Int { @start + @first + @rest + @second }
 
 fn Plan.action(self) -> Action {
-  both = [run_between(@start, @start + @first), run_between(@end() - @second, @end())]
-  Action { kind: :cleaning, outlet: :head(1), runs: both }
+  both = [opening_between(@start, @start + @first), opening_between(@end() - @second, @end())]
+  Action { kind: :cleaning, outlet: :head(1), openings: both }
 }
 
 fn Plan.is_open(self, second: Int) -> Bool {

@@ -2,8 +2,8 @@
 import ./actions { Action, are_orderly, come_in_turn }
 import ./history { History, Opening, Reading, are_in_time_order, report_period, total_pulses }
 import ./machine { Machine }
+import ./openings { JudgedOpening }
 import ./pushes { Push }
-import ./runs { Run }
 import ./spans { Span, are_in_sequence }
 
 // An extraction may run at this many times its push's mean flow, and still be steady.
@@ -81,7 +81,7 @@ fn wet_through_at(shot: Action, machine: Machine) -> Moment? {
 
 // The longest extraction, leaving aside those that may only have wetted the puck for a later one.
 fn main_push(shot: Action, machine: Machine) -> Push {
-  extractions = shot.last_run().pushes.filter(push => push.is_extraction())
+  extractions = shot.last_opening().pushes.filter(push => push.is_extraction())
   wet_through = wet_through_at(shot, machine)
   longest = extractions
     .filter(push => wet_through is some(at) and at <= push.span.end)
@@ -90,8 +90,8 @@ fn main_push(shot: Action, machine: Machine) -> Push {
 }
 
 // When the pump ran. It counts as off during a stall after the last extraction.
-fn pumping(run: Run) -> List<Span> {
-  run.pushes.filter(push => push.pace is not :spent).map(push => push.span)
+fn pumping(opening: JudgedOpening) -> List<Span> {
+  opening.pushes.filter(push => push.pace is not :spent).map(push => push.span)
 }
 
 // The last soak within the main push. If a neighbor keeps the pump running, only the meter shows
@@ -100,8 +100,8 @@ fn pumped_soak(shot: Action, main: Span, history: History, machine: Machine) -> 
   proved require history.is_orderly()
   claim if result is some(soak) { main.start <= soak.start < soak.end < main.end }
 
-  readings = shot.last_run().opening.readings
-  var pulses = shot.pulses() - shot.last_run().pulses, found: Span? = none
+  readings = shot.last_opening().logged.readings
+  var pulses = shot.pulses() - shot.last_opening().pulses, found: Span? = none
   for index in 1..readings.size {
     wait = Span { start: readings[index - 1].at, end: readings[index].at }
     pulses += readings[index - 1].pulses
@@ -126,7 +126,7 @@ fn main_marks(shot: Action, main: Span, history: History, machine: Machine) -> L
     rest.start = soak.end
   }
 
-  filled = fill_end(shot.last_run().opening, rest, machine)
+  filled = fill_end(shot.last_opening().logged, rest, machine)
   if filled is not none { marks.push(Mark { step: :fill, at: rest.start }) }
   marks.push(Mark { step: :extraction, at: filled else rest.start })
   marks
@@ -138,9 +138,9 @@ fn marks_of(shot: Action, history: History, machine: Machine) -> List<Mark> {
   claim rise_within(result, shot.span().start, shot.span().end)
 
   main = main_push(shot, machine)
-  pushes = shot.runs.flat_map(run => pumping(run))
+  pushes = shot.openings.flat_map(opening => pumping(opening))
   span = shot.span()
-  proof pushes_are_in_sequence(shot.runs)
+  proof pushes_are_in_sequence(shot.openings)
 
   var marks = List<Mark>()
   if pushes[0].start - span.start >= shortest_unpumped_end {
@@ -250,30 +250,30 @@ pub fn of_shot(shot: Action, history: History, machine: Machine) -> List<Phase> 
   proved require shot.is_orderly() and history.is_orderly()
   claim divide_exactly(result, shot.span(), shot.readings())
 
-  proof readings_are_in_order(shot.runs)
+  proof readings_are_in_order(shot.openings)
   divide(shot.span(), shot.readings(), marks_of(shot, history, machine))
 }
 
-proof fn pushes_are_in_sequence(group: [Run]) {
+proof fn pushes_are_in_sequence(group: [JudgedOpening]) {
   require are_orderly(group), come_in_turn(group)
 
-  spec pushes = group.flat_map(run => pumping(run))
+  spec pushes = group.flat_map(opening => pumping(opening))
   claim are_in_sequence(pushes)
   claim every push in pushes {
     group.size > 0
-      and group[0].opening.span.start
+      and group[0].logged.span.start
         <= push.start
         < push.end
-        <= group[group.size - 1].opening.span.end
+        <= group[group.size - 1].logged.span.end
   }
 
   if group.size > 0 { pushes_are_in_sequence(group[..group.size - 1]) }
 }
 
-proof fn readings_are_in_order(group: [Run]) {
+proof fn readings_are_in_order(group: [JudgedOpening]) {
   require are_orderly(group), come_in_turn(group)
 
-  spec readings = group.flat_map(run => run.opening.readings)
+  spec readings = group.flat_map(opening => opening.logged.readings)
   claim are_in_time_order(readings)
 
   if group.size > 0 { readings_are_in_order(group[..group.size - 1]) }

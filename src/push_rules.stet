@@ -4,9 +4,9 @@
 import ./events { Outlet }
 import ./history { History, Opening, Reading, metered }
 import ./machine { Machine }
+import ./openings { JudgedOpening }
 import ./pushes { Pace, Push }
 import ./row_rules { is_in_tight_row }
-import ./runs { Run }
 import ./spans { Span, are_in_sequence, is_shared_part, share_time }
 
 // A claim's sums have no limit, but only an Int can become a float.
@@ -131,8 +131,15 @@ pub spec fn is_blocked_by_rule(
     or pace_by_rule(outlet, opening, push, history, machine) is :blocked
 }
 
-pub spec fn stall_count(run: Run, outlet: Outlet, history: History, machine: Machine) -> Int {
-  run.pushes.count(push => is_blocked_by_rule(outlet, run.opening, push.span, history, machine))
+pub spec fn stall_count(
+  opening: JudgedOpening,
+  outlet: Outlet,
+  history: History,
+  machine: Machine,
+) -> Int {
+  opening.pushes.count(
+    push => is_blocked_by_rule(outlet, opening.logged, push.span, history, machine)
+  )
 }
 
 // A stall after the first push is excused if another outlet was open as it began, and its opening
@@ -149,33 +156,35 @@ pub spec fn pace_of_stall(pushes: [Push], index: Int, outlet: Outlet, history: H
 }
 
 // Its pushes come one after another, within the opening, and its pulses are the opening's.
-pub spec fn is_orderly(run: Run) -> Bool {
-  run.opening.is_orderly()
-    and run.pulses == run.opening.readings.sum(reading => Int(reading.pulses))
-    and (every push in run.pushes {
-      run.opening.span.start <= push.span.start < push.span.end <= run.opening.span.end
+pub spec fn is_orderly(opening: JudgedOpening) -> Bool {
+  opening.logged.is_orderly()
+    and opening.pulses == opening.logged.readings.sum(reading => Int(reading.pulses))
+    and (every push in opening.pushes {
+      opening.logged.span.start <= push.span.start < push.span.end <= opening.logged.span.end
     })
-    and every later in 0..run.pushes.size {
-      every earlier in 0..later { run.pushes[earlier].span.end <= run.pushes[later].span.start }
+    and every later in 0..opening.pushes.size {
+      every earlier in 0..later {
+        opening.pushes[earlier].span.end <= opening.pushes[later].span.start
+      }
     }
 }
 
 // It has a push for each time that the pump ran while it was open, and each has the rules' pace.
 pub spec fn is_judged_by_rule(
-  run: Run,
+  opening: JudgedOpening,
   outlet: Outlet,
   history: History,
   machine: Machine,
 ) -> Bool {
   (every part: Span {
-    (any push in run.pushes { push.span == part })
-      == is_shared_part(part, run.opening.span, history.pump_runs)
+    (any push in opening.pushes { push.span == part })
+      == is_shared_part(part, opening.logged.span, history.pump_runs)
   })
-    and every index, push in run.pushes {
-      pace = pace_by_rule(outlet, run.opening, push.span, history, machine)
-      is_excusable = pace is :blocked and stall_count(run, outlet, history, machine) < 3
+    and every index, push in opening.pushes {
+      pace = pace_by_rule(outlet, opening.logged, push.span, history, machine)
+      is_excusable = pace is :blocked and stall_count(opening, outlet, history, machine) < 3
       outside_row = if is_excusable {
-        pace_of_stall(run.pushes, index, outlet, history)
+        pace_of_stall(opening.pushes, index, outlet, history)
       } else {
         pace
       }

@@ -1,4 +1,4 @@
-// Judges one push by how the water moved while the pump ran. runs.stet judges all the pushes of
+// Judges one push by how the water moved while the pump ran. openings.stet judges all the pushes of
 // an opening together.
 import ./events { Outlet }
 import ./history { History, Opening, Reading, are_in_time_order, report_period }

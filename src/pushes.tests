@@ -2,7 +2,7 @@
 import server/scenarios
 import ./testing/bench { Bench, recorded, rinse, shot }
 import ./testing/command { report_on, with_tool }
-import ./testing/outlines { first_run }
+import ./testing/outlines { first_opening }
 import ./testing/printed { section }
 
 test "a push is only this head's share of a pump run" {
@@ -10,7 +10,7 @@ test "a push is only this head's share of a pump run" {
   bench.run(0.0, "head2", shot)
   bench.run(10.0, "head1", rinse)
   span = Span { start: Moment.from_seconds(10), end: Moment.from_seconds(14) }
-  expect first_run(bench).pushes == [Push { span, pace: :free }]
+  expect first_opening(bench).pushes == [Push { span, pace: :free }]
 }
 
 // These times are in milliseconds.
@@ -45,7 +45,7 @@ test "a steady rinse is free whatever its meter's clock, even if a late neighbor
     reported = pulses
   }
 
-  expect first_run(bench).pushes.map(push => push.pace) == [:free]
+  expect first_opening(bench).pushes.map(push => push.pace) == [:free]
 }
 
 // The pace of a push from 0 with these reports, each a time in milliseconds and its pulses.

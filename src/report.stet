@@ -36,7 +36,7 @@ fn columns(rows: [List<Text>], text_columns: Int) -> Text {
 fn action_name(action: Action) -> Text {
   var name = "{action.kind.name}"
   if action.kind is :cleaning { name.add(" ({action.blocked_pushes()} pushes)") }
-  if action.last_run().opening.is_cut_off { name.add(" (log ends)") }
+  if action.last_opening().logged.is_cut_off { name.add(" (log ends)") }
   name
 }
 

@@ -163,7 +163,7 @@ test "whoever pumps briefly between tight pushes, just those are a row, and none
   }
 
   own = timeline_of(bench).actions.filter(action => action.outlet == :head(1))
-  pushes = own.flat_map(action => action.runs.flat_map(run => run.pushes))
+  pushes = own.flat_map(action => action.openings.flat_map(opening => opening.pushes))
   expect own.count(action => action.kind is :shot) == 0
   expect pushes.map(push => push.is_in_tight_row) == is_tight
 }

@@ -48,8 +48,8 @@ spec fn Shot.describes(self, all: [Action], history: History, machine: Machine) 
   action = all.get(@index) else return false
   @outlet == action.outlet
     and @span == action.span()
-    and @pulses == action.runs.sum(run => run.pulses)
-    and divide_exactly(@phases, @span, action.runs.flat_map(run => run.opening.readings))
+    and @pulses == action.openings.sum(opening => opening.pulses)
+    and divide_exactly(@phases, @span, action.openings.flat_map(opening => opening.logged.readings))
     and is_idle_by_rule(
       @idle,
       all_uses(all[..@index], @outlet),
@@ -100,9 +100,9 @@ fn extraction_spans(shot_phases: [Phase]) -> List<Span> {
   shot_phases.filter(phase => phase.step is :extraction).map(phase => phase.span)
 }
 
-// Every extraction is in a shot's last run.
+// Every extraction is in a shot's last opening.
 fn pulses_in(shot: Action, extracting: [Span]) -> Int {
-  extracting.sum(span => shot.last_run().opening.pulses_in(span))
+  extracting.sum(span => shot.last_opening().logged.pulses_in(span))
 }
 
 fn flow_change(

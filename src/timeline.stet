@@ -5,10 +5,10 @@ import ./history {
   History, Opening, Reading, follow_each_other, quiet_before, times_logged, times_tracked,
 }
 import ./machine { Machine }
+import ./openings { JudgedOpening }
 import ./push_rules { flows_after_ten_seconds, is_judged_by_rule, stall_count, stalls }
 import ./row_rules { is_in_tight_row }
 import ./rows
-import ./runs { Run }
 import ./shot_rules { is_one_shot }
 import ./spans { Span, is_shared_part }
 import ./steam
@@ -44,18 +44,20 @@ pub spec fn Timeline.times_listed(self, outlet: Outlet, reading: Reading) -> Int
   times_assigned(@actions, outlet, reading) + times_unexplained(@unexplained, outlet, reading)
 }
 
-// Its runs are its own outlet's openings, judged by the rules, and it's a shot just if they make
-// one.
+// Its openings are its own outlet's, judged by the rules, and it's a shot just if they make one.
 pub spec fn is_recognized(action: Action, history: History, machine: Machine) -> Bool {
   opaque
 
   action.is_orderly()
-    and (action.kind is :shot) == (action.outlet is :head(_) and is_one_shot(action.runs, machine))
-    and every run in action.runs { is_judged_by_rule(run, action.outlet, history, machine) }
+    and (action.kind is :shot)
+      == (action.outlet is :head(_) and is_one_shot(action.openings, machine))
+    and every opening in action.openings {
+      is_judged_by_rule(opening, action.outlet, history, machine)
+    }
 }
 
 spec fn is_from(action: Action, openings: [Opening]) -> Bool {
-  every run in action.runs { openings.has(run.opening) }
+  every opening in action.openings { openings.has(opening.logged) }
 }
 
 spec fn is_from_own_track(action: Action, history: History) -> Bool {
@@ -73,10 +75,10 @@ spec fn account_for(
   history: History,
   machine: Machine,
 ) -> Bool {
-  any own: List<Run> {
+  any own: List<JudgedOpening> {
     own.size == openings.size
-      and (every at, run in own {
-        run.opening == openings[at] and is_judged_by_rule(run, outlet, history, machine)
+      and (every at, opening in own {
+        opening.logged == openings[at] and is_judged_by_rule(opening, outlet, history, machine)
       })
       and cover(all, outlet, own, machine)
   }
@@ -103,12 +105,12 @@ fn actions_at(
   }
 
   claim every action in result {
-    if action.kind is :shot { could_be_coffee(action.runs, machine) }
+    if action.kind is :shot { could_be_coffee(action.openings, machine) }
   }
 
   tight_rows = rows.tight_rows(outlet, history, machine)
-  outlet_runs = openings.map(opening => Run.of(outlet, opening, tight_rows, history, machine))
-  actions.recognize(outlet, outlet_runs, machine)
+  judged = openings.map(opening => JudgedOpening.of(outlet, opening, tight_rows, history, machine))
+  actions.recognize(outlet, judged, machine)
 }
 
 pub fn Timeline.of(history: History, machine: Machine) -> Timeline {
@@ -128,7 +130,7 @@ pub fn Timeline.of(history: History, machine: Machine) -> Timeline {
   }
 
   claim every action in result.actions {
-    if action.kind is :shot { could_be_coffee(action.runs, machine) }
+    if action.kind is :shot { could_be_coffee(action.openings, machine) }
   }
 
   var found = List<Action>(), unexplained = List<Stray>()
@@ -141,7 +143,7 @@ pub fn Timeline.of(history: History, machine: Machine) -> Timeline {
     invariant every action in found {
       is_from_own_track(action, history)
         and is_recognized(action, history, machine)
-        and if action.kind is :shot { could_be_coffee(action.runs, machine) }
+        and if action.kind is :shot { could_be_coffee(action.openings, machine) }
     }
 
     invariant every other, done in history.tracks {
@@ -164,7 +166,7 @@ spec fn is_counted(action: Action, kind: Kind, stretch: Stretch) -> Bool {
 
 pub spec fn counted_pulses(all: [Action], kind: Kind, stretch: Stretch) -> Int {
   all.sum(action => if is_counted(action, kind, stretch) {
-    action.runs.sum(run => run.pulses)
+    action.openings.sum(opening => opening.pulses)
   } else {
     0
   })
@@ -227,14 +229,16 @@ pub proof fn only_a_pre_wet_stalls_alone(
   index: Size,
   push: Span,
 ) {
-  require is_recognized(action, history, machine), action.kind is :shot, index < action.runs.size
-  require is_shared_part(push, action.runs[index].opening.span, history.pump_runs)
-  require stalls(action.runs[index].opening, push, machine),
+  require is_recognized(action, history, machine),
+    action.kind is :shot,
+    index < action.openings.size
+  require is_shared_part(push, action.openings[index].logged.span, history.pump_runs)
+  require stalls(action.openings[index].logged, push, machine),
     not history.has_sharer_during(action.outlet, push)
-  claim index == 0 and push == action.runs[0].pushes[0].span
+  claim index == 0 and push == action.openings[0].pushes[0].span
 
   // With no neighbor, nothing excuses the stall.
-  prove every judged in action.runs[index].pushes {
+  prove every judged in action.openings[index].pushes {
     if judged.span == push { judged.pace is :blocked }
   }
 }
@@ -243,9 +247,9 @@ pub proof fn only_a_pre_wet_stalls_alone(
 // pre-wet.
 pub proof fn no_tight_row_is_served(action: Action, history: History, machine: Machine) {
   require is_recognized(action, history, machine), action.kind is :shot
-  claim every run in action.runs {
+  claim every opening in action.openings {
     every push: Span {
-      if is_shared_part(push, run.opening.span, history.pump_runs) {
+      if is_shared_part(push, opening.logged.span, history.pump_runs) {
         not is_in_tight_row(push, action.outlet, history, machine)
       }
     }
@@ -255,24 +259,26 @@ pub proof fn no_tight_row_is_served(action: Action, history: History, machine: M
 // And however long a neighbor stands open, no opening of a shot was blocked three times.
 pub proof fn no_shot_stalls_three_times(action: Action, history: History, machine: Machine) {
   require is_recognized(action, history, machine), action.kind is :shot
-  claim every run in action.runs { stall_count(run, action.outlet, history, machine) < 3 }
+  claim every opening in action.openings {
+    stall_count(opening, action.outlet, history, machine) < 3
+  }
 }
 
 // However the neighbors excuse its stalls, a shot's own meter showed the water still moving after
 // 10 s or more of one push.
 pub proof fn every_shot_flowed(action: Action, history: History, machine: Machine) {
   require is_recognized(action, history, machine), action.kind is :shot
-  claim any push in action.last_run().pushes {
-    flows_after_ten_seconds(action.last_run().opening, push.span, machine)
+  claim any push in action.last_opening().pushes {
+    flows_after_ten_seconds(action.last_opening().logged, push.span, machine)
   }
 
-  brew = action.last_run()
+  brew = action.last_opening()
   prove every push in brew.pushes {
     if push_rules.is_long_and_slow(push) {
-      flows_after_ten_seconds(brew.opening, push.span, machine)
+      flows_after_ten_seconds(brew.logged, push.span, machine)
     }
   } by {
-    push_rules.slow_push_flowed(action.outlet, brew.opening, push.span, history, machine)
+    push_rules.slow_push_flowed(action.outlet, brew.logged, push.span, history, machine)
   }
 }
 
@@ -285,7 +291,7 @@ pub proof fn no_shot_runs_dry(
   opening: Opening,
 ) {
   require is_recognized(action, history, machine), action.kind is :shot
-  require any run in action.runs { run.opening == opening }
+  require any judged in action.openings { judged.logged == opening }
   claim every index in 0..=opening.readings.size {
     quiet_before(opening.span, opening.readings, index) <= 2m
   }

@@ -3,7 +3,7 @@ import ./actions { Action, Kind, times_assigned, times_in }
 import ./events { Event, Outlet, are_chronological }
 import ./history { History, Reading, times_logged }
 import ./machine { Machine }
-import ./runs { Run }
+import ./openings { JudgedOpening }
 import ./stretches { Stretch, is_in_stretch }
 import ./timeline { Stray, Timeline, counted_pulses }
 
@@ -14,11 +14,11 @@ pub fn unexplained_pulses(strays: [Stray], stretch: Stretch) -> Int {
 }
 
 fn reported_in(stretch: Stretch, action: Action) -> Int {
-  claim result == held_in(stretch, action.runs)
+  claim result == held_in(stretch, action.openings)
 
   var pulses = 0
-  for run in action.runs {
-    for reading in run.opening.readings {
+  for opening in action.openings {
+    for reading in opening.logged.readings {
       if stretch.has(reading.at) { pulses += reading.pulses }
     }
   }
@@ -76,13 +76,13 @@ spec fn pulses_within(stretch: Stretch, reading: Reading) -> Int {
   if is_in_stretch(reading.at, stretch) { Int(reading.pulses) } else { 0 }
 }
 
-spec fn held_in(stretch: Stretch, group: [Run]) -> Int {
-  group.sum(run => run.opening.readings.sum(reading => pulses_within(stretch, reading)))
+spec fn held_in(stretch: Stretch, group: [JudgedOpening]) -> Int {
+  group.sum(opening => opening.logged.readings.sum(reading => pulses_within(stretch, reading)))
 }
 
 spec fn from_earlier(stretch: Stretch, action: Action) -> Int {
   if stretch.from is some(from) and action.span().start < from {
-    held_in(stretch, action.runs)
+    held_in(stretch, action.openings)
   } else {
     0
   }
@@ -90,7 +90,7 @@ spec fn from_earlier(stretch: Stretch, action: Action) -> Int {
 
 spec fn after(stretch: Stretch, action: Action) -> Int {
   if stretch.until is some(until) and is_in_stretch(action.span().start, stretch) {
-    held_in(Stretch { from: until }, action.runs)
+    held_in(Stretch { from: until }, action.openings)
   } else {
     0
   }
@@ -102,7 +102,7 @@ proof fn crossings_are_made_up(all: [Action], stretch: Stretch) {
   claim Kind.all.sum(kind => counted_pulses(all, kind, stretch))
       + all.sum(action => from_earlier(stretch, action))
       - all.sum(action => after(stretch, action))
-    == all.sum(action => held_in(stretch, action.runs))
+    == all.sum(action => held_in(stretch, action.openings))
 
   if all.last() is some(last) {
     crossings_are_made_up(all[..all.size - 1], stretch)
@@ -112,9 +112,9 @@ proof fn crossings_are_made_up(all: [Action], stretch: Stretch) {
 
 proof fn one_crossing_is_made_up(action: Action, stretch: Stretch) {
   require action.is_orderly()
-  claim held_in(stretch, action.runs)
+  claim held_in(stretch, action.openings)
     == if is_in_stretch(action.span().start, stretch) {
-      action.runs.sum(run => run.pulses) - after(stretch, action)
+      action.openings.sum(opening => opening.pulses) - after(stretch, action)
     } else {
       from_earlier(stretch, action)
     }
@@ -135,7 +135,7 @@ spec fn reports_in(log: [Event]) -> [Stray] {
   })
 }
 
-spec fn reports_at(outlet: Outlet, group: [Run]) -> [Stray] {
+spec fn reports_at(outlet: Outlet, group: [JudgedOpening]) -> [Stray] {
   claim every stretch: Stretch { sum_in(stretch, result) == held_in(stretch, group) }
   claim every report: Stray {
     result.count_of(report)
@@ -144,12 +144,12 @@ spec fn reports_at(outlet: Outlet, group: [Run]) -> [Stray] {
 
   last = group.last() else return []
   reports_at(outlet, group[..group.size - 1])
-    + last.opening.readings.map(reading => Stray { outlet, reading })
+    + last.logged.readings.map(reading => Stray { outlet, reading })
 }
 
 spec fn reports_of(all: [Action]) -> [Stray] {
   claim every stretch: Stretch {
-    sum_in(stretch, result) == all.sum(action => held_in(stretch, action.runs))
+    sum_in(stretch, result) == all.sum(action => held_in(stretch, action.openings))
   }
 
   claim every report: Stray {
@@ -157,7 +157,7 @@ spec fn reports_of(all: [Action]) -> [Stray] {
   }
 
   last = all.last() else return []
-  reports_of(all[..all.size - 1]) + reports_at(last.outlet, last.runs)
+  reports_of(all[..all.size - 1]) + reports_at(last.outlet, last.openings)
 }
 
 proof fn reports_are_logged(log: [Event], report: Stray) {
@@ -173,7 +173,7 @@ proof fn timeline_has_the_logs_pulses(timeline: Timeline, log: [Event], stretch:
     }
   }
 
-  claim timeline.actions.sum(action => held_in(stretch, action.runs))
+  claim timeline.actions.sum(action => held_in(stretch, action.openings))
       + sum_in(stretch, timeline.unexplained)
     == sum_in(stretch, reports_in(log))
 

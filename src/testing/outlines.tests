@@ -2,9 +2,9 @@
 import ./bench { Bench, Stage }
 import ../history { History }
 import ../machine { Machine }
+import ../openings { JudgedOpening }
 import ../phases
 import ../rows
-import ../runs { Run }
 import ../timeline { Timeline }
 
 pub fn timeline_of(bench: Bench) -> Timeline { Timeline.of(History.of(bench.events()), Machine {}) }
@@ -16,7 +16,7 @@ pub fn outline(bench: Bench) -> List<Text> {
   })
 }
 
-// The kinds of action that are found when these runs follow each other on one head.
+// The kinds of action that are found when these openings follow each other on one head.
 pub fn kinds_with_pause(pause: F64, openings: [List<Stage>]) -> Text {
   var bench = Bench.new(), start = 0.0
   for stages in openings {
@@ -33,12 +33,12 @@ pub fn kinds_with_pause(pause: F64, openings: [List<Stage>]) -> Text {
 }
 
 // The first opening of head 1, as it's judged.
-pub fn first_run_in(history: History) -> Run {
+pub fn first_opening_in(history: History) -> JudgedOpening {
   tight_rows = rows.tight_rows(:head(1), history, Machine {})
-  Run.of(:head(1), history.tracks[:head(1)].openings[0], tight_rows, history, Machine {})
+  JudgedOpening.of(:head(1), history.tracks[:head(1)].openings[0], tight_rows, history, Machine {})
 }
 
-pub fn first_run(bench: Bench) -> Run { first_run_in(History.of(bench.events())) }
+pub fn first_opening(bench: Bench) -> JudgedOpening { first_opening_in(History.of(bench.events())) }
 
 // Each phase's name, seconds and pulses, for the first shot.
 pub fn phases_in(bench: Bench) -> Text {

@@ -26,7 +26,8 @@ const longest_hold = 60s
 // So has one that passes no water for longer than a stalled pre-wet and that hold together.
 const longest_dry_opening = 2m
 
-pub data Run { opening: Opening, pushes: List<Push>, pulses: Size }
+// An opening as the log gave it, with each of its pushes judged.
+pub data JudgedOpening { logged: Opening, pushes: List<Push>, pulses: Size }
 
 pub type Pattern =
   | brewed   // Water kept moving slowly, as it does through coffee.
@@ -67,31 +68,31 @@ fn excuse_stalls(edit pushes: List<Push>, outlet: Outlet, history: History) {
   }
 }
 
-pub fn Run.of(
+pub fn JudgedOpening.of(
   outlet: Outlet,
-  take opening: Opening,
+  take logged: Opening,
   tight_rows: Set<Span>,
   history: History,
   machine: Machine,
-) -> Run {
-  proved require history.is_orderly() and opening.is_orderly()
+) -> JudgedOpening {
+  proved require history.is_orderly() and logged.is_orderly()
   proved require every push: Span {
     tight_rows.has(push) == is_in_tight_row(push, outlet, history, machine)
   }
 
-  claim result.opening == old opening
+  claim result.logged == old logged
   claim push_rules.is_orderly(result)
   claim push_rules.is_judged_by_rule(result, outlet, history, machine)
 
-  var pushes = opening.span.overlaps(history.pump_runs).map(span => {
+  var pushes = logged.span.overlaps(history.pump_runs).map(span => {
     if tight_rows.has(span) { return Push { span, pace: :blocked, is_in_tight_row: true } }
-    Push { span, pace: pace_of(outlet, opening, span, history, machine) }
+    Push { span, pace: pace_of(outlet, logged, span, history, machine) }
   })
 
   spec judged = pushes
   excuse_stalls(edit pushes, outlet, history)
-  proof stalls_are_counted(judged, pushes, outlet, opening, history, machine)
-  Run { pulses: total_pulses(opening.readings), opening, pushes }
+  proof stalls_are_counted(judged, pushes, outlet, logged, history, machine)
+  JudgedOpening { pulses: total_pulses(logged.readings), logged, pushes }
 }
 
 proof fn stalls_are_counted(
@@ -116,23 +117,23 @@ proof fn stalls_are_counted(
   }
 }
 
-pub fn Run.blocked_pushes(self) -> Int { @pushes.count(push => push.pace is :blocked) }
+pub fn JudgedOpening.blocked_pushes(self) -> Int { @pushes.count(push => push.pace is :blocked) }
 
-pub fn Run.fits_blind_basket(self, machine: Machine) -> Bool {
+pub fn JudgedOpening.fits_blind_basket(self, machine: Machine) -> Bool {
   machine.ml(@pulses) <= machine.blind_ml
 }
 
-fn Run.fits_dry_puck(self, machine: Machine) -> Bool {
+fn JudgedOpening.fits_dry_puck(self, machine: Machine) -> Bool {
   machine.ml(@pulses) <= machine.dry_puck_ml()
 }
 
-fn Run.longest_pause(self) -> Duration {
+fn JudgedOpening.longest_pause(self) -> Duration {
   claim (result <= 60s)
     == every index in 0..=@pushes.size { shot_rules.wait_before(self, index) <= 60s }
 
-  var longest = 0s, since = @opening.span.start
+  var longest = 0s, since = @logged.span.start
   for index, push in @pushes {
-    invariant since == if index == 0 { @opening.span.start } else { @pushes[index - 1].span.end }
+    invariant since == if index == 0 { @logged.span.start } else { @pushes[index - 1].span.end }
     invariant (longest <= 60s)
       == every done in 0..index { shot_rules.wait_before(self, done) <= 60s }
 
@@ -140,12 +141,12 @@ fn Run.longest_pause(self) -> Duration {
     since = push.span.end
   }
 
-  max(longest, @opening.span.end - since)
+  max(longest, @logged.span.end - since)
 }
 
 // A pre-wet may go on until the puck is full and the water stops. After that it has to keep moving.
 // A push in a tight row is no pre-wet, even if it's the first of its opening.
-fn Run.is_blocked_beyond_pre_wet(self) -> Bool {
+fn JudgedOpening.is_blocked_beyond_pre_wet(self) -> Bool {
   claim result == shot_rules.is_blocked_beyond_pre_wet(self)
   claim result or @blocked_pushes() <= 1
 
@@ -154,22 +155,22 @@ fn Run.is_blocked_beyond_pre_wet(self) -> Bool {
 }
 
 // The pump may run for another head as this valve opens or closes, so the longest push decides.
-fn Run.is_free_flowing(self) -> Bool {
+fn JudgedOpening.is_free_flowing(self) -> Bool {
   @pushes.max_by(push => push.span.length()) is some(longest) and longest.pace is :free
 }
 
-fn Run.may_have_lost_its_end(self) -> Bool {
+fn JudgedOpening.may_have_lost_its_end(self) -> Bool {
   claim result == not has_its_end(self)
 
   // Cleaning with the valve held open may pass no water at all after its first push.
-  @opening.is_cut_off
+  @logged.is_cut_off
     or @longest_pause() > longest_hold
-    or (has_dry_spell(@opening.span, @opening.readings, longest_dry_opening)
+    or (has_dry_spell(@logged.span, @logged.readings, longest_dry_opening)
       and @blocked_pushes() <= 1)
 }
 
 // Whether it has all that a shot needs, leaving aside how much water passed.
-pub fn Run.extracts(self) -> Bool {
+pub fn JudgedOpening.extracts(self) -> Bool {
   claim result == shot_rules.extracts(self)
 
   not @may_have_lost_its_end()
@@ -177,7 +178,7 @@ pub fn Run.extracts(self) -> Bool {
     and not @is_blocked_beyond_pre_wet()
 }
 
-pub fn Run.pattern(self, machine: Machine) -> Pattern {
+pub fn JudgedOpening.pattern(self, machine: Machine) -> Pattern {
   claim result == pattern_by_rule(self, machine)
   claim if result is :brewed {
     @blocked_pushes() <= 1
@@ -192,7 +193,7 @@ pub fn Run.pattern(self, machine: Machine) -> Pattern {
   if @pulses > 0 and @fits_dry_puck(machine) { :wetted } else { :unclear }
 }
 
-pub fn Run.could_be_pre_wet(self, machine: Machine) -> Bool {
+pub fn JudgedOpening.could_be_pre_wet(self, machine: Machine) -> Bool {
   @pattern(machine) is not :unclear
     and @fits_dry_puck(machine)
     and @pulses > 0
@@ -200,15 +201,15 @@ pub fn Run.could_be_pre_wet(self, machine: Machine) -> Bool {
 }
 
 // A dry puck takes in water quickly at first. A soaked one goes straight to a slow extraction.
-pub fn Run.meets_wet_puck(self, machine: Machine) -> Bool {
-  claim if @opening.is_orderly() { result == has_wet_puck(self, machine) }
+pub fn JudgedOpening.meets_wet_puck(self, machine: Machine) -> Bool {
+  claim if @logged.is_orderly() { result == has_wet_puck(self, machine) }
 
   first = @pushes.first() else return false
 
   // Any water that came before the pump is part of the rush.
-  count = @opening.readings.partition_point(reading => reading.at <= first.span.start + rush_time)
-  rush = total_pulses(@opening.readings[..count])
+  count = @logged.readings.partition_point(reading => reading.at <= first.span.start + rush_time)
+  rush = total_pulses(@logged.readings[..count])
   first.is_extraction()
-    and first.span.start - @opening.span.start <= longest_pump_delay
+    and first.span.start - @logged.span.start <= longest_pump_delay
     and machine.ml_per_second(rush, rush_time) < machine.free_flow
 }

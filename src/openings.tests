@@ -1,11 +1,11 @@
 // What a whole opening is taken for. Its stalls beside a neighbor are in stalls.tests.
 import ./testing/bench { Bench, Stage, backflush, rinse, shot }
-import ./testing/outlines { first_run, first_run_in }
+import ./testing/outlines { first_opening, first_opening_in }
 
 fn pattern_of(stages: [Stage]) -> Pattern {
   var bench = Bench.new()
   bench.run(0.0, "head1", stages)
-  first_run(bench).pattern(Machine {})
+  first_opening(bench).pattern(Machine {})
 }
 
 test "tells coffee from free water and from a blocked outlet" {
@@ -56,10 +56,10 @@ test "a second blocked push rules out coffee" {
   expect pattern_of(backflush + rest + backflush + rest + shot) == :blocked
 }
 
-test "a run that the log cuts off is unclear" {
+test "an opening that the log cuts off is unclear" {
   var bench = Bench.new()
   bench.run(0.0, "head1", shot)
   log = bench.events()
-  run = first_run_in(History.of(log[..log.size - 2]))
-  expect run.pattern(Machine {}) == :unclear
+  opening = first_opening_in(History.of(log[..log.size - 2]))
+  expect opening.pattern(Machine {}) == :unclear
 }
