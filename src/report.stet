@@ -4,18 +4,15 @@ import unicode
 import ./actions { Action, Kind }
 import ./compare { Comparison, Group, as_printed }
 import ./effects { Cause, Differences, Effect, Measure, Table }
-import ./events { Event, Outlet, are_chronological }
-import ./history { History, Reading }
+import ./events { Event, are_chronological }
+import ./history { History }
 import ./idle { LongIdle }
 import ./machine { Machine }
 import ./shots { Disturbance, Shot, start_in_order, start_within }
-import ./strays { StrayFlow }
+import ./strays { Burst, StrayFlow }
 import ./stretches { Stretch }
-import ./timeline { Stray, Timeline, Total }
+import ./timeline { Timeline, Total }
 import ./totals { earlier_pulses, later_pulses, logged_pulses, unexplained_pulses }
-
-// Unexplained pulses on one meter are listed together while they come at least this often.
-const longest_burst_gap = 5s
 
 pub type Count = Int where it >= 0, "can't be negative"
 
@@ -225,28 +222,10 @@ fn worst_section(worst: [Effect], measure: Measure, studied: [Shot]) -> Text {
   "{title}\n{columns(rows, 5)}"
 }
 
-type Burst { outlet: Outlet, first: Reading, last: Reading, pulses: Int }
-
-fn bursts(strays: [Stray]) -> List<Burst> {
-  var found = List<Burst>(), latest = Map<Outlet, Size>()
-  for Stray { outlet, reading } in strays {
-    if latest.get(outlet) is some(index)
-        and reading.at - found[index].last.at <= longest_burst_gap {
-      found[index].last = reading
-      found[index].pulses += reading.pulses
-    } else {
-      latest[outlet] = found.size
-      found.push(Burst { outlet, first: reading, last: reading, pulses: reading.pulses })
-    }
-  }
-
-  found
-}
-
-fn unexplained_section(strays: [Stray]) -> Text {
-  if strays.is_empty() { return "Unexplained pulses\n  none\n" }
+fn unexplained_section(bursts: [Burst]) -> Text {
+  if bursts.is_empty() { return "Unexplained pulses\n  none\n" }
   var rows: List<List<Text>> = [["start", "outlet", "seconds", "pulses", "first line", "last line"]]
-  for burst in bursts(strays) {
+  for burst in bursts {
     rows.push([
       time.format_ms(burst.first.at),
       burst.outlet.label(),
@@ -305,7 +284,7 @@ fn usual_sections(
   }
 
   for head in compare.by_head(studied, timeline.actions) { sections.push(comparison_section(head)) }
-  sections.push(unexplained_section(timeline.unexplained_in(stretch)))
+  sections.push(unexplained_section(strays.bursts_in(stretch, timeline.unexplained)))
   sections
 }
 

@@ -8,9 +8,9 @@ import ./machine { Machine }
 import ./neighbors { Neighbor, disturbs }
 import ./phases { Phase, Step, divide_exactly }
 import ./spans { Span }
-import ./strays { StrayFlow, are_flows_beside, flows_beside }
+import ./strays { StrayFlow, are_flows_beside, come_in_order, flows_beside }
 import ./stretches { Stretch, is_in_stretch }
-import ./timeline { Timeline, come_in_order }
+import ./timeline { Timeline }
 
 // Flow over less time than this is mostly the meter's rounding.
 const shortest_flow_sample = 2s

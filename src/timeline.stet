@@ -12,33 +12,13 @@ import ./rows
 import ./shot_rules { is_one_shot }
 import ./spans { Span, is_shared_part }
 import ./steam
+import ./strays { Stray, come_in_order, times_unexplained }
 import ./stretches { Stretch, is_in_stretch }
-
-// Pulses that came while their outlet's valve was closed.
-pub data Stray { outlet: Outlet, reading: Reading }
 
 // Both lists are in the log's order.
 pub data Timeline { actions: List<Action>, unexplained: List<Stray> }
 
 pub data Total { count: Size, pulses: Int }
-
-spec fn times_unexplained(strays: [Stray], outlet: Outlet, reading: Reading) -> Int {
-  strays.count(stray => stray.outlet == outlet and stray.reading == reading)
-}
-
-pub spec fn come_in_order(strays: [Stray]) -> Bool {
-  every later in 0..strays.size {
-    every earlier in 0..later { strays[earlier].reading.at <= strays[later].reading.at }
-  }
-}
-
-// The outlet's unexplained pulses after the span's start, up to and including its end.
-pub spec fn stray_pulses(strays: [Stray], outlet: Outlet, span: Span) -> Int {
-  strays.sum(stray => {
-    is_within = stray.outlet == outlet and span.start < stray.reading.at <= span.end
-    if is_within { Int(stray.reading.pulses) } else { 0 }
-  })
-}
 
 pub spec fn Timeline.times_listed(self, outlet: Outlet, reading: Reading) -> Int {
   times_assigned(@actions, outlet, reading) + times_unexplained(@unexplained, outlet, reading)
@@ -186,10 +166,6 @@ pub fn Timeline.total(self, kind: Kind, stretch: Stretch) -> Total {
   }
 
   total
-}
-
-pub fn Timeline.unexplained_in(self, stretch: Stretch) -> List<Stray> {
-  @unexplained.filter(stray => stretch.has(stray.reading.at))
 }
 
 // Wherever the log is cut, no coffee is lost or served twice, and nor is any other kind of action.

@@ -4,8 +4,9 @@ import ./events { Event, Outlet, are_chronological }
 import ./history { History, Reading, times_logged }
 import ./machine { Machine }
 import ./openings { JudgedOpening }
+import ./strays { Stray }
 import ./stretches { Stretch, is_in_stretch }
-import ./timeline { Stray, Timeline, counted_pulses }
+import ./timeline { Timeline, counted_pulses }
 
 pub fn unexplained_pulses(strays: [Stray], stretch: Stretch) -> Int {
   claim result == sum_in(stretch, strays)
