@@ -11,8 +11,8 @@ import ./machine { Machine }
 import ./shots { Disturbance, Shot, start_in_order, start_within }
 import ./strays { Burst, StrayFlow }
 import ./stretches { Stretch }
-import ./timeline { Timeline, Total }
-import ./totals { earlier_pulses, later_pulses, logged_pulses, unexplained_pulses }
+import ./timeline { Timeline }
+import ./totals { Total, earlier_pulses, later_pulses, logged_pulses, unexplained_pulses }
 
 pub type Count = Int where it >= 0, "can't be negative"
 
@@ -248,7 +248,7 @@ fn totals_section(log: [Event], timeline: Timeline, machine: Machine, stretch: S
   var rows: List<List<Text>> = [["", "count", "pulses", "ml"]]
   for kind in Kind.all {
     name = if kind is :shot { "shot (coffee served)" } else { kind.name }
-    Total { count, pulses } = timeline.total(kind, stretch)
+    Total { count, pulses } = totals.of_kind(timeline.actions, kind, stretch)
     rows.push(totals_row(name, "{count}", pulses, machine))
   }
 

@@ -1,5 +1,5 @@
 // Everything that was recognized in one log.
-import ./actions { Action, Kind, begin_in_order, could_be_coffee, cover, times_assigned }
+import ./actions { Action, begin_in_order, could_be_coffee, cover, times_assigned }
 import ./events { Event, Outlet, are_chronological }
 import ./history {
   History, Opening, Reading, follow_each_other, quiet_before, times_logged, times_tracked,
@@ -13,12 +13,9 @@ import ./shot_rules { is_one_shot }
 import ./spans { Span, is_shared_part }
 import ./steam
 import ./strays { Stray, come_in_order, times_unexplained }
-import ./stretches { Stretch, is_in_stretch }
 
 // Both lists are in the log's order.
 pub data Timeline { actions: List<Action>, unexplained: List<Stray> }
-
-pub data Total { count: Size, pulses: Int }
 
 pub spec fn Timeline.times_listed(self, outlet: Outlet, reading: Reading) -> Int {
   times_assigned(@actions, outlet, reading) + times_unexplained(@unexplained, outlet, reading)
@@ -138,45 +135,6 @@ pub fn Timeline.of(history: History, machine: Machine) -> Timeline {
   found.sort_by(action => (action.span().start, action.line()))
   unexplained.sort_by(stray => (stray.reading.at, stray.reading.line))
   Timeline { actions: found, unexplained }
-}
-
-spec fn is_counted(action: Action, kind: Kind, stretch: Stretch) -> Bool {
-  action.kind == kind and is_in_stretch(action.span().start, stretch)
-}
-
-pub spec fn counted_pulses(all: [Action], kind: Kind, stretch: Stretch) -> Int {
-  all.sum(action => if is_counted(action, kind, stretch) {
-    action.openings.sum(opening => opening.pulses)
-  } else {
-    0
-  })
-}
-
-// Adds up the actions of this kind that start in the stretch, with all of their pulses.
-pub fn Timeline.total(self, kind: Kind, stretch: Stretch) -> Total {
-  claim result.count == @actions.count(action => is_counted(action, kind, stretch))
-  claim result.pulses == counted_pulses(@actions, kind, stretch)
-
-  var total = Total { count: 0, pulses: 0 }
-  for action in @actions {
-    if action.kind == kind and action.starts_in(stretch) {
-      total.count += 1
-      total.pulses += action.pulses()
-    }
-  }
-
-  total
-}
-
-// Wherever the log is cut, no coffee is lost or served twice, and nor is any other kind of action.
-pub proof fn stretches_add_up(timeline: Timeline, kind: Kind, at: Moment) {
-  claim if timeline.total(kind, Stretch { until: at }) returns earlier {
-    if timeline.total(kind, Stretch { from: at }) returns later {
-      if timeline.total(kind, Stretch {}) returns whole {
-        earlier.count + later.count == whole.count and earlier.pulses + later.pulses == whole.pulses
-      }
-    }
-  }
 }
 
 // Each report of pulses is listed as often as it was logged, under the outlet whose meter gave it.

@@ -1,4 +1,4 @@
-// The pulses in the totals' last rows, and the proof that all of the rows add up.
+// The figures in each row of the totals, and the proof that all of the rows add up.
 import ./actions { Action, Kind, times_assigned, times_in }
 import ./events { Event, Outlet, are_chronological }
 import ./history { History, Reading, times_logged }
@@ -6,7 +6,25 @@ import ./machine { Machine }
 import ./openings { JudgedOpening }
 import ./strays { Stray }
 import ./stretches { Stretch, is_in_stretch }
-import ./timeline { Timeline, counted_pulses }
+import ./timeline { Timeline }
+
+pub data Total { count: Size, pulses: Int }
+
+// Adds up the actions of this kind that start in the stretch, with all of their pulses.
+pub fn of_kind(all: [Action], kind: Kind, stretch: Stretch) -> Total {
+  claim result.count == all.count(action => is_counted(action, kind, stretch))
+  claim result.pulses == counted_pulses(all, kind, stretch)
+
+  var total = Total { count: 0, pulses: 0 }
+  for action in all {
+    if action.kind == kind and action.starts_in(stretch) {
+      total.count += 1
+      total.pulses += action.pulses()
+    }
+  }
+
+  total
+}
 
 pub fn unexplained_pulses(strays: [Stray], stretch: Stretch) -> Int {
   claim result == sum_in(stretch, strays)
@@ -52,6 +70,17 @@ pub fn logged_pulses(log: [Event], stretch: Stretch) -> Int {
   })
 }
 
+// Wherever the log is cut, no coffee is lost or served twice, and nor is any other kind of action.
+pub proof fn stretches_add_up(all: [Action], kind: Kind, at: Moment) {
+  claim if of_kind(all, kind, Stretch { until: at }) returns earlier {
+    if of_kind(all, kind, Stretch { from: at }) returns later {
+      if of_kind(all, kind, Stretch {}) returns whole {
+        earlier.count + later.count == whole.count and earlier.pulses + later.pulses == whole.pulses
+      }
+    }
+  }
+}
+
 // Wherever a stretch's ends fall, every pulse that was reported in it is accounted for.
 pub proof fn rows_add_up(log: [Event], machine: Machine, stretch: Stretch) {
   require not log.is_empty(), are_chronological(log)
@@ -71,6 +100,18 @@ pub proof fn rows_add_up(log: [Event], machine: Machine, stretch: Stretch) {
       timeline_has_the_logs_pulses(timeline, log, stretch)
     }
   }
+}
+
+spec fn is_counted(action: Action, kind: Kind, stretch: Stretch) -> Bool {
+  action.kind == kind and is_in_stretch(action.span().start, stretch)
+}
+
+spec fn counted_pulses(all: [Action], kind: Kind, stretch: Stretch) -> Int {
+  all.sum(action => if is_counted(action, kind, stretch) {
+    action.openings.sum(opening => opening.pulses)
+  } else {
+    0
+  })
 }
 
 spec fn pulses_within(stretch: Stretch, reading: Reading) -> Int {
