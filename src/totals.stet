@@ -4,7 +4,7 @@ import ./events { Event, Outlet, are_chronological }
 import ./history { History, Reading, times_logged }
 import ./machine { Machine }
 import ./openings { JudgedOpening }
-import ./strays { Stray }
+import ./strays { Stray, times_unexplained }
 import ./stretches { Stretch, is_in_stretch }
 import ./timeline { Timeline }
 
@@ -27,13 +27,13 @@ pub fn of_kind(all: [Action], kind: Kind, stretch: Stretch) -> Total {
 }
 
 pub fn unexplained_pulses(strays: [Stray], stretch: Stretch) -> Int {
-  claim result == sum_in(stretch, strays)
+  claim result == pulses_of_strays(stretch, strays)
 
   strays.sum(stray => if stretch.has(stray.reading.at) { Int(stray.reading.pulses) } else { 0 })
 }
 
-fn reported_in(stretch: Stretch, action: Action) -> Int {
-  claim result == held_in(stretch, action.openings)
+fn pulses_reported_in(stretch: Stretch, action: Action) -> Int {
+  claim result == pulses_of_openings(stretch, action.openings)
 
   var pulses = 0
   for opening in action.openings {
@@ -47,23 +47,27 @@ fn reported_in(stretch: Stretch, action: Action) -> Int {
 
 // The pulses that were reported in the stretch for actions that started before it.
 pub fn earlier_pulses(all: [Action], stretch: Stretch) -> Int {
-  claim result == all.sum(action => from_earlier(stretch, action))
+  claim result == all.sum(action => pulses_carried_in(stretch, action))
 
   from = stretch.from else return 0
-  all.sum(action => if action.span().start < from { reported_in(stretch, action) } else { 0 })
+  all.sum(action => if action.span().start < from {
+    pulses_reported_in(stretch, action)
+  } else {
+    0
+  })
 }
 
 // The pulses that were reported from the stretch's end on, for actions that start in it.
 pub fn later_pulses(all: [Action], stretch: Stretch) -> Int {
-  claim result == all.sum(action => after(stretch, action))
+  claim result == all.sum(action => pulses_carried_out(stretch, action))
 
   until = stretch.until else return 0
   later = Stretch { from: until }
-  all.sum(action => if action.starts_in(stretch) { reported_in(later, action) } else { 0 })
+  all.sum(action => if action.starts_in(stretch) { pulses_reported_in(later, action) } else { 0 })
 }
 
 pub fn logged_pulses(log: [Event], stretch: Stretch) -> Int {
-  claim result == sum_in(stretch, reports_in(log))
+  claim result == pulses_of_reports(stretch, reports_of_log(log))
 
   log.sum(event => {
     if event.change is :flow(_, pulses) and stretch.has(event.at) { Int(pulses) } else { 0 }
@@ -114,25 +118,32 @@ spec fn counted_pulses(all: [Action], kind: Kind, stretch: Stretch) -> Int {
   })
 }
 
-spec fn pulses_within(stretch: Stretch, reading: Reading) -> Int {
+// Each `pulses_of` function counts just the pulses that were reported in the stretch.
+spec fn pulses_of_reading(stretch: Stretch, reading: Reading) -> Int {
   if is_in_stretch(reading.at, stretch) { Int(reading.pulses) } else { 0 }
 }
 
-spec fn held_in(stretch: Stretch, group: [JudgedOpening]) -> Int {
-  group.sum(opening => opening.logged.readings.sum(reading => pulses_within(stretch, reading)))
+spec fn pulses_of_openings(stretch: Stretch, group: [JudgedOpening]) -> Int {
+  group.sum(opening => opening.logged.readings.sum(reading => pulses_of_reading(stretch, reading)))
 }
 
-spec fn from_earlier(stretch: Stretch, action: Action) -> Int {
+spec fn pulses_of_strays(stretch: Stretch, strays: [Stray]) -> Int {
+  strays.sum(stray => pulses_of_reading(stretch, stray.reading))
+}
+
+// What the action adds to the row "from earlier actions".
+spec fn pulses_carried_in(stretch: Stretch, action: Action) -> Int {
   if stretch.from is some(from) and action.span().start < from {
-    held_in(stretch, action.openings)
+    pulses_of_openings(stretch, action.openings)
   } else {
     0
   }
 }
 
-spec fn after(stretch: Stretch, action: Action) -> Int {
+// What the action takes away in the row "after the stretch".
+spec fn pulses_carried_out(stretch: Stretch, action: Action) -> Int {
   if stretch.until is some(until) and is_in_stretch(action.span().start, stretch) {
-    held_in(Stretch { from: until }, action.openings)
+    pulses_of_openings(Stretch { from: until }, action.openings)
   } else {
     0
   }
@@ -142,9 +153,9 @@ spec fn after(stretch: Stretch, action: Action) -> Int {
 proof fn crossings_are_made_up(all: [Action], stretch: Stretch) {
   require every action in all { action.is_orderly() }
   claim Kind.all.sum(kind => counted_pulses(all, kind, stretch))
-      + all.sum(action => from_earlier(stretch, action))
-      - all.sum(action => after(stretch, action))
-    == all.sum(action => held_in(stretch, action.openings))
+      + all.sum(action => pulses_carried_in(stretch, action))
+      - all.sum(action => pulses_carried_out(stretch, action))
+    == all.sum(action => pulses_of_openings(stretch, action.openings))
 
   if all.last() is some(last) {
     crossings_are_made_up(all[..all.size - 1], stretch)
@@ -154,56 +165,77 @@ proof fn crossings_are_made_up(all: [Action], stretch: Stretch) {
 
 proof fn one_crossing_is_made_up(action: Action, stretch: Stretch) {
   require action.is_orderly()
-  claim held_in(stretch, action.openings)
+  claim pulses_of_openings(stretch, action.openings)
     == if is_in_stretch(action.span().start, stretch) {
-      action.openings.sum(opening => opening.pulses) - after(stretch, action)
+      action.openings.sum(opening => opening.pulses) - pulses_carried_out(stretch, action)
     } else {
-      from_earlier(stretch, action)
+      pulses_carried_in(stretch, action)
     }
 }
 
-// From here on, a Stray stands for any outlet's report, whether or not it's unexplained.
-spec fn sum_in(stretch: Stretch, reports: [Stray]) -> Int {
-  reports.sum(report => pulses_within(stretch, report.reading))
+// Any outlet's report of pulses, whether an action holds it or it's unexplained. Only the claims
+// use this, to set the log's reports beside the timeline's.
+type MeterReport { outlet: Outlet, reading: Reading }
+
+spec fn pulses_of_reports(stretch: Stretch, reports: [MeterReport]) -> Int {
+  reports.sum(report => pulses_of_reading(stretch, report.reading))
 }
 
-spec fn reports_in(log: [Event]) -> [Stray] {
+spec fn reports_of_log(log: [Event]) -> [MeterReport] {
   log.filter_map(event => {
     if event.change is :flow(outlet, pulses) and pulses > 0 {
-      some(Stray { outlet, reading: Reading { line: event.line, at: event.at, pulses } })
+      some(MeterReport { outlet, reading: Reading { line: event.line, at: event.at, pulses } })
     } else {
       none
     }
   })
 }
 
-spec fn reports_at(outlet: Outlet, group: [JudgedOpening]) -> [Stray] {
-  claim every stretch: Stretch { sum_in(stretch, result) == held_in(stretch, group) }
-  claim every report: Stray {
+spec fn reports_of_openings(outlet: Outlet, group: [JudgedOpening]) -> [MeterReport] {
+  claim every stretch: Stretch {
+    pulses_of_reports(stretch, result) == pulses_of_openings(stretch, group)
+  }
+
+  claim every report: MeterReport {
     result.count_of(report)
       == if report.outlet == outlet { times_in(group, report.reading) } else { 0 }
   }
 
   last = group.last() else return []
-  reports_at(outlet, group[..group.size - 1])
-    + last.logged.readings.map(reading => Stray { outlet, reading })
+  reports_of_openings(outlet, group[..group.size - 1])
+    + last.logged.readings.map(reading => MeterReport { outlet, reading })
 }
 
-spec fn reports_of(all: [Action]) -> [Stray] {
+spec fn reports_of_actions(all: [Action]) -> [MeterReport] {
   claim every stretch: Stretch {
-    sum_in(stretch, result) == all.sum(action => held_in(stretch, action.openings))
+    pulses_of_reports(stretch, result)
+      == all.sum(action => pulses_of_openings(stretch, action.openings))
   }
 
-  claim every report: Stray {
+  claim every report: MeterReport {
     result.count_of(report) == times_assigned(all, report.outlet, report.reading)
   }
 
   last = all.last() else return []
-  reports_of(all[..all.size - 1]) + reports_at(last.outlet, last.openings)
+  reports_of_actions(all[..all.size - 1]) + reports_of_openings(last.outlet, last.openings)
 }
 
-proof fn reports_are_logged(log: [Event], report: Stray) {
-  claim reports_in(log).count_of(report)
+spec fn reports_of_strays(strays: [Stray]) -> [MeterReport] {
+  claim every stretch: Stretch {
+    pulses_of_reports(stretch, result) == pulses_of_strays(stretch, strays)
+  }
+
+  claim every report: MeterReport {
+    result.count_of(report) == times_unexplained(strays, report.outlet, report.reading)
+  }
+
+  last = strays.last() else return []
+  reports_of_strays(strays[..strays.size - 1])
+    + [MeterReport { outlet: last.outlet, reading: last.reading }]
+}
+
+proof fn reports_are_logged(log: [Event], report: MeterReport) {
+  claim reports_of_log(log).count_of(report)
     == if report.reading.pulses > 0 { times_logged(log, report.outlet, report.reading) } else { 0 }
 }
 
@@ -215,16 +247,18 @@ proof fn timeline_has_the_logs_pulses(timeline: Timeline, log: [Event], stretch:
     }
   }
 
-  claim timeline.actions.sum(action => held_in(stretch, action.openings))
-      + sum_in(stretch, timeline.unexplained)
-    == sum_in(stretch, reports_in(log))
+  claim timeline.actions.sum(action => pulses_of_openings(stretch, action.openings))
+      + pulses_of_strays(stretch, timeline.unexplained)
+    == pulses_of_reports(stretch, reports_of_log(log))
 
-  spec listed = (reports_of(timeline.actions) + timeline.unexplained).filter(
-    report => report.reading.pulses > 0
-  )
-  prove every report: Stray { listed.count_of(report) == reports_in(log).count_of(report) } by {
+  spec listed = (
+    reports_of_actions(timeline.actions) + reports_of_strays(timeline.unexplained)
+  ).filter(report => report.reading.pulses > 0)
+  prove every report: MeterReport {
+    listed.count_of(report) == reports_of_log(log).count_of(report)
+  } by {
     reports_are_logged(log, report)
   }
 
-  permutation_sum(listed, reports_in(log), report => pulses_within(stretch, report.reading))
+  permutation_sum(listed, reports_of_log(log), report => pulses_of_reading(stretch, report.reading))
 }
