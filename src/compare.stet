@@ -1,7 +1,7 @@
 // Sets a head's undisturbed shots beside the others. Heads differ, so they're never pooled.
-import sorted
 import ./actions { Action, Kind }
 import ./events { Outlet }
+import ./figures { median }
 import ./shots { Shot }
 
 pub type Group =
@@ -47,12 +47,6 @@ fn Group.has(self, shot: Shot, all: [Action]) -> Bool {
   }
 }
 
-pub fn median(values: [F64]) -> F64? { (try sorted.quantiles(values, [0.5]))[0] }
-
-pub fn as_printed(value: F64, places: Int) -> F64 {
-  value.to_fixed(places).to_float() else panic("a printed number reads back")
-}
-
 fn summarize(group: Group, members: [Shot]) -> Summary? {
   claim if result is some(summary) { summary.group == group and summary.count == members.size }
 
@@ -75,9 +69,6 @@ spec fn Comparison.has_true_baseline(self, studied: [Shot]) -> Bool {
     }
 }
 
-// A key that sorts heads by their numbers.
-pub fn head_order(head: Outlet) -> (Int, Text) { (head.label().size, head.label()) }
-
 // Returns a comparison for each head that made a shot, in order of their numbers.
 pub fn by_head(studied: [Shot], all: [Action]) -> List<Comparison> {
   claim every comparison in result { comparison.has_true_baseline(studied) }
@@ -98,7 +89,7 @@ pub fn by_head(studied: [Shot], all: [Action]) -> List<Comparison> {
     comparisons.push(Comparison { head, summaries })
   }
 
-  comparisons.sorted_by(comparison => head_order(comparison.head))
+  comparisons.sorted_by(comparison => comparison.head.sort_key())
 }
 
 proof fn filters_combine(studied: [Shot], head: Outlet, all: [Action]) {

@@ -1,7 +1,7 @@
 // The usual report's medians.
 import server/scenarios
 import ./machine { Machine }
-import ./report { write }
+import ./report { EffectsOptions, write }
 import ./testing/bench { Bench, Cut, rinse, shot }
 import ./testing/command { report_on, with_tool }
 import ./testing/printed { rows_of, section }
@@ -124,4 +124,13 @@ test "each shot is in the medians that a plain model puts it in" (
   }
 
   expect report.count("\n  undisturbed\n") == undisturbed
+}
+
+test "both reports list the heads by number, whichever was used first" {
+  var bench = Bench.new()
+  for index, head in ["head10", "head9", "head2"] { bench.run(100.0 * F64(index), head, shot) }
+  (title, options) = each(("Medians on ", none), ("Effects on ", some(EffectsOptions {})))
+  report = write(bench.events(), Machine {}, options)
+  expect report.lines().filter_map(line => line.strip_prefix(title)).map(rest => rest.cut(' ').0)
+    == ["head2", "head9", "head10"]
 }

@@ -1,7 +1,7 @@
 // Measures each shot against its peers, and groups the differences by what may have caused them.
 import ./actions { Action, Kind }
-import ./compare { as_printed, head_order, median }
 import ./events { Outlet }
+import ./figures { as_printed, median }
 import ./peer_rules { are_peers, is_calm }
 import ./peers
 import ./shots { Shot, start_in_order }
@@ -277,7 +277,7 @@ pub fn by_head(findings: [Finding]) -> List<Table> {
     tables.push(Table.of(head, own))
   }
 
-  tables.sorted_by(counted => head_order(counted.head))
+  tables.sorted_by(counted => counted.head.sort_key())
 }
 
 // Returns the compared shots that have a cause and the largest differences, of either sign.

@@ -43,6 +43,16 @@ pub fn Outlet.label(self) -> Text {
   }
 }
 
+// Wherever outlets are listed, the heads come first, by number.
+pub fn Outlet.sort_key(self) -> (Int, Int) {
+  match self {
+    :head(number) => (0, number)
+    :refill => (1, 0)
+    :wand(number) => (2, number)
+    :unlogged_wand => (3, 0)
+  }
+}
+
 fn number_after(prefix: Str, word: Str) -> Number? {
   digits = try word.strip_prefix(prefix)
   Number.of(try digits.parse_digits(10))

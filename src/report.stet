@@ -2,9 +2,10 @@
 import time
 import unicode
 import ./actions { Action, Kind }
-import ./compare { Comparison, Group, as_printed }
+import ./compare { Comparison, Group }
 import ./effects { Cause, Differences, Effect, Measure, Table }
 import ./events { Event, are_chronological }
+import ./figures { as_printed }
 import ./history { History }
 import ./idle { LongIdle }
 import ./machine { Machine }

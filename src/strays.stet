@@ -122,5 +122,5 @@ pub fn beside(own: Outlet, span: Span, strays: [Stray], machine: Machine) -> Lis
     }
   }
 
-  flows.sorted_by(flow => if flow.outlet is :head(number) { (0, Int(number)) } else { (1, 0) })
+  flows.sorted_by(flow => flow.outlet.sort_key())
 }
