@@ -1,17 +1,12 @@
 // Sets a head's undisturbed shots beside the others. Heads differ, so they're never pooled.
-import ./actions { Action, Kind }
+import ./actions { Action }
+import ./cause_rules { is_calm }
+import ./causes { Cause, all_causes }
 import ./events { Outlet }
 import ./figures { median }
 import ./shots { Shot }
 
-pub type Group =
-  | undisturbed
-  | overlapped
-  | overlapped_by(Kind)
-  | overlapped_by_unexplained
-  | after_idle
-  | after_idle_and_rinse
-  | idle_unknown
+pub type Group = undisturbed | overlapped | disturbed_by(Cause) | idle_unknown
 
 // The medians of a group's shots. Those that have no temperature are left out of `degrees`.
 pub data Summary { group: Group, count: Size, seconds: F64, ml: F64, flow: F64, degrees: F64? }
@@ -23,15 +18,8 @@ fn all_groups() -> List<Group> {
   claim result.has(:undisturbed)
 
   var groups: List<Group> = [:undisturbed, :overlapped]
-  for kind in Kind.all { groups.push(:overlapped_by(kind)) }
-  groups + [:overlapped_by_unexplained, :after_idle, :after_idle_and_rinse, :idle_unknown]
-}
-
-spec fn is_calm_on(head: Outlet, shot: Shot) -> Bool {
-  shot.outlet == head
-    and shot.disturbances.size == 0
-    and shot.stray_flows.size == 0
-    and shot.idle is :short
+  for cause in all_causes { groups.push(:disturbed_by(cause)) }
+  groups + [:idle_unknown]
 }
 
 // A disturbed shot may be in several groups.
@@ -39,10 +27,7 @@ fn Group.has(self, shot: Shot, all: [Action]) -> Bool {
   match self {
     :undisturbed => shot.is_undisturbed()
     :overlapped => shot.is_overlapped()
-    :overlapped_by(kind) => shot.disturbances.any(other => all[other.index].kind == kind)
-    :overlapped_by_unexplained => not shot.stray_flows.is_empty()
-    :after_idle => shot.idle is :long(rest) and not rest.is_rinsed
-    :after_idle_and_rinse => shot.idle is :long(rest) and rest.is_rinsed
+    :disturbed_by(cause) => cause.disturbed(shot, all)
     :idle_unknown => shot.idle is :unknown
   }
 }
@@ -62,7 +47,7 @@ fn summarize(group: Group, members: [Shot]) -> Summary? {
 
 // The undisturbed medians are taken from this head's undisturbed shots: all of them, and no others.
 spec fn Comparison.has_true_baseline(self, studied: [Shot]) -> Bool {
-  baseline = summarize(:undisturbed, studied.filter(shot => is_calm_on(@head, shot)))
+  baseline = summarize(:undisturbed, studied.filter(shot => shot.outlet == @head and is_calm(shot)))
   (baseline is none or @summaries.any(summary => summary.group is :undisturbed))
     and every summary in @summaries {
       if summary.group is :undisturbed { identical(some(summary), baseline) }
@@ -95,7 +80,7 @@ pub fn by_head(studied: [Shot], all: [Action]) -> List<Comparison> {
 proof fn filters_combine(studied: [Shot], head: Outlet, all: [Action]) {
   claim identical(
     studied.filter(shot => shot.outlet == head).filter(shot => Group.undisturbed.has(shot, all)),
-    studied.filter(shot => is_calm_on(head, shot)),
+    studied.filter(shot => shot.outlet == head and is_calm(shot)),
   )
 
   if studied.size > 0 { filters_combine(studied[..studied.size - 1], head, all) }

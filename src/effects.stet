@@ -1,14 +1,14 @@
 // Measures each shot against its peers, and groups the differences by what may have caused them.
-import ./actions { Action, Kind }
+import ./actions { Action }
+import ./cause_rules { is_cause }
+import ./causes { Cause, causes_of }
 import ./events { Outlet }
 import ./figures { as_printed, median }
-import ./peer_rules { are_peers, is_calm }
+import ./peer_rules { are_peers }
 import ./peers
 import ./shots { Shot, start_in_order }
 
 const fewest_peers = 3
-
-pub type Cause = overlap(Kind) | unexplained | idle | rinsed_idle
 
 // Each figure is a shot's own, minus its peers' median. The flow is the extraction's, in ml/s.
 pub data Differences { seconds: F64, flow: F64, degrees: F64? }
@@ -41,48 +41,6 @@ pub data Finding { head: Outlet, outcome: Outcome }
 pub data Row { causes: List<Cause>, count: Size, medians: Differences, low: F64, high: F64 }
 
 pub data Table { head: Outlet, rows: List<Row>, too_few_peers: Size, idle_unknown: Size }
-
-// Causes are listed in this order.
-fn Cause.rank(self) -> Int {
-  match self {
-    :overlap(kind) => Int(kind)
-    :unexplained => Kind.all.size
-    :idle => Kind.all.size + 1
-    :rinsed_idle => Kind.all.size + 2
-  }
-}
-
-spec fn is_cause(cause: Cause, shot: Shot, all: [Action]) -> Bool {
-  match cause {
-    :overlap(kind) => any other in shot.disturbances { all.get(other.index)?.kind == kind }
-    :unexplained => shot.stray_flows.size > 0
-    :idle => shot.idle is :long(rest) and not rest.is_rinsed
-    :rinsed_idle => shot.idle is :long(rest) and rest.is_rinsed
-  }
-}
-
-fn causes_of(shot: Shot, all: [Action]) -> List<Cause> {
-  claim every cause: Cause { result.has(cause) == is_cause(cause, shot, all) }
-  claim result.is_empty() == (is_calm(shot) or (shot.idle is :unknown and not shot.is_overlapped()))
-
-  var causes = List<Cause>()
-  for done, other in shot.disturbances {
-    invariant every cause: Cause {
-      causes.has(cause)
-        == (cause is :overlap(kind)
-          and any seen in shot.disturbances[..done] { all.get(seen.index)?.kind == kind })
-    }
-
-    causes.push_unique(:overlap(all[other.index].kind))
-  }
-
-  if not shot.stray_flows.is_empty() { causes.push(:unexplained) }
-  if shot.idle is :long(rest) {
-    causes.push(if rest.is_rinsed { :rinsed_idle } else { :idle })
-  }
-
-  causes.sorted_by(cause => cause.rank())
-}
 
 fn median_of_some(values: [F64]) -> F64 { median(values) else panic("there is a value") }
 

@@ -1,12 +1,9 @@
 // The rules for peers, stated again for the proofs. A shot is named by its place in `studied`.
+import ./cause_rules { is_calm }
 import ./shots { Shot }
 
 spec fn is_pre_wetted(shot: Shot) -> Bool {
   any phase in shot.phases { phase.step is :pre_wet }
-}
-
-pub spec fn is_calm(shot: Shot) -> Bool {
-  shot.disturbances.size == 0 and shot.stray_flows.size == 0 and shot.idle is :short
 }
 
 pub spec fn may_be_peer(other: Int, own: Int, studied: [Shot], window: Duration) -> Bool {

@@ -2,8 +2,9 @@
 import time
 import unicode
 import ./actions { Action, Kind }
+import ./causes { Cause }
 import ./compare { Comparison, Group }
-import ./effects { Cause, Differences, Effect, Measure, Table }
+import ./effects { Differences, Effect, Measure, Table }
 import ./events { Event, are_chronological }
 import ./figures { as_printed }
 import ./history { History }
@@ -120,10 +121,10 @@ fn group_name(group: Group) -> Text {
   match group {
     :undisturbed => "undisturbed"
     :overlapped => "overlapped"
-    :overlapped_by(kind) => "  with {kind.name}"
-    :overlapped_by_unexplained => "  with unexplained"
-    :after_idle => "after idle"
-    :after_idle_and_rinse => "after idle, rinsed"
+    :disturbed_by(:overlap(kind)) => "  with {kind.name}"
+    :disturbed_by(:unexplained) => "  with unexplained"
+    :disturbed_by(:idle) => "after idle"
+    :disturbed_by(:rinsed_idle) => "after idle, rinsed"
     :idle_unknown => "idle unknown"
   }
 }
