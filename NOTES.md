@@ -47,7 +47,7 @@ These are the rules that neither SPEC.md nor README.md gives.
 
 **Disturbances**
 - An opening that closes just as a push's last 3 s begin isn't a late neighbor. Nor is one of no
-  length, which makes no soak beside a neighbor either.
+  length, which makes no soak beside a neighbor either, though it can excuse a stall.
 - Any action can overlap a shot, but only while its valve is open, so a cleaning cycle's rests don't.
   The shot's section gives that action's number, even if it's outside the stretch and isn't listed.
 - The flow during an overlap is shown if both it and the rest of the extraction last 2 s, and never

@@ -271,7 +271,8 @@ pub spec fn History.has_sharer_during(self, outlet: Outlet, span: Span) -> Bool 
   }
 }
 
-// Whether a head or the refill, other than this outlet, was open at some time in this span.
+// Whether a head or the refill, other than this outlet, was open at some time in this span. Unlike
+// pump_sharers, this counts an opening of no length inside the span, so one can excuse a stall.
 pub fn History.shares_pump(self, outlet: Outlet, span: Span) -> Bool {
   proved require @is_orderly()
   claim result == @has_sharer_during(outlet, span)
@@ -285,7 +286,8 @@ pub fn History.shares_pump(self, outlet: Outlet, span: Span) -> Bool {
   })
 }
 
-// The openings of the other heads and the refill that overlap this span, whole and in no order.
+// The openings of the other heads and the refill that overlap this span, whole and in no order. One
+// of no length overlaps nothing, so this may be empty although shares_pump is true.
 pub fn History.pump_sharers(self, outlet: Outlet, span: Span) -> List<Span> {
   proved require @is_orderly()
   claim every open: Span {

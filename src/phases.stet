@@ -1,5 +1,6 @@
 // Divides a shot into its phases.
 import ./actions { Action, are_orderly, come_in_turn }
+import ./events { Outlet }
 import ./history { History, Opening, Reading, are_in_time_order, report_period, total_pulses }
 import ./machine { Machine }
 import ./openings { JudgedOpening }
@@ -94,6 +95,14 @@ fn pumping(opening: JudgedOpening) -> List<Span> {
   opening.pushes.filter(push => push.pace is not :spent).map(push => push.span)
 }
 
+// Whether another head or the refill was open for some length of this time. History.shares_pump
+// won't do, since it also counts an opening of no length, which can't have kept the pump running.
+fn neighbor_pumps_in(span: Span, own: Outlet, history: History) -> Bool {
+  proved require history.is_orderly()
+
+  not history.pump_sharers(own, span).is_empty()
+}
+
 // The last soak within the main push. If a neighbor keeps the pump running, only the meter shows
 // it, by a wait before the puck has had much water.
 fn pumped_soak(shot: Action, main: Span, history: History, machine: Machine) -> Span? {
@@ -108,21 +117,36 @@ fn pumped_soak(shot: Action, main: Span, history: History, machine: Machine) -> 
     if machine.ml(pulses) > machine.blind_ml or wait.end > main.end { break }
     if wait.length() < shortest_wait { continue }
     soak = Span { ..wait, end: wait.end - report_period }.overlap(main) else continue
-    if not history.pump_sharers(shot.outlet, soak).is_empty() { found = soak }
+    if neighbor_pumps_in(soak, shot.outlet, history) { found = soak }
   }
 
   found
 }
 
+// The start of the main push, up to the end of a soak that a neighbor pumped through. If the shot
+// was already soaking as the push began, the two are one phase, which already has its mark.
+fn soak_marks(main: Span, soak: Span, is_soaking: Bool) -> List<Mark> {
+  if main.start < soak.start {
+    return [Mark { step: :pre_wet, at: main.start }, Mark { step: :soak, at: soak.start }]
+  }
+
+  if is_soaking { [] } else { [Mark { step: :soak, at: soak.start }] }
+}
+
 // The main push may hold a pre-wet and a soak, and then a fill, before its extraction.
-fn main_marks(shot: Action, main: Span, history: History, machine: Machine) -> List<Mark> {
+fn main_marks(
+  shot: Action,
+  main: Span,
+  is_soaking: Bool,
+  history: History,
+  machine: Machine,
+) -> List<Mark> {
   proved require shot.is_orderly() and history.is_orderly() and main.start < main.end
   claim not result.is_empty() and rise_within(result, main.start, main.end)
 
   var marks = List<Mark>(), rest = main
   if pumped_soak(shot, main, history, machine) is some(soak) {
-    if main.start < soak.start { marks.push(Mark { step: :pre_wet, at: main.start }) }
-    marks.push(Mark { step: :soak, at: soak.start })
+    marks = soak_marks(main, soak, is_soaking)
     rest.start = soak.end
   }
 
@@ -156,9 +180,8 @@ fn marks_of(shot: Action, history: History, machine: Machine) -> List<Mark> {
 
     is_early = push.start < main.span.start
     if push == main.span {
-      own = main_marks(shot, push, history, machine)
-      soak_goes_on = own[0].step is :soak and marks.last()?.step == :soak
-      marks.extend(if soak_goes_on { own[1..] } else { own })
+      is_soaking = marks.last()?.step == :soak
+      marks.append(main_marks(shot, push, is_soaking, history, machine))
     } else {
       marks.push(Mark { step: if is_early { :pre_wet } else { :extraction }, at: push.start })
     }

@@ -76,6 +76,15 @@ test "a neighbor excuses a stall only if it's open in the first 0.5 s, and isn't
     == if delay < 0.5 and outlet != "wand1" { :shot } else { :blocked }
 }
 
+test "a neighbor's opening of no length excuses a stall" {
+  var bench = Bench.new()
+  bench.run(0.0, "head1", shot + stall)
+  expect timeline_of(bench).actions[0].kind == :blocked
+
+  bench.pump(31.25, 31.25, "refill")
+  expect timeline_of(bench).actions[0].kind == :shot
+}
+
 test "three rinses on another head during an open soak make it cleaning" {
   var bench = Bench.new()
   perform(edit bench, :open_soak, 0.0, "head1")
