@@ -1,7 +1,7 @@
 // Which openings make one shot: pre-wets, soaks and short shots.
 import server/scenarios
 import ./testing/bench {
-  Bench, Stage, backflush, quick_pre_wet, recorded, rinse, ristretto, shot, slow_pre_wet,
+  Bench, Stage, backflush, quarters, quick_pre_wet, recorded, rinse, ristretto, shot, slow_pre_wet,
   soaked_shot,
 }
 import ./testing/command { report_on, with_tool }
@@ -107,10 +107,10 @@ type Slow = Int where 1 <= it <= 8
 
 test "a soaked recipe of over 25 ml is one shot, whether or not its valve closes" (recipe: Recipe) {
   is_closed = each(false, true)
-  wetting = F64(recipe.pre_wet) / 4.0
+  wetting = quarters(recipe.pre_wet)
   pre_wet = Stage.pumped(wetting, F64(recipe.pre_wet_ml) / wetting)
-  delay = Stage.unpumped(F64(recipe.pump_delay) / 4.0, 0.0)
-  extraction = Stage.pumped(F64(recipe.extraction) / 4.0, F64(recipe.flow) / 2.0)
+  delay = Stage.unpumped(quarters(recipe.pump_delay), 0.0)
+  extraction = Stage.pumped(quarters(recipe.extraction), F64(recipe.flow) / 2.0)
 
   // A large pre-wet looks like a rinse, unless the soak is too quick for loading a puck.
   soak = if recipe.pre_wet_ml > 25 { min(recipe.soak, 12) } else { recipe.soak }
@@ -118,9 +118,9 @@ test "a soaked recipe of over 25 ml is one shot, whether or not its valve closes
   var bench = Bench.new()
   if is_closed {
     bench.run(0.0, "head1", [pre_wet])
-    bench.run(wetting + F64(soak) / 4.0, "head1", [delay, extraction])
+    bench.run(wetting + quarters(soak), "head1", [delay, extraction])
   } else {
-    bench.run(0.0, "head1", [pre_wet, :unpumped(F64(soak) / 4.0, 0.0), delay, extraction])
+    bench.run(0.0, "head1", [pre_wet, :unpumped(quarters(soak), 0.0), delay, extraction])
   }
 
   pulses = timeline_of(bench).actions.sum(action => action.pulses())

@@ -55,13 +55,13 @@ test "no rhythm of pumping against a blind basket is served as coffee" (
 
     // A refill may begin at any time in this push, and outlast it.
     if refills.get(index) is some(delay) and delay < push.fill + push.stall {
-      rest = F64(push.fill + push.stall - delay) / 4.0
-      bench.run(F64(start + delay) / 4.0, "refill", [:pumped(rest + 0.25, 0.0)])
+      rest = quarters(push.fill + push.stall - delay)
+      bench.run(quarters(start + delay), "refill", [:pumped(rest + 0.25, 0.0)])
     }
 
-    fill = F64(push.fill) / 4.0
-    stall = F64(push.stall) / 4.0
-    bench.run(F64(start) / 4.0, "head1", [
+    fill = quarters(push.fill)
+    stall = quarters(push.stall)
+    bench.run(quarters(start), "head1", [
       :pumped(fill, F64(push.ml) / fill),
       :pumped(stall, if push.weeps { 0.1 } else { 0.0 }),
     ])

@@ -1,6 +1,6 @@
 // What --effects prints for some made-up cafés. effects_model.tests has generated ones.
 import server/scenarios { run_command, write_file }
-import ./testing/bench { Bench, recorded }
+import ./testing/bench { Bench, halves, recorded }
 import ./testing/command { report_on, with_tool }
 import ./testing/printed { section }
 
@@ -71,7 +71,7 @@ fn many_causes() -> Bench {
   ])
   bench.run(602.0, "wand1", [:unpumped(10.0, 0.0)])
   bench.run(615.0, "refill", [:pumped(5.0, 0.0)])
-  for half in 1..=6 { bench.note(725.0 + F64(half) / 2.0, "flow head10 7") }
+  for half in 1..=6 { bench.note(725.0 + halves(half), "flow head10 7") }
   bench.note(728.0, "valve head10 closed")
   bench.replay(1600.0, "head10", "777777")
   bench
@@ -96,14 +96,14 @@ test "against its own recipe's shots, steaming costs no flow" with scenarios {
 test "a refill that only slows a shot's fill doesn't change its extraction" with scenarios {
   with_tool(() => {
     extraction = "12".repeat(28)
-    bench = recorded([
+    var bench = recorded([
       (0.0, "head1", "777777"),
       (100.0, "head1", "666666{extraction}"),
       (200.0, "head1", "666666{extraction}"),
       (300.0, "head1", "666666{extraction}"),
       (400.0, "head1", "333333333333{extraction}"),
-      (400.0, "refill", "000000000000"),
     ])
+    bench.pump(400.0, 406.0, "refill")
     expect effects_on("head1", bench) == """
                      shots  seconds  extraction ml/s    low   high  °C
       refill             1     +3.0            +0.00  +0.00  +0.00   -

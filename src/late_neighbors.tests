@@ -2,7 +2,7 @@
 import server/scenarios
 import ./machine { Machine }
 import ./pushes { Pace }
-import ./testing/bench { Bench, quick_pre_wet, recorded }
+import ./testing/bench { Bench, halves, quick_pre_wet, recorded }
 import ./testing/command { report_on, with_tool }
 import ./testing/outlines { first_opening, outline }
 import ./testing/printed { section }
@@ -14,10 +14,6 @@ type Slack = Int where 0 <= it <= 12
 
 fn digits_of(stages: [(Int, Int)]) -> Text {
   stages.map(((length, flow)) => "{flow}".repeat(length)).join("")
-}
-
-fn Bench.hold_open(edit self, start: Int, outlet: Str, length: Int) {
-  @replay(F64(start) / 2.0, outlet, "0".repeat(length))
 }
 
 test "coffee stays coffee, and a rinse a rinse, however a neighbor slows the end" (
@@ -33,7 +29,8 @@ test "coffee stays coffee, and a rinse a rinse, however a neighbor slows the end
   // The neighbor closes as much as 2.5 s before this head does, or after it.
   var bench = Bench.new()
   bench.replay(0.0, "head1", shown + digits_of([(slowed, min(flow, usual))]))
-  bench.hold_open(shown.size, each("refill", "head2"), max(slowed + slack - 5, 1))
+  closed = shown.size + max(slowed + slack - 5, 1)
+  bench.pump(halves(shown.size), halves(closed), each("refill", "head2"))
   expect first_opening(bench).pattern(Machine {}) == if is_coffee { :brewed } else { :flushed }
 }
 
@@ -75,7 +72,7 @@ test "a push among any neighbors is judged as a plain model does" (
   for (other, gap, length) in others {
     closed = before[Int(other)] - gap
     before[Int(other)] = closed - length
-    bench.hold_open(closed - length, other.label, length)
+    bench.pump(halves(closed - length), halves(closed), other.label)
     openings.push((other, closed - length, closed))
   }
 
@@ -88,7 +85,7 @@ fn pace_when_starved(stages: [(Int, Int)], refill_length: Int = 10) -> Pace {
   shown = digits_of(stages)
   var bench = Bench.new()
   bench.replay(0.0, "head1", shown + digits_of([(10, 0)]))
-  bench.hold_open(shown.size, "refill", refill_length)
+  bench.pump(halves(shown.size), halves(shown.size + refill_length), "refill")
   first_opening(bench).pushes[0].pace
 }
 
@@ -106,8 +103,8 @@ test "before a late neighbor, coffee has to show 10 s and over 25 ml, and a rins
 test "a neighbor that opens with the push, or for no time at all, isn't a late one" {
   var bench = Bench.new()
   bench.replay(0.0, "head1", digits_of([(20, 3), (4, 0), (1, 1), (1, 0)]))
-  bench.hold_open(0, "head2", 30)
-  bench.hold_open(21, "refill", 0)
+  bench.pump(0.0, 15.0, "head2")
+  bench.pump(10.5, 10.5, "refill")
   expect first_opening(bench).pushes[0].pace == :blocked
 }
 
@@ -115,10 +112,10 @@ test "of two late neighbors, the one that saw free flow wins" {
   (first, second) = each(("refill", "head2"), ("head2", "refill"))
   var bench = Bench.new()
   bench.replay(0.0, "head1", digits_of([(16, 7), (10, 2), (10, 0)]))
-  bench.hold_open(26, second, 10)
+  bench.pump(13.0, 18.0, second)
   expect first_opening(bench).pushes[0].pace == :resisted
 
-  bench.hold_open(16, first, 20)
+  bench.pump(8.0, 18.0, first)
   expect first_opening(bench).pushes[0].pace == :free
 }
 
@@ -153,10 +150,8 @@ test "a starved shot keeps its soak, but a short one needs its own 25 ml first" 
 
 test "a shot that a refill starves at its end is a disturbed shot" with scenarios {
   with_tool(() => {
-    bench = recorded([
-      (0.0, "head1", "777777" + "12".repeat(24) + "0010000100"),
-      (27.0, "refill", "0".repeat(14)),
-    ])
+    var bench = recorded([(0.0, "head1", "777777" + "12".repeat(24) + "0010000100")])
+    bench.pump(27.0, 34.0, "refill")
     report = report_on(bench)
     expect section(report, "Actions") == """
           start                     outlet  action  seconds  pulses  line
@@ -181,8 +176,8 @@ test "a shot that a refill starves at its end is a disturbed shot" with scenario
 
 test "a rinse that a refill slows at its end is still a rinse" with scenarios {
   with_tool(() => {
-    bench =
-      recorded([(0.0, "head1", "7".repeat(16) + "4".repeat(8)), (8.0, "refill", "0".repeat(12))])
+    var bench = recorded([(0.0, "head1", "7".repeat(16) + "4".repeat(8))])
+    bench.pump(8.0, 14.0, "refill")
     expect section(report_on(bench), "Actions") == """
           start                     outlet  action  seconds  pulses  line
       #1  1970-01-01T00:00:00.000Z  head1   rinse      12.0     144     2
@@ -194,12 +189,9 @@ test "a rinse that a refill slows at its end is still a rinse" with scenarios {
 test "a refill doesn't excuse a push that had shown no coffee, or had stopped" with scenarios {
   with_tool(() => {
     backflushed = "777777" + "0".repeat(22)
-    cleaning = recorded([
-      (0.0, "head1", backflushed),
-      (2.0, "refill", "0".repeat(26)),
-      (24.0, "head1", backflushed),
-      (34.0, "refill", "0".repeat(12)),
-    ])
+    var cleaning = recorded([(0.0, "head1", backflushed), (24.0, "head1", backflushed)])
+    cleaning.pump(2.0, 15.0, "refill")
+    cleaning.pump(34.0, 40.0, "refill")
     expect section(report_on(cleaning), "Actions") == """
           start                     outlet  action               seconds  pulses  line
       #1  1970-01-01T00:00:00.000Z  head1   cleaning (2 pushes)     38.0      84     2
@@ -207,10 +199,8 @@ test "a refill doesn't excuse a push that had shown no coffee, or had stopped" w
       #3  1970-01-01T00:00:34.000Z  refill  refill                   6.0       0    22
       """
 
-    choked = recorded([
-      (0.0, "head1", "777777" + "1".repeat(16) + "0".repeat(20)),
-      (17.0, "refill", "0".repeat(12)),
-    ])
+    var choked = recorded([(0.0, "head1", "777777" + "1".repeat(16) + "0".repeat(20))])
+    choked.pump(17.0, 23.0, "refill")
     expect section(report_on(choked), "Actions") == """
           start                     outlet  action   seconds  pulses  line
       #1  1970-01-01T00:00:00.000Z  head1   blocked     21.0      58     2

@@ -1,6 +1,6 @@
 // A soak that a neighbor pumps through is still shown as a soak.
 import server/scenarios
-import ./testing/bench { Bench, recorded }
+import ./testing/bench { Bench, halves, recorded }
 import ./testing/command { report_on, with_tool }
 import ./testing/outlines { phases_in }
 import ./testing/printed { section }
@@ -17,15 +17,15 @@ test "a neighbor that pumps until an open soak ends, from any time, changes no p
   overrun: Halves,
 ) {
   fill = each("", "555")
-  (wetted, resumed) = (F64(wetting) / 2.0, F64(wetting + soak) / 2.0)
+  (wetted, resumed) = (halves(wetting), halves(wetting + soak))
   var bench = Bench.new()
   bench.run(0.0, "head1", [
     :pumped(wetted, 0.0),
     :unpumped(resumed - wetted, 0.0),
-    :pumped(F64(fill.size) / 2.0 + 26.0, 0.0),
+    :pumped(halves(fill.size) + 26.0, 0.0),
   ])
   bench.meter(0.0, "head1", "5".repeat(wetting) + "0".repeat(soak) + fill + "12".repeat(26))
-  bench.pump(resumed - F64(1 + lead) / 2.0, resumed + F64(overrun) / 2.0, each("refill", "head2"))
+  bench.pump(resumed - halves(1 + lead), resumed + halves(overrun), each("refill", "head2"))
   expect phases_in(bench)
     == "pre-wet {wetted} {5 * wetting}, soak {resumed - wetted} 0, "
       + "{if fill == "" { "" } else { "fill 1.5 15, " }}extraction 26 78"
@@ -79,7 +79,7 @@ test "a wait that ends after the main push is no soak" {
 test "a pre-wet whose valve closed counts toward the 25 ml that may pass before a pumped soak" {
   var bench = Bench.new()
   pre_wet = each("9999", "99991")
-  bench.replay(3.0 - F64(pre_wet.size) / 2.0, "head1", pre_wet)
+  bench.replay(3.0 - halves(pre_wet.size), "head1", pre_wet)
   bench.replay(5.0, "head1", "77" + "0".repeat(10) + "2".repeat(40))
   bench.pump(6.0, 11.0, "refill")
   expect phases_in(bench)

@@ -69,17 +69,18 @@ test "a valve that closes for no time at all leaves no empty phase" {
 type Quarters = Int where 2 <= it <= 16
 type Bursts = List<(Quarters, Quarters)> where it.size <= 3
 
-// A shot's stages, beside the phase that each should be listed as.
-type Script { stages: List<Stage> = [], expected: List<Text> = [], quarters: Int = 0 }
+// A shot's stages, beside the phase that each should be listed as. Lengths are in quarters of a
+// second.
+type Script { stages: List<Stage> = [], expected: List<Text> = [], length: Int = 0 }
 
 // A flow of 2 ml/s is one pulse in each quarter of a second.
-fn Script.add(edit self, step: Step, quarters: Int, pulses_each: Int) {
-  seconds = F64(quarters) / 4.0
+fn Script.add(edit self, step: Step, length: Int, pulses_each: Int) {
+  seconds = quarters(length)
   flow = 2.0 * F64(pulses_each)
   is_pumped = step is :pre_wet | :fill | :extraction
   @stages.push(if is_pumped { :pumped(seconds, flow) } else { :unpumped(seconds, flow) })
-  @expected.push("{step.label} {seconds} {quarters * pulses_each}")
-  @quarters += quarters
+  @expected.push("{step.label} {seconds} {length * pulses_each}")
+  @length += length
 }
 
 test "each stage of any shot is a phase, with its own name, time and water" (
@@ -91,20 +92,20 @@ test "each stage of any shot is a phase, with its own name, time and water" (
   after_pump: Quarters?,
 ) {
   var script = Script {}
-  if before_pump is some(quarters) { script.add(:before_pump, quarters, 1) }
+  if before_pump is some(length) { script.add(:before_pump, length, 1) }
   for (wetting, soak) in pre_wets {
     script.add(:pre_wet, wetting, each(1, 4))
     script.add(:soak, soak, 0)
   }
 
-  if fill is some(quarters) { script.add(:fill, quarters, 4) }
+  if fill is some(length) { script.add(:fill, length, 4) }
   script.add(:extraction, 50 + more, 1)
   for (pause, extracting) in restarts {
     script.add(:pause, pause, 0)
     script.add(:extraction, extracting, 2)
   }
 
-  if after_pump is some(quarters) { script.add(:after_pump, quarters, 1) }
+  if after_pump is some(length) { script.add(:after_pump, length, 1) }
   expect phases_of(script.stages) == script.expected.join(", ")
 }
 
@@ -202,25 +203,25 @@ test "a neighbor's pumping after a shot's own changes neither the shot nor its p
   left_open: Quarters?,
 ) {
   var script = Script {}, bench = Bench.new()
-  if pre_wet is some(quarters) {
-    script.add(:pre_wet, quarters, 4)
+  if pre_wet is some(length) {
+    script.add(:pre_wet, length, 4)
     script.add(:soak, 20, 0)
   }
 
   script.add(:extraction, 100, 1)
-  if restart is some(quarters) {
+  if restart is some(length) {
     script.add(:pause, 4, 0)
-    script.add(:extraction, quarters, 1)
+    script.add(:extraction, length, 1)
   }
 
   neighbor = each("refill", "head2")
-  var now = script.quarters
+  var now = script.length
   for (wait, length) in stalls {
-    bench.run(F64(now + wait) / 4.0, neighbor, [:pumped(F64(length) / 4.0, 8.0)])
+    bench.run(quarters(now + wait), neighbor, [:pumped(quarters(length), 8.0)])
     now += wait + length
   }
 
-  script.add(:after_pump, now - script.quarters + (left_open else 0), 0)
+  script.add(:after_pump, now - script.length + (left_open else 0), 0)
   bench.run(0.0, "head1", script.stages)
   expect Timeline.of(History.of(bench.events()), Machine {}).actions[0].kind == :shot
   expect phases_in(bench) == script.expected.join(", ")
@@ -263,9 +264,9 @@ test "a late fill and one on a meter's own clock are whole, and a fast shot has 
       (0.0, "head1", "777777"),
       (100.0, "head1", "1".repeat(12) + "6666" + "12".repeat(24)),
       (200.0, "head1", "3".repeat(40)),
-      (300.0, "head1", "0".repeat(56)),
     ])
     bench.meter(300.0, "head1", "4".repeat(10) + "1".repeat(60), period_ms: 400)
+    bench.pump(300.0, 328.0, "head1")
     report = report_on(bench)
     expect section(report, "Shot #2 on head1 at 1970-01-01T00:01:40.000Z: 32.0 s, 54.0 ml") == """
       phase       from  seconds    ml  ml/s  °C

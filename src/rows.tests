@@ -139,12 +139,12 @@ test "whoever pumps briefly between tight pushes, just those are a row, and none
   var bench = Bench.new(), now = 0.0, is_tight = List<Bool>()
   var parts = List<(List<Stage>, F64, Bool)>()
   for round in first.list() + more {
-    (length, rest) = (F64(round.length) / 4.0, F64(round.rest) / 4.0)
+    (length, rest) = (quarters(round.length), quarters(round.rest))
     now += length + rest
     parts.push((leaking(length, 0.6) + [:unpumped(rest, 0.0)], now, round.stays_open))
     is_tight.push(true)
     for brief in round.then {
-      (seconds, wait, flow) = (F64(brief.length) / 4.0, F64(brief.rest) / 4.0, F64(brief.flow))
+      (seconds, wait, flow) = (quarters(brief.length), quarters(brief.rest), F64(brief.flow))
       if brief.by_refill { bench.run(now, "refill", [:pumped(seconds, 0.0)]) }
       own: Stage = if brief.by_refill { :unpumped(seconds, flow) } else { :pumped(seconds, flow) }
       now += seconds + wait

@@ -22,7 +22,7 @@ fn updated_cafe() -> Text {
   bench.replay(660.0, "head2", before)
   bench.replay(840.0, "head1", "777777" + "2".repeat(12) + "1".repeat(12) + "2".repeat(18))
   for start in [720.0, 960.0, 1080.0, 1200.0, 2001.0] { bench.replay(start, "head1", after) }
-  for start in [613.0, 849.0] { bench.replay(start, "refill", "0".repeat(12)) }
+  for start in [613.0, 849.0] { bench.pump(start, start + 6.0, "refill") }
   bench.log().replace("1970-01-01T00", "2027-01-08T07")
 }
 

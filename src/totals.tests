@@ -1,7 +1,7 @@
 // The totals add up, for the whole log and for any stretch.
 import server/scenarios
 import ./report { EffectsOptions, write }
-import ./testing/bench { Bench, Cut, Nudge, recorded, shot }
+import ./testing/bench { Bench, Cut, Nudge, halves, recorded, shot }
 import ./testing/command { report_on, with_tool }
 import ./testing/noise { Gap, Noise }
 import ./testing/printed { number_from_end, rows_of, section }
@@ -89,7 +89,7 @@ test "the rows for a stretch's ends give their ml by --ml-per-pulse" with scenar
     for (start, length) in [(0.0, 3), (100.0, 27), (200.0, 27)] {
       bench.pump(start, start + F64(length), "head1")
       for half in 1..=2 * length {
-        bench.note(start + F64(half) / 2.0, "flow head1 {if half <= 6 { 14 } else { 3 }}")
+        bench.note(start + halves(half), "flow head1 {if half <= 6 { 14 } else { 3 }}")
       }
     }
 

@@ -23,7 +23,9 @@ fn ms(seconds: F64) -> Int {
   (seconds * 1000.0).round().to_int() else panic("a test's time fits")
 }
 
+// The seconds in this many quarters, or halves, of a second.
 pub fn quarters(count: Int) -> F64 { F64(count) / 4.0 }
+pub fn halves(count: Int) -> F64 { F64(count) / 2.0 }
 
 pub fn Bench.note(edit self, seconds: F64, words: Str) { @notes.push((ms(seconds), words)) }
 
@@ -67,12 +69,8 @@ pub fn Bench.meter(edit self, seconds: F64, outlet: Str, digits: Str, period_ms:
 
 // Opens a valve with the pump on. Each digit is the meter's pulses for the next half second.
 pub fn Bench.replay(edit self, seconds: F64, outlet: Str, digits: Str) {
-  start = ms(seconds)
-  end = start + 500 * digits.size
-  @notes.push((start, "valve {outlet} open"))
   @meter(seconds, outlet, digits)
-  @notes.push((end, "valve {outlet} closed"))
-  @pump_demand.extend([(start, 1), (end, -1)])
+  @pump(seconds, seconds + halves(digits.size), outlet)
 }
 
 // A shot of 40 ml that takes this long, with one temperature sample.
