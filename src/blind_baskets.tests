@@ -3,7 +3,7 @@ import time
 import server/scenarios
 import ./machine { Machine }
 import ./report { write }
-import ./testing/bench { Bench, Stage, backflush, quarters, recorded, rinse, shot }
+import ./testing/bench { Bench, Round, Stage, backflush, quarters, recorded, rinse, shot }
 import ./testing/command { report_on, with_tool }
 import ./testing/outlines { outline }
 import ./testing/printed { number_from_end, rows_of, section }
@@ -102,26 +102,24 @@ test "a basket that fills within 7 s is never coffee, valve open or closed, besi
     busy.push((from, from + length))
   }
 
-  var opened = 0, now = 0, stages = List<Stage>(), is_full = false
-  for index, push in pushes {
+  var now = 0, rounds = List<Round>(), is_full = false
+  for push in pushes {
     fill = quarters(push.fill)
     weeping = F64(weep) / 100.0
-    stages.push(:pumped(fill, if is_full { weeping } else { F64(push.ml) / fill }))
-    stages.push(:pumped(quarters(push.stall), weeping))
+    stages: List<Stage> = [
+      :pumped(fill, if is_full { weeping } else { F64(push.ml) / fill }),
+      :pumped(quarters(push.stall), weeping),
+    ]
+    rounds.push(Round { stages, rest: quarters(push.rest), stays_open: push.stays_open })
     stopped = now + push.fill + push.stall
     now = stopped + push.rest
 
     // An open head takes in more water only if the pump has stopped, and let its pressure go.
     is_full =
       push.stays_open and (push.rest < 2 or busy.any(((from, to)) => from < now and stopped < to))
-    if push.stays_open { stages.push(:unpumped(quarters(push.rest), 0.0)) }
-    if not push.stays_open or index == pushes.size - 1 {
-      bench.run(quarters(opened), "head1", stages)
-      stages.clear()
-      opened = now
-    }
   }
 
+  bench.run_rounds("head1", rounds)
   expect rows_of(write(bench.events(), Machine {}), "Totals")[0][3..] == ["0", "0", "0.0"]
 }
 
@@ -135,17 +133,15 @@ test "however a basket leaks, a cleaning program isn't coffee if --blind-ml cove
 ) {
   fill = quarters(push.fill)
   leaking = F64(leak) / 100.0
-  round: List<Stage> = [:pumped(fill, F64(push.ml) / fill), :pumped(quarters(push.stall), leaking)]
   is_held_open = each(false, true)
-  var bench = Bench.new(), held = List<Stage>()
-  for index in 0..rounds {
-    held.extend(round + [:unpumped(quarters(push.rest), 0.0)])
-    if not is_held_open {
-      bench.run(quarters(index * (push.fill + push.stall + push.rest)), "head1", round)
-    }
+  round = Round {
+    stages: [:pumped(fill, F64(push.ml) / fill), :pumped(quarters(push.stall), leaking)],
+    rest: quarters(push.rest),
+    stays_open: is_held_open,
   }
 
-  if is_held_open { bench.run(0.0, "head1", held) }
+  var bench = Bench.new()
+  bench.run_rounds("head1", List.filled(rounds, round))
   intake = (F64(push.ml) + leaking * quarters(push.stall))
     * if is_held_open { F64(rounds) } else { 1.0 }
   report = write(bench.events(), Machine { blind_ml: intake + 0.01 })

@@ -2,7 +2,7 @@
 import server/scenarios
 import ./report { write }
 import ./testing/bench {
-  Bench, Stage, backflush, quarters, quick_pre_wet, recorded, rinse, ristretto, soaked_shot,
+  Bench, Round, Stage, backflush, quarters, quick_pre_wet, recorded, rinse, ristretto, soaked_shot,
 }
 import ./testing/command { report_on, with_tool }
 import ./testing/outlines { kinds_with_pause, timeline_of }
@@ -105,19 +105,16 @@ test "three or more tight pushes are one cleaning cycle, valve open or closed, b
   refill_opens: Quarters?,
 ) {
   pushes = first.list() + more
-  var bench = Bench.new(), opened = 0, now = 0, stages = List<Stage>()
+  var bench = Bench.new()
   if refill_opens is some(at) { bench.note(quarters(at), "valve refill open") }
-  for index, push in pushes {
-    stages.push(:pumped(3.0, F64(push.ml) / 3.0))
-    stages.push(:pumped(quarters(push.length) - 3.0, F64(push.leak) / 100.0))
-    now += push.length + push.rest
-    if push.stays_open { stages.push(:unpumped(quarters(push.rest), 0.0)) }
-    if not push.stays_open or index == pushes.size - 1 {
-      bench.run(quarters(opened), "head1", stages)
-      stages.clear()
-      opened = now
-    }
-  }
+  bench.run_rounds("head1", pushes.map(push => Round {
+    stages: [
+      :pumped(3.0, F64(push.ml) / 3.0),
+      :pumped(quarters(push.length) - 3.0, F64(push.leak) / 100.0),
+    ],
+    rest: quarters(push.rest),
+    stays_open: push.stays_open,
+  }))
 
   own = rows_of(write(bench.events(), Machine {}), "Actions").filter(row => row[2] == "head1")
   expect own.map(row => row[3..row.size - 3].join(" ")) == ["cleaning ({pushes.size} pushes)"]
@@ -137,31 +134,24 @@ test "whoever pumps briefly between tight pushes, just those are a row, and none
   more: List<Backflush>,
 ) {
   var bench = Bench.new(), now = 0.0, is_tight = List<Bool>()
-  var parts = List<(List<Stage>, F64, Bool)>()
+  var rounds = List<Round>()
   for round in first.list() + more {
     (length, rest) = (quarters(round.length), quarters(round.rest))
     now += length + rest
-    parts.push((leaking(length, 0.6) + [:unpumped(rest, 0.0)], now, round.stays_open))
+    stages = leaking(length, 0.6) + [:unpumped(rest, 0.0)]
+    rounds.push(Round { stages, stays_open: round.stays_open })
     is_tight.push(true)
     for brief in round.then {
       (seconds, wait, flow) = (quarters(brief.length), quarters(brief.rest), F64(brief.flow))
       if brief.by_refill { bench.run(now, "refill", [:pumped(seconds, 0.0)]) }
       own: Stage = if brief.by_refill { :unpumped(seconds, flow) } else { :pumped(seconds, flow) }
       now += seconds + wait
-      parts.push(([own, :unpumped(wait, 0.0)], now, brief.stays_open))
+      rounds.push(Round { stages: [own, :unpumped(wait, 0.0)], stays_open: brief.stays_open })
       is_tight.push(false)
     }
   }
 
-  var opened = 0.0, stages = List<Stage>()
-  for (part, end, stays_open) in parts {
-    stages.extend(part)
-    if stays_open and end < now { continue }
-    bench.run(opened, "head1", stages)
-    stages.clear()
-    opened = end
-  }
-
+  bench.run_rounds("head1", rounds)
   own = timeline_of(bench).actions.filter(action => action.outlet == :head(1))
   pushes = own.flat_map(action => action.openings.flat_map(opening => opening.pushes))
   expect own.count(action => action.kind is :shot) == 0

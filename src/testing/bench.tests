@@ -6,6 +6,15 @@ import ../stretches { Stretch }
 // Water moves for this many seconds, at this many ml/s.
 pub type Stage = pumped(F64, F64) | unpumped(F64, F64)
 
+fn Stage.seconds(self) -> F64 {
+  match self {
+    :pumped(seconds, _) | :unpumped(seconds, _) => seconds
+  }
+}
+
+// Some stages, and then a rest of this many seconds without the pump.
+pub data Round { stages: List<Stage>, rest: F64 = 0.0, stays_open: Bool = false }
+
 pub const shot: List<Stage> = [:pumped(3.0, 7.0), :pumped(24.0, 1.5)]
 pub const rinse: List<Stage> = [:pumped(4.0, 8.0)]
 pub const backflush: List<Stage> = [:pumped(2.0, 7.0), :pumped(6.0, 0.0)]
@@ -50,6 +59,22 @@ pub fn Bench.run(edit self, seconds: F64, outlet: Str, stages: [Stage]) {
   }
 
   @notes.push((now, "valve {outlet} closed"))
+}
+
+// Goes through the rounds one after another, from 0. An opening ends with the first round that
+// doesn't stay open, and that round's rest passes with the valve closed.
+pub fn Bench.run_rounds(edit self, outlet: Str, rounds: [Round]) {
+  var opened = 0.0, now = 0.0, stages = List<Stage>()
+  for index, round in rounds {
+    stages.extend(round.stages)
+    now += round.stages.sum(stage => stage.seconds()) + round.rest
+    if round.stays_open { stages.push(:unpumped(round.rest, 0.0)) }
+    if not round.stays_open or index == rounds.size - 1 {
+      @run(opened, outlet, stages)
+      stages.clear()
+      opened = now
+    }
+  }
 }
 
 // Opens a valve with the pump on, and leaves the meter's reports to the caller.

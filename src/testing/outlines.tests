@@ -1,5 +1,5 @@
 // Brief outlines of the actions that are recognized in a bench's log.
-import ./bench { Bench, Stage }
+import ./bench { Bench, Round, Stage }
 import ../history { History }
 import ../machine { Machine }
 import ../openings { JudgedOpening }
@@ -18,17 +18,8 @@ pub fn outline(bench: Bench) -> List<Text> {
 
 // The kinds of action that are found when these openings follow each other on one head.
 pub fn kinds_with_pause(pause: F64, openings: [List<Stage>]) -> Text {
-  var bench = Bench.new(), start = 0.0
-  for stages in openings {
-    bench.run(start, "head1", stages)
-    start += pause
-    for stage in stages {
-      match stage {
-        :pumped(seconds, _) | :unpumped(seconds, _) => start += seconds
-      }
-    }
-  }
-
+  var bench = Bench.new()
+  bench.run_rounds("head1", openings.map(stages => Round { stages, rest: pause }))
   timeline_of(bench).actions.map(action => action.kind.name).join(" ")
 }
 
