@@ -2,8 +2,9 @@
 import server/scenarios
 import ./machine { Machine }
 import ./report { EffectsOptions, write }
-import ./testing/bench { Bench, Cut, rinse, shot }
+import ./testing/bench { Bench, rinse, shot }
 import ./testing/command { report_on, with_tool }
+import ./testing/models { Cut, plain_median }
 import ./testing/printed { rows_of, section }
 import ./testing/shifts { Delay, Done, Jobs, work }
 
@@ -71,11 +72,6 @@ fn modeled_groups(own: Done, shift: [Done], long_idle: Int) -> List<Text> {
   groups + [idle]
 }
 
-fn plain_median(values: [Int]) -> F64 {
-  rising = values.sorted()
-  F64(rising[(rising.size - 1) / 2] + rising[rising.size / 2]) / 2.0
-}
-
 // Each shift is checked whole, and as a stretch from one job's start until another's.
 test "each shot is in the medians that a plain model puts it in" (
   jobs: Jobs,
@@ -104,8 +100,8 @@ test "each shot is in the medians that a plain model puts it in" (
 
     undisturbed += members.get("undisturbed")?.size else 0
     expected = members.map((group, all) => {
-      length = plain_median(all.map(done => done.job.seconds))
-      ml = plain_median(all.map(done => done.job.pulses)) / 2.0
+      length = plain_median(all.map(done => F64(done.job.seconds))) else panic("it has a shot")
+      ml = plain_median(all.map(done => F64(done.job.pulses) / 2.0)) else panic("it has a shot")
       "{group} {all.size} {length.to_fixed(1)} {ml.to_fixed(1)}"
     })
 

@@ -1,6 +1,7 @@
 // Generated shifts, whose printed effects are checked against a plain model.
 import time
-import ./testing/bench { Bench, Cut, Stage, rinse }
+import ./testing/bench { Bench, Stage, rinse }
+import ./testing/models { Cut, plain_median }
 import ./machine { Machine }
 import ./report { EffectsOptions }
 import ./effects
@@ -107,12 +108,6 @@ fn Shift.brew(edit self, head: Head, recipe: Recipe, twists: [Twist]) {
     causes: cause_order.filter(cause => causes.has(cause)),
     figures: [flow, F64(seconds), degrees],
   })
-}
-
-fn plain_median(values: [F64]) -> F64? {
-  if values.is_empty() { return none }
-  rising = values.sorted_by(value => value)
-  (rising[(values.size - 1) / 2] + rising[values.size / 2]) / 2.0
 }
 
 fn modeled_peers(shot: Made, made: [Made], window: Minutes) -> List<Made> {

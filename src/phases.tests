@@ -1,6 +1,6 @@
 // A shot's phases, and its fill. Soaks that a neighbor pumps through are in neighbor_soaks.tests.
 import server/scenarios
-import ./testing/bench { Bench, Stage, quarters, recorded, shot }
+import ./testing/bench { Bench, Stage, opening_with, quarters, recorded, shot }
 import ./testing/command { report_on, with_tool }
 import ./testing/outlines { phases_in }
 import ./testing/printed { section }
@@ -132,14 +132,8 @@ test "however a fill is slowed, and however often the meter reports, none of it 
 
 // The tenths of a second at which a fill ends, in a push from 0 with these reports.
 fn fill_tenths(reports: [(Int, Int)], length: Int, machine: Machine = Machine {}) -> Int? {
-  push = Span { start: Moment.from_ms(0), end: Moment.from_ms(100 * length) }
-  readings = reports.map(((at, pulses)) => Reading {
-    line: 1,
-    at: Moment.from_ms(100 * at),
-    pulses: u16(pulses),
-  })
-
-  fill_end(Opening { line: 1, span: push, readings }, push, machine).map(end => end.ms() / 100)
+  opening = opening_with(reports.map(((at, pulses)) => (100 * at, pulses)), 100 * length)
+  fill_end(opening, opening.span, machine).map(end => end.ms() / 100)
 }
 
 test "a fill gains 1 ml and two pulses, and ends in the first half" {

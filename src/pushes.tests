@@ -1,6 +1,6 @@
 // How a push's end is judged, whatever its meter's clock. See also late_neighbors.tests.
 import server/scenarios
-import ./testing/bench { Bench, recorded, rinse, shot }
+import ./testing/bench { Bench, opening_with, recorded, rinse, shot }
 import ./testing/command { report_on, with_tool }
 import ./testing/outlines { first_opening }
 import ./testing/printed { section }
@@ -50,10 +50,8 @@ test "a steady rinse is free whatever its meter's clock, even if a late neighbor
 
 // The pace of a push from 0 with these reports, each a time in milliseconds and its pulses.
 fn pace_with(reports: [(Int, Int)], end: Int, machine: Machine = Machine {}) -> Pace {
-  readings =
-    reports.map(((at, pulses)) => Reading { line: 1, at: Moment.from_ms(at), pulses: u16(pulses) })
-  push = Span { start: Moment.from_ms(0), end: Moment.from_ms(end) }
-  final_pace(Opening { line: 1, span: push, readings }, push, machine)
+  opening = opening_with(reports, end)
+  final_pace(opening, opening.span, machine)
 }
 
 test "a push is free if a report came in its last 0.5 s, and its reports show 4.5 ml/s" {

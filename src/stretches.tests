@@ -4,8 +4,9 @@ import server/scenarios { CommandResult, run_command }
 import ./actions { Kind }
 import ./machine { Machine }
 import ./report { write }
-import ./testing/bench { Bench, Cut, Nudge, calm_shot }
+import ./testing/bench { Bench, calm_shot }
 import ./testing/command { with_tool }
+import ./testing/models { Cut, Nudge }
 import ./testing/printed { number_from_end, rows_of }
 import ./testing/shifts { Jobs, modeled_actions, perform, work }
 

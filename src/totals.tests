@@ -1,8 +1,9 @@
 // The totals add up, for the whole log and for any stretch.
 import server/scenarios
 import ./report { EffectsOptions, write }
-import ./testing/bench { Bench, Cut, Nudge, halves, recorded, shot }
+import ./testing/bench { Bench, halves, recorded, shot }
 import ./testing/command { report_on, with_tool }
+import ./testing/models { Cut, Nudge }
 import ./testing/noise { Gap, Noise }
 import ./testing/printed { number_from_end, rows_of, section }
 import ./testing/shifts { perform }

@@ -1,7 +1,8 @@
 // A make-believe machine for the tests. It's told what the barista does, and writes the log.
 import time
 import ../events { Event, EventLog }
-import ../stretches { Stretch }
+import ../history { Opening, Reading }
+import ../spans { Span }
 
 // Water moves for this many seconds, at this many ml/s.
 pub type Stage = pumped(F64, F64) | unpumped(F64, F64)
@@ -139,21 +140,10 @@ pub fn Bench.events(self) -> List<Event> {
   parsed.events
 }
 
-// The plain models' version of a stretch, in milliseconds.
-pub data Cut { from: Int? = none, until: Int? = none }
-
-// How many milliseconds a stretch's end misses an event by.
-pub type Nudge = Int where -1 <= it <= 1
-
-// Picks two of these times. If they're the same, the later end is open.
-pub fn Cut.among(times: [Int], picks: (Size, Size)) -> Cut {
-  first = times[picks.0 % times.size]
-  second = times[times.size - 1 - picks.1 % times.size]
-  Cut { from: min(first, second), until: if first == second { none } else { max(first, second) } }
-}
-
-pub fn Cut.keeps(self, at: Int) -> Bool { (@from else at) <= at < (@until else at + 1) }
-
-pub fn Cut.stretch(self) -> Stretch {
-  Stretch { from: @from.map(at => Moment.from_ms(at)), until: @until.map(at => Moment.from_ms(at)) }
+// An opening from 0 until `end`, with no log. Each report is a time and its pulses. All times are
+// in milliseconds.
+pub fn opening_with(reports: [(Int, Int)], end: Int) -> Opening {
+  readings =
+    reports.map(((at, pulses)) => Reading { line: 1, at: Moment.from_ms(at), pulses: u16(pulses) })
+  Opening { line: 1, span: Span { start: Moment.epoch(), end: Moment.from_ms(end) }, readings }
 }
