@@ -5,6 +5,7 @@ import ./testing/bench {
   soaked_shot,
 }
 import ./testing/command { report_on, with_tool }
+import ./testing/meters { rush, steady }
 import ./testing/outlines { kinds_with_pause, outline, timeline_of }
 import ./testing/printed { section }
 
@@ -189,7 +190,7 @@ test "when a short shot gives way, its first opening is listed by itself, even i
 
 test "a ristretto whose valve closes for the soak is one shot" with scenarios {
   with_tool(() => {
-    bench = recorded([(0.0, "head1", "777777"), (8.0, "head1", "1".repeat(44))])
+    bench = recorded([(0.0, "head1", rush), (8.0, "head1", steady(22.0, 1.0))])
     report = report_on(bench)
     expect section(report, "Actions") == """
           start                     outlet  action  seconds  pulses  line
@@ -240,9 +241,9 @@ test "a ristretto is one shot though its pump starts 1 s after its valve" with s
 test "a small rinse, a gentle pre-wet and an extraction are a rinse and one shot" with scenarios {
   with_tool(() => {
     bench = recorded([
-      (5.0, "head1", "8888"),
-      (14.0, "head1", "2".repeat(22)),
-      (30.0, "head1", "12".repeat(24)),
+      (5.0, "head1", steady(2.0, 8.0)),
+      (14.0, "head1", steady(11.0, 2.0)),
+      (30.0, "head1", steady(24.0, 1.5)),
     ])
     report = report_on(bench)
     expect section(report, "Actions") == """

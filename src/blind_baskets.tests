@@ -5,6 +5,7 @@ import ./machine { Machine }
 import ./report { write }
 import ./testing/bench { Bench, Round, Stage, backflush, quarters, recorded, rinse, shot }
 import ./testing/command { report_on, with_tool }
+import ./testing/meters { steady }
 import ./testing/outlines { outline }
 import ./testing/printed { number_from_end, rows_of, section }
 
@@ -151,7 +152,11 @@ test "however a basket leaks, a cleaning program isn't coffee if --blind-ml cove
 test "a basket that weeps at 0.2 ml/s is cleaned, wherever its drips fall" {
   var bench = Bench.new()
   for round in 0..5 {
-    bench.replay(25.0 * F64(round), "head1", "888888" + "00001".repeat(6)[round..round + 24])
+    bench.replay(
+      25.0 * F64(round),
+      "head1",
+      steady(3.0, 8.0) + steady(15.0, 0.2)[round..round + 24],
+    )
   }
 
   report = write(bench.events(), Machine { blind_ml: each(25.0, 26.5) })
@@ -188,7 +193,7 @@ test "on a fine or a coarse meter, a weep is cleaning and a trickle is coffee" (
 
 test "two long pushes against a leaking blind basket aren't a shot" with scenarios {
   with_tool(() => {
-    leaking = "6666" + "00101".repeat(4)
+    leaking = steady(2.0, 6.0) + steady(10.0, 0.4)
     report = report_on(recorded([(0.0, "head1", leaking), (17.0, "head1", leaking)]))
     expect section(report, "Actions") == """
           start                     outlet  action   seconds  pulses  line

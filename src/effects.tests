@@ -2,12 +2,17 @@
 import server/scenarios { run_command, write_file }
 import ./testing/bench { Bench, halves, recorded }
 import ./testing/command { report_on, with_tool }
+import ./testing/meters { rush, steady }
 import ./testing/printed { section }
 
-// Each row has a shot's start, its head, its pulses after a 3 s fill, and any temperature.
-fn brewed(rows: [(F64, Text, Text, F64?)]) -> Bench {
-  var bench = recorded(rows.map(((start, head, digits, _)) => (start, head, "777777{digits}")))
-  for (start, head, _, sample) in rows {
+// Each row has a shot's start, its head, the seconds and the ml of its extraction after a 3 s fill,
+// and any temperature.
+fn brewed(rows: [(F64, Text, F64, F64, F64?)]) -> Bench {
+  var bench = recorded(rows.map(((start, head, seconds, ml, _)) => {
+    (start, head, rush + steady(seconds, ml / seconds))
+  }))
+
+  for (start, head, _, _, sample) in rows {
     if sample is some(degrees) { bench.note(start + 10.0, "temp {head} {degrees}") }
   }
 
@@ -17,16 +22,16 @@ fn brewed(rows: [(F64, Text, Text, F64?)]) -> Bench {
 // Only the smaller, slower shots are made while milk is steamed.
 fn two_recipes() -> Bench {
   var bench = brewed([
-    (0.0, "head1", "12212221221222122122212221221222122122212212221222", 92.0),
-    (120.0, "head1", "12212221221222122122212221221222122122212212221222", 92.6),
-    (240.0, "head1", "11111111121111111121111111112111111112", 92.4),
-    (360.0, "head1", "1212212212212212212212212212122122122122122122122122", 92.8),
-    (480.0, "head1", "1111111111111111111211111111111111111112", 92.6),
-    (600.0, "head1", "1111111111111111111211111111111111111112", 91.9),
-    (720.0, "head1", "122212222122221222212222122212222122221222212222", 92.4),
-    (840.0, "head1", "111111111111111111111111111111111111111111", 92.8),
-    (960.0, "head1", "112121211212121121212112121212112121211212121121212112121212", 92.4),
-    (1080.0, "head1", "1111111111111111111211111111111111111112", none),
+    (0.0, "head1", 25.0, 43.0, 92.0),
+    (120.0, "head1", 25.0, 43.0, 92.6),
+    (240.0, "head1", 19.0, 21.0, 92.4),
+    (360.0, "head1", 26.0, 43.0, 92.8),
+    (480.0, "head1", 20.0, 21.0, 92.6),
+    (600.0, "head1", 20.0, 21.0, 91.9),
+    (720.0, "head1", 24.0, 43.0, 92.4),
+    (840.0, "head1", 21.0, 21.0, 92.8),
+    (960.0, "head1", 30.0, 43.0, 92.4),
+    (1080.0, "head1", 20.0, 21.0, none),
   ])
   for start in [605.0, 1085.0] { bench.run(start, "wand1", [:unpumped(15.0, 0.0)]) }
   bench.run(968.0, "refill", [:pumped(8.0, 0.0)])
@@ -36,16 +41,16 @@ fn two_recipes() -> Bench {
 // The shots' water is near the limits for peers, one has a pre-wet, and none has a temperature.
 fn scattered_shots() -> Bench {
   var bench = brewed([
-    (0.0, "head1", "1121212121121212121211212121211212121212", none),
-    (60.0, "head1", "1221221222122122212212212221221222", none),
-    (120.0, "head1", "1221221222122122122212212212221221221222", none),
-    (180.0, "head1", "112112121121121211212112112121121121211212", none),
-    (240.0, "head1", "1221222122122212221221222122212212221222", none),
-    (360.0, "head1", "11111111111111111111111111121111111111111111111111111112", none),
-    (420.0, "head1", "1111121111121111121111211111211111211112", none),
-    (480.0, "head1", "121221212212122121221212212122", none),
-    (540.0, "head1", "11121121121121121121121112112112112112112112", none),
-    (660.0, "head1", "1111111121111111121111111211111111211111111211111112", none),
+    (0.0, "head1", 20.0, 29.0, none),
+    (60.0, "head1", 17.0, 29.0, none),
+    (120.0, "head1", 20.0, 34.0, none),
+    (180.0, "head1", 21.0, 29.0, none),
+    (240.0, "head1", 20.0, 34.5, none),
+    (360.0, "head1", 28.0, 29.0, none),
+    (420.0, "head1", 20.0, 23.5, none),
+    (480.0, "head1", 15.0, 24.0, none),
+    (540.0, "head1", 22.0, 29.0, none),
+    (660.0, "head1", 26.0, 29.0, none),
   ])
   bench.run(300.0, "head1", [:pumped(3.0, 7.0), :unpumped(4.0, 0.0), :pumped(20.0, 1.45)])
   bench.run(366.0, "refill", [:pumped(8.0, 0.0)])
@@ -54,26 +59,26 @@ fn scattered_shots() -> Bench {
 
 fn many_causes() -> Bench {
   var bench = brewed([
-    (0.0, "head2", "1121212121121212121211212121211212121212", 92.0),
-    (60.0, "head10", "1121212121121212121211212121211212121212", 92.0),
-    (120.0, "head2", "1121212121121212121211212121211212121212", 92.0),
-    (180.0, "head10", "1121212121121212121211212121211212121212", 92.0),
-    (240.0, "head2", "1121212121121212121211212121211212121212", 92.4),
-    (300.0, "head10", "1121212121121212121211212121211212121212", 92.4),
-    (360.0, "head2", "1121212121121212121211212121211212121212", 93.0),
-    (420.0, "head10", "1121212121121212121211212121211212121212", 93.0),
-    (480.0, "head2", "1112111211121112111211211121112111211121112112", 92.2),
-    (485.0, "head10", "1112111211121112111211211121112111211121112112", 92.4),
-    (600.0, "head2", "11111121111121111121111121111112111112111112111112", 91.4),
-    (720.0, "head2", "112112121121121211212112112121121121211212", 92.4),
-    (1500.0, "head2", "1221221222122122212212212221221222", 94.0),
-    (1620.0, "head10", "1121212121121212121211212121211212121212", 92.8),
+    (0.0, "head2", 20.0, 29.0, 92.0),
+    (60.0, "head10", 20.0, 29.0, 92.0),
+    (120.0, "head2", 20.0, 29.0, 92.0),
+    (180.0, "head10", 20.0, 29.0, 92.0),
+    (240.0, "head2", 20.0, 29.0, 92.4),
+    (300.0, "head10", 20.0, 29.0, 92.4),
+    (360.0, "head2", 20.0, 29.0, 93.0),
+    (420.0, "head10", 20.0, 29.0, 93.0),
+    (480.0, "head2", 23.0, 29.0, 92.2),
+    (485.0, "head10", 23.0, 29.0, 92.4),
+    (600.0, "head2", 25.0, 29.0, 91.4),
+    (720.0, "head2", 21.0, 29.0, 92.4),
+    (1500.0, "head2", 17.0, 29.0, 94.0),
+    (1620.0, "head10", 20.0, 29.0, 92.8),
   ])
   bench.run(602.0, "wand1", [:unpumped(10.0, 0.0)])
   bench.run(615.0, "refill", [:pumped(5.0, 0.0)])
   for half in 1..=6 { bench.note(725.0 + halves(half), "flow head10 7") }
   bench.note(728.0, "valve head10 closed")
-  bench.replay(1600.0, "head10", "777777")
+  bench.replay(1600.0, "head10", rush)
   bench
 }
 
@@ -95,13 +100,13 @@ test "against its own recipe's shots, steaming costs no flow" with scenarios {
 
 test "a refill that only slows a shot's fill doesn't change its extraction" with scenarios {
   with_tool(() => {
-    extraction = "12".repeat(28)
+    extraction = steady(28.0, 1.5)
     var bench = recorded([
-      (0.0, "head1", "777777"),
-      (100.0, "head1", "666666{extraction}"),
-      (200.0, "head1", "666666{extraction}"),
-      (300.0, "head1", "666666{extraction}"),
-      (400.0, "head1", "333333333333{extraction}"),
+      (0.0, "head1", rush),
+      (100.0, "head1", steady(3.0, 6.0) + extraction),
+      (200.0, "head1", steady(3.0, 6.0) + extraction),
+      (300.0, "head1", steady(3.0, 6.0) + extraction),
+      (400.0, "head1", steady(6.0, 3.0) + extraction),
     ])
     bench.pump(400.0, 406.0, "refill")
     expect effects_on("head1", bench) == """
@@ -228,7 +233,7 @@ test "shots whose figures print the same are ranked by number" with scenarios {
 
 test "with no shots, --effects prints no head's table" with scenarios {
   with_tool(() => {
-    write_file("log", recorded([(0.0, "head1", "777777")]).log())
+    write_file("log", recorded([(0.0, "head1", rush)]).log())
     expect run_command("--effects log").stdout == """
       Worst shots by flow
         none

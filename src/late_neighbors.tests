@@ -4,6 +4,7 @@ import ./machine { Machine }
 import ./pushes { Pace }
 import ./testing/bench { Bench, halves, quick_pre_wet, recorded }
 import ./testing/command { report_on, with_tool }
+import ./testing/meters { rush, silence, steady, usual_shot }
 import ./testing/outlines { first_opening, outline }
 import ./testing/printed { section }
 
@@ -65,7 +66,8 @@ test "a push among any neighbors is judged as a plain model does" (
   stages: [(Halves, Flow); 3],
   others: List<(Other, Halves, Halves)>,
 ) {
-  digits = digits_of(stages.map(((length, flow)) => (Int(length), Int(flow)))) + each("", "000000")
+  digits =
+    digits_of(stages.map(((length, flow)) => (Int(length), Int(flow)))) + each("", silence(3.0))
 
   // Each outlet's openings are laid out backward from just after the push's end.
   var bench = Bench.new(), before = [digits.size + 4; 3], openings = List<(Other, Int, Int)>()
@@ -150,7 +152,8 @@ test "a starved shot keeps its soak, but a short one needs its own 25 ml first" 
 
 test "a shot that a refill starves at its end is a disturbed shot" with scenarios {
   with_tool(() => {
-    var bench = recorded([(0.0, "head1", "777777" + "12".repeat(24) + "0010000100")])
+    starved = "0010000100"  // These are 5 s at 0.2 ml/s.
+    var bench = recorded([(0.0, "head1", usual_shot + starved)])
     bench.pump(27.0, 34.0, "refill")
     report = report_on(bench)
     expect section(report, "Actions") == """
@@ -176,7 +179,7 @@ test "a shot that a refill starves at its end is a disturbed shot" with scenario
 
 test "a rinse that a refill slows at its end is still a rinse" with scenarios {
   with_tool(() => {
-    var bench = recorded([(0.0, "head1", "7".repeat(16) + "4".repeat(8))])
+    var bench = recorded([(0.0, "head1", steady(8.0, 7.0) + steady(4.0, 4.0))])
     bench.pump(8.0, 14.0, "refill")
     expect section(report_on(bench), "Actions") == """
           start                     outlet  action  seconds  pulses  line
@@ -188,7 +191,7 @@ test "a rinse that a refill slows at its end is still a rinse" with scenarios {
 
 test "a refill doesn't excuse a push that had shown no coffee, or had stopped" with scenarios {
   with_tool(() => {
-    backflushed = "777777" + "0".repeat(22)
+    backflushed = rush + silence(11.0)
     var cleaning = recorded([(0.0, "head1", backflushed), (24.0, "head1", backflushed)])
     cleaning.pump(2.0, 15.0, "refill")
     cleaning.pump(34.0, 40.0, "refill")
@@ -199,7 +202,7 @@ test "a refill doesn't excuse a push that had shown no coffee, or had stopped" w
       #3  1970-01-01T00:00:34.000Z  refill  refill                   6.0       0    22
       """
 
-    var choked = recorded([(0.0, "head1", "777777" + "1".repeat(16) + "0".repeat(20))])
+    var choked = recorded([(0.0, "head1", rush + steady(8.0, 1.0) + silence(10.0))])
     choked.pump(17.0, 23.0, "refill")
     expect section(report_on(choked), "Actions") == """
           start                     outlet  action   seconds  pulses  line
@@ -211,7 +214,7 @@ test "a refill doesn't excuse a push that had shown no coffee, or had stopped" w
 
 test "a shot isn't taken for a rinse because another head starts during its fill" with scenarios {
   with_tool(() => {
-    brewed = "777777" + "12".repeat(24)
+    brewed = usual_shot
     expect section(report_on(recorded([(0.0, "head1", brewed), (2.0, "head2", brewed)])), "Actions")
       == """
             start                     outlet  action  seconds  pulses  line

@@ -4,6 +4,7 @@ import ./machine { Machine }
 import ./report { write }
 import ./testing/bench { Bench, recorded, rinse, shot }
 import ./testing/command { report_on, with_tool }
+import ./testing/meters { rush, steady, usual_shot }
 import ./testing/printed { rows_of, section }
 
 test "two shots that a gap in the log runs together aren't one undisturbed shot" {
@@ -26,10 +27,10 @@ test "two shots that a lost closing joins aren't coffee, though another head kee
 test "a shot beside a head whose opening was lost is overlapped" with scenarios {
   with_tool(() => {
     var bench = recorded([
-      (5.0, "head1", "8888"),
-      (75.0, "head1", "777777" + "12".repeat(24)),
-      (135.0, "head1", "777777" + "1".repeat(52)),
-      (140.0, "head2", "55555555" + "12".repeat(24)),
+      (5.0, "head1", steady(2.0, 8.0)),
+      (75.0, "head1", usual_shot),
+      (135.0, "head1", rush + steady(26.0, 1.0)),
+      (140.0, "head2", steady(4.0, 5.0) + steady(24.0, 1.5)),
     ])
     bench.notes.retain(note => note.1 != "valve head2 open")
     report = report_on(bench)

@@ -2,6 +2,7 @@
 import server/scenarios { CommandResult, run_command, write_file }
 import ./testing/bench { Bench, recorded }
 import ./testing/command { report_on, with_tool }
+import ./testing/meters { rush, steady }
 import ./testing/printed { section }
 
 test "the options change what is recognized" with scenarios {
@@ -19,13 +20,13 @@ test "the options change what is recognized" with scenarios {
 
 test "--long-idle and --longest-soak set how long an idle and a closed soak are" with scenarios {
   with_tool(() => {
-    extraction = "12".repeat(24)
+    extraction = steady(24.0, 1.5)
     bench = recorded([
-      (330.0, "head1", "777777"),
-      (360.0, "head1", "777777" + extraction),
-      (420.0, "head1", "7777"),
+      (330.0, "head1", rush),
+      (360.0, "head1", rush + extraction),
+      (420.0, "head1", steady(2.0, 7.0)),
       (434.0, "head1", extraction),
-      (758.0, "head1", "777777" + extraction),
+      (758.0, "head1", rush + extraction),
     ])
     expect report_on(bench, "--long-idle 5m --longest-soak 12s") == """
       Actions
@@ -82,10 +83,10 @@ test "--long-idle and --longest-soak set how long an idle and a closed soak are"
 test "--free-flow sets what is a rinse, and what is fast enough for a fill" with scenarios {
   with_tool(() => {
     bench = recorded([
-      (0.0, "head1", "777777"),
-      (60.0, "head1", "9999" + "5".repeat(24)),
-      (120.0, "head1", "3".repeat(12) + "12".repeat(24)),
-      (180.0, "head1", "6".repeat(24)),
+      (0.0, "head1", rush),
+      (60.0, "head1", steady(2.0, 9.0) + steady(12.0, 5.0)),
+      (120.0, "head1", steady(6.0, 3.0) + steady(24.0, 1.5)),
+      (180.0, "head1", steady(12.0, 6.0)),
     ])
     expect report_on(bench, "--free-flow 6") == """
       Actions
@@ -145,7 +146,7 @@ test "a log that can't be trusted gets no report" with scenarios {
 
 test "a log with bare CR line ends and a comment first is damaged, not empty" with scenarios {
   with_tool(() => {
-    log = "# bar machine\n" + recorded([(5.0, "head1", "8888")]).log()
+    log = "# bar machine\n" + recorded([(5.0, "head1", steady(2.0, 8.0))]).log()
     expect run_command("-", input: log.replace("\n", "\r")) == CommandResult {
       exit_code: 1,
       stderr: "shots: line 1: a comment goes on after a CR; lines must end with LF or CR LF\n",

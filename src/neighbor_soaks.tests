@@ -2,6 +2,7 @@
 import server/scenarios
 import ./testing/bench { Bench, halves, recorded }
 import ./testing/command { report_on, with_tool }
+import ./testing/meters { rush, silence, steady }
 import ./testing/outlines { phases_in }
 import ./testing/printed { section }
 
@@ -16,7 +17,7 @@ test "a neighbor that pumps until an open soak ends, from any time, changes no p
   lead: Halves,
   overrun: Halves,
 ) {
-  fill = each("", "555")
+  fill = each("", steady(1.5, 5.0))
   (wetted, resumed) = (halves(wetting), halves(wetting + soak))
   var bench = Bench.new()
   bench.run(0.0, "head1", [
@@ -24,7 +25,8 @@ test "a neighbor that pumps until an open soak ends, from any time, changes no p
     :unpumped(resumed - wetted, 0.0),
     :pumped(halves(fill.size) + 26.0, 0.0),
   ])
-  bench.meter(0.0, "head1", "5".repeat(wetting) + "0".repeat(soak) + fill + "12".repeat(26))
+  digits = steady(wetted, 5.0) + silence(halves(soak)) + fill + steady(26.0, 1.5)
+  bench.meter(0.0, "head1", digits)
   bench.pump(resumed - halves(1 + lead), resumed + halves(overrun), each("refill", "head2"))
   expect phases_in(bench)
     == "pre-wet {wetted} {5 * wetting}, soak {resumed - wetted} 0, "
@@ -34,20 +36,22 @@ test "a neighbor that pumps until an open soak ends, from any time, changes no p
 // The phases of one push with these pulses and then 20 s at 2 ml/s, while a neighbor is open.
 fn phases_beside(digits: Str, from: F64, to: F64, neighbor: Str = "refill") -> Text {
   var bench = Bench.new()
-  bench.replay(0.0, "head1", digits + "2".repeat(40))
+  bench.replay(0.0, "head1", digits + steady(20.0, 2.0))
   bench.pump(from, to, neighbor)
   phases_in(bench)
 }
 
 test "a wait under the pump is a soak if it lasts 3 s, and begins with at most 25 ml passed" {
-  expect phases_beside("999995" + "00000", 0.0, 30.0)
+  just_25_ml = steady(2.5, 9.0) + steady(0.5, 5.0)
+  over_25_ml = steady(2.5, 9.0) + steady(0.5, 6.0)
+  expect phases_beside(just_25_ml + silence(2.5), 0.0, 30.0)
     == "pre-wet 3 50, soak 2.5 0, extraction 20 80"
-  expect phases_beside("999995" + "0000", 0.0, 30.0) == "fill 3 50, extraction 22 80"
-  expect phases_beside("999996" + "00000", 0.0, 30.0) == "fill 3 51, extraction 22.5 80"
+  expect phases_beside(just_25_ml + silence(2.0), 0.0, 30.0) == "fill 3 50, extraction 22 80"
+  expect phases_beside(over_25_ml + silence(2.5), 0.0, 30.0) == "fill 3 51, extraction 22.5 80"
 }
 
 test "a wait under the pump is a soak only if another head or the refill is open for some of it" {
-  digits = "777777" + "0".repeat(10)
+  digits = rush + silence(5.0)
   for (from, to) in [(0.0, 3.001), (7.999, 12.0), (5.0, 5.001)] {
     expect phases_beside(digits, from, to) == "pre-wet 3 42, soak 5 0, extraction 20 80"
   }
@@ -60,13 +64,13 @@ test "a wait under the pump is a soak only if another head or the refill is open
 }
 
 test "of two soaks that a neighbor pumps through, only the last counts" {
-  digits = "77" + "0".repeat(10) + "77" + "0".repeat(10)
+  digits = steady(1.0, 7.0) + silence(5.0) + steady(1.0, 7.0) + silence(5.0)
   expect phases_beside(digits, 0.0, 30.0) == "pre-wet 7 28, soak 5 0, extraction 20 80"
   expect phases_beside(digits, 0.0, 7.0) == "pre-wet 1 14, soak 5 0, fill 1 14, extraction 25 80"
 }
 
 test "the wait for an opening's first report is no soak" {
-  expect phases_beside("0".repeat(10), 0.0, 30.0) == "extraction 25 80"
+  expect phases_beside(silence(5.0), 0.0, 30.0) == "extraction 25 80"
 }
 
 test "a wait that ends after the main push is no soak" {
@@ -78,12 +82,13 @@ test "a wait that ends after the main push is no soak" {
 
 test "a pre-wet whose valve closed counts toward the 25 ml that may pass before a pumped soak" {
   var bench = Bench.new()
-  pre_wet = each("9999", "99991")
+  extra_pulse = each("", "1")
+  pre_wet = steady(2.0, 9.0) + extra_pulse
   bench.replay(3.0 - halves(pre_wet.size), "head1", pre_wet)
-  bench.replay(5.0, "head1", "77" + "0".repeat(10) + "2".repeat(40))
+  bench.replay(5.0, "head1", steady(1.0, 7.0) + silence(5.0) + steady(20.0, 2.0))
   bench.pump(6.0, 11.0, "refill")
   expect phases_in(bench)
-    == if pre_wet == "9999" {
+    == if extra_pulse == "" {
       "pre-wet 2 36, soak 2 0, pre-wet 1 14, soak 5 0, extraction 20 80"
     } else {
       "pre-wet 2.5 37, soak 2 0, fill 1 14, extraction 25 80"
@@ -93,22 +98,26 @@ test "a pre-wet whose valve closed counts toward the 25 ml that may pass before 
 test "a soak may follow water that came before the pump, with no pre-wet" {
   var bench = Bench.new()
   bench.run(0.0, "head1", [:unpumped(4.0, 2.0), :unpumped(6.0, 0.0), :pumped(20.0, 0.0)])
-  bench.meter(10.0, "head1", "2".repeat(40))
+  bench.meter(10.0, "head1", steady(20.0, 2.0))
   bench.pump(6.0, 10.0, "refill")
   expect phases_in(bench) == "before pump 6 16, soak 4 0, extraction 20 80"
 }
 
 test "a soak stays a soak though a refill pumps until it ends" with scenarios {
   with_tool(() => {
-    extraction = "12".repeat(28)
-    var bench = recorded([(0.0, "head1", "777777")])
+    extraction = steady(28.0, 1.5)
+    var bench = recorded([(0.0, "head1", rush)])
     for start in [100.0, 200.0, 300.0] {
       bench.run(start, "head1", [:pumped(3.0, 0.0), :unpumped(10.0, 0.0), :pumped(28.0, 0.0)])
-      bench.meter(start, "head1", "666666" + "0".repeat(20) + extraction)
+      bench.meter(start, "head1", steady(3.0, 6.0) + silence(10.0) + extraction)
     }
 
     // This shot has passed too much water for its wait to be a soak.
-    bench.replay(400.0, "head1", "666666" + "12".repeat(6) + "0".repeat(8) + "12".repeat(22))
+    bench.replay(
+      400.0,
+      "head1",
+      steady(3.0, 6.0) + steady(6.0, 1.5) + silence(4.0) + steady(22.0, 1.5),
+    )
     for (from, to) in [(205.0, 213.0), (302.0, 314.0), (409.0, 413.0)] {
       bench.pump(from, to, "refill")
     }
@@ -143,11 +152,11 @@ test "a soak stays a soak though a refill pumps until it ends" with scenarios {
 
 test "--blind-ml sets how much water may pass before a soak under the pump" with scenarios {
   with_tool(() => {
-    rest = "0".repeat(12) + "12".repeat(24)
+    rest = silence(6.0) + steady(24.0, 1.5)
     var bench = recorded([
-      (0.0, "head1", "777777"),
-      (100.0, "head1", "7".repeat(8) + rest),
-      (200.0, "head1", "8".repeat(6) + "55" + rest),
+      (0.0, "head1", rush),
+      (100.0, "head1", steady(4.0, 7.0) + rest),
+      (200.0, "head1", steady(3.0, 8.0) + steady(1.0, 5.0) + rest),
     ])
     for start in [103.0, 203.0] { bench.pump(start, start + 8.0, "refill") }
     expect report_on(bench, "--blind-ml 28") == """

@@ -2,6 +2,7 @@
 import server/scenarios
 import ./testing/bench { Bench, Stage, opening_with, quarters, recorded, shot }
 import ./testing/command { report_on, with_tool }
+import ./testing/meters { rush, steady }
 import ./testing/outlines { phases_in }
 import ./testing/printed { section }
 import ./timeline { Timeline }
@@ -255,9 +256,9 @@ test "a late fill and one on a meter's own clock are whole, and a fast shot has 
     with scenarios {
   with_tool(() => {
     var bench = recorded([
-      (0.0, "head1", "777777"),
-      (100.0, "head1", "1".repeat(12) + "6666" + "12".repeat(24)),
-      (200.0, "head1", "3".repeat(40)),
+      (0.0, "head1", rush),
+      (100.0, "head1", steady(6.0, 1.0) + steady(2.0, 6.0) + steady(24.0, 1.5)),
+      (200.0, "head1", steady(20.0, 3.0)),
     ])
     bench.meter(300.0, "head1", "4".repeat(10) + "1".repeat(60), period_ms: 400)
     bench.pump(300.0, 328.0, "head1")

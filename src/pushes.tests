@@ -2,6 +2,7 @@
 import server/scenarios
 import ./testing/bench { Bench, opening_with, recorded, rinse, shot }
 import ./testing/command { report_on, with_tool }
+import ./testing/meters { rush, silence, steady }
 import ./testing/outlines { first_opening }
 import ./testing/printed { section }
 
@@ -72,8 +73,10 @@ test "a stall is still blocked, however little --free-flow asks" {
 
 test "a rinse that ends between two reports isn't the next shot's pre-wet" with scenarios {
   with_tool(() => {
-    var bench = recorded([(12.0, "head1", "777777" + "12".repeat(25))])
+    var bench = recorded([(12.0, "head1", rush + steady(25.0, 1.5))])
     bench.pump(0.0, 4.08, "head1")
+
+    // This is 6 ml/s throughout, on a meter whose clock is 0.1 s behind the valve's.
     bench.meter(-0.4, "head1", "166666665")
     report = report_on(bench)
     expect section(report, "Actions") == """
@@ -92,8 +95,10 @@ test "a rinse that ends between two reports isn't the next shot's pre-wet" with 
 
 test "a steady 4.75 ml/s is a rinse, but a rush that has stopped isn't" with scenarios {
   with_tool(() => {
-    var bench = recorded([(60.0, "head1", "77777700")])
+    var bench = recorded([(60.0, "head1", rush + silence(1.0))])
     bench.pump(0.0, 12.1, "head1")
+
+    // These are the whole pulses in each 0.45 s.
     bench.meter(0.0, "head1", "444544454454445444544544453", period_ms: 450)
     report = report_on(bench)
     expect section(report, "Actions") == """

@@ -2,6 +2,7 @@
 import server/scenarios { run_command, write_file }
 import ./testing/bench { Bench, backflush, recorded, rinse, shot }
 import ./testing/command { report_on, with_tool }
+import ./testing/meters { rush, silence, steady, usual_shot }
 import ./testing/printed { section }
 
 fn short_shift() -> Bench {
@@ -112,16 +113,19 @@ test "says which shots followed an idle, and which were undisturbed" with scenar
 
 test "prints a pause, an overlap with cleaning, and what the log's end cuts off" with scenarios {
   with_tool(() => {
-    var bench = recorded([(0.0, "head1", "777777")])
-    bench.meter(100.0, "head1", "777777" + "12".repeat(20) + "0000" + "2".repeat(8))
+    var bench = recorded([(0.0, "head1", rush)])
+    bench.meter(100.0, "head1", rush + steady(20.0, 1.5) + silence(2.0) + steady(4.0, 2.0))
     bench.run(100.0, "head1", [:pumped(23.0, 0.0), :unpumped(2.0, 0.0), :pumped(4.0, 0.0)])
-    bench.replay(101.0, "head2", "777777")
-    for start in [200.0, 220.0] { bench.replay(start, "head2", "7777" + "0".repeat(12)) }
-    bench.replay(203.0, "head1", "777777" + "12".repeat(24))
+    bench.replay(101.0, "head2", rush)
+    for start in [200.0, 220.0] {
+      bench.replay(start, "head2", steady(2.0, 7.0) + silence(6.0))
+    }
+
+    bench.replay(203.0, "head1", usual_shot)
 
     // The log ends at 320 s, with these two valves still open.
     for words in ["valve head1 open", "pump on"] { bench.note(300.0, words) }
-    bench.meter(300.0, "head1", "777777" + "12".repeat(17))
+    bench.meter(300.0, "head1", rush + steady(17.0, 1.5))
     bench.note(305.0, "valve wand1 open")
     expect report_on(bench) == """
       Actions

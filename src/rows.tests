@@ -5,6 +5,7 @@ import ./testing/bench {
   Bench, Round, Stage, backflush, quarters, quick_pre_wet, recorded, rinse, ristretto, soaked_shot,
 }
 import ./testing/command { report_on, with_tool }
+import ./testing/meters { rush, steady }
 import ./testing/outlines { kinds_with_pause, timeline_of }
 import ./testing/printed { rows_of, section }
 
@@ -160,8 +161,9 @@ test "whoever pumps briefly between tight pushes, just those are a row, and none
 
 test "five pushes against a basket that leaks 0.6 ml/s are cleaning" with scenarios {
   with_tool(() => {
-    leaking = "777788" + "010101101011010110"
-    bench = recorded([5.0, 27.0, 49.0, 71.0, 93.0].map(start => (start, "head1", leaking)))
+    drips = "010101101011010110"  // These are 9 s at about 0.6 ml/s.
+    pushed = steady(2.0, 7.0) + steady(1.0, 8.0) + drips
+    bench = recorded([5.0, 27.0, 49.0, 71.0, 93.0].map(start => (start, "head1", pushed)))
     report = report_on(bench)
     expect section(report, "Actions") == """
           start                     outlet  action               seconds  pulses  line
@@ -173,7 +175,7 @@ test "five pushes against a basket that leaks 0.6 ml/s are cleaning" with scenar
 
 test "three tight pushes are cleaning, unless a rest is over 15 s" with scenarios {
   with_tool(() => {
-    tight = "777777" + "1".repeat(34)
+    tight = rush + steady(17.0, 1.0)
     bench = recorded([5.0, 40.0, 75.0, 200.0, 235.0, 270.5].map(start => (start, "head1", tight)))
     expect section(report_on(bench), "Actions") == """
           start                     outlet  action               seconds  pulses  line
@@ -190,7 +192,7 @@ test "backflushes are cleaning though a refill pumps 0.25 s into one opening" wi
     var bench = recorded([])
     for start in [0.0, 22.0, 44.0, 66.0] {
       bench.run(start, "head1", [:unpumped(1.0, 0.0), :pumped(12.0, 0.0)])
-      bench.meter(start + 1.0, "head1", "777777" + "010110101101011010")
+      bench.meter(start + 1.0, "head1", rush + steady(9.0, 0.6))
     }
 
     bench.run(40.0, "refill", [:pumped(4.25, 0.0)])
@@ -209,10 +211,14 @@ test "held-open backflushes are cleaning though a refill pumps in one rest" with
     var bench = recorded([])
     round: List<Stage> = [:pumped(10.0, 0.0), :unpumped(10.0, 0.0)]
     bench.run(0.0, "head1", round + round + round + [:pumped(10.0, 0.0)])
-    bench.meter(0.0, "head1", "66660101101011010110")
-    bench.meter(20.0, "head1", "22221011010110101101")
-    bench.meter(40.0, "head1", "22220110101101011010")
-    bench.meter(60.0, "head1", "22221101011010110101")
+
+    // Each push fills the basket for 2 s, and then it leaks for 8 s, or 16 reports.
+    leak = steady(32.0, 0.6)
+    for index, fill in [6.0, 2.0, 2.0, 2.0] {
+      digits = steady(2.0, fill) + leak[16 * index..16 * index + 16]
+      bench.meter(20.0 * F64(index), "head1", digits)
+    }
+
     bench.run(33.0, "refill", [:pumped(2.0, 0.0)])
     report = report_on(bench)
     expect section(report, "Actions") == """

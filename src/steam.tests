@@ -2,8 +2,9 @@ import random
 import server/scenarios
 import ./machine { Machine }
 import ./report { write }
-import ./testing/bench { Bench, recorded, rinse, shot }
+import ./testing/bench { Bench, halves, recorded, rinse, shot }
 import ./testing/command { report_on, with_tool }
+import ./testing/meters { rush, usual_shot }
 import ./testing/outlines { outline }
 
 // Logs the boiler for a minute. From 20 s to 40 s it falls at this rate, and then it stays there.
@@ -204,8 +205,8 @@ test "steaming that only the boiler shows takes its place among the actions" {
 
 test "a fall of the boiler is listed as steaming, unless a refill explains it" with scenarios {
   with_tool(() => {
-    var bench = recorded([(0.0, "head1", "777777")])
-    for start in [100.0, 220.0] { bench.replay(start, "head1", "777777" + "12".repeat(24)) }
+    var bench = recorded([(0.0, "head1", rush)])
+    for start in [100.0, 220.0] { bench.replay(start, "head1", usual_shot) }
     bench.pump(200.0, 208.0, "refill")
     steamed = [(100.0, 124.0), (105.0, 124.0), (110.0, 123.0), (115.0, 122.0), (120.0, 122.0)]
     refilled = [(190.0, 124.0), (200.0, 124.0), (205.0, 122.5), (210.0, 121.0), (215.0, 121.0)]

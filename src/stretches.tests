@@ -6,6 +6,7 @@ import ./machine { Machine }
 import ./report { write }
 import ./testing/bench { Bench, calm_shot }
 import ./testing/command { with_tool }
+import ./testing/meters { rush, steady, usual_shot }
 import ./testing/models { Cut, Nudge }
 import ./testing/printed { number_from_end, rows_of }
 import ./testing/shifts { Jobs, modeled_actions, perform, work }
@@ -13,15 +14,15 @@ import ./testing/shifts { Jobs, modeled_actions, perform, work }
 // A morning from 2027-01-08T07:00:00Z, with a quicker recipe from 07:12.
 fn updated_cafe() -> Text {
   var bench = Bench.new()
-  before = "777777" + "12".repeat(24)
-  after = "777777" + "2".repeat(36)
+  before = usual_shot
+  after = rush + steady(18.0, 2.0)
   bench.note(0.0, "pump off")
   for at in [716.0, 718.0, 720.0, 722.0] { bench.note(at, "flow head2 1") }
-  bench.replay(20.0, "head1", "888888")
+  bench.replay(20.0, "head1", steady(3.0, 8.0))
   for start in [120.0, 240.0, 360.0, 480.0] { bench.replay(start, "head1", before) }
-  bench.replay(600.0, "head1", "777777" + "12".repeat(10) + "1".repeat(12) + "12".repeat(10))
+  bench.replay(600.0, "head1", rush + steady(10.0, 1.5) + steady(6.0, 1.0) + steady(10.0, 1.5))
   bench.replay(660.0, "head2", before)
-  bench.replay(840.0, "head1", "777777" + "2".repeat(12) + "1".repeat(12) + "2".repeat(18))
+  bench.replay(840.0, "head1", rush + steady(6.0, 2.0) + steady(6.0, 1.0) + steady(9.0, 2.0))
   for start in [720.0, 960.0, 1080.0, 1200.0, 2001.0] { bench.replay(start, "head1", after) }
   for start in [613.0, 849.0] { bench.pump(start, start + 6.0, "refill") }
   bench.log().replace("1970-01-01T00", "2027-01-08T07")

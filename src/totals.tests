@@ -3,6 +3,7 @@ import server/scenarios
 import ./report { EffectsOptions, write }
 import ./testing/bench { Bench, halves, recorded, shot }
 import ./testing/command { report_on, with_tool }
+import ./testing/meters { rush, steady }
 import ./testing/models { Cut, Nudge }
 import ./testing/noise { Gap, Noise }
 import ./testing/printed { number_from_end, rows_of, section }
@@ -59,11 +60,11 @@ test "in either report, on any stretch of any jumble, the totals add up to their
 
 test "a stretch's totals add up though a shot crosses each end" with scenarios {
   with_tool(() => {
-    brewed = "666666" + "12".repeat(28)
+    brewed = steady(3.0, 6.0) + steady(28.0, 1.5)
     bench = recorded([
-      (0.0, "head1", "777777"),
+      (0.0, "head1", rush),
       (100.0, "head1", brewed),
-      (150.0, "head2", "777777"),
+      (150.0, "head2", rush),
       (200.0, "head1", brewed),
     ])
     options = "{each("", "--effects")} --from 1970-01-01T00:01:50Z --until 1970-01-01T00:03:40Z"
