@@ -152,11 +152,8 @@ test "however a basket leaks, a cleaning program isn't coffee if --blind-ml cove
 test "a basket that weeps at 0.2 ml/s is cleaned, wherever its drips fall" {
   var bench = Bench.new()
   for round in 0..5 {
-    bench.replay(
-      25.0 * F64(round),
-      "head1",
-      steady(3.0, 8.0) + steady(15.0, 0.2)[round..round + 24],
-    )
+    drips = steady(15.0, 0.2)[round..round + 24]
+    bench.replay(25.0 * F64(round), "head1", steady(3.0, 8.0) + drips)
   }
 
   report = write(bench.events(), Machine { blind_ml: each(25.0, 26.5) })

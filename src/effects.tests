@@ -57,23 +57,25 @@ fn scattered_shots() -> Bench {
   bench
 }
 
+// Each head begins with four like shots, which give the later ones their peers.
 fn many_causes() -> Bench {
-  var bench = brewed([
-    (0.0, "head2", 20.0, 29.0, 92.0),
-    (60.0, "head10", 20.0, 29.0, 92.0),
-    (120.0, "head2", 20.0, 29.0, 92.0),
-    (180.0, "head10", 20.0, 29.0, 92.0),
-    (240.0, "head2", 20.0, 29.0, 92.4),
-    (300.0, "head10", 20.0, 29.0, 92.4),
-    (360.0, "head2", 20.0, 29.0, 93.0),
-    (420.0, "head10", 20.0, 29.0, 93.0),
-    (480.0, "head2", 23.0, 29.0, 92.2),
-    (485.0, "head10", 23.0, 29.0, 92.4),
-    (600.0, "head2", 25.0, 29.0, 91.4),
-    (720.0, "head2", 21.0, 29.0, 92.4),
-    (1500.0, "head2", 17.0, 29.0, 94.0),
-    (1620.0, "head10", 20.0, 29.0, 92.8),
-  ])
+  var calm = List<(F64, Text, F64, F64, F64?)>()
+  for round, degrees in [92.0, 92.0, 92.4, 93.0] {
+    for (delay, head) in [(0.0, "head2"), (60.0, "head10")] {
+      calm.push((120.0 * F64(round) + delay, head, 20.0, 29.0, degrees))
+    }
+  }
+
+  var bench = brewed(
+    calm + [
+      (480.0, "head2", 23.0, 29.0, 92.2),
+      (485.0, "head10", 23.0, 29.0, 92.4),
+      (600.0, "head2", 25.0, 29.0, 91.4),
+      (720.0, "head2", 21.0, 29.0, 92.4),
+      (1500.0, "head2", 17.0, 29.0, 94.0),
+      (1620.0, "head10", 20.0, 29.0, 92.8),
+    ]
+  )
   bench.run(602.0, "wand1", [:unpumped(10.0, 0.0)])
   bench.run(615.0, "refill", [:pumped(5.0, 0.0)])
   for half in 1..=6 { bench.note(725.0 + halves(half), "flow head10 7") }

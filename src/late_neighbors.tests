@@ -214,12 +214,11 @@ test "a refill doesn't excuse a push that had shown no coffee, or had stopped" w
 
 test "a shot isn't taken for a rinse because another head starts during its fill" with scenarios {
   with_tool(() => {
-    brewed = usual_shot
-    expect section(report_on(recorded([(0.0, "head1", brewed), (2.0, "head2", brewed)])), "Actions")
-      == """
-            start                     outlet  action  seconds  pulses  line
-        #1  1970-01-01T00:00:00.000Z  head1   shot       27.0     114     2
-        #2  1970-01-01T00:00:02.000Z  head2   shot       27.0     114     8
-        """
+    bench = recorded([(0.0, "head1", usual_shot), (2.0, "head2", usual_shot)])
+    expect section(report_on(bench), "Actions") == """
+          start                     outlet  action  seconds  pulses  line
+      #1  1970-01-01T00:00:00.000Z  head1   shot       27.0     114     2
+      #2  1970-01-01T00:00:02.000Z  head2   shot       27.0     114     8
+      """
   })
 }

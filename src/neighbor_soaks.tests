@@ -113,11 +113,8 @@ test "a soak stays a soak though a refill pumps until it ends" with scenarios {
     }
 
     // This shot has passed too much water for its wait to be a soak.
-    bench.replay(
-      400.0,
-      "head1",
-      steady(3.0, 6.0) + steady(6.0, 1.5) + silence(4.0) + steady(22.0, 1.5),
-    )
+    late_wait = steady(3.0, 6.0) + steady(6.0, 1.5) + silence(4.0) + steady(22.0, 1.5)
+    bench.replay(400.0, "head1", late_wait)
     for (from, to) in [(205.0, 213.0), (302.0, 314.0), (409.0, 413.0)] {
       bench.pump(from, to, "refill")
     }

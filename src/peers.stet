@@ -2,7 +2,7 @@
 // its place in the list of all shots, which is in order of their starts.
 import ./cause_rules { is_calm }
 import ./events { Outlet }
-import ./peer_rules { are_peers, are_rising, is_as_near, may_be_peer }
+import ./peer_rules { are_peers, is_as_near }
 import ./shots { Shot, start_in_order }
 
 const most_peers = 5

@@ -7,7 +7,7 @@ import ./machine { Machine }
 import ./openings { JudgedOpening }
 import ./pushes { Pace, Push }
 import ./row_rules { is_in_tight_row }
-import ./spans { Span, are_in_sequence, is_shared_part, share_time }
+import ./spans { Span, is_shared_part, share_time }
 
 // A claim's sums have no limit, but only an Int can become a float.
 pub spec fn volume(pulses: Int, machine: Machine) -> F64 {

@@ -2,7 +2,7 @@ import random
 import server/scenarios
 import ./machine { Machine }
 import ./report { write }
-import ./testing/bench { Bench, halves, recorded, rinse, shot }
+import ./testing/bench { Bench, recorded, rinse, shot }
 import ./testing/command { report_on, with_tool }
 import ./testing/meters { rush, usual_shot }
 import ./testing/outlines { outline }
