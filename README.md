@@ -1,15 +1,22 @@
 # shots
 
-Recognizes what a barista was doing from an espresso machine's log, and finds which neighboring
-actions disturbed each shot.
+This command is for firmware developers who receive raw logs from espresso machines in working cafés.
+A log records only the pump, the valves, the flow meters and the temperatures. From those, the command
+works out what the barista was doing: making a shot of coffee, rinsing, cleaning or steaming milk. It
+finds the boiler's refills too.
+
+The brewing heads share one pump, so work at one outlet can disturb a shot at another. The command
+divides each shot into phases, says what overlapped it, and compares it with undisturbed shots. That
+shows how much a refill, another head or a long idle changes a shot's time, flow and temperature.
+
+## Running it
+Build the program, and give it one machine's log. This example log is a made-up morning.
 
     stet build
     tmp/main examples/morning.log
-    tmp/main --ml-per-pulse 0.45 --long-idle 15m - < examples/morning.log
 
-The report lists every action, then each shot's phases and what disturbed it, then a comparison for
-each head, the unexplained pulses and the totals. [examples/morning.txt](examples/morning.txt) is a
-whole one, for a made-up log. It includes:
+The report lists every action, and then gives each shot a section. This shot ran more slowly while
+the boiler was refilling:
 
     Shot #11 on head1 at 2027-01-08T07:07:30.000Z: 34.6 s, 61.0 ml
       phase       from  seconds    ml  ml/s    °C
@@ -17,22 +24,117 @@ whole one, for a made-up log. It includes:
       extraction   2.5     32.1  42.5  1.32  92.1
       overlapped #12 refill for 7.0 s (extraction): 0.79 ml/s during it, 1.47 otherwise
 
+Next, a table for each head compares its undisturbed shots with the others:
+
     Medians on head1 (+/- against undisturbed)
                        shots  seconds          ml        extraction ml/s           °C
       undisturbed          2     30.4        60.3                   1.49         92.6
+      overlapped           4     31.1  +0.7  59.5  -0.8             1.42  -0.07  92.3  -0.3
+        with shot          1     31.4  +1.0  59.5  -0.8             1.41  -0.08  92.6  +0.0
+        with rinse         1     30.9  +0.5  59.5  -0.8             1.44  -0.05  92.6  +0.0
+        with steaming      1     30.6  +0.2  59.0  -1.3             1.43  -0.06  92.1  -0.5
         with refill        1     34.6  +4.2  61.0  +0.7             1.32  -0.17  92.1  -0.5
       after idle           1     28.9  -1.5  59.5  -0.8             1.53  +0.04  94.1  +1.5
+      idle unknown         1     30.9  +0.5  59.5  -0.8             1.44  -0.05  92.6  +0.0
 
-Times are in UTC. Volumes are water through the meter, which is more than reaches the cup. A puck's
-flow also changes by itself during a shot, so trust the medians over any one overlap. But the medians
-pool recipes, so where those differ, use `--effects`.
+The report ends with the flow meter pulses that no action explains, and the totals.
+[examples/morning.txt](examples/morning.txt) has all of it. Times are in UTC. Volumes are water
+through the meter, which is more than reaches the cup.
 
-It exits with 1 for a damaged or out-of-order line, which it names, with 2 for a wrong option or a
-log that can't be read, and with 3 if output was lost.
+A puck of coffee changes its flow by itself during a shot, so trust the medians over any one overlap.
+But the medians pool all recipes, so if a café has several, use [`--effects`](#effects). For your own
+machine, write its log as [The log](#the-log) describes, and set `--ml-per-pulse` to its meters'
+calibration.
+
+## What is proved and what is only tested
+The compiler proves these things, for every log on which the analysis finishes:
+- Every flow meter pulse goes to exactly one action, or is listed as unexplained. The totals add up.
+- An action is a shot just when the rules below make it one, and no shot holds another head's water.
+- Pumping against a blocked outlet is never served as coffee if it comes in a quick series, as
+  [Leaking baskets](#leaking-baskets) defines that, or counts as blocked three times while the valve
+  stays open.
+- A shot is never split at a soaking pause with the valve open. Nor is it split at one with the valve
+  closed that meets the rules below, with two exceptions that the details give.
+- A shot's phases cover all of its time and all of its water, once.
+- A shot is called undisturbed just when none of the actions or the unexplained flow that were found
+  overlapped it, and the log shows that its head hadn't been idle for long.
+- With `--effects`, a shot is compared only with undisturbed shots on its own head.
+
+The rest is only tested, on made-up logs. That includes reading the log and the options, finding when
+the valves and the pump were on, and telling rinses, cleaning and steaming apart. It also includes
+where one phase gives way to the next, the volumes, flows, temperatures and medians, and all printing.
+
+The proofs show that the code follows its rules, and not that the rules suit your machine. No log from
+a real machine has been tried. The rules also have known limits, so a leaking blind basket can still
+pass for coffee, for example. [The checks in detail](#the-checks-in-detail) says just what is covered.
+
+## Looking things up
+The rest of this page is for reference. Each rule comes with its limits, and [NOTES.md](NOTES.md) has
+the finer rules.
+
+| To find | Read |
+|-|-|
+| How to call it | [Options and exit codes](#options-and-exit-codes), [The log](#the-log), [Time and memory](#time-and-memory) |
+| Other reports | [Effects](#effects), [A stretch of time](#a-stretch-of-time) |
+| What counts as each action | [What it recognizes](#what-it-recognizes), [Rinses](#rinses), [Leaking baskets](#leaking-baskets) |
+| When two openings are one shot | [Pre-wets and closed soaks](#pre-wets-and-closed-soaks), [Short shots](#short-shots) |
+| What another outlet's pumping changes | [Stalls beside a neighbor](#stalls-beside-a-neighbor), [Late neighbors](#late-neighbors), [Soaks beside a neighbor](#soaks-beside-a-neighbor) |
+| How a shot is divided into phases | [The main push](#the-main-push), [Fills](#fills) |
+| What a faulty log does | [Lost lines](#lost-lines), [Thermometers](#thermometers) |
+| How to change the program | [The checks in detail](#the-checks-in-detail), [The code and its tests](#the-code-and-its-tests) |
+
+## Options and exit codes
+Give the log's name, or `-` to read standard input:
+
+    tmp/main --ml-per-pulse 0.45 --long-idle 15m - < examples/morning.log
+
+| Option | Default | Meaning |
+|-|-|-|
+| `--ml-per-pulse` | 0.5 | The flow meters' calibration. |
+| `--free-flow` | 4.5 | The least flow of a rinse, in ml/s. |
+| `--blind-ml` | 25 | The most water that a head takes in when its outlet is blocked. |
+| `--longest-soak` | 10s | The longest soak with the valve closed. |
+| `--long-idle` | 10m | How long a head must rest to count as idle. |
+| `--from`, `--until` | | Report on just [a stretch of time](#a-stretch-of-time). |
+| `--effects` | | Compare shots with their peers, in place of the usual report. |
+| `--peer-window` | 2h | With `--effects`, how far off a shot's peers may start. |
+| `--worst` | 10 | With `--effects`, how many of the worst shots to list. |
+| `--worst-by` | flow | With `--effects`, the difference that ranks them. |
+
+The command exits with 1 for a damaged or out-of-order line, which it names, with 2 for a wrong option
+or a log that can't be read, and with 3 if output was lost.
+
+## The log
+A log is from one machine. Each line has an RFC 3339 time and an event, and `#` starts a comment.
+Lines end with LF or CR LF. A line is damaged if its comment has more than white space after a CR.
+Each head has its own flow meter, after the pump's bypass, so it stops when the outlet is blocked.
+Leap seconds aren't understood, so a log that runs through one may be refused as out of order.
+
+    2027-01-08T07:00:30.000Z valve head1 open
+    2027-01-08T07:00:30.000Z pump on
+    2027-01-08T07:00:30.500Z flow head1 7
+    2027-01-08T07:00:31.000Z temp head1 92.6
+
+| Event | Meaning |
+|-|-|
+| `pump on`, `pump off` | The shared pump. |
+| `valve OUTLET open`, `valve OUTLET closed` | OUTLET is `head1`, `head2` …, `wand1`, `wand2` … or `refill`. |
+| `flow OUTLET PULSES` | 0 to 65535 pulses at a head or the refill since its last report. While water moves, a meter should report at least twice a second. |
+| `temp SENSOR DEGREES` | SENSOR is a head or `boiler`, in °C. |
+
+## Time and memory
+A log of two million lines takes under a second and about 200 MB, with or without `--effects` or a
+stretch. But time grows faster than the log when lost "closed" lines join thousands of shots into one
+opening. With a refill in each, 2,000 took 1 s and 8,000 took 23 s.
 
 ## Effects
-`--effects` compares each shot with its peers. In place of the usual report, it prints a table for
-each head, then the worst shots, then the totals. For a made-up café with two recipes:
+`--effects` compares each shot with its peers, which are like shots that nothing disturbed. In place
+of the usual report, it prints a table for each head, then the worst shots, then the totals. This log
+is from a made-up café with two recipes:
+
+    tmp/main --effects examples/two_recipes.log
+
+The report shows that the refill slowed a shot, and that steaming only cooled one:
 
     Effects on head1 (+/- against peers)
                      shots  seconds  extraction ml/s    low   high    °C
@@ -46,6 +148,8 @@ each head, then the worst shots, then the totals. For a made-up café with two r
       #10  2027-01-08T07:16:00.000Z  head1   refill    #2 #4 #8     +5.0            -0.29  -0.2
       #6   2027-01-08T07:10:00.000Z  head1   steaming  #3 #5 #9     +0.0            +0.00  -0.7
       #12  2027-01-08T07:18:00.000Z  head1   steaming  #3 #5 #9     +0.0            +0.00     -
+
+The morning log is too short for this report, since it compares none of its shots.
 
 Another shot can be a shot's *peer* if:
 - It's undisturbed, and on the same head.
@@ -90,27 +194,11 @@ and leaves out `--until`, which must be later. Write each time as in the log, wi
 
 The whole log is still read, so a damaged or out-of-order line is refused wherever it is.
 
-## The log
-A log is from one machine. Each line has an RFC 3339 time and an event, and `#` starts a comment.
-Lines end with LF or CR LF. A line is damaged if its comment has more than white space after a CR.
-Each head has its own flow meter, after the pump's bypass, so it stops when the outlet is blocked.
-Leap seconds aren't understood, so a log that runs through one may be refused as out of order.
-
-    2027-01-08T07:00:30.000Z valve head1 open
-    2027-01-08T07:00:30.000Z pump on
-    2027-01-08T07:00:30.500Z flow head1 7
-    2027-01-08T07:00:31.000Z temp head1 92.6
-
-| Event | Meaning |
-|-|-|
-| `pump on`, `pump off` | The shared pump. |
-| `valve OUTLET open`, `valve OUTLET closed` | OUTLET is `head1`, `head2` …, `wand1`, `wand2` … or `refill`. |
-| `flow OUTLET PULSES` | 0 to 65535 pulses at a head or the refill since its last report. While water moves, a meter should report at least twice a second. |
-| `temp SENSOR DEGREES` | SENSOR is a head or `boiler`, in °C. |
-
 ## What it recognizes
-A *push* is a time when a head's valve is open and the pump is running. It's judged by its flow in
-its last few seconds, unless a late neighbor may have slowed them.
+An *opening* is the time from a valve's opening to its closing. A *push* is a time when a head's valve
+is open and the pump is running. A push is judged by its flow in its last few seconds, unless a late
+neighbor may have slowed them. It's *free* if the water ran as in a rinse, *blocked* (a *stall*) if
+the water stopped, and otherwise *slow*. A *neighbor* is another outlet that is in use at the time.
 
 | Action | How it's known |
 |-|-|
@@ -124,8 +212,7 @@ its last few seconds, unless a late neighbor may have slowed them.
 
 A soak may last 60 s with the valve open, or `--longest-soak` (10s) with it closed. A shot is
 undisturbed if no other action or unexplained flow overlapped it, and its head had rested for less
-than `--long-idle` (10m). Set `--ml-per-pulse` (0.5) to the meters' calibration.
-[NOTES.md](NOTES.md) has the finer rules.
+than `--long-idle` (10m).
 
 ### Rinses
 A push's *closing flow* is the water reported in its last third, up to 3 s, or in all of a push of
@@ -140,42 +227,6 @@ late neighbor opens. Stalls and tight pushes go by the closing flow alone. The l
   twice a second.
 - A pre-wet that runs freely is a rinse by this measure too, so a closed soak after it is kept only
   as "Pre-wets and closed soaks" says for those.
-
-### The main push
-A shot's *main push* is the one that makes its coffee. It's the longest slow one of 10 s or more that
-ends with over twice `--blind-ml` passed, or else the last slow one of 10 s or more. The pushes before
-it are shown as pre-wets, and those after it as more extraction.
-
-That's so whoever started the pump. If another outlet starts it during an open soak, and stops it
-before the soak ends, that time is shown as more pre-wet. After the last extraction, its pumping is
-shown as more extraction if it's too short to be a stall.
-
-### Fills
-The main push's *steady flow* is 1.25 times its mean flow, or half `--free-flow` if that's more.
-Within its first half, take the time, from its start or a report to a later report, in which the water
-gains most on the steady flow. Reports with the same time count as one, and one just halfway through
-the push is in its first half. The earliest end wins a tie. If that gains at least 1 ml and two
-pulses' worth, the fill lasts from the push's start to that time's end. Otherwise there's none. The
-limits are:
-- A fill that is slowed to about the steady flow, or past the push's first half, is counted as
-  extraction, in whole or in part. A neighbor that slowed it may then seem to speed the shot up.
-- A puck that runs fast early on, or before a neighbor starves it, can have that time counted as its
-  fill. So can any slow time before a late rush.
-
-### Soaks beside a neighbor
-If a neighbor's pumping runs into the main push, only the meter shows an open soak. Take a wait of 3 s
-or more between two successive reports of one opening, which begins with the shot at no more than
-`--blind-ml`, and ends in its main push. The part of that push from the wait's start until 0.5 s
-before its end is a soak, if another head or the refill was open during any of it. Only the last such
-soak counts. Pumping before it is pre-wet, and the rest is the main push, in which any fill is found.
-A soak that began before the main push, and runs on into it, is shown as one phase. This changes
-only the phases and what's worked out from them, peers included. The limits are:
-- A soak that a neighbor pumps through is still counted as fill or extraction if it's briefer, begins
-  with more water passed, or comes before its opening's first report. Water that the neighbor pushes
-  into the puck can hide it too.
-- A shot that stalls that early beside a neighbor is shown with a pre-wet and a soak that nobody
-  meant, and so gets other peers.
-- The soak's end is taken from the meter, so it can be out by the time that a pulse takes to come.
 
 ### Pre-wets and closed soaks
 If the valve closes for a soak, the openings on each side are one shot when the first is the second's
@@ -285,6 +336,44 @@ phases and volumes still cover the whole action. These signals can't settle ever
 - A shot that is still rushing as a late neighbor opens, past twice `--blind-ml`, is listed as a
   rinse.
 
+### The main push
+A shot's *main push* is the one that makes its coffee. It's the longest slow one of 10 s or more that
+ends with over twice `--blind-ml` passed, or else the last slow one of 10 s or more. The pushes before
+it are shown as pre-wets, and those after it as more extraction.
+
+That's so whoever started the pump. If another outlet starts it during an open soak, and stops it
+before the soak ends, that time is shown as more pre-wet. After the last extraction, its pumping is
+shown as more extraction if it's too short to be a stall. The limit is:
+- If a neighbor keeps the pump running straight on from a shot's own pumping, and the shot's valve
+  stays open, that time counts as extraction. Five such seconds turned 1.50 ml/s into 1.27.
+
+### Fills
+The main push's *steady flow* is 1.25 times its mean flow, or half `--free-flow` if that's more.
+Within its first half, take the time, from its start or a report to a later report, in which the water
+gains most on the steady flow. Reports with the same time count as one, and one just halfway through
+the push is in its first half. The earliest end wins a tie. If that gains at least 1 ml and two
+pulses' worth, the fill lasts from the push's start to that time's end. Otherwise there's none. The
+limits are:
+- A fill that is slowed to about the steady flow, or past the push's first half, is counted as
+  extraction, in whole or in part. A neighbor that slowed it may then seem to speed the shot up.
+- A puck that runs fast early on, or before a neighbor starves it, can have that time counted as its
+  fill. So can any slow time before a late rush.
+
+### Soaks beside a neighbor
+If a neighbor's pumping runs into the main push, only the meter shows an open soak. Take a wait of 3 s
+or more between two successive reports of one opening, which begins with the shot at no more than
+`--blind-ml`, and ends in its main push. The part of that push from the wait's start until 0.5 s
+before its end is a soak, if another head or the refill was open during any of it. Only the last such
+soak counts. Pumping before it is pre-wet, and the rest is the main push, in which any fill is found.
+A soak that began before the main push, and runs on into it, is shown as one phase. This changes
+only the phases and what's worked out from them, peers included. The limits are:
+- A soak that a neighbor pumps through is still counted as fill or extraction if it's briefer, begins
+  with more water passed, or comes before its opening's first report. Water that the neighbor pushes
+  into the puck can hide it too.
+- A shot that stalls that early beside a neighbor is shown with a pre-wet and a soak that nobody
+  meant, and so gets other peers.
+- The soak's end is taken from the meter, so it can be out by the time that a pulse takes to come.
+
 ### Lost lines
 After a lost "open", an outlet's pulses are unexplained, and they stay so. But a shot counts as
 overlapped if more than 5 ml of another outlet's unexplained pulses are reported after its start, up
@@ -302,6 +391,8 @@ nothing. Other lost lines give a wrong answer with no warning too:
 - If the "pump on" after an open soak is lost, the shot may be listed as a rinse. If the "pump off"
   before it is, the soak is counted as extraction, and the shot may still be "undisturbed".
 
+Lost "closed" lines can also make the program slow, as "Time and memory" says.
+
 ### Thermometers
 Steaming that no wand's valve shows is known only from the boiler's samples, so:
 - It's missed during a refill and for 5 s after, and while the heater holds the boiler level. A shot
@@ -313,11 +404,12 @@ Steaming that no wand's valve shows is known only from the boiler's samples, so:
 A shot's temperature is the plain mean of its head's samples. So one faulty sample pulls it, and a
 head that logs only changes gives too much weight to the times when it was changing.
 
-## What is checked
+## The checks in detail
 Most of the proofs say that the code follows the rules above, which are stated again for that in
 [push_rules.stet](src/push_rules.stet), [row_rules.stet](src/row_rules.stet),
-[shot_rules.stet](src/shot_rules.stet), [idle_rules.stet](src/idle_rules.stet) and
-[peer_rules.stet](src/peer_rules.stet). They hold whenever the analysis finishes, with these limits:
+[shot_rules.stet](src/shot_rules.stet), [idle_rules.stet](src/idle_rules.stet),
+[cause_rules.stet](src/cause_rules.stet) and [peer_rules.stet](src/peer_rules.stet). They hold
+whenever the analysis finishes, with these limits:
 - They begin with the valves' openings, the pump's runs and the meters' readings, and end before the
   report is worded. That the report gives each step your options, and all of the last step's results,
   is only tested.
@@ -381,8 +473,30 @@ the volumes, flows and temperatures that are reported, and everything that's pri
 include plain models of the openings, late neighbors, overlaps, unexplained flow, the medians' groups,
 the peers, the effects, fills and stretches, generated shifts on three heads, generated soaks,
 phases, backflushes, rinses, line ends and boiler sensors, jumbled events and a log of two million
-lines, which takes under a second and about 200 MB, with or without `--effects` or a stretch.
+lines.
 
 No rule is left to a check at run time, except that the reader refuses a damaged or out-of-order
 line. It isn't proved that the program never panics. No log from a real machine has been tried, so
 the thresholds, which come from typical café machines, are unchecked.
+
+## The code and its tests
+Run `stet test --scripts` for the tests, and `stet prove` for the proofs. In src/, a log passes
+through these files in this order:
+
+| Files | Job |
+|-|-|
+| main, events | Read the options and the log. |
+| history | Finds each valve's openings, the pump's runs and the meters' readings. |
+| rows, pushes, openings | Find the tight rows, judge each push, and then judge each whole opening. |
+| actions, steam, strays, timeline | Group the openings into actions, beside the unexplained pulses. |
+| phases, neighbors, idle, shots | Divide each shot, and find what overlapped it and its idle. |
+| causes, compare, peers, effects, totals | Work out the medians, the effects and the totals. |
+| report | Words the reports. |
+
+Each topic's tests are in one .tests file, whether they call a function or run the whole command. It
+has the name of the code's file, except for blind_baskets, late_neighbors, stalls, neighbor_soaks,
+lost_lines and effects_model. src/testing/ has the helpers that they share. The scripts in test/ run
+the built program, on this page's examples and on a large log.
+
+The files whose names end in _rules, and the tests' plain models, repeat the code on purpose. Never
+merge one with the code that it checks, or one slip would change both.
