@@ -16,8 +16,9 @@ None.
    a long idle, is never counted as undisturbed, even if that cause is outside the stretch.
 7. A push that had already shown itself to be coffee or a rinse, as README.md defines it, stays that
    when a neighbor slows its end, unless it's in a tight row.
-8. A shot is compared only with shots on its own head that start in the stretch. With `--effects`,
-   those are undisturbed, meet README.md's rules for peers, and never include the shot itself.
+8. Shots are compared only on their own head, and none from outside the stretch is in a median or is a
+   peer. With `--effects`, a shot is compared only with undisturbed shots that meet README.md's rules
+   for peers, and never with itself.
 9. Every shot is counted once. A stretch lists an action whole or not at all, so the coffee served
    until any moment, and from it, add up to the whole log's. With `--effects`, a shot is in exactly
    one row, so the rows add up to the coffee served.

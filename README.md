@@ -246,7 +246,8 @@ third second, counting any water that came before the pump.
   shot.
 
 The limits are:
-- If the pump starts later, or with a rush, the puck is taken to be dry, and the soak may be split.
+- If the pump starts over 2 s after the valve opens, or with a rush, the puck is taken to be dry, and
+  the soak may be split.
 - A shot has only one pre-wet with the valve closing. With two, the soak is split or the shot is
   lost.
 - On a machine that starts every shot gently, a small rinse just before a shot is taken for its
@@ -365,7 +366,7 @@ or more between two successive reports of one opening, which begins with the sho
 `--blind-ml`, and ends in its main push. The part of that push from the wait's start until 0.5 s
 before its end is a soak, if another head or the refill was open during any of it. Only the last such
 soak counts. Pumping before it is pre-wet, and the rest is the main push, in which any fill is found.
-A soak that began before the main push, and runs on into it, is shown as one phase. This changes
+A soak that began before the main push, and runs on into it, is shown as one phase. All of this changes
 only the phases and what's worked out from them, peers included. The limits are:
 - A soak that a neighbor pumps through is still counted as fill or extraction if it's briefer, begins
   with more water passed, or comes before its opening's first report. Water that the neighbor pushes
